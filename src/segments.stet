@@ -1,0 +1,89 @@
+// EDIFACT's syntax: tagged segments of elements and components, with an escape character.
+import ./problem { Problem }
+
+pub data Segment {
+  position: Int,  // It counts from 1 in its file, and leaves out a UNA.
+  tag: Text,
+  elements: List<List<Text>>,
+}
+
+// Returns one component, counting from 0 after the tag. EDIFACT lets a sender leave off empty
+// values at the end, so one that's absent is "".
+pub fn Segment.value(self, element: Int, component: Int = 0) -> Str {
+  components = @elements.get(element) else return ""
+  components.get(component) else ""
+}
+
+pub fn Segment.problem(self, message: Str) -> Problem {
+  Problem { message }.inside("segment {@position} ({@tag})")
+}
+
+data Separators { component: u8 = ':', element: u8 = '+', escape: u8? = '?', segment: u8 = '\'' }
+
+const byte_order_mark: [u8; 3] = [0xef, 0xbb, 0xbf]
+
+pub type Reader { rest: [u8], separators: Separators, count: Int = 0 }
+
+pub fn Reader.new(file: [u8]) -> Reader {
+  bytes = (file.strip_prefix(byte_order_mark) else file).trim_start()
+  advice = bytes.strip_prefix("UNA") else return Reader { rest: bytes, separators: Separators {} }
+  [component, element, _, escape, _, segment, ..] = advice
+    else fail Problem { message: "UNA needs six characters" }
+
+  if Set.of([component, element, escape, segment]).size < 4 {
+    fail Problem { message: "UNA gives one character two jobs" }
+  }
+
+  // A space in the escape character's place means that there is none.
+  Reader {
+    rest: advice[6..],
+    separators: Separators {
+      component,
+      element,
+      escape: if escape == ' ' { none } else { escape },
+      segment,
+    },
+  }
+}
+
+// Returns the next segment, or none at the end of the file.
+pub fn Reader.read(edit self) -> Segment? {
+  @rest = @rest.trim_start()
+  if @rest.is_empty() { return none }
+
+  @count += 1
+  var elements = List<List<Text>>(), components = List<Text>(), value = "", is_escaped = false
+  for at, byte in @rest {
+    // Some senders wrap their files at a fixed width, even in the middle of a value.
+    if byte is '\r' | '\n' and byte != @separators.segment { continue }
+
+    if is_escaped {
+      value.push_char(Char(byte))
+      is_escaped = false
+    } else if @separators.escape == byte {
+      is_escaped = true
+    } else if byte == @separators.component {
+      components.push(replace(edit value, ""))
+    } else if byte == @separators.element or byte == @separators.segment {
+      components.push(replace(edit value, ""))
+      elements.push(replace(edit components, []))
+      if byte == @separators.segment {
+        @rest = @rest[at + 1..]
+        return tagged(@count, elements)
+      }
+    } else {
+      value.push_char(Char(byte))  // In Latin-1, each byte is the character with that number.
+    }
+  }
+
+  fail Problem { message: "segment {@count}: the file ends in the middle of it" }
+}
+
+fn tagged(position: Int, take elements: List<List<Text>>) -> Segment {
+  tag = elements.remove(0).remove(0)
+  if tag.size != 3 or not tag.bytes.all(byte => byte is 'A'..='Z') {
+    fail Problem { message: "segment {position}: it doesn't start with a three-letter tag" }
+  }
+
+  Segment { position, tag, elements }
+}

@@ -1,0 +1,52 @@
+fn read_all(file: [u8]) -> List<Segment> {
+  var reader = Reader.new(file), segments = List<Segment>()
+  while reader.read() is some(segment) { segments.push(segment) }
+  segments
+}
+
+fn elements_of(file: [u8]) -> List<List<Text>> { read_all(file)[0].elements }
+
+fn refusal(file: [u8]) -> Text {
+  _ = read_all(file) catch problem { return problem.message }
+  "accepted"
+}
+
+test "a segment has a tag, elements and components" {
+  expect read_all("LIN+1++789:EN'\r\n  UNS'\n") == [
+    Segment { position: 1, tag: "LIN", elements: [["1"], [""], ["789", "EN"]] },
+    Segment { position: 2, tag: "UNS", elements: [] },
+  ]
+}
+
+test "a value that's left off is empty" {
+  segment = read_all("QTY+12:5'")[0]
+  expect segment.value(0, 1) == "5" and segment.value(0, 2) == "" and segment.value(1) == ""
+}
+
+test "the escape character makes the next one plain" {
+  expect elements_of("FTX+d?'agua?+gas?:1??+x??'") == [["d'agua+gas:1?"], ["x?"]]
+}
+
+test "UNA chooses other separators" {
+  expect elements_of("UNA|*,! ~FTX*a+b|c'*!~~") == [["a+b", "c'"], ["~"]]
+  expect elements_of("UNA:+.  'FTX+why? not'") == [["why? not"]]
+  expect read_all("UNA:+.? \nFTX+a\r\nFTX+b\r\n").map(segment => segment.elements)
+    == [[["a"]], [["b"]]]
+}
+
+test "a line break inside a segment is dropped, even after an escape" {
+  expect elements_of("FTX+ab\r\nc?\n+d'") == [["abc+d"]]
+}
+
+test "bytes are Latin-1, and a byte-order mark is skipped" {
+  expect elements_of(concat(["\u{feff}FTX+guaran", [0xe1], "'"])) == [["guaraná"]]
+}
+
+test "broken syntax is refused" {
+  expect refusal("UNS'QTY+12:5") == "segment 2: the file ends in the middle of it"
+  expect refusal("QTY+12:5?'") == "segment 1: the file ends in the middle of it"
+  expect refusal(each("'", "qty+1'", "QTYS+1'"))
+    == "segment 1: it doesn't start with a three-letter tag"
+  expect refusal("UNA:+.") == "UNA needs six characters"
+  expect refusal("UNA::.? '") == "UNA gives one character two jobs"
+}
