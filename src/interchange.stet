@@ -1,0 +1,79 @@
+// The envelopes around messages. Their counts and references show when a file was cut or damaged.
+import ./problem { Problem }
+import ./segments { Reader, Segment }
+
+// A mailbox in an interchange's header. The qualifier says who issued the id, as 14 does for GS1.
+pub data Address { id: Text, qualifier: Text }
+pub data Route { sender: Address, recipient: Address }
+
+pub data Message {
+  route: Route,
+  header: Segment,      // the UNH
+  body: List<Segment>,  // all that's between the UNH and the UNT
+}
+
+// Passes on each message of each interchange in the file.
+pub fn each_message(file: [u8], handle: fn(Message) fails Problem) {
+  var reader = Reader.new(file)
+  first = reader.read() else fail Problem { message: "the file holds no interchange" }
+  read_interchange(edit reader, first, handle)
+  while reader.read() is some(header) { read_interchange(edit reader, header, handle) }
+}
+
+fn read_interchange(edit reader: Reader, header: Segment, handle: fn(Message) fails Problem) {
+  route = read_route(header)
+  var count = 0
+  loop {
+    segment = reader.read() else fail header.problem("the file ends before its UNZ")
+    match segment.tag {
+      "UNH" => handle(Message { route, header: segment, body: read_body(edit reader, segment) })
+      "UNZ" => return check_trailer(segment, count, header.value(4))
+      else => fail segment.problem("expected UNH or UNZ")
+    }
+
+    count += 1
+  }
+}
+
+fn read_route(header: Segment) -> Route {
+  if header.tag != "UNB" { fail header.problem("expected UNB") }
+
+  // These three are ASCII or Latin-1, which is how segments are read.
+  if header.value(0) is not "UNOA" | "UNOB" | "UNOC" {
+    fail header.problem("the character set must be UNOA, UNOB or UNOC")
+  }
+
+  if [1, 2, 4].any(element => header.value(element).is_empty()) {
+    fail header.problem("it needs a sender, a recipient and a reference")
+  }
+
+  Route {
+    sender: Address { id: header.value(1), qualifier: header.value(1, 1) },
+    recipient: Address { id: header.value(2), qualifier: header.value(2, 1) },
+  }
+}
+
+fn read_body(edit reader: Reader, header: Segment) -> List<Segment> {
+  var body = List<Segment>()
+  loop {
+    segment = reader.read() else fail header.problem("the file ends before its UNT")
+    match segment.tag {
+      "UNT" => {
+        check_trailer(segment, body.size + 2, header.value(0))  // UNH and UNT count too.
+        return body
+      }
+      "UNB" | "UNH" | "UNZ" => fail segment.problem("expected UNT first")
+      else => body.push(segment)
+    }
+  }
+}
+
+fn check_trailer(trailer: Segment, count: Int, reference: Str) {
+  if trailer.value(0).parse_digits(10) != count {
+    fail trailer.problem("its count is \"{trailer.value(0)}\", but should be {count}")
+  }
+
+  if trailer.value(1) != reference {
+    fail trailer.problem("its reference is \"{trailer.value(1)}\", but should be \"{reference}\"")
+  }
+}

@@ -1,0 +1,51 @@
+const opening = "UNB+UNOC:3+SHOP:14+DEPOT+270104:0900+7'"
+const order = "UNH+1+ORDERS'BGM+220+PO1'UNT+3+1'"
+
+fn messages_in(file: Str) -> List<Message> {
+  var messages = List<Message>()
+  each_message(file, message => messages.push(message))
+  messages
+}
+
+fn refusal(file: Str) -> Text {
+  _ = messages_in(file) catch problem { return problem.message }
+  "accepted"
+}
+
+test "a file may hold several interchanges, of several messages" {
+  messages = messages_in("{opening}{order}UNH+2+DESADV'UNT+2+2'UNZ+2+7'{opening}{order}UNZ+1+7'")
+  expect messages.map(message => message.header.value(1)) == ["ORDERS", "DESADV", "ORDERS"]
+  expect messages.map(message => message.body.size) == [1, 0, 1]
+  expect messages[0].route == Route {
+    sender: Address { id: "SHOP", qualifier: "14" },
+    recipient: Address { id: "DEPOT", qualifier: "" },
+  }
+}
+
+test "a file that's cut anywhere is refused" {
+  whole = "{opening}{order}UNZ+1+7'"
+  expect refusal(whole) == "accepted"
+  for size in 0..whole.size { expect refusal(whole[..size]) != "accepted" }
+}
+
+test "a lost segment or message is noticed" {
+  expect refusal("{opening}UNH+1+ORDERS'UNT+3+1'UNZ+1+7'")
+    == `segment 3 (UNT): its count is "3", but should be 2`
+  expect refusal("{opening}{order}UNZ+2+7'") == `segment 5 (UNZ): its count is "2", but should be 1`
+  expect refusal("{opening}UNH+1+ORDERS'{order}") == "segment 3 (UNH): expected UNT first"
+  expect refusal("{opening}BGM+220'") == "segment 2 (BGM): expected UNH or UNZ"
+}
+
+test "a trailer has to repeat its header's reference" {
+  expect refusal("{opening}UNH+1+ORDERS'UNT+2+9'")
+    == `segment 3 (UNT): its reference is "9", but should be "1"`
+  expect refusal("{opening}UNZ+0+8'") == `segment 2 (UNZ): its reference is "8", but should be "7"`
+}
+
+test "an interchange needs a header that can be answered" {
+  expect refusal(order) == "segment 1 (UNH): expected UNB"
+  expect refusal(opening.replace("UNOC", "UNOW"))
+    == "segment 1 (UNB): the character set must be UNOA, UNOB or UNOC"
+  expect refusal(opening.replace(each("SHOP", "DEPOT", "+7"), ""))
+    == "segment 1 (UNB): it needs a sender, a recipient and a reference"
+}
