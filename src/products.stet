@@ -1,0 +1,97 @@
+// The product table, and conversion from cases and pallets.
+import csv
+import ./problem { Problem }
+import ./quantity { Count, Quantity, Unit, max_count }
+
+// EDIFACT gives a number of packs up to 8 digits.
+pub type PackSize = Int where 1 <= it <= 99_999_999
+pub type Kind = drink | crate
+
+pub data Product {
+  code: Text,
+  name: Text,
+  kind: Kind,
+  bottles_per_case: PackSize?,
+  cases_per_pallet: PackSize?,
+}
+
+pub Product is csv.Csv
+
+pub type Catalog { by_code: Map<Text, Product> }
+
+pub fn Catalog.parse(text: Str) -> Catalog {
+  // In Brazil, a spreadsheet saves its cells with semicolons between them.
+  rows = csv.decode<Product>(text, csv.guess_separator(text), csv.RecordOptions {
+    trim_cells: true,
+  }) catch e {
+    fail Problem { message: "{e}" }
+  }
+
+  var by_code = Map<Text, Product>()
+  for product in rows {
+    if product.code.is_empty() { fail Problem { message: "a product has no code" } }
+    if by_code.has(product.code) {
+      fail Problem { message: "product {product.code} is listed twice" }
+    }
+
+    by_code[product.code] = product
+  }
+
+  Catalog { by_code }
+}
+
+pub fn Catalog.find(self, code: Str) -> read Product {
+  @by_code.get(code) else fail Problem { message: "product {code} isn't in the product table" }
+}
+
+// Returns the number of bottles in the quantity, or for a crate, the number of crates.
+pub fn Product.count(self, quantity: Quantity) -> Count {
+  // A drink's quantity is converted with no rounding, and is only refused if that can't be done.
+  claim if @kind is :drink and succeeds {
+    result * quantity.denominator == quantity.numerator * bottles_in(self, quantity.unit)
+  }
+
+  claim if @kind is :drink {
+    succeeds == is_whole_count(quantity, bottles_in(self, quantity.unit))
+  }
+
+  size = @size_of(quantity.unit)
+    else fail Problem { message: "the product table gives no {quantity.unit} size for {@code}" }
+
+  scaled = i128(quantity.numerator) * size
+  if scaled % quantity.denominator != 0 {
+    fail Problem { message: "the quantity isn't a whole number of bottles or crates" }
+  }
+
+  count = scaled / quantity.denominator
+  if count > max_count {
+    fail Problem { message: "the quantity comes to more than 15 digits" }
+  }
+
+  Int(count)
+}
+
+fn Product.size_of(self, unit: Unit) -> Int? {
+  // A case of crates is one crate, however many bottles it has room for.
+  case_size = if @kind is :crate { some(1) } else { @bottles_per_case }
+  match unit {
+    :bottle => 1
+    :case => try case_size
+    :pallet => (try case_size) * (try @cases_per_pallet)
+  }
+}
+
+// This is 0 if the table doesn't say.
+spec fn bottles_in(drink: Product, unit: Unit) -> Int {
+  match unit {
+    :bottle => 1
+    :case => drink.bottles_per_case else 0
+    :pallet => (drink.bottles_per_case else 0) * (drink.cases_per_pallet else 0)
+  }
+}
+
+spec fn is_whole_count(quantity: Quantity, size: Int) -> Bool {
+  size > 0
+    and (quantity.numerator * size) % quantity.denominator == 0
+    and (quantity.numerator * size) / quantity.denominator <= max_count
+}

@@ -1,0 +1,55 @@
+const heading = "code,name,kind,bottles_per_case,cases_per_pallet\n"
+const sample = heading + "COLA,Cola 2 L,drink,6,80\nGIN,Gin,drink,,\nCRATE,Engradado,crate,24,50\n"
+
+fn converted(code: Str, amount: Str, unit: Unit) -> Text {
+  quantity = Quantity.parse(amount, unit) else panic("the test gives a number")
+  "{Catalog.parse(sample).find(code).count(quantity)}" catch problem { problem.message }
+}
+
+fn refusal(text: Str) -> Text {
+  _ = Catalog.parse(text) catch problem { return problem.message }
+  "accepted"
+}
+
+test "cases and pallets become bottles" {
+  expect converted("COLA", "7", :bottle) == "7"
+  expect converted("COLA", "7", :case) == "42"
+  expect converted("COLA", "2", :pallet) == "960"
+  expect converted("COLA", "0,125", :pallet) == "60"
+  expect converted("GIN", "3", :bottle) == "3"
+}
+
+test "crates are counted as crates, and not by the bottles that they could hold" {
+  expect converted("CRATE", "3", each(:bottle, :case)) == "3"
+  expect converted("CRATE", "2", :pallet) == "100"
+}
+
+test "a quantity that can't be converted exactly is refused" {
+  expect converted("COLA", "0.25", :case)
+    == "the quantity isn't a whole number of bottles or crates"
+  expect converted("COLA", "999999999999999", :case) == "the quantity comes to more than 15 digits"
+  expect converted("GIN", "1", :case) == "the product table gives no case size for GIN"
+  expect converted("RUM", "1", :bottle) == "product RUM isn't in the product table"
+}
+
+test "a table from a spreadsheet is read" {
+  text = "\u{feff}" + (heading + "007, Água ,drink,12,60\n").replace(",", ";").replace("\n", "\r\n")
+  expect Catalog.parse(text).find("007") == Product {
+    code: "007",
+    name: "Água",
+    kind: :drink,
+    bottles_per_case: 12,
+    cases_per_pallet: 60,
+  }
+}
+
+test "a wrong table is refused" {
+  expect refusal(sample + "GIN,Other,drink,1,1\n") == "product GIN is listed twice"
+  expect refusal(heading + ",Cola,drink,6,80\n") == "a product has no code"
+  expect refusal(heading + "A,Cola,drink,0,80\n")
+    == "bottles_per_case: must be 1 to 99999999, on line 2"
+  expect refusal(heading + "A,Cola,,6,80\n")
+    == "kind: is empty, but must be one of the allowed values (drink, crate), on line 2"
+  expect refusal(heading + "A,Cola,keg,6,80\n")
+    == "kind: must be one of the allowed values (drink, crate), on line 2"
+}

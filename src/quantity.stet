@@ -1,0 +1,48 @@
+// Quantities as messages state them, before the product table turns them into bottles.
+
+// EDIFACT gives a quantity up to 15 digits, so a response couldn't state a larger one.
+pub const max_count = 999_999_999_999_999
+
+pub type Count = Int where 0 <= it <= max_count
+pub type Denominator = Int where 1 <= it <= max_count + 1
+pub type Unit = bottle | case | pallet
+
+// The amount is a fraction, so that 2.5 pallets is exact.
+pub data Quantity { numerator: Count, denominator: Denominator = 1, unit: Unit }
+
+pub table unit_for_code(code: Str) -> Unit? {
+  "" or "BO" or "EA" or "PCE" => :bottle
+  "CS"                        => :case
+  "PF" or "PX"                => :pallet
+  else                        => none
+}
+
+// Reads up to 15 digits. EDIFACT allows either a point or a comma as the decimal mark.
+pub fn Quantity.parse(amount: Str, unit: Unit) -> Quantity? {
+  (whole, after_mark) = amount.cut(if amount.has(',') { ',' } else { '.' })
+  fraction = after_mark else ""
+  digits = whole + fraction
+  if digits.size > 15 { return none }
+
+  Quantity { numerator: try digits.parse_digits(10), denominator: 10.pow(fraction.size), unit }
+}
+
+// Returns none if the result is too large.
+pub fn Quantity.times(self, packs: Count) -> Quantity? {
+  Quantity { ..self, numerator: try Count.of(try @numerator.checked_mul(packs)) }
+}
+
+expect Quantity.parse("0120", :case) == Quantity { numerator: 120, unit: :case }
+
+expect Quantity.parse(each("2.5", "2,5"), :pallet)
+  == Quantity { numerator: 25, denominator: 10, unit: :pallet }
+
+expect Quantity.parse(each("999999999999999", ".999999999999999"), :bottle)?.numerator == max_count
+
+expect Quantity.parse(
+  each("", ".", "-1", "+1", "1e3", "1 ", "1.000,5", "1.0.0", "1000000000000000"),
+  :case,
+) is none
+
+expect Quantity { numerator: 4, unit: :case }.times(3)?.numerator == 12
+expect Quantity { numerator: max_count, unit: :case }.times(each(2, max_count)) is none
