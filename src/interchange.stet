@@ -12,6 +12,12 @@ pub data Message {
   body: List<Segment>,  // all that's between the UNH and the UNT
 }
 
+// Returns the BGM, which has to come first.
+pub fn Message.beginning(self) -> read Segment {
+  if @body.is_empty() or @body[0].tag != "BGM" { fail @header.problem("expected BGM after it") }
+  @body[0]
+}
+
 // Passes on each message of each interchange in the file.
 pub fn each_message(file: [u8], handle: fn(Message) fails Problem) {
   var reader = Reader.new(file)

@@ -14,6 +14,17 @@ pub fn Segment.value(self, element: Int, component: Int = 0) -> Str {
   components.get(component) else ""
 }
 
+// Like `value`, for one that can't be empty.
+pub fn Segment.required(self, name: Str, element: Int, component: Int = 0) -> Text {
+  value = @value(element, component)
+  if value.is_empty() { fail @problem("it needs {name}") }
+  value
+}
+
+pub fn Segment.is_a(self, tag: Str, qualifier: Str) -> Bool {
+  @tag == tag and @value(0) == qualifier
+}
+
 pub fn Segment.problem(self, message: Str) -> Problem {
   Problem { message }.inside("segment {@position} ({@tag})")
 }

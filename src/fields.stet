@@ -1,0 +1,106 @@
+// The segments that orders and dispatch notices have in common.
+import time
+import ./quantity { Quantity, unit_for_code }
+import ./segments { Segment }
+
+// The agency says who issued the id, as 9 does for GS1.
+pub data Party { id: Text, agency: Text }
+
+pub data Heading {
+  number: Text,
+  issued: Moment,  // the sender's own clock, as no zone is given
+  buyer: Party,
+  supplier: Party,
+}
+
+// What a LIN says. The code type is EN for an EAN, for instance.
+pub data Item { number: Int, code: Text, code_type: Text }
+
+// Splits the segments before each one with this tag. The first part is what comes before them all.
+pub fn split_at(segments: [Segment], tag: Str) -> ([Segment], List<[Segment]>) {
+  var parts = List<[Segment]>(), start = 0
+  for at, segment in segments {
+    if segment.tag == tag {
+      parts.push(segments[start..at])
+      start = at
+    }
+  }
+
+  parts.push(segments[start..])
+  before = parts.remove(0)
+  (before, parts)
+}
+
+// Finds the segment with this tag whose first value is the qualifier. Two would be ambiguous.
+pub fn find_one(segments: [Segment], tag: Str, qualifier: Str) -> read Segment? {
+  at = try segments.find_where(segment => segment.is_a(tag, qualifier))
+  if segments[at + 1..].first_where(segment => segment.is_a(tag, qualifier)) is some(second) {
+    fail second.problem("{tag}+{qualifier} is given twice")
+  }
+
+  segments[at]
+}
+
+// Like `find_one`, for a segment that has to be there. If it isn't, `owner` is blamed.
+pub fn need_one(owner: Segment, segments: [Segment], tag: Str, qualifier: Str) -> read Segment {
+  from segments
+
+  find_one(segments, tag, qualifier) else fail owner.problem("it needs {tag}+{qualifier}")
+}
+
+pub fn read_heading(bgm: Segment, header: [Segment]) -> Heading {
+  Heading {
+    number: bgm.required("a document number", 1),
+    issued: read_time(need_one(bgm, header, "DTM", "137")),
+    buyer: read_party(need_one(bgm, header, "NAD", "BY")),
+    supplier: read_party(need_one(bgm, header, "NAD", "SU")),
+  }
+}
+
+fn read_party(nad: Segment) -> Party {
+  Party { id: nad.required("an id", 1), agency: nad.value(1, 2) }
+}
+
+fn read_time(dtm: Segment) -> Moment {
+  parse_time(dtm.value(0, 1), dtm.value(0, 2))
+    else fail dtm.problem("expected a real date, in format 102, 203 or 204")
+}
+
+// The formats are CCYYMMDD, and that with HHMM or HHMMSS after it.
+fn parse_time(digits: Str, format: Str) -> Moment? {
+  if (format, digits.size) is not ("102", 8) | ("203", 12) | ("204", 14) { return none }
+  n = try digits.pad_end(14, '0').parse_digits(10)
+  date = try time.Date.of(n / 10_000_000_000, n / 100_000_000 % 100, n / 1_000_000 % 100)
+  (hour, minute, second) = (n / 10_000 % 100, n / 100 % 100, n % 100)
+  if hour > 23 or minute > 59 or second > 59 { return none }
+  date.start_of_day() + 1h * hour + 1m * minute + 1s * second
+}
+
+pub fn read_line_number(segment: Segment, digits: Str) -> Int {
+  digits.parse_digits(10) else fail segment.problem("the line number must be a whole number")
+}
+
+pub fn read_item(lin: Segment) -> Item {
+  // A sub-line lists goods that its main line has already counted.
+  if not (lin.value(3).is_empty() and lin.value(3, 1).is_empty()) {
+    fail lin.problem("sub-lines aren't supported")
+  }
+
+  Item {
+    number: read_line_number(lin, lin.value(0)),
+    code: lin.required("a product code", 2),
+    code_type: lin.value(2, 1),
+  }
+}
+
+pub fn read_quantity(qty: Segment) -> Quantity {
+  unit = unit_for_code(qty.value(0, 2)) else fail qty.problem("unknown unit \"{qty.value(0, 2)}\"")
+  Quantity.parse(qty.value(0, 1), unit)
+    else fail qty.problem("the quantity must be a number of up to 15 digits, with no sign")
+}
+
+expect parse_time("20270104", "102") == time.parse("2027-01-04T00:00:00Z")
+expect parse_time("202701041530", "203") == time.parse("2027-01-04T15:30:00Z")
+expect parse_time("99991231235959", "204") == time.parse("9999-12-31T23:59:59Z")
+expect parse_time(each("20270229", "2027014", "2027010x", "202701041530"), "102") is none
+expect parse_time(each("20270104240000", "20270104006000", "20270104000060"), "204") is none

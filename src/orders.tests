@@ -1,0 +1,51 @@
+import ./fields { Party }
+import ./samples { only_message, order_text }
+
+const sample =
+  order_text("PO1", "LIN+01++COLA:EN'IMD+F++:::Cola'QTY+59:6'QTY+21:10:CS'LIN+5++GIN'QTY+21:3'")
+
+// Returns why the sample is refused after one change.
+fn refusal(from: Str, to: Str) -> Text {
+  _ = read_order(only_message(sample.replace(from, to))) catch problem { return problem.message }
+  "accepted"
+}
+
+test "an order is read, and segments that aren't needed are skipped" {
+  order = read_order(only_message(sample))
+  expect order.heading.number == "PO1" and "{order.heading.issued}" == "2027-01-04T00:00:00.000Z"
+  expect order.heading.buyer == Party { id: "SHOP", agency: "9" }
+  expect order.heading.supplier == Party { id: "DEPOT", agency: "9" }
+  expect order.lines == [
+    OrderLine {
+      item: Item { number: 1, code: "COLA", code_type: "EN" },
+      quantity: Quantity { numerator: 10, unit: :case },
+    },
+    OrderLine {
+      item: Item { number: 5, code: "GIN", code_type: "" },
+      quantity: Quantity { numerator: 3, unit: :bottle },
+    },
+  ]
+}
+
+test "an order with a wrong heading is refused" {
+  expect refusal("BGM", "FTX") == "segment 2 (UNH): expected BGM after it"
+  expect refusal("PO1+9", "PO1+5") == "segment 3 (BGM): an order's function must be 9 (original)"
+  expect refusal("PO1", "") == "segment 3 (BGM): it needs a document number"
+  expect refusal("DTM+137", "DTM+2") == "segment 3 (BGM): it needs DTM+137"
+  expect refusal(":102", ":718")
+    == "segment 4 (DTM): expected a real date, in format 102, 203 or 204"
+  expect refusal("BY+SHOP", "BY+") == "segment 5 (NAD): it needs an id"
+  expect refusal("NAD+SU", "NAD+BY") == "segment 6 (NAD): NAD+BY is given twice"
+}
+
+test "an order with a wrong line is refused" {
+  expect refusal("LIN+5", "LIN+1") == "segment 11 (LIN): the order already has a line 1"
+  expect refusal("LIN+5", "LIN+A") == "segment 11 (LIN): the line number must be a whole number"
+  expect refusal("GIN", "") == "segment 11 (LIN): it needs a product code"
+  expect refusal("GIN", "GIN+1:1") == "segment 11 (LIN): sub-lines aren't supported"
+  expect refusal("QTY+21:3", "QTY+1:3") == "segment 11 (LIN): it needs QTY+21"
+  expect refusal("QTY+59", "QTY+21") == "segment 10 (QTY): QTY+21 is given twice"
+  expect refusal(":CS", ":LTR") == `segment 10 (QTY): unknown unit "LTR"`
+  expect refusal("21:3", "21:-3")
+    == "segment 12 (QTY): the quantity must be a number of up to 15 digits, with no sign"
+}

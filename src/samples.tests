@@ -1,0 +1,21 @@
+// Builds EDIFACT text for the tests.
+import ./interchange { Message, each_message }
+
+pub const parties = "NAD+BY+SHOP::9'NAD+SU+DEPOT::9'"
+
+// Wraps a message's segments in an interchange, so the first of them is segment 3.
+pub fn enveloped(kind: Str, body: Str) -> Text {
+  count = body.count("'") - body.count("?'") + 2
+  "UNB+UNOC:3+SHOP:14+DEPOT:14+270104:0900+1'UNH+1+{kind}:D:96A:UN'{body}UNT+{count}+1'UNZ+1+1'"
+}
+
+pub fn order_text(number: Str, lines: Str, day: Str = "20270104") -> Text {
+  enveloped("ORDERS", "BGM+220+{number}+9'DTM+137:{day}:102'{parties}{lines}UNS+S'")
+}
+
+pub fn only_message(text: Str) -> Message {
+  var messages = List<Message>()
+  each_message(text, message => messages.push(message))
+  expect messages.size == 1
+  messages.remove(0)
+}
