@@ -13,6 +13,15 @@ pub fn order_text(number: Str, lines: Str, day: Str = "20270104") -> Text {
   enveloped("ORDERS", "BGM+220+{number}+9'DTM+137:{day}:102'{parties}{lines}UNS+S'")
 }
 
+pub fn notice_text(
+  number: Str,
+  contents: Str,
+  function: Str = "9",
+  at: Str = "202701050800",
+) -> Text {
+  enveloped("DESADV", "BGM+351+{number}+{function}'DTM+137:{at}:203'{parties}{contents}")
+}
+
 pub fn only_message(text: Str) -> Message {
   var messages = List<Message>()
   each_message(text, message => messages.push(message))

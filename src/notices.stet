@@ -1,0 +1,157 @@
+// Reads DESADV messages, and follows their nested packing groups.
+import ./fields {
+  Heading, Item, find_one, read_heading, read_item, read_line_number, read_quantity, split_at,
+}
+import ./interchange { Message }
+import ./quantity { Count, Quantity }
+import ./segments { Segment }
+
+pub table Function | code: Str {
+  original         | "9"
+  replacement      | "5"
+  cancellation     | "1"
+}
+
+pub data Notice {
+  heading: Heading,
+  function: Function,
+  replaces: Text?,  // another notice's number, if this one replaces or cancels it
+  lines: List<NoticeLine>,
+}
+
+// What the notice says that some goods are for.
+pub type Reference = line(order: Text, number: Int) | orders(List<Text>) | unnamed
+
+pub data NoticeLine {
+  item: Item,
+  quantity: Quantity,  // the total, over all of its packs
+  reference: Reference,
+  substitute_for: Text?,
+}
+
+// The number of packs in a group, over all of the packs around it. A count that can't be used is
+// only a problem if a line needs it, since most notices give totals.
+type Packs = counted(Count) | unclear | too_many
+
+// What a packing group hands down to its lines, and to the groups inside it.
+data Group { packs: Packs, has_own_count: Bool, reference: Reference }
+
+pub fn read_notice(message: Message) -> Notice {
+  bgm = message.beginning()
+  function = read_function(bgm)
+  (ungrouped, group_sections) = split_at(message.body, "CPS")
+  (header, loose_lines) = split_at(ungrouped, "LIN")
+  heading = read_heading(bgm, header)
+  truck = Group {
+    packs: :counted(1),
+    has_own_count: false,
+    reference: read_reference(header, :unnamed),
+  }
+
+  var lines = loose_lines.map(section => read_line(section, truck)), groups = Map<Text, Group>()
+  for section in group_sections {
+    cps = section[0]
+    id = cps.required("an id", 0)
+    if groups.has(id) { fail cps.problem("there's already a group {id}") }
+
+    // A parent has to come first, so groups can't form a cycle.
+    parent = if cps.value(1).is_empty() {
+      truck
+    } else {
+      groups.get(cps.value(1))
+        else fail cps.problem("its parent {cps.value(1)} doesn't come before it")
+    }
+
+    (packing, line_sections) = split_at(section, "LIN")
+    group = read_group(packing, parent)
+    lines.append(line_sections.map(line => read_line(line, group)))
+    groups[id] = group
+  }
+
+  Notice {
+    heading,
+    function,
+    replaces: if function is :original { none } else { read_replaced(header, heading.number) },
+    lines,
+  }
+}
+
+fn read_function(bgm: Segment) -> Function {
+  if bgm.value(2).is_empty() { return :original }
+  Function.all.first_where(function => function.code == bgm.value(2))
+    else fail bgm.problem("a notice's function must be 9 (original), 5 (replace) or 1 (cancel)")
+}
+
+fn read_replaced(header: [Segment], own_number: Str) -> Text? {
+  rff = try (find_one(header, "RFF", "ACW") else find_one(header, "RFF", "AAK"))
+  number = rff.required("a notice's number", 0, 1)
+  if number == own_number { none } else { number }
+}
+
+fn read_group(packing: [Segment], parent: Group) -> Group {
+  counts = packing.filter(segment => segment.tag == "PAC").map(pac => pac.value(0).parse_digits(10))
+  Group {
+    packs: match counts {
+      [] => parent.packs
+      [some(count)] => parent.packs.times(count)
+      else => :unclear
+    },
+    has_own_count: not counts.is_empty(),
+    reference: read_reference(packing, parent.reference),
+  }
+}
+
+fn Packs.times(self, count: Int) -> Packs {
+  :counted(outer) = self else return self
+  product = outer.checked_mul(count) else return :too_many
+  :counted(Count.of(product) else return :too_many)
+}
+
+// The innermost reference wins: a line's own, then its groups', and then the header's.
+fn read_reference(segments: [Segment], inherited: Reference) -> Reference {
+  named = segments.filter(segment => segment.is_a("RFF", "ON"))
+  numbers = named.map(rff => rff.required("an order number", 0, 1))
+  reference: Reference = if named.is_empty() { inherited } else { :orders(Set.of(numbers).keys()) }
+
+  with_line = segments.filter(
+    segment => segment.is_a("RFF", "LI")
+      or (segment.is_a("RFF", "ON") and segment.value(0, 2) != "")
+  )
+  [rff, ..] = with_line else return reference
+  if with_line.size > 1 {
+    fail with_line[1].problem("only one order line can be named")
+  }
+
+  // RFF+LI has its number in either place, depending on the sender.
+  digits = if rff.value(0, 2).is_empty() { rff.value(0, 1) } else { rff.value(0, 2) }
+  match reference {
+    :orders([order]) | :line(order, _) => :line(order, read_line_number(rff, digits))
+    else => fail rff.problem("a line number needs exactly one order")
+  }
+}
+
+fn read_line(section: [Segment], group: Group) -> NoticeLine {
+  NoticeLine {
+    item: read_item(section[0]),
+    quantity: read_total(section, group),
+    reference: read_reference(section, group.reference),
+    substitute_for: find_one(section, "PIA", "4").map(pia => pia.required("a product code", 1)),
+  }
+}
+
+fn read_total(section: [Segment], group: Group) -> Quantity {
+  if find_one(section, "QTY", "12") is some(total) { return read_quantity(total) }
+
+  qty = find_one(section, "QTY", "52") else fail section[0].problem("it needs QTY+12 or QTY+52")
+  if not group.has_own_count {
+    fail qty.problem("a quantity per pack needs a PAC in its group")
+  }
+
+  total = match group.packs {
+    :counted(packs) => read_quantity(qty).times(packs)
+    :too_many => none
+    :unclear => fail qty.problem("a group around it has several PACs, or one without a count")
+  }
+
+  total else fail qty.problem("over all of its packs, it comes to more than 15 digits")
+}

@@ -1,0 +1,84 @@
+import ./samples { notice_text, only_message }
+
+// The contents start at segment 7.
+fn notice(contents: Str, function: Str = "9") -> Notice {
+  read_notice(only_message(notice_text("DN2", contents, function)))
+}
+
+fn totals(contents: Str) -> List<Int> {
+  notice(contents).lines.map(line => Int(line.quantity.numerator))
+}
+
+fn refusal(contents: Str, function: Str = "9") -> Text {
+  _ = notice(contents, function) catch problem { return problem.message }
+  "accepted"
+}
+
+const goods = "LIN+1++COLA'QTY+12:5'"
+const per_pack = "LIN+1++COLA'QTY+52:5'"
+
+test "a quantity per pack is multiplied by its own group and those around it" {
+  pallets = "CPS+1'CPS+2+1'PAC+2++201'{per_pack}"
+  cases = "CPS+3+2'CPS+4+3'PAC+40++CT'{per_pack}CPS+5+2'PAC+3++CT'{per_pack}"
+  expect totals("{pallets}{cases}CPS+6+1'PAC+7++CT'{per_pack}") == [10, 400, 30, 35]
+}
+
+test "a despatched quantity is a total, whatever the packs say" {
+  expect totals("{goods}CPS+1'PAC+2'CPS+2+1'PAC+1'PAC+20'{goods}QTY+52:9'") == [5, 5]
+}
+
+test "groups can nest very deeply" {
+  var contents = "CPS+0'PAC+3'"
+  for id in 1..=20_000 { contents.add("CPS+{id}+{id - 1}'PAC+1'") }
+  expect totals(contents + per_pack) == [15]
+}
+
+test "wrong packing is refused" {
+  expect refusal("CPS+1'CPS+1'") == "segment 8 (CPS): there's already a group 1"
+  expect refusal("CPS+1+1'") == "segment 7 (CPS): its parent 1 doesn't come before it"
+  expect refusal("LIN+1++COLA'") == "segment 7 (LIN): it needs QTY+12 or QTY+52"
+  expect refusal("CPS+1'PAC+2'CPS+2+1'{per_pack}")
+    == "segment 11 (QTY): a quantity per pack needs a PAC in its group"
+  expect refusal("CPS+1'{each("PAC+1'PAC+2'", "PAC+x'FTX'")}CPS+2+1'PAC+2'{per_pack}")
+    == "segment 13 (QTY): a group around it has several PACs, or one without a count"
+  expect refusal(
+    "CPS+1'PAC+99999999'CPS+2+1'PAC+{each(9_999_999, 99_999_999, Int.max_value())}'{per_pack}"
+  ) == "segment 12 (QTY): over all of its packs, it comes to more than 15 digits"
+}
+
+test "the innermost reference wins" {
+  contents = "RFF+ON:A'RFF+ON:B'RFF+ON:A'{goods}"
+    + "CPS+1'RFF+ON:C'CPS+2+1'{goods}{goods}RFF+ON:D:07'{goods}RFF+LI:2'{goods}RFF+ON:E'RFF+LI::3'"
+    + "CPS+3'{goods}"
+  expect notice(contents).lines.map(line => line.reference) == [
+    :orders(["A", "B"]),
+    :orders(["C"]),
+    :line("D", 7),
+    :line("C", 2),
+    :line("E", 3),
+    :orders(["A", "B"]),
+  ]
+  expect notice(goods).lines[0].reference == :unnamed
+}
+
+test "an unclear reference is refused" {
+  expect refusal("{goods}RFF+ON:A:1'RFF+ON:A:2'")
+    == "segment 10 (RFF): only one order line can be named"
+  expect refusal("{goods}RFF+ON:A:1'RFF+ON:B'")
+    == "segment 9 (RFF): a line number needs exactly one order"
+  expect refusal("{goods}RFF+LI:1'") == "segment 9 (RFF): a line number needs exactly one order"
+  expect refusal("{goods}RFF+ON'") == "segment 9 (RFF): it needs an order number"
+}
+
+test "a line can say what it stands in for" {
+  expect notice("{goods}PIA+1+X'{goods}PIA+4+GIN:EN'").lines.map(line => line.substitute_for)
+    == [none, "GIN"]
+}
+
+test "only a replacement or a cancellation replaces another notice" {
+  expect notice("RFF+{each("ACW", "AAK")}:DN1'", each("5", "1")).replaces == "DN1"
+  expect notice("RFF+ACW:DN2'", "5").replaces is none
+  expect notice("RFF+ACW:DN1'", each("9", "")).replaces is none
+  expect refusal("", "4")
+    == "segment 3 (BGM): a notice's function must be 9 (original), 5 (replace) or 1 (cancel)"
+}
