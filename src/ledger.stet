@@ -1,0 +1,106 @@
+// The record of which shipped bottles are credited to which order lines. Whatever the matching
+// tries, the claims on Ledger hold.
+import time { Date }
+import ./notices { Reference }
+import ./products { Product }
+import ./quantity { Count }
+
+// An order line, counted in bottles or crates.
+pub data Line { buyer: Text, order: Text, number: Int, day: Date, product: Product, count: Count }
+
+// A notice's line, counted in bottles or crates.
+pub data Shipment {
+  buyer: Text,
+  notice: Text,
+  number: Int,
+  day: Date,
+  product: Product,
+  count: Count,
+  reference: Reference,
+  substitute_for: Text?,
+}
+
+// `shipment` and `line` are positions in the ledger's lists.
+pub data Credit { shipment: Size, line: Size, bottles: Count }
+
+// Returns the code of the ordered product that these goods are meant for.
+pub fn Shipment.meant_for(self) -> Str {
+  if @substitute_for is some(code) { code } else { @product.code }
+}
+
+pub fn Shipment.may_fill(self, line: Line) -> Bool {
+  if @product.kind is :crate or line.product.kind is :crate or @buyer != line.buyer { return false }
+
+  match @reference {
+    :line(order, number) => order == line.order and number == line.number
+    :orders(orders) => orders.has(line.order) and @meant_for() == line.product.code
+    // Otherwise an old surplus would hide a new order's shortage.
+    :unnamed => line.day <= @day and @meant_for() == line.product.code
+  }
+}
+
+pub type Ledger {
+  pub readonly lines: List<Line>,
+  pub readonly shipments: List<Shipment>,
+  pub readonly owed: List<Count>,  // for each line
+  pub readonly left: List<Count>,  // for each shipment, what isn't credited
+  pub readonly credits: List<Credit>,
+}
+  claim @owed.size == @lines.size and @left.size == @shipments.size
+
+  // Each shipped bottle is either credited once or left over.
+  claim every at, shipment in @shipments {
+    credited_from(@credits, at) + @left[at] == shipment.count
+  }
+
+  // Each ordered bottle is either filled once or still owed.
+  claim every at, line in @lines { credited_to(@credits, at) + @owed[at] == line.count }
+
+  claim every credit in @credits {
+    credit.bottles > 0
+      and credit.shipment < @shipments.size
+      and credit.line < @lines.size
+      and does_no_harm(@shipments[credit.shipment], @lines[credit.line])
+  }
+
+spec fn credited_from(credits: [Credit], shipment: Int) -> Int {
+  credits.sum(credit => if credit.shipment == shipment { credit.bottles } else { 0 })
+}
+
+spec fn credited_to(credits: [Credit], line: Int) -> Int {
+  credits.sum(credit => if credit.line == line { credit.bottles } else { 0 })
+}
+
+// Only drinks are credited, only to their buyer, and never against what the notice says.
+spec fn does_no_harm(shipment: Shipment, line: Line) -> Bool {
+  if shipment.product.kind is not :drink or line.product.kind is not :drink { return false }
+  if shipment.buyer != line.buyer { return false }
+  if shipment.reference is :line(order, number) {
+    return order == line.order and number == line.number
+  }
+
+  if shipment.reference is :orders(orders) and not orders.has(line.order) { return false }
+  shipment.product.code == line.product.code or shipment.substitute_for == line.product.code
+}
+
+pub fn Ledger.new(take lines: List<Line>, take shipments: List<Shipment>) -> Ledger {
+  owed = lines.map(line => line.count)
+  left = shipments.map(shipment => shipment.count)
+  Ledger { lines, shipments, owed, left, credits: [] }
+}
+
+// Credits as much of the shipment to the line as it can take, which may be nothing.
+pub fn Ledger.credit(edit self, shipment: Size, line: Size) {
+  require shipment < @shipments.size and line < @lines.size
+
+  bottles = min(@left[shipment], @owed[line])
+  if bottles == 0 or not @shipments[shipment].may_fill(@lines[line]) { return }
+
+  @left[shipment] -= bottles
+  @owed[line] -= bottles
+  @credits.push(Credit { shipment, line, bottles })
+}
+
+pub fn Ledger.is_substitution(self, credit: Credit) -> Bool {
+  @shipments[credit.shipment].product.code != @lines[credit.line].product.code
+}
