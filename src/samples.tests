@@ -1,5 +1,15 @@
 // Builds EDIFACT text for the tests.
+import ./inbox { Inbox }
 import ./interchange { Message, each_message }
+import ./products { Catalog }
+import ./statement { Statement, reconcile }
+
+pub const product_table = """
+  code,name,kind,bottles_per_case,cases_per_pallet
+  COLA,Cola,drink,6,80
+  GIN,Gin,drink,12,50
+  CRATE,Crate,crate,,40
+  """
 
 pub const parties = "NAD+BY+SHOP::9'NAD+SU+DEPOT::9'"
 
@@ -27,4 +37,10 @@ pub fn only_message(text: Str) -> Message {
   each_message(text, message => messages.push(message))
   expect messages.size == 1
   messages.remove(0)
+}
+
+pub fn statement_for(files: [Text]) -> Statement {
+  var inbox = Inbox()
+  for file in files { inbox.add_file(file) }
+  reconcile(Catalog.parse(product_table), inbox)
 }

@@ -1,0 +1,134 @@
+// Compares an inbox's orders with its notices, and says where each order stands.
+import time
+import ./fields { Heading, Item }
+import ./inbox { Inbox }
+import ./interchange { Route }
+import ./ledger { Ledger, Line, Shipment }
+import ./matching
+import ./notices { Notice }
+import ./orders { Order }
+import ./products { Catalog, Product }
+import ./quantity { Count, Quantity }
+import ./revisions
+
+pub data Statement { orders: List<OrderStatus> }
+pub data OrderStatus { route: Route, heading: Heading, lines: List<LineStatus> }
+
+pub data LineStatus {
+  item: Item,
+  product: Product,
+  ordered: Count,
+  owed: Count,  // Crates are never owed.
+  deliveries: List<Delivery>,
+}
+
+pub data Delivery { notice: Text, bottles: Count, substitute: Product? }
+
+pub fn LineStatus.delivered(self) -> Int { @deliveries.sum(delivery => delivery.bottles) }
+
+pub fn LineStatus.substituted(self) -> Int {
+  @deliveries.sum(delivery => if delivery.substitute is none { 0 } else { delivery.bottles })
+}
+
+pub fn reconcile(catalog: Catalog, inbox: Inbox) -> Statement {
+  var orders = inbox.orders.values()
+  orders.sort_by(
+    order => (order.heading.issued, order.heading.number[..], order.heading.buyer.id[..])
+  )
+  for edit order in orders { order.lines.sort_by(line => line.item.number) }
+
+  // Only notices that count are converted, so a replacement can mend a wrong product or unit.
+  fates = revisions.fates(inbox.notices)
+  var counted = List<read Notice>()
+  for at, notice in inbox.notices {
+    if fates[at] is :counts { counted.push(notice) }
+  }
+
+  counted.sort_by(
+    notice => (notice.heading.issued, notice.heading.number[..], notice.heading.supplier.id[..])
+  )
+
+  ledger = matching.assign(
+    orders.flat_map(order => lines_of(order, catalog)),
+    counted.flat_map(notice => shipments_of(notice, catalog)),
+  )
+
+  Statement { orders: statuses(orders, ledger) }
+}
+
+fn convert(catalog: Catalog, document: Str, item: Item, quantity: Quantity) -> (Product, Count) {
+  {
+    product = catalog.find(item.code)
+    (product, product.count(quantity))
+  } catch problem {
+    fail problem.inside("{document}, line {item.number}")
+  }
+}
+
+fn lines_of(order: Order, catalog: Catalog) -> List<Line> {
+  heading = order.heading
+  document = "order {heading.number}"
+  order.lines.map(line => {
+    (product, count) = convert(catalog, document, line.item, line.quantity)
+    Line {
+      buyer: heading.buyer.id,
+      order: heading.number,
+      number: line.item.number,
+      day: time.date(heading.issued),
+      product,
+      count,
+    }
+  })
+}
+
+fn shipments_of(notice: Notice, catalog: Catalog) -> List<Shipment> {
+  heading = notice.heading
+  document = "notice {heading.number}"
+  notice.lines.map(line => {
+    (product, count) = convert(catalog, document, line.item, line.quantity)
+    Shipment {
+      buyer: heading.buyer.id,
+      notice: heading.number,
+      number: line.item.number,
+      day: time.date(heading.issued),
+      product,
+      count,
+      reference: line.reference,
+      substitute_for: line.substitute_for,
+    }
+  })
+}
+
+// The ledger's lines are those of the orders, one after another.
+fn statuses(orders: [Order], ledger: Ledger) -> List<OrderStatus> {
+  var deliveries = List.filled(ledger.lines.size, List<Delivery>())
+  for credit in ledger.credits {
+    shipment = ledger.shipments[credit.shipment]
+    deliveries[credit.line].push(Delivery {
+      notice: shipment.notice,
+      bottles: credit.bottles,
+      substitute: if ledger.is_substitution(credit) { shipment.product } else { none },
+    })
+  }
+
+  var found = List<OrderStatus>(), at = 0
+  for order in orders {
+    var lines = List<LineStatus>()
+    for order_line in order.lines {
+      line = ledger.lines[at]
+      lines.push(LineStatus {
+        item: order_line.item,
+        product: line.product,
+        ordered: line.count,
+        owed: if line.product.kind is :crate { 0 } else { ledger.owed[at] },
+        deliveries: replace(edit deliveries[at], []),
+      })
+
+      at += 1
+    }
+
+    found.push(OrderStatus { route: order.route, heading: order.heading, lines })
+  }
+
+  found
+}
