@@ -30,6 +30,11 @@ pub fn LineStatus.substituted(self) -> Int {
   @deliveries.sum(delivery => if delivery.substitute is none { 0 } else { delivery.bottles })
 }
 
+// Returns the numbers of the notices that filled some of the line, each once.
+pub fn LineStatus.notices(self) -> List<Text> {
+  Set.of(@deliveries.map(delivery => delivery.notice)).keys()
+}
+
 pub fn reconcile(catalog: Catalog, inbox: Inbox) -> Statement {
   var orders = inbox.orders.values()
   orders.sort_by(

@@ -1,0 +1,66 @@
+// The report for people. Text from the input may hold control characters, which are never printed.
+import printf
+import time
+import unicode
+import ./statement { LineStatus, OrderStatus, Statement }
+
+pub fn report(statement: Statement) -> Text {
+  var sections = statement.orders.map(order => order_section(order))
+  sections.push(summary(statement.orders))
+  sections.join("\n")
+}
+
+fn order_section(order: OrderStatus) -> Text {
+  heading = order.heading
+  owed = owed_on(order)
+  standing = if owed == 0 { "complete" } else { "{bottles(owed)} owed" }
+  var text = plain(
+    "Order {heading.number} of {time.date(heading.issued)} from {heading.buyer.id}: {standing}"
+  )
+
+  var rows: List<List<Text>> = [
+    ["Line", "Code", "Product", "Ordered", "Shipped", "Substituted", "Owed", "Notices"],
+  ]
+  rows.append(order.lines.map(line => line_row(line)))
+  text.add(unicode.format_table(rows, [:right, :left, :left, :right, :right, :right, :right]))
+  for line in order.lines {
+    for delivery in line.deliveries {
+      product = delivery.substitute else continue
+      text.add(
+        plain(
+          "Line {line.item.number}: {delivery.notice} substituted {bottles(delivery.bottles)} of {product.name} ({product.code})"
+        )
+      )
+    }
+  }
+
+  text
+}
+
+fn line_row(line: LineStatus) -> List<Text> {
+  start: List<Text> = ["{line.item.number}", line.product.code, line.product.name]
+  if line.product.kind is :crate { return start + ["{line.ordered} crates", "-", "-", "-"] }
+
+  start + [
+    "{line.ordered}",
+    "{line.delivered() - line.substituted()}",
+    "{line.substituted()}",
+    "{line.owed}",
+    line.notices().join(" "),
+  ]
+}
+
+fn summary(orders: [OrderStatus]) -> Text {
+  short = orders.count(order => owed_on(order) > 0)
+  owed = orders.sum(order => owed_on(order))
+  "{orders.size.with_noun("order", "orders")}, {short} short, {bottles(owed)} owed\n"
+}
+
+// Enough lines of 15 digits would overflow an Int.
+fn owed_on(order: OrderStatus) -> i128 { order.lines.sum(line => i128(line.owed)) }
+
+fn bottles(count: i128) -> Text {
+  if count == 1 { "1 bottle" } else { "{count} bottles" }
+}
+
+fn plain(line: Str) -> Text { printf.replace_control_chars(line) + "\n" }
