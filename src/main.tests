@@ -30,6 +30,31 @@ test "the report shows shortages and substitutions" with scenarios {
   })
 }
 
+test "the report lists what wasn't credited, and the notices that don't count" with scenarios {
+  expected = """
+    Shipped but not credited
+    Buyer  Notice  Line  Code  Product  Count  Reason
+    SHOP   DN3        1  GIN   Gin          5  not ordered
+    SHOP   DN3        2  GIN   Gin          6  order PO7 wasn't found
+    SHOP   DN3        3  GIN   Gin          7  order PO1 has no drink on line 2
+
+    Notices that don't count
+    DN1 of 2027-01-05 08:00:00 was canceled by DN2 of 2027-01-05 09:15:00
+
+    1 order, 1 short, 60 bottles owed
+
+    """
+  strays = "LIN+1++GIN'QTY+12:5'LIN+2++GIN'QTY+12:6'RFF+ON:PO7'LIN+3++GIN'QTY+12:7'RFF+ON:PO1:2'"
+  with_tool(() => {
+    write_file(
+      "more",
+      notice_text("DN2", "RFF+ACW:DN1'", "1", "202701050915") + notice_text("DN3", strays),
+    )
+    result = run_command("-p p.csv truck more order truck")
+    expect result.stdout.cut_text("\n\n").1 == expected
+  })
+}
+
 test "wrong input is named, and nothing is printed" with scenarios {
   with_tool(() => {
     write_file("cut", truck[..truck.size - 8])

@@ -2,10 +2,14 @@
 import printf
 import time
 import unicode
-import ./statement { LineStatus, OrderStatus, Statement }
+import ./fields { Heading }
+import ./leftovers { Leftover, Reason }
+import ./statement { LineStatus, OrderStatus, Statement, Superseded }
 
 pub fn report(statement: Statement) -> Text {
   var sections = statement.orders.map(order => order_section(order))
+  if not statement.leftovers.is_empty() { sections.push(leftover_section(statement.leftovers)) }
+  if not statement.superseded.is_empty() { sections.push(superseded_section(statement.superseded)) }
   sections.push(summary(statement.orders))
   sections.join("\n")
 }
@@ -48,6 +52,48 @@ fn line_row(line: LineStatus) -> List<Text> {
     "{line.owed}",
     line.notices().join(" "),
   ]
+}
+
+fn leftover_section(leftovers: [Leftover]) -> Text {
+  var rows: List<List<Text>> = [["Buyer", "Notice", "Line", "Code", "Product", "Count", "Reason"]]
+  for leftover in leftovers {
+    shipment = leftover.shipment
+    rows.push([
+      shipment.buyer,
+      shipment.notice,
+      "{shipment.number}",
+      shipment.product.code,
+      shipment.product.name,
+      "{leftover.count}",
+      explanation(leftover.reason),
+    ])
+  }
+
+  "Shipped but not credited\n"
+    + unicode.format_table(rows, [:left, :left, :right, :left, :left, :right])
+}
+
+fn explanation(reason: Reason) -> Text {
+  match reason {
+    :crates => "returnable crates"
+    :surplus => "more than was ordered"
+    :not_ordered => "not ordered"
+    :unknown_order(order) => "order {order} wasn't found"
+    :unknown_line(order, number) => "order {order} has no drink on line {number}"
+  }
+}
+
+fn superseded_section(superseded: [Superseded]) -> Text {
+  lines = superseded.map(one => {
+    verb = if one.is_canceled { "canceled" } else { "replaced" }
+    plain("{version(one.notice)} was {verb} by {version(one.by)}")
+  })
+
+  "Notices that don't count\n" + lines.join("")
+}
+
+fn version(heading: Heading) -> Text {
+  "{heading.number} of {time.date(heading.issued)} {time.time_of_day(heading.issued)}"
 }
 
 fn summary(orders: [OrderStatus]) -> Text {

@@ -4,14 +4,23 @@ import ./fields { Heading, Item }
 import ./inbox { Inbox }
 import ./interchange { Route }
 import ./ledger { Ledger, Line, Shipment }
+import ./leftovers { Leftover, leftovers }
 import ./matching
 import ./notices { Notice }
 import ./orders { Order }
 import ./products { Catalog, Product }
 import ./quantity { Count, Quantity }
-import ./revisions
+import ./revisions { Fate }
 
-pub data Statement { orders: List<OrderStatus> }
+pub data Statement {
+  orders: List<OrderStatus>,
+  leftovers: List<Leftover>,
+  superseded: List<Superseded>,
+}
+
+// A notice that doesn't count, and the one that has the last word instead.
+pub data Superseded { notice: Heading, by: Heading, is_canceled: Bool }
+
 pub data OrderStatus { route: Route, heading: Heading, lines: List<LineStatus> }
 
 pub data LineStatus {
@@ -37,9 +46,7 @@ pub fn LineStatus.notices(self) -> List<Text> {
 
 pub fn reconcile(catalog: Catalog, inbox: Inbox) -> Statement {
   var orders = inbox.orders.values()
-  orders.sort_by(
-    order => (order.heading.issued, order.heading.number[..], order.heading.buyer.id[..])
-  )
+  orders.sort_by(order => turn(order.heading))
   for edit order in orders { order.lines.sort_by(line => line.item.number) }
 
   // Only notices that count are converted, so a replacement can mend a wrong product or unit.
@@ -49,16 +56,39 @@ pub fn reconcile(catalog: Catalog, inbox: Inbox) -> Statement {
     if fates[at] is :counts { counted.push(notice) }
   }
 
-  counted.sort_by(
-    notice => (notice.heading.issued, notice.heading.number[..], notice.heading.supplier.id[..])
-  )
+  counted.sort_by(notice => turn(notice.heading))
 
   ledger = matching.assign(
     orders.flat_map(order => lines_of(order, catalog)),
     counted.flat_map(notice => shipments_of(notice, catalog)),
   )
 
-  Statement { orders: statuses(orders, ledger) }
+  Statement {
+    orders: statuses(orders, ledger),
+    leftovers: leftovers(ledger, inbox.orders.keys()),
+    superseded: superseded(inbox.notices, fates),
+  }
+}
+
+// Documents are taken oldest first, and ties never depend on the order of the files.
+fn turn(heading: Heading) -> (Moment, Str, Str, Str) {
+  (heading.issued, heading.number, heading.buyer.id, heading.supplier.id)
+}
+
+fn superseded(notices: [Notice], fates: [Fate]) -> List<Superseded> {
+  var found = List<Superseded>()
+  for at, fate in fates {
+    :superseded(by) = fate else continue
+    found.push(Superseded {
+      notice: notices[at].heading,
+      by: notices[by].heading,
+      is_canceled: fates[by] is :cancels,
+    })
+  }
+
+  found.sort_by(one => turn(one.notice))
+  found.dedup()
+  found
 }
 
 fn convert(catalog: Catalog, document: Str, item: Item, quantity: Quantity) -> (Product, Count) {

@@ -1,0 +1,78 @@
+// Explains the shipped goods that no order line was credited with.
+import time { Date }
+import ./ledger { Ledger, Shipment }
+import ./quantity { Count }
+
+pub type Reason =
+  | crates
+  | surplus
+  | not_ordered
+  | unknown_order(Text)
+  | unknown_line(order: Text, number: Int)
+
+pub data Leftover { shipment: Shipment, count: Count, reason: Reason }
+
+// What the buyers asked for. Each key starts with the buyer.
+data Requests {
+  orders: Set<(Text, Text)>,
+  drink_lines: Set<(Text, Text, Int)>,
+  order_codes: Set<(Text, Text, Text)>,
+  first_ordered: Map<(Text, Text), Date>,
+}
+
+// `orders` has each order's buyer and number, since one without lines isn't in the ledger.
+pub fn leftovers(ledger: Ledger, orders: [(Text, Text)]) -> List<Leftover> {
+  requests = Requests.of(ledger, orders)
+  var found = List<Leftover>()
+  for at, shipment in ledger.shipments {
+    count = ledger.left[at]
+    if count > 0 {
+      found.push(Leftover { shipment, count, reason: requests.reason_for(shipment) })
+    }
+  }
+
+  found
+}
+
+fn Requests.of(ledger: Ledger, orders: [(Text, Text)]) -> Requests {
+  var requests = Requests {
+    orders: Set.of(orders),
+    drink_lines: Set(),
+    order_codes: Set(),
+    first_ordered: Map(),
+  }
+
+  for line in ledger.lines {
+    if line.product.kind is :crate { continue }
+    requests.drink_lines.add((line.buyer, line.order, line.number))
+    requests.order_codes.add((line.buyer, line.order, line.product.code))
+    edit first = requests.first_ordered.get_or_insert((line.buyer, line.product.code), line.day)
+    if line.day < first { first = line.day }
+  }
+
+  requests
+}
+
+fn Requests.reason_for(self, shipment: Shipment) -> Reason {
+  if shipment.product.kind is :crate { return :crates }
+
+  buyer = shipment.buyer
+  code: Text = shipment.meant_for()
+  was_ordered = match shipment.reference {
+    :line(order, number) => {
+      if not @orders.has((buyer, order)) { return :unknown_order(order) }
+      if not @drink_lines.has((buyer, order, number)) { return :unknown_line(order, number) }
+      true
+    }
+    :orders(orders) => {
+      if orders.first_where(order => not @orders.has((buyer, order))) is some(order) {
+        return :unknown_order(order)
+      }
+
+      orders.any(order => @order_codes.has((buyer, order, code)))
+    }
+    :unnamed => @first_ordered.get((buyer, code)) is some(day) and day <= shipment.day
+  }
+
+  if was_ordered { :surplus } else { :not_ordered }
+}
