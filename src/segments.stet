@@ -98,3 +98,25 @@ fn tagged(position: Int, take elements: List<List<Text>>) -> Segment {
 
   Segment { position, tag, elements }
 }
+
+// Says that a file uses the default separators, as `encode` does.
+pub const default_advice = "UNA:+.? '\n"
+
+// Returns one segment on a line of its own, in Latin-1. The values can't hold other characters.
+pub fn encode(tag: Str, elements: [List<Text>]) -> List<u8> {
+  var out = copy tag.bytes
+  for components in elements {
+    out.push('+')
+    used = (components.find_last_where(value => not value.is_empty()) else 0) + 1
+    for at, value in components.first_items(used) {
+      if at > 0 { out.push(':') }
+      for char in value.chars {
+        if char is '+' | ':' | '?' | '\'' { out.push('?') }
+        out.push(u8(Int(char)))
+      }
+    }
+  }
+
+  out.extend("'\n")
+  out
+}

@@ -50,3 +50,16 @@ test "broken syntax is refused" {
   expect refusal("UNA:+.") == "UNA needs six characters"
   expect refusal("UNA::.? '") == "UNA gives one character two jobs"
 }
+
+test "a segment is written with escapes, and without empty components at an element's end" {
+  expect encode("NAD", [["BY"], [], ["d'á+:?", "", "9"], ["x", "", ""]])
+    == concat(["NAD+BY++d?'", [0xe1], "?+?:??::9+x'\n"])
+}
+
+test "any value that's written reads back the same" (first: List<u8>, second: List<u8>) {
+  values =
+    [first, second].map(bytes => Text.from_latin1(bytes.filter(byte => byte is not '\r' | '\n')))
+  [segment] =
+    read_all(concat([default_advice, encode("FTX", [values, values])])) else panic("one segment")
+  expect [segment.value(each(0, 1), 0), segment.value(1, 1)] == [values[0][..], values[1][..]]
+}

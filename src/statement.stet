@@ -16,6 +16,7 @@ pub data Statement {
   orders: List<OrderStatus>,
   leftovers: List<Leftover>,
   superseded: List<Superseded>,
+  as_of: Moment,  // the time of the latest message
 }
 
 // A notice that doesn't count, and the one that has the last word instead.
@@ -67,7 +68,15 @@ pub fn reconcile(catalog: Catalog, inbox: Inbox) -> Statement {
     orders: statuses(orders, ledger),
     leftovers: leftovers(ledger, inbox.orders.keys()),
     superseded: superseded(inbox.notices, fates),
+    as_of: latest_time(inbox),
   }
+}
+
+// With no messages there are no responses to date, so any time will do.
+fn latest_time(inbox: Inbox) -> Moment {
+  times = inbox.orders.map((_, order) => order.heading.issued)
+    + inbox.notices.map(notice => notice.heading.issued)
+  times.max() else Moment.epoch()
 }
 
 // Documents are taken oldest first, and ties never depend on the order of the files.

@@ -1,0 +1,66 @@
+import ./samples { notice_text, only_message, order_text, statement_for }
+
+const order =
+  order_text("PO?+1", "LIN+1++COLA:EN'QTY+21:10:CS'LIN+2++GIN'QTY+21:3'LIN+3++CRATE'QTY+21:10'")
+
+fn response_to(shipped: Str) -> Text {
+  statement = statement_for([order, notice_text("DN1", shipped)])
+  Text.from_latin1(response(statement.orders[0], statement.as_of))
+}
+
+fn reference_in(text: Str) -> Text { only_message(text).beginning().value(1) }
+
+test "a response says what was ordered, shipped, substituted and is owed" {
+  text = response_to("LIN+1++COLA'QTY+12:40'LIN+2++GIN'PIA+4+COLA'QTY+12:12'LIN+3++GIN'QTY+12:3'")
+  expect text.replace(reference_in(text), "REF") == """
+    UNA:+.? '
+    UNB+UNOC:3+DEPOT:14+SHOP:14+270105:0800+REF'
+    UNH+1+ORDRSP:D:96A:UN'
+    BGM+231+REF+4'
+    DTM+137:202701050800:203'
+    RFF+ON:PO?+1'
+    NAD+BY+SHOP::9'
+    NAD+SU+DEPOT::9'
+    LIN+1+3+COLA:EN'
+    PIA+3+GIN'
+    QTY+21:60:BO'
+    QTY+12:52:BO'
+    QTY+83:8:BO'
+    RFF+AAK:DN1'
+    LIN+2+5+GIN'
+    QTY+21:3:BO'
+    QTY+12:3:BO'
+    QTY+83:0:BO'
+    RFF+AAK:DN1'
+    LIN+3+4+CRATE'
+    QTY+21:10:PCE'
+    UNS+S'
+    CNT+2:3'
+    UNT+22+1'
+    UNZ+1+REF'
+
+    """
+}
+
+test "an order is only accepted without amendment if it came in full, as it was ordered" {
+  gin = "LIN+9++GIN'QTY+12:3'"
+  function_for = [
+    ("LIN+1++COLA'QTY+12:60'", "29"),
+    ("LIN+1++COLA'QTY+12:59'", "4"),
+    ("LIN+1++GIN'PIA+4+COLA'QTY+12:60'", "4"),
+  ]
+
+  for (cola, function) in function_for {
+    expect only_message(response_to(cola + gin)).beginning().value(2) == function
+  }
+}
+
+test "the reference changes when the response does" {
+  expect reference_in(response_to("")) == reference_in(response_to("LIN+1++CRATE'QTY+12:1'"))
+  expect reference_in(response_to("")) != reference_in(response_to("LIN+1++COLA'QTY+12:1'"))
+}
+
+test "a file's name can't hold a path, or be shared by two orders" {
+  heading = statement_for([order]).orders[0].heading
+  expect file_name(Heading { ..heading, number: "../a_b-1" }) == "SHOP_%2E%2E%2Fa%5Fb-1.edi"
+}
