@@ -1,4 +1,4 @@
-// segmatch --products FILE MESSAGES...
+// segmatch --products CSV --out FOLDER FILE...
 //
 // This is the only module that touches files.
 import cli
@@ -8,17 +8,22 @@ import ./inbox { Inbox }
 import ./problem { Problem }
 import ./products { Catalog }
 import ./report { report }
+import ./response { file_name, response }
 import ./statement { Statement, reconcile }
 
-// Compares EDIFACT orders with their dispatch notices, and prints what is still owed.
+// Compares EDIFACT orders with their dispatch notices, prints what is still owed, and writes a
+// response to each order.
 data Options {
   products: cli.File,  // the product table, as CSV
+  out: cli.File,       // where to write the responses
   files: Files,        // interchanges of ORDERS and DESADV messages, in any order
 }
 
 type Files = List<cli.File> where it.size > 0, "name at least one EDIFACT file"
 
-Options is cli.Cli { products as "-p --products CSV", files as "FILE" }
+Options is cli.Cli {
+  products as "-p --products CSV", out as "-o --out FOLDER", files as "FILE"
+}
 
 fn read_catalog(file: cli.File) -> Catalog {
   bytes = io.read(file.path())
@@ -37,6 +42,19 @@ fn read_statement(options: Options) -> Statement {
   reconcile(catalog, inbox)
 }
 
+// A response could replace an input that's in its folder.
+fn input_in_out_folder(options: Options) -> cli.File? {
+  inputs = [options.products] + options.files
+  inputs.first_where(file => io.is_within(file.path(), options.out.path()))
+}
+
+fn save_responses(statement: Statement, folder: Path) {
+  io.make_folders(folder)
+  for order in statement.orders {
+    io.save("{folder}/{file_name(order.heading)}", response(order, statement.as_of))
+  }
+}
+
 // Prints the message on standard error, with any control characters escaped, and returns the code.
 fn report_error(exit_code: u8, message: Str) -> u8 {
   io.report(exit_code, "segmatch: {system.unquoted_line(message)}")
@@ -44,11 +62,20 @@ fn report_error(exit_code: u8, message: Str) -> u8 {
 
 fn main() -> u8 {
   options = cli.read<Options>("segmatch") catch e { return cli.report(e) }
+  at_risk = input_in_out_folder(options) catch e { return report_error(2, "{e}") }
+  if at_risk is some(file) {
+    return report_error(2, "{file.text()} is an input, so it can't be in the --out folder")
+  }
+
   statement = read_statement(options) catch e {
     return match e {
       Problem(problem) => report_error(1, problem.message)
       io.Error(reason) => report_error(2, "{reason}")
     }
+  }
+
+  save_responses(statement, options.out.path()) catch e {
+    return report_error(3, "not all of the responses were written: {e}")
   }
 
   io.write_stdout(report(statement)) catch e {

@@ -1,6 +1,8 @@
 // These tests run the real main on a simulated machine.
-import server/scenarios { CommandResult, read_file, run_command, write_file }
+import tasks
+import server/scenarios { CommandResult, check_all_or_nothing, read_file, run_command, write_file }
 import ./samples { notice_text, order_text, product_table }
+import ./interchange
 
 const order = order_text("PO1", "LIN+1++COLA:EN'QTY+21:10:CS'LIN+2++CRATE'QTY+21:10'")
 const truck = notice_text("DN1", "LIN+1++COLA'QTY+12:47'LIN+2++GIN'PIA+4+COLA'QTY+12:1:CS'")
@@ -26,7 +28,7 @@ test "the report shows shortages and substitutions" with scenarios {
 
     """
   with_tool(() => {
-    expect run_command("-p p.csv order truck") == CommandResult { stdout: expected }
+    expect run_command("-o out -p p.csv order truck") == CommandResult { stdout: expected }
   })
 }
 
@@ -50,20 +52,22 @@ test "the report lists what wasn't credited, and the notices that don't count" w
       "more",
       notice_text("DN2", "RFF+ACW:DN1'", "1", "202701050915") + notice_text("DN3", strays),
     )
-    result = run_command("-p p.csv truck more order truck")
+    result = run_command("-o out -p p.csv truck more order truck")
     expect result.stdout.cut_text("\n\n").1 == expected
   })
 }
 
-test "wrong input is named, and nothing is printed" with scenarios {
+test "wrong input is named, and nothing is printed or written" with scenarios {
   with_tool(() => {
     write_file("cut", truck[..truck.size - 8])
-    expect run_command("-p p.csv order cut")
+    expect run_command("-o out -p p.csv order cut")
       == refused(1, "cut: segment 1 (UNB): the file ends before its UNZ")
     write_file("latin.csv", concat([product_table, [0xe1]]))
-    expect run_command("-p latin.csv order") == refused(1, "latin.csv: it must be saved as UTF-8")
-    expect run_command("-p p.csv lost") == refused(2, `"lost": no such file or folder`)
-    expect run_command(each("order", "-p p.csv")).exit_code == 2
+    expect run_command("-o out -p latin.csv order")
+      == refused(1, "latin.csv: it must be saved as UTF-8")
+    expect run_command("-o out -p p.csv lost") == refused(2, `"lost": no such file or folder`)
+    expect run_command(each("-o out order", "-o out -p p.csv", "-p p.csv order")).exit_code == 2
+    expect read_file("out/SHOP_PO1.edi") is none
   })
 }
 
@@ -71,7 +75,7 @@ test "control characters in a message don't reach the terminal" with scenarios {
   with_tool(() => {
     write_file("order", order.replace("PO1", "PO\u{1b}1"))
     write_file("truck", truck.replace("DN1", "DN\u{1b}1"))
-    result = run_command("-p p.csv order truck")
+    result = run_command("-o out -p p.csv order truck")
     expect result.exit_code == 0 and not result.stdout.contains("\u{1b}")
   })
 }
@@ -81,4 +85,53 @@ test "a total may be larger than an Int" {
   for number in 1..=10_000 { lines.add("LIN+{number}++GIN'QTY+21:999999999999999'") }
   expect report(samples.statement_for([order_text("PO1", lines)]))
     .ends_with("1 order, 1 short, 9999999999999990000 bottles owed\n")
+}
+
+test "each order gets a response, which the next run replaces" with scenarios {
+  with_tool(() => {
+    write_file("second", order_text("PO/2", ""))
+    expect run_command("-o out -p p.csv order second").exit_code == 0
+    expect read_file("out/SHOP_PO1.edi") is some(text) and text.contains("QTY+83:60:BO'")
+    expect read_file("out/SHOP_PO%2F2.edi") is some(text) and text.contains("RFF+ON:PO/2'")
+    expect run_command("-o out -p p.csv order truck").exit_code == 0
+    expect read_file("out/SHOP_PO1.edi") is some(text) and text.contains("QTY+83:1:BO'")
+  })
+}
+
+test "an input is never replaced, and a response that can't be written is reported" with scenarios {
+  with_tool(() => {
+    expect run_command("-o . -p p.csv order")
+      == refused(2, "p.csv is an input, so it can't be in the --out folder")
+    write_file("out/SHOP_PO1.edi/obstacle", "")
+    result = run_command("-o out -p p.csv order")
+    expect result.exit_code == 3 and result.stdout == ""
+    expect result.stderr.starts_with("segmatch: not all of the responses were written: ")
+  })
+}
+
+test "whatever fails, a response is the old one or the new one" with scenarios {
+  with_tool(() => {
+    expect run_command("-o out -p p.csv order").exit_code == 0
+    check_all_or_nothing("-o out -p p.csv order truck")
+  })
+}
+
+test "damaged input is answered or refused, with no panic" (changes: List<(u16, u8)>) {
+  packed = notice_text(
+    "DN2",
+    "RFF+ACW:DN0'RFF+ON:PO1'CPS+1'PAC+2'CPS+2+1'PAC+3'LIN+1++COLA'QTY+52:1.5:CS'RFF+LI:1'",
+    "5",
+  )
+  var file = concat(["UNA:+.? '", order, truck, packed])
+  for (position, byte) in changes.first_items(3) { file[Int(position) * 31 % file.size] = byte }
+
+  var inbox = Inbox()
+  inbox.add_file(file) catch _ { return }
+  statement = reconcile(Catalog.parse(product_table), inbox) catch _ { return }
+  expect report(statement).ends_with(" owed\n")
+  for status in statement.orders {
+    interchange.each_message(response(status, statement.as_of), message => {
+      expect message.body[2].value(0, 1) == status.heading.number
+    })
+  }
 }
