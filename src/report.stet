@@ -43,7 +43,9 @@ fn order_section(order: OrderStatus) -> Text {
 
 fn line_row(line: LineStatus) -> List<Text> {
   start: List<Text> = ["{line.item.number}", line.product.code, line.product.name]
-  if line.product.kind is :crate { return start + ["{line.ordered} crates", "-", "-", "-"] }
+  if line.product.kind is :crate {
+    return start + [counted(line.ordered, "crate"), "-", "-", "-"]
+  }
 
   start + [
     "{line.ordered}",
@@ -99,14 +101,17 @@ fn version(heading: Heading) -> Text {
 fn summary(orders: [OrderStatus]) -> Text {
   short = orders.count(order => owed_on(order) > 0)
   owed = orders.sum(order => owed_on(order))
-  "{orders.size.with_noun("order", "orders")}, {short} short, {bottles(owed)} owed\n"
+  "{counted(orders.size, "order")}, {short} short, {bottles(owed)} owed\n"
 }
 
 // Enough lines of 15 digits would overflow an Int.
 fn owed_on(order: OrderStatus) -> i128 { order.lines.sum(line => i128(line.owed)) }
 
-fn bottles(count: i128) -> Text {
-  if count == 1 { "1 bottle" } else { "{count} bottles" }
+// There are no thousands separators, since a Brazilian reads a comma as a decimal mark.
+fn counted(count: i128, noun: Str) -> Text {
+  if count == 1 { "1 {noun}" } else { "{count} {noun}s" }
 }
+
+fn bottles(count: i128) -> Text { counted(count, "bottle") }
 
 fn plain(line: Str) -> Text { printf.replace_control_chars(line) + "\n" }
