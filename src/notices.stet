@@ -3,6 +3,7 @@ import ./fields {
   Heading, Item, find_one, read_heading, read_item, read_line_number, read_quantity, split_at,
 }
 import ./interchange { Message }
+import ./problem { Problem }
 import ./quantity { Count, Quantity }
 import ./segments { Segment }
 
@@ -16,7 +17,17 @@ pub data Notice {
   heading: Heading,
   function: Function,
   replaces: Text?,  // another notice's number, if this one replaces or cancels it
-  lines: List<NoticeLine>,
+  contents: Contents,
+}
+
+// A mistake in the contents only matters if the notice counts, since a replacement may mend it.
+pub type Contents = readable(List<NoticeLine>) | unreadable(Problem)
+
+pub fn Notice.lines(self) -> [NoticeLine] {
+  match @contents {
+    :readable(lines) => lines
+    :unreadable(problem) => fail problem.inside("notice {@heading.number}")
+  }
 }
 
 // What the notice says that some goods are for.
@@ -39,9 +50,19 @@ data Group { packs: Packs, has_own_count: Bool, reference: Reference }
 pub fn read_notice(message: Message) -> Notice {
   bgm = message.beginning()
   function = read_function(bgm)
-  (ungrouped, group_sections) = split_at(message.body, "CPS")
-  (header, loose_lines) = split_at(ungrouped, "LIN")
+  header = message.body.split_where(segment => segment.tag is "CPS" | "LIN")[0]
   heading = read_heading(bgm, header)
+  Notice {
+    heading,
+    function,
+    replaces: if function is :original { none } else { read_replaced(header, heading.number) },
+    contents: Contents.readable(read_lines(message.body)) catch problem { :unreadable(problem) },
+  }
+}
+
+fn read_lines(body: [Segment]) -> List<NoticeLine> {
+  (ungrouped, group_sections) = split_at(body, "CPS")
+  (header, loose_lines) = split_at(ungrouped, "LIN")
   truck = Group {
     packs: :counted(1),
     has_own_count: false,
@@ -68,12 +89,7 @@ pub fn read_notice(message: Message) -> Notice {
     groups[id] = group
   }
 
-  Notice {
-    heading,
-    function,
-    replaces: if function is :original { none } else { read_replaced(header, heading.number) },
-    lines,
-  }
+  lines
 }
 
 fn read_function(bgm: Segment) -> Function {

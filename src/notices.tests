@@ -6,11 +6,12 @@ fn notice(contents: Str, function: Str = "9") -> Notice {
 }
 
 fn totals(contents: Str) -> List<Int> {
-  notice(contents).lines.map(line => Int(line.quantity.numerator))
+  notice(contents).lines().map(line => Int(line.quantity.numerator))
 }
 
 fn refusal(contents: Str, function: Str = "9") -> Text {
-  _ = notice(contents, function) catch problem { return problem.message }
+  parsed = notice(contents, function) catch problem { return problem.message }
+  if parsed.contents is :unreadable(problem) { return problem.message }
   "accepted"
 }
 
@@ -50,7 +51,7 @@ test "the innermost reference wins" {
   contents = "RFF+ON:A'RFF+ON:B'RFF+ON:A'{goods}"
     + "CPS+1'RFF+ON:C'CPS+2+1'{goods}{goods}RFF+ON:D:07'{goods}RFF+LI:2'{goods}RFF+ON:E'RFF+LI::3'"
     + "CPS+3'{goods}"
-  expect notice(contents).lines.map(line => line.reference) == [
+  expect notice(contents).lines().map(line => line.reference) == [
     :orders(["A", "B"]),
     :orders(["C"]),
     :line("D", 7),
@@ -58,7 +59,7 @@ test "the innermost reference wins" {
     :line("E", 3),
     :orders(["A", "B"]),
   ]
-  expect notice(goods).lines[0].reference == :unnamed
+  expect notice(goods).lines()[0].reference == :unnamed
 }
 
 test "an unclear reference is refused" {
@@ -71,7 +72,7 @@ test "an unclear reference is refused" {
 }
 
 test "a line can say what it stands in for" {
-  expect notice("{goods}PIA+1+X'{goods}PIA+4+GIN:EN'").lines.map(line => line.substitute_for)
+  expect notice("{goods}PIA+1+X'{goods}PIA+4+GIN:EN'").lines().map(line => line.substitute_for)
     == [none, "GIN"]
 }
 

@@ -15,7 +15,7 @@ fn version(
     supplier: Party { id: supplier, agency: "" },
   }
 
-  Notice { heading, function, replaces, lines: [] }
+  Notice { heading, function, replaces, contents: :readable([]) }
 }
 
 fn refusal(notices: [Notice]) -> Text {

@@ -50,7 +50,7 @@ pub fn reconcile(catalog: Catalog, inbox: Inbox) -> Statement {
   orders.sort_by(order => turn(order.heading))
   for edit order in orders { order.lines.sort_by(line => line.item.number) }
 
-  // Only notices that count are converted, so a replacement can mend a wrong product or unit.
+  // Only notices that count are converted, so a replacement can mend a wrong product or quantity.
   fates = revisions.fates(inbox.notices)
   var counted = List<read Notice>()
   for at, notice in inbox.notices {
@@ -128,7 +128,7 @@ fn lines_of(order: Order, catalog: Catalog) -> List<Line> {
 fn shipments_of(notice: Notice, catalog: Catalog) -> List<Shipment> {
   heading = notice.heading
   document = "notice {heading.number}"
-  notice.lines.map(line => {
+  notice.lines().map(line => {
     (product, count) = convert(catalog, document, line.item, line.quantity)
     Shipment {
       buyer: heading.buyer.id,

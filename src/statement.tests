@@ -26,6 +26,13 @@ test "nothing on a replaced notice counts, not even a line that the replacement 
   expect owed([order, original, notice_text("DN1", "LIN+1++COLA'QTY+12:80'", "1")]) == [480, 24]
 }
 
+test "a mistake in a notice's contents only matters while the notice counts" {
+  wrong = notice_text("DN1", "LIN+1++COLA'QTY+12:160:LTR'")
+  expect refusal([order, wrong]) == `notice DN1: segment 8 (QTY): unknown unit "LTR"`
+  expect owed([order, wrong, notice_text("DN1", "LIN+1++COLA'QTY+12:80'", "5")]) == [400, 24]
+  expect owed([order, wrong, notice_text("DN1", "LIN+1++COLA'", "1")]) == [480, 24]
+}
+
 test "a file that's given twice counts once" {
   notice = notice_text("DN1", "LIN+1++GIN'QTY+12:10'")
   expect owed([order, notice, order, notice]) == [480, 14]
