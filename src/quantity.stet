@@ -46,3 +46,5 @@ expect Quantity.parse(
 
 expect Quantity { numerator: 4, unit: :case }.times(3)?.numerator == 12
 expect Quantity { numerator: max_count, unit: :case }.times(each(2, max_count)) is none
+expect unit_for_code(each("", "BO", "EA", "PCE")) == :bottle and unit_for_code("CS") == :case
+expect unit_for_code(each("PF", "PX")) == :pallet and unit_for_code("CR") is none
