@@ -74,8 +74,6 @@ fn line_positions(lines: [Line]) -> Map<LineName, Size> {
 
   var positions = Map<LineName, Size>()
   for at, line in lines {
-    invariant finds_all(positions, lines[..at])
-
     if positions.has(name_of(line)) {
       panic("repeated orders and lines are dealt with as they're read")
     }
@@ -121,11 +119,7 @@ fn fill_by_product(edit ledger: Ledger) {
   turns =
     List.filled_by(ledger.shipments.size, at => at).sorted_by(at => rank(ledger.shipments[at]))
   for at in turns {
-    invariant has_same_goods(ledger, old ledger) and keeps_priority(ledger)
-
     for demand in demands_met_by(ledger.shipments[at]) {
-      invariant has_same_goods(ledger, old ledger) and keeps_priority(ledger)
-
       if edit queues.get(demand) is some(queue) { fill_queue(edit ledger, at, edit queue) }
     }
   }

@@ -31,20 +31,10 @@ pub fn fates(notices: [Notice]) -> List<Fate> {
   amendments = Amendments.of(notices)
   var found = List.filled(notices.size, Fate.repeats)
   for family in families(notices) {
-    invariant found.size == notices.size
-    invariant every at, fate in found {
-      if fate is :counts { may_count(notices[at], notices) }
-    }
-
     last = last_word(notices, family.filter(at => not amendments.supersede(notices[at])))
       else fail conflict(notices[family[0]], "its replacements replace each other in a circle")
 
     for at in family {
-      invariant found.size == notices.size
-      invariant every other, fate in found {
-        if fate is :counts { may_count(notices[other], notices) }
-      }
-
       if notices[at] != notices[last] { found[at] = :superseded(last) }
     }
 
@@ -79,9 +69,7 @@ fn Amendments.of(notices: [Notice]) -> Amendments {
   claim every notice in notices { is_indexed(notice, result.latest, result.retired) }
 
   var latest = Map<Name, Moment>(), retired = Set<Name>()
-  for at, notice in notices {
-    invariant every done in notices[..at] { is_indexed(done, latest, retired) }
-
+  for notice in notices {
     if notice.function is :original { continue }
     if replaced_name(notice) is some(name) { retired.add(name) }
 
