@@ -11,6 +11,8 @@ The spec is a short brief. These are the guesses that the owner should confirm.
 3. **May the excess over a named line or order fill another?** No. It's reported as not credited.
 4. **Is a bottle's code the only code?** Yes. A quantity without a unit counts bottles, and the
    separate bar codes that cases and pallets may carry aren't read.
+5. **Do the buyers accept this response?** The spec doesn't name its type. It's an ORDRSP that gives
+   the shortage as a back order.
 
 ## Rules that must always hold
 1. No shipped bottle is credited twice, and none goes missing: it's credited or reported as left over.
@@ -20,3 +22,28 @@ The spec is a short brief. These are the guesses that the owner should confirm.
 5. Nothing on a replaced notice counts, whatever order the files are given in.
 6. Returnable crates never count as drinks delivered.
 7. Quantities are converted exactly. Input that's damaged or ambiguous is refused, and not guessed at.
+
+## Other rules
+- An order is known by its buyer and number, and a notice by its supplier and number.
+- A message that's repeated exactly counts once. Two different orders with one number are refused,
+  and so are two different original notices, unless a replacement supersedes both.
+- An order can't be changed, replaced or canceled. Other message types, functional groups (`UNG`)
+  and sub-lines are refused.
+- A replacement beats its original whatever their dates, and counts even if the original is missing.
+- Once a replacement names another number, nothing under that number counts again.
+- Of rival replacements or cancellations, the latest wins. A tie or a circle is refused.
+- Canceling a replacement doesn't bring back the original.
+- Times are compared as they're written, with no zone. A date alone means midnight.
+- An unknown product or a bad quantity, in an order or a notice that counts, refuses the whole run.
+  In a notice that doesn't count, only the envelope and the heading have to be sound.
+- Goods for an order or a line that isn't found are reported as not credited, and don't stop the run.
+- Only `LIN`s are goods. A `PAC` is never counted by itself, and lines in a parent group add to those
+  in the groups inside it.
+- A group without a `PAC` hands on its parent's count. `QTY+52` is refused in such a group, or in or
+  under one that has several `PAC`s.
+- Crates on an order are shown, but are never owed.
+- Line breaks in a file are ignored, even inside a value, unless `UNA` makes one the terminator.
+- A response is dated by the latest message in the run, and its reference is a hash of its contents,
+  so the same input always gives the same response.
+- In a response's file name, all but ASCII letters, digits and `-` is percent-encoded. Other files in
+  the `--out` folder are left alone.
