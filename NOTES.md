@@ -32,7 +32,7 @@ The spec is a short brief. These are the guesses that the owner should confirm.
 - A replacement beats its original whatever their dates, and counts even if the original is missing.
 - Once a replacement names another number, nothing under that number counts again.
 - Of rival replacements or cancellations, the latest wins. A tie or a circle is refused.
-- Canceling a replacement doesn't bring back the original.
+- Canceling a replacement doesn't bring back the original. A cancellation's own lines aren't read.
 - Times are compared as they're written, with no zone. A date alone means midnight.
 - An unknown product or a bad quantity, in an order or a notice that counts, refuses the whole run.
   In a notice that doesn't count, only the envelope and the heading have to be sound.

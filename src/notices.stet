@@ -56,8 +56,13 @@ pub fn read_notice(message: Message) -> Notice {
     heading,
     function,
     replaces: if function is :original { none } else { read_replaced(header, heading.number) },
-    contents: Contents.readable(read_lines(message.body)) catch problem { :unreadable(problem) },
+    // A cancellation's lines mean nothing, so they can't make two copies of it differ.
+    contents: if function is :cancellation { :readable([]) } else { read_contents(message.body) },
   }
+}
+
+fn read_contents(body: [Segment]) -> Contents {
+  Contents.readable(read_lines(body)) catch problem { :unreadable(problem) }
 }
 
 fn read_lines(body: [Segment]) -> List<NoticeLine> {

@@ -38,6 +38,12 @@ test "a file that's given twice counts once" {
   expect owed([order, notice, order, notice]) == [480, 14]
 }
 
+test "a cancellation may be sent twice, even if its lines can't be read" {
+  cancellation = notice_text("DN1", "LIN+1++GIN'", "1")
+  original = notice_text("DN1", "LIN+1++GIN'QTY+12:10'")
+  expect owed([order, original, cancellation + cancellation]) == [480, 24]
+}
+
 test "goods that name no order fill the oldest one" {
   older = order_text("PO9", "LIN+1++GIN'QTY+21:4'", "20270102")
   expect owed([order, older, notice_text("DN1", "LIN+1++GIN'QTY+12:10'")]) == [0, 480, 18]
