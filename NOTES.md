@@ -42,6 +42,7 @@ The spec is a short brief. These are the guesses that the owner should confirm.
 - A group without a `PAC` hands on its parent's count. `QTY+52` is refused in such a group, or in or
   under one that has several `PAC`s.
 - Crates on an order are shown, but are never owed.
+- Each interchange in a file may have its own `UNA`. One without keeps the separators before it.
 - Line breaks in a file are ignored, even inside a value, unless `UNA` makes one the terminator.
 - A response is dated by the latest message in the run, and its reference is a hash of its contents,
   so the same input always gives the same response.

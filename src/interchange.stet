@@ -21,9 +21,9 @@ pub fn Message.beginning(self) -> read Segment {
 // Passes on each message of each interchange in the file.
 pub fn each_message(file: [u8], handle: fn(Message) fails Problem) {
   var reader = Reader.new(file)
-  first = reader.read() else fail Problem { message: "the file holds no interchange" }
+  first = reader.read_first() else fail Problem { message: "the file holds no interchange" }
   read_interchange(edit reader, first, handle)
-  while reader.read() is some(header) { read_interchange(edit reader, header, handle) }
+  while reader.read_first() is some(header) { read_interchange(edit reader, header, handle) }
 }
 
 fn read_interchange(edit reader: Reader, header: Segment, handle: fn(Message) fails Problem) {

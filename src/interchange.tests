@@ -22,6 +22,15 @@ test "a file may hold several interchanges, of several messages" {
   }
 }
 
+test "each interchange may have a UNA, which holds until the next one" {
+  plain = "{opening}{order}UNZ+1+7'"
+  starred = plain.replace("+", "*")
+  expect messages_in("{plain}\nUNA:*.? '{starred}{starred}\n\u{feff}UNA:+.? '{plain}")
+      .map(message => message.body[0].value(1))
+    == ["PO1", "PO1", "PO1", "PO1"]
+  expect refusal("{opening}UNA:+.? '") == "segment 2 (UNA): expected UNH or UNZ"
+}
+
 test "a file that's cut anywhere is refused" {
   whole = "{opening}{order}UNZ+1+7'"
   expect refusal(whole) == "accepted"

@@ -35,9 +35,21 @@ const byte_order_mark: [u8; 3] = [0xef, 0xbb, 0xbf]
 
 pub type Reader { rest: [u8], separators: Separators, count: Int = 0 }
 
-pub fn Reader.new(file: [u8]) -> Reader {
-  bytes = (file.strip_prefix(byte_order_mark) else file).trim_start()
-  advice = bytes.strip_prefix("UNA") else return Reader { rest: bytes, separators: Separators {} }
+pub fn Reader.new(file: [u8]) -> Reader { Reader { rest: file, separators: Separators {} } }
+
+// Returns an interchange's first segment, after taking the separators from any UNA before it.
+pub fn Reader.read_first(edit self) -> Segment? {
+  @rest = @rest.trim_start()
+  @rest = (@rest.strip_prefix(byte_order_mark) else @rest).trim_start()
+  if @rest.strip_prefix("UNA") is some(advice) {
+    @separators = read_advice(advice)
+    @rest = advice[6..]
+  }
+
+  @read()
+}
+
+fn read_advice(advice: [u8]) -> Separators {
   [component, element, _, escape, _, segment, ..] = advice
     else fail Problem { message: "UNA needs six characters" }
 
@@ -46,15 +58,7 @@ pub fn Reader.new(file: [u8]) -> Reader {
   }
 
   // A space in the escape character's place means that there is none.
-  Reader {
-    rest: advice[6..],
-    separators: Separators {
-      component,
-      element,
-      escape: if escape == ' ' { none } else { escape },
-      segment,
-    },
-  }
+  Separators { component, element, escape: if escape == ' ' { none } else { escape }, segment }
 }
 
 // Returns the next segment, or none at the end of the file.

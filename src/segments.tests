@@ -1,5 +1,6 @@
 fn read_all(file: [u8]) -> List<Segment> {
   var reader = Reader.new(file), segments = List<Segment>()
+  segments.push(reader.read_first() else return [])
   while reader.read() is some(segment) { segments.push(segment) }
   segments
 }
