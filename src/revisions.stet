@@ -4,6 +4,8 @@ import graph
 import ./notices { Notice }
 import ./problem { Problem }
 
+part proofs/revisions
+
 // `by` is the position of the notice that has the last word.
 pub type Fate = counts | cancels | repeats | superseded(by: Size)
 
@@ -20,32 +22,64 @@ fn replaced_name(notice: Notice) -> Name? {
 
 // Returns each notice's fate.
 pub fn fates(notices: [Notice]) -> List<Fate> {
-  // No cancellation counts, and nor does a notice that another supersedes.
   claim if succeeds { result.size == notices.size }
+
+  // No cancellation counts, and nor does a notice that another supersedes.
   claim if succeeds {
     every at, fate in result {
       if fate is :counts { may_count(notices[at], notices) }
     }
   }
 
-  amendments = Amendments.of(notices)
-  var found = List.filled(notices.size, Fate.repeats)
-  for family in families(notices) {
-    last = last_word(notices, family.filter(at => not amendments.supersede(notices[at])))
-      else fail conflict(notices[family[0]], "its replacements replace each other in a circle")
+  claim if succeeds { counts_no_truck_twice(notices, result) }
+  claim if succeeds { follows_last_words(notices, result) }
 
-    for at in family {
-      if notices[at] != notices[last] { found[at] = :superseded(last) }
+  // The notices are refused just when some dispatch has no last word.
+  claim succeeds == every at in 0..notices.size { is_settled(notices, at) }
+
+  amendments = Amendments.of(notices)
+  is_standing = notices.map(notice => not amendments.supersede(notice))
+  dispatches = dispatch_ids(notices)
+  latest = latest_standing(notices, is_standing, dispatches)
+
+  var found = List<Fate>()
+  for at, notice in notices {
+    invariant found.size == at
+    invariant every done in 0..at {
+      latest.get(dispatches[done]) is some(last)
+        and is_fate(found[done], notices, done, last)
+        and (not stands(notices[done], notices) or yields_to(notices[done], notices[last]))
     }
 
-    found[last] = if notices[last].function is :cancellation { :cancels } else { :counts }
+    last = latest.get(dispatches[at])
+      else fail conflict(notice, "its replacements replace each other in a circle")
+
+    if at == last {
+      found.push(if notice.function is :cancellation { :cancels } else { :counts })
+    } else if notice == notices[last] {
+      found.push(:repeats)
+    } else {
+      if is_standing[at] { check_rival(notice, notices[last]) }
+      found.push(:superseded(last))
+    }
+  }
+
+  // The latest standing notice is the last word that the claims ask for.
+  prove every at in 0..notices.size {
+    latest.get(dispatches[at]) is some(last)
+      and is_same_dispatch(notices, at, last)
+      and is_last_word(notices, last)
   }
 
   found
 }
 
-spec fn may_count(notice: Notice, notices: [Notice]) -> Bool {
-  notice.function is not :cancellation and every other in notices { not supersedes(other, notice) }
+pub spec fn may_count(notice: Notice, notices: [Notice]) -> Bool {
+  notice.function is not :cancellation and stands(notice, notices)
+}
+
+spec fn stands(notice: Notice, notices: [Notice]) -> Bool {
+  every other in notices { not supersedes(other, notice) }
 }
 
 spec fn supersedes(newer: Notice, older: Notice) -> Bool {
@@ -56,20 +90,96 @@ spec fn supersedes(newer: Notice, older: Notice) -> Bool {
     and (is_later_version or newer.replaces == older.heading.number)
 }
 
+// Copies, versions and rival replacements are all linked.
+spec fn are_linked(a: Notice, b: Notice) -> Bool {
+  a.heading.supplier.id == b.heading.supplier.id
+    and (mentions(b, a.heading.number) or (a.replaces is some(number) and mentions(b, number)))
+}
+
+spec fn mentions(notice: Notice, number: Str) -> Bool {
+  notice.heading.number == number or notice.replaces == number
+}
+
+// Says that a chain of links joins two notices: however the notices are put in piles, these two
+// share a pile as long as linked ones do.
+spec fn is_same_dispatch(notices: [Notice], a: Int, b: Int) -> Bool {
+  opaque
+  every piles: List<Size> {
+    if keeps_links(notices, piles) { piles.get(a) == piles.get(b) }
+  }
+}
+
+spec fn keeps_links(notices: [Notice], piles: [Size]) -> Bool {
+  piles.size == notices.size and every a in 0..notices.size {
+    every b in 0..notices.size {
+      if are_linked(notices[a], notices[b]) { piles[a] == piles[b] }
+    }
+  }
+}
+
+// Of all the copies and replacements of one dispatch, at most one counts.
+pub spec fn counts_no_truck_twice(notices: [Notice], fates: [Fate]) -> Bool {
+  every a, first in fates {
+    every b, second in fates {
+      if a != b and first is :counts and second is :counts {
+        not are_linked(notices[a], notices[b]) and not is_same_dispatch(notices, a, b)
+      }
+    }
+  }
+}
+
+// Each dispatch has a last word, which counts unless it's a cancellation.
+pub spec fn follows_last_words(notices: [Notice], fates: [Fate]) -> Bool {
+  fates.size == notices.size and every at in 0..notices.size {
+    any last in 0..notices.size {
+      is_same_dispatch(notices, at, last)
+        and is_last_word(notices, last)
+        and is_fate(fates[last], notices, last, last)
+        and is_fate(fates[at], notices, at, last)
+    }
+  }
+}
+
+spec fn is_fate(fate: Fate, notices: [Notice], at: Int, last: Int) -> Bool {
+  match fate {
+    :counts => at == last and notices[at].function is not :cancellation
+    :cancels => at == last and notices[at].function is :cancellation
+    :repeats => at != last and notices[at] == notices[last]
+    :superseded(by) => by == last and notices[at] != notices[last]
+  }
+}
+
+spec fn is_settled(notices: [Notice], at: Int) -> Bool {
+  any last in 0..notices.size {
+    is_same_dispatch(notices, at, last) and is_last_word(notices, last)
+  }
+}
+
+// Nothing supersedes this notice, and it beats each rival that nothing supersedes either.
+spec fn is_last_word(notices: [Notice], last: Int) -> Bool {
+  stands(notices[last], notices) and every at, rival in notices {
+    if is_same_dispatch(notices, at, last) and stands(rival, notices) {
+      yields_to(rival, notices[last])
+    }
+  }
+}
+
+spec fn yields_to(rival: Notice, winner: Notice) -> Bool {
+  rival == winner
+    or (rival.function is not :original and rival.heading.issued < winner.heading.issued)
+}
+
 // An index of the replacements and cancellations.
 data Amendments { latest: Map<Name, Moment>, retired: Set<Name> }
 
-spec fn is_indexed(notice: Notice, latest: Map<Name, Moment>, retired: Set<Name>) -> Bool {
-  if notice.function is :original { return true }
-  (latest.get(name_of(notice)) is some(known) and notice.heading.issued <= known)
-    and (if replaced_name(notice) is some(name) { retired.has(name) } else { true })
-}
-
 fn Amendments.of(notices: [Notice]) -> Amendments {
-  claim every notice in notices { is_indexed(notice, result.latest, result.retired) }
+  claim every notice in notices { result.supersede(notice) == not stands(notice, notices) }
 
   var latest = Map<Name, Moment>(), retired = Set<Name>()
-  for notice in notices {
+  for at, notice in notices {
+    invariant every done in 0..at { is_indexed(notices[done], latest, retired) }
+    invariant has_sources(notices, latest, retired)
+
     if notice.function is :original { continue }
     if replaced_name(notice) is some(name) { retired.add(name) }
 
@@ -88,44 +198,73 @@ fn Amendments.supersede(self, notice: Notice) -> Bool {
   notice.function is :original or notice.heading.issued < amended
 }
 
-// Groups the positions of the notices that describe one dispatch: those that share a number, or
-// are linked by replacements. Without this, two replacements of one notice would both count.
-fn families(notices: [Notice]) -> List<List<Size>> {
-  var ids = Map<Name, Size>(), sets = graph.UnionFind.new()
-  for notice in notices {
-    own = copy ids.get_or_insert(name_of(notice), ids.size)
+// Gives the same id to the notices that describe one dispatch: those that share a number, or are
+// linked by replacements. Without this, two replacements of one notice would both count.
+fn dispatch_ids(notices: [Notice]) -> List<Size> {
+  claim result.size == notices.size
+  claim every a in 0..notices.size {
+    every b in 0..notices.size { (result[a] == result[b]) == is_same_dispatch(notices, a, b) }
+  }
+
+  var first_mention = Map<Name, Size>(), sets = graph.UnionFind.new()
+  for at, notice in notices {
+    invariant joins_only_dispatches(notices, sets)
+    invariant every name, first in first_mention {
+      first < notices.size and has_name(notices[first], name)
+    }
+
+    invariant every done in 0..at {
+      is_joined(sets, done, first_mention.get(name_of(notices[done])))
+        and (if replaced_name(notices[done]) is some(name) {
+          is_joined(sets, done, first_mention.get(name))
+        } else {
+          true
+        })
+    }
+
+    _ = sets.union(at, first_mention.get_or_insert(name_of(notice), at))
     if replaced_name(notice) is some(name) {
-      _ = sets.union(own, ids.get_or_insert(name, ids.size))
+      _ = sets.union(at, first_mention.get_or_insert(name, at))
     }
   }
 
-  var members = Map<Size, List<Size>>()
-  for at, notice in notices {
-    id = ids.get(name_of(notice)) else panic("each name was given an id")
-    members.get_or_insert(sets.find(id), []).push(at)
-  }
-
-  members.values()
+  ids = sets.labels(notices.size)
+  prove keeps_links(notices, ids)
+  ids
 }
 
-// Picks the latest of a family's notices that nothing supersedes.
-fn last_word(notices: [Notice], candidates: [Size]) -> Size? {
-  claim if succeeds and result is some(chosen) { candidates.has(chosen) }
+// Returns, for each dispatch, the position of its latest notice that nothing supersedes.
+fn latest_standing(notices: [Notice], is_standing: [Bool], dispatches: [Size]) -> Map<Size, Size> {
+  require is_standing.size == notices.size and dispatches.size == notices.size
+  claim every id, last in result {
+    last < notices.size and is_standing[last] and dispatches[last] == id
+  }
 
-  latest = try candidates.max_by(at => notices[at].heading.issued)
-  for at in candidates {
-    notice = notices[at]
-    if notice == notices[latest] { continue }
-    if notice.function is :original {
-      fail conflict(notice, "two different originals have this number")
+  claim every at, notice in notices {
+    if is_standing[at] {
+      result.get(dispatches[at]) is some(last)
+        and notice.heading.issued <= notices[last].heading.issued
     }
+  }
 
-    if notice.heading.issued == notices[latest].heading.issued {
-      fail conflict(notice, "another replacement has the same time, so neither is the later one")
-    }
+  var latest = Map<Size, Size>()
+  for at, notice in notices {
+    is_beaten = latest.get(dispatches[at]) is some(known)
+      and notice.heading.issued <= notices[known].heading.issued
+    if is_standing[at] and not is_beaten { latest[dispatches[at]] = at }
   }
 
   latest
+}
+
+fn check_rival(rival: Notice, latest: Notice) {
+  if rival.function is :original {
+    fail conflict(rival, "two different originals have this number")
+  }
+
+  if rival.heading.issued == latest.heading.issued {
+    fail conflict(rival, "another replacement has the same time, so neither is the later one")
+  }
 }
 
 fn conflict(notice: Notice, message: Str) -> Problem {

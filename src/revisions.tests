@@ -46,6 +46,14 @@ test "a chain is followed, whatever its times" {
   ]) == [:superseded(2), :superseded(2), :counts]
 }
 
+test "of two rival chains, only the one that ends later counts" {
+  expect fates([
+    version("D", :replacement, 3, "B"),
+    version("B", :replacement, 9, "A"),
+    version("C", :replacement, 4, "A"),
+  ]) == [:superseded(2), :superseded(2), :counts]
+}
+
 test "canceling a replacement doesn't bring the original back" {
   expect fates([original, version("B", :replacement, 2, "A"), version("B", :cancellation, 3)])
     == [:superseded(2), :superseded(2), :cancels]
