@@ -28,7 +28,22 @@ pub fn Shipment.meant_for(self) -> Str {
   if @substitute_for is some(code) { code } else { @product.code }
 }
 
+// The goods are for this line, by name or by product.
+pub spec fn fits(shipment: Shipment, line: Line) -> Bool {
+  is_wanted = (shipment.substitute_for else shipment.product.code) == line.product.code
+  shipment.product.kind is :drink
+    and line.product.kind is :drink
+    and shipment.buyer == line.buyer
+    and match shipment.reference {
+      :line(order, number) => line.order == order and line.number == number
+      :orders(orders) => is_wanted and orders.has(line.order)
+      :unnamed => is_wanted and shipment.day >= line.day
+    }
+}
+
 pub fn Shipment.may_fill(self, line: Line) -> Bool {
+  claim result == fits(self, line)
+
   if @product.kind is :crate or line.product.kind is :crate or @buyer != line.buyer { return false }
 
   match @reference {
@@ -61,6 +76,7 @@ pub type Ledger {
       and credit.shipment < @shipments.size
       and credit.line < @lines.size
       and does_no_harm(@shipments[credit.shipment], @lines[credit.line])
+      and fits(@shipments[credit.shipment], @lines[credit.line])
   }
 
 spec fn credited_from(credits: [Credit], shipment: Int) -> Int {

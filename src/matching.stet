@@ -1,13 +1,19 @@
 // Assigns shipped goods to order lines. Goods that name a line go first, and the rest are matched
 // by product.
-import ./ledger { Ledger, Line, Shipment }
+import ./ledger { Ledger, Line, Shipment, fits }
+
+part proofs/matching
 
 // Both lists have to be oldest first, since that's how ties are settled. No two lines may have the
 // same buyer, order and number.
 pub fn assign(take lines: List<Line>, take shipments: List<Shipment>) -> Ledger {
+  proved require is_oldest_first(lines)
   claim result.lines == old lines and result.shipments == old shipments
   claim named_lines_are_served(result)
   claim named_goods_came_first(result)
+  claim references_came_first(result)
+  claim all_that_fits_is_credited(result)
+  claim goods_took_turns(result)
 
   var ledger = Ledger(lines, shipments)
   positions = line_positions(ledger.lines)
@@ -51,12 +57,60 @@ spec fn named_goods_came_first(ledger: Ledger) -> Bool {
   }
 }
 
-spec fn has_no_product_match(ledger: Ledger) -> Bool {
-  every credit in ledger.credits { ledger.shipments[credit.shipment].reference is :line(_, _) }
+// Goods that name nothing never take the place of goods that name the line or its order.
+spec fn references_came_first(ledger: Ledger) -> Bool {
+  every credit in ledger.credits {
+    ledger.shipments[credit.shipment].reference is not :unnamed
+      or every at, shipment in ledger.shipments {
+        if shipment.reference is not :unnamed and fits(shipment, ledger.lines[credit.line]) {
+          ledger.left[at] == 0
+        }
+      }
+  }
 }
 
-spec fn has_same_goods(a: Ledger, b: Ledger) -> Bool {
-  a.lines == b.lines and a.shipments == b.shipments
+pub spec fn is_oldest_first(lines: [Line]) -> Bool {
+  every later, line in lines {
+    every earlier in 0..later { lines[earlier].day <= line.day }
+  }
+}
+
+// No line is short while goods that fit it are left over.
+pub spec fn all_that_fits_is_credited(ledger: Ledger) -> Bool {
+  every shipment in 0..ledger.shipments.size { has_had_turn(ledger, shipment) }
+}
+
+spec fn has_had_turn(ledger: Ledger, shipment: Int) -> Bool {
+  every at, line in ledger.lines {
+    if fits(ledger.shipments[shipment], line) { ledger.left[shipment] == 0 or ledger.owed[at] == 0 }
+  }
+}
+
+// A line only gets goods once all that fit it and go before them are credited.
+pub spec fn goods_took_turns(ledger: Ledger) -> Bool {
+  every credit in ledger.credits {
+    every at in 0..ledger.shipments.size {
+      if goes_before(ledger.shipments, at, credit.shipment, ledger.lines[credit.line]) {
+        ledger.left[at] == 0
+      }
+    }
+  }
+}
+
+spec fn goes_before(shipments: [Shipment], a: Int, b: Int, line: Line) -> Bool {
+  (first, second) = (round_of(shipments[a], line), round_of(shipments[b], line))
+  fits(shipments[a], line) and (first < second or (first == second and a < b))
+}
+
+// Goods name a line, one order, several orders or nothing. Substitutes follow each of those.
+spec fn round_of(shipment: Shipment, line: Line) -> Int {
+  round = match shipment.reference {
+    :line(_, _) => 0
+    :orders(orders) => if orders.size == 1 { 2 } else { 4 }
+    :unnamed => 6
+  }
+
+  if shipment.product.code == line.product.code { round } else { round + 1 }
 }
 
 data LineName { buyer: Text, order: Text, number: Int }
@@ -85,15 +139,12 @@ fn line_positions(lines: [Line]) -> Map<LineName, Size> {
 }
 
 fn fill_named_lines(edit ledger: Ledger, positions: Map<LineName, Size>, allows_substitutes: Bool) {
-  proved require finds_all(positions, ledger.lines) and has_no_product_match(ledger)
-  claim has_same_goods(ledger, old ledger) and has_no_product_match(ledger)
-  claim if allows_substitutes { named_lines_are_served(ledger) }
+  spec round = if allows_substitutes { 1 } else { 0 }
+  proved require finds_all(positions, ledger.lines) and has_reached(ledger, round, 0)
+  claim only_fills(old ledger, ledger) and has_reached(ledger, round + 1, 0)
 
   for at in 0..ledger.shipments.size {
-    invariant has_same_goods(ledger, old ledger) and has_no_product_match(ledger)
-    invariant if allows_substitutes {
-      every done in 0..at { is_served(ledger, done) }
-    }
+    invariant only_fills(old ledger, ledger) and has_reached(ledger, round, at)
 
     shipment = ledger.shipments[at]
     :line(order, number) = shipment.reference else continue
@@ -107,27 +158,46 @@ fn fill_named_lines(edit ledger: Ledger, positions: Map<LineName, Size>, allows_
 // A buyer's lines for one product, in one order or in any.
 data Demand { buyer: Text, order: Text?, code: Text }
 
-spec fn keeps_priority(ledger: Ledger) -> Bool {
-  named_lines_are_served(ledger) and named_goods_came_first(ledger)
-}
-
 fn fill_by_product(edit ledger: Ledger) {
-  proved require keeps_priority(ledger)
-  claim has_same_goods(ledger, old ledger) and keeps_priority(ledger)
+  proved require is_oldest_first(ledger.lines) and has_reached(ledger, 2, 0)
+  claim only_fills(old ledger, ledger)
+  claim all_that_fits_is_credited(ledger) and goods_took_turns(ledger)
 
   var queues = waiting_lines(ledger.lines)
-  turns =
-    List.filled_by(ledger.shipments.size, at => at).sorted_by(at => rank(ledger.shipments[at]))
-  for at in turns {
-    for demand in demands_met_by(ledger.shipments[at]) {
-      if edit queues.get(demand) is some(queue) { fill_queue(edit ledger, at, edit queue) }
-    }
+  turns = in_turn(ledger.shipments)
+  for turn, at in turns {
+    invariant only_fills(old ledger, ledger) and are_waiting(ledger, queues)
+    invariant has_reached(ledger, 2, 0)
+    invariant every done in 0..turn { has_had_turn(ledger, turns[done]) }
+
+    fill_demands(edit ledger, at, edit queues)
   }
 }
 
+// Returns the shipments' positions, in the order that they're matched by product.
+fn in_turn(shipments: [Shipment]) -> List<Size> {
+  claim every at in result { at < shipments.size }
+  claim every at in 0..shipments.size { result.has(at) }
+  claim every i, a in result {
+    every j, b in result {
+      if rank(shipments[a]) < rank(shipments[b])
+          or (rank(shipments[a]) == rank(shipments[b]) and a < b) {
+        i < j
+      }
+    }
+  }
+
+  List.filled_by(shipments.size, at => Size(at)).sorted_by(at => rank(shipments[at]))
+}
+
 fn waiting_lines(lines: [Line]) -> Map<Demand, Deque<Size>> {
+  claim holds_first(result, lines, lines.size)
+
   var queues = Map<Demand, Deque<Size>>()
   for at, line in lines {
+    invariant holds_first(queues, lines, at)
+
+    if line.product.kind is :crate { continue }
     for order in [some(line.order), none] {
       demand = Demand { buyer: line.buyer, order, code: line.product.code }
       queues.get_or_insert(demand, Deque()).push_back(at)
@@ -137,13 +207,48 @@ fn waiting_lines(lines: [Line]) -> Map<Demand, Deque<Size>> {
   queues
 }
 
+// Credits a shipment to all of the lines for its product that it may fill.
+fn fill_demands(edit ledger: Ledger, shipment: Size, edit queues: Map<Demand, Deque<Size>>) {
+  proved require is_next(ledger, shipment) and are_waiting(ledger, queues)
+  proved require has_reached(ledger, 2, 0)
+  claim only_fills(old ledger, ledger) and are_waiting(ledger, queues)
+  claim goods_took_turns(ledger) and has_had_turn(ledger, shipment)
+
+  demands = demands_met_by(ledger.shipments[shipment])
+  for at, demand in demands {
+    invariant only_fills(old ledger, ledger) and are_waiting(ledger, queues)
+    invariant is_next(ledger, shipment)
+    invariant every done in 0..at { has_met(ledger, shipment, demands[done]) }
+
+    if edit queues.get(demand) is some(queue) {
+      fill_queue(edit ledger, shipment, edit queue, proof_only(demand))
+    }
+  }
+
+  // A line that the goods fit is in one of their demands, or else they name it.
+  spec goods = ledger.shipments[shipment]
+  prove every line in ledger.lines {
+    if fits(goods, line) and goods.reference is not :line(_, _) {
+      demands.has(demand_for(goods, line)) and is_in(line, demand_for(goods, line))
+    }
+  }
+}
+
 // Credits a shipment to the lines at the front of the queue, and drops those that are full.
-fn fill_queue(edit ledger: Ledger, shipment: Size, edit queue: Deque<Size>) {
-  proved require keeps_priority(ledger)
-  claim has_same_goods(ledger, old ledger) and keeps_priority(ledger)
+fn fill_queue(
+  edit ledger: Ledger,
+  shipment: Size,
+  edit queue: Deque<Size>,
+  demand: ProofOnly<Demand>,
+) {
+  proved require is_next(ledger, shipment) and may_meet(ledger.shipments[shipment], demand)
+  proved require is_queue_for(ledger, demand, queue.items())
+  claim only_fills(old ledger, ledger) and is_next(ledger, shipment)
+  claim is_queue_for(ledger, demand, queue.items()) and has_met(ledger, shipment, demand)
 
   while queue.first() is some(line) {
-    invariant has_same_goods(ledger, old ledger) and keeps_priority(ledger)
+    invariant only_fills(old ledger, ledger) and is_next(ledger, shipment)
+    invariant is_queue_for(ledger, demand, queue.items())
 
     ledger.credit(shipment, line)
 
@@ -166,6 +271,11 @@ fn rank(shipment: Shipment) -> (Int, Bool) {
 }
 
 fn demands_met_by(shipment: Shipment) -> List<Demand> {
+  claim every demand in result { may_meet(shipment, demand) }
+  claim every demand: Demand {
+    if may_meet(shipment, demand) { result.has(demand) }
+  }
+
   in_any_order = Demand { buyer: shipment.buyer, order: none, code: shipment.meant_for() }
   match shipment.reference {
     :line(_, _) => []

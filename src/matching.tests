@@ -21,6 +21,13 @@ test "a named order comes before goods that name none" {
   expect assign(lines, [shipped(10, "COLA"), shipped(10, "COLA", :orders(["A"]))]).owed == [0, 0]
 }
 
+test "one named order comes before several, and its substitutes before goods that name none" {
+  lines = [ordered(10, "COLA"), ordered(10, "COLA", "B")]
+  first = shipped(10, "COLA", each(:orders(["A", "B"]), :unnamed))
+  ledger = assign(lines, [first, shipped(10, "GIN", :orders(["A"]), "COLA")])
+  expect ledger.credits.map(credit => (credit.shipment, credit.line)) == [(1, 0), (0, 1)]
+}
+
 test "too much for a named line or order doesn't spill over" {
   lines = [ordered(10, "COLA"), ordered(10, "COLA", "B")]
   ledger = assign(lines, [shipped(15, "COLA", each(:line("A", 1), :orders(["A"])))])

@@ -60,7 +60,7 @@ pub fn reconcile(catalog: Catalog, inbox: Inbox) -> Statement {
   counted.sort_by(notice => turn(notice.heading))
 
   ledger = matching.assign(
-    orders.flat_map(order => lines_of(order, catalog)),
+    ordered_lines(orders, catalog),
     counted.flat_map(notice => shipments_of(notice, catalog)),
   )
 
@@ -109,7 +109,30 @@ fn convert(catalog: Catalog, document: Str, item: Item, quantity: Quantity) -> (
   }
 }
 
+fn ordered_lines(orders: [Order], catalog: Catalog) -> List<Line> {
+  proved require every later, order in orders {
+    every earlier in 0..later { orders[earlier].heading.issued <= order.heading.issued }
+  }
+
+  claim if succeeds { matching.is_oldest_first(result) }
+
+  var lines = List<Line>()
+  for at, order in orders {
+    invariant every line in lines {
+      at > 0 and line.day <= time.date(orders[at - 1].heading.issued)
+    }
+
+    lines.append(lines_of(order, catalog))
+  }
+
+  lines
+}
+
 fn lines_of(order: Order, catalog: Catalog) -> List<Line> {
+  claim if succeeds {
+    every line in result { line.day == time.date(order.heading.issued) }
+  }
+
   heading = order.heading
   document = "order {heading.number}"
   order.lines.map(line => {
