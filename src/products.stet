@@ -18,6 +18,11 @@ pub data Product {
 pub Product is csv.Csv
 
 pub type Catalog { by_code: Map<Text, Product> }
+  claim every code, product in @by_code { product.code == code }
+
+pub spec fn Catalog.lists(self, code: Str, product: Product) -> Bool {
+  product.code == code and @by_code.get(code) == product
+}
 
 pub fn Catalog.parse(text: Str) -> Catalog {
   // In Brazil, a spreadsheet saves its cells with semicolons between them.
@@ -44,16 +49,16 @@ pub fn Catalog.find(self, code: Str) -> read Product {
   @by_code.get(code) else fail Problem { message: "product {code} isn't in the product table" }
 }
 
+pub spec fn Product.is_count_of(self, count: Int, quantity: Quantity) -> Bool {
+  size = units_in(self, quantity.unit)
+  size > 0 and count * quantity.denominator == quantity.numerator * size
+}
+
 // Returns the number of bottles in the quantity, or for a crate, the number of crates.
 pub fn Product.count(self, quantity: Quantity) -> Count {
-  // A drink's quantity is converted with no rounding, and is only refused if that can't be done.
-  claim if @kind is :drink and succeeds {
-    result * quantity.denominator == quantity.numerator * bottles_in(self, quantity.unit)
-  }
-
-  claim if @kind is :drink {
-    succeeds == is_whole_count(quantity, bottles_in(self, quantity.unit))
-  }
+  // A quantity is converted with no rounding, and is only refused if that can't be done.
+  claim if succeeds { @is_count_of(result, quantity) }
+  claim succeeds == is_whole_count(quantity, units_in(self, quantity.unit))
 
   size = @size_of(quantity.unit)
     else fail Problem { message: "the product table gives no {quantity.unit} size for {@code}" }
@@ -81,12 +86,13 @@ fn Product.size_of(self, unit: Unit) -> Int? {
   }
 }
 
-// This is 0 if the table doesn't say.
-spec fn bottles_in(drink: Product, unit: Unit) -> Int {
-  match unit {
-    :bottle => 1
-    :case => drink.bottles_per_case else 0
-    :pallet => (drink.bottles_per_case else 0) * (drink.cases_per_pallet else 0)
+// The bottles or crates in a unit. This is 0 if the table doesn't say.
+spec fn units_in(product: Product, unit: Unit) -> Int {
+  match (product.kind, unit) {
+    (:drink, :bottle) | (:crate, :bottle | :case) => 1
+    (:drink, :case) => product.bottles_per_case else 0
+    (:drink, :pallet) => (product.bottles_per_case else 0) * (product.cases_per_pallet else 0)
+    (:crate, :pallet) => product.cases_per_pallet else 0
   }
 }
 

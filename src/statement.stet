@@ -1,15 +1,15 @@
 // Compares an inbox's orders with its notices, and says where each order stands.
-import time
+import ./conversion
 import ./fields { Heading, Item }
 import ./inbox { Inbox }
 import ./interchange { Route }
-import ./ledger { Ledger, Line, Shipment }
+import ./ledger { Ledger }
 import ./leftovers { Leftover, leftovers }
 import ./matching
 import ./notices { Notice }
 import ./orders { Order }
 import ./products { Catalog, Product }
-import ./quantity { Count, Quantity }
+import ./quantity { Count }
 import ./revisions { Fate }
 
 pub data Statement {
@@ -60,8 +60,8 @@ pub fn reconcile(catalog: Catalog, inbox: Inbox) -> Statement {
   counted.sort_by(notice => turn(notice.heading))
 
   ledger = matching.assign(
-    ordered_lines(orders, catalog),
-    counted.flat_map(notice => shipments_of(notice, catalog)),
+    conversion.ordered_lines(orders, catalog),
+    conversion.shipments(counted, catalog),
   )
 
   Statement {
@@ -98,72 +98,6 @@ fn superseded(notices: [Notice], fates: [Fate]) -> List<Superseded> {
   found.sort_by(one => turn(one.notice))
   found.dedup()
   found
-}
-
-fn convert(catalog: Catalog, document: Str, item: Item, quantity: Quantity) -> (Product, Count) {
-  {
-    product = catalog.find(item.code)
-    (product, product.count(quantity))
-  } catch problem {
-    fail problem.inside("{document}, line {item.number}")
-  }
-}
-
-fn ordered_lines(orders: [Order], catalog: Catalog) -> List<Line> {
-  proved require every later, order in orders {
-    every earlier in 0..later { orders[earlier].heading.issued <= order.heading.issued }
-  }
-
-  claim if succeeds { matching.is_oldest_first(result) }
-
-  var lines = List<Line>()
-  for at, order in orders {
-    invariant every line in lines {
-      at > 0 and line.day <= time.date(orders[at - 1].heading.issued)
-    }
-
-    lines.append(lines_of(order, catalog))
-  }
-
-  lines
-}
-
-fn lines_of(order: Order, catalog: Catalog) -> List<Line> {
-  claim if succeeds {
-    every line in result { line.day == time.date(order.heading.issued) }
-  }
-
-  heading = order.heading
-  document = "order {heading.number}"
-  order.lines.map(line => {
-    (product, count) = convert(catalog, document, line.item, line.quantity)
-    Line {
-      buyer: heading.buyer.id,
-      order: heading.number,
-      number: line.item.number,
-      day: time.date(heading.issued),
-      product,
-      count,
-    }
-  })
-}
-
-fn shipments_of(notice: Notice, catalog: Catalog) -> List<Shipment> {
-  heading = notice.heading
-  document = "notice {heading.number}"
-  notice.lines().map(line => {
-    (product, count) = convert(catalog, document, line.item, line.quantity)
-    Shipment {
-      buyer: heading.buyer.id,
-      notice: heading.number,
-      number: line.item.number,
-      day: time.date(heading.issued),
-      product,
-      count,
-      reference: line.reference,
-      substitute_for: line.substitute_for,
-    }
-  })
 }
 
 // The ledger's lines are those of the orders, one after another.

@@ -1,0 +1,157 @@
+// Turns the lines of orders and notices into the ledger's, counted in bottles or crates.
+import time
+import ./fields { Heading, Item }
+import ./ledger { Line, Shipment }
+import ./matching { is_oldest_first }
+import ./notices { Notice, NoticeLine }
+import ./orders { Order, OrderLine }
+import ./products { Catalog, Product }
+import ./quantity { Count, Quantity }
+
+// Returns the lines of the orders, one after another.
+pub fn ordered_lines(orders: [Order], catalog: Catalog) -> List<Line> {
+  proved require every later, order in orders {
+    every earlier in 0..later { orders[earlier].heading.issued <= order.heading.issued }
+  }
+
+  claim if succeeds {
+    are_lines_of(result, orders, catalog) and is_oldest_first(result)
+  }
+
+  var lines = List<Line>()
+  for at, order in orders {
+    invariant every line in lines {
+      at > 0 and line.day <= time.date(orders[at - 1].heading.issued)
+    }
+
+    lines.append(lines_of(order, catalog))
+  }
+
+  lines
+}
+
+// Returns the lines of the notices, one after another.
+pub fn shipments(notices: [read Notice], catalog: Catalog) -> List<Shipment> {
+  claim if succeeds { are_shipments_of(result, notices, catalog) }
+
+  var found = List<Shipment>()
+  for notice in notices { found.append(shipments_of(notice, catalog)) }
+
+  found
+}
+
+pub spec fn all_order_lines(orders: [Order]) -> [(Heading, OrderLine)] {
+  orders.flat_map(order => order.lines.map(line => (order.heading, line)))
+}
+
+pub spec fn are_lines_of(lines: [Line], orders: [Order], catalog: Catalog) -> Bool {
+  stated = all_order_lines(orders)
+  lines.size == stated.size
+    and every at, line in lines { is_line_of(line, stated[at].0, stated[at].1, catalog) }
+}
+
+pub spec fn is_line_of(line: Line, order: Heading, stated: OrderLine, catalog: Catalog) -> Bool {
+  line.buyer == order.buyer.id
+    and line.order == order.number
+    and line.day == time.date(order.issued)
+    and line.number == stated.item.number
+    and catalog.lists(stated.item.code, line.product)
+    and line.product.is_count_of(line.count, stated.quantity)
+}
+
+pub spec fn all_notice_lines(notices: [read Notice]) -> [(Heading, NoticeLine)] {
+  notices.flat_map(notice => if notice.contents is :readable(lines) {
+    lines.map(line => (notice.heading, line))
+  } else {
+    []
+  })
+}
+
+pub spec fn are_shipments_of(
+  shipments: [Shipment],
+  notices: [read Notice],
+  catalog: Catalog,
+) -> Bool {
+  stated = all_notice_lines(notices)
+  (every notice in notices { notice.contents is :readable(_) })
+    and shipments.size == stated.size
+    and every at, shipment in shipments {
+      is_shipment_of(shipment, stated[at].0, stated[at].1, catalog)
+    }
+}
+
+pub spec fn is_shipment_of(
+  shipment: Shipment,
+  notice: Heading,
+  stated: NoticeLine,
+  catalog: Catalog,
+) -> Bool {
+  shipment.buyer == notice.buyer.id
+    and shipment.notice == notice.number
+    and shipment.day == time.date(notice.issued)
+    and shipment.number == stated.item.number
+    and shipment.reference == stated.reference
+    and shipment.substitute_for == stated.substitute_for
+    and catalog.lists(stated.item.code, shipment.product)
+    and shipment.product.is_count_of(shipment.count, stated.quantity)
+}
+
+fn lines_of(order: Order, catalog: Catalog) -> List<Line> {
+  claim if succeeds {
+    result.size == order.lines.size
+      and every at, line in result { is_line_of(line, order.heading, order.lines[at], catalog) }
+  }
+
+  heading = order.heading
+  document = "order {heading.number}"
+  order.lines.map(line => {
+    (product, count) = convert(catalog, document, line.item, line.quantity)
+    Line {
+      buyer: heading.buyer.id,
+      order: heading.number,
+      number: line.item.number,
+      day: time.date(heading.issued),
+      product,
+      count,
+    }
+  })
+}
+
+fn shipments_of(notice: Notice, catalog: Catalog) -> List<Shipment> {
+  claim if succeeds {
+    notice.contents is :readable(lines)
+      and result.size == lines.size
+      and every at, shipment in result {
+        is_shipment_of(shipment, notice.heading, lines[at], catalog)
+      }
+  }
+
+  heading = notice.heading
+  document = "notice {heading.number}"
+  notice.lines().map(line => {
+    (product, count) = convert(catalog, document, line.item, line.quantity)
+    Shipment {
+      buyer: heading.buyer.id,
+      notice: heading.number,
+      number: line.item.number,
+      day: time.date(heading.issued),
+      product,
+      count,
+      reference: line.reference,
+      substitute_for: line.substitute_for,
+    }
+  })
+}
+
+fn convert(catalog: Catalog, document: Str, item: Item, quantity: Quantity) -> (Product, Count) {
+  claim if succeeds {
+    catalog.lists(item.code, result.0) and result.0.is_count_of(result.1, quantity)
+  }
+
+  {
+    product = catalog.find(item.code)
+    (product, product.count(quantity))
+  } catch problem {
+    fail problem.inside("{document}, line {item.number}")
+  }
+}
