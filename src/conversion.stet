@@ -33,6 +33,11 @@ pub fn ordered_lines(orders: [Order], catalog: Catalog) -> List<Line> {
 // Returns the lines of the notices, one after another.
 pub fn shipments(notices: [read Notice], catalog: Catalog) -> List<Shipment> {
   claim if succeeds { are_shipments_of(result, notices, catalog) }
+  claim if succeeds {
+    every shipment in result {
+      any notice in notices { is_on(shipment, notice, catalog) }
+    }
+  }
 
   var found = List<Shipment>()
   for notice in notices { found.append(shipments_of(notice, catalog)) }
@@ -78,6 +83,11 @@ pub spec fn are_shipments_of(
     and every at, shipment in shipments {
       is_shipment_of(shipment, stated[at].0, stated[at].1, catalog)
     }
+}
+
+pub spec fn is_on(shipment: Shipment, notice: Notice, catalog: Catalog) -> Bool {
+  notice.contents is :readable(lines)
+    and any line in lines { is_shipment_of(shipment, notice.heading, line, catalog) }
 }
 
 pub spec fn is_shipment_of(

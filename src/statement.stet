@@ -1,11 +1,11 @@
 // Compares an inbox's orders with its notices, and says where each order stands.
-import ./conversion
+import ./conversion { are_lines_of, are_shipments_of }
 import ./fields { Heading, Item }
 import ./inbox { Inbox }
 import ./interchange { Route }
-import ./ledger { Ledger }
+import ./ledger { Ledger, Shipment }
 import ./leftovers { Leftover, leftovers }
-import ./matching
+import ./matching { all_that_fits_is_credited, goods_took_turns }
 import ./notices { Notice }
 import ./orders { Order }
 import ./products { Catalog, Product }
@@ -16,7 +16,8 @@ pub data Statement {
   orders: List<OrderStatus>,
   leftovers: List<Leftover>,
   superseded: List<Superseded>,
-  as_of: Moment,  // the time of the latest message
+  as_of: Moment,              // the time of the latest message
+  ledger: ProofOnly<Ledger>,  // where the figures come from
 }
 
 // A notice that doesn't count, and the one that has the last word instead.
@@ -46,22 +47,34 @@ pub fn LineStatus.notices(self) -> List<Text> {
 }
 
 pub fn reconcile(catalog: Catalog, inbox: Inbox) -> Statement {
-  var orders = inbox.orders.values()
-  orders.sort_by(order => turn(order.heading))
-  for edit order in orders { order.lines.sort_by(line => line.item.number) }
+  // The matching gets each line of each order, and of the notices that count, and nothing else.
+  claim if succeeds {
+    are_lines_of(result.ledger.lines, orders_in_turn(inbox), catalog)
+  }
+
+  claim if succeeds {
+    revisions.fates(inbox.notices) returns fates
+      and are_shipments_of(result.ledger.shipments, notices_in_turn(inbox.notices, fates), catalog)
+  }
+
+  claim if succeeds {
+    all_that_fits_is_credited(result.ledger) and goods_took_turns(result.ledger)
+  }
+
+  // Goods on a notice that was replaced or canceled are neither credited nor left over.
+  claim if succeeds {
+    every shipment in result.ledger.shipments {
+      is_on_live_notice(shipment, inbox.notices, catalog)
+    }
+  }
+
+  orders = orders_in_turn(inbox)
 
   // Only notices that count are converted, so a replacement can mend a wrong product or quantity.
   fates = revisions.fates(inbox.notices)
-  var counted = List<read Notice>()
-  for at, notice in inbox.notices {
-    if fates[at] is :counts { counted.push(notice) }
-  }
-
-  counted.sort_by(notice => turn(notice.heading))
-
   ledger = matching.assign(
     conversion.ordered_lines(orders, catalog),
-    conversion.shipments(counted, catalog),
+    conversion.shipments(notices_in_turn(inbox.notices, fates), catalog),
   )
 
   Statement {
@@ -69,7 +82,55 @@ pub fn reconcile(catalog: Catalog, inbox: Inbox) -> Statement {
     leftovers: leftovers(ledger, inbox.orders.keys()),
     superseded: superseded(inbox.notices, fates),
     as_of: latest_time(inbox),
+    ledger: proof_only(ledger),
   }
+}
+
+spec fn is_on_live_notice(shipment: Shipment, notices: [Notice], catalog: Catalog) -> Bool {
+  any notice in notices {
+    revisions.may_count(notice, notices) and conversion.is_on(shipment, notice, catalog)
+  }
+}
+
+// Returns the orders oldest first, each with its lines by number.
+fn orders_in_turn(inbox: Inbox) -> List<Order> {
+  claim is_permutation(result, inbox.orders.values().map(order => with_sorted_lines(order)))
+  claim result.is_sorted_by(order => order.heading.issued)
+
+  var orders = inbox.orders.map((_, order) => with_sorted_lines(order))
+  orders.sort_by(order => turn(order.heading))
+  orders
+}
+
+fn with_sorted_lines(order: Order) -> Order {
+  claim result.route == order.route and result.heading == order.heading
+  claim is_permutation(result.lines, order.lines)
+    and result.lines.is_sorted_by(line => line.item.number)
+
+  Order {
+    route: order.route,
+    heading: order.heading,
+    lines: order.lines.sorted_by(line => line.item.number),
+  }
+}
+
+// Returns the notices that count, oldest first.
+fn notices_in_turn(notices: [Notice], fates: [Fate]) -> List<read Notice> {
+  from notices
+  require fates.size == notices.size
+  claim is_permutation(
+    result,
+    range_list(0, notices.size).filter(at => fates[at] is :counts).map(at => notices[at]),
+  )
+  claim result.is_sorted_by(notice => notice.heading.issued)
+
+  var counted = List<read Notice>()
+  for at, notice in notices {
+    if fates[at] is :counts { counted.push(notice) }
+  }
+
+  counted.sort_by(notice => turn(notice.heading))
+  counted
 }
 
 // With no messages there are no responses to date, so any time will do.
