@@ -83,7 +83,7 @@ spec fn credited_from(credits: [Credit], shipment: Int) -> Int {
   credits.sum(credit => if credit.shipment == shipment { credit.bottles } else { 0 })
 }
 
-spec fn credited_to(credits: [Credit], line: Int) -> Int {
+pub spec fn credited_to(credits: [Credit], line: Int) -> Int {
   credits.sum(credit => if credit.line == line { credit.bottles } else { 0 })
 }
 

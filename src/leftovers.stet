@@ -22,6 +22,8 @@ data Requests {
 
 // `orders` has each order's buyer and number, since one without lines isn't in the ledger.
 pub fn leftovers(ledger: Ledger, orders: [(Text, Text)]) -> List<Leftover> {
+  claim are_leftovers_of(result, ledger)
+
   requests = Requests.of(ledger, orders)
   var found = List<Leftover>()
   for at, shipment in ledger.shipments {
@@ -32,6 +34,19 @@ pub fn leftovers(ledger: Ledger, orders: [(Text, Text)]) -> List<Leftover> {
   }
 
   found
+}
+
+// Each shipment that isn't all credited is listed once, with what's left of it.
+pub spec fn are_leftovers_of(found: [Leftover], ledger: Ledger) -> Bool {
+  lists_first(found, ledger, ledger.shipments.size)
+}
+
+spec fn lists_first(found: [Leftover], ledger: Ledger, count: Int) -> Bool {
+  positions = range_list(0, count).filter(at => (ledger.left.get(at) else 0) > 0)
+  found.size == positions.size and every at, leftover in found {
+    ledger.shipments.get(positions[at]) == leftover.shipment
+      and ledger.left.get(positions[at]) == leftover.count
+  }
 }
 
 fn Requests.of(ledger: Ledger, orders: [(Text, Text)]) -> Requests {

@@ -4,7 +4,8 @@ import time
 import unicode
 import ./fields { Heading }
 import ./leftovers { Leftover, Reason }
-import ./statement { LineStatus, OrderStatus, Statement, Superseded }
+import ./statement { Statement, Superseded }
+import ./statuses { LineStatus, OrderStatus }
 
 pub fn report(statement: Statement) -> Text {
   var sections = statement.orders.map(order => order_section(order))

@@ -5,7 +5,7 @@ import time
 import ./fields { Heading, Party }
 import ./interchange { Address }
 import ./segments { default_advice, encode }
-import ./statement { LineStatus, OrderStatus }
+import ./statuses { LineStatus, OrderStatus }
 
 const safe_in_name = ascii_set_where(c => c is 'a'..='z' | 'A'..='Z' | '0'..='9' | '-')
 

@@ -1,16 +1,15 @@
 // Compares an inbox's orders with its notices, and says where each order stands.
 import ./conversion { are_lines_of, are_shipments_of }
-import ./fields { Heading, Item }
+import ./fields { Heading }
 import ./inbox { Inbox }
-import ./interchange { Route }
 import ./ledger { Ledger, Shipment }
-import ./leftovers { Leftover, leftovers }
+import ./leftovers { Leftover, are_leftovers_of, leftovers }
 import ./matching { all_that_fits_is_credited, goods_took_turns }
 import ./notices { Notice }
 import ./orders { Order }
-import ./products { Catalog, Product }
-import ./quantity { Count }
+import ./products { Catalog }
 import ./revisions { Fate }
+import ./statuses { OrderStatus, adds_up, are_statuses_of, lines_are_in_place, statuses }
 
 pub data Statement {
   orders: List<OrderStatus>,
@@ -22,29 +21,6 @@ pub data Statement {
 
 // A notice that doesn't count, and the one that has the last word instead.
 pub data Superseded { notice: Heading, by: Heading, is_canceled: Bool }
-
-pub data OrderStatus { route: Route, heading: Heading, lines: List<LineStatus> }
-
-pub data LineStatus {
-  item: Item,
-  product: Product,
-  ordered: Count,
-  owed: Count,  // Crates are never owed.
-  deliveries: List<Delivery>,
-}
-
-pub data Delivery { notice: Text, bottles: Count, substitute: Product? }
-
-pub fn LineStatus.delivered(self) -> Int { @deliveries.sum(delivery => delivery.bottles) }
-
-pub fn LineStatus.substituted(self) -> Int {
-  @deliveries.sum(delivery => if delivery.substitute is none { 0 } else { delivery.bottles })
-}
-
-// Returns the numbers of the notices that filled some of the line, each once.
-pub fn LineStatus.notices(self) -> List<Text> {
-  Set.of(@deliveries.map(delivery => delivery.notice)).keys()
-}
 
 pub fn reconcile(catalog: Catalog, inbox: Inbox) -> Statement {
   // The matching gets each line of each order, and of the notices that count, and nothing else.
@@ -68,6 +44,18 @@ pub fn reconcile(catalog: Catalog, inbox: Inbox) -> Statement {
     }
   }
 
+  // The figures for each line are its own, and all that isn't credited is listed.
+  claim if succeeds {
+    are_statuses_of(result.orders, orders_in_turn(inbox), result.ledger)
+  }
+
+  claim if succeeds { are_leftovers_of(result.leftovers, result.ledger) }
+  claim if succeeds {
+    every order in result.orders {
+      every line in order.lines { adds_up(line) }
+    }
+  }
+
   orders = orders_in_turn(inbox)
 
   // Only notices that count are converted, so a replacement can mend a wrong product or quantity.
@@ -77,6 +65,7 @@ pub fn reconcile(catalog: Catalog, inbox: Inbox) -> Statement {
     conversion.shipments(notices_in_turn(inbox.notices, fates), catalog),
   )
 
+  proof lines_are_in_place(orders, ledger, catalog)
   Statement {
     orders: statuses(orders, ledger),
     leftovers: leftovers(ledger, inbox.orders.keys()),
@@ -158,39 +147,5 @@ fn superseded(notices: [Notice], fates: [Fate]) -> List<Superseded> {
 
   found.sort_by(one => turn(one.notice))
   found.dedup()
-  found
-}
-
-// The ledger's lines are those of the orders, one after another.
-fn statuses(orders: [Order], ledger: Ledger) -> List<OrderStatus> {
-  var deliveries = List.filled(ledger.lines.size, List<Delivery>())
-  for credit in ledger.credits {
-    shipment = ledger.shipments[credit.shipment]
-    deliveries[credit.line].push(Delivery {
-      notice: shipment.notice,
-      bottles: credit.bottles,
-      substitute: if ledger.is_substitution(credit) { shipment.product } else { none },
-    })
-  }
-
-  var found = List<OrderStatus>(), at = 0
-  for order in orders {
-    var lines = List<LineStatus>()
-    for order_line in order.lines {
-      line = ledger.lines[at]
-      lines.push(LineStatus {
-        item: order_line.item,
-        product: line.product,
-        ordered: line.count,
-        owed: if line.product.kind is :crate { 0 } else { ledger.owed[at] },
-        deliveries: replace(edit deliveries[at], []),
-      })
-
-      at += 1
-    }
-
-    found.push(OrderStatus { route: order.route, heading: order.heading, lines })
-  }
-
   found
 }

@@ -1,4 +1,5 @@
 import ./samples { enveloped, notice_text, order_text, statement_for }
+import ./statuses { Delivery }
 
 const order = order_text("PO1", "LIN+2++GIN'QTY+21:2:CS'LIN+1++COLA'QTY+21:1:PF'")
 
