@@ -10,6 +10,25 @@ import ./products { Catalog }
 import ./report { report }
 import ./response { file_name, response }
 import ./statement { Statement, reconcile }
+import ./statuses { OrderStatus }
+
+// All that's saved is an order's own response, under its own name, once all input was accepted.
+claim before io.save(path, bytes) {
+  any cli.read<Options>(_, _, _, _, _) returned options {
+    any reconcile(_, _) returned statement {
+      any order in statement.orders {
+        path == response_path(options.out.path(), order)
+          and bytes == response(order, statement.as_of)
+      }
+    }
+  }
+}
+
+claim before io.write_stdout(bytes) {
+  any reconcile(_, _) returned statement { bytes == report(statement).bytes }
+}
+
+claim never uses files except [files.read, io.is_within, io.make_folders, io.save]
 
 // Compares EDIFACT orders with their dispatch notices, prints what is still owed, and writes a
 // response to each order.
@@ -48,10 +67,16 @@ fn input_in_out_folder(options: Options) -> cli.File? {
   inputs.first_where(file => io.is_within(file.path(), options.out.path()))
 }
 
+fn response_path(folder: Path, order: OrderStatus) -> Path { "{folder}/{file_name(order.heading)}" }
+
 fn save_responses(statement: Statement, folder: Path) {
+  claim if succeeds {
+    io.save.calls.size == statement.orders.size and io.save never failed
+  }
+
   io.make_folders(folder)
   for order in statement.orders {
-    io.save("{folder}/{file_name(order.heading)}", response(order, statement.as_of))
+    io.save(response_path(folder, order), response(order, statement.as_of))
   }
 }
 

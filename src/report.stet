@@ -5,7 +5,7 @@ import unicode
 import ./fields { Heading }
 import ./leftovers { Leftover, Reason }
 import ./statement { Statement, Superseded }
-import ./statuses { LineStatus, OrderStatus }
+import ./statuses { LineStatus, OrderStatus, adds_up }
 
 pub fn report(statement: Statement) -> Text {
   var sections = statement.orders.map(order => order_section(order))
@@ -43,6 +43,18 @@ fn order_section(order: OrderStatus) -> Text {
 }
 
 fn line_row(line: LineStatus) -> List<Text> {
+  // A drink's row has its own figures, and those shipped, substituted and owed make up the order.
+  claim if line.product.kind is :drink and adds_up(line) {
+    substituted = line.deliveries.filter(one => one.substitute is not none).sum(one => one.bottles)
+    result.size == 8
+      and result[0] == signed_decimal(line.item.number)
+      and result[1] == line.product.code
+      and result[3] == signed_decimal(line.ordered)
+      and result[4] == signed_decimal(line.ordered - line.owed - substituted)
+      and result[5] == signed_decimal(substituted)
+      and result[6] == signed_decimal(line.owed)
+  }
+
   start: List<Text> = ["{line.item.number}", line.product.code, line.product.name]
   if line.product.kind is :crate {
     return start + [counted(line.ordered, "crate"), "-", "-", "-"]

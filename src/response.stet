@@ -5,7 +5,7 @@ import time
 import ./fields { Heading, Party }
 import ./interchange { Address }
 import ./segments { default_advice, encode }
-import ./statuses { LineStatus, OrderStatus }
+import ./statuses { LineStatus, OrderStatus, adds_up }
 
 const safe_in_name = ascii_set_where(c => c is 'a'..='z' | 'A'..='Z' | '0'..='9' | '-')
 
@@ -48,6 +48,18 @@ pub fn response(order: OrderStatus, as_of: Moment) -> List<u8> {
 fn is_as_ordered(line: LineStatus) -> Bool { line.owed == 0 and line.substituted() == 0 }
 
 fn line_segments(line: LineStatus) -> List<List<u8>> {
+  // The buyer is told that all was shipped but what's owed, and is never sent crates as bottles.
+  claim if line.product.kind is :drink and adds_up(line) {
+    result[0] == item(line, if line.owed == 0 and line.substituted() == 0 { "5" } else { "3" })
+      and result.has(quantity("21", line.ordered, "BO"))
+      and result.has(quantity("12", line.ordered - line.owed, "BO"))
+      and result.has(quantity("83", line.owed, "BO"))
+  }
+
+  claim if line.product.kind is :crate {
+    result == [item(line, "4"), quantity("21", line.ordered, "PCE")]
+  }
+
   if line.product.kind is :crate {
     return [item(line, "4"), quantity("21", line.ordered, "PCE")]
   }
