@@ -18,8 +18,13 @@ pub data Item { number: Int, code: Text, code_type: Text }
 
 // Splits the segments before each one with this tag. The first part is what comes before them all.
 pub fn split_at(segments: [Segment], tag: Str) -> ([Segment], List<[Segment]>) {
+  claim result.0 == before_first(segments, tag) and result.1 == sections_of(segments, tag)
+
   var parts = List<[Segment]>(), start = 0
   for at, segment in segments {
+    invariant parts + [segments[start..at]]
+      == [before_first(segments[..at], tag)] + sections_of(segments[..at], tag)
+
     if segment.tag == tag {
       parts.push(segments[start..at])
       start = at
@@ -29,6 +34,22 @@ pub fn split_at(segments: [Segment], tag: Str) -> ([Segment], List<[Segment]>) {
   parts.push(segments[start..])
   before = parts.remove(0)
   (before, parts)
+}
+
+pub spec fn before_first(segments: [Segment], tag: Str) -> [Segment] {
+  segments[..segments.find_where(segment => segment.tag == tag) else segments.size]
+}
+
+// Each segment with the tag starts a section, and any other joins the one before it.
+pub spec fn sections_of(segments: [Segment], tag: Str) -> [[Segment]] {
+  claim (result.size == 0) == every segment in segments { segment.tag != tag }
+  claim every section in result { section.size > 0 and section[0].tag == tag }
+
+  last = segments.last() else return []
+  earlier = sections_of(segments[..segments.size - 1], tag)
+  if last.tag == tag { return earlier + [[last]] }
+  open = earlier.last() else return []
+  earlier[..earlier.size - 1] + [open + [last]]
 }
 
 // Finds the segment with this tag whose first value is the qualifier. Two would be ambiguous.

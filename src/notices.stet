@@ -1,8 +1,13 @@
 // Reads DESADV messages, and follows their nested packing groups.
 import ./fields {
-  Heading, Item, find_one, read_heading, read_item, read_line_number, read_quantity, split_at,
+  Heading, Item, before_first, find_one, read_heading, read_item, read_line_number, read_quantity,
+  split_at,
 }
 import ./interchange { Message }
+import ./packing_rules {
+  Place, are_lines_at, are_lines_in, is_line_at, is_reference_in, is_total, levels, orders_on,
+  packs_in, places, places_in,
+}
 import ./problem { Problem }
 import ./quantity { Count, Quantity }
 import ./segments { Segment }
@@ -45,9 +50,22 @@ pub data NoticeLine {
 type Packs = counted(Count) | unclear | too_many
 
 // What a packing group hands down to its lines, and to the groups inside it.
-data Group { packs: Packs, has_own_count: Bool, reference: Reference }
+type Group {
+  packs: Packs,
+  has_own_count: Bool,
+  reference: Reference,
+  levels: ProofOnly<List<List<Segment>>>,
+}
+  claim @levels.size > 0 and is_reference_in(@reference, @levels)
+  claim if @packs is :counted(count) { packs_in(@levels) == count }
 
 pub fn read_notice(message: Message) -> Notice {
+  claim if succeeds
+      and result.function is not :cancellation
+      and result.contents is :readable(lines) {
+    are_lines_in(lines, message.body)
+  }
+
   bgm = message.beginning()
   function = read_function(bgm)
   header = message.body.split_where(segment => segment.tag is "CPS" | "LIN")[0]
@@ -66,16 +84,29 @@ fn read_contents(body: [Segment]) -> Contents {
 }
 
 fn read_lines(body: [Segment]) -> List<NoticeLine> {
+  claim if succeeds { are_lines_in(result, body) }
+
   (ungrouped, group_sections) = split_at(body, "CPS")
   (header, loose_lines) = split_at(ungrouped, "LIN")
   truck = Group {
     packs: :counted(1),
     has_own_count: false,
-    reference: read_reference(header, :unnamed),
+    levels: proof_only([header]),
+    reference: read_reference(header, :unnamed, proof_only([])),
   }
 
-  var lines = loose_lines.map(section => read_line(section, truck)), groups = Map<Text, Group>()
-  for section in group_sections {
+  var lines = read_group_lines(loose_lines, truck), groups = Map<Text, Group>()
+  for done, section in group_sections {
+    invariant are_lines_at(lines, places(ungrouped, group_sections[..done]))
+    invariant every at in 0..done {
+      groups.get(group_sections[at][0].value(0)) is some(known)
+        and known.levels == levels(header, group_sections[..at + 1])
+    }
+
+    invariant every id, _ in groups {
+      any at in 0..done { group_sections[at][0].value(0) == id }
+    }
+
     cps = section[0]
     id = cps.required("an id", 0)
     if groups.has(id) { fail cps.problem("there's already a group {id}") }
@@ -90,7 +121,8 @@ fn read_lines(body: [Segment]) -> List<NoticeLine> {
 
     (packing, line_sections) = split_at(section, "LIN")
     group = read_group(packing, parent)
-    lines.append(line_sections.map(line => read_line(line, group)))
+    prove group.levels == levels(header, group_sections[..done + 1])
+    lines.append(read_group_lines(line_sections, group))
     groups[id] = group
   }
 
@@ -110,6 +142,8 @@ fn read_replaced(header: [Segment], own_number: Str) -> Text? {
 }
 
 fn read_group(packing: [Segment], parent: Group) -> Group {
+  claim if succeeds { result.levels == parent.levels + [packing] }
+
   counts = packing.filter(segment => segment.tag == "PAC").map(pac => pac.value(0).parse_digits(10))
   Group {
     packs: match counts {
@@ -118,7 +152,8 @@ fn read_group(packing: [Segment], parent: Group) -> Group {
       else => :unclear
     },
     has_own_count: not counts.is_empty(),
-    reference: read_reference(packing, parent.reference),
+    reference: read_reference(packing, parent.reference, parent.levels),
+    levels: proof_only(parent.levels + [packing]),
   }
 }
 
@@ -129,10 +164,22 @@ fn Packs.times(self, count: Int) -> Packs {
 }
 
 // The innermost reference wins: a line's own, then its groups', and then the header's.
-fn read_reference(segments: [Segment], inherited: Reference) -> Reference {
+fn read_reference(
+  segments: [Segment],
+  inherited: Reference,
+  around: ProofOnly<List<List<Segment>>>,
+) -> Reference {
+  proved require is_reference_in(inherited, around)
+  claim if succeeds { is_reference_in(result, around + [segments]) }
+
   named = segments.filter(segment => segment.is_a("RFF", "ON"))
   numbers = named.map(rff => rff.required("an order number", 0, 1))
   reference: Reference = if named.is_empty() { inherited } else { :orders(Set.of(numbers).keys()) }
+  prove numbers == orders_on(segments)
+  prove (around + [segments])[..around.size] == around
+  prove if not named.is_empty() and reference is :orders(listed) {
+    (every order in listed { numbers.has(order) }) and every order in numbers { listed.has(order) }
+  }
 
   with_line = segments.filter(
     segment => segment.is_a("RFF", "LI")
@@ -151,16 +198,30 @@ fn read_reference(segments: [Segment], inherited: Reference) -> Reference {
   }
 }
 
+fn read_group_lines(sections: [[Segment]], group: Group) -> List<NoticeLine> {
+  claim if succeeds {
+    are_lines_at(result, sections.map(line => Place { around: group.levels, line }))
+  }
+
+  sections.map(section => read_line(section, group))
+}
+
 fn read_line(section: [Segment], group: Group) -> NoticeLine {
+  claim if succeeds {
+    is_line_at(result, Place { around: group.levels, line: section })
+  }
+
   NoticeLine {
     item: read_item(section[0]),
     quantity: read_total(section, group),
-    reference: read_reference(section, group.reference),
+    reference: read_reference(section, group.reference, group.levels),
     substitute_for: find_one(section, "PIA", "4").map(pia => pia.required("a product code", 1)),
   }
 }
 
 fn read_total(section: [Segment], group: Group) -> Quantity {
+  claim if succeeds { is_total(result, section, packs_in(group.levels)) }
+
   if find_one(section, "QTY", "12") is some(total) { return read_quantity(total) }
 
   qty = find_one(section, "QTY", "52") else fail section[0].problem("it needs QTY+12 or QTY+52")

@@ -1,0 +1,124 @@
+// What a notice's packing groups mean, for the claims in notices.stet. The code hands counts and
+// references down from each group, and these rules look up from each line.
+import ./fields { before_first, read_item, read_quantity, sections_of }
+import ./notices { NoticeLine, Reference }
+import ./quantity { Quantity }
+import ./segments { Segment }
+
+// A line's segments, and those of the levels around it: the header, and then each group inward.
+pub spec data Place { around: List<List<Segment>>, line: List<Segment> }
+
+// There's one line for each LIN, with the total and the reference that its place gives it.
+pub spec fn are_lines_in(lines: [NoticeLine], body: [Segment]) -> Bool {
+  are_lines_at(lines, places(before_first(body, "CPS"), sections_of(body, "CPS")))
+}
+
+pub spec fn are_lines_at(lines: [NoticeLine], found: [Place]) -> Bool {
+  lines.size == found.size and every at, line in lines { is_line_at(line, found[at]) }
+}
+
+pub spec fn is_line_at(line: NoticeLine, place: Place) -> Bool {
+  opaque
+  place.line.first() is some(lin)
+    and read_item(lin) returns item
+    and line.item == item
+    and is_total(line.quantity, place.line, packs_in(place.around))
+    and is_reference_in(line.reference, place.around + [place.line])
+}
+
+pub spec fn places(ungrouped: [Segment], groups: [[Segment]]) -> [Place] {
+  header = before_first(ungrouped, "LIN")
+  if groups.size == 0 { return places_in(ungrouped, [header]) }
+
+  last = groups.size - 1
+  places(ungrouped, groups[..last]) + places_in(groups[last], levels(header, groups))
+}
+
+pub spec fn places_in(section: [Segment], around: [[Segment]]) -> [Place] {
+  sections_of(section, "LIN").map(line => Place { around, line })
+}
+
+// Returns the levels from the header down to the last of these groups.
+pub spec fn levels(header: [Segment], groups: [[Segment]]) -> [[Segment]] {
+  claim result.size > 0
+  decreases groups.size
+
+  group = groups.last() else return [header]
+  parent = groups[..groups.size - 1].find_where(earlier => is_parent(earlier, group))
+  levels(header, if parent is some(at) { groups[..at + 1] } else { [] })
+    + [before_first(group, "LIN")]
+}
+
+pub spec fn is_parent(outer: [Segment], inner: [Segment]) -> Bool {
+  outer.first() is some(a)
+    and inner.first() is some(b)
+    and b.value(1) != ""
+    and b.value(1) == a.value(0)
+}
+
+// Multiplies the groups' counts. It's none if a group has several, or one that isn't a number.
+pub spec fn packs_in(around: [[Segment]]) -> Int? {
+  if around.size <= 1 { return 1 }
+
+  outer = try packs_in(around[..around.size - 1])
+  pacs = around[around.size - 1].filter(segment => segment.tag == "PAC")
+  if pacs.size == 0 { return outer }
+  if pacs.size > 1 { return none }
+  outer * try pacs[0].value(0).parse_digits(10)
+}
+
+// A QTY+12 is never multiplied. Without one, a QTY+52 is multiplied by all of the packs.
+pub spec fn is_total(total: Quantity, line: [Segment], packs: Int?) -> Bool {
+  if line.any(segment => segment.is_a("QTY", "12")) {
+    return any qty in line { qty.is_a("QTY", "12") and is_multiple(total, qty, 1) }
+  }
+
+  packs is some(count)
+    and any qty in line { qty.is_a("QTY", "52") and is_multiple(total, qty, count) }
+}
+
+spec fn is_multiple(total: Quantity, qty: Segment, times: Int) -> Bool {
+  read_quantity(qty) returns stated
+    and total.numerator == stated.numerator * times
+    and total.denominator == stated.denominator
+    and total.unit == stated.unit
+}
+
+pub spec fn is_reference_in(reference: Reference, around: [[Segment]]) -> Bool {
+  (orders, line) = (named_orders(around), named_line(around))
+  match reference {
+    :unnamed => orders.size == 0 and line is none
+    :orders(listed) => orders.size > 0
+      and line is none
+      and (every order in listed { orders.has(order) })
+      and every order in orders { listed.has(order) }
+    :line(order, number) => orders.size > 0
+      and line == number
+      and every named in orders { named == order }
+  }
+}
+
+// The innermost level that names any orders decides.
+spec fn named_orders(around: [[Segment]]) -> [Text] {
+  innermost = around.last() else return []
+  own = orders_on(innermost)
+  if own.size > 0 { own } else { named_orders(around[..around.size - 1]) }
+}
+
+pub spec fn orders_on(level: [Segment]) -> [Text] {
+  level.filter(rff => rff.is_a("RFF", "ON")).map(rff => rff.value(0, 1))
+}
+
+// A line number is handed down too, until a level names an order of its own.
+spec fn named_line(around: [[Segment]]) -> Int? {
+  innermost = try around.last()
+  if innermost.filter(rff => names_line(rff)).first() is some(rff) {
+    return rff.value(0, if rff.value(0, 2) == "" { 1 } else { 2 }).parse_digits(10)
+  }
+
+  if orders_on(innermost).size > 0 { none } else { named_line(around[..around.size - 1]) }
+}
+
+spec fn names_line(rff: Segment) -> Bool {
+  rff.is_a("RFF", "LI") or (rff.is_a("RFF", "ON") and rff.value(0, 2) != "")
+}
