@@ -1,19 +1,27 @@
 // Reads ORDERS messages.
-import ./fields { Heading, Item, need_one, read_heading, read_item, read_quantity, split_at }
+import ./fields {
+  Heading, Item, need_one, read_heading, read_item, read_quantity, sections_of, split_at,
+}
 import ./interchange { Message, Route }
 import ./quantity { Quantity }
+import ./segments { Segment }
 
 pub data Order { route: Route, heading: Heading, lines: List<OrderLine> }
 pub data OrderLine { item: Item, quantity: Quantity }
 
 pub fn read_order(message: Message) -> Order {
+  // There's one line for each LIN, with the quantity that follows it.
+  claim if succeeds { are_lines_in(result.lines, sections_of(message.body, "LIN")) }
+
   bgm = message.beginning()
   if bgm.value(2) is not "" | "9" { fail bgm.problem("an order's function must be 9 (original)") }
 
   (header, sections) = split_at(message.body, "LIN")
   heading = read_heading(bgm, header)
   var lines = List<OrderLine>(), numbers = Set<Int>()
-  for section in sections {
+  for done, section in sections {
+    invariant are_lines_in(lines, sections[..done])
+
     lin = section[0]
     item = read_item(lin)
     if numbers.has(item.number) {
@@ -25,4 +33,17 @@ pub fn read_order(message: Message) -> Order {
   }
 
   Order { route: message.route, heading, lines }
+}
+
+spec fn are_lines_in(lines: [OrderLine], sections: [[Segment]]) -> Bool {
+  lines.size == sections.size and every at, line in lines { is_line_in(line, sections[at]) }
+}
+
+spec fn is_line_in(line: OrderLine, section: [Segment]) -> Bool {
+  section.first() is some(lin)
+    and read_item(lin) returns item
+    and line.item == item
+    and any qty in section {
+      qty.is_a("QTY", "21") and read_quantity(qty) returns stated and line.quantity == stated
+    }
 }

@@ -19,6 +19,15 @@ pub table unit_for_code(code: Str) -> Unit? {
 
 // Reads up to 15 digits. EDIFACT allows either a point or a comma as the decimal mark.
 pub fn Quantity.parse(amount: Str, unit: Unit) -> Quantity? {
+  // The amount is its digits without the mark, over 10 for each digit after it.
+  claim if result is some(quantity) {
+    mark = amount.bytes.find_where(byte => byte is '.' | ',') else amount.size
+    decimals = if mark < amount.size { amount.bytes[mark + 1..] } else { [] }
+    quantity.numerator == value_of_digits(amount.bytes[..mark] + decimals, 10)
+      and quantity.denominator == 10.power(decimals.size)
+      and quantity.unit == unit
+  }
+
   (whole, after_mark) = amount.cut(if amount.has(',') { ',' } else { '.' })
   fraction = after_mark else ""
   digits = whole + fraction
