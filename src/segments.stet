@@ -1,6 +1,8 @@
 // EDIFACT's syntax: tagged segments of elements and components, with an escape character.
 import ./problem { Problem }
 
+part segment_rules
+
 pub data Segment {
   position: Int,  // It counts from 1 in its file, and leaves out a UNA.
   tag: Text,
@@ -63,35 +65,66 @@ fn read_advice(advice: [u8]) -> Separators {
 
 // Returns the next segment, or none at the end of the file.
 pub fn Reader.read(edit self) -> Segment? {
+  spec start = (old @rest).trim_start()
+  claim @separators == old @separators
+  claim if succeeds { (result is none) == start.is_empty() }
+
+  // The segment is just what its bytes spell, and all the bytes after it are left to read.
+  claim if succeeds and result is some(segment) {
+    start.ends_with(@rest) and any first: List<Text> {
+      first.first() == segment.tag
+        and spells(start[..start.size - @rest.size], @separators, [first] + segment.elements)
+    }
+  }
+
   @rest = @rest.trim_start()
   if @rest.is_empty() { return none }
 
   @count += 1
+  (elements, size) = split_segment(@rest, @separators)
+    else fail Problem { message: "segment {@count}: the file ends in the middle of it" }
+
+  @rest = @rest[size..]
+  tagged(@count, elements)
+}
+
+// Returns the first segment's elements and its size in bytes, or none if it has no end.
+fn split_segment(bytes: [u8], separators: Separators) -> (List<List<Text>>, Size)? {
+  claim if result is some((elements, size)) {
+    size <= bytes.size and spells(bytes[..size], separators, elements) and elements.size > 0
+  }
+
+  claim if result is none { not tokens(bytes, separators).has(:end_of_segment) }
+
   var elements = List<List<Text>>(), components = List<Text>(), value = "", is_escaped = false
-  for at, byte in @rest {
+  for at, byte in bytes {
+    invariant is_escaped == escapes_next(bytes[..at], separators)
+    invariant tokens(bytes[..at], separators)
+      == of_elements(elements) + of_values(components) + of_text(value)
+    invariant not tokens(bytes[..at], separators).has(:end_of_segment)
+
+    proof utf8_push(value, byte)
+
     // Some senders wrap their files at a fixed width, even in the middle of a value.
-    if byte is '\r' | '\n' and byte != @separators.segment { continue }
+    if byte is '\r' | '\n' and byte != separators.segment { continue }
 
     if is_escaped {
       value.push_char(Char(byte))
       is_escaped = false
-    } else if @separators.escape == byte {
+    } else if separators.escape == byte {
       is_escaped = true
-    } else if byte == @separators.component {
+    } else if byte == separators.component {
       components.push(replace(edit value, ""))
-    } else if byte == @separators.element or byte == @separators.segment {
+    } else if byte == separators.element or byte == separators.segment {
       components.push(replace(edit value, ""))
       elements.push(replace(edit components, []))
-      if byte == @separators.segment {
-        @rest = @rest[at + 1..]
-        return tagged(@count, elements)
-      }
+      if byte == separators.segment { return (elements, at + 1) }
     } else {
       value.push_char(Char(byte))  // In Latin-1, each byte is the character with that number.
     }
   }
 
-  fail Problem { message: "segment {@count}: the file ends in the middle of it" }
+  none
 }
 
 fn tagged(position: Int, take elements: List<List<Text>>) -> Segment {

@@ -1,0 +1,51 @@
+// What separators and escapes mean, for the claims in segments.stet. Bytes and values are both
+// turned into tokens, and the bytes spell the values if their tokens are the same.
+part of segments
+
+spec type Token = plain(Int) | end_of_value | end_of_element | end_of_segment
+
+// Says that the bytes are exactly one segment with these elements, the first of which has the tag.
+spec fn spells(bytes: [u8], separators: Separators, elements: [List<Text>]) -> Bool {
+  tokens(bytes, separators) == of_elements(elements) + [Token.end_of_segment]
+}
+
+spec fn of_elements(elements: [List<Text>]) -> [Token] {
+  elements.flat_map(values => of_values(values) + [Token.end_of_element])
+}
+
+spec fn of_values(values: [Text]) -> [Token] {
+  values.flat_map(value => of_text(value) + [Token.end_of_value])
+}
+
+spec fn of_text(text: [u8]) -> [Token] { utf8_chars(text).map(char => Token.plain(char)) }
+
+spec fn tokens(bytes: [u8], separators: Separators) -> [Token] {
+  last = bytes.last() else return []
+  before = bytes[..bytes.size - 1]
+  tokens(before, separators) + meaning(last, escapes_next(before, separators), separators)
+}
+
+spec fn meaning(byte: u8, is_escaped: Bool, separators: Separators) -> [Token] {
+  if is_wrapping(byte, separators) { return [] }
+  if is_escaped { return [:plain(byte)] }
+  if separators.escape == byte { return [] }
+  if byte == separators.component { return [:end_of_value] }
+  if byte == separators.segment { return [:end_of_value, :end_of_element, :end_of_segment] }
+  if byte == separators.element { return [:end_of_value, :end_of_element] }
+  [:plain(byte)]
+}
+
+// The bytes end with an odd number of escape characters, not counting line breaks.
+spec fn escapes_next(bytes: [u8], separators: Separators) -> Bool {
+  last = bytes.last() else return false
+  is_escaped = escapes_next(bytes[..bytes.size - 1], separators)
+  if is_wrapping(last, separators) {
+    is_escaped
+  } else {
+    separators.escape == last and not is_escaped
+  }
+}
+
+spec fn is_wrapping(byte: u8, separators: Separators) -> Bool {
+  (byte == '\r' or byte == '\n') and byte != separators.segment
+}
