@@ -49,3 +49,19 @@ spec fn escapes_next(bytes: [u8], separators: Separators) -> Bool {
 spec fn is_wrapping(byte: u8, separators: Separators) -> Bool {
   (byte == '\r' or byte == '\n') and byte != separators.segment
 }
+
+// Empty components at an element's end are left off, but each element has at least one.
+spec fn as_sent(components: [Text]) -> [Text] {
+  last = components.find_last_where(value => value != "") else return [""]
+  components[..last + 1]
+}
+
+spec fn has_no_line_break(elements: [List<Text>]) -> Bool {
+  every components in elements {
+    every value in components { is_one_line(value) }
+  }
+}
+
+spec fn is_one_line(text: [u8]) -> Bool {
+  every char in utf8_chars(text) { char != '\r' and char != '\n' }
+}

@@ -33,11 +33,12 @@ pub fn Segment.problem(self, message: Str) -> Problem {
 
 data Separators { component: u8 = ':', element: u8 = '+', escape: u8? = '?', segment: u8 = '\'' }
 
+const usual = Separators {}
 const byte_order_mark: [u8; 3] = [0xef, 0xbb, 0xbf]
 
 pub type Reader { rest: [u8], separators: Separators, count: Int = 0 }
 
-pub fn Reader.new(file: [u8]) -> Reader { Reader { rest: file, separators: Separators {} } }
+pub fn Reader.new(file: [u8]) -> Reader { Reader { rest: file, separators: usual } }
 
 // Returns an interchange's first segment, after taking the separators from any UNA before it.
 pub fn Reader.read_first(edit self) -> Segment? {
@@ -141,19 +142,69 @@ pub const default_advice = "UNA:+.? '\n"
 
 // Returns one segment on a line of its own, in Latin-1. The values can't hold other characters.
 pub fn encode(tag: Str, elements: [List<Text>]) -> List<u8> {
-  var out = copy tag.bytes
-  for components in elements {
-    out.push('+')
-    used = (components.find_last_where(value => not value.is_empty()) else 0) + 1
-    for at, value in components.first_items(used) {
-      if at > 0 { out.push(':') }
-      for char in value.chars {
-        if char is '+' | ':' | '?' | '\'' { out.push('?') }
-        out.push(u8(Int(char)))
-      }
-    }
+  // Whatever a value holds, it can't end its element or its segment.
+  claim if is_one_line(tag) and has_no_line_break(elements) {
+    spells(result, usual, [[tag]] + elements.map(components => as_sent(components)))
   }
 
-  out.extend("'\n")
+  var out = List<u8>()
+  push_escaped(edit out, tag)
+  for done, components in elements {
+    invariant not escapes_next(out, usual)
+    invariant if is_one_line(tag) and has_no_line_break(elements) {
+      tokens(out, usual) + [Token.end_of_value, :end_of_element]
+        == of_elements([[tag]] + elements[..done].map(sent => as_sent(sent)))
+    }
+
+    push_element(edit out, components)
+  }
+
+  out.push('\'')
+  out.push('\n')
   out
+}
+
+fn push_element(edit out: List<u8>, components: [Text]) {
+  proved require not escapes_next(out, usual)
+  claim not escapes_next(out, usual)
+  claim if every value in components { is_one_line(value) } {
+    tokens(out, usual) + [Token.end_of_value]
+      == tokens(old out, usual)
+        + [Token.end_of_value, :end_of_element]
+        + of_values(as_sent(components))
+  }
+
+  out.push('+')
+  spec start = tokens(out, usual)
+  used = (components.find_last_where(value => not value.is_empty()) else 0) + 1
+  sent = components.first_items(used)
+  for at, value in sent {
+    invariant not escapes_next(out, usual)
+    invariant if at == 0 { tokens(out, usual) == start }
+    invariant if at > 0 and every each in components { is_one_line(each) } {
+      tokens(out, usual) + [Token.end_of_value] == start + of_values(sent[..at])
+    }
+
+    if at > 0 { out.push(':') }
+    push_escaped(edit out, value)
+  }
+}
+
+fn push_escaped(edit out: List<u8>, value: Str) {
+  proved require not escapes_next(out, usual)
+  claim not escapes_next(out, usual)
+  claim if is_one_line(value) {
+    tokens(out, usual) == tokens(old out, usual) + of_text(value)
+  }
+
+  for char in value.chars {
+    invariant not escapes_next(out, usual)
+    invariant if is_one_line(value) {
+      is_one_line(_rest)
+        and tokens(out, usual) + of_text(_rest) == tokens(old out, usual) + of_text(value)
+    }
+
+    if char is '+' | ':' | '?' | '\'' { out.push('?') }
+    out.push(u8(Int(char)))
+  }
 }
