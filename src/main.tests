@@ -3,6 +3,8 @@ import tasks
 import server/scenarios { CommandResult, check_all_or_nothing, read_file, run_command, write_file }
 import ./samples { notice_text, order_text, product_table }
 import ./interchange
+import ./batches { Batch }
+import ./model { Model }
 
 const order = order_text("PO1", "LIN+1++COLA:EN'QTY+21:10:CS'LIN+2++CRATE'QTY+21:10'")
 const truck = notice_text("DN1", "LIN+1++COLA'QTY+12:47'LIN+2++GIN'PIA+4+COLA'QTY+12:1:CS'")
@@ -54,6 +56,28 @@ test "the report lists what wasn't credited, and the notices that don't count" w
     )
     result = run_command("-o out -p p.csv truck more order truck")
     expect result.stdout.cut_text("\n\n").1 == expected
+  })
+}
+
+test "the report and the responses agree with a model, on made-up batches" (seed: u32)
+    with scenarios {
+  batch = Batch(seed)
+  expected = Model(batch)
+  with_tool(() => {
+    half = batch.interchanges.size / 2 + 1
+    write_file("first", batch.interchanges[..half].join(""))
+    write_file("second", batch.interchanges[half - 1..].join("\n"))
+    result = run_command("-o out -p p.csv first second")
+    expect result.stderr == "" and result.exit_code == 0
+    expect result.stdout.lines()
+        .filter(line => line != "")
+        .map(line => line.words().list().join(" "))
+      == expected.report()
+
+    for purchase in batch.purchases {
+      sent = read_file("out/{purchase.buyer}_{purchase.number.percent_encode()}.edi") else ""
+      expect sent.cut_text(":203'\n").1?.cut_text("\nCNT+").0 == expected.response(purchase)
+    }
   })
 }
 

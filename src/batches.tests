@@ -1,0 +1,203 @@
+// Makes up orders and trucks, and writes them as EDIFACT. Each line's total and reference, and
+// which notices count, are known from how they were made. Nothing here uses the program's code.
+import random { Rng }
+
+pub data Wanted { number: Int, code: Text, count: Int }
+pub data Purchase { buyer: Text, number: Text, day: Int, lines: List<Wanted> }
+
+// With no orders, the goods name nothing.
+pub data Aim { orders: List<Text> = [], line: Int? = none }
+pub data Goods { number: Int, code: Text, count: Int, aim: Aim, instead_of: Text? }
+pub data Truck { buyer: Text, number: Text, day: Int, hour: Int, goods: List<Goods> }
+pub data Replaced { truck: Truck, by: Truck, is_canceled: Bool }
+
+pub data Batch {
+  purchases: List<Purchase> = [],
+  trucks: List<Truck> = [],  // those that count
+  replaced: List<Replaced> = [],
+  interchanges: List<Text> = [],
+}
+
+const buyers: List<Text> = ["SHOP", "BAR"]
+const order_numbers: List<Text> = ["PO+1", "PO'2", "PO?*3"]
+const codes: List<Text> = ["COLA", "COLA", "GIN", "GIN", "CRATE"]
+
+fn pick(edit rng: Rng, choices: [Text]) -> Text { choices[rng.below(choices.size)] }
+
+pub fn Batch.new(seed: u32) -> Batch {
+  var rng = random.new(seed), batch = Batch {}
+  for buyer in buyers {
+    for number in order_numbers {
+      if rng.below(4) > 0 { batch.add_purchase(edit rng, buyer, number) }
+    }
+  }
+
+  for dispatch in 0..=rng.below(6) { batch.add_dispatch(edit rng, "DN:{dispatch}") }
+  rng.shuffle(edit batch.interchanges)
+  batch
+}
+
+fn Batch.add_purchase(edit self, edit rng: Rng, buyer: Str, number: Str) {
+  var purchase = Purchase { buyer, number, day: 1 + rng.below(4), lines: [] }
+  var segments = opening(number, "9", buyer, purchase.day, 0), numbers: List<Int> = [1, 2, 3, 4]
+  rng.shuffle(edit numbers)
+  for line in numbers.first_items(rng.below(5)) {
+    code = pick(edit rng, codes)
+    (amount, count) = quantity(edit rng, code, 40)
+    purchase.lines.push(Wanted { number: line, code, count })
+    segments += ["LIN|{line}||{code}^EN", "QTY|21^{amount}"]
+  }
+
+  @purchases.push(purchase)
+  @send(edit rng, "ORDERS", segments)
+}
+
+// Adds an original, and up to two replacements, the last of which may be a cancellation.
+fn Batch.add_dispatch(edit self, edit rng: Rng, first_number: Str) {
+  (day, last) = (2 + rng.below(4), rng.below(3))
+  is_canceled = last > 0 and rng.below(4) == 0
+  var versions = List<Truck>(), number: Text = first_number
+  for version in 0..=last {
+    function = if version == 0 { "9" } else if version == last and is_canceled { "1" } else { "5" }
+
+    // A new number replaces either the version before, or the first, as its rival.
+    replaced: Text = if rng.below(2) == 0 { first_number } else { number }
+    is_renumbered = version > 0 and rng.below(2) == 0
+    if is_renumbered { number = "{first_number}-{version}" }
+
+    buyer = pick(edit rng, buyers)
+    var truck = Truck { buyer, number, day, hour: 2 * version + rng.below(2), goods: [] }
+    var segments = opening(number, function, buyer, day, truck.hour)
+    if is_renumbered { segments.push("RFF|ACW^{replaced}") }
+    load(edit rng, edit truck.goods, edit segments)
+    versions.push(truck)
+    @send(edit rng, "DESADV", segments)
+  }
+
+  by = versions.remove(last)
+  @replaced += versions.map(truck => Replaced { truck, by, is_canceled })
+  if not is_canceled { @trucks.push(by) }
+}
+
+data Level { packs: Int, aim: Aim }
+
+fn load(edit rng: Rng, edit goods: List<Goods>, edit segments: List<Text>) {
+  var levels: List<Level> = [Level { packs: 1, aim: aim(edit rng, Aim {}, edit segments) }]
+  add_goods(edit rng, levels[0], false, edit goods, edit segments)
+  for id in 1..=rng.below(5) {
+    parent = rng.below(id)
+    segments.push(if parent == 0 { "CPS|{id}" } else { "CPS|{id}|{parent}" })
+    count = rng.below(4)
+    if count > 0 { segments.push("PAC|{count}") }
+
+    level = Level {
+      packs: levels[parent].packs * max(count, 1),
+      aim: aim(edit rng, levels[parent].aim, edit segments),
+    }
+
+    add_goods(edit rng, level, count > 0, edit goods, edit segments)
+    levels.push(level)
+  }
+}
+
+fn add_goods(
+  edit rng: Rng,
+  level: Level,
+  has_count: Bool,
+  edit goods: List<Goods>,
+  edit segments: List<Text>,
+) {
+  for _ in 0..rng.below(3) {
+    (number, code) = (goods.size + 1, pick(edit rng, codes))
+    (amount, count) = quantity(edit rng, code, 12)
+    is_per_pack = has_count and rng.below(3) > 0
+    segments += ["LIN|{number}||{code}", "QTY|{if is_per_pack { 52 } else { 12 }}^{amount}"]
+
+    instead_of = if rng.below(4) == 0 { some(pick(edit rng, codes)) } else { none }
+    if instead_of is some(other) { segments.push("PIA|4|{other}") }
+
+    goods.push(Goods {
+      number,
+      code,
+      count: if is_per_pack { count * level.packs } else { count },
+      aim: aim(edit rng, level.aim, edit segments),
+      instead_of,
+    })
+  }
+}
+
+// Sometimes adds a reference, and returns the one that holds after it.
+fn aim(edit rng: Rng, inherited: Aim, edit segments: List<Text>) -> Aim {
+  (order, other, line) =
+    (pick(edit rng, order_numbers), pick(edit rng, order_numbers), 1 + rng.below(4))
+  match rng.below(12) {
+    0 => {
+      segments.push("RFF|ON^{order}")
+      Aim { orders: [order] }
+    }
+    1 => {
+      segments += ["RFF|ON^{order}", "RFF|ON^{other}"]
+      Aim { orders: if other == order { [order] } else { [order, other] } }
+    }
+    2 => {
+      segments.push("RFF|ON^{order}^{line}")
+      Aim { orders: [order], line }
+    }
+    3 if inherited.orders.size == 1 => {
+      segments.push("RFF|LI^{line}")
+      Aim { ..inherited, line }
+    }
+    else => inherited
+  }
+}
+
+// Returns an amount with its unit, and what that comes to by the table in samples.tests.
+fn quantity(edit rng: Rng, code: Str, most: Int) -> (Text, Int) {
+  (in_case, in_pallet) = match code {
+    "COLA" => (6, 480)
+    "GIN" => (12, 600)
+    else => (1, 40)
+  }
+
+  n = rng.below(most)
+  match rng.below(5) {
+    0 => ("{n}", n)
+    1 => ("{5 * n}^BO", 5 * n)
+    2 => ("{n / 20},{(n % 20 * 5).zero_pad(2)}^PF", n * in_pallet / 20)
+    else => ("{n}^CS", n * in_case)
+  }
+}
+
+fn opening(number: Str, function: Str, buyer: Str, day: Int, hour: Int) -> List<Text> {
+  [
+    "BGM||{number}|{function}",
+    "DTM|137^2027010{day}0{hour}00^203",
+    "NAD|BY|{buyer}",
+    "NAD|SU|DEPOT",
+  ]
+}
+
+// Sends a message once or twice. Until here, | is between elements and ^ between components.
+fn Batch.send(edit self, edit rng: Rng, kind: Str, body: [Text]) {
+  segments = ["UNB|UNOC^3|SHOP|DEPOT|270101^0900|1", "UNH|1|{kind}"]
+    + body
+    + ["UNT|{body.size + 2}|1", "UNZ|1|1"]
+  for _ in 0..=rng.below(5) / 4 {
+    advice = pick(edit rng, [":+.? '", "+*.! ~", "?:.' \n"])
+    (component, element, escape, end) = (advice[0], advice[1], advice[3], advice[5])
+    var text = "UNA{advice}"
+    for segment in segments {
+      for byte in segment.bytes {
+        if [component, element, escape, end].has(byte) { text.push_char(Char(escape)) }
+        if end != '\n' and rng.below(30) == 0 { text.add("\r\n") }
+        text.push_char(
+          Char(if byte == '|' { element } else if byte == '^' { component } else { byte })
+        )
+      }
+
+      text.push_char(Char(end))
+    }
+
+    @interchanges.push(text)
+  }
+}
