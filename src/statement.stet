@@ -107,19 +107,30 @@ fn with_sorted_lines(order: Order) -> Order {
 fn notices_in_turn(notices: [Notice], fates: [Fate]) -> List<read Notice> {
   from notices
   require fates.size == notices.size
-  claim is_permutation(
-    result,
-    range_list(0, notices.size).filter(at => fates[at] is :counts).map(at => notices[at]),
-  )
-  claim result.is_sorted_by(notice => notice.heading.issued)
+  spec positions = counting_positions(notices, fates)
+  claim result.size == positions.size
+    and every place, at in positions { result[place] == notices[at] }
 
   var counted = List<read Notice>()
-  for at, notice in notices {
-    if fates[at] is :counts { counted.push(notice) }
+  for at in counting_positions(notices, fates) { counted.push(notices[at]) }
+  counted
+}
+
+fn counting_positions(notices: [Notice], fates: [Fate]) -> List<Int> {
+  require fates.size == notices.size
+  claim is_permutation(result, range_list(0, notices.size).filter(at => fates[at] is :counts))
+  claim every at in result { 0 <= at < notices.size and fates[at] is :counts }
+  claim every place in 1..result.size {
+    notices[result[place - 1]].heading.issued <= notices[result[place]].heading.issued
   }
 
-  counted.sort_by(notice => turn(notice.heading))
-  counted
+  var positions = List<Int>()
+  for at, fate in fates {
+    if fate is :counts { positions.push(at) }
+  }
+
+  positions.sort_by(at => turn(notices[at].heading))
+  positions
 }
 
 // With no messages there are no responses to date, so any time will do.
