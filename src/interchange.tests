@@ -42,6 +42,8 @@ test "a lost segment or message is noticed" {
     == `segment 3 (UNT): its count is "3", but should be 2`
   expect refusal("{opening}{order}UNZ+2+7'") == `segment 5 (UNZ): its count is "2", but should be 1`
   expect refusal("{opening}UNH+1+ORDERS'{order}") == "segment 3 (UNH): expected UNT first"
+  expect refusal("{opening}UNH+1+ORDERS'{opening}") == "segment 3 (UNB): expected UNT first"
+  expect refusal("{opening}UNH+1+ORDERS'UNZ+1+7'") == "segment 3 (UNZ): expected UNT first"
   expect refusal("{opening}BGM+220'") == "segment 2 (BGM): expected UNH or UNZ"
 }
 
@@ -52,6 +54,7 @@ test "a trailer has to repeat its header's reference" {
 }
 
 test "an interchange needs a header that can be answered" {
+  expect refusal(opening.replace("UNOC", each("UNOA", "UNOB")) + "UNZ+0+7'") == "accepted"
   expect refusal(order) == "segment 1 (UNH): expected UNB"
   expect refusal(opening.replace("UNOC", "UNOW"))
     == "segment 1 (UNB): the character set must be UNOA, UNOB or UNOC"

@@ -89,6 +89,9 @@ test "wrong input is named, and nothing is printed or written" with scenarios {
     write_file("latin.csv", concat([product_table, [0xe1]]))
     expect run_command("-o out -p latin.csv order")
       == refused(1, "latin.csv: it must be saved as UTF-8")
+    write_file("twice.csv", "{product_table}\nGIN,Gin,drink,6,50")
+    expect run_command("-o out -p twice.csv order")
+      == refused(1, "twice.csv: product GIN is listed twice")
     expect run_command("-o out -p p.csv lost") == refused(2, `"lost": no such file or folder`)
     expect run_command(each("-o out order", "-o out -p p.csv", "-p p.csv order")).exit_code == 2
     expect read_file("out/SHOP_PO1.edi") is none
@@ -126,6 +129,10 @@ test "an input is never replaced, and a response that can't be written is report
   with_tool(() => {
     expect run_command("-o . -p p.csv order")
       == refused(2, "p.csv is an input, so it can't be in the --out folder")
+    write_file("kept/SHOP_PO1.edi", order)
+    expect run_command("-o kept -p p.csv truck kept/SHOP_PO1.edi")
+      == refused(2, "kept/SHOP_PO1.edi is an input, so it can't be in the --out folder")
+    expect read_file("kept/SHOP_PO1.edi") == order
     write_file("out/SHOP_PO1.edi/obstacle", "")
     result = run_command("-o out -p p.csv order")
     expect result.exit_code == 3 and result.stdout == ""

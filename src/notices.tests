@@ -83,3 +83,8 @@ test "only a replacement or a cancellation replaces another notice" {
   expect refusal("", "4")
     == "segment 3 (BGM): a notice's function must be 9 (original), 5 (replace) or 1 (cancel)"
 }
+
+test "RFF+ACW comes before RFF+AAK, and only the header says what's replaced" {
+  expect notice("RFF+AAK:DN0'RFF+ACW:DN1'", "5").replaces == "DN1"
+  expect notice("{each("CPS+1'", goods)}RFF+ACW:DN1'NAD+BY+BAR'", "5").replaces is none
+}

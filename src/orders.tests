@@ -27,6 +27,8 @@ test "an order is read, and segments that aren't needed are skipped" {
   ]
 }
 
+test "an order with no function is an original" { expect refusal("PO1+9", "PO1") == "accepted" }
+
 test "an order with a wrong heading is refused" {
   expect refusal("BGM", "FTX") == "segment 2 (UNH): expected BGM after it"
   expect refusal("PO1+9", "PO1+5") == "segment 3 (BGM): an order's function must be 9 (original)"
@@ -42,7 +44,8 @@ test "an order with a wrong line is refused" {
   expect refusal("LIN+5", "LIN+1") == "segment 11 (LIN): the order already has a line 1"
   expect refusal("LIN+5", "LIN+A") == "segment 11 (LIN): the line number must be a whole number"
   expect refusal("GIN", "") == "segment 11 (LIN): it needs a product code"
-  expect refusal("GIN", "GIN+1:1") == "segment 11 (LIN): sub-lines aren't supported"
+  expect refusal("GIN", each("GIN+1:1", "GIN+1", "GIN+:1"))
+    == "segment 11 (LIN): sub-lines aren't supported"
   expect refusal("QTY+21:3", "QTY+1:3") == "segment 11 (LIN): it needs QTY+21"
   expect refusal("QTY+59", "QTY+21") == "segment 10 (QTY): QTY+21 is given twice"
   expect refusal(":CS", ":LTR") == `segment 10 (QTY): unknown unit "LTR"`

@@ -1,4 +1,7 @@
-import ./samples { notice_text, only_message, order_text, statement_for }
+import ./inbox { Inbox }
+import ./products { Catalog }
+import ./samples { notice_text, only_message, order_text, product_table, statement_for }
+import ./statement { reconcile }
 
 const order =
   order_text("PO?+1", "LIN+1++COLA:EN'QTY+21:10:CS'LIN+2++GIN'QTY+21:3'LIN+3++CRATE'QTY+21:10'")
@@ -60,7 +63,31 @@ test "the reference changes when the response does" {
   expect reference_in(response_to("")) != reference_in(response_to("LIN+1++COLA'QTY+12:1'"))
 }
 
+test "each substitute is named once" {
+  three_drinks = Catalog.parse(product_table + "\nRUM,Rum,drink,12,50")
+  var inbox = Inbox()
+  inbox.add_file(
+    order + notice_text(
+      "DN1",
+      "RFF+ON:PO?+1:1'LIN+1++GIN'QTY+12:1'LIN+2++RUM'QTY+12:2'LIN+3++GIN'QTY+12:4'",
+    )
+  )
+  statement = reconcile(three_drinks, inbox)
+  expect Text.from_latin1(response(statement.orders[0], statement.as_of))
+    .contains("LIN+1+3+COLA:EN'\nPIA+3+GIN'\nPIA+3+RUM'\nQTY+21:60:BO'\nQTY+12:7:BO'")
+}
+
+test "a response is dated to the minute, and its reference follows its date" {
+  status = statement_for([order]).orders[0]
+  at = time.parse("2027-11-23T14:35:59Z") else panic("it's a real time")
+  text = Text.from_latin1(response(status, at))
+  expect text.contains("+271123:1435+") and text.contains("DTM+137:202711231435:203'")
+  expect reference_in(text) != reference_in(Text.from_latin1(response(status, at + 1m)))
+}
+
 test "a file's name can't hold a path, or be shared by two orders" {
   heading = statement_for([order]).orders[0].heading
   expect file_name(Heading { ..heading, number: "../a_b-1" }) == "SHOP_%2E%2E%2Fa%5Fb-1.edi"
+  expect file_name(Heading { ..heading, buyer: Party { id: "../a_b", agency: "" }, number: "1" })
+    == "%2E%2E%2Fa%5Fb_1.edi"
 }

@@ -49,7 +49,7 @@ test "broken syntax is refused" {
   expect refusal(each("'", "qty+1'", "QTYS+1'"))
     == "segment 1: it doesn't start with a three-letter tag"
   expect refusal("UNA:+.") == "UNA needs six characters"
-  expect refusal("UNA::.? '") == "UNA gives one character two jobs"
+  expect refusal(each("UNA::.? '", "UNA:+.+ '", "UNA:+.? ?")) == "UNA gives one character two jobs"
 }
 
 test "a segment is written with escapes, and without empty components at an element's end" {

@@ -57,6 +57,21 @@ test "the earlier truck gets the line" {
     == [Delivery { notice: "DN2", bottles: 24, substitute: none }]
 }
 
+test "two suppliers' trucks that tie are taken in the same order, whichever file is first" {
+  ours = notice_text("DN1", "LIN+1++GIN'QTY+12:20'")
+  theirs = notice_text("DN1", "LIN+1++GIN'QTY+12:10'").replace("SU+DEPOT", "SU+OTHER")
+  line = statement_for(each([order, ours, theirs], [theirs, ours, order])).orders[0].lines[1]
+  expect line.deliveries.map(delivery => delivery.bottles) == [20, 4]
+}
+
+test "a statement is dated by the latest message, whichever file it's in" {
+  late = notice_text("DN1", "", at: "202701061234")
+  expect "{statement_for([late, order, notice_text("DN2", "")]).as_of}"
+    == "2027-01-06T12:34:00.000Z"
+  expect "{statement_for([order_text("PO2", "", "20270109"), order, late]).as_of}"
+    == "2027-01-09T00:00:00.000Z"
+}
+
 test "two buyers may use the same order number" {
   notice = notice_text("DN1", "LIN+1++GIN'QTY+12:10'RFF+ON:PO1:2'")
   expect owed([order, order.replace("SHOP", "BAR"), notice]) == [480, 24, 480, 14]
@@ -74,8 +89,10 @@ test "what can't be reconciled is refused, with its place" {
     == "order PO1, line 2: product RUM isn't in the product table"
   expect refusal([notice_text("DN1", "LIN+7++COLA'QTY+12:0.5'")])
     == "notice DN1, line 7: the quantity isn't a whole number of bottles or crates"
-  expect refusal([order, order.replace("2:CS", "3:CS")])
-    == "segment 3 (BGM): there's already a different order PO1"
+  expect refusal([
+    order,
+    each(order.replace("2:CS", "3:CS"), order.replace("20270104", "20270105")),
+  ]) == "segment 3 (BGM): there's already a different order PO1"
   expect refusal([enveloped("INVOIC", "")])
     == "segment 2 (UNH): the message must be an ORDERS or a DESADV"
 }
