@@ -38,19 +38,27 @@ pub fn statuses(orders: [Order], ledger: Ledger) -> List<OrderStatus> {
     every line in order.lines { adds_up(line) }
   }
 
-  deliveries = deliveries_by_line(ledger)
+  var deliveries = deliveries_by_line(ledger)
+  spec all_deliveries = deliveries
   var found = List<OrderStatus>(), start = 0
   for done, order in orders {
     invariant start == first_line(orders, done)
     invariant found.size == done
-    invariant every at in 0..done {
-      is_status_of(found[at], orders[at], ledger, first_line(orders, at))
+    invariant is_untouched_from(start, deliveries, all_deliveries)
+
+    var lines = List<LineStatus>()
+    for at, order_line in order.lines {
+      invariant lines.size == at and every earlier, line in lines {
+        line.item == order.lines[earlier].item
+          and has_figures_of(line, ledger, start + earlier)
+          and adds_up(line)
+      }
+
+      lines.push(
+        line_status(order_line.item, ledger, start + at, replace(edit deliveries[start + at], []))
+      )
     }
 
-    lines = List.filled_by(
-      order.lines.size,
-      at => line_status(order.lines[at].item, ledger, start + at, deliveries[start + at]),
-    )
     found.push(OrderStatus { route: order.route, heading: order.heading, lines })
     start += order.lines.size
   }
@@ -58,7 +66,16 @@ pub fn statuses(orders: [Order], ledger: Ledger) -> List<OrderStatus> {
   found
 }
 
-fn line_status(item: Item, ledger: Ledger, at: Size, deliveries: [Delivery]) -> LineStatus {
+spec fn is_untouched_from(start: Int, now: [List<Delivery>], before: [List<Delivery>]) -> Bool {
+  now.size == before.size and every at, list in now { at < start or list == before[at] }
+}
+
+fn line_status(
+  item: Item,
+  ledger: Ledger,
+  at: Size,
+  take deliveries: List<Delivery>,
+) -> LineStatus {
   line = ledger.lines[at]
   LineStatus {
     item,
