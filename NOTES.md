@@ -13,13 +13,17 @@ The spec is a short brief. These are the guesses that the owner should confirm.
    separate bar codes that cases and pallets may carry aren't read.
 5. **Do the buyers accept this response?** The spec doesn't name its type. It's an ORDRSP that gives
    the shortage as a back order.
+6. **Must a notice come from the supplier on the order?** No. Any supplier's notice may fill the
+   buyer's order, as a distributor's depots may have their own ids. So don't mix companies in one run.
 
 ## Rules that must always hold
 1. No shipped bottle is credited twice, and none goes missing: it's credited or reported as left over.
 2. No line is credited with more than was ordered, and what's owed is exactly the rest.
-3. Goods that name an order line get that line before any goods that only match by product.
+3. Goods that name a line get it first, then goods that name its order, and then those that name
+   nothing. No line is short while goods that may fill it are left over.
 4. Goods never go to another buyer, or to a line or an order other than the ones that they name.
-5. Nothing on a replaced notice counts, whatever order the files are given in.
+5. Nothing on a replaced notice counts, whatever order the files are given in, and no truck counts
+   twice, however often it was sent or replaced.
 6. Returnable crates never count as drinks delivered.
 7. Quantities are converted exactly. Input that's damaged or ambiguous is refused, and not guessed at.
 

@@ -36,7 +36,7 @@ crate's code, and `kind` is `drink` or `crate`. `bottles_per_case` and `cases_pe
 empty if no message needs them. For a crate, a case is one crate.
 
 ## The messages
-Files hold interchanges (`UNB` to `UNZ`, with an optional `UNA`) in UNOA, UNOB or UNOC. Their counts
+Files hold interchanges (`UNB` to `UNZ`, each with an optional `UNA`) in UNOA, UNOB or UNOC. Their counts
 and references are checked. Within a message, segments that aren't listed here are skipped.
 
 | Where | Segment | Meaning |
@@ -76,25 +76,60 @@ shipped with substitutes included (`QTY+12`) and owed (`QTY+83`), each substitut
 notices that filled it (`RFF+AAK`).
 
 ## What's proved, and what's tested
-These are proved of the matching, for the lines and shipments that it's given:
+The proofs say that input which is accepted is handled rightly. That good input is accepted is only
+tested, except where it says otherwise below.
+
+**Reading.** It's proved that:
+- A segment's values are just what its bytes spell, with the separators and the escape character in
+  force, and the next segment starts where it ends.
+- Each `LIN` of an order, or of a notice that isn't a cancellation, gives one line. An order line has
+  its own `QTY+21`. A notice's line has its `QTY+12`, or else its `QTY+52` times the `PAC` of each
+  group around it.
+- A notice's line gets the innermost reference: its own, a group's or the header's.
+- An amount is read exactly, and becomes exactly its number of bottles or crates. Converting is
+  refused only if the table lacks a size, or the result isn't whole or has more than 15 digits.
+
+Only tested: `UNA`, the envelopes, picking a value out of a segment, the headings and which notice one
+replaces, product and unit codes, `PIA+4`, the order of several named orders, the product table, and
+gathering the messages from all of the files.
+
+**Which notices count.** A dispatch is the notices that share a number or are linked by replacements.
+It's proved that:
+- A cancellation never counts, and nor does a notice that another replaces or cancels.
+- At most one notice of a dispatch counts, however often it was sent or replaced.
+- The latest one that nothing supersedes does count, unless it's a cancellation. Choosing is refused
+  just when a dispatch has no such notice, or two different ones tie, or one is a rival original.
+- The matching gets each line of each order and of each notice that counts, once, and nothing else.
+
+**Matching.** It's proved that:
 - Each shipped bottle is credited once or left over, and each ordered bottle is filled once or owed.
 - Crates are never credited, and nothing is credited to a line for crates.
 - Goods never go to another buyer, or to a line or an order other than those that they name. A
   different drink only fills a line if it names the line, or is declared as its product's substitute.
-- Drinks that name a drink's line are only left over if that line is full, and a line only gets a
-  product match once all the drinks that name it are credited.
+  Goods that name nothing never fill an order of a later day.
+- A line only gets goods once all that may fill it and go before them are credited. That covers the
+  four rounds, substitutes after the ordered product, and earlier notices before later ones.
+- No line is short while goods that may fill it are left over.
 
-It's also proved that:
-- A notice is never chosen to count if it's a cancellation, if a replacement or a cancellation names
-  it, or if one under its own number supersedes it.
-- A drink's quantity becomes exactly its number of bottles, and is refused only if the table lacks
-  a size, or the result isn't whole or has more than 15 digits.
+Only tested: which line goods go to first when several fit, and the order of documents with one time.
 
-The rest is only tested: reading the files, multiplying through packing groups, choosing among rival
-replacements, that every other notice counts just once, passing those notices to the matching, and
-the figures in the report and the responses. So is that product matches fill all that they can, in
-the order above, which is compared with a bottle-by-bottle model. Overflow and indexes are checked at
-run time where they aren't proved.
+**The figures.** It's proved that:
+- Each order line gets its own product, quantity, credits and shortage. For a drink, what's delivered
+  and what's owed add up to what was ordered. All that isn't credited is kept as left over.
+- A drink's row in the report and its `QTY`s in the response are made from those figures.
+- A segment that's written spells its values, so none can end it early. That leaves out a value with a
+  line break, which takes an escaped one in a file whose `UNA` makes that the terminator.
+- All that's saved is an order's own response, under its own name in the `--out` folder. Neither that
+  nor the report is written until all of the input has been accepted.
+
+Only tested: putting the rows and segments together, the report's totals and its lists of goods not
+credited and notices that don't count, the response's heading, and what a file name looks like.
+
+The tests also run the whole command on made-up batches, with nested packing, rival replacements,
+copies and other separators, and compare the report and the responses' lines with a model's
+(src/batches.tests, src/model.tests). No real partner's files have been tried. It's checked at run time
+that no two order lines have the same buyer, order and number, and so are overflow and indexes where
+they aren't proved.
 
 Everything is held in memory. A batch of 10,000 orders and 30,000 notices, with 4 million lines in
 117 MB, took 10 seconds and 2.6 GB.
