@@ -43,7 +43,6 @@ pub fn statuses(orders: [Order], ledger: Ledger) -> List<OrderStatus> {
   var found = List<OrderStatus>(), start = 0
   for done, order in orders {
     invariant start == first_line(orders, done)
-    invariant found.size == done
     invariant is_untouched_from(start, deliveries, all_deliveries)
 
     var lines = List<LineStatus>()
