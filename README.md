@@ -120,7 +120,7 @@ Only tested: which line goods go to first when several fit, and the order of doc
 - A segment that's written spells its values, so none can end it early. That leaves out a value with a
   line break, which takes an escaped one in a file whose `UNA` makes that the terminator.
 - All that's saved is an order's own response, under its own name in the `--out` folder. Neither that
-  nor the report is written until all of the input has been accepted.
+  nor the report is written until the matching has succeeded.
 
 Only tested: putting the rows and segments together, the report's totals and its lists of goods not
 credited and notices that don't count, the response's heading, and what a file name looks like.
