@@ -47,6 +47,16 @@ test "wrong packing is refused" {
   ) == "segment 12 (QTY): over all of its packs, it comes to more than 15 digits"
 }
 
+test "a quantity per pack is refused near a PAC that doesn't open a group" {
+  contents = each(
+    "CPS+1'PAC+2'{goods}PAC+10'{per_pack}",
+    "CPS+1'{goods}PAC+2'CPS+2+1'PAC+3'{per_pack}",
+    "PAC+2'CPS+1'PAC+3'{per_pack}",
+  )
+  expect refusal(contents) != "accepted"
+  expect totals(contents.replace("QTY+52", "QTY+12")).all(total => total == 5)
+}
+
 test "the innermost reference wins" {
   contents = "RFF+ON:A'RFF+ON:B'RFF+ON:A'{goods}"
     + "CPS+1'RFF+ON:C'CPS+2+1'{goods}{goods}RFF+ON:D:07'{goods}RFF+LI:2'{goods}RFF+ON:E'RFF+LI::3'"
