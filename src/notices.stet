@@ -5,8 +5,8 @@ import ./fields {
 }
 import ./interchange { Message }
 import ./packing_rules {
-  Place, are_lines_at, are_lines_in, is_line_at, is_reference_in, is_total, levels, orders_on,
-  packs_in, places, places_in,
+  Place, are_lines_at, are_lines_in, is_line_at, is_reference_in, is_total, levels, openings,
+  orders_on, packs_in, places, places_in,
 }
 import ./problem { Problem }
 import ./quantity { Count, Quantity }
@@ -56,7 +56,7 @@ type Group {
   reference: Reference,
   levels: ProofOnly<List<List<Segment>>>,
 }
-  claim @levels.size > 0 and is_reference_in(@reference, @levels)
+  claim @levels.size > 0 and is_reference_in(@reference, openings(@levels))
   claim if @packs is :counted(count) { packs_in(@levels) == count }
 
 pub fn read_notice(message: Message) -> Notice {
@@ -91,7 +91,7 @@ fn read_lines(body: [Segment]) -> List<NoticeLine> {
   truck = Group {
     packs: :counted(1),
     has_own_count: false,
-    levels: proof_only([header]),
+    levels: proof_only([ungrouped]),
     reference: read_reference(header, :unnamed, proof_only([])),
   }
 
@@ -100,7 +100,7 @@ fn read_lines(body: [Segment]) -> List<NoticeLine> {
     invariant are_lines_at(lines, places(ungrouped, group_sections[..done]))
     invariant every at in 0..done {
       groups.get(group_sections[at][0].value(0)) is some(known)
-        and known.levels == levels(header, group_sections[..at + 1])
+        and known.levels == levels(ungrouped, group_sections[..at + 1])
     }
 
     invariant every id, _ in groups {
@@ -119,9 +119,9 @@ fn read_lines(body: [Segment]) -> List<NoticeLine> {
         else fail cps.problem("its parent {cps.value(1)} doesn't come before it")
     }
 
-    (packing, line_sections) = split_at(section, "LIN")
-    group = read_group(packing, parent)
-    prove group.levels == levels(header, group_sections[..done + 1])
+    (opening, line_sections) = split_at(section, "LIN")
+    group = read_group(section, opening, parent)
+    prove group.levels == levels(ungrouped, group_sections[..done + 1])
     lines.append(read_group_lines(line_sections, group))
     groups[id] = group
   }
@@ -141,10 +141,12 @@ fn read_replaced(header: [Segment], own_number: Str) -> Text? {
   if number == own_number { none } else { number }
 }
 
-fn read_group(packing: [Segment], parent: Group) -> Group {
-  claim if succeeds { result.levels == parent.levels + [packing] }
+// The opening is the part of the group's section that comes before its lines.
+fn read_group(section: [Segment], opening: [Segment], parent: Group) -> Group {
+  proved require opening == before_first(section, "LIN")
+  claim if succeeds { result.levels == parent.levels + [section] }
 
-  counts = packing.filter(segment => segment.tag == "PAC").map(pac => pac.value(0).parse_digits(10))
+  counts = opening.filter(segment => segment.tag == "PAC").map(pac => pac.value(0).parse_digits(10))
   Group {
     packs: match counts {
       [] => parent.packs
@@ -152,8 +154,8 @@ fn read_group(packing: [Segment], parent: Group) -> Group {
       else => :unclear
     },
     has_own_count: not counts.is_empty(),
-    reference: read_reference(packing, parent.reference, parent.levels),
-    levels: proof_only(parent.levels + [packing]),
+    reference: read_reference(opening, parent.reference, proof_only(openings(parent.levels))),
+    levels: proof_only(parent.levels + [section]),
   }
 }
 
@@ -214,7 +216,7 @@ fn read_line(section: [Segment], group: Group) -> NoticeLine {
   NoticeLine {
     item: read_item(section[0]),
     quantity: read_total(section, group),
-    reference: read_reference(section, group.reference, group.levels),
+    reference: read_reference(section, group.reference, proof_only(openings(group.levels))),
     substitute_for: find_one(section, "PIA", "4").map(pia => pia.required("a product code", 1)),
   }
 }

@@ -5,7 +5,8 @@ import ./notices { NoticeLine, Reference }
 import ./quantity { Quantity }
 import ./segments { Segment }
 
-// A line's segments, and those of the levels around it: the header, and then each group inward.
+// A line's segments, and the levels around it: all that's in no group, and then each group inward.
+// A level includes its lines.
 pub spec data Place { around: List<List<Segment>>, line: List<Segment> }
 
 // There's one line for each LIN, with the total and the reference that its place gives it.
@@ -23,30 +24,33 @@ pub spec fn is_line_at(line: NoticeLine, place: Place) -> Bool {
     and read_item(lin) returns item
     and line.item == item
     and is_total(line.quantity, place.line, packs_in(place.around))
-    and is_reference_in(line.reference, place.around + [place.line])
+    and is_reference_in(line.reference, openings(place.around) + [place.line])
+}
+
+// A reference that follows a LIN is that line's, and not its level's.
+pub spec fn openings(around: [[Segment]]) -> [[Segment]] {
+  around.map(level => before_first(level, "LIN"))
 }
 
 pub spec fn places(ungrouped: [Segment], groups: [[Segment]]) -> [Place] {
-  header = before_first(ungrouped, "LIN")
-  if groups.size == 0 { return places_in(ungrouped, [header]) }
+  if groups.size == 0 { return places_in(ungrouped, [ungrouped]) }
 
   last = groups.size - 1
-  places(ungrouped, groups[..last]) + places_in(groups[last], levels(header, groups))
+  places(ungrouped, groups[..last]) + places_in(groups[last], levels(ungrouped, groups))
 }
 
 pub spec fn places_in(section: [Segment], around: [[Segment]]) -> [Place] {
   sections_of(section, "LIN").map(line => Place { around, line })
 }
 
-// Returns the levels from the header down to the last of these groups.
-pub spec fn levels(header: [Segment], groups: [[Segment]]) -> [[Segment]] {
+// Returns the levels from the outermost down to the last of these groups.
+pub spec fn levels(ungrouped: [Segment], groups: [[Segment]]) -> [[Segment]] {
   claim result.size > 0
   decreases groups.size
 
-  group = groups.last() else return [header]
+  group = groups.last() else return [ungrouped]
   parent = groups[..groups.size - 1].find_where(earlier => is_parent(earlier, group))
-  levels(header, if parent is some(at) { groups[..at + 1] } else { [] })
-    + [before_first(group, "LIN")]
+  levels(ungrouped, if parent is some(at) { groups[..at + 1] } else { [] }) + [group]
 }
 
 pub spec fn is_parent(outer: [Segment], inner: [Segment]) -> Bool {
@@ -56,16 +60,21 @@ pub spec fn is_parent(outer: [Segment], inner: [Segment]) -> Bool {
     and b.value(1) == a.value(0)
 }
 
-// Multiplies the groups' counts. It's none if a group has several, or one that isn't a number.
+// Multiplies the groups' counts, and leaves no PAC out. So it's none if a group has several, or one
+// that isn't a number, or if a PAC follows a line or is in no group.
 pub spec fn packs_in(around: [[Segment]]) -> Int? {
-  if around.size <= 1 { return 1 }
-
+  level = around.last() else return 1
   outer = try packs_in(around[..around.size - 1])
-  pacs = around[around.size - 1].filter(segment => segment.tag == "PAC")
+  pacs = pacs_on(level)
   if pacs.size == 0 { return outer }
-  if pacs.size > 1 { return none }
+  if pacs.size > 1 or around.size == 1 or pacs_on(before_first(level, "LIN")).size == 0 {
+    return none
+  }
+
   outer * try pacs[0].value(0).parse_digits(10)
 }
+
+spec fn pacs_on(level: [Segment]) -> [Segment] { level.filter(segment => segment.tag == "PAC") }
 
 // A QTY+12 is never multiplied. Without one, a QTY+52 is multiplied by all of the packs.
 pub spec fn is_total(total: Quantity, line: [Segment], packs: Int?) -> Bool {
