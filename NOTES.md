@@ -43,8 +43,8 @@ The spec is a short brief. These are the guesses that the owner should confirm.
 - Goods for an order or a line that isn't found are reported as not credited, and don't stop the run.
 - Only `LIN`s are goods. A `PAC` is never counted by itself, and lines in a parent group add to those
   in the groups inside it.
-- A group without a `PAC` hands on its parent's count. `QTY+52` is refused in such a group, or in or
-  under one that has several `PAC`s.
+- A group without a `PAC` hands on its parent's count. `QTY+52` is refused in such a group, in or
+  under one that has several `PAC`s or one after a line, and in a notice with a `PAC` in no group.
 - Crates on an order are shown, but are never owed.
 - Each interchange in a file may have its own `UNA`. One without keeps the separators before it.
 - Line breaks in a file are ignored, even inside a value, unless `UNA` makes one the terminator.

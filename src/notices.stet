@@ -89,7 +89,7 @@ fn read_lines(body: [Segment]) -> List<NoticeLine> {
   (ungrouped, group_sections) = split_at(body, "CPS")
   (header, loose_lines) = split_at(ungrouped, "LIN")
   truck = Group {
-    packs: :counted(1),
+    packs: if pack_counts(ungrouped).is_empty() { :counted(1) } else { :unclear },
     has_own_count: false,
     levels: proof_only([ungrouped]),
     reference: read_reference(header, :unnamed, proof_only([])),
@@ -146,17 +146,22 @@ fn read_group(section: [Segment], opening: [Segment], parent: Group) -> Group {
   proved require opening == before_first(section, "LIN")
   claim if succeeds { result.levels == parent.levels + [section] }
 
-  counts = opening.filter(segment => segment.tag == "PAC").map(pac => pac.value(0).parse_digits(10))
+  // A PAC that follows a line could be that line's, the next one's or the whole group's.
+  has_own_count = not pack_counts(opening).is_empty()
   Group {
-    packs: match counts {
+    packs: match pack_counts(section) {
       [] => parent.packs
-      [some(count)] => parent.packs.times(count)
+      [some(count)] if has_own_count => parent.packs.times(count)
       else => :unclear
     },
-    has_own_count: not counts.is_empty(),
+    has_own_count,
     reference: read_reference(opening, parent.reference, proof_only(openings(parent.levels))),
     levels: proof_only(parent.levels + [section]),
   }
+}
+
+fn pack_counts(segments: [Segment]) -> List<Int?> {
+  segments.filter(segment => segment.tag == "PAC").map(pac => pac.value(0).parse_digits(10))
 }
 
 fn Packs.times(self, count: Int) -> Packs {
@@ -234,7 +239,8 @@ fn read_total(section: [Segment], group: Group) -> Quantity {
   total = match group.packs {
     :counted(packs) => read_quantity(qty).times(packs)
     :too_many => none
-    :unclear => fail qty.problem("a group around it has several PACs, or one without a count")
+    :unclear =>
+      fail qty.problem("a PAC around it is one of several, is out of place or has no count")
   }
 
   total else fail qty.problem("over all of its packs, it comes to more than 15 digits")

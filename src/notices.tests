@@ -41,7 +41,7 @@ test "wrong packing is refused" {
   expect refusal("CPS+1'PAC+2'CPS+2+1'{per_pack}")
     == "segment 11 (QTY): a quantity per pack needs a PAC in its group"
   expect refusal("CPS+1'{each("PAC+1'PAC+2'", "PAC+x'FTX'")}CPS+2+1'PAC+2'{per_pack}")
-    == "segment 13 (QTY): a group around it has several PACs, or one without a count"
+    == "segment 13 (QTY): a PAC around it is one of several, is out of place or has no count"
   expect refusal(
     "CPS+1'PAC+99999999'CPS+2+1'PAC+{each(9_999_999, 99_999_999, Int.max_value())}'{per_pack}"
   ) == "segment 12 (QTY): over all of its packs, it comes to more than 15 digits"
@@ -53,7 +53,7 @@ test "a quantity per pack is refused near a PAC that doesn't open a group" {
     "CPS+1'{goods}PAC+2'CPS+2+1'PAC+3'{per_pack}",
     "PAC+2'CPS+1'PAC+3'{per_pack}",
   )
-  expect refusal(contents) != "accepted"
+  expect refusal(contents).ends_with("is one of several, is out of place or has no count")
   expect totals(contents.replace("QTY+52", "QTY+12")).all(total => total == 5)
 }
 
