@@ -81,6 +81,12 @@ test "an unclear reference is refused" {
   expect refusal("{goods}RFF+ON'") == "segment 9 (RFF): it needs an order number"
 }
 
+test "an RFF+LI with two values is only read if they agree" {
+  expect refusal("RFF+ON:A'{goods}RFF+LI:{each("1:2", "B:2")}'") != "accepted"
+  expect notice("RFF+ON:A'{goods}RFF+LI:{each("02:2", "A:2")}'").lines()[0].reference
+    == :line("A", 2)
+}
+
 test "a line can say what it stands in for" {
   expect notice("{goods}PIA+1+X'{goods}PIA+4+GIN:EN'").lines().map(line => line.substitute_for)
     == [none, "GIN"]
