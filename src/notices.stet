@@ -5,8 +5,8 @@ import ./fields {
 }
 import ./interchange { Message }
 import ./packing_rules {
-  Place, are_lines_at, are_lines_in, is_line_at, is_reference_in, is_total, levels, openings,
-  orders_on, packs_in, places, places_in,
+  Place, are_lines_at, are_lines_in, heeds_line_references, is_line_at, is_reference_in, is_total,
+  levels, openings, orders_on, packs_in, places, places_in,
 }
 import ./problem { Problem }
 import ./quantity { Count, Quantity }
@@ -178,6 +178,7 @@ fn read_reference(
 ) -> Reference {
   proved require is_reference_in(inherited, around)
   claim if succeeds { is_reference_in(result, around + [segments]) }
+  claim if succeeds { heeds_line_references(result, segments) }
 
   named = segments.filter(segment => segment.is_a("RFF", "ON"))
   numbers = named.map(rff => rff.required("an order number", 0, 1))

@@ -107,6 +107,18 @@ pub spec fn is_reference_in(reference: Reference, around: [[Segment]]) -> Bool {
   }
 }
 
+// The goods never go against an RFF+LI: each of its values is their line's number or their order's.
+pub spec fn heeds_line_references(reference: Reference, level: [Segment]) -> Bool {
+  every rff in level {
+    if rff.is_a("RFF", "LI") {
+      reference is :line(order, number) and every place in 1..=2 {
+        value = rff.value(0, place)
+        value == "" or value == order or value.parse_digits(10) == number
+      }
+    }
+  }
+}
+
 // The innermost level that names any orders decides.
 spec fn named_orders(around: [[Segment]]) -> [Text] {
   innermost = around.last() else return []
