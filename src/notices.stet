@@ -198,12 +198,22 @@ fn read_reference(
     fail with_line[1].problem("only one order line can be named")
   }
 
-  // RFF+LI has its number in either place, depending on the sender.
-  digits = if rff.value(0, 2).is_empty() { rff.value(0, 1) } else { rff.value(0, 2) }
   match reference {
-    :orders([order]) | :line(order, _) => :line(order, read_line_number(rff, digits))
+    :orders([order]) | :line(order, _) => :line(order, read_named_line(rff, order))
     else => fail rff.problem("a line number needs exactly one order")
   }
+}
+
+// RFF+LI has its number in either place, depending on the sender. If it's in the second, the first
+// may repeat it or give the order's number.
+fn read_named_line(rff: Segment, order: Str) -> Int {
+  (first, second) = (rff.value(0, 1), rff.value(0, 2))
+  number = read_line_number(rff, if second.is_empty() { first } else { second })
+  if first != "" and first != order and first.parse_digits(10) != number {
+    fail rff.problem("it names line {number} of order {order}, but also \"{first}\"")
+  }
+
+  number
 }
 
 fn read_group_lines(sections: [[Segment]], group: Group) -> List<NoticeLine> {

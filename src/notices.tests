@@ -82,7 +82,9 @@ test "an unclear reference is refused" {
 }
 
 test "an RFF+LI with two values is only read if they agree" {
-  expect refusal("RFF+ON:A'{goods}RFF+LI:{each("1:2", "B:2")}'") != "accepted"
+  first = each("1", "B")
+  expect refusal("RFF+ON:A'{goods}RFF+LI:{first}:2'")
+    == "segment 10 (RFF): it names line 2 of order A, but also \"{first}\""
   expect notice("RFF+ON:A'{goods}RFF+LI:{each("02:2", "A:2")}'").lines()[0].reference
     == :line("A", 2)
 }
