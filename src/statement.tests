@@ -96,3 +96,8 @@ test "what can't be reconciled is refused, with its place" {
   expect refusal([enveloped("INVOIC", "")])
     == "segment 2 (UNH): the message must be an ORDERS or a DESADV"
 }
+
+test "a unit or a reference that runs past its place is refused" {
+  expect refusal([order.replace("2:CS", each("2+CS", "2::CS"))]) != "accepted"
+  expect refusal([order, notice_text("DN1", "LIN+1++GIN'QTY+12:5'RFF+ON:PO1+2'")]) != "accepted"
+}
