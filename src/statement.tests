@@ -101,3 +101,29 @@ test "a unit or a reference that runs past its place is refused" {
   expect refusal([order.replace("2:CS", each("2+CS", "2::CS"))]) != "accepted"
   expect refusal([order, notice_text("DN1", "LIN+1++GIN'QTY+12:5'RFF+ON:PO1+2'")]) != "accepted"
 }
+
+fn is_refused_or(expected: List<OrderStatus>, file: Text) -> Bool {
+  (statement_for([file]).orders == expected) catch _ { true }
+}
+
+test "a stray separator in a quantity or a reference never changes the answer" {
+  original = notice_text("DN1", "LIN+1++GIN'QTY+12:1'")
+  contents = "RFF+{each("ACW", "AAK")}:DN1'RFF+ON:PO1'CPS+1'PAC+2'"
+    + "LIN+1++COLA'QTY+52:10:CS'RFF+LI:02'LIN+2++GIN'QTY+12:11:CS'RFF+ON:PO1:1'"
+  file = order + original + notice_text("DN2", contents, "5")
+  expected = statement_for([file]).orders
+
+  var start = 0
+  for segment in file.split('\'') {
+    if segment[..min(3, segment.size)] is "QTY" | "RFF" {
+      for at in start + segment.find_or_end(':')..start + segment.size {
+        // A + is added, or takes the place of a colon.
+        for rest in [file[at..], file[at..].trim_prefix(":")] {
+          expect is_refused_or(expected, "{file[..at]}+{rest}")
+        }
+      }
+    }
+
+    start += segment.size + 1
+  }
+}
