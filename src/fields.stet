@@ -120,6 +120,7 @@ pub fn read_quantity(qty: Segment) -> Quantity {
       and Quantity.parse(qty.value(0, 1), result.unit) == result
   }
 
+  qty.check_size(3)
   unit = unit_for_code(qty.value(0, 2)) else fail qty.problem("unknown unit \"{qty.value(0, 2)}\"")
   Quantity.parse(qty.value(0, 1), unit)
     else fail qty.problem("the quantity must be a number of up to 15 digits, with no sign")

@@ -35,6 +35,8 @@ pub fn Notice.lines(self) -> [NoticeLine] {
   }
 }
 
+const rff_components = 5  // as many as any EDIFACT directory gives it
+
 // What the notice says that some goods are for.
 pub type Reference = line(order: Text, number: Int) | orders(List<Text>) | unnamed
 
@@ -137,6 +139,7 @@ fn read_function(bgm: Segment) -> Function {
 
 fn read_replaced(header: [Segment], own_number: Str) -> Text? {
   rff = try (find_one(header, "RFF", "ACW") else find_one(header, "RFF", "AAK"))
+  rff.check_size(rff_components)
   number = rff.required("a notice's number", 0, 1)
   if number == own_number { none } else { number }
 }
@@ -179,6 +182,10 @@ fn read_reference(
   proved require is_reference_in(inherited, around)
   claim if succeeds { is_reference_in(result, around + [segments]) }
   claim if succeeds { heeds_line_references(result, segments) }
+
+  for rff in segments {
+    if rff.is_a("RFF", "ON") or rff.is_a("RFF", "LI") { rff.check_size(rff_components) }
+  }
 
   named = segments.filter(segment => segment.is_a("RFF", "ON"))
   numbers = named.map(rff => rff.required("an order number", 0, 1))

@@ -23,6 +23,17 @@ pub fn Segment.required(self, name: Str, element: Int, component: Int = 0) -> Te
   value
 }
 
+// For a segment that has just one element. A value beyond it has slipped out of its place.
+pub fn Segment.check_size(self, max_components: Size) {
+  for at, components in @elements {
+    for place, value in components {
+      if value != "" and (at > 0 or place >= max_components) {
+        fail @problem("\"{value}\" is past its last value")
+      }
+    }
+  }
+}
+
 pub fn Segment.is_a(self, tag: Str, qualifier: Str) -> Bool {
   @tag == tag and @value(0) == qualifier
 }

@@ -98,8 +98,10 @@ test "what can't be reconciled is refused, with its place" {
 }
 
 test "a unit or a reference that runs past its place is refused" {
-  expect refusal([order.replace("2:CS", each("2+CS", "2::CS"))]) != "accepted"
-  expect refusal([order, notice_text("DN1", "LIN+1++GIN'QTY+12:5'RFF+ON:PO1+2'")]) != "accepted"
+  expect refusal([order.replace("2:CS", each("2+CS", "2::CS"))])
+    == `segment 8 (QTY): "CS" is past its last value`
+  expect refusal([order, notice_text("DN1", "LIN+1++GIN'QTY+12:5'RFF+ON:PO1+2'")])
+    == `notice DN1: segment 9 (RFF): "2" is past its last value`
 }
 
 fn is_refused_or(expected: List<OrderStatus>, file: Text) -> Bool {
