@@ -31,6 +31,12 @@ test "each interchange may have a UNA, which holds until the next one" {
   expect refusal("{opening}UNA:+.? '") == "segment 2 (UNA): expected UNH or UNZ"
 }
 
+test "a file that's wrapped at a fixed width may have a break in a UNA" {
+  plain = "{opening}{order}UNZ+1+7'"
+  advice = each("UN\nA:+.? '", "UNA:+\r\n.? '", "UNA:+.? \r\n'")
+  expect messages_in("{plain}{advice}{plain}").size == 2
+}
+
 test "a file that's cut anywhere is refused" {
   whole = "{opening}{order}UNZ+1+7'"
   expect refusal(whole) == "accepted"
