@@ -185,19 +185,24 @@ fn Batch.send(edit self, edit rng: Rng, kind: Str, body: [Text]) {
   for _ in 0..=rng.below(5) / 4 {
     advice = pick(edit rng, [":+.? '", "+*.! ~", "?:.' \n"])
     (component, element, escape, end) = (advice[0], advice[1], advice[3], advice[5])
-    var text = "UNA{advice}"
+    var text = ""
+    for byte in "UNA{advice}".bytes { write(edit rng, byte, end, edit text) }
     for segment in segments {
       for byte in segment.bytes {
-        if [component, element, escape, end].has(byte) { text.push_char(Char(escape)) }
-        if end != '\n' and rng.below(30) == 0 { text.add("\r\n") }
-        text.push_char(
-          Char(if byte == '|' { element } else if byte == '^' { component } else { byte })
-        )
+        if [component, element, escape, end].has(byte) { write(edit rng, escape, end, edit text) }
+        sent = if byte == '|' { element } else if byte == '^' { component } else { byte }
+        write(edit rng, sent, end, edit text)
       }
 
-      text.push_char(Char(end))
+      write(edit rng, end, end, edit text)
     }
 
     @interchanges.push(text)
   }
+}
+
+// A line may break before any byte, unless a line break is what ends a segment.
+fn write(edit rng: Rng, byte: u8, end: u8, edit text: Text) {
+  if end != '\n' and rng.below(30) == 0 { text.add(pick(edit rng, ["\r\n", "\n"])) }
+  text.push_char(Char(byte))
 }
