@@ -55,16 +55,28 @@ pub fn Reader.new(file: [u8]) -> Reader { Reader { rest: file, separators: usual
 pub fn Reader.read_first(edit self) -> Segment? {
   @rest = @rest.trim_start()
   @rest = (@rest.strip_prefix(byte_order_mark) else @rest).trim_start()
-  if @rest.strip_prefix("UNA") is some(advice) {
-    @separators = read_advice(advice)
-    @rest = advice[6..]
+  if unwrapped(@rest, 3) is (['U', 'N', 'A'], advice) {
+    (separators, rest) = read_advice(advice)
+    @separators = separators
+    @rest = rest
   }
 
   @read()
 }
 
-fn read_advice(advice: [u8]) -> Separators {
-  [component, element, _, escape, _, segment, ..] = advice
+// Returns the separators, and the bytes after them.
+fn read_advice(advice: [u8]) -> (Separators, [u8]) {
+  (first_five, after) = unwrapped(advice, 5)
+
+  // A line break is only the terminator if the next tag comes right after it.
+  is_tag_next = after.trim_start().first_items(1).all(byte => byte.is_letter())
+  (last, rest) = if is_tag_next and after.first() is some('\r' | '\n') {
+    (copy after[..1], after[1..])
+  } else {
+    unwrapped(after, 1)
+  }
+
+  [component, element, _, escape, _, segment] = (first_five + last)
     else fail Problem { message: "UNA needs six characters" }
 
   if Set.of([component, element, escape, segment]).size < 4 {
@@ -72,7 +84,25 @@ fn read_advice(advice: [u8]) -> Separators {
   }
 
   // A space in the escape character's place means that there is none.
-  Separators { component, element, escape: if escape == ' ' { none } else { escape }, segment }
+  separators = Separators {
+    component,
+    element,
+    escape: if escape == ' ' { none } else { escape },
+    segment,
+  }
+
+  (separators, rest)
+}
+
+// Returns the first `count` bytes that aren't line breaks, or all that there are, and the rest.
+fn unwrapped(bytes: [u8], count: Size) -> (List<u8>, [u8]) {
+  var found = List<u8>()
+  for at, byte in bytes {
+    if found.size == count { return (found, bytes[at..]) }
+    if byte is not '\r' | '\n' { found.push(byte) }
+  }
+
+  (found, [])
 }
 
 // Returns the next segment, or none at the end of the file.
