@@ -91,3 +91,15 @@ test "a file's name can't hold a path, or be shared by two orders" {
   expect file_name(Heading { ..heading, buyer: Party { id: "../a_b", agency: "" }, number: "1" })
     == "%2E%2E%2Fa%5Fb_1.edi"
 }
+
+// Wherever the input has a line break that's escaped, a response has one only after each segment.
+test "no value can add a line to a response" {
+  end = each("\n", "\r")
+  truck = notice_text("DN1", "LIN+1++GIN:EN'PIA+4+COLA'QTY+12:12'")
+  file = "UNA:+.? {end}" + (order + truck).replace("'", end)
+  for at in 0..file.size {
+    statement = statement_for(["{file[..at]}?{end}{file[at..]}"]) catch _ { continue }
+    text = Text.from_latin1(response(statement.orders[0], statement.as_of))
+    expect not text.replace("'\n", "").contains(end)
+  }
+}
