@@ -51,6 +51,7 @@ The spec is a short brief. These are the guesses that the owner should confirm.
 - Crates on an order are shown, but are never owed.
 - Each interchange in a file may have its own `UNA`. One without keeps the separators before it.
 - Line breaks in a file are ignored, even inside a value, unless `UNA` makes one the terminator.
+  Then an escaped one is refused in a number, a code or an id, as a response couldn't repeat it.
 - A response is dated by the latest message in the run, and its reference is a hash of its contents,
   so the same input always gives the same response.
 - In a response's file name, all but ASCII letters, digits and `-` is percent-encoded. Other files in

@@ -118,7 +118,7 @@ Only tested: which line goods go to first when several fit, and the order of doc
   and what's owed add up to what was ordered. All that isn't credited is kept as left over.
 - A drink's row in the report and its `QTY`s in the response are made from those figures.
 - A segment that's written spells its values, so none can end it early. That leaves out a value with a
-  line break, which takes an escaped one in a file whose `UNA` makes that the terminator.
+  line break. Those are refused as they're read, which is only tested.
 - All that's saved is an order's own response, under its own name in the `--out` folder. Neither that
   nor the report is written until the matching has succeeded.
 

@@ -79,7 +79,7 @@ pub fn read_heading(bgm: Segment, header: [Segment]) -> Heading {
 }
 
 fn read_party(nad: Segment) -> Party {
-  Party { id: nad.required("an id", 1), agency: nad.value(1, 2) }
+  Party { id: nad.required("an id", 1), agency: nad.text(1, 2) }
 }
 
 fn read_time(dtm: Segment) -> Moment {
@@ -110,7 +110,7 @@ pub fn read_item(lin: Segment) -> Item {
   Item {
     number: read_line_number(lin, lin.value(0)),
     code: lin.required("a product code", 2),
-    code_type: lin.value(2, 1),
+    code_type: lin.text(2, 1),
   }
 }
 

@@ -54,8 +54,8 @@ fn read_route(header: Segment) -> Route {
   }
 
   Route {
-    sender: Address { id: header.value(1), qualifier: header.value(1, 1) },
-    recipient: Address { id: header.value(2), qualifier: header.value(2, 1) },
+    sender: Address { id: header.text(1, 0), qualifier: header.text(1, 1) },
+    recipient: Address { id: header.text(2, 0), qualifier: header.text(2, 1) },
   }
 }
 

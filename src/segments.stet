@@ -16,9 +16,16 @@ pub fn Segment.value(self, element: Int, component: Int = 0) -> Str {
   components.get(component) else ""
 }
 
-// Like `value`, for one that can't be empty.
-pub fn Segment.required(self, name: Str, element: Int, component: Int = 0) -> Text {
+// Like `value`, for one that a response may repeat. A line break couldn't be read back from that.
+pub fn Segment.text(self, element: Int, component: Int) -> Text {
   value = @value(element, component)
+  if value.has('\r') or value.has('\n') { fail @problem("a value has a line break in it") }
+  value
+}
+
+// Like `text`, for one that can't be empty.
+pub fn Segment.required(self, name: Str, element: Int, component: Int = 0) -> Text {
+  value = @text(element, component)
   if value.is_empty() { fail @problem("it needs {name}") }
   value
 }

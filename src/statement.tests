@@ -133,5 +133,6 @@ test "a stray separator in a quantity or a reference never changes the answer" {
 test "an escaped line break is refused in an order's number, but not in a remark" {
   by_lines = "UNA:+.? \n" + order_text("PO1", "FTX+AAI+++Dock 2'").replace("'", "\n")
   expect refusal([by_lines.replace("Dock ", "Dock?\n")]) == "accepted"
-  expect refusal([by_lines.replace("PO1", "PO?\n1")]) != "accepted"
+  expect refusal([by_lines.replace("PO1", "PO?\n1")])
+    == "segment 3 (BGM): a value has a line break in it"
 }
