@@ -136,3 +136,9 @@ test "an escaped line break is refused in an order's number, but not in a remark
   expect refusal([by_lines.replace("PO1", "PO?\n1")])
     == "segment 3 (BGM): a value has a line break in it"
 }
+
+test "goods can't stand in for an unknown product, on a notice that counts" {
+  wrong = notice_text("DN1", "LIN+7++GIN'PIA+4+COAL'QTY+12:12'")
+  expect refusal([order, wrong]) == "notice DN1, line 7: product COAL isn't in the product table"
+  expect owed([order, wrong, notice_text("DN1", "LIN+1++COLA'QTY+12:80'", "5")]) == [400, 24]
+}
