@@ -102,6 +102,7 @@ pub spec fn is_shipment_of(
     and shipment.number == stated.item.number
     and shipment.reference == stated.reference
     and shipment.substitute_for == stated.substitute_for
+    and catalog.knows(shipment.substitute_for else stated.item.code)
     and catalog.lists(stated.item.code, shipment.product)
     and shipment.product.is_count_of(shipment.count, stated.quantity)
 }

@@ -24,6 +24,8 @@ pub spec fn Catalog.lists(self, code: Str, product: Product) -> Bool {
   product.code == code and @by_code.get(code) == product
 }
 
+pub spec fn Catalog.knows(self, code: Str) -> Bool { @by_code.has(code) }
+
 pub fn Catalog.parse(text: Str) -> Catalog {
   // In Brazil, a spreadsheet saves its cells with semicolons between them.
   rows = csv.decode<Product>(text, csv.guess_separator(text), csv.RecordOptions {
