@@ -38,8 +38,9 @@ The spec is a short brief. These are the guesses that the owner should confirm.
 - Of rival replacements or cancellations, the latest wins. A tie or a circle is refused.
 - Canceling a replacement doesn't bring back the original. A cancellation's own lines aren't read.
 - Times are compared as they're written, with no zone. A date alone means midnight.
-- An unknown product or a bad quantity, in an order or a notice that counts, refuses the whole run.
-  In a notice that doesn't count, only the envelope and the heading have to be sound.
+- An unknown product, even in a `PIA+4`, or a bad quantity, in an order or a notice that counts,
+  refuses the whole run. In a notice that doesn't count, only the envelope and the heading have to
+  be sound.
 - Goods for an order or a line that isn't found are reported as not credited, and don't stop the run.
 - Only `LIN`s are goods. A `PAC` is never counted by itself, and lines in a parent group add to those
   in the groups inside it.

@@ -140,7 +140,7 @@ fn shipments_of(notice: Notice, catalog: Catalog) -> List<Shipment> {
   heading = notice.heading
   document = "notice {heading.number}"
   notice.lines().map(line => {
-    (product, count) = convert(catalog, document, line.item, line.quantity)
+    (product, count) = convert(catalog, document, line.item, line.quantity, line.substitute_for)
     Shipment {
       buyer: heading.buyer.id,
       notice: heading.number,
@@ -154,13 +154,22 @@ fn shipments_of(notice: Notice, catalog: Catalog) -> List<Shipment> {
   })
 }
 
-fn convert(catalog: Catalog, document: Str, item: Item, quantity: Quantity) -> (Product, Count) {
+fn convert(
+  catalog: Catalog,
+  document: Str,
+  item: Item,
+  quantity: Quantity,
+  substitute_for: Text? = none,
+) -> (Product, Count) {
   claim if succeeds {
-    catalog.lists(item.code, result.0) and result.0.is_count_of(result.1, quantity)
+    catalog.lists(item.code, result.0)
+      and result.0.is_count_of(result.1, quantity)
+      and catalog.knows(substitute_for else item.code)
   }
 
   {
     product = catalog.find(item.code)
+    if substitute_for is some(code) { _ = catalog.find(code) }
     (product, product.count(quantity))
   } catch problem {
     fail problem.inside("{document}, line {item.number}")
