@@ -142,3 +142,8 @@ test "goods can't stand in for an unknown product, on a notice that counts" {
   expect refusal([order, wrong]) == "notice DN1, line 7: product COAL isn't in the product table"
   expect owed([order, wrong, notice_text("DN1", "LIN+1++COLA'QTY+12:80'", "5")]) == [400, 24]
 }
+
+test "a mistake in a notice that's sent twice is named, and isn't called a conflict" {
+  wrong = notice_text("DN1", "LIN+1++COLA'QTY+12:160:LTR'", each("9", "5"))
+  expect refusal([order, wrong + wrong]) == `notice DN1: segment 8 (QTY): unknown unit "LTR"`
+}
