@@ -166,3 +166,19 @@ test "damaged input is answered or refused, with no panic" (changes: List<(u16, 
     })
   }
 }
+
+// Returns the report, or why there is none.
+fn outcome(file: Text) -> Text {
+  report(samples.statement_for([order, file])) catch problem { problem.message }
+}
+
+test "sending a notice again changes nothing, whatever is wrong with it" (changes: List<(u8, u8)>) {
+  var segments: List<Text> = [
+    "RFF+ON:PO1'", "CPS+1'", "PAC+2'", "LIN+1++COLA'", "QTY+52:3:CS'", "RFF+LI:1'",
+  ]
+  for (from, to) in changes.first_items(2) { segments[to % 6] = segments[from % 6] }
+
+  notice = notice_text("DN1", segments.join(""), each("9", "5", "1"))
+  others = each("", truck, notice_text("DN1", "", "5", "202701060800"))
+  expect outcome(notice + others + notice) == outcome(notice + others)
+}
