@@ -258,13 +258,16 @@ fn latest_standing(notices: [Notice], is_standing: [Bool], dispatches: [Size]) -
 }
 
 fn check_rival(rival: Notice, latest: Notice) {
+  if rival.function is not :original and rival.heading.issued != latest.heading.issued { return }
+
+  // Two that can't be read may be copies, which differ only in where their mistake was found.
+  if rival.contents is :unreadable(_) { _ = latest.lines() }
+
   if rival.function is :original {
     fail conflict(rival, "two different originals have this number")
   }
 
-  if rival.heading.issued == latest.heading.issued {
-    fail conflict(rival, "another replacement has the same time, so neither is the later one")
-  }
+  fail conflict(rival, "another replacement has the same time, so neither is the later one")
 }
 
 fn conflict(notice: Notice, message: Str) -> Problem {
