@@ -147,3 +147,8 @@ test "a mistake in a notice that's sent twice is named, and isn't called a confl
   wrong = notice_text("DN1", "LIN+1++COLA'QTY+12:160:LTR'", each("9", "5"))
   expect refusal([order, wrong + wrong]) == `notice DN1: segment 8 (QTY): unknown unit "LTR"`
 }
+
+test "an amount per pack may be padded with zeros" {
+  padded = notice_text("DN1", "CPS+1'PAC+4'LIN+1++COLA'QTY+52:2.50000000000000:CS'")
+  expect owed([order, padded]) == [420, 24]
+}
