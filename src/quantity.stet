@@ -36,8 +36,10 @@ pub fn Quantity.parse(amount: Str, unit: Unit) -> Quantity? {
   Quantity { numerator: try digits.parse_digits(10), denominator: 10.pow(fraction.size), unit }
 }
 
-// Returns none if the result is too large.
 pub fn Quantity.times(self, packs: Count) -> Quantity? {
+  // It's only refused if the amount is too large, however many decimals it's written with.
+  claim (result is none) == (@numerator * packs > max_count * @denominator)
+
   Quantity { ..self, numerator: try Count.of(try @numerator.checked_mul(packs)) }
 }
 
