@@ -56,6 +56,8 @@ pub spec fn Product.is_count_of(self, count: Int, quantity: Quantity) -> Bool {
   size > 0 and count * quantity.denominator == quantity.numerator * size
 }
 
+const too_large = Problem { message: "the quantity comes to more than 15 digits" }
+
 // Returns the number of bottles in the quantity, or for a crate, the number of crates.
 pub fn Product.count(self, quantity: Quantity) -> Count {
   // A quantity is converted with no rounding, and is only refused if that can't be done.
@@ -65,15 +67,13 @@ pub fn Product.count(self, quantity: Quantity) -> Count {
   size = @size_of(quantity.unit)
     else fail Problem { message: "the product table gives no {quantity.unit} size for {@code}" }
 
-  scaled = i128(quantity.numerator) * size
+  scaled = quantity.numerator.checked_mul(size) else fail too_large
   if scaled % quantity.denominator != 0 {
     fail Problem { message: "the quantity isn't a whole number of bottles or crates" }
   }
 
   count = scaled / quantity.denominator
-  if count > max_count {
-    fail Problem { message: "the quantity comes to more than 15 digits" }
-  }
+  if count > max_count { fail too_large }
 
   Int(count)
 }

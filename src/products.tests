@@ -32,6 +32,14 @@ test "a quantity that can't be converted exactly is refused" {
   expect converted("RUM", "1", :bottle) == "product RUM isn't in the product table"
 }
 
+test "the largest amount of the largest pallets is refused" {
+  huge = Catalog.parse(heading + "A,A,drink,99999999,99999999\n")
+  amount = Quantity.parse(".999999999999999", :pallet)?.times(max_count) else panic("it fits")
+  expect huge.find("A").count(amount) fails Problem {
+    message: "the quantity comes to more than 15 digits",
+  }
+}
+
 test "a table from a spreadsheet is read" {
   text = "\u{feff}" + (heading + "007, Água ,drink,12,60\n").replace(",", ";").replace("\n", "\r\n")
   expect Catalog.parse(text).find("007") == Product {

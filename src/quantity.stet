@@ -4,11 +4,12 @@
 pub const max_count = 999_999_999_999_999
 
 pub type Count = Int where 0 <= it <= max_count
+pub type Numerator = i128 where it >= 0
 pub type Denominator = Int where 1 <= it <= max_count + 1
 pub type Unit = bottle | case | pallet
 
 // The amount is a fraction, so that 2.5 pallets is exact.
-pub data Quantity { numerator: Count, denominator: Denominator = 1, unit: Unit }
+pub data Quantity { numerator: Numerator, denominator: Denominator = 1, unit: Unit }
 
 pub table unit_for_code(code: Str) -> Unit? {
   "" or "BO" or "EA" or "PCE" => :bottle
@@ -40,7 +41,9 @@ pub fn Quantity.times(self, packs: Count) -> Quantity? {
   // It's only refused if the amount is too large, however many decimals it's written with.
   claim (result is none) == (@numerator * packs > max_count * @denominator)
 
-  Quantity { ..self, numerator: try Count.of(try @numerator.checked_mul(packs)) }
+  numerator = try @numerator.checked_mul(packs)
+  if numerator > i128(max_count) * @denominator { return none }
+  Quantity { ..self, numerator }
 }
 
 expect Quantity.parse("0120", :case) == Quantity { numerator: 120, unit: :case }
