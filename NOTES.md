@@ -15,6 +15,31 @@ The spec is a short brief. These are the guesses that the owner should confirm.
    the shortage as a back order.
 6. **Must a notice come from the supplier on the order?** No. Any supplier's notice may fill the
    buyer's order, as a distributor's depots may have their own ids. So don't mix companies in one run.
+   But one depot can't replace another's notice, and both then count. Ids could be listed as aliases.
+7. **Should a correction that finds no notice be flagged?** It isn't. A cancellation with a mistyped
+   number does nothing, and the report doesn't mention it. A truck counts twice if its replacement
+   has a new number and a mistyped `RFF+ACW`, or says 9 (original). These could be listed or refused.
+8. **Is every DESADV a real delivery?** Yes. The `UNB`'s test flag, the `BGM`'s type (35E is a return)
+   and a `LIN`'s action (2 is deleted) aren't read, so such goods are credited. They could be refused.
+9. **Does a line in a parent group sum up the groups inside it?** No, it adds to them. A sender who
+   lists the goods on the pallet and again on its cases is credited with both.
+10. **Does a date alone mean midnight?** Yes. So a cancellation with no time loses to a replacement of
+    that morning, and the truck still counts. Such a pair could be refused as a tie.
+11. **Which day is a replaced truck's?** The replacement's. So if it names no order, its surplus can
+    fill an order that was placed after the truck left. The original's day could be kept.
+12. **Should goods that name several orders be shared out so as to fill the most?** No, they go in the
+    order named. If one truck names A and B, and the next A and C, B may be short while the second
+    truck's goods are left over.
+13. **Does a `UNA` hold for later interchanges in its file?** Yes, until the next one. EDIFACT would go
+    back to the defaults. So joining partners' files can get them refused or, if only their escape
+    characters differ, misread. Give such files separately.
+14. **Is `1.000` one?** Yes. A point and a comma are both decimal marks, whatever `UNA` says. A sender
+    who means a thousand is credited with one. The mark that `UNA` doesn't name could be refused.
+15. **Should a buyer be told of a surplus?** It's only in the report. The response says 29 and gives
+    the ordered quantity as shipped.
+16. **Should other orders change a response's date?** They do, and so its reference. Any later
+    message makes every response look new, and one mistyped year dates them all. Each could be dated
+    by its own order and notices.
 
 ## Rules that must always hold
 1. No shipped bottle is credited twice, and none goes missing: it's credited or reported as left over.
@@ -37,23 +62,23 @@ The spec is a short brief. These are the guesses that the owner should confirm.
 - Once a replacement names another number, nothing under that number counts again.
 - Of rival replacements or cancellations, the latest wins. A tie or a circle is refused.
 - Canceling a replacement doesn't bring back the original. A cancellation's own lines aren't read.
-- Times are compared as they're written, with no zone. A date alone means midnight.
+- Times are compared as they're written, with no zone.
 - An unknown product, even in a `PIA+4`, or a bad quantity, in an order or a notice that counts,
   refuses the whole run. In a notice that doesn't count, only the envelope and the heading have to
   be sound.
 - Goods for an order or a line that isn't found are reported as not credited, and don't stop the run.
-- Only `LIN`s are goods. A `PAC` is never counted by itself, and lines in a parent group add to those
-  in the groups inside it.
+- Only `LIN`s are goods. A `PAC` is never counted by itself, and a `QTY` before a group's lines is
+  skipped.
 - A group without a `PAC` hands on its parent's count. `QTY+52` is refused in such a group, in or
   under one that has several `PAC`s or one after a line, and in a notice with a `PAC` in no group.
 - `RFF+LI`'s line number may be its first value or its second. If it's the second, the first has to
   be empty, the same number or the order's.
 - A `QTY` or an `RFF` that's read is refused if it has a value past its end, as `QTY+12:5+CS` does.
 - Crates on an order are shown, but are never owed.
-- Each interchange in a file may have its own `UNA`. One without keeps the separators before it.
+- Each interchange in a file may have its own `UNA`. The default separators are `:+?'`, even in UNOB.
 - Line breaks in a file are ignored, even inside a value, unless `UNA` makes one the terminator.
   Then an escaped one is refused in a number, a code or an id, as a response couldn't repeat it.
 - A response is dated by the latest message in the run, and its reference is a hash of its contents,
   so the same input always gives the same response.
-- In a response's file name, all but ASCII letters, digits and `-` is percent-encoded. Other files in
-  the `--out` folder are left alone.
+- In a response's file name, all but ASCII letters, digits and `-` is percent-encoded. A name that's too
+  long for the disk stops the run with code 3. Other files in the `--out` folder are left alone.
