@@ -45,9 +45,9 @@ and references are checked. Within a message, segments that aren't listed here a
 | | `DTM+137`, `NAD+BY`, `NAD+SU` | the date (format 102, 203 or 204), the buyer and the supplier, all required |
 | | `LIN+number++code` | starts a line |
 | ORDERS | `QTY+21:amount:unit` | the quantity ordered |
-| DESADV | `RFF+ACW:number`, or else `RFF+AAK` | the notice that's replaced or canceled, if its number is different |
+| DESADV | `RFF+ACW:number`, or else `RFF+AAK` | in the header, the notice that's replaced or canceled, if its number is different |
 | | `CPS+id+parent` | starts a packing group, inside an earlier one if there's a parent |
-| | `PAC+count` | how many of this group's packs are in each pack of its parent |
+| | `PAC+count` | before the group's lines, how many of its packs are in each pack of its parent |
 | | `QTY+12:amount:unit` | the line's total |
 | | `QTY+52:amount:unit` | without a total, the amount in each pack, which the `PAC`s around it multiply |
 | | `RFF+ON:order` | the order, on the header, a group or a line. The innermost wins, and there may be several |
@@ -70,9 +70,9 @@ ones. After the first round, goods with a `PIA+4` are matched by the product tha
 
 ## The response
 Each order gets BUYER_ORDER.edi, an ORDRSP (D.96A) that replaces the last run's. Its `BGM` says 29 if
-the order came exactly as ordered, and 4 if not. Each `LIN` says 5 (as ordered), 3 (short or
+nothing is owed or substituted, and 4 if not. Each `LIN` says 5 (as ordered), 3 (short or
 substituted) or 4 (crates, which aren't tracked). A drink's line gives the bottles ordered (`QTY+21`),
-shipped with substitutes included (`QTY+12`) and owed (`QTY+83`), each substitute (`PIA+3`), and the
+credited with substitutes included (`QTY+12`) and owed (`QTY+83`), each substitute (`PIA+3`), and the
 notices that filled it (`RFF+AAK`).
 
 ## What's proved, and what's tested
@@ -84,17 +84,20 @@ tested, except where it says otherwise below.
   force, and the next segment starts where it ends.
 - Each `LIN` of an order, or of a notice that isn't a cancellation, gives one line. An order line has
   its own `QTY+21`. A notice's line has its `QTY+12`, or else its `QTY+52` times the `PAC` of each
-  group around it.
-- A notice's line gets the innermost reference: its own, a group's or the header's.
-- An amount is read exactly, and becomes exactly its number of bottles or crates. Converting is
-  refused only if the table lacks a size, or the result isn't whole or has more than 15 digits.
+  group around it, with none left out.
+- A notice's line gets the innermost reference: its own, a group's or the header's. Both values of
+  an `RFF+LI` agree with the line that it's taken to name.
+- On a notice that counts, each product that's shipped or stood in for is in the product table.
+- An amount is read exactly, and becomes exactly its number of bottles or crates. Multiplying and
+  converting it are refused only if the table lacks a size, or the result isn't whole or has more
+  than 15 digits.
 
-Only tested: `UNA`, the envelopes, picking a value out of a segment, the headings and which notice one
-replaces, product and unit codes, `PIA+4`, the order of several named orders, the product table, and
-gathering the messages from all of the files.
+Only tested: `UNA`, the envelopes, picking a value out of a segment and refusing stray ones, the
+headings and which notice one replaces, a `LIN`'s number, product and unit codes, reading `PIA+4`, the
+order of several named orders, the product table, and gathering the messages from all of the files.
 
-**Which notices count.** A dispatch is the notices that share a number or are linked by replacements.
-It's proved that:
+**Which notices count.** A dispatch is one supplier's notices that share a number or are linked by
+replacements. It's proved that:
 - A cancellation never counts, and nor does a notice that another replaces or cancels.
 - At most one notice of a dispatch counts, however often it was sent or replaced.
 - The latest one that nothing supersedes does count, unless it's a cancellation. Choosing is refused
@@ -132,4 +135,5 @@ that no two order lines have the same buyer, order and number, and so are overfl
 they aren't proved.
 
 Everything is held in memory. A batch of 10,000 orders and 30,000 notices, with 4 million lines in
-117 MB, took 10 seconds and 2.6 GB.
+117 MB, took 8 seconds and 2.7 GB. Each line keeps its own list of the orders that it names, so one
+notice of 5,000 lines under 5,000 orders took 4 seconds and 2 GB.
