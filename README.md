@@ -88,13 +88,13 @@ tested, except where it says otherwise below.
 - A notice's line gets the innermost reference: its own, a group's or the header's. Both values of
   an `RFF+LI` agree with the line that it's taken to name.
 - On a notice that counts, each product that's shipped or stood in for is in the product table.
-- An amount is read exactly, and becomes exactly its number of bottles or crates. Multiplying and
-  converting it are refused only if the table lacks a size, or the result isn't whole or has more
-  than 15 digits.
+- An amount is read exactly, and becomes exactly its number of bottles or crates. Converting is
+  refused only if the table lacks a size, or the result isn't whole or has more than 15 digits.
 
 Only tested: `UNA`, the envelopes, picking a value out of a segment and refusing stray ones, the
 headings and which notice one replaces, a `LIN`'s number, product and unit codes, reading `PIA+4`, the
-order of several named orders, the product table, and gathering the messages from all of the files.
+order of several named orders, when a count of packs is refused, the product table, and gathering the
+messages from all of the files.
 
 **Which notices count.** A dispatch is one supplier's notices that share a number or are linked by
 replacements. It's proved that:
