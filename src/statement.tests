@@ -152,3 +152,9 @@ test "an amount per pack may be padded with zeros" {
   padded = notice_text("DN1", "CPS+1'PAC+4'LIN+1++COLA'QTY+52:2.50000000000000:CS'")
   expect owed([order, padded]) == [420, 24]
 }
+
+test "an interchange with no UNA doesn't take the escape character of the one before it" {
+  first = "UNA:+.! '" + order_text("PO?1", "LIN+1++COLA'QTY+21:100'")
+  second = notice_text("DN1", "RFF+ON:PO??1'LIN+1++COLA'QTY+12:60'")
+  expect owed([first + second]) == [40]
+}
