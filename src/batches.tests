@@ -21,6 +21,7 @@ pub data Batch {
 const buyers: List<Text> = ["SHOP", "BAR"]
 const order_numbers: List<Text> = ["PO+1", "PO'2", "PO?*3"]
 const codes: List<Text> = ["COLA", "COLA", "GIN", "GIN", "CRATE"]
+const default_advice = ":+.? '"
 
 fn pick(edit rng: Rng, choices: [Text]) -> Text { choices[rng.below(choices.size)] }
 
@@ -183,10 +184,13 @@ fn Batch.send(edit self, edit rng: Rng, kind: Str, body: [Text]) {
     + body
     + ["UNT|{body.size + 2}|1", "UNZ|1|1"]
   for _ in 0..=rng.below(5) / 4 {
-    advice = pick(edit rng, [":+.? '", "+*.! ~", "?:.' \n"])
+    advice = pick(edit rng, [default_advice, "+*.! ~", "?:.' \n"])
     (component, element, escape, end) = (advice[0], advice[1], advice[3], advice[5])
     var text = ""
-    for byte in "UNA{advice}".bytes { write(edit rng, byte, end, edit text) }
+    if advice != default_advice or rng.below(2) == 0 {
+      for byte in "UNA{advice}".bytes { write(edit rng, byte, end, edit text) }
+    }
+
     for segment in segments {
       for byte in segment.bytes {
         if [component, element, escape, end].has(byte) { write(edit rng, escape, end, edit text) }

@@ -60,6 +60,9 @@ pub fn Reader.new(file: [u8]) -> Reader { Reader { rest: file, separators: usual
 
 // Returns an interchange's first segment, after taking the separators from any UNA before it.
 pub fn Reader.read_first(edit self) -> Segment? {
+  // The separators follow from this interchange's own bytes, whatever was read before it.
+  claim if succeeds { are_separators_of(@separators, old @rest) }
+
   @rest = @rest.trim_start()
   @rest = (@rest.strip_prefix(byte_order_mark) else @rest).trim_start()
   if unwrapped(@rest, 3) is (['U', 'N', 'A'], advice) {
