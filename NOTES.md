@@ -30,9 +30,6 @@ The spec is a short brief. These are the guesses that the owner should confirm.
 12. **Should goods that name several orders be shared out so as to fill the most?** No, they go in the
     order named. If one truck names A and B, and the next A and C, B may be short while the second
     truck's goods are left over.
-13. **Does a `UNA` hold for later interchanges in its file?** Yes, until the next one. EDIFACT would go
-    back to the defaults. So joining partners' files can get them refused or, if only their escape
-    characters differ, misread. Give such files separately.
 14. **Is `1.000` one?** Yes. A point and a comma are both decimal marks, whatever `UNA` says. A sender
     who means a thousand is credited with one. The mark that `UNA` doesn't name could be refused.
 15. **Should a buyer be told of a surplus?** It's only in the report. The response says 29 and gives
@@ -51,6 +48,7 @@ The spec is a short brief. These are the guesses that the owner should confirm.
    twice, however often it was sent or replaced.
 6. Returnable crates never count as drinks delivered.
 7. Quantities are converted exactly. Input that's damaged or ambiguous is refused, and not guessed at.
+8. Joining files never changes how an interchange is read.
 
 ## Other rules
 - An order is known by its buyer and number, and a notice by its supplier and number.
@@ -75,7 +73,7 @@ The spec is a short brief. These are the guesses that the owner should confirm.
   be empty, the same number or the order's.
 - A `QTY` or an `RFF` that's read is refused if it has a value past its end, as `QTY+12:5+CS` does.
 - Crates on an order are shown, but are never owed.
-- Each interchange in a file may have its own `UNA`. The default separators are `:+?'`, even in UNOB.
+- An interchange with no `UNA` of its own has the default separators, `:+?'`, even in UNOB.
 - Line breaks in a file are ignored, even inside a value, unless `UNA` makes one the terminator.
   Then an escaped one is refused in a number, a code or an id, as a response couldn't repeat it.
 - A response is dated by the latest message in the run, and its reference is a hash of its contents,

@@ -22,12 +22,14 @@ test "a file may hold several interchanges, of several messages" {
   }
 }
 
-test "each interchange may have a UNA, which holds until the next one" {
+test "each interchange may have a UNA, which holds for it alone" {
   plain = "{opening}{order}UNZ+1+7'"
   starred = plain.replace("+", "*")
-  expect messages_in("{plain}\nUNA:*.? '{starred}{starred}\n\u{feff}UNA:+.? '{plain}")
+  expect messages_in("{plain}\nUNA:*.? '{starred}{plain}\n\u{feff}UNA:+.? '{plain}")
       .map(message => message.body[0].value(1))
     == ["PO1", "PO1", "PO1", "PO1"]
+  expect refusal("UNA:*.? '{starred}{starred}")
+    == "segment 6: it doesn't start with a three-letter tag"
   expect refusal("{opening}UNA:+.? '") == "segment 2 (UNA): expected UNH or UNZ"
 }
 

@@ -96,7 +96,7 @@ test "a file's name can't hold a path, or be shared by two orders" {
 test "no value can add a line to a response" {
   end = each("\n", "\r")
   truck = notice_text("DN1", "LIN+1++GIN:EN'PIA+4+COLA'QTY+12:12'")
-  file = "UNA:+.? {end}" + (order + truck).replace("'", end)
+  file = "UNA:+.? '{order}UNA:+.? '{truck}".replace("'", end)
   for at in 0..file.size {
     statement = statement_for(["{file[..at]}?{end}{file[at..]}"]) catch _ { continue }
     text = Text.from_latin1(response(statement.orders[0], statement.as_of))

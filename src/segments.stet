@@ -63,6 +63,7 @@ pub fn Reader.read_first(edit self) -> Segment? {
   // The separators follow from this interchange's own bytes, whatever was read before it.
   claim if succeeds { are_separators_of(@separators, old @rest) }
 
+  @separators = usual
   @rest = @rest.trim_start()
   @rest = (@rest.strip_prefix(byte_order_mark) else @rest).trim_start()
   if unwrapped(@rest, 3) is (['U', 'N', 'A'], advice) {
