@@ -182,3 +182,21 @@ test "sending a notice again changes nothing, whatever is wrong with it" (change
   others = each("", truck, notice_text("DN1", "", "5", "202701060800"))
   expect outcome(notice + others + notice) == outcome(notice + others)
 }
+
+// Runs the command on the order and a file named "more".
+fn expect_refusal(more: Str, message: Str) {
+  with_tool(() => {
+    write_file("more", more)
+    expect run_command("-o out -p p.csv order more") == refused(1, message)
+    expect read_file("out/SHOP_PO1.edi") is none
+  })
+}
+
+test "1.000 is refused if the UNA's decimal mark is a comma" with scenarios {
+  why = `segment 8 (QTY): "1.000" could mean thousands, as its mark isn't the UNA's decimal mark`
+  (text, place) = each(
+    (notice_text("DN1", "LIN+1++COLA'QTY+12:1.000'"), "notice DN1"),
+    (order_text("PO2", "LIN+1++COLA'QTY+21:1.000'"), "more: order PO2"),
+  )
+  expect_refusal("UNA:+,? '{text}", "{place}: {why}")
+}
