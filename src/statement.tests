@@ -158,3 +158,27 @@ test "an interchange with no UNA doesn't take the escape character of the one be
   second = notice_text("DN1", "RFF+ON:PO??1'LIN+1++COLA'QTY+12:60'")
   expect owed([first + second]) == [40]
 }
+
+test "an amount keeps its value, unless its UNA lets its mark be a thousands separator" {
+  (named, mark, decimals) = (each("", ".", ",", " "), each(".", ","), each(0..=4))
+  advice = if named == "" { "" } else { "UNA:+{named}? '" }
+  amount = "12{mark}{"0".repeat(decimals)}"
+  (message, total_owed) = each(
+    (order_text("PO2", "LIN+1++COLA'QTY+21:{amount}'"), 516),
+    (notice_text("DN1", "LIN+1++COLA'QTY+12:{amount}:CS'"), 432),
+    (notice_text("DN1", "CPS+1'PAC+2'LIN+1++COLA'QTY+52:{amount}'"), 480),
+  )
+
+  file = "UNA:+,? '{order}{advice}{message}"
+  if named != "" and named != mark and decimals == 3 {
+    expect refusal([file]).contains("\"{amount}\" could mean thousands")
+  } else {
+    expect owed([file]).sum() == total_owed
+  }
+}
+
+test "a doubtful amount doesn't matter if it's skipped, or its notice is replaced" {
+  wrong = notice_text("DN1", "LIN+1++COLA'QTY+12:1.000'")
+  mended = notice_text("DN1", "LIN+1++COLA'QTY+12:80'QTY+52:1.000'QTY+59:1.000'", "5")
+  expect owed([order, "UNA:+,? '{wrong}", "UNA:+,? '{mended}"]) == [400, 24]
+}
