@@ -30,8 +30,6 @@ The spec is a short brief. These are the guesses that the owner should confirm.
 12. **Should goods that name several orders be shared out so as to fill the most?** No, they go in the
     order named. If one truck names A and B, and the next A and C, B may be short while the second
     truck's goods are left over.
-14. **Is `1.000` one?** Yes. A point and a comma are both decimal marks, whatever `UNA` says. A sender
-    who means a thousand is credited with one. The mark that `UNA` doesn't name could be refused.
 15. **Should a buyer be told of a surplus?** It's only in the report. The response says 29 and gives
     the ordered quantity as shipped.
 16. **Should other orders change a response's date?** They do, and so its reference. Any later

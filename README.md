@@ -55,7 +55,8 @@ and references are checked. Within a message, segments that aren't listed here a
 | | `PIA+4+code` | these goods stand in for that product |
 
 The units are bottles (`BO`, `EA`, `PCE` or none), cases (`CS`) and pallets (`PF` or `PX`). An amount
-may have decimals, if it comes to whole bottles.
+may have decimals, after a point or a comma, if it comes to whole bottles. It's refused if its mark
+isn't the one that its `UNA` names and exactly three digits follow, as that could mean thousands.
 
 ## Matching
 Goods only go to the buyer on their notice, in these rounds:

@@ -114,6 +114,18 @@ pub fn read_item(lin: Segment) -> Item {
   }
 }
 
+// Where the decimal mark is a comma, 1.000 may be a thousand.
+pub fn check_mark(qty: Segment) {
+  named = qty.decimal_mark else return
+  amount = qty.value(0, 1)
+  if amount.bytes.last_items(4) is [mark, a, b, c]
+      and mark is '.' | ','
+      and mark != named
+      and [a, b, c].all(byte => byte.is_digit()) {
+    fail qty.problem("\"{amount}\" could mean thousands, as its mark isn't the UNA's decimal mark")
+  }
+}
+
 pub fn read_quantity(qty: Segment) -> Quantity {
   claim if succeeds {
     unit_for_code(qty.value(0, 2)) == result.unit

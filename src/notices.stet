@@ -1,7 +1,7 @@
 // Reads DESADV messages, and follows their nested packing groups.
 import ./fields {
-  Heading, Item, before_first, find_one, read_heading, read_item, read_line_number, read_quantity,
-  split_at,
+  Heading, Item, before_first, check_mark, find_one, read_heading, read_item, read_line_number,
+  read_quantity, split_at,
 }
 import ./interchange { Message }
 import ./packing_rules {
@@ -247,9 +247,11 @@ fn read_line(section: [Segment], group: Group) -> NoticeLine {
 fn read_total(section: [Segment], group: Group) -> Quantity {
   claim if succeeds { is_total(result, section, packs_in(group.levels)) }
 
-  if find_one(section, "QTY", "12") is some(total) { return read_quantity(total) }
+  qty = (find_one(section, "QTY", "12") else find_one(section, "QTY", "52"))
+    else fail section[0].problem("it needs QTY+12 or QTY+52")
+  check_mark(qty)
+  if qty.is_a("QTY", "12") { return read_quantity(qty) }
 
-  qty = find_one(section, "QTY", "52") else fail section[0].problem("it needs QTY+12 or QTY+52")
   if not group.has_own_count {
     fail qty.problem("a quantity per pack needs a PAC in its group")
   }

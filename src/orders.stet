@@ -1,6 +1,7 @@
 // Reads ORDERS messages.
 import ./fields {
-  Heading, Item, need_one, read_heading, read_item, read_quantity, sections_of, split_at,
+  Heading, Item, check_mark, need_one, read_heading, read_item, read_quantity, sections_of,
+  split_at,
 }
 import ./interchange { Message, Route }
 import ./quantity { Quantity }
@@ -29,7 +30,9 @@ pub fn read_order(message: Message) -> Order {
     }
 
     numbers.add(item.number)
-    lines.push(OrderLine { item, quantity: read_quantity(need_one(lin, section, "QTY", "21")) })
+    qty = need_one(lin, section, "QTY", "21")
+    check_mark(qty) catch problem { fail problem.inside("order {heading.number}") }
+    lines.push(OrderLine { item, quantity: read_quantity(qty) })
   }
 
   Order { route: message.route, heading, lines }

@@ -7,6 +7,7 @@ pub data Segment {
   position: Int,  // It counts from 1 in its file, and leaves out a UNA.
   tag: Text,
   elements: List<List<Text>>,
+  decimal_mark: u8? = none,  // the one that its interchange's UNA names
 }
 
 // Returns one component, counting from 0 after the tag. EDIFACT lets a sender leave off empty
@@ -49,7 +50,13 @@ pub fn Segment.problem(self, message: Str) -> Problem {
   Problem { message }.inside("segment {@position} ({@tag})")
 }
 
-data Separators { component: u8 = ':', element: u8 = '+', escape: u8? = '?', segment: u8 = '\'' }
+data Separators {
+  component: u8 = ':',
+  element: u8 = '+',
+  decimal_mark: u8? = none,
+  escape: u8? = '?',
+  segment: u8 = '\'',
+}
 
 const usual = Separators {}
 const byte_order_mark: [u8; 3] = [0xef, 0xbb, 0xbf]
@@ -87,7 +94,7 @@ fn read_advice(advice: [u8]) -> (Separators, [u8]) {
     unwrapped(after, 1)
   }
 
-  [component, element, _, escape, _, segment] = (first_five + last)
+  [component, element, decimal_mark, escape, _, segment] = (first_five + last)
     else fail Problem { message: "UNA needs six characters" }
 
   if Set.of([component, element, escape, segment]).size < 4 {
@@ -98,6 +105,7 @@ fn read_advice(advice: [u8]) -> (Separators, [u8]) {
   separators = Separators {
     component,
     element,
+    decimal_mark,
     escape: if escape == ' ' { none } else { escape },
     segment,
   }
@@ -138,7 +146,7 @@ pub fn Reader.read(edit self) -> Segment? {
     else fail Problem { message: "segment {@count}: the file ends in the middle of it" }
 
   @rest = @rest[size..]
-  tagged(@count, elements)
+  tagged(@count, elements, @separators.decimal_mark)
 }
 
 // Returns the first segment's elements and its size in bytes, or none if it has no end.
@@ -180,13 +188,13 @@ fn split_segment(bytes: [u8], separators: Separators) -> (List<List<Text>>, Size
   none
 }
 
-fn tagged(position: Int, take elements: List<List<Text>>) -> Segment {
+fn tagged(position: Int, take elements: List<List<Text>>, decimal_mark: u8?) -> Segment {
   tag = elements.remove(0).remove(0)
   if tag.size != 3 or not tag.bytes.all(byte => byte is 'A'..='Z') {
     fail Problem { message: "segment {position}: it doesn't start with a three-letter tag" }
   }
 
-  Segment { position, tag, elements }
+  Segment { position, tag, elements, decimal_mark }
 }
 
 // Says that a file uses the default separators, as `encode` does.
