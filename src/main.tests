@@ -200,3 +200,10 @@ test "1.000 is refused if the UNA's decimal mark is a comma" with scenarios {
   )
   expect_refusal("UNA:+,? '{text}", "{place}: {why}")
 }
+
+test "a test interchange is refused, and its file is named" with scenarios {
+  expect_refusal(
+    truck.replace("0900+1'", "0900+1++++++1'"),
+    "more: segment 1 (UNB): the interchange is marked as a test",
+  )
+}
