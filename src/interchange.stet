@@ -27,6 +27,9 @@ pub fn each_message(file: [u8], handle: fn(Message) fails Problem) {
 }
 
 fn read_interchange(edit reader: Reader, header: Segment, handle: fn(Message) fails Problem) {
+  // A test interchange is refused before any of its messages is read.
+  claim if header.value(10) == "1" { fails and read_body never called }
+
   route = read_route(header)
   var count = 0
   loop {

@@ -69,3 +69,17 @@ test "an interchange needs a header that can be answered" {
   expect refusal(opening.replace(each("SHOP", "DEPOT", "+7"), ""))
     == "segment 1 (UNB): it needs a sender, a recipient and a reference"
 }
+
+test "only the UNB's test flag marks a test, whatever the interchange holds and wherever it is" {
+  // The password, the application, the priority, the receipt, the agreement and the test flag.
+  (place, value) = (each(1..=6), each("", "0", "1"))
+  header = opening.replace("'", "{"+".repeat(place)}{value}'")
+  contents = each("UNZ+0+7'", "{order}UNZ+1+7'", "UNH+1+DESADV'UNT+2+1'UNZ+1+7'")
+  real = "{opening}{order}UNZ+1+7'"
+  answer = refusal("{each("", real)}{header}{contents}{each("", real)}")
+  if place == 6 and value == "1" {
+    expect answer.ends_with("(UNB): the interchange is marked as a test")
+  } else {
+    expect answer == "accepted"
+  }
+}
