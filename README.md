@@ -37,7 +37,8 @@ empty if no message needs them. For a crate, a case is one crate.
 
 ## The messages
 Files hold interchanges (`UNB` to `UNZ`, each with an optional `UNA`) in UNOA, UNOB or UNOC. Their counts
-and references are checked. Within a message, segments that aren't listed here are skipped.
+and references are checked, and one whose test flag is 1 is refused. Within a message, segments that
+aren't listed here are skipped.
 
 | Where | Segment | Meaning |
 |-|-|-|

@@ -46,6 +46,7 @@ fn read_interchange(edit reader: Reader, header: Segment, handle: fn(Message) fa
 
 fn read_route(header: Segment) -> Route {
   if header.tag != "UNB" { fail header.problem("expected UNB") }
+  if header.value(10) == "1" { fail header.problem("the interchange is marked as a test") }
 
   // These three are ASCII or Latin-1, which is how segments are read.
   if header.value(0) is not "UNOA" | "UNOB" | "UNOC" {
