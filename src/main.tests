@@ -207,3 +207,10 @@ test "a test interchange is refused, and its file is named" with scenarios {
     "more: segment 1 (UNB): the interchange is marked as a test",
   )
 }
+
+test "a return is refused" with scenarios {
+  expect_refusal(
+    truck.replace("BGM+351", "BGM+35E::9"),
+    `more: notice DN1: segment 3 (BGM): its type is "35E", and only 351 is a delivery`,
+  )
+}
