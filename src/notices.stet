@@ -68,6 +68,11 @@ pub fn read_notice(message: Message) -> Notice {
     are_lines_in(lines, message.body)
   }
 
+  // Only a delivery becomes a notice, so a return can't be credited, or replace or cancel one.
+  claim if succeeds {
+    message.body.first() is some(first) and first.value(0) is "" | "351"
+  }
+
   bgm = message.beginning()
   function = read_function(bgm)
   header = message.body.split_where(segment => segment.tag is "CPS" | "LIN")[0]

@@ -182,3 +182,15 @@ test "a doubtful amount doesn't matter if it's skipped, or its notice is replace
   mended = notice_text("DN1", "LIN+1++COLA'QTY+12:80'QTY+52:1.000'QTY+59:1.000'", "5")
   expect owed([order, "UNA:+,? '{wrong}", "UNA:+,? '{mended}"]) == [400, 24]
 }
+
+test "a notice of another type is refused even if it wouldn't count, but one with no type isn't" {
+  notice = notice_text("DN1", "LIN+1++COLA'QTY+12:400'", each("9", "5", "1"))
+  later = notice_text("DN1", "LIN+1++COLA'QTY+12:80'", "5", "202701060800")
+  for kind in ["35E", "345", "3510", "35E:351"] {
+    expect refusal([order, notice.replace("351", kind), later]).ends_with("only 351 is a delivery")
+  }
+
+  for kind in ["", "::9", "351::9"] {
+    expect owed([order, notice.replace("351", kind), later]) == [400, 24]
+  }
+}
