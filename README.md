@@ -42,7 +42,7 @@ aren't listed here are skipped.
 
 | Where | Segment | Meaning |
 |-|-|-|
-| Both | `BGM+…+number+function` | 9 is an original. A notice may also be 5, a replacement, or 1, a cancellation |
+| Both | `BGM+type+number+function` | 9 is an original. A notice may also be 5, a replacement, or 1, a cancellation, and its type must be 351 or empty |
 | | `DTM+137`, `NAD+BY`, `NAD+SU` | the date (format 102, 203 or 204), the buyer and the supplier, all required |
 | | `LIN+number++code` | starts a line |
 | ORDERS | `QTY+21:amount:unit` | the quantity ordered |

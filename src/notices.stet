@@ -77,6 +77,7 @@ pub fn read_notice(message: Message) -> Notice {
   function = read_function(bgm)
   header = message.body.split_where(segment => segment.tag is "CPS" | "LIN")[0]
   heading = read_heading(bgm, header)
+  check_type(bgm) catch problem { fail problem.inside("notice {heading.number}") }
   Notice {
     heading,
     function,
@@ -134,6 +135,12 @@ fn read_lines(body: [Segment]) -> List<NoticeLine> {
   }
 
   lines
+}
+
+fn check_type(bgm: Segment) {
+  if bgm.value(0) is not "" | "351" {
+    fail bgm.problem("its type is \"{bgm.value(0)}\", and only 351 is a delivery")
+  }
 }
 
 fn read_function(bgm: Segment) -> Function {
