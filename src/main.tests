@@ -214,3 +214,10 @@ test "a return is refused" with scenarios {
     `more: notice DN1: segment 3 (BGM): its type is "35E", and only 351 is a delivery`,
   )
 }
+
+test "an original that names another notice in an RFF+ACW is refused" with scenarios {
+  expect_refusal(
+    notice_text("DN2", "RFF+ACW:DN1'LIN+1++COLA'QTY+12:60'") + truck,
+    "more: notice DN2: segment 7 (RFF): an original can't replace notice DN1",
+  )
+}
