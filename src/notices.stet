@@ -73,6 +73,8 @@ pub fn read_notice(message: Message) -> Notice {
     message.body.first() is some(first) and first.value(0) is "" | "351"
   }
 
+  claim if succeeds { keeps_links_in(result, message.body) }
+
   bgm = message.beginning()
   function = read_function(bgm)
   header = message.body.split_where(segment => segment.tag is "CPS" | "LIN")[0]
@@ -84,6 +86,17 @@ pub fn read_notice(message: Message) -> Notice {
     replaces: if function is :original { none } else { read_replaced(header, heading.number) },
     // A cancellation's lines mean nothing, so they can't make two copies of it differ.
     contents: if function is :cancellation { :readable([]) } else { read_contents(message.body) },
+  }
+}
+
+// The notice is linked to each number that its header gives in an RFF+ACW. If one were dropped,
+// both notices would count.
+spec fn keeps_links_in(notice: Notice, body: [Segment]) -> Bool {
+  every rff in before_first(before_first(body, "CPS"), "LIN") {
+    number = rff.value(0, 1)
+    if rff.is_a("RFF", "ACW") and number != "" {
+      notice.heading.number == number or notice.replaces == number
+    }
   }
 }
 
