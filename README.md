@@ -46,7 +46,7 @@ aren't listed here are skipped.
 | | `DTM+137`, `NAD+BY`, `NAD+SU` | the date (format 102, 203 or 204), the buyer and the supplier, all required |
 | | `LIN+number++code` | starts a line |
 | ORDERS | `QTY+21:amount:unit` | the quantity ordered |
-| DESADV | `RFF+ACW:number`, or else `RFF+AAK` | in the header, the notice that's replaced or canceled, if its number is different |
+| DESADV | `RFF+ACW:number`, or else `RFF+AAK` | in the header, the notice that's replaced or canceled, if its number is different. An original whose `RFF+ACW` names another is refused |
 | | `CPS+id+parent` | starts a packing group, inside an earlier one if there's a parent |
 | | `PAC+count` | before the group's lines, how many of its packs are in each pack of its parent |
 | | `QTY+12:amount:unit` | the line's total |

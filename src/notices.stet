@@ -78,8 +78,15 @@ pub fn read_notice(message: Message) -> Notice {
   bgm = message.beginning()
   function = read_function(bgm)
   header = message.body.split_where(segment => segment.tag is "CPS" | "LIN")[0]
+  prove header == before_first(before_first(message.body, "CPS"), "LIN")
   heading = read_heading(bgm, header)
-  check_type(bgm) catch problem { fail problem.inside("notice {heading.number}") }
+  {
+    check_type(bgm)
+    if function is :original { check_original(header, heading.number) }
+  } catch problem {
+    fail problem.inside("notice {heading.number}")
+  }
+
   Notice {
     heading,
     function,
@@ -160,6 +167,25 @@ fn read_function(bgm: Segment) -> Function {
   if bgm.value(2).is_empty() { return :original }
   Function.all.first_where(function => function.code == bgm.value(2))
     else fail bgm.problem("a notice's function must be 9 (original), 5 (replace) or 1 (cancel)")
+}
+
+// An original that follows another notice may be the same truck, or a second one.
+fn check_original(header: [Segment], own_number: Str) {
+  claim if succeeds {
+    every rff in header {
+      if rff.is_a("RFF", "ACW") { rff.value(0, 1) == "" or rff.value(0, 1) == own_number }
+    }
+  }
+
+  for rff in header {
+    if not rff.is_a("RFF", "ACW") { continue }
+
+    rff.check_size(rff_components)
+    number = rff.value(0, 1)
+    if number != "" and number != own_number {
+      fail rff.problem("an original can't replace notice {number}")
+    }
+  }
 }
 
 fn read_replaced(header: [Segment], own_number: Str) -> Text? {

@@ -97,7 +97,7 @@ test "a line can say what it stands in for" {
 test "only a replacement or a cancellation replaces another notice" {
   expect notice("RFF+{each("ACW", "AAK")}:DN1'", each("5", "1")).replaces == "DN1"
   expect notice("RFF+ACW:DN2'", "5").replaces is none
-  expect notice("RFF+ACW:DN1'", each("9", "")).replaces is none
+  expect notice("RFF+AAK:DN1'", each("9", "")).replaces is none
   expect refusal("", "4")
     == "segment 3 (BGM): a notice's function must be 9 (original), 5 (replace) or 1 (cancel)"
 }
@@ -105,4 +105,14 @@ test "only a replacement or a cancellation replaces another notice" {
 test "RFF+ACW comes before RFF+AAK, and only the header says what's replaced" {
   expect notice("RFF+AAK:DN0'RFF+ACW:DN1'", "5").replaces == "DN1"
   expect notice("{each("CPS+1'", goods)}RFF+ACW:DN1'NAD+BY+BAR'", "5").replaces is none
+}
+
+test "an original is only refused for an RFF+ACW in its header that may name another notice" {
+  function = each("9", "")
+  expect refusal("RFF+ACW:DN2'RFF+ACW:DN1'", function)
+    == "notice DN2: segment 8 (RFF): an original can't replace notice DN1"
+  expect refusal("RFF+ACW+DN1'", function)
+    == `notice DN2: segment 7 (RFF): "DN1" is past its last value`
+  expect refusal("RFF+ACW:DN2'RFF+ACW:DN2'RFF+ACW'", function) == "accepted"
+  expect refusal("{each("CPS+1'", goods)}RFF+ACW:DN1'", function) == "accepted"
 }
