@@ -221,3 +221,12 @@ test "an original that names another notice in an RFF+ACW is refused" with scena
     "more: notice DN2: segment 7 (RFF): an original can't replace notice DN1",
   )
 }
+
+test "a deleted line is refused, in an order or in a notice that counts" with scenarios {
+  (text, place) = each(
+    (notice_text("DN1", "LIN+1+2+COLA'QTY+12:60'"), "notice DN1"),
+    (order_text("PO2", "LIN+1+2+COLA'QTY+21:60'"), "more: order PO2"),
+    (order_text("PO2", "LIN+1+2'"), "more: order PO2"),
+  )
+  expect_refusal(text, "{place}: segment 7 (LIN): the line is marked as deleted")
+}
