@@ -11,7 +11,7 @@ pub data Order { route: Route, heading: Heading, lines: List<OrderLine> }
 pub data OrderLine { item: Item, quantity: Quantity }
 
 pub fn read_order(message: Message) -> Order {
-  // There's one line for each LIN, with the quantity that follows it.
+  // There's one line for each LIN, with the quantity that follows it, and none was deleted.
   claim if succeeds { are_lines_in(result.lines, sections_of(message.body, "LIN")) }
 
   bgm = message.beginning()
@@ -44,6 +44,7 @@ spec fn are_lines_in(lines: [OrderLine], sections: [[Segment]]) -> Bool {
 
 spec fn is_line_in(line: OrderLine, section: [Segment]) -> Bool {
   section.first() is some(lin)
+    and lin.value(1) != "2"
     and read_item(lin) returns item
     and line.item == item
     and any qty in section {

@@ -9,7 +9,8 @@ import ./segments { Segment }
 // A level includes its lines.
 pub spec data Place { around: List<List<Segment>>, line: List<Segment> }
 
-// There's one line for each LIN, with the total and the reference that its place gives it.
+// There's one line for each LIN, with the total and the reference that its place gives it, and none
+// was deleted.
 pub spec fn are_lines_in(lines: [NoticeLine], body: [Segment]) -> Bool {
   are_lines_at(lines, places(before_first(body, "CPS"), sections_of(body, "CPS")))
 }
@@ -21,6 +22,7 @@ pub spec fn are_lines_at(lines: [NoticeLine], found: [Place]) -> Bool {
 pub spec fn is_line_at(line: NoticeLine, place: Place) -> Bool {
   opaque
   place.line.first() is some(lin)
+    and lin.value(1) != "2"
     and read_item(lin) returns item
     and line.item == item
     and is_total(line.quantity, place.line, packs_in(place.around))

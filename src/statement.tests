@@ -194,3 +194,11 @@ test "a notice of another type is refused even if it wouldn't count, but one wit
     expect owed([order, notice.replace("351", kind), later]) == [400, 24]
   }
 }
+
+test "a line with another action counts, and a deleted one can be mended or canceled" {
+  changed = notice_text("DN1", "LIN+1+{each("1", "3", "24")}+COLA'QTY+12:80'", "5")
+  wrong = notice_text("DN1", "CPS+1'LIN+1++GIN'QTY+12:1'LIN+2+2+COLA'QTY+12:400'")
+  expect refusal([order, wrong]) == "notice DN1: segment 10 (LIN): the line is marked as deleted"
+  expect owed([order, wrong, changed]) == [400, 24]
+  expect owed([order, wrong, notice_text("DN1", "LIN+2+2+COLA'QTY+12:400'", "1")]) == [480, 24]
+}
