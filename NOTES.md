@@ -19,8 +19,6 @@ The spec is a short brief. These are the guesses that the owner should confirm.
 7. **Should a correction that finds no notice be flagged?** It isn't. A cancellation with a mistyped
    number does nothing, and the report doesn't mention it. A truck counts twice if its replacement
    has a new number and a mistyped `RFF+ACW`, or says 9 (original). These could be listed or refused.
-8. **Is every DESADV a real delivery?** Yes. The `UNB`'s test flag, the `BGM`'s type (35E is a return)
-   and a `LIN`'s action (2 is deleted) aren't read, so such goods are credited. They could be refused.
 9. **Does a line in a parent group sum up the groups inside it?** No, it adds to them. A sender who
    lists the goods on the pallet and again on its cases is credited with both.
 10. **Does a date alone mean midnight?** Yes. So a cancellation with no time loses to a replacement of
@@ -47,6 +45,7 @@ The spec is a short brief. These are the guesses that the owner should confirm.
 6. Returnable crates never count as drinks delivered.
 7. Quantities are converted exactly. Input that's damaged or ambiguous is refused, and not guessed at.
 8. Joining files never changes how an interchange is read.
+9. Nothing from a test, a return or a deleted line is ever credited.
 
 ## Other rules
 - An order is known by its buyer and number, and a notice by its supplier and number.
@@ -59,9 +58,9 @@ The spec is a short brief. These are the guesses that the owner should confirm.
 - Of rival replacements or cancellations, the latest wins. A tie or a circle is refused.
 - Canceling a replacement doesn't bring back the original. A cancellation's own lines aren't read.
 - Times are compared as they're written, with no zone.
-- An unknown product, even in a `PIA+4`, or a bad quantity, in an order or a notice that counts,
-  refuses the whole run. In a notice that doesn't count, only the envelope and the heading have to
-  be sound.
+- An unknown product, even in a `PIA+4`, a bad quantity or a deleted line, in an order or a notice
+  that counts, refuses the whole run. In a notice that doesn't count, only the envelope and the
+  heading have to be sound. Those include the test flag, the type and an original's `RFF+ACW`.
 - Goods for an order or a line that isn't found are reported as not credited, and don't stop the run.
 - Only `LIN`s are goods. A `PAC` is never counted by itself, and a `QTY` before a group's lines is
   skipped.

@@ -44,7 +44,7 @@ aren't listed here are skipped.
 |-|-|-|
 | Both | `BGM+type+number+function` | 9 is an original. A notice may also be 5, a replacement, or 1, a cancellation, and its type must be 351 or empty |
 | | `DTM+137`, `NAD+BY`, `NAD+SU` | the date (format 102, 203 or 204), the buyer and the supplier, all required |
-| | `LIN+number++code` | starts a line |
+| | `LIN+number+action+code` | starts a line. Action 2, deleted, is refused in an order or a notice that counts |
 | ORDERS | `QTY+21:amount:unit` | the quantity ordered |
 | DESADV | `RFF+ACW:number`, or else `RFF+AAK` | in the header, the notice that's replaced or canceled, if its number is different. An original whose `RFF+ACW` names another is refused |
 | | `CPS+id+parent` | starts a packing group, inside an earlier one if there's a parent |

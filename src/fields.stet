@@ -101,6 +101,10 @@ pub fn read_line_number(segment: Segment, digits: Str) -> Int {
   digits.parse_digits(10) else fail segment.problem("the line number must be a whole number")
 }
 
+pub fn check_action(lin: Segment) {
+  if lin.value(1) == "2" { fail lin.problem("the line is marked as deleted") }
+}
+
 pub fn read_item(lin: Segment) -> Item {
   // A sub-line lists goods that its main line has already counted.
   if not (lin.value(3).is_empty() and lin.value(3, 1).is_empty()) {

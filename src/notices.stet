@@ -1,7 +1,7 @@
 // Reads DESADV messages, and follows their nested packing groups.
 import ./fields {
-  Heading, Item, before_first, check_mark, find_one, read_heading, read_item, read_line_number,
-  read_quantity, split_at,
+  Heading, Item, before_first, check_action, check_mark, find_one, read_heading, read_item,
+  read_line_number, read_quantity, split_at,
 }
 import ./interchange { Message }
 import ./packing_rules {
@@ -287,6 +287,7 @@ fn read_line(section: [Segment], group: Group) -> NoticeLine {
     is_line_at(result, Place { around: group.levels, line: section })
   }
 
+  check_action(section[0])
   NoticeLine {
     item: read_item(section[0]),
     quantity: read_total(section, group),

@@ -1,7 +1,7 @@
 // Reads ORDERS messages.
 import ./fields {
-  Heading, Item, check_mark, need_one, read_heading, read_item, read_quantity, sections_of,
-  split_at,
+  Heading, Item, check_action, check_mark, need_one, read_heading, read_item, read_quantity,
+  sections_of, split_at,
 }
 import ./interchange { Message, Route }
 import ./quantity { Quantity }
@@ -19,11 +19,13 @@ pub fn read_order(message: Message) -> Order {
 
   (header, sections) = split_at(message.body, "LIN")
   heading = read_heading(bgm, header)
+  document = "order {heading.number}"
   var lines = List<OrderLine>(), numbers = Set<Int>()
   for done, section in sections {
     invariant are_lines_in(lines, sections[..done])
 
     lin = section[0]
+    check_action(lin) catch problem { fail problem.inside(document) }
     item = read_item(lin)
     if numbers.has(item.number) {
       fail lin.problem("the order already has a line {item.number}")
@@ -31,7 +33,7 @@ pub fn read_order(message: Message) -> Order {
 
     numbers.add(item.number)
     qty = need_one(lin, section, "QTY", "21")
-    check_mark(qty) catch problem { fail problem.inside("order {heading.number}") }
+    check_mark(qty) catch problem { fail problem.inside(document) }
     lines.push(OrderLine { item, quantity: read_quantity(qty) })
   }
 
