@@ -230,3 +230,11 @@ test "a deleted line is refused, in an order or in a notice that counts" with sc
   )
   expect_refusal(text, "{place}: segment 7 (LIN): the line is marked as deleted")
 }
+
+test "a cancellation with no time ties with a replacement of that day" with scenarios {
+  replacement = notice_text("DN1", "LIN+1++COLA'QTY+12:50'", "5", "202701050900")
+  expect_refusal(
+    truck + replacement + notice_text("DN1", "", "1", "20270105"),
+    "notice DN1: it has no time, and another correction has the same day, so neither is the later one",
+  )
+}

@@ -29,7 +29,8 @@ pub fn notice_text(
   function: Str = "9",
   at: Str = "202701050800",
 ) -> Text {
-  enveloped("DESADV", "BGM+351+{number}+{function}'DTM+137:{at}:203'{parties}{contents}")
+  format = if at.size == 8 { 102 } else if at.size == 12 { 203 } else { 204 }
+  enveloped("DESADV", "BGM+351+{number}+{function}'DTM+137:{at}:{format}'{parties}{contents}")
 }
 
 pub fn only_message(text: Str) -> Message {
