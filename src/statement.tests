@@ -1,3 +1,4 @@
+import random
 import ./samples { enveloped, notice_text, order_text, statement_for }
 import ./statuses { Delivery }
 
@@ -201,4 +202,50 @@ test "a line with another action counts, and a deleted one can be mended or canc
   expect refusal([order, wrong]) == "notice DN1: segment 10 (LIN): the line is marked as deleted"
   expect owed([order, wrong, changed]) == [400, 24]
   expect owed([order, wrong, notice_text("DN1", "LIN+2+2+COLA'QTY+12:400'", "1")]) == [480, 24]
+}
+
+const clocks: List<Text> = ["000000", "0900", "235959"]
+
+test "a missing time never decides which correction wins" (seed: u32) {
+  var rng = random.new(seed), sent = List<Text>(), timed = List<Text>()
+  for at in 0..2 + rng.below(3) {
+    (number, function) = ("DN{rng.below(2)}", ["9", "5", "5", "1"][rng.below(4)])
+    link = if function == "9" { "" } else { "RFF+ACW:DN{rng.below(3)}'" }
+
+    // With powers of two, what's owed shows which notices count.
+    contents = "{link}LIN+1++COLA'QTY+12:{2.pow(at)}'"
+    (day, clock) = ("2027010{5 + rng.below(2)}", clocks[rng.below(3)])
+    timed.push(notice_text(number, contents, function, day + clock))
+    sent.push(
+      if rng.below(2) == 0 { timed[at] } else { notice_text(number, contents, function, day) }
+    )
+  }
+
+  is_accepted = refusal(sent) == "accepted"
+  expect is_accepted == (refusal(sent.reversed()) == "accepted")
+  if is_accepted { expect owed([order] + sent) == owed([order] + timed) }
+}
+
+test "a correction with no time ties all day, until one of a later day settles it" {
+  (function, rival_function) = each(("5", "5"), ("5", "1"), ("1", "5"))
+  untimed = notice_text("DN2", "RFF+ACW:DN1'", function, "20270105")
+  rival = notice_text(each("DN2", "DN3"), "RFF+ACW:DN1'", rival_function, "20270105{each(clocks)}")
+  expect refusal(each([untimed, rival], [rival, untimed])).ends_with("neither is the later one")
+
+  next_day = each("20270106", "202701060000")
+  later = notice_text("DN2", "RFF+ACW:DN1'LIN+1++COLA'QTY+12:80'", "5", next_day)
+  expect owed([order, untimed, later, rival, later]) == [400, 24]
+}
+
+test "a correction with no time beats an original, and a number that it names" {
+  (function, link) = each(("9", "DN2"), ("9", "DN1"), ("5", "DN1"))
+  at = each("20270105", "202701050900", "202701060900")
+  earlier = notice_text(link, "LIN+1++COLA'QTY+12:400'", function, at)
+  untimed = notice_text("DN2", "RFF+ACW:{link}'LIN+1++COLA'QTY+12:80'", "5", "20270105")
+  expect owed([order, earlier, untimed]) == [400, 24]
+}
+
+test "an order or an original is the same with no time as at midnight" {
+  truck = notice_text("DN1", "LIN+1++COLA'QTY+12:80'", at: "20270105")
+  expect owed([order + truck, (order + truck).replace(":102'", "0000:203'")]) == [400, 24]
 }
