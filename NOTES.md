@@ -21,8 +21,6 @@ The spec is a short brief. These are the guesses that the owner should confirm.
    has a new number and a mistyped `RFF+ACW`, or says 9 (original). These could be listed or refused.
 9. **Does a line in a parent group sum up the groups inside it?** No, it adds to them. A sender who
    lists the goods on the pallet and again on its cases is credited with both.
-10. **Does a date alone mean midnight?** Yes. So a cancellation with no time loses to a replacement of
-    that morning, and the truck still counts. Such a pair could be refused as a tie.
 11. **Which day is a replaced truck's?** The replacement's. So if it names no order, its surplus can
     fill an order that was placed after the truck left. The original's day could be kept.
 12. **Should goods that name several orders be shared out so as to fill the most?** No, they go in the
@@ -46,6 +44,7 @@ The spec is a short brief. These are the guesses that the owner should confirm.
 7. Quantities are converted exactly. Input that's damaged or ambiguous is refused, and not guessed at.
 8. Joining files never changes how an interchange is read.
 9. Nothing from a test, a return or a deleted line is ever credited.
+10. A missing time never decides which correction wins.
 
 ## Other rules
 - An order is known by its buyer and number, and a notice by its supplier and number.
@@ -53,9 +52,12 @@ The spec is a short brief. These are the guesses that the owner should confirm.
   and so are two different original notices, unless a replacement supersedes both.
 - An order can't be changed, replaced or canceled. Other message types, functional groups (`UNG`)
   and sub-lines are refused.
-- A replacement beats its original whatever their dates, and counts even if the original is missing.
+- A correction beats an original, and any other number that it names, whatever their dates.
+- A replacement counts even if its original is missing.
 - Once a replacement names another number, nothing under that number counts again.
-- Of rival replacements or cancellations, the latest wins. A tie or a circle is refused.
+- Of rival replacements or cancellations, the latest wins. A tie or a circle is refused. A date
+  alone may be any time of that day, so it ties with each rival of that day.
+- Otherwise a date alone is midnight, as when documents are sorted or shown, or date a response.
 - Canceling a replacement doesn't bring back the original. A cancellation's own lines aren't read.
 - Times are compared as they're written, with no zone.
 - An unknown product, even in a `PIA+4`, a bad quantity or a deleted line, in an order or a notice

@@ -87,6 +87,11 @@ fn read_time(dtm: Segment) -> Moment {
     else fail dtm.problem("expected a real date, in format 102, 203 or 204")
 }
 
+// A date alone may be any time of that day, up to its last second.
+pub fn read_latest_time(dtm: Segment) -> Moment {
+  read_time(dtm) + if dtm.value(0, 2) == "102" { 24h - 1s } else { 0s }
+}
+
 // The formats are CCYYMMDD, and that with HHMM or HHMMSS after it.
 fn parse_time(digits: Str, format: Str) -> Moment? {
   if (format, digits.size) is not ("102", 8) | ("203", 12) | ("204", 14) { return none }

@@ -1,7 +1,7 @@
 // Reads DESADV messages, and follows their nested packing groups.
 import ./fields {
-  Heading, Item, before_first, check_action, check_mark, find_one, read_heading, read_item,
-  read_line_number, read_quantity, split_at,
+  Heading, Item, before_first, check_action, check_mark, find_one, need_one, read_heading,
+  read_item, read_latest_time, read_line_number, read_quantity, split_at,
 }
 import ./interchange { Message }
 import ./packing_rules {
@@ -21,9 +21,10 @@ pub table Function | code: Str {
 pub data Notice {
   heading: Heading,
   function: Function,
-  replaces: Text?,  // another notice's number, if this one replaces or cancels it
+  replaces: Text?,      // another notice's number, if this one replaces or cancels it
+  latest_time: Moment,  // For a correction with no time it's the day's end, and otherwise `issued`.
   contents: Contents,
-}
+} where heading.issued <= latest_time
 
 // A mistake in the contents only matters if the notice counts, since a replacement may mend it.
 pub type Contents = readable(List<NoticeLine>) | unreadable(Problem)
@@ -91,6 +92,12 @@ pub fn read_notice(message: Message) -> Notice {
     heading,
     function,
     replaces: if function is :original { none } else { read_replaced(header, heading.number) },
+    // An original's time never picks a winner, so its format can't make two copies differ.
+    latest_time: if function is :original {
+      heading.issued
+    } else {
+      read_latest_time(need_one(bgm, header, "DTM", "137"))
+    },
     // A cancellation's lines mean nothing, so they can't make two copies of it differ.
     contents: if function is :cancellation { :readable([]) } else { read_contents(message.body) },
   }

@@ -34,6 +34,16 @@ pub fn fates(notices: [Notice]) -> List<Fate> {
   claim if succeeds { counts_no_truck_twice(notices, result) }
   claim if succeeds { follows_last_words(notices, result) }
 
+  // Unless another names it, a correction only loses if it's earlier at any time that it may have.
+  claim if succeeds {
+    every at, loser in notices {
+      if result[at] is :superseded(by) and loser.function is not :original {
+        loser.latest_time < notices[by].heading.issued
+          or any other in notices { replaced_name(other) == name_of(loser) }
+      }
+    }
+  }
+
   // The notices are refused just when some dispatch has no last word.
   claim succeeds == every at in 0..notices.size { is_settled(notices, at) }
 
@@ -84,7 +94,7 @@ spec fn stands(notice: Notice, notices: [Notice]) -> Bool {
 
 spec fn supersedes(newer: Notice, older: Notice) -> Bool {
   is_later_version = newer.heading.number == older.heading.number
-    and (older.function is :original or older.heading.issued < newer.heading.issued)
+    and (older.function is :original or older.latest_time < newer.heading.issued)
   newer.function is not :original
     and newer.heading.supplier.id == older.heading.supplier.id
     and (is_later_version or newer.replaces == older.heading.number)
@@ -165,8 +175,7 @@ spec fn is_last_word(notices: [Notice], last: Int) -> Bool {
 }
 
 spec fn yields_to(rival: Notice, winner: Notice) -> Bool {
-  rival == winner
-    or (rival.function is not :original and rival.heading.issued < winner.heading.issued)
+  rival == winner or (rival.function is not :original and rival.latest_time < winner.heading.issued)
 }
 
 // An index of the replacements and cancellations.
@@ -195,7 +204,7 @@ fn Amendments.of(notices: [Notice]) -> Amendments {
 fn Amendments.supersede(self, notice: Notice) -> Bool {
   if @retired.has(name_of(notice)) { return true }
   amended = @latest.get(name_of(notice)) else return false
-  notice.function is :original or notice.heading.issued < amended
+  notice.function is :original or notice.latest_time < amended
 }
 
 // Gives the same id to the notices that describe one dispatch: those that share a number, or are
@@ -258,7 +267,7 @@ fn latest_standing(notices: [Notice], is_standing: [Bool], dispatches: [Size]) -
 }
 
 fn check_rival(rival: Notice, latest: Notice) {
-  if rival.function is not :original and rival.heading.issued != latest.heading.issued { return }
+  if rival.function is not :original and rival.latest_time < latest.heading.issued { return }
 
   // Two that can't be read may be copies, which differ only in where their mistake was found.
   if rival.contents is :unreadable(_) { _ = latest.lines() }
@@ -267,7 +276,13 @@ fn check_rival(rival: Notice, latest: Notice) {
     fail conflict(rival, "two different originals have this number")
   }
 
-  fail conflict(rival, "another replacement has the same time, so neither is the later one")
+  tie = if rival.heading.issued == latest.heading.issued {
+    "another replacement has the same time"
+  } else {
+    "it has no time, and another correction has the same day"
+  }
+
+  fail conflict(rival, "{tie}, so neither is the later one")
 }
 
 fn conflict(notice: Notice, message: Str) -> Problem {

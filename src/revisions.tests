@@ -15,7 +15,7 @@ fn version(
     supplier: Party { id: supplier, agency: "" },
   }
 
-  Notice { heading, function, replaces, contents: :readable([]) }
+  Notice { heading, function, replaces, latest_time: heading.issued, contents: :readable([]) }
 }
 
 fn refusal(notices: [Notice]) -> Text {
