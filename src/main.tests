@@ -238,3 +238,42 @@ test "a cancellation with no time ties with a replacement of that day" with scen
     "notice DN1: it has no time, and another correction has the same day, so neither is the later one",
   )
 }
+
+test "corrections with no original are listed, and the figures are kept" with scenarios {
+  expected = """
+    Order PO1 of 2027-01-04 from SHOP: 10 bottles owed
+    Line  Code  Product  Ordered  Shipped  Substituted  Owed  Notices
+       1  COLA  Cola         100       90            0    10  DN1 DN4 DN2 DN5
+
+    Notices that don't count
+    DN3 of 2027-01-05 07:00:00 was replaced by DN4 of 2027-01-05 09:00:00
+    DN5 of 2027-01-05 12:00:00 was replaced by DN5 of 2027-01-05 13:00:00
+
+    Corrections with no original
+    DN2 of 2027-01-05 10:00:00 from DEPOT replaces DN7
+    DN1 of 2027-01-05 11:00:00 from OTHER cancels DN1
+    DN9 of 2027-01-05 11:00:00 from DEPOT cancels DN9
+    DN5 of 2027-01-05 13:00:00 from DEPOT replaces DN5
+
+    1 order, 1 short, 10 bottles owed
+
+    """
+  cola = "RFF+ON:PO1'LIN+1++COLA'QTY+12"
+  mistyped = notice_text("DN2", "RFF+ACW:DN7'{cola}:20'", "5", "202701051000")
+  files = [
+    order_text("PO1", "LIN+1++COLA'QTY+21:100'"),
+    notice_text("DN9", "{cola}:60'", "1", "202701051100"),
+    notice_text("DN1", "{cola}:60'", "1", "202701051100").replace("SU+DEPOT", "SU+OTHER"),
+    notice_text("DN1", "{cola}:60'"),
+    mistyped,
+    mistyped,
+    notice_text("DN3", "{cola}:30'", "9", "202701050700"),
+    notice_text("DN4", "RFF+ACW:DN3'{cola}:6'", "5", "202701050900"),
+    notice_text("DN5", "{cola}:4'", "5", "202701051300"),
+    notice_text("DN5", "{cola}:9'", "5", "202701051200"),
+  ]
+  with_tool(() => {
+    write_file("all", each(files.join(""), files.reversed().join("")))
+    expect run_command("-o out -p p.csv all") == CommandResult { stdout: expected }
+  })
+}
