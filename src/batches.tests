@@ -10,11 +10,13 @@ pub data Aim { orders: List<Text> = [], line: Int? = none }
 pub data Goods { number: Int, code: Text, count: Int, aim: Aim, instead_of: Text? }
 pub data Truck { buyer: Text, number: Text, day: Int, hour: Int, goods: List<Goods> }
 pub data Replaced { truck: Truck, by: Truck, is_canceled: Bool }
+pub data Orphan { truck: Truck, names: Text, is_canceled: Bool }
 
 pub data Batch {
   purchases: List<Purchase> = [],
   trucks: List<Truck> = [],  // those that count
   replaced: List<Replaced> = [],
+  orphans: List<Orphan> = [],  // the last words of dispatches whose original was never sent
   interchanges: List<Text> = [],
 }
 
@@ -53,12 +55,14 @@ fn Batch.add_purchase(edit self, edit rng: Rng, buyer: Str, number: Str) {
   @send(edit rng, "ORDERS", segments)
 }
 
-// Adds an original, and up to two replacements, the last of which may be a cancellation.
+// Adds an original, and up to two replacements, the last of which may be a cancellation. If there
+// are any, the original may be lost.
 fn Batch.add_dispatch(edit self, edit rng: Rng, first_number: Str) {
   (day, last) = (2 + rng.below(4), rng.below(3))
   is_canceled = last > 0 and rng.below(4) == 0
+  first = if last > 0 and rng.below(3) == 0 { 1 } else { 0 }
   var versions = List<Truck>(), number: Text = first_number
-  for version in 0..=last {
+  for version in first..=last {
     function = if version == 0 { "9" } else if version == last and is_canceled { "1" } else { "5" }
 
     // A new number replaces either the version before, or the first, as its rival.
@@ -73,9 +77,13 @@ fn Batch.add_dispatch(edit self, edit rng: Rng, first_number: Str) {
     load(edit rng, edit truck.goods, edit segments)
     versions.push(truck)
     @send(edit rng, "DESADV", segments)
+    if first > 0 and version == last {
+      names = if is_renumbered { replaced } else { number }
+      @orphans.push(Orphan { truck, names, is_canceled })
+    }
   }
 
-  by = versions.remove(last)
+  by = versions.remove(last - first)
   @replaced += versions.map(truck => Replaced { truck, by, is_canceled })
   if not is_canceled { @trucks.push(by) }
 }

@@ -96,6 +96,12 @@ pub fn Model.report(self) -> List<Text> {
     lines.push("{version(one.truck)} was {verb} by {version(one.by)}")
   }
 
+  if not @batch.orphans.is_empty() { lines.push("Corrections with no original") }
+  for one in @batch.orphans.sorted_by(one => turn(one.truck)) {
+    verb = if one.is_canceled { "cancels" } else { "replaces" }
+    lines.push("{version(one.truck)} from DEPOT {verb} {one.names}")
+  }
+
   short = orders.count(order => @owed_on(order) > 0)
   owed = @slots.sum(slot => slot.owed())
   lines + ["{some_of(orders.size, "order")}, {short} short, {some_of(owed, "bottle")} owed"]
