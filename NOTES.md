@@ -16,9 +16,6 @@ The spec is a short brief. These are the guesses that the owner should confirm.
 6. **Must a notice come from the supplier on the order?** No. Any supplier's notice may fill the
    buyer's order, as a distributor's depots may have their own ids. So don't mix companies in one run.
    But one depot can't replace another's notice, and both then count. Ids could be listed as aliases.
-7. **Should a correction that finds no notice be flagged?** It isn't. A cancellation with a mistyped
-   number does nothing, and the report doesn't mention it. A truck counts twice if its replacement
-   has a new number and a mistyped `RFF+ACW`, or says 9 (original). These could be listed or refused.
 9. **Does a line in a parent group sum up the groups inside it?** No, it adds to them. A sender who
    lists the goods on the pallet and again on its cases is credited with both.
 11. **Which day is a replaced truck's?** The replacement's. So if it names no order, its surplus can
@@ -45,6 +42,8 @@ The spec is a short brief. These are the guesses that the owner should confirm.
 8. Joining files never changes how an interchange is read.
 9. Nothing from a test, a return or a deleted line is ever credited.
 10. A missing time never decides which correction wins.
+11. Every dispatch with no original in the run is listed once as such, and no other is, whatever order
+    the files come in.
 
 ## Other rules
 - An order is known by its buyer and number, and a notice by its supplier and number.

@@ -25,6 +25,14 @@ what is still owed and what was substituted, and writes a response message for e
 
 It also writes tmp/responses/7890000000017_PO1001.edi, which is the same as example/response.txt.
 
+If a dispatch has no original in the run, the replacement or cancellation that has its last word is
+listed just before the totals, by time, number and supplier. The figures aren't changed, so check
+these for a mistyped number: here DN2 counts, and so does the notice that it was meant to replace.
+
+    Corrections with no original
+    DN2 of 2027-01-05 10:00:00 from S1 replaces DN7
+    DN9 of 2027-01-05 11:00:00 from S1 cancels DN9
+
 It keeps nothing between runs, so give it the orders and all of their notices each time, in any
 order. It exits with 0 even if goods are owed, with 1 if the input is refused, with 2 for a wrong
 command line or a file that can't be read, and with 3 if output couldn't be written. After 1 or 2,

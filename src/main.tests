@@ -101,7 +101,7 @@ test "wrong input is named, and nothing is printed or written" with scenarios {
 test "control characters in a message don't reach the terminal" with scenarios {
   with_tool(() => {
     write_file("order", order.replace("PO1", "PO\u{1b}1"))
-    write_file("truck", truck.replace("DN1", "DN\u{1b}1"))
+    write_file("truck", truck.replace("DN1+9", "DN\u{1b}1+{each(9, 5)}"))
     result = run_command("-o out -p p.csv order truck")
     expect result.exit_code == 0 and not result.stdout.contains("\u{1b}")
   })

@@ -4,13 +4,14 @@ import time
 import unicode
 import ./fields { Heading }
 import ./leftovers { Leftover, Reason }
-import ./statement { Statement, Superseded }
+import ./statement { Orphan, Statement, Superseded }
 import ./statuses { LineStatus, OrderStatus, adds_up }
 
 pub fn report(statement: Statement) -> Text {
   var sections = statement.orders.map(order => order_section(order))
   if not statement.leftovers.is_empty() { sections.push(leftover_section(statement.leftovers)) }
   if not statement.superseded.is_empty() { sections.push(superseded_section(statement.superseded)) }
+  if not statement.orphans.is_empty() { sections.push(orphan_section(statement.orphans)) }
   sections.push(summary(statement.orders))
   sections.join("\n")
 }
@@ -105,6 +106,15 @@ fn superseded_section(superseded: [Superseded]) -> Text {
   })
 
   "Notices that don't count\n" + lines.join("")
+}
+
+fn orphan_section(orphans: [Orphan]) -> Text {
+  lines = orphans.map(one => {
+    verb = if one.is_cancellation { "cancels" } else { "replaces" }
+    plain("{version(one.notice)} from {one.notice.supplier.id} {verb} {one.names}")
+  })
+
+  "Corrections with no original\n" + lines.join("")
 }
 
 fn version(heading: Heading) -> Text {

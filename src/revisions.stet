@@ -33,6 +33,7 @@ pub fn fates(notices: [Notice]) -> List<Fate> {
 
   claim if succeeds { counts_no_truck_twice(notices, result) }
   claim if succeeds { follows_last_words(notices, result) }
+  claim if succeeds { has_one_last_word_each(notices, result) }
 
   // Unless another names it, a correction only loses if it's earlier at any time that it may have.
   claim if succeeds {
@@ -82,6 +83,56 @@ pub fn fates(notices: [Notice]) -> List<Fate> {
   }
 
   found
+}
+
+// Returns the position of the last word of each dispatch that has no original.
+pub fn without_original(notices: [Notice], fates: [Fate]) -> List<Size> {
+  proved require follows_last_words(notices, fates) and has_one_last_word_each(notices, fates)
+  claim every last in result {
+    last < notices.size and is_last_word(notices, last) and not has_original(notices, last)
+  }
+
+  // None is left out, and none is listed twice.
+  claim every at in 0..notices.size {
+    has_original(notices, at) or any last in result { is_same_dispatch(notices, at, last) }
+  }
+
+  claim every a, first in result {
+    every b, second in result { a == b or not is_same_dispatch(notices, first, second) }
+  }
+
+  var beat_an_original = Set<Size>()
+  for at, notice in notices {
+    invariant every last: Size {
+      beat_an_original.has(last) == any done in 0..at { is_original_of(notices, fates, done, last) }
+    }
+
+    if notice.function is :original and fates[at] is :superseded(by) { beat_an_original.add(by) }
+  }
+
+  var found = List<Size>()
+  for at, notice in notices {
+    invariant every last in found { last < at and is_orphan(notices, fates, last) }
+    invariant every done in 0..at {
+      if is_orphan(notices, fates, done) { found.has(done) }
+    }
+
+    invariant every b, second in found {
+      every a in 0..b { found[a] < second }
+    }
+
+    proof originals_point_to_last_word(notices, fates, at)
+    is_last_correction = fates[at] is :counts | :cancels and notice.function is not :original
+    if is_last_correction and not beat_an_original.has(at) { found.push(at) }
+  }
+
+  found
+}
+
+spec fn has_original(notices: [Notice], at: Int) -> Bool {
+  any other, notice in notices {
+    notice.function is :original and is_same_dispatch(notices, at, other)
+  }
 }
 
 pub spec fn may_count(notice: Notice, notices: [Notice]) -> Bool {
@@ -146,6 +197,17 @@ pub spec fn follows_last_words(notices: [Notice], fates: [Fate]) -> Bool {
         and is_last_word(notices, last)
         and is_fate(fates[last], notices, last, last)
         and is_fate(fates[at], notices, at, last)
+    }
+  }
+}
+
+// Even if it was sent twice, only one copy has the last word.
+pub spec fn has_one_last_word_each(notices: [Notice], fates: [Fate]) -> Bool {
+  every a, first in fates {
+    every b, second in fates {
+      if a != b and first is :counts | :cancels and second is :counts | :cancels {
+        not is_same_dispatch(notices, a, b)
+      }
     }
   }
 }

@@ -15,12 +15,17 @@ pub data Statement {
   orders: List<OrderStatus>,
   leftovers: List<Leftover>,
   superseded: List<Superseded>,
+  orphans: List<Orphan>,
   as_of: Moment,              // the time of the latest message
   ledger: ProofOnly<Ledger>,  // where the figures come from
 }
 
 // A notice that doesn't count, and the one that has the last word instead.
 pub data Superseded { notice: Heading, by: Heading, is_canceled: Bool }
+
+// The correction that has the last word of a dispatch with no original, and the number that it
+// names.
+pub data Orphan { notice: Heading, names: Text, is_cancellation: Bool }
 
 pub fn reconcile(catalog: Catalog, inbox: Inbox) -> Statement {
   // The matching gets each line of each order, and of the notices that count, and nothing else.
@@ -70,6 +75,7 @@ pub fn reconcile(catalog: Catalog, inbox: Inbox) -> Statement {
     orders: statuses(orders, ledger),
     leftovers: leftovers(ledger, inbox.orders.keys()),
     superseded: superseded(inbox.notices, fates),
+    orphans: orphans(inbox.notices, revisions.without_original(inbox.notices, fates)),
     as_of: latest_time(inbox),
     ledger: proof_only(ledger),
   }
@@ -159,4 +165,18 @@ fn superseded(notices: [Notice], fates: [Fate]) -> List<Superseded> {
   found.sort_by(one => turn(one.notice))
   found.dedup()
   found
+}
+
+fn orphans(notices: [Notice], positions: [Size]) -> List<Orphan> {
+  found = positions.map(at => {
+    notice = notices[at]
+    Orphan {
+      notice: notice.heading,
+      names: notice.replaces else notice.heading.number,
+      is_cancellation: notice.function is :cancellation,
+    }
+  })
+
+  // This isn't `turn`, which puts the buyer before the supplier, since no buyer is shown.
+  found.sorted_by(one => (one.notice.issued, one.notice.number[..], one.notice.supplier.id[..]))
 }

@@ -249,3 +249,11 @@ test "an order or an original is the same with no time as at midnight" {
   truck = notice_text("DN1", "LIN+1++COLA'QTY+12:80'", at: "20270105")
   expect owed([order + truck, (order + truck).replace(":102'", "0000:203'")]) == [400, 24]
 }
+
+test "corrections with no original are sorted by supplier, whoever their buyers are" {
+  ours = notice_text("DN2", "RFF+AAK:DN1'", "1")
+  theirs = notice_text("DN2", "", "5").replace("SU+DEPOT", "SU+OTHER").replace("BY+SHOP", "BY+BAR")
+  expect statement_for(each([ours, theirs, ours], [theirs, ours])).orphans
+      .map(one => "{one.notice.supplier.id} {one.names}")
+    == ["DEPOT DN1", "OTHER DN2"]
+}

@@ -43,3 +43,24 @@ spec fn joins_only_dispatches(notices: [Notice], sets: graph.UnionFind) -> Bool 
     }
   }
 }
+
+spec fn is_original_of(notices: [Notice], fates: [Fate], at: Int, last: Int) -> Bool {
+  notices[at].function is :original and fates[at] is :superseded(by) and by == last
+}
+
+spec fn is_orphan(notices: [Notice], fates: [Fate], at: Int) -> Bool {
+  fates[at] is :counts | :cancels and not has_original(notices, at)
+}
+
+// If a correction has the last word, the fate of each original in its dispatch names it.
+proof fn originals_point_to_last_word(notices: [Notice], fates: [Fate], last: Int) {
+  require follows_last_words(notices, fates) and has_one_last_word_each(notices, fates)
+  require 0 <= last < notices.size
+  claim is_same_dispatch(notices, last, last)
+  claim if fates[last] is :counts | :cancels and notices[last].function is not :original {
+    every at, notice in notices {
+      is_original_of(notices, fates, at, last)
+        == (notice.function is :original and is_same_dispatch(notices, last, at))
+    }
+  }
+}
