@@ -116,3 +116,7 @@ test "an original is only refused for an RFF+ACW in its header that may name ano
   expect refusal("RFF+ACW:DN2'RFF+ACW:DN2'RFF+ACW'", function) == "accepted"
   expect refusal("{each("CPS+1'", goods)}RFF+ACW:DN1'", function) == "accepted"
 }
+
+test "an RFF+ON and an RFF+LI may name the same line" {
+  expect notice("{goods}RFF+ON:PO1:1'RFF+LI:1'").lines()[0].reference == :line("PO1", 1)
+}
