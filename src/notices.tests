@@ -120,3 +120,33 @@ test "an original is only refused for an RFF+ACW in its header that may name ano
 test "an RFF+ON and an RFF+LI may name the same line" {
   expect notice("{goods}RFF+ON:PO1:1'RFF+LI:1'").lines()[0].reference == :line("PO1", 1)
 }
+
+// Each has the order and the line that it names.
+const references: List<(Text, Text?, Int?)> = [
+  ("RFF+ON:A'", "A", none),
+  ("RFF+ON:A:1'", "A", 1),
+  ("RFF+ON:A:2'", "A", 2),
+  ("RFF+ON:B'", "B", none),
+  ("RFF+ON:B:1'", "B", 1),
+  ("RFF+LI:01'", none, 1),
+  ("RFF+LI:2'", none, 2),
+  ("RFF+LI::1'", none, 1),
+  ("RFF+LI:A:1'", "A", 1),
+]
+
+test "references to a line are accepted just when they agree, in any order and at any level" {
+  var chosen: List<(Text, Text?, Int?)> = [each(references), each(references)]
+  chosen.insert(each(0..=2), references[each(0, 1)])
+  orders = Set.of(chosen.filter_map(one => one.1))
+  lines = Set.of(chosen.filter_map(one => one.2)).keys()
+  if lines.is_empty() { return }
+
+  text = chosen.map(one => one.0).join("")
+  for contents in ["{goods}{text}", "CPS+1'{text}{goods}", "{text}{goods}"] {
+    if orders.size == 1 and lines.size == 1 {
+      expect notice(contents).lines()[0].reference == :line("A", lines[0])
+    } else {
+      expect refusal(contents).contains("(RFF)")
+    }
+  }
+}
