@@ -69,6 +69,7 @@ The spec is a short brief. These are the guesses that the owner should confirm.
   under one that has several `PAC`s or one after a line, and in a notice with a `PAC` in no group.
 - `RFF+LI`'s line number may be its first value or its second. If it's the second, the first has to
   be empty, the same number or the order's.
+- A line, a group or the header may name its order line more than once, if the references agree.
 - A `QTY` or an `RFF` that's read is refused if it has a value past its end, as `QTY+12:5+CS` does.
 - Crates on an order are shown, but are never owed.
 - An interchange with no `UNA` of its own has the default separators, `:+?'`, even in UNOB.

@@ -5,8 +5,8 @@ import ./fields {
 }
 import ./interchange { Message }
 import ./packing_rules {
-  Place, are_lines_at, are_lines_in, heeds_line_references, is_line_at, is_reference_in, is_total,
-  levels, openings, orders_on, packs_in, places, places_in,
+  Place, agrees_with, are_lines_at, are_lines_in, heeds_line_references, is_line_at,
+  is_reference_in, is_total, levels, openings, orders_on, packs_in, places, places_in,
 }
 import ./problem { Problem }
 import ./quantity { Count, Quantity }
@@ -259,19 +259,26 @@ fn read_reference(
       or (segment.is_a("RFF", "ON") and segment.value(0, 2) != "")
   )
   [rff, ..] = with_line else return reference
-  if with_line.size > 1 {
-    fail with_line[1].problem("only one order line can be named")
-  }
-
-  match reference {
-    :orders([order]) | :line(order, _) => :line(order, read_named_line(rff, order))
+  order = match reference {
+    :orders([only]) | :line(only, _) => only
     else => fail rff.problem("a line number needs exactly one order")
   }
+
+  number = read_named_line(rff, order)
+  for other in with_line {
+    if read_named_line(other, order) != number {
+      fail other.problem("only one order line can be named")
+    }
+  }
+
+  :line(order, number)
 }
 
 // RFF+LI has its number in either place, depending on the sender. If it's in the second, the first
 // may repeat it or give the order's number.
 fn read_named_line(rff: Segment, order: Str) -> Int {
+  claim if succeeds { agrees_with(rff, order, result) }
+
   (first, second) = (rff.value(0, 1), rff.value(0, 2))
   number = read_line_number(rff, if second.is_empty() { first } else { second })
   if first != "" and first != order and first.parse_digits(10) != number {

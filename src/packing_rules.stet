@@ -109,15 +109,20 @@ pub spec fn is_reference_in(reference: Reference, around: [[Segment]]) -> Bool {
   }
 }
 
-// The goods never go against an RFF+LI: each of its values is their line's number or their order's.
+// The goods never go against any reference to a line.
 pub spec fn heeds_line_references(reference: Reference, level: [Segment]) -> Bool {
   every rff in level {
-    if rff.is_a("RFF", "LI") {
-      reference is :line(order, number) and every place in 1..=2 {
-        value = rff.value(0, place)
-        value == "" or value == order or value.parse_digits(10) == number
-      }
+    if names_line(rff) {
+      reference is :line(order, number) and agrees_with(rff, order, number)
     }
+  }
+}
+
+// It names this line, and each of its values is the line's number or the order's.
+pub spec fn agrees_with(rff: Segment, order: Str, number: Int) -> Bool {
+  line_on(rff) == number and every place in 1..=2 {
+    value = rff.value(0, place)
+    value == "" or value == order or value.parse_digits(10) == number
   }
 }
 
@@ -135,13 +140,15 @@ pub spec fn orders_on(level: [Segment]) -> [Text] {
 // A line number is handed down too, until a level names an order of its own.
 spec fn named_line(around: [[Segment]]) -> Int? {
   innermost = try around.last()
-  if innermost.filter(rff => names_line(rff)).first() is some(rff) {
-    return rff.value(0, if rff.value(0, 2) == "" { 1 } else { 2 }).parse_digits(10)
-  }
+  if innermost.filter(rff => names_line(rff)).first() is some(rff) { return line_on(rff) }
 
   if orders_on(innermost).size > 0 { none } else { named_line(around[..around.size - 1]) }
 }
 
 spec fn names_line(rff: Segment) -> Bool {
   rff.is_a("RFF", "LI") or (rff.is_a("RFF", "ON") and rff.value(0, 2) != "")
+}
+
+spec fn line_on(rff: Segment) -> Int? {
+  rff.value(0, if rff.value(0, 2) == "" { 1 } else { 2 }).parse_digits(10)
 }
