@@ -277,3 +277,13 @@ test "corrections with no original are listed, and the figures are kept" with sc
     expect run_command("-o out -p p.csv all") == CommandResult { stdout: expected }
   })
 }
+
+test "a mistyped year on another buyer's notice doesn't change a response" with scenarios {
+  with_tool(() => {
+    expect run_command("-o alone -p p.csv order truck").exit_code == 0
+    write_file("more", notice_text("DN2", "", at: "207201050800").replace("BY+SHOP", "BY+BAR"))
+    expect run_command("-o out -p p.csv order truck more").exit_code == 0
+    expect read_file("out/SHOP_PO1.edi") is some(text) and text.contains("DTM+137:202701050800:")
+    expect read_file("out/SHOP_PO1.edi") == read_file("alone/SHOP_PO1.edi")
+  })
+}
