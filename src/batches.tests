@@ -15,6 +15,7 @@ pub data Orphan { truck: Truck, names: Text, is_canceled: Bool }
 pub data Batch {
   purchases: List<Purchase> = [],
   trucks: List<Truck> = [],  // those that count
+  cancellations: List<Truck> = [],
   replaced: List<Replaced> = [],
   orphans: List<Orphan> = [],  // the last words of dispatches whose original was never sent
   interchanges: List<Text> = [],
@@ -85,7 +86,7 @@ fn Batch.add_dispatch(edit self, edit rng: Rng, first_number: Str) {
 
   by = versions.remove(last - first)
   @replaced += versions.map(truck => Replaced { truck, by, is_canceled })
-  if not is_canceled { @trucks.push(by) }
+  if is_canceled { @cancellations.push(by) } else { @trucks.push(by) }
 }
 
 data Level { packs: Int, aim: Aim }

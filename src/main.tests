@@ -76,7 +76,8 @@ test "the report and the responses agree with a model, on made-up batches" (seed
 
     for purchase in batch.purchases {
       sent = read_file("out/{purchase.buyer}_{purchase.number.percent_encode()}.edi") else ""
-      expect sent.cut_text(":203'\n").1?.cut_text("\nCNT+").0 == expected.response(purchase)
+      after_bgm = sent.cut_text("\nBGM+").1?.cut('\n').1
+      expect after_bgm?.cut_text("\nCNT+").0 == expected.response(purchase)
     }
   })
 }

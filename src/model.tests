@@ -156,9 +156,19 @@ fn Model.reason(self, load: Load) -> Text {
   }
 }
 
-// Returns the segments of an order's response, from its RFF+ON to its UNS.
+// Returns the day and the hour of the buyer's latest message, whether or not it counts.
+fn Model.latest_for(self, buyer: Str) -> (Int, Int) {
+  trucks = @batch.trucks + @batch.replaced.map(one => one.truck) + @batch.cancellations
+  times = @batch.purchases.filter(order => order.buyer == buyer).map(order => (order.day, 0))
+    + trucks.filter(truck => truck.buyer == buyer).map(truck => (truck.day, truck.hour))
+  times.max() else panic("the buyer has an order")
+}
+
+// Returns the segments of an order's response, from its DTM to its UNS.
 pub fn Model.response(self, order: Purchase) -> Text {
+  (day, hour) = @latest_for(order.buyer)
   var segments: List<Text> = [
+    "DTM+137:2027010{day}0{hour}00:203",
     "RFF+ON:{escaped(order.number)}",
     "NAD+BY+{order.buyer}",
     "NAD+SU+DEPOT",
