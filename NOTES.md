@@ -25,9 +25,6 @@ The spec is a short brief. These are the guesses that the owner should confirm.
     truck's goods are left over.
 15. **Should a buyer be told of a surplus?** It's only in the report. The response says 29 and gives
     the ordered quantity as shipped.
-16. **Should other orders change a response's date?** They do, and so its reference. Any later
-    message makes every response look new, and one mistyped year dates them all. Each could be dated
-    by its own order and notices.
 
 ## Rules that must always hold
 1. No shipped bottle is credited twice, and none goes missing: it's credited or reported as left over.
@@ -75,7 +72,7 @@ The spec is a short brief. These are the guesses that the owner should confirm.
 - An interchange with no `UNA` of its own has the default separators, `:+?'`, even in UNOB.
 - Line breaks in a file are ignored, even inside a value, unless `UNA` makes one the terminator.
   Then an escaped one is refused in a number, a code or an id, as a response couldn't repeat it.
-- A response is dated by the latest message in the run, and its reference is a hash of its contents,
-  so the same input always gives the same response.
+- A response is dated by the latest message for its own buyer, including notices that don't count.
+  Its reference is a hash of its contents, so the same input always gives the same response.
 - In a response's file name, all but ASCII letters, digits and `-` is percent-encoded. A name that's too
   long for the disk stops the run with code 3. Other files in the `--out` folder are left alone.

@@ -18,7 +18,7 @@ claim before io.save(path, bytes) {
     any reconcile(_, _) returned statement {
       any order in statement.orders {
         path == response_path(options.out.path(), order)
-          and bytes == response(order, statement.as_of)
+          and bytes == response(order, statement.as_of(order))
       }
     }
   }
@@ -76,7 +76,7 @@ fn save_responses(statement: Statement, folder: Path) {
 
   io.make_folders(folder)
   for order in statement.orders {
-    io.save(response_path(folder, order), response(order, statement.as_of))
+    io.save(response_path(folder, order), response(order, statement.as_of(order)))
   }
 }
 

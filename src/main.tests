@@ -162,7 +162,7 @@ test "damaged input is answered or refused, with no panic" (changes: List<(u16, 
   statement = reconcile(Catalog.parse(product_table), inbox) catch _ { return }
   expect report(statement).ends_with(" owed\n")
   for status in statement.orders {
-    interchange.each_message(response(status, statement.as_of), message => {
+    interchange.each_message(response(status, statement.as_of(status)), message => {
       expect message.body[2].value(0, 1) == status.heading.number
     })
   }

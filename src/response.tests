@@ -1,14 +1,19 @@
 import ./inbox { Inbox }
 import ./products { Catalog }
 import ./samples { notice_text, only_message, order_text, product_table, statement_for }
-import ./statement { reconcile }
+import ./statement { Statement, reconcile }
 
 const order =
   order_text("PO?+1", "LIN+1++COLA:EN'QTY+21:10:CS'LIN+2++GIN'QTY+21:3'LIN+3++CRATE'QTY+21:10'")
 
+fn first_response(statement: Statement) -> Text {
+  status = statement.orders[0]
+  Text.from_latin1(response(status, statement.as_of(status)))
+}
+
 fn response_to(shipped: Str) -> Text {
   statement = statement_for([order, notice_text("DN1", shipped)])
-  Text.from_latin1(response(statement.orders[0], statement.as_of))
+  first_response(statement)
 }
 
 fn reference_in(text: Str) -> Text { only_message(text).beginning().value(1) }
@@ -73,7 +78,7 @@ test "each substitute is named once" {
     )
   )
   statement = reconcile(three_drinks, inbox)
-  expect Text.from_latin1(response(statement.orders[0], statement.as_of))
+  expect first_response(statement)
     .contains("LIN+1+3+COLA:EN'\nPIA+3+GIN'\nPIA+3+RUM'\nQTY+21:60:BO'\nQTY+12:7:BO'")
 }
 
@@ -99,7 +104,7 @@ test "no value can add a line to a response" {
   file = "UNA:+.? '{order}UNA:+.? '{truck}".replace("'", end)
   for at in 0..file.size {
     statement = statement_for(["{file[..at]}?{end}{file[at..]}"]) catch _ { continue }
-    text = Text.from_latin1(response(statement.orders[0], statement.as_of))
+    text = first_response(statement)
     expect not text.replace("'\n", "").contains(end)
   }
 }

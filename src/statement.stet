@@ -16,8 +16,13 @@ pub data Statement {
   leftovers: List<Leftover>,
   superseded: List<Superseded>,
   orphans: List<Orphan>,
-  as_of: Moment,              // the time of the latest message
-  ledger: ProofOnly<Ledger>,  // where the figures come from
+  latest_by_buyer: Map<Text, Moment>,  // the time of each buyer's latest message
+  ledger: ProofOnly<Ledger>,           // where the figures come from
+}
+
+// Returns the time that dates the order's response.
+pub fn Statement.as_of(self, order: OrderStatus) -> Moment {
+  @latest_by_buyer.get(order.heading.buyer.id) else panic("an order is one of its buyer's messages")
 }
 
 // A notice that doesn't count, and the one that has the last word instead.
@@ -76,7 +81,7 @@ pub fn reconcile(catalog: Catalog, inbox: Inbox) -> Statement {
     leftovers: leftovers(ledger, inbox.orders.keys()),
     superseded: superseded(inbox.notices, fates),
     orphans: orphans(inbox.notices, revisions.without_original(inbox.notices, fates)),
-    as_of: latest_time(inbox),
+    latest_by_buyer: latest_by_buyer(inbox),
     ledger: proof_only(ledger),
   }
 }
@@ -139,11 +144,17 @@ fn counting_positions(notices: [Notice], fates: [Fate]) -> List<Int> {
   positions
 }
 
-// With no messages there are no responses to date, so any time will do.
-fn latest_time(inbox: Inbox) -> Moment {
-  times = inbox.orders.map((_, order) => order.heading.issued)
-    + inbox.notices.map(notice => notice.heading.issued)
-  times.max() else Moment.epoch()
+// Notices that don't count are included, so that a cancellation moves the date too.
+fn latest_by_buyer(inbox: Inbox) -> Map<Text, Moment> {
+  times = inbox.orders.map((_, order) => (order.heading.buyer.id, order.heading.issued))
+    + inbox.notices.map(notice => (notice.heading.buyer.id, notice.heading.issued))
+  var latest = Map<Text, Moment>()
+  for (buyer, issued) in times {
+    edit known = latest.get_or_insert(buyer, issued)
+    known = max(known, issued)
+  }
+
+  latest
 }
 
 // Documents are taken oldest first, and ties never depend on the order of the files.

@@ -65,12 +65,17 @@ test "two suppliers' trucks that tie are taken in the same order, whichever file
   expect line.deliveries.map(delivery => delivery.bottles) == [20, 4]
 }
 
-test "a statement is dated by the latest message, whichever file it's in" {
+fn first_date(files: [Text]) -> Text {
+  statement = statement_for(files)
+  "{statement.as_of(statement.orders[0])}"
+}
+
+test "a response is dated by its buyer's latest message, whichever file it's in" {
   late = notice_text("DN1", "", at: "202701061234")
-  expect "{statement_for([late, order, notice_text("DN2", "")]).as_of}"
-    == "2027-01-06T12:34:00.000Z"
-  expect "{statement_for([order_text("PO2", "", "20270109"), order, late]).as_of}"
-    == "2027-01-09T00:00:00.000Z"
+  expect first_date([late, order, notice_text("DN2", "")]) == "2027-01-06T12:34:00.000Z"
+  expect first_date([order_text("PO2", "", "20270109"), order, late]) == "2027-01-09T00:00:00.000Z"
+  expect first_date([order, late, notice_text("DN1", "", "5")]) == "2027-01-06T12:34:00.000Z"
+  expect first_date([order, notice_text("DN1", "", "1", "20270107")]) == "2027-01-07T00:00:00.000Z"
 }
 
 test "two buyers may use the same order number" {
