@@ -288,3 +288,32 @@ test "a mistyped year on another buyer's notice doesn't change a response" with 
     expect read_file("out/SHOP_PO1.edi") == read_file("alone/SHOP_PO1.edi")
   })
 }
+
+test "a later day's replacement settles a tie and a deleted line, in joined files" with scenarios {
+  expected = """
+    Order PO?1 of 2027-01-04 from SHOP: 25 bottles owed
+    Line  Code  Product  Ordered  Shipped  Substituted  Owed  Notices
+       1  COLA  Cola         100       75            0    25  DN1 DN2
+
+    Notices that don't count
+    DN2 of 2027-01-05 00:00:00 was replaced by DN2 of 2027-01-06 00:00:00
+    DN2 of 2027-01-05 08:30:00 was replaced by DN2 of 2027-01-06 00:00:00
+    DN2 of 2027-01-05 09:00:00 was replaced by DN2 of 2027-01-06 00:00:00
+
+    1 order, 1 short, 25 bottles owed
+
+    """
+  cola = "RFF+ON:PO??1'LIN+1++COLA'QTY+12"
+  files = [
+    "UNA:+,! '" + order_text("PO?1", "LIN+1++COLA'QTY+21:100,000'"),
+    notice_text("DN1", "{cola}:60.000'RFF+ON:PO??1:1'RFF+LI:1'"),
+    notice_text("DN2", "RFF+ON:PO??1'LIN+1+2+COLA'QTY+12:30'", "5", "202701050900"),
+    notice_text("DN2", "{cola}:60'", "1", "20270105"),
+    notice_text("DN2", "{cola}:36'", "9", "202701050830"),
+    "UNA:+.? '" + notice_text("DN2", "{cola}:2,5:CS'", "5", "20270106"),
+  ]
+  with_tool(() => {
+    write_file("all", files.join(""))
+    expect run_command("-o out -p p.csv all") == CommandResult { stdout: expected }
+  })
+}
