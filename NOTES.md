@@ -1,30 +1,7 @@
 # Notes
 
 ## Open questions
-The spec is a short brief. These are the guesses that the owner should confirm.
-
-1. **Do pack counts multiply?** Only for a quantity per pack (`QTY+52`), where each `PAC` counts the
-   packs inside *each* pack of the group above. A despatched quantity (`QTY+12`) is a total, and is
-   never multiplied. A sender who puts an overall pack total in a parent group must use `QTY+12`.
-2. **Does a substitute settle the line?** Yes, bottle for bottle, whatever the bottles' sizes. It's
-   always shown as a substitute, in the report and in the response.
-3. **May the excess over a named line or order fill another?** No. It's reported as not credited.
-4. **Is a bottle's code the only code?** Yes. A quantity without a unit counts bottles, and the
-   separate bar codes that cases and pallets may carry aren't read.
-5. **Do the buyers accept this response?** The spec doesn't name its type. It's an ORDRSP that gives
-   the shortage as a back order.
-6. **Must a notice come from the supplier on the order?** No. Any supplier's notice may fill the
-   buyer's order, as a distributor's depots may have their own ids. So don't mix companies in one run.
-   But one depot can't replace another's notice, and both then count. Ids could be listed as aliases.
-9. **Does a line in a parent group sum up the groups inside it?** No, it adds to them. A sender who
-   lists the goods on the pallet and again on its cases is credited with both.
-11. **Which day is a replaced truck's?** The replacement's. So if it names no order, its surplus can
-    fill an order that was placed after the truck left. The original's day could be kept.
-12. **Should goods that name several orders be shared out so as to fill the most?** No, they go in the
-    order named. If one truck names A and B, and the next A and C, B may be short while the second
-    truck's goods are left over.
-15. **Should a buyer be told of a surplus?** It's only in the report. The response says 29 and gives
-    the ordered quantity as shipped.
+None.
 
 ## Rules that must always hold
 1. No shipped bottle is credited twice, and none goes missing: it's credited or reported as left over.
@@ -50,6 +27,8 @@ The spec is a short brief. These are the guesses that the owner should confirm.
   and sub-lines are refused.
 - A correction beats an original, and any other number that it names, whatever their dates.
 - A replacement counts even if its original is missing.
+- A replaced truck has its replacement's day. So if it names no order, it can fill one that was placed
+  after the truck left.
 - Once a replacement names another number, nothing under that number counts again.
 - Of rival replacements or cancellations, the latest wins. A tie or a circle is refused. A date
   alone may be any time of that day, so it ties with each rival of that day.
@@ -60,6 +39,11 @@ The spec is a short brief. These are the guesses that the owner should confirm.
   that counts, refuses the whole run. In a notice that doesn't count, only the envelope and the
   heading have to be sound. Those include the test flag, the type and an original's `RFF+ACW`.
 - Goods for an order or a line that isn't found are reported as not credited, and don't stop the run.
+- The excess over a named line or order fills no other. It's reported as not credited.
+- Goods that name several orders aren't shared out so as to fill the most. If one truck names A and
+  B, and the next A and C, B may be short while the second truck's goods are left over.
+- A substitute settles the line bottle for bottle, whatever the bottles' sizes.
+- The separate bar codes that cases and pallets may carry aren't read.
 - Only `LIN`s are goods. A `PAC` is never counted by itself, and a `QTY` before a group's lines is
   skipped.
 - A group without a `PAC` hands on its parent's count. `QTY+52` is refused in such a group, in or
@@ -72,6 +56,7 @@ The spec is a short brief. These are the guesses that the owner should confirm.
 - An interchange with no `UNA` of its own has the default separators, `:+?'`, even in UNOB.
 - Line breaks in a file are ignored, even inside a value, unless `UNA` makes one the terminator.
   Then an escaped one is refused in a number, a code or an id, as a response couldn't repeat it.
+- A surplus is only in the report. The response gives the ordered quantity as shipped.
 - A response is dated by the latest message for its own buyer, including notices that don't count.
   Its reference is a hash of its contents, so the same input always gives the same response.
 - In a response's file name, all but ASCII letters, digits and `-` is percent-encoded. A name that's too

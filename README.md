@@ -38,6 +38,13 @@ order. It exits with 0 even if goods are owed, with 1 if the input is refused, w
 command line or a file that can't be read, and with 3 if output couldn't be written. After 1 or 2,
 nothing has been written. No input may be inside the `--out` folder.
 
+These can misstate a delivery, and the command doesn't warn of them:
+- **Any supplier's notice may fill an order,** as a distributor's depots may have their own ids. So
+  don't mix companies in one run. But one depot can't replace or cancel another's notice.
+- **Goods listed on both a pallet and its cases count twice.** A group's lines add to those of the
+  groups inside it.
+- **`1.000` with no `UNA` is one,** and so is `1,000`.
+
 ## The product table
 A UTF-8 CSV with commas or semicolons, like example/products.csv. `code` is the bottle's or the
 crate's code, and `kind` is `drink` or `crate`. `bottles_per_case` and `cases_per_pallet` may be
@@ -46,7 +53,7 @@ empty if no message needs them. For a crate, a case is one crate.
 ## The messages
 Files hold interchanges (`UNB` to `UNZ`, each with an optional `UNA`) in UNOA, UNOB or UNOC. Their counts
 and references are checked, and one whose test flag is 1 is refused. Within a message, segments that
-aren't listed here are skipped.
+aren't listed here are skipped. A `UNA` only holds for its own interchange, so files may be joined.
 
 | Where | Segment | Meaning |
 |-|-|-|
@@ -91,20 +98,24 @@ tested, except where it says otherwise below.
 
 **Reading.** It's proved that:
 - A segment's values are just what its bytes spell, with the separators and the escape character in
-  force, and the next segment starts where it ends.
+  force, and the next segment starts where it ends. An interchange's separators depend on its own
+  bytes alone, and with no `UNA` they're the defaults.
+- A test interchange is refused before its messages are read. No notice is accepted with a type other
+  than 351, and no line of an order or a notice comes from a deleted `LIN`.
+- A notice whose header has another number in an `RFF+ACW` is linked to that number, or else refused.
 - Each `LIN` of an order, or of a notice that isn't a cancellation, gives one line. An order line has
   its own `QTY+21`. A notice's line has its `QTY+12`, or else its `QTY+52` times the `PAC` of each
   group around it, with none left out.
-- A notice's line gets the innermost reference: its own, a group's or the header's. Both values of
-  an `RFF+LI` agree with the line that it's taken to name.
+- A notice's line gets the innermost reference: its own, a group's or the header's. Where a line,
+  a group or the header names an order line, each of its references to a line agrees with that.
 - On a notice that counts, each product that's shipped or stood in for is in the product table.
 - An amount is read exactly, and becomes exactly its number of bottles or crates. Converting is
   refused only if the table lacks a size, or the result isn't whole or has more than 15 digits.
 
-Only tested: `UNA`, the envelopes, picking a value out of a segment and refusing stray ones, the
-headings and which notice one replaces, a `LIN`'s number, product and unit codes, reading `PIA+4`, the
-order of several named orders, when a count of packs is refused, the product table, and gathering the
-messages from all of the files.
+Only tested: finding and reading a `UNA`, refusing an amount for its mark, the rest of the envelopes
+and the headings, picking a value out of a segment and refusing stray ones, a `LIN`'s number, product
+and unit codes, reading `PIA+4`, the order of several named orders, when a count of packs is refused,
+the product table, and gathering the messages from all of the files.
 
 **Which notices count.** A dispatch is one supplier's notices that share a number or are linked by
 replacements. It's proved that:
@@ -112,7 +123,12 @@ replacements. It's proved that:
 - At most one notice of a dispatch counts, however often it was sent or replaced.
 - The latest one that nothing supersedes does count, unless it's a cancellation. Choosing is refused
   just when a dispatch has no such notice, or two different ones tie, or one is a rival original.
+- Unless another names its number, a correction only loses to one that's later than any time that it
+  may have.
+- The last word of each dispatch with no original is picked out once, and no other notice is.
 - The matching gets each line of each order and of each notice that counts, once, and nothing else.
+
+Only tested: that a correction's date alone is read as any time of that day.
 
 **Matching.** It's proved that:
 - Each shipped bottle is credited once or left over, and each ordered bottle is filled once or owed.
@@ -136,13 +152,14 @@ Only tested: which line goods go to first when several fit, and the order of doc
   nor the report is written until the matching has succeeded.
 
 Only tested: putting the rows and segments together, the report's totals and its lists of goods not
-credited and notices that don't count, the response's heading, and what a file name looks like.
+credited, notices that don't count and corrections with no original, the response's heading and date,
+and what a file name looks like.
 
 The tests also run the whole command on made-up batches, with nested packing, rival replacements,
-copies and other separators, and compare the report and the responses' lines with a model's
-(src/batches.tests, src/model.tests). No real partner's files have been tried. It's checked at run time
-that no two order lines have the same buyer, order and number, and so are overflow and indexes where
-they aren't proved.
+lost originals, copies and other separators, and compare the report and the responses' dates and lines
+with a model's (src/batches.tests, src/model.tests). No real partner's files have been tried. It's
+checked at run time that no two order lines have the same buyer, order and number, and so are overflow
+and indexes where they aren't proved.
 
 Everything is held in memory. A batch of 10,000 orders and 30,000 notices, with 4 million lines in
 117 MB, took 8 seconds and 2.7 GB. Each line keeps its own list of the orders that it names, so one
