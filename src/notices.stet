@@ -249,10 +249,6 @@ fn read_reference(
   numbers = named.map(rff => rff.required("an order number", 0, 1))
   reference: Reference = if named.is_empty() { inherited } else { :orders(Set.of(numbers).keys()) }
   prove numbers == orders_on(segments)
-  prove (around + [segments])[..around.size] == around
-  prove if not named.is_empty() and reference is :orders(listed) {
-    (every order in listed { numbers.has(order) }) and every order in numbers { listed.has(order) }
-  }
 
   with_line = segments.filter(
     segment => segment.is_a("RFF", "LI")

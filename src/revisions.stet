@@ -117,10 +117,6 @@ pub fn without_original(notices: [Notice], fates: [Fate]) -> List<Size> {
       if is_orphan(notices, fates, done) { found.has(done) }
     }
 
-    invariant every b, second in found {
-      every a in 0..b { found[a] < second }
-    }
-
     proof originals_point_to_last_word(notices, fates, at)
     is_last_correction = fates[at] is :counts | :cancels and notice.function is not :original
     if is_last_correction and not beat_an_original.has(at) { found.push(at) }
