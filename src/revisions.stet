@@ -62,6 +62,12 @@ pub fn fates(notices: [Notice]) -> List<Fate> {
         and (not stands(notices[done], notices) or yields_to(notices[done], notices[last]))
     }
 
+    // If the dispatch has a last word, it's the latest standing notice, so nothing below fails.
+    prove if is_settled(notices, at) {
+      latest.get(dispatches[at]) is some(winner)
+        and (not is_standing[at] or yields_to(notice, notices[winner]))
+    }
+
     last = latest.get(dispatches[at])
       else fail conflict(notice, "its replacements replace each other in a circle")
 
@@ -241,6 +247,16 @@ data Amendments { latest: Map<Name, Moment>, retired: Set<Name> }
 
 fn Amendments.of(notices: [Notice]) -> Amendments {
   claim every notice in notices { result.supersede(notice) == not stands(notice, notices) }
+
+  // A correction that's superseded is named by another, or has a later version that stands.
+  claim every notice in notices {
+    notice.function is :original or stands(notice, notices) or any other in notices {
+      replaced_name(other) == name_of(notice)
+        or (name_of(other) == name_of(notice)
+          and stands(other, notices)
+          and notice.latest_time < other.heading.issued)
+    }
+  }
 
   var latest = Map<Name, Moment>(), retired = Set<Name>()
   for at, notice in notices {
