@@ -18,13 +18,29 @@ None.
 10. A missing time never decides which correction wins.
 11. Every dispatch with no original in the run is listed once as such, and no other is, whatever order
     the files come in.
+12. Nothing is owed on, or credited to, a canceled order or a deleted line, and no line is credited
+    beyond its final quantity.
+13. Each amendment is applied whole or not at all, and is listed once.
+14. Neither the order of the files nor a missing time ever decides an order's final products and
+    quantities.
 
 ## Other rules
 - An order is known by its buyer and number, and a notice by its supplier and number.
-- A message that's repeated exactly counts once. Two different orders with one number are refused,
-  and so are two different original notices, unless a replacement supersedes both.
-- An order can't be changed, replaced or canceled. Other message types, functional groups (`UNG`)
-  and sub-lines are refused.
+- A message that's repeated exactly counts once. Two different original orders with one number are
+  refused, even if it's amended. So are two original notices, unless a replacement supersedes both.
+- Messages other than ORDERS, ORDCHG and DESADV, functional groups (`UNG`) and sub-lines are refused.
+- An order's original comes first, and then its replacements, cancellations and changes by time. Two
+  that may have the same time are refused, unless both are changes with no line in common. That holds
+  even if neither would be applied.
+- A change that's earlier than a stand-in for the original finds no such order.
+- A cancellation removes every line. So a reopened order's lines all date from the replacement, and
+  those that it doesn't bring back were deleted. A line that's deleted and added again is new too.
+- A line's product stays if its code does, whatever the code's type.
+- A change's `LIN` with action 4 isn't read, so it acts on no line. A replacement's `LIN` with action 2
+  is refused, as an original's is.
+- Amendments are copies if all that's read of them is the same. For an ORDERS that includes the
+  interchange's addresses. One with a date alone isn't a copy of one at 00:00.
+- Different changes may share a number. Each is applied and listed.
 - A correction beats an original, and any other number that it names, whatever their dates.
 - A replacement counts even if its original is missing.
 - A replaced truck has its replacement's day. So if it names no order, it can fill one that was placed
@@ -35,9 +51,10 @@ None.
 - Otherwise a date alone is midnight, as when documents are sorted or shown, or date a response.
 - Canceling a replacement doesn't bring back the original. A cancellation's own lines aren't read.
 - Times are compared as they're written, with no zone.
-- An unknown product, even in a `PIA+4`, a bad quantity or a deleted line, in an order or a notice
-  that counts, refuses the whole run. In a notice that doesn't count, only the envelope and the
-  heading have to be sound. Those include the test flag, the type and an original's `RFF+ACW`.
+- An unknown product, even in a `PIA+4`, or a quantity that can't be converted refuses the whole run,
+  in an order's final lines or a notice that counts. So does a line that can't be read, in any order,
+  replacement or change, or a notice that counts. In a notice that doesn't count, only the envelope and
+  the heading have to be sound. Those include the test flag, the type and an original's `RFF+ACW`.
 - Goods for an order or a line that isn't found are reported as not credited, and don't stop the run.
 - The excess over a named line or order fills no other. It's reported as not credited.
 - Goods that name several orders aren't shared out so as to fill the most. If one truck names A and
@@ -57,7 +74,8 @@ None.
 - Line breaks in a file are ignored, even inside a value, unless `UNA` makes one the terminator.
   Then an escaped one is refused in a number, a code or an id, as a response couldn't repeat it.
 - A surplus is only in the report. The response gives the ordered quantity as shipped.
-- A response is dated by the latest message for its own buyer, including notices that don't count.
-  Its reference is a hash of its contents, so the same input always gives the same response.
+- A response is dated by the latest message for its own buyer, including notices that don't count
+  and changes that weren't applied. Its reference is a hash of its contents and of whether the order
+  is canceled, so the same input always gives the same response.
 - In a response's file name, all but ASCII letters, digits and `-` is percent-encoded. A name that's too
   long for the disk stops the run with code 3. Other files in the `--out` folder are left alone.
