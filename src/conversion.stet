@@ -2,7 +2,6 @@
 import time
 import ./fields { Heading, Item }
 import ./ledger { Line, Shipment }
-import ./matching { is_oldest_first }
 import ./notices { Notice, NoticeLine }
 import ./orders { Order, OrderLine }
 import ./products { Catalog, Product }
@@ -10,22 +9,10 @@ import ./quantity { Count, Quantity }
 
 // Returns the lines of the orders, one after another.
 pub fn ordered_lines(orders: [Order], catalog: Catalog) -> List<Line> {
-  proved require every later, order in orders {
-    every earlier in 0..later { orders[earlier].heading.issued <= order.heading.issued }
-  }
-
-  claim if succeeds {
-    are_lines_of(result, orders, catalog) and is_oldest_first(result)
-  }
+  claim if succeeds { are_lines_of(result, orders, catalog) }
 
   var lines = List<Line>()
-  for at, order in orders {
-    invariant every line in lines {
-      at > 0 and line.day <= time.date(orders[at - 1].heading.issued)
-    }
-
-    lines.append(lines_of(order, catalog))
-  }
+  for order in orders { lines.append(lines_of(order, catalog)) }
 
   lines
 }
@@ -58,7 +45,7 @@ pub spec fn are_lines_of(lines: [Line], orders: [Order], catalog: Catalog) -> Bo
 pub spec fn is_line_of(line: Line, order: Heading, stated: OrderLine, catalog: Catalog) -> Bool {
   line.buyer == order.buyer.id
     and line.order == order.number
-    and line.day == time.date(order.issued)
+    and line.ordered_at == stated.ordered_at
     and line.number == stated.item.number
     and catalog.lists(stated.item.code, line.product)
     and line.product.is_count_of(line.count, stated.quantity)
@@ -121,7 +108,7 @@ fn lines_of(order: Order, catalog: Catalog) -> List<Line> {
       buyer: heading.buyer.id,
       order: heading.number,
       number: line.item.number,
-      day: time.date(heading.issued),
+      ordered_at: line.ordered_at,
       product,
       count,
     }

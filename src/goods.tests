@@ -23,7 +23,14 @@ pub fn ordered(
   day: Int = 1,
   buyer: Str = "SHOP",
 ) -> Line {
-  Line { buyer, order, number, day: january(day), product: product(code), count }
+  Line {
+    buyer,
+    order,
+    number,
+    ordered_at: january(day).start_of_day(),
+    product: product(code),
+    count,
+  }
 }
 
 pub fn shipped(

@@ -6,7 +6,16 @@ import ./products { Product }
 import ./quantity { Count }
 
 // An order line, counted in bottles or crates.
-pub data Line { buyer: Text, order: Text, number: Int, day: Date, product: Product, count: Count }
+pub data Line {
+  buyer: Text,
+  order: Text,
+  number: Int,
+  ordered_at: Moment,
+  product: Product,
+  count: Count,
+}
+
+pub fn Line.day(self) -> Date { time.date(@ordered_at) }
 
 // A notice's line, counted in bottles or crates.
 pub data Shipment {
@@ -37,7 +46,7 @@ pub spec fn fits(shipment: Shipment, line: Line) -> Bool {
     and match shipment.reference {
       :line(order, number) => line.order == order and line.number == number
       :orders(orders) => is_wanted and orders.has(line.order)
-      :unnamed => is_wanted and shipment.day >= line.day
+      :unnamed => is_wanted and shipment.day >= line.day()
     }
 }
 
@@ -50,7 +59,7 @@ pub fn Shipment.may_fill(self, line: Line) -> Bool {
     :line(order, number) => order == line.order and number == line.number
     :orders(orders) => orders.has(line.order) and @meant_for() == line.product.code
     // Otherwise an old surplus would hide a new order's shortage.
-    :unnamed => line.day <= @day and @meant_for() == line.product.code
+    :unnamed => line.day() <= @day and @meant_for() == line.product.code
   }
 }
 

@@ -61,8 +61,9 @@ fn Requests.of(ledger: Ledger, orders: [(Text, Text)]) -> Requests {
     if line.product.kind is :crate { continue }
     requests.drink_lines.add((line.buyer, line.order, line.number))
     requests.order_codes.add((line.buyer, line.order, line.product.code))
-    edit first = requests.first_ordered.get_or_insert((line.buyer, line.product.code), line.day)
-    if line.day < first { first = line.day }
+    day = line.day()
+    edit first = requests.first_ordered.get_or_insert((line.buyer, line.product.code), day)
+    if day < first { first = day }
   }
 
   requests

@@ -4,10 +4,9 @@ import ./ledger { Ledger, Line, Shipment, fits }
 
 part proofs/matching
 
-// Both lists have to be oldest first, since that's how ties are settled. No two lines may have the
-// same buyer, order and number.
+// Ties are settled by the order of the two lists. No two lines may have the same buyer, order and
+// number.
 pub fn assign(take lines: List<Line>, take shipments: List<Shipment>) -> Ledger {
-  proved require is_oldest_first(lines)
   claim result.lines == old lines and result.shipments == old shipments
   claim named_lines_are_served(result)
   claim named_goods_came_first(result)
@@ -66,12 +65,6 @@ spec fn references_came_first(ledger: Ledger) -> Bool {
           ledger.left[at] == 0
         }
       }
-  }
-}
-
-pub spec fn is_oldest_first(lines: [Line]) -> Bool {
-  every later, line in lines {
-    every earlier in 0..later { lines[earlier].day <= line.day }
   }
 }
 
@@ -159,7 +152,7 @@ fn fill_named_lines(edit ledger: Ledger, positions: Map<LineName, Size>, allows_
 data Demand { buyer: Text, order: Text?, code: Text }
 
 fn fill_by_product(edit ledger: Ledger) {
-  proved require is_oldest_first(ledger.lines) and has_reached(ledger, 2, 0)
+  proved require has_reached(ledger, 2, 0)
   claim only_fills(old ledger, ledger)
   claim all_that_fits_is_credited(ledger) and goods_took_turns(ledger)
 
@@ -190,7 +183,19 @@ fn in_turn(shipments: [Shipment]) -> List<Size> {
   List.filled_by(shipments.size, at => Size(at)).sorted_by(at => rank(shipments[at]))
 }
 
+// One order's lines wait as they're listed, but goods that name nothing get the oldest first.
 fn waiting_lines(lines: [Line]) -> Map<Demand, Deque<Size>> {
+  var queues = lines_by_demand(lines)
+  for demand, edit queue in queues {
+    if demand.order is none {
+      queue = Deque.of(queue.into_list().sorted_by(at => lines[at].ordered_at))
+    }
+  }
+
+  queues
+}
+
+fn lines_by_demand(lines: [Line]) -> Map<Demand, Deque<Size>> {
   claim holds_first(result, lines, lines.size)
 
   var queues = Map<Demand, Deque<Size>>()

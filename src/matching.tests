@@ -40,11 +40,24 @@ test "a substitute only fills the gap that the ordered product leaves" {
   expect assign([ordered(10, "COLA")], shipments).left == [3, 0]
 }
 
+test "goods that name nothing go by the lines' own times, and those that name an order don't" {
+  second = ordered(10, "COLA", number: 2, day: 3)
+  lines = [
+    Line { ..second, number: 1, ordered_at: second.ordered_at + 1s },
+    second,
+    ordered(10, "COLA", "B", day: 2),
+    ordered(10, "COLA", "B", number: 2, day: 3),
+  ]
+  expect assign(lines, [shipped(25, "COLA")]).owed == [10, 0, 0, 5]
+  expect assign(lines, [shipped(25, "COLA", day: 2)]).owed == [10, 10, 0, 10]
+  expect assign(lines, [shipped(15, "COLA", :orders(["A"]), day: 2)]).owed == [0, 5, 10, 10]
+}
+
 type Code = cola | gin | crate
 type OrderName = a | b
 type Small = Int where 0 <= it <= 4
 type Aim = line(OrderName, Small) | order(OrderName) | both(first: OrderName) | nothing
-data Wanted { order: OrderName, code: Code, count: Small, is_other_buyer: Bool }
+data Wanted { order: OrderName, code: Code, count: Small, days_later: Small, is_other_buyer: Bool }
 
 data Sent {
   aim: Aim,
@@ -72,7 +85,7 @@ fn lines_for(wanted: [Wanted]) -> List<Line> {
         each_line.code.spelled(),
         order,
         number,
-        2 + Int(each_line.order),
+        2 + Int(each_line.order) + each_line.days_later,
         buyer,
       )
     )
@@ -110,7 +123,7 @@ fn model_turn(sent: Shipment, line: Line) -> (Int, Int)? {
   match sent.reference {
     :line(order, number) if order == line.order and number == line.number => (late, 0)
     :orders(orders) if is_match => (2 * orders.size + late, try orders.find(line.order))
-    :unnamed if is_match and sent.day >= line.day => (6 + late, 0)
+    :unnamed if is_match and sent.day >= line.day() => (6 + late, line.ordered_at.seconds())
     else => none
   }
 }

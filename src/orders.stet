@@ -8,7 +8,7 @@ import ./quantity { Quantity }
 import ./segments { Segment }
 
 pub data Order { route: Route, heading: Heading, lines: List<OrderLine> }
-pub data OrderLine { item: Item, quantity: Quantity }
+pub data OrderLine { item: Item, quantity: Quantity, ordered_at: Moment }
 
 pub fn read_order(message: Message) -> Order {
   // There's one line for each LIN, with the quantity that follows it, and none was deleted.
@@ -34,7 +34,7 @@ pub fn read_order(message: Message) -> Order {
     numbers.add(item.number)
     qty = need_one(lin, section, "QTY", "21")
     check_mark(qty) catch problem { fail problem.inside(document) }
-    lines.push(OrderLine { item, quantity: read_quantity(qty) })
+    lines.push(OrderLine { item, quantity: read_quantity(qty), ordered_at: heading.issued })
   }
 
   Order { route: message.route, heading, lines }

@@ -19,10 +19,12 @@ test "an order is read, and segments that aren't needed are skipped" {
     OrderLine {
       item: Item { number: 1, code: "COLA", code_type: "EN" },
       quantity: Quantity { numerator: 10, unit: :case },
+      ordered_at: order.heading.issued,
     },
     OrderLine {
       item: Item { number: 5, code: "GIN", code_type: "" },
       quantity: Quantity { numerator: 3, unit: :bottle },
+      ordered_at: order.heading.issued,
     },
   ]
 }

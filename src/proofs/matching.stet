@@ -24,7 +24,6 @@ spec fn has_reached(ledger: Ledger, round: Int, position: Int) -> Bool {
 // All goods that go before this shipment have had their turn.
 spec fn is_next(ledger: Ledger, shipment: Size) -> Bool {
   shipment < ledger.shipments.size
-    and is_oldest_first(ledger.lines)
     and goods_took_turns(ledger)
     and every from in 0..ledger.shipments.size {
       every to, line in ledger.lines {
@@ -68,16 +67,16 @@ spec fn has_met(ledger: Ledger, shipment: Int, demand: Demand) -> Bool {
 
 spec fn is_in_order(queue: [Size], lines: [Line], demand: Demand) -> Bool {
   every later, at in queue {
-    at < lines.size
-      and is_in(lines[at], demand)
-      and every earlier in 0..later { queue[earlier] <= at }
+    at < lines.size and is_in(lines[at], demand) and every earlier in 0..later {
+      demand.order is not none or lines[queue[earlier]].ordered_at <= lines[at].ordered_at
+    }
   }
 }
 
 // The queues hold just the first `count` lines.
 spec fn holds_first(queues: Map<Demand, Deque<Size>>, lines: [Line], count: Int) -> Bool {
   (every demand, queue in queues {
-    is_in_order(queue.items(), lines, demand) and every at in queue.items() { at < count }
+    every at in queue.items() { at < count and is_in(lines[at], demand) }
   })
     and every at, line in lines {
       every demand: Demand {
