@@ -13,8 +13,15 @@ pub data Heading {
   supplier: Party,
 }
 
+// Tells apart the messages that share a number.
+pub fn Heading.version(self) -> Text {
+  "{@number} of {time.date(@issued)} {time.time_of_day(@issued)}"
+}
+
 // What a LIN says. The code type is EN for an EAN, for instance.
 pub data Item { number: Int, code: Text, code_type: Text }
+
+pub const rff_components = 5  // as many as any EDIFACT directory gives it
 
 // Splits the segments before each one with this tag. The first part is what comes before them all.
 pub fn split_at(segments: [Segment], tag: Str) -> ([Segment], List<[Segment]>) {
@@ -67,6 +74,26 @@ pub fn need_one(owner: Segment, segments: [Segment], tag: Str, qualifier: Str) -
   from segments
 
   find_one(segments, tag, qualifier) else fail owner.problem("it needs {tag}+{qualifier}")
+}
+
+// Finds the first RFF with this qualifier that names a document other than the message's own.
+pub fn other_reference(header: [Segment], qualifier: Str, own_number: Str) -> read Segment? {
+  from header
+  claim if succeeds and result is none {
+    every rff in header {
+      if rff.is_a("RFF", qualifier) { rff.value(0, 1) == "" or rff.value(0, 1) == own_number }
+    }
+  }
+
+  for rff in header {
+    if not rff.is_a("RFF", qualifier) { continue }
+
+    rff.check_size(rff_components)
+    number = rff.value(0, 1)
+    if number != "" and number != own_number { return rff }
+  }
+
+  none
 }
 
 pub fn read_heading(bgm: Segment, header: [Segment]) -> Heading {

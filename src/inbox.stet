@@ -1,19 +1,20 @@
-// Gathers the orders and the notices from all of the files.
+// Gathers the orders, their amendments and the notices from all of the files.
+import ./amendments { Amendment, read_reissue }
 import ./interchange { each_message }
 import ./notices { Notice, read_notice }
-import ./orders { Order, read_order }
+import ./orders { Order, OrderKey, is_original, read_order }
 
 pub type Inbox {
-  // An order's number is only unique for its buyer, so the key is both.
-  pub readonly orders: Map<(Text, Text), Order>,
+  pub readonly orders: Map<OrderKey, Order>,  // the originals
+  pub readonly amendments: Set<Amendment>,
   pub readonly notices: List<Notice>,
 }
 
-pub fn Inbox.new() -> Inbox { Inbox { orders: Map(), notices: [] } }
+pub fn Inbox.new() -> Inbox { Inbox { orders: Map(), amendments: Set(), notices: [] } }
 
 pub fn Inbox.add_file(edit self, file: [u8]) {
   each_message(file, message => match message.header.value(1) {
-    "ORDERS" => {
+    "ORDERS" if is_original(message) => {
       order = read_order(message)
       key = (order.heading.buyer.id, order.heading.number)
       if @orders.get(key) is some(known) and known != order {
@@ -22,6 +23,7 @@ pub fn Inbox.add_file(edit self, file: [u8]) {
 
       @orders[key] = order
     }
+    "ORDERS" => @amendments.put(read_reissue(message))
     "DESADV" => @notices.push(read_notice(message))
     else => fail message.header.problem("the message must be an ORDERS or a DESADV")
   })

@@ -1,7 +1,8 @@
 // Reads DESADV messages, and follows their nested packing groups.
 import ./fields {
-  Heading, Item, before_first, check_action, check_mark, find_one, need_one, read_heading,
-  read_item, read_latest_time, read_line_number, read_quantity, split_at,
+  Heading, Item, before_first, check_action, check_mark, find_one, need_one, other_reference,
+  read_heading, read_item, read_latest_time, read_line_number, read_quantity, rff_components,
+  split_at,
 }
 import ./interchange { Message }
 import ./packing_rules {
@@ -35,8 +36,6 @@ pub fn Notice.lines(self) -> [NoticeLine] {
     :unreadable(problem) => fail problem.inside("notice {@heading.number}")
   }
 }
-
-const rff_components = 5  // as many as any EDIFACT directory gives it
 
 // What the notice says that some goods are for.
 pub type Reference = line(order: Text, number: Int) | orders(List<Text>) | unnamed
@@ -184,14 +183,8 @@ fn check_original(header: [Segment], own_number: Str) {
     }
   }
 
-  for rff in header {
-    if not rff.is_a("RFF", "ACW") { continue }
-
-    rff.check_size(rff_components)
-    number = rff.value(0, 1)
-    if number != "" and number != own_number {
-      fail rff.problem("an original can't replace notice {number}")
-    }
+  if other_reference(header, "ACW", own_number) is some(rff) {
+    fail rff.problem("an original can't replace notice {rff.value(0, 1)}")
   }
 }
 

@@ -10,15 +10,24 @@ import ./segments { Segment }
 pub data Order { route: Route, heading: Heading, lines: List<OrderLine> }
 pub data OrderLine { item: Item, quantity: Quantity, ordered_at: Moment }
 
+// An order's number is only unique for its buyer, so the key is the buyer and the number.
+pub type OrderKey = (Text, Text)
+
+pub fn is_original(message: Message) -> Bool { message.beginning().value(2) is "" | "9" }
+
 pub fn read_order(message: Message) -> Order {
   // There's one line for each LIN, with the quantity that follows it, and none was deleted.
   claim if succeeds { are_lines_in(result.lines, sections_of(message.body, "LIN")) }
 
   bgm = message.beginning()
-  if bgm.value(2) is not "" | "9" { fail bgm.problem("an order's function must be 9 (original)") }
-
   (header, sections) = split_at(message.body, "LIN")
   heading = read_heading(bgm, header)
+  Order { route: message.route, heading, lines: read_order_lines(sections, heading) }
+}
+
+pub fn read_order_lines(sections: [[Segment]], heading: Heading) -> List<OrderLine> {
+  claim if succeeds { are_lines_in(result, sections) }
+
   document = "order {heading.number}"
   var lines = List<OrderLine>(), numbers = Set<Int>()
   for done, section in sections {
@@ -37,7 +46,7 @@ pub fn read_order(message: Message) -> Order {
     lines.push(OrderLine { item, quantity: read_quantity(qty), ordered_at: heading.issued })
   }
 
-  Order { route: message.route, heading, lines }
+  lines
 }
 
 spec fn are_lines_in(lines: [OrderLine], sections: [[Segment]]) -> Bool {

@@ -1,4 +1,5 @@
 import ./fields { Party }
+import ./inbox { Inbox }
 import ./samples { only_message, order_text }
 
 const sample =
@@ -6,7 +7,8 @@ const sample =
 
 // Returns why the sample is refused after one change.
 fn refusal(from: Str, to: Str) -> Text {
-  _ = read_order(only_message(sample.replace(from, to))) catch problem { return problem.message }
+  var inbox = Inbox()
+  inbox.add_file(sample.replace(from, to)) catch problem { return problem.message }
   "accepted"
 }
 
@@ -33,7 +35,8 @@ test "an order with no function is an original" { expect refusal("PO1+9", "PO1")
 
 test "an order with a wrong heading is refused" {
   expect refusal("BGM", "FTX") == "segment 2 (UNH): expected BGM after it"
-  expect refusal("PO1+9", "PO1+5") == "segment 3 (BGM): an order's function must be 9 (original)"
+  expect refusal("PO1+9", "PO1+4")
+    == "segment 3 (BGM): an order's function must be 9 (original) or 5 (replace)"
   expect refusal("PO1", "") == "segment 3 (BGM): it needs a document number"
   expect refusal("DTM+137", "DTM+2") == "segment 3 (BGM): it needs DTM+137"
   expect refusal(":102", ":718")

@@ -2,7 +2,6 @@
 import printf
 import time
 import unicode
-import ./fields { Heading }
 import ./leftovers { Leftover, Reason }
 import ./statement { Orphan, Statement, Superseded }
 import ./statuses { LineStatus, OrderStatus, adds_up }
@@ -102,7 +101,7 @@ fn explanation(reason: Reason) -> Text {
 fn superseded_section(superseded: [Superseded]) -> Text {
   lines = superseded.map(one => {
     verb = if one.is_canceled { "canceled" } else { "replaced" }
-    plain("{version(one.notice)} was {verb} by {version(one.by)}")
+    plain("{one.notice.version()} was {verb} by {one.by.version()}")
   })
 
   "Notices that don't count\n" + lines.join("")
@@ -111,14 +110,10 @@ fn superseded_section(superseded: [Superseded]) -> Text {
 fn orphan_section(orphans: [Orphan]) -> Text {
   lines = orphans.map(one => {
     verb = if one.is_cancellation { "cancels" } else { "replaces" }
-    plain("{version(one.notice)} from {one.notice.supplier.id} {verb} {one.names}")
+    plain("{one.notice.version()} from {one.notice.supplier.id} {verb} {one.names}")
   })
 
   "Corrections with no original\n" + lines.join("")
-}
-
-fn version(heading: Heading) -> Text {
-  "{heading.number} of {time.date(heading.issued)} {time.time_of_day(heading.issued)}"
 }
 
 fn summary(orders: [OrderStatus]) -> Text {

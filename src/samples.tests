@@ -23,14 +23,22 @@ pub fn order_text(number: Str, lines: Str, day: Str = "20270104") -> Text {
   enveloped("ORDERS", "BGM+220+{number}+9'DTM+137:{day}:102'{parties}{lines}UNS+S'")
 }
 
+fn dtm(at: Str) -> Text {
+  format = if at.size == 8 { 102 } else if at.size == 12 { 203 } else { 204 }
+  "DTM+137:{at}:{format}'"
+}
+
+pub fn replacement_text(number: Str, lines: Str, at: Str = "202701050900") -> Text {
+  enveloped("ORDERS", "BGM+220+{number}+5'{dtm(at)}{parties}{lines}UNS+S'")
+}
+
 pub fn notice_text(
   number: Str,
   contents: Str,
   function: Str = "9",
   at: Str = "202701050800",
 ) -> Text {
-  format = if at.size == 8 { 102 } else if at.size == 12 { 203 } else { 204 }
-  enveloped("DESADV", "BGM+351+{number}+{function}'DTM+137:{at}:{format}'{parties}{contents}")
+  enveloped("DESADV", "BGM+351+{number}+{function}'{dtm(at)}{parties}{contents}")
 }
 
 pub fn only_message(text: Str) -> Message {

@@ -1,12 +1,13 @@
 // Compares an inbox's orders with its notices, and says where each order stands.
 import ./conversion { are_lines_of, are_shipments_of }
 import ./fields { Heading }
+import ./history { follow }
 import ./inbox { Inbox }
 import ./ledger { Ledger, Shipment }
 import ./leftovers { Leftover, are_leftovers_of, leftovers }
 import ./matching { all_that_fits_is_credited, goods_took_turns }
 import ./notices { Notice }
-import ./orders { Order }
+import ./orders { Order, OrderKey }
 import ./products { Catalog }
 import ./revisions { Fate }
 import ./statuses { OrderStatus, adds_up, are_statuses_of, lines_are_in_place, statuses }
@@ -33,9 +34,10 @@ pub data Superseded { notice: Heading, by: Heading, is_canceled: Bool }
 pub data Orphan { notice: Heading, names: Text, is_cancellation: Bool }
 
 pub fn reconcile(catalog: Catalog, inbox: Inbox) -> Statement {
-  // The matching gets each line of each order, and of the notices that count, and nothing else.
+  // The matching gets each order's final lines and those of the notices that count, and no others.
   claim if succeeds {
-    are_lines_of(result.ledger.lines, orders_in_turn(inbox), catalog)
+    follow(inbox.orders, inbox.amendments) returns amended
+      and are_lines_of(result.ledger.lines, orders_in_turn(amended), catalog)
   }
 
   claim if succeeds {
@@ -56,7 +58,8 @@ pub fn reconcile(catalog: Catalog, inbox: Inbox) -> Statement {
 
   // The figures for each line are its own, and all that isn't credited is listed.
   claim if succeeds {
-    are_statuses_of(result.orders, orders_in_turn(inbox), result.ledger)
+    follow(inbox.orders, inbox.amendments) returns amended
+      and are_statuses_of(result.orders, orders_in_turn(amended), result.ledger)
   }
 
   claim if succeeds { are_leftovers_of(result.leftovers, result.ledger) }
@@ -66,7 +69,7 @@ pub fn reconcile(catalog: Catalog, inbox: Inbox) -> Statement {
     }
   }
 
-  orders = orders_in_turn(inbox)
+  orders = orders_in_turn(follow(inbox.orders, inbox.amendments))
 
   // Only notices that count are converted, so a replacement can mend a wrong product or quantity.
   fates = revisions.fates(inbox.notices)
@@ -93,25 +96,23 @@ spec fn is_on_live_notice(shipment: Shipment, notices: [Notice], catalog: Catalo
 }
 
 // Returns the orders oldest first, each with its lines by number.
-fn orders_in_turn(inbox: Inbox) -> List<Order> {
-  claim is_permutation(result, inbox.orders.values().map(order => with_sorted_lines(order)))
+fn orders_in_turn(take by_key: Map<OrderKey, Order>) -> List<Order> {
+  claim is_permutation(result, (old by_key).values().map(order => with_sorted_lines(order)))
   claim result.is_sorted_by(order => order.heading.issued)
 
-  var orders = inbox.orders.map((_, order) => with_sorted_lines(order))
+  var orders = List<Order>()
+  for _, order in take by_key { orders.push(with_sorted_lines(order)) }
   orders.sort_by(order => turn(order.heading))
   orders
 }
 
-fn with_sorted_lines(order: Order) -> Order {
-  claim result.route == order.route and result.heading == order.heading
-  claim is_permutation(result.lines, order.lines)
+fn with_sorted_lines(take order: Order) -> Order {
+  claim result.route == (old order).route and result.heading == (old order).heading
+  claim is_permutation(result.lines, (old order).lines)
     and result.lines.is_sorted_by(line => line.item.number)
 
-  Order {
-    route: order.route,
-    heading: order.heading,
-    lines: order.lines.sorted_by(line => line.item.number),
-  }
+  order.lines.sort_by(line => line.item.number)
+  order
 }
 
 // Returns the notices that count, oldest first.
@@ -144,9 +145,10 @@ fn counting_positions(notices: [Notice], fates: [Fate]) -> List<Int> {
   positions
 }
 
-// Notices that don't count are included, so that a cancellation moves the date too.
+// Messages that don't count are included, so that a cancellation moves the date too.
 fn latest_by_buyer(inbox: Inbox) -> Map<Text, Moment> {
   times = inbox.orders.map((_, order) => (order.heading.buyer.id, order.heading.issued))
+    + inbox.amendments.map(amendment => (amendment.heading.buyer.id, amendment.heading.issued))
     + inbox.notices.map(notice => (notice.heading.buyer.id, notice.heading.issued))
   var latest = Map<Text, Moment>()
   for (buyer, issued) in times {

@@ -1,5 +1,5 @@
 import random
-import ./samples { enveloped, notice_text, order_text, statement_for }
+import ./samples { enveloped, notice_text, order_text, replacement_text, statement_for }
 import ./statuses { Delivery }
 
 const order = order_text("PO1", "LIN+2++GIN'QTY+21:2:CS'LIN+1++COLA'QTY+21:1:PF'")
@@ -76,6 +76,12 @@ test "a response is dated by its buyer's latest message, whichever file it's in"
   expect first_date([order_text("PO2", "", "20270109"), order, late]) == "2027-01-09T00:00:00.000Z"
   expect first_date([order, late, notice_text("DN1", "", "5")]) == "2027-01-06T12:34:00.000Z"
   expect first_date([order, notice_text("DN1", "", "1", "20270107")]) == "2027-01-07T00:00:00.000Z"
+}
+
+test "an amendment dates all of its own buyer's responses" {
+  amendment = replacement_text(each("PO1", "PO2"), "", "202701081015")
+  expect first_date([order, amendment]) == "2027-01-08T10:15:00.000Z"
+  expect first_date([order, amendment.replace("SHOP", "BAR")]) == "2027-01-04T00:00:00.000Z"
 }
 
 test "two buyers may use the same order number" {

@@ -1,0 +1,47 @@
+// An order as it stands between two amendments, and what one amendment does to it.
+import ./amendments { Amendment }
+import ./fields { Heading }
+import ./interchange { Route }
+import ./orders { Order, OrderLine }
+
+pub type Draft { route: Route, heading: Heading, lines: Map<Int, OrderLine> = Map() }
+
+pub type Outcome = replaced(is_stand_in: Bool)
+
+pub fn Draft.of(original: Order) -> Draft {
+  Draft {
+    route: original.route,
+    heading: original.heading,
+    lines: Map.of(original.lines, line => (line.item.number, line)),
+  }
+}
+
+pub fn Draft.finished(self) -> Order {
+  Order { route: @route, heading: @heading, lines: @lines.values() }
+}
+
+// `order` is none if there's no original, and nothing has stood in for it yet.
+pub fn apply(edit order: Draft?, amendment: Amendment) -> Outcome {
+  is_stand_in = order is none
+  match amendment.action {
+    :replace(route, lines) => {
+      var draft = order.take() else Draft { route, heading: amendment.heading }
+      draft.replace_lines(lines)
+      order = draft
+      :replaced(is_stand_in)
+    }
+  }
+}
+
+fn Draft.replace_lines(edit self, lines: [OrderLine]) {
+  @lines = Map.of(lines, line => (line.item.number, @dated(line)))
+}
+
+// Returns an amendment's line with the time that it gets in this order.
+fn Draft.dated(self, line: OrderLine) -> OrderLine {
+  if @lines.get(line.item.number) is some(known) and known.item.code == line.item.code {
+    return OrderLine { ..line, ordered_at: known.ordered_at }
+  }
+
+  OrderLine { ..line, ordered_at: max(line.ordered_at, @heading.issued) }
+}

@@ -1,0 +1,72 @@
+import ./samples { notice_text, order_text, replacement_text, statement_for }
+
+const order = order_text("PO1", "LIN+1++COLA'QTY+21:100'LIN+2++GIN'QTY+21:2:CS'")
+const cut = replacement_text("PO1", "LIN+1++COLA'QTY+21:60'", "202701050900")
+
+// Returns each final line's number, product and what's owed, or why the files are refused.
+fn standing(files: [Text]) -> Text {
+  statement = statement_for(files) catch problem { return problem.message }
+  statement.orders
+    .flat_map(status => status.lines.map(line => "{line.item.number} {line.item.code} {line.owed}"))
+    .join(", ")
+}
+
+test "a replacement takes the place of all lines, even if it's dated before the original" {
+  replacement = replacement_text("PO1", "LIN+3++GIN'QTY+21:5'", each("20270101", "20270105"))
+  expect standing(each([order, replacement], [replacement, order, replacement])) == "3 GIN 5"
+}
+
+test "replacements are applied by time" {
+  later = replacement_text("PO1", "LIN+1++COLA'QTY+21:70'", each("20270105090001", "20270106"))
+  expect standing(each([order, cut, later], [later, cut, order])) == "1 COLA 70"
+}
+
+test "an amendment is only for its own buyer's order" {
+  theirs = cut.replace("SHOP", "BAR").replace("21:60", "21:7")
+  expect standing([order, theirs]) == "1 COLA 100, 2 GIN 24, 1 COLA 7"
+  expect standing([order, theirs, cut]) == "1 COLA 60, 1 COLA 7"
+}
+
+test "an order keeps the heading and the addresses of its original, or of its stand-in" {
+  first = each(order, cut)
+  later = replacement_text("PO1", "", "20270106").replace("DEPOT", "OTHER")
+  (before, after) = (statement_for([first]).orders[0], statement_for([later, first]).orders[0])
+  expect after.heading == before.heading and after.route == before.route
+}
+
+test "two replacements that may have one time are refused, whatever comes later" {
+  (at, lines) = each(("202701050900", ""), ("20270105", ""), ("20270105", "LIN+1++COLA'QTY+21:60'"))
+  rival = replacement_text("PO1", lines, at)
+  refusal = standing([order, cut, rival, replacement_text("PO1", "", "20270109")])
+  expect refusal.starts_with("order PO1 from SHOP: PO1 of 2027-01-05 ")
+  expect refusal.ends_with("09:00:00 may have the same time, so neither is the later one")
+}
+
+test "a replacement doesn't settle two different originals" {
+  expect standing([cut, order, order.replace("100", "99")])
+    == "segment 3 (BGM): there's already a different order PO1"
+}
+
+test "only the final lines are checked against the product table, but all have to be readable" {
+  wrong = each("LIN+1++RUM'QTY+21:1'", "LIN+1++COLA'QTY+21:0.5'")
+  expect standing([order_text("PO1", wrong), replacement_text("PO1", wrong, "20270104"), cut])
+    == "1 COLA 60"
+  expect standing([order, replacement_text("PO1", wrong)]).starts_with("order PO1, line 1: ")
+  expect standing([order, replacement_text("PO1", "LIN+1++COLA'", "20270104"), cut])
+    == "segment 7 (LIN): it needs QTY+21"
+}
+
+test "a line keeps its date while its number and product stay" {
+  lines = "LIN+1++COLA:EN'QTY+21:60'LIN+2++COLA'QTY+21:6'LIN+3++GIN'QTY+21:24'"
+  truck = notice_text("DN1", "LIN+1++COLA'QTY+12:99'LIN+2++GIN'QTY+12:99'")
+  expect standing([order, replacement_text("PO1", lines, "20270106"), truck])
+    == "1 COLA 0, 2 COLA 6, 3 GIN 24"
+  expect standing([order, replacement_text("PO1", lines, "20270105235959"), truck])
+    == "1 COLA 0, 2 COLA 0, 3 GIN 0"
+}
+
+test "a line is never older than its order" {
+  early = replacement_text("PO1", "LIN+3++GIN'QTY+21:5'", "20270101")
+  truck = notice_text("DN1", "LIN+1++GIN'QTY+12:5'", at: "20270103")
+  expect standing([order, early, truck]) == "3 GIN 5"
+}
