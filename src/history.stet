@@ -1,20 +1,29 @@
 // Takes each order through its amendments. The order in which they arrived plays no part.
 import ./amendments { Amendment }
-import ./drafts { Draft, apply }
+import ./drafts { Draft, Outcome, apply }
+import ./fields { Heading }
 import ./orders { Order, OrderKey }
 import ./problem { Problem }
 
-// Returns the orders as they finally stand.
-pub fn follow(originals: Map<OrderKey, Order>, amendments: Set<Amendment>) -> Map<OrderKey, Order> {
+pub data History {
+  orders: Map<OrderKey, Order>,  // as they finally stand
+  entries: List<Entry>,
+}
+
+// What became of an amendment to the order with this number.
+pub data Entry { order: Text, amendment: Heading, outcome: Outcome }
+
+pub fn follow(originals: Map<OrderKey, Order>, amendments: Set<Amendment>) -> History {
   turns = in_turn(amendments)
   check_ties(turns)
 
-  var drafts = Map<OrderKey, Draft?>()
+  var drafts = Map<OrderKey, Draft?>(), entries = List<Entry>()
   for amendment in turns {
     key = amendment.order_key()
     edit draft =
       drafts.get_or_insert_by(key, () => originals.get(key).map(order => Draft.of(order)))
-    _ = apply(edit draft, amendment)
+    outcome = apply(edit draft, amendment)
+    entries.push(Entry { order: amendment.order, amendment: amendment.heading, outcome })
   }
 
   var orders = copy originals
@@ -22,7 +31,7 @@ pub fn follow(originals: Map<OrderKey, Order>, amendments: Set<Amendment>) -> Ma
     if draft is some(amended) { orders[key] = amended.finished() }
   }
 
-  orders
+  History { orders, entries }
 }
 
 fn in_turn(amendments: Set<Amendment>) -> List<Amendment> {

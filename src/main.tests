@@ -1,7 +1,7 @@
 // These tests run the real main on a simulated machine.
 import tasks
 import server/scenarios { CommandResult, check_all_or_nothing, read_file, run_command, write_file }
-import ./samples { notice_text, order_text, product_table }
+import ./samples { notice_text, order_text, product_table, replacement_text }
 import ./interchange
 import ./batches { Batch }
 import ./model { Model }
@@ -103,7 +103,8 @@ test "control characters in a message don't reach the terminal" with scenarios {
   with_tool(() => {
     write_file("order", order.replace("PO1", "PO\u{1b}1"))
     write_file("truck", truck.replace("DN1+9", "DN\u{1b}1+{each(9, 5)}"))
-    result = run_command("-o out -p p.csv order truck")
+    write_file("more", replacement_text("PO\u{1b}2", ""))
+    result = run_command("-o out -p p.csv order truck more")
     expect result.exit_code == 0 and not result.stdout.contains("\u{1b}")
   })
 }
@@ -316,4 +317,38 @@ test "a later day's replacement settles a tie and a deleted line, in joined file
     write_file("all", files.join(""))
     expect run_command("-o out -p p.csv all") == CommandResult { stdout: expected }
   })
+}
+
+// Runs the command on these files alone, in both directions.
+fn expect_report(files: [Text], expected: Str) {
+  with_tool(() => {
+    write_file("all", each(files.join(""), files.reversed().join("")))
+    expect run_command("-o out -p p.csv all") == CommandResult { stdout: expected }
+  })
+}
+
+test "each amendment is listed once, by buyer, order and time" with scenarios {
+  expected = """
+    Order PO1 of 2027-01-04 from SHOP: complete
+    Line  Code  Product  Ordered  Shipped  Substituted  Owed  Notices
+
+    Order PO2 of 2027-01-06 from BAR: complete
+    Line  Code  Product  Ordered  Shipped  Substituted  Owed  Notices
+
+    Amendments to orders
+    PO2 from BAR: PO2 of 2027-01-06 00:00:00 replaced it, with no original
+    PO2 from BAR: PO2 of 2027-01-07 00:00:00 replaced it
+    PO1 from SHOP: PO1 of 2027-01-05 09:00:00 replaced it
+
+    2 orders, 0 short, 0 bottles owed
+
+    """
+  files = [
+    order,
+    replacement_text("PO1", ""),
+    replacement_text("PO2", "", "20270107").replace("SHOP", "BAR"),
+    replacement_text("PO2", "", "20270106").replace("SHOP", "BAR"),
+    replacement_text("PO1", ""),
+  ]
+  expect_report(files, expected)
 }

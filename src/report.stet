@@ -2,12 +2,15 @@
 import printf
 import time
 import unicode
+import ./drafts { Outcome }
+import ./history { Entry }
 import ./leftovers { Leftover, Reason }
 import ./statement { Orphan, Statement, Superseded }
 import ./statuses { LineStatus, OrderStatus, adds_up }
 
 pub fn report(statement: Statement) -> Text {
   var sections = statement.orders.map(order => order_section(order))
+  if not statement.amendments.is_empty() { sections.push(amendment_section(statement.amendments)) }
   if not statement.leftovers.is_empty() { sections.push(leftover_section(statement.leftovers)) }
   if not statement.superseded.is_empty() { sections.push(superseded_section(statement.superseded)) }
   if not statement.orphans.is_empty() { sections.push(orphan_section(statement.orphans)) }
@@ -67,6 +70,22 @@ fn line_row(line: LineStatus) -> List<Text> {
     "{line.owed}",
     line.notices().join(" "),
   ]
+}
+
+fn amendment_section(entries: [Entry]) -> Text {
+  lines = entries.map(entry => {
+    heading = entry.amendment
+    plain("{entry.order} from {heading.buyer.id}: {heading.version()} {effect(entry.outcome)}")
+  })
+
+  "Amendments to orders\n" + lines.join("")
+}
+
+fn effect(outcome: Outcome) -> Text {
+  match outcome {
+    :replaced(false) => "replaced it"
+    :replaced(true) => "replaced it, with no original"
+  }
 }
 
 fn leftover_section(leftovers: [Leftover]) -> Text {

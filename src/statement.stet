@@ -1,7 +1,7 @@
 // Compares an inbox's orders with its notices, and says where each order stands.
 import ./conversion { are_lines_of, are_shipments_of }
 import ./fields { Heading }
-import ./history { follow }
+import ./history { Entry, History, follow }
 import ./inbox { Inbox }
 import ./ledger { Ledger, Shipment }
 import ./leftovers { Leftover, are_leftovers_of, leftovers }
@@ -14,6 +14,7 @@ import ./statuses { OrderStatus, adds_up, are_statuses_of, lines_are_in_place, s
 
 pub data Statement {
   orders: List<OrderStatus>,
+  amendments: List<Entry>,
   leftovers: List<Leftover>,
   superseded: List<Superseded>,
   orphans: List<Orphan>,
@@ -37,7 +38,7 @@ pub fn reconcile(catalog: Catalog, inbox: Inbox) -> Statement {
   // The matching gets each order's final lines and those of the notices that count, and no others.
   claim if succeeds {
     follow(inbox.orders, inbox.amendments) returns amended
-      and are_lines_of(result.ledger.lines, orders_in_turn(amended), catalog)
+      and are_lines_of(result.ledger.lines, orders_in_turn(amended.orders), catalog)
   }
 
   claim if succeeds {
@@ -59,7 +60,7 @@ pub fn reconcile(catalog: Catalog, inbox: Inbox) -> Statement {
   // The figures for each line are its own, and all that isn't credited is listed.
   claim if succeeds {
     follow(inbox.orders, inbox.amendments) returns amended
-      and are_statuses_of(result.orders, orders_in_turn(amended), result.ledger)
+      and are_statuses_of(result.orders, orders_in_turn(amended.orders), result.ledger)
   }
 
   claim if succeeds { are_leftovers_of(result.leftovers, result.ledger) }
@@ -69,7 +70,8 @@ pub fn reconcile(catalog: Catalog, inbox: Inbox) -> Statement {
     }
   }
 
-  orders = orders_in_turn(follow(inbox.orders, inbox.amendments))
+  History { orders: by_key, entries } = follow(inbox.orders, inbox.amendments)
+  orders = orders_in_turn(by_key)
 
   // Only notices that count are converted, so a replacement can mend a wrong product or quantity.
   fates = revisions.fates(inbox.notices)
@@ -81,6 +83,7 @@ pub fn reconcile(catalog: Catalog, inbox: Inbox) -> Statement {
   proof lines_are_in_place(orders, ledger, catalog)
   Statement {
     orders: statuses(orders, ledger),
+    amendments: entries,
     leftovers: leftovers(ledger, inbox.orders.keys()),
     superseded: superseded(inbox.notices, fates),
     orphans: orphans(inbox.notices, revisions.without_original(inbox.notices, fates)),
