@@ -4,7 +4,13 @@ import ./fields { Heading }
 import ./interchange { Route }
 import ./orders { Order, OrderLine }
 
-pub type Draft { route: Route, heading: Heading, lines: Map<Int, OrderLine> = Map() }
+pub type Draft {
+  route: Route,
+  heading: Heading,
+  lines: Map<Int, OrderLine> = Map(),
+  // the numbers of all lines that were taken out, even if they came back
+  removed: Set<Int> = Set(),
+}
 
 pub type Outcome = replaced(is_stand_in: Bool)
 
@@ -17,7 +23,8 @@ pub fn Draft.of(original: Order) -> Draft {
 }
 
 pub fn Draft.finished(self) -> Order {
-  Order { route: @route, heading: @heading, lines: @lines.values() }
+  deleted = @removed.keys().filter(number => not @lines.has(number))
+  Order { route: @route, heading: @heading, lines: @lines.values(), deleted }
 }
 
 // `order` is none if there's no original, and nothing has stood in for it yet.
@@ -34,6 +41,7 @@ pub fn apply(edit order: Draft?, amendment: Amendment) -> Outcome {
 }
 
 fn Draft.replace_lines(edit self, lines: [OrderLine]) {
+  @removed.extend(@lines.keys())
   @lines = Map.of(lines, line => (line.item.number, @dated(line)))
 }
 

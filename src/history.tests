@@ -1,3 +1,4 @@
+import ./leftovers { Reason }
 import ./samples { notice_text, order_text, replacement_text, statement_for }
 
 const order = order_text("PO1", "LIN+1++COLA'QTY+21:100'LIN+2++GIN'QTY+21:2:CS'")
@@ -69,4 +70,18 @@ test "a line is never older than its order" {
   early = replacement_text("PO1", "LIN+3++GIN'QTY+21:5'", "20270101")
   truck = notice_text("DN1", "LIN+1++GIN'QTY+12:5'", at: "20270103")
   expect standing([order, early, truck]) == "3 GIN 5"
+}
+
+// Returns why some of 99 bottles of gin for line 2 of PO1 are left over.
+fn reason_on_line_2(files: [Text]) -> Reason {
+  truck = notice_text("DN1", "LIN+1++GIN'QTY+12:99'RFF+ON:PO1:2'")
+  statement_for(files + [truck]).leftovers[0].reason
+}
+
+test "a line that a replacement leaves out is deleted, until it comes back" {
+  expect reason_on_line_2([order, cut]) == :deleted_line("PO1", 2)
+  expect reason_on_line_2([cut]) == :unknown_line("PO1", 2)
+  back = replacement_text("PO1", "LIN+2++GIN'QTY+21:1'", "20270106")
+  expect reason_on_line_2([order, cut, back]) == :surplus
+  expect reason_on_line_2([order, cut, back.replace("GIN", "CRATE")]) == :unknown_line("PO1", 2)
 }

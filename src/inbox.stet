@@ -16,7 +16,7 @@ pub fn Inbox.add_file(edit self, file: [u8]) {
   each_message(file, message => match message.header.value(1) {
     "ORDERS" if is_original(message) => {
       order = read_order(message)
-      key = (order.heading.buyer.id, order.heading.number)
+      key = order.key()
       if @orders.get(key) is some(known) and known != order {
         fail message.beginning().problem("there's already a different order {order.heading.number}")
       }

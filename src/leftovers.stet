@@ -1,6 +1,7 @@
 // Explains the shipped goods that no order line was credited with.
 import time { Date }
 import ./ledger { Ledger, Shipment }
+import ./orders { Order, OrderKey }
 import ./quantity { Count }
 
 pub type Reason =
@@ -9,19 +10,21 @@ pub type Reason =
   | not_ordered
   | unknown_order(Text)
   | unknown_line(order: Text, number: Int)
+  | deleted_line(order: Text, number: Int)
 
 pub data Leftover { shipment: Shipment, count: Count, reason: Reason }
 
 // What the buyers asked for. Each key starts with the buyer.
 data Requests {
-  orders: Set<(Text, Text)>,
+  orders: Set<OrderKey>,
+  deleted_lines: Set<(Text, Text, Int)>,
   drink_lines: Set<(Text, Text, Int)>,
   order_codes: Set<(Text, Text, Text)>,
   first_ordered: Map<(Text, Text), Date>,
 }
 
-// `orders` has each order's buyer and number, since one without lines isn't in the ledger.
-pub fn leftovers(ledger: Ledger, orders: [(Text, Text)]) -> List<Leftover> {
+// The orders are needed too, since the ledger only has their final lines.
+pub fn leftovers(ledger: Ledger, orders: [Order]) -> List<Leftover> {
   claim are_leftovers_of(result, ledger)
 
   requests = Requests.of(ledger, orders)
@@ -49,12 +52,19 @@ spec fn lists_first(found: [Leftover], ledger: Ledger, count: Int) -> Bool {
   }
 }
 
-fn Requests.of(ledger: Ledger, orders: [(Text, Text)]) -> Requests {
+fn Requests.of(ledger: Ledger, orders: [Order]) -> Requests {
   var requests = Requests {
-    orders: Set.of(orders),
+    orders: Set.of(orders.map(order => order.key())),
+    deleted_lines: Set(),
     drink_lines: Set(),
     order_codes: Set(),
     first_ordered: Map(),
+  }
+
+  for order in orders {
+    for number in order.deleted {
+      requests.deleted_lines.add((order.heading.buyer.id, order.heading.number, number))
+    }
   }
 
   for line in ledger.lines {
@@ -77,6 +87,7 @@ fn Requests.reason_for(self, shipment: Shipment) -> Reason {
   was_ordered = match shipment.reference {
     :line(order, number) => {
       if not @orders.has((buyer, order)) { return :unknown_order(order) }
+      if @deleted_lines.has((buyer, order, number)) { return :deleted_line(order, number) }
       if not @drink_lines.has((buyer, order, number)) { return :unknown_line(order, number) }
       true
     }

@@ -1,10 +1,15 @@
 import ./goods { ordered, shipped }
 import ./matching
+import ./orders { read_order }
+import ./samples { only_message, order_text }
+
+fn numbered(number: Str) -> Order { read_order(only_message(order_text(number, ""))) }
 
 fn left_of(shipment: Shipment) -> List<(Int, Reason)> {
   lines = [ordered(10, "COLA", day: 5), ordered(10, "CRATE", number: 2, day: 5)]
   ledger = matching.assign(lines, [shipment])
-  leftovers(ledger, [("SHOP", "A"), ("SHOP", "EMPTY")]).map(one => (Int(one.count), one.reason))
+  known = [Order { ..numbered("A"), deleted: [3] }, numbered("EMPTY")]
+  leftovers(ledger, known).map(one => (Int(one.count), one.reason))
 }
 
 test "goods that are all credited aren't left over" {
@@ -23,4 +28,10 @@ test "each kind of leftover has its reason" {
     == [(3, :unknown_order("B"))]
   expect left_of(shipped(3, "COLA", :orders(["A"]), buyer: "BAR")) == [(3, :unknown_order("A"))]
   expect left_of(shipped(3, "COLA", :line("A", 2))) == [(3, :unknown_line("A", 2))]
+}
+
+test "goods for a deleted line fill no other, and crates keep their reason" {
+  expect left_of(shipped(3, "COLA", :line("A", 3))) == [(3, :deleted_line("A", 3))]
+  expect left_of(shipped(3, "COLA", :line("EMPTY", 3))) == [(3, :unknown_line("EMPTY", 3))]
+  expect left_of(shipped(3, "CRATE", :line("A", 3))) == [(3, :crates)]
 }

@@ -7,11 +7,19 @@ import ./interchange { Message, Route }
 import ./quantity { Quantity }
 import ./segments { Segment }
 
-pub data Order { route: Route, heading: Heading, lines: List<OrderLine> }
+pub data Order {
+  route: Route,
+  heading: Heading,
+  lines: List<OrderLine>,
+  deleted: List<Int> = [],  // the numbers of the lines that it had, and has no longer
+}
+
 pub data OrderLine { item: Item, quantity: Quantity, ordered_at: Moment }
 
 // An order's number is only unique for its buyer, so the key is the buyer and the number.
 pub type OrderKey = (Text, Text)
+
+pub fn Order.key(self) -> OrderKey { (@heading.buyer.id, @heading.number) }
 
 pub fn is_original(message: Message) -> Bool { message.beginning().value(2) is "" | "9" }
 

@@ -114,6 +114,7 @@ fn explanation(reason: Reason) -> Text {
     :not_ordered => "not ordered"
     :unknown_order(order) => "order {order} wasn't found"
     :unknown_line(order, number) => "order {order} has no drink on line {number}"
+    :deleted_line(order, number) => "line {number} of order {order} was deleted"
   }
 }
 

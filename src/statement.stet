@@ -84,7 +84,7 @@ pub fn reconcile(catalog: Catalog, inbox: Inbox) -> Statement {
   Statement {
     orders: statuses(orders, ledger),
     amendments: entries,
-    leftovers: leftovers(ledger, inbox.orders.keys()),
+    leftovers: leftovers(ledger, orders),
     superseded: superseded(inbox.notices, fates),
     orphans: orphans(inbox.notices, revisions.without_original(inbox.notices, fates)),
     latest_by_buyer: latest_by_buyer(inbox),
