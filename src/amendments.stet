@@ -11,15 +11,16 @@ pub data Amendment {
 } where heading.issued <= latest_time
 
 // The route is needed if the amendment stands in for the original.
-pub type Action = replace(Route, List<OrderLine>)
+pub type Action = replace(Route, List<OrderLine>) | cancel(Route)
 
 pub fn Amendment.order_key(self) -> OrderKey { (@heading.buyer.id, @order) }
 
 // Reads an ORDERS that isn't an original.
 pub fn read_reissue(message: Message) -> Amendment {
   bgm = message.beginning()
-  if bgm.value(2) != "5" {
-    fail bgm.problem("an order's function must be 9 (original) or 5 (replace)")
+  function = bgm.value(2)
+  if function is not "5" | "1" {
+    fail bgm.problem("an order's function must be 9 (original), 5 (replace) or 1 (cancel)")
   }
 
   (header, sections) = split_at(message.body, "LIN")
@@ -34,6 +35,10 @@ pub fn read_reissue(message: Message) -> Amendment {
     heading,
     order: heading.number,
     latest_time: read_latest_time(need_one(bgm, header, "DTM", "137")),
-    action: :replace(message.route, read_order_lines(sections, heading)),
+    action: if function == "1" {
+      :cancel(message.route)
+    } else {
+      :replace(message.route, read_order_lines(sections, heading))
+    },
   }
 }

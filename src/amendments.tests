@@ -1,5 +1,5 @@
 import ./inbox { Inbox }
-import ./samples { order_text, replacement_text }
+import ./samples { cancellation_text, order_text, replacement_text }
 
 fn refusal(file: Str) -> Text {
   var inbox = Inbox()
@@ -9,7 +9,8 @@ fn refusal(file: Str) -> Text {
 
 test "an ORDERS that amends can't name another order in its header" {
   rff = "RFF+{each("ON", "ACW")}"
-  sample = replacement_text("PO1", "{rff}:PO1'{rff}:X'LIN+1++GIN'QTY+21:1'{rff}:PO3'")
+  contents = "{rff}:PO1'{rff}:X'LIN+1++GIN'QTY+21:1'{rff}:PO3'"
+  sample = each(replacement_text("PO1", contents), cancellation_text("PO1", contents: contents))
   expect refusal(sample.replace(":X", ":PO2"))
     == "segment 8 (RFF): order PO1 can't replace or cancel order PO2"
   expect refusal(sample.replace(":X", "+PO2")) == `segment 8 (RFF): "PO2" is past its last value`

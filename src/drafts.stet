@@ -9,10 +9,11 @@ pub type Draft {
   heading: Heading,
   lines: Map<Int, OrderLine> = Map(),
   // the numbers of all lines that were taken out, even if they came back
+  is_canceled: Bool = false,
   removed: Set<Int> = Set(),
 }
 
-pub type Outcome = replaced(is_stand_in: Bool)
+pub type Outcome = replaced(is_stand_in: Bool) | canceled(is_stand_in: Bool)
 
 pub fn Draft.of(original: Order) -> Draft {
   Draft {
@@ -24,7 +25,13 @@ pub fn Draft.of(original: Order) -> Draft {
 
 pub fn Draft.finished(self) -> Order {
   deleted = @removed.keys().filter(number => not @lines.has(number))
-  Order { route: @route, heading: @heading, lines: @lines.values(), deleted }
+  Order {
+    route: @route,
+    heading: @heading,
+    lines: @lines.values(),
+    deleted,
+    is_canceled: @is_canceled,
+  }
 }
 
 // `order` is none if there's no original, and nothing has stood in for it yet.
@@ -32,17 +39,23 @@ pub fn apply(edit order: Draft?, amendment: Amendment) -> Outcome {
   is_stand_in = order is none
   match amendment.action {
     :replace(route, lines) => {
-      var draft = order.take() else Draft { route, heading: amendment.heading }
-      draft.replace_lines(lines)
-      order = draft
+      draft = order.take() else Draft { route, heading: amendment.heading }
+      order = draft.reissued(lines, is_canceled: false)
       :replaced(is_stand_in)
+    }
+    :cancel(route) => {
+      draft = order.take() else Draft { route, heading: amendment.heading }
+      order = draft.reissued([], is_canceled: true)
+      :canceled(is_stand_in)
     }
   }
 }
 
-fn Draft.replace_lines(edit self, lines: [OrderLine]) {
+fn Draft.reissued(take self, lines: [OrderLine], is_canceled: Bool) -> Draft {
   @removed.extend(@lines.keys())
   @lines = Map.of(lines, line => (line.item.number, @dated(line)))
+  @is_canceled = is_canceled
+  self
 }
 
 // Returns an amendment's line with the time that it gets in this order.

@@ -1,5 +1,5 @@
 import ./leftovers { Reason }
-import ./samples { notice_text, order_text, replacement_text, statement_for }
+import ./samples { cancellation_text, notice_text, order_text, replacement_text, statement_for }
 
 const order = order_text("PO1", "LIN+1++COLA'QTY+21:100'LIN+2++GIN'QTY+21:2:CS'")
 const cut = replacement_text("PO1", "LIN+1++COLA'QTY+21:60'", "202701050900")
@@ -29,7 +29,7 @@ test "an amendment is only for its own buyer's order" {
 }
 
 test "an order keeps the heading and the addresses of its original, or of its stand-in" {
-  first = each(order, cut)
+  first = each(order, cut, cancellation_text("PO1"))
   later = replacement_text("PO1", "", "20270106").replace("DEPOT", "OTHER")
   (before, after) = (statement_for([first]).orders[0], statement_for([later, first]).orders[0])
   expect after.heading == before.heading and after.route == before.route
@@ -84,4 +84,23 @@ test "a line that a replacement leaves out is deleted, until it comes back" {
   back = replacement_text("PO1", "LIN+2++GIN'QTY+21:1'", "20270106")
   expect reason_on_line_2([order, cut, back]) == :surplus
   expect reason_on_line_2([order, cut, back.replace("GIN", "CRATE")]) == :unknown_line("PO1", 2)
+}
+
+test "a cancellation's lines aren't read, so they can't make two copies differ" {
+  unreadable = cancellation_text("PO1", contents: "LIN+x+2'LIN+1++RUM'QTY+21:-1'")
+  statement = statement_for([unreadable, order, cancellation_text("PO1")])
+  expect statement.orders.map(status => (status.is_canceled, status.lines.size)) == [(true, 0)]
+  expect statement.amendments.size == 1
+}
+
+test "a cancellation ties with a replacement" {
+  expect standing([order, cut, cancellation_text("PO1", each("20270105", "202701050900"))])
+    .ends_with("neither is the later one")
+}
+
+test "a replacement reopens a canceled order, with lines of its own date" {
+  files = [order, cancellation_text("PO1", "20270104"), cut]
+  truck = notice_text("DN1", "LIN+1++COLA'QTY+12:9'", at: "20270104")
+  expect standing(files + [truck]) == "1 COLA 60"
+  expect reason_on_line_2(files) == :deleted_line("PO1", 2)
 }

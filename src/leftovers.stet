@@ -9,6 +9,7 @@ pub type Reason =
   | surplus
   | not_ordered
   | unknown_order(Text)
+  | canceled_order(Text)
   | unknown_line(order: Text, number: Int)
   | deleted_line(order: Text, number: Int)
 
@@ -16,7 +17,7 @@ pub data Leftover { shipment: Shipment, count: Count, reason: Reason }
 
 // What the buyers asked for. Each key starts with the buyer.
 data Requests {
-  orders: Set<OrderKey>,
+  is_canceled: Map<OrderKey, Bool>,  // for each order
   deleted_lines: Set<(Text, Text, Int)>,
   drink_lines: Set<(Text, Text, Int)>,
   order_codes: Set<(Text, Text, Text)>,
@@ -54,7 +55,7 @@ spec fn lists_first(found: [Leftover], ledger: Ledger, count: Int) -> Bool {
 
 fn Requests.of(ledger: Ledger, orders: [Order]) -> Requests {
   var requests = Requests {
-    orders: Set.of(orders.map(order => order.key())),
+    is_canceled: Map.of(orders, order => (order.key(), order.is_canceled)),
     deleted_lines: Set(),
     drink_lines: Set(),
     order_codes: Set(),
@@ -86,14 +87,14 @@ fn Requests.reason_for(self, shipment: Shipment) -> Reason {
   code: Text = shipment.meant_for()
   was_ordered = match shipment.reference {
     :line(order, number) => {
-      if not @orders.has((buyer, order)) { return :unknown_order(order) }
+      if @why_not_open(buyer, order) is some(reason) { return reason }
       if @deleted_lines.has((buyer, order, number)) { return :deleted_line(order, number) }
       if not @drink_lines.has((buyer, order, number)) { return :unknown_line(order, number) }
       true
     }
     :orders(orders) => {
-      if orders.first_where(order => not @orders.has((buyer, order))) is some(order) {
-        return :unknown_order(order)
+      for order in orders {
+        if @why_not_open(buyer, order) is some(reason) { return reason }
       }
 
       orders.any(order => @order_codes.has((buyer, order, code)))
@@ -102,4 +103,9 @@ fn Requests.reason_for(self, shipment: Shipment) -> Reason {
   }
 
   if was_ordered { :surplus } else { :not_ordered }
+}
+
+fn Requests.why_not_open(self, buyer: Str, order: Str) -> Reason? {
+  is_canceled = @is_canceled.get((buyer, order)) else return :unknown_order(order)
+  if is_canceled { :canceled_order(order) } else { none }
 }

@@ -8,7 +8,11 @@ fn numbered(number: Str) -> Order { read_order(only_message(order_text(number, "
 fn left_of(shipment: Shipment) -> List<(Int, Reason)> {
   lines = [ordered(10, "COLA", day: 5), ordered(10, "CRATE", number: 2, day: 5)]
   ledger = matching.assign(lines, [shipment])
-  known = [Order { ..numbered("A"), deleted: [3] }, numbered("EMPTY")]
+  known = [
+    Order { ..numbered("A"), deleted: [3] },
+    numbered("EMPTY"),
+    Order { ..numbered("GONE"), deleted: [1], is_canceled: true },
+  ]
   leftovers(ledger, known).map(one => (Int(one.count), one.reason))
 }
 
@@ -34,4 +38,12 @@ test "goods for a deleted line fill no other, and crates keep their reason" {
   expect left_of(shipped(3, "COLA", :line("A", 3))) == [(3, :deleted_line("A", 3))]
   expect left_of(shipped(3, "COLA", :line("EMPTY", 3))) == [(3, :unknown_line("EMPTY", 3))]
   expect left_of(shipped(3, "CRATE", :line("A", 3))) == [(3, :crates)]
+}
+
+test "the first order that's missing or canceled is the reason for what the open ones don't take" {
+  expect left_of(shipped(3, "COLA", each(:line("GONE", 1), :line("GONE", 9), :orders(["GONE"]))))
+    == [(3, :canceled_order("GONE"))]
+  expect left_of(shipped(12, "COLA", :orders(["GONE", "B", "A"]))) == [(2, :canceled_order("GONE"))]
+  expect left_of(shipped(12, "COLA", :orders(["A", "B", "GONE"]))) == [(2, :unknown_order("B"))]
+  expect left_of(shipped(3, "CRATE", :orders(["GONE"]))) == [(3, :crates)]
 }

@@ -1,7 +1,7 @@
 // These tests run the real main on a simulated machine.
 import tasks
 import server/scenarios { CommandResult, check_all_or_nothing, read_file, run_command, write_file }
-import ./samples { notice_text, order_text, product_table, replacement_text }
+import ./samples { cancellation_text, notice_text, order_text, product_table, replacement_text }
 import ./interchange
 import ./batches { Batch }
 import ./model { Model }
@@ -351,4 +351,20 @@ test "each amendment is listed once, by buyer, order and time" with scenarios {
     replacement_text("PO1", ""),
   ]
   expect_report(files, expected)
+}
+
+test "a canceled order has no table, and is counted in the totals" with scenarios {
+  expected = """
+    Order PO1 of 2027-01-04 from SHOP: canceled
+
+    Order PO2 of 2027-01-05 from SHOP: canceled
+
+    Amendments to orders
+    PO1 from SHOP: PO1 of 2027-01-05 09:00:00 canceled it
+    PO2 from SHOP: PO2 of 2027-01-05 09:00:00 canceled it, with no original
+
+    2 orders, 0 short, 2 canceled, 0 bottles owed
+
+    """
+  expect_report([order, cancellation_text("PO1"), cancellation_text("PO2")], expected)
 }

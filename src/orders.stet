@@ -12,6 +12,7 @@ pub data Order {
   heading: Heading,
   lines: List<OrderLine>,
   deleted: List<Int> = [],  // the numbers of the lines that it had, and has no longer
+  is_canceled: Bool = false,
 }
 
 pub data OrderLine { item: Item, quantity: Quantity, ordered_at: Moment }

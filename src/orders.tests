@@ -36,7 +36,7 @@ test "an order with no function is an original" { expect refusal("PO1+9", "PO1")
 test "an order with a wrong heading is refused" {
   expect refusal("BGM", "FTX") == "segment 2 (UNH): expected BGM after it"
   expect refusal("PO1+9", "PO1+4")
-    == "segment 3 (BGM): an order's function must be 9 (original) or 5 (replace)"
+    == "segment 3 (BGM): an order's function must be 9 (original), 5 (replace) or 1 (cancel)"
   expect refusal("PO1", "") == "segment 3 (BGM): it needs a document number"
   expect refusal("DTM+137", "DTM+2") == "segment 3 (BGM): it needs DTM+137"
   expect refusal(":102", ":718")

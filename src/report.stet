@@ -21,10 +21,18 @@ pub fn report(statement: Statement) -> Text {
 fn order_section(order: OrderStatus) -> Text {
   heading = order.heading
   owed = owed_on(order)
-  standing = if owed == 0 { "complete" } else { "{bottles(owed)} owed" }
+  standing = if order.is_canceled {
+    "canceled"
+  } else if owed == 0 {
+    "complete"
+  } else {
+    "{bottles(owed)} owed"
+  }
+
   var text = plain(
     "Order {heading.number} of {time.date(heading.issued)} from {heading.buyer.id}: {standing}"
   )
+  if order.is_canceled { return text }
 
   var rows: List<List<Text>> = [
     ["Line", "Code", "Product", "Ordered", "Shipped", "Substituted", "Owed", "Notices"],
@@ -85,6 +93,8 @@ fn effect(outcome: Outcome) -> Text {
   match outcome {
     :replaced(false) => "replaced it"
     :replaced(true) => "replaced it, with no original"
+    :canceled(false) => "canceled it"
+    :canceled(true) => "canceled it, with no original"
   }
 }
 
@@ -113,6 +123,7 @@ fn explanation(reason: Reason) -> Text {
     :surplus => "more than was ordered"
     :not_ordered => "not ordered"
     :unknown_order(order) => "order {order} wasn't found"
+    :canceled_order(order) => "order {order} was canceled"
     :unknown_line(order, number) => "order {order} has no drink on line {number}"
     :deleted_line(order, number) => "line {number} of order {order} was deleted"
   }
@@ -139,7 +150,9 @@ fn orphan_section(orphans: [Orphan]) -> Text {
 fn summary(orders: [OrderStatus]) -> Text {
   short = orders.count(order => owed_on(order) > 0)
   owed = orders.sum(order => owed_on(order))
-  "{counted(orders.size, "order")}, {short} short, {bottles(owed)} owed\n"
+  canceled = orders.count(order => order.is_canceled)
+  any_canceled = if canceled == 0 { "" } else { ", {canceled} canceled" }
+  "{counted(orders.size, "order")}, {short} short{any_canceled}, {bottles(owed)} owed\n"
 }
 
 // Enough lines of 15 digits would overflow an Int.

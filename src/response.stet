@@ -30,19 +30,25 @@ pub fn response(order: OrderStatus, as_of: Moment) -> List<u8> {
   body.push(encode("CNT", [["2", "{order.lines.size}"]]))
   contents = body.join([])
 
-  // A receiver drops a reference that it has seen, so the reference follows the contents.
-  reference = codec.hex(sha256.sha256(contents)).upper_ascii()[..14]
-  function = if order.lines.all(line => is_as_ordered(line)) { "29" } else { "4" }
+  // A receiver drops a reference that it has seen, so the reference follows the contents. Those
+  // alone don't tell a canceled order from one with no lines.
+  hashed = concat([contents, if order.is_canceled { "canceled" } else { "" }])
+  reference = codec.hex(sha256.sha256(hashed)).upper_ascii()[..14]
   (from, to) = (address(order.route.recipient), address(order.route.sender))
   concat([
     default_advice,
     encode("UNB", [["UNOC", "3"], from, to, [day[2..], minute], [reference]]),
     encode("UNH", [["1"], ["ORDRSP", "D", "96A", "UN"]]),
-    encode("BGM", [["231"], [reference], [function]]),
+    encode("BGM", [["231"], [reference], [function_for(order)]]),
     contents,
     encode("UNT", [["{body.size + 3}"], ["1"]]),  // UNH, BGM and UNT count too.
     encode("UNZ", [["1"], [reference]]),
   ])
+}
+
+fn function_for(order: OrderStatus) -> Str {
+  if order.is_canceled { return "1" }
+  if order.lines.all(line => is_as_ordered(line)) { "29" } else { "4" }
 }
 
 fn is_as_ordered(line: LineStatus) -> Bool { line.owed == 0 and line.substituted() == 0 }

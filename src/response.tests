@@ -1,6 +1,9 @@
 import ./inbox { Inbox }
 import ./products { Catalog }
-import ./samples { notice_text, only_message, order_text, product_table, statement_for }
+import ./samples {
+  cancellation_text, notice_text, only_message, order_text, product_table, replacement_text,
+  statement_for,
+}
 import ./statement { Statement, reconcile }
 
 const order =
@@ -66,6 +69,27 @@ test "an order is only accepted without amendment if it came in full, as it was 
 test "the reference changes when the response does" {
   expect reference_in(response_to("")) == reference_in(response_to("LIN+1++CRATE'QTY+12:1'"))
   expect reference_in(response_to("")) != reference_in(response_to("LIN+1++COLA'QTY+12:1'"))
+}
+
+test "a canceled order's response has no lines, and isn't mistaken for an emptied order's" {
+  text = first_response(statement_for([order, cancellation_text("PO?+1")]))
+  expect text.replace(reference_in(text), "REF") == """
+    UNA:+.? '
+    UNB+UNOC:3+DEPOT:14+SHOP:14+270105:0900+REF'
+    UNH+1+ORDRSP:D:96A:UN'
+    BGM+231+REF+1'
+    DTM+137:202701050900:203'
+    RFF+ON:PO?+1'
+    NAD+BY+SHOP::9'
+    NAD+SU+DEPOT::9'
+    UNS+S'
+    CNT+2:0'
+    UNT+9+1'
+    UNZ+1+REF'
+
+    """
+  emptied = first_response(statement_for([order, replacement_text("PO?+1", "")]))
+  expect reference_in(text) != reference_in(emptied)
 }
 
 test "each substitute is named once" {

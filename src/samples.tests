@@ -32,6 +32,10 @@ pub fn replacement_text(number: Str, lines: Str, at: Str = "202701050900") -> Te
   enveloped("ORDERS", "BGM+220+{number}+5'{dtm(at)}{parties}{lines}UNS+S'")
 }
 
+pub fn cancellation_text(number: Str, at: Str = "202701050900", contents: Str = "") -> Text {
+  enveloped("ORDERS", "BGM+220+{number}+1'{dtm(at)}{parties}{contents}UNS+S'")
+}
+
 pub fn notice_text(
   number: Str,
   contents: Str,

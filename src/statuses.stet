@@ -7,7 +7,7 @@ import ./orders { Order }
 import ./products { Catalog, Product }
 import ./quantity { Count }
 
-pub data OrderStatus { route: Route, heading: Heading, lines: List<LineStatus> }
+pub data OrderStatus { route: Route, heading: Heading, lines: List<LineStatus>, is_canceled: Bool }
 
 pub data LineStatus {
   item: Item,
@@ -58,7 +58,13 @@ pub fn statuses(orders: [Order], ledger: Ledger) -> List<OrderStatus> {
       )
     }
 
-    found.push(OrderStatus { route: order.route, heading: order.heading, lines })
+    found.push(OrderStatus {
+      route: order.route,
+      heading: order.heading,
+      lines,
+      is_canceled: order.is_canceled,
+    })
+
     start += order.lines.size
   }
 
@@ -142,6 +148,7 @@ spec fn first_line(orders: [Order], order: Int) -> Int {
 spec fn is_status_of(status: OrderStatus, order: Order, ledger: Ledger, start: Int) -> Bool {
   status.route == order.route
     and status.heading == order.heading
+    and status.is_canceled == order.is_canceled
     and status.lines.size == order.lines.size
     and every at, line in status.lines {
       line.item == order.lines[at].item
