@@ -1,7 +1,11 @@
 // Reads the messages that amend an order.
-import ./fields { Heading, need_one, other_reference, read_heading, read_latest_time, split_at }
+import ./fields {
+  Heading, need_one, other_reference, read_heading, read_item, read_item_number, read_latest_time,
+  rff_components, split_at,
+}
 import ./interchange { Message, Route }
-import ./orders { OrderKey, OrderLine, read_order_lines }
+import ./orders { OrderKey, OrderLine, read_order_line, read_order_lines }
+import ./segments { Segment }
 
 pub data Amendment {
   heading: Heading,
@@ -11,7 +15,16 @@ pub data Amendment {
 } where heading.issued <= latest_time
 
 // The route is needed if the amendment stands in for the original.
-pub type Action = replace(Route, List<OrderLine>) | cancel(Route)
+pub type Action = replace(Route, List<OrderLine>) | cancel(Route) | change(List<LineChange>)
+
+pub type LineChange = add(OrderLine) | restate(OrderLine) | delete(number: Int)
+
+pub fn LineChange.number(self) -> Int {
+  match self {
+    :add(line) | :restate(line) => line.item.number
+    :delete(number) => number
+  }
+}
 
 pub fn Amendment.order_key(self) -> OrderKey { (@heading.buyer.id, @order) }
 
@@ -40,5 +53,52 @@ pub fn read_reissue(message: Message) -> Amendment {
     } else {
       :replace(message.route, read_order_lines(sections, heading))
     },
+  }
+}
+
+// Reads an ORDCHG.
+pub fn read_change(message: Message) -> Amendment {
+  bgm = message.beginning()
+  if bgm.value(2) is not "" | "4" | "9" {
+    fail bgm.problem("a change's function must be 4 (change) or 9 (original)")
+  }
+
+  (header, sections) = split_at(message.body, "LIN")
+  heading = read_heading(bgm, header)
+  rff = need_one(bgm, header, "RFF", "ON")
+  rff.check_size(rff_components)
+  Amendment {
+    heading,
+    order: rff.required("an order number", 0, 1),
+    latest_time: read_latest_time(need_one(bgm, header, "DTM", "137")),
+    action: :change(read_line_changes(sections, heading)),
+  }
+}
+
+fn read_line_changes(sections: [[Segment]], heading: Heading) -> List<LineChange> {
+  document = "change {heading.number}"
+  var changes = List<LineChange>(), numbers = Set<Int>()
+  for section in sections {
+    change = read_line_change(section, heading.issued, document) else continue
+    if numbers.has(change.number()) {
+      fail section[0].problem("the change already acts on line {change.number()}")
+    }
+
+    numbers.add(change.number())
+    changes.push(change)
+  }
+
+  changes
+}
+
+// Returns none for a line that's marked as unchanged.
+fn read_line_change(section: [Segment], issued: Moment, document: Str) -> LineChange? {
+  lin = section[0]
+  match lin.value(1) {
+    "1" => :add(read_order_line(read_item(lin), section, issued, document))
+    "2" => :delete(read_item_number(lin))
+    "3" => :restate(read_order_line(read_item(lin), section, issued, document))
+    "4" => none
+    else => fail lin.problem("its action must be 1 (add), 2 (delete), 3 (restate) or 4 (no change)")
   }
 }

@@ -1,5 +1,5 @@
 import ./inbox { Inbox }
-import ./samples { cancellation_text, order_text, replacement_text }
+import ./samples { cancellation_text, change_text, order_text, replacement_text }
 
 fn refusal(file: Str) -> Text {
   var inbox = Inbox()
@@ -23,4 +23,37 @@ test "a replacement's lines are read as an original's are" {
   as_original = refusal("UNA:+,? '{order_text("PO1", wrong)}")
   expect as_original != "accepted"
   expect refusal("UNA:+,? '{replacement_text("PO1", wrong)}") == as_original
+}
+
+const change = change_text("CH1", "LIN+1+3+COLA'QTY+21:10:CS'LIN+2+2'LIN+3+4'LIN+4+1+GIN'QTY+21:5'")
+
+fn change_refusal(from: Str, to: Str) -> Text { refusal("UNA:+,? '" + change.replace(from, to)) }
+
+test "a change has function 4, 9 or none, and names one order in its header" {
+  expect change_refusal("CH1+4", each("CH1+4", "CH1+9", "CH1")) == "accepted"
+  expect change_refusal("CH1+4", each("CH1+1", "CH1+5"))
+    == "segment 3 (BGM): a change's function must be 4 (change) or 9 (original)"
+  expect refusal(change.replace("RFF+ON", "RFF+ACW").replace("LIN+3+4", "RFF+ON:PO1"))
+    == "segment 3 (BGM): it needs RFF+ON"
+  expect refusal(change_text("CH1", "RFF+ON:PO2'")) == "segment 8 (RFF): RFF+ON is given twice"
+  expect change_refusal(":PO1", "") == "segment 5 (RFF): it needs an order number"
+  expect change_refusal(":PO1", ":PO+1") == `segment 5 (RFF): "1" is past its last value`
+}
+
+test "a change with a wrong line is refused" {
+  expect change_refusal("LIN+2+2", each("LIN+2", "LIN+2+5", "LIN+2+02"))
+    == "segment 10 (LIN): its action must be 1 (add), 2 (delete), 3 (restate) or 4 (no change)"
+  expect change_refusal("LIN+2", "LIN+01") == "segment 10 (LIN): the change already acts on line 1"
+  expect change_refusal("LIN+4", "LIN+2") == "segment 12 (LIN): the change already acts on line 2"
+  expect change_refusal("LIN+2", "LIN+")
+    == "segment 10 (LIN): the line number must be a whole number"
+  expect change_refusal("LIN+2+2", "LIN+2+2++1:1") == "segment 10 (LIN): sub-lines aren't supported"
+  expect change_refusal("COLA", "") == "segment 8 (LIN): it needs a product code"
+  expect change_refusal("21:5", "12:5") == "segment 12 (LIN): it needs QTY+21"
+  expect change_refusal("21:5", "21:5.000")
+    .starts_with(`change CH1: segment 13 (QTY): "5.000" could`)
+}
+
+test "a deletion is only read for its number, and an unchanged line isn't read" {
+  expect change_refusal("LIN+3+4", each("QTY+21:-1:LTR", "LIN+1+4", "LIN+x+4+RUM+1")) == "accepted"
 }

@@ -1,5 +1,5 @@
 // An order as it stands between two amendments, and what one amendment does to it.
-import ./amendments { Amendment }
+import ./amendments { Amendment, LineChange }
 import ./fields { Heading }
 import ./interchange { Route }
 import ./orders { Order, OrderLine }
@@ -13,7 +13,14 @@ pub type Draft {
   removed: Set<Int> = Set(),
 }
 
-pub type Outcome = replaced(is_stand_in: Bool) | canceled(is_stand_in: Bool)
+pub type Outcome =
+  | replaced(is_stand_in: Bool)
+  | canceled(is_stand_in: Bool)
+  | changed
+  | skipped(Misfit)
+
+// Why a change doesn't fit.
+pub type Misfit = no_order | canceled_order | no_line(Int) | line_exists(Int)
 
 pub fn Draft.of(original: Order) -> Draft {
   Draft {
@@ -48,6 +55,10 @@ pub fn apply(edit order: Draft?, amendment: Amendment) -> Outcome {
       order = draft.reissued([], is_canceled: true)
       :canceled(is_stand_in)
     }
+    :change(changes) => {
+      edit draft = order else return :skipped(:no_order)
+      draft.change(changes)
+    }
   }
 }
 
@@ -56,6 +67,37 @@ fn Draft.reissued(take self, lines: [OrderLine], is_canceled: Bool) -> Draft {
   @lines = Map.of(lines, line => (line.item.number, @dated(line)))
   @is_canceled = is_canceled
   self
+}
+
+fn Draft.change(edit self, changes: [LineChange]) -> Outcome {
+  if @misfit(changes) is some(reason) { return :skipped(reason) }
+
+  for change in changes {
+    match change {
+      :add(line) | :restate(line) => @lines[line.item.number] = @dated(line)
+      :delete(number) => {
+        @lines.swap_remove(number)
+        @removed.add(number)
+      }
+    }
+  }
+
+  :changed
+}
+
+// No two of the changes are to one line, so all can be checked before any is made.
+fn Draft.misfit(self, changes: [LineChange]) -> Misfit? {
+  if @is_canceled { return :canceled_order }
+
+  for change in changes {
+    number = change.number()
+    match change {
+      :add(_) => if @lines.has(number) { return :line_exists(number) }
+      :restate(_) | :delete(_) => if not @lines.has(number) { return :no_line(number) }
+    }
+  }
+
+  none
 }
 
 // Returns an amendment's line with the time that it gets in this order.

@@ -137,14 +137,18 @@ pub fn check_action(lin: Segment) {
   if lin.value(1) == "2" { fail lin.problem("the line is marked as deleted") }
 }
 
-pub fn read_item(lin: Segment) -> Item {
+pub fn read_item_number(lin: Segment) -> Int {
   // A sub-line lists goods that its main line has already counted.
   if not (lin.value(3).is_empty() and lin.value(3, 1).is_empty()) {
     fail lin.problem("sub-lines aren't supported")
   }
 
+  read_line_number(lin, lin.value(0))
+}
+
+pub fn read_item(lin: Segment) -> Item {
   Item {
-    number: read_line_number(lin, lin.value(0)),
+    number: read_item_number(lin),
     code: lin.required("a product code", 2),
     code_type: lin.text(2, 1),
   }

@@ -1,5 +1,7 @@
 import ./leftovers { Reason }
-import ./samples { cancellation_text, notice_text, order_text, replacement_text, statement_for }
+import ./samples {
+  cancellation_text, change_text, notice_text, order_text, replacement_text, statement_for,
+}
 
 const order = order_text("PO1", "LIN+1++COLA'QTY+21:100'LIN+2++GIN'QTY+21:2:CS'")
 const cut = replacement_text("PO1", "LIN+1++COLA'QTY+21:60'", "202701050900")
@@ -103,4 +105,49 @@ test "a replacement reopens a canceled order, with lines of its own date" {
   truck = notice_text("DN1", "LIN+1++COLA'QTY+12:9'", at: "20270104")
   expect standing(files + [truck]) == "1 COLA 60"
   expect reason_on_line_2(files) == :deleted_line("PO1", 2)
+}
+
+fn outcomes(files: [Text]) -> List<Outcome> {
+  statement_for(files).amendments.map(entry => entry.outcome)
+}
+
+test "a change adds, restates and deletes lines, and leaves the others" {
+  change = change_text("CH1", "LIN+0+1+GIN'QTY+21:1:CS'LIN+1+3+COLA'QTY+21:10:CS'LIN+2+4'")
+  expect standing([change, order, change]) == "0 GIN 12, 1 COLA 60, 2 GIN 24"
+  expect outcomes([change, order, change]) == [:changed]
+
+  deletion = change_text("CH1", "LIN+2+2+COLA'", "20270106")
+  expect standing([deletion, order, change]) == "0 GIN 12, 1 COLA 60"
+  expect reason_on_line_2([order, deletion]) == :deleted_line("PO1", 2)
+}
+
+test "a change is skipped whole, for its first line that doesn't fit" {
+  (misfit, reason) = each(
+    ("LIN+7+2'", Outcome.skipped(:no_line(7))),
+    ("LIN+7+3+RUM'QTY+21:1'", Outcome.skipped(:no_line(7))),
+    ("LIN+1+1+COLA'QTY+21:1'", Outcome.skipped(:line_exists(1))),
+  )
+  files = [cut, change_text("CH1", "LIN+2+1+GIN'QTY+21:1'{misfit}LIN+0+2'", "20270106")]
+  expect outcomes(files)[1] == reason
+  expect standing(files) == "1 COLA 60"
+  expect reason_on_line_2(files) == :unknown_line("PO1", 2)
+}
+
+test "a change needs an open order" {
+  change = change_text("CH1", "LIN+1+2'", "20270103")
+  expect outcomes([order, change]) == [:changed]
+  expect outcomes([order, change.replace("SHOP", "BAR")]) == [:skipped(:no_order)]
+  expect outcomes([cut, change]) == [:skipped(:no_order), :replaced(true)]
+  expect outcomes([order, change, cancellation_text("PO1", "20270102"), cut])
+    == [:canceled(false), :skipped(:canceled_order), :replaced(false)]
+}
+
+test "a restated line keeps its date, unless its product changed or it was deleted in between" {
+  truck = notice_text("DN1", "LIN+1++COLA'QTY+12:60'", at: "20270104")
+  (first, action, owed) = each(("3+COLA'QTY+21:0", 3, 0), ("3+GIN'QTY+21:1", 3, 60), ("2", 1, 60))
+  changes = [
+    change_text("CH1", "LIN+1+{first}'"),
+    change_text("CH2", "LIN+1+{action}+COLA'QTY+21:60'", "20270106"),
+  ]
+  expect standing([order, truck] + changes) == "1 COLA {owed}, 2 GIN 24"
 }

@@ -1,5 +1,5 @@
 // Gathers the orders, their amendments and the notices from all of the files.
-import ./amendments { Amendment, read_reissue }
+import ./amendments { Amendment, read_change, read_reissue }
 import ./interchange { each_message }
 import ./notices { Notice, read_notice }
 import ./orders { Order, OrderKey, is_original, read_order }
@@ -24,7 +24,8 @@ pub fn Inbox.add_file(edit self, file: [u8]) {
       @orders[key] = order
     }
     "ORDERS" => @amendments.put(read_reissue(message))
+    "ORDCHG" => @amendments.put(read_change(message))
     "DESADV" => @notices.push(read_notice(message))
-    else => fail message.header.problem("the message must be an ORDERS or a DESADV")
+    else => fail message.header.problem("the message must be an ORDERS, an ORDCHG or a DESADV")
   })
 }

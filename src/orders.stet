@@ -50,12 +50,22 @@ pub fn read_order_lines(sections: [[Segment]], heading: Heading) -> List<OrderLi
     }
 
     numbers.add(item.number)
-    qty = need_one(lin, section, "QTY", "21")
-    check_mark(qty) catch problem { fail problem.inside(document) }
-    lines.push(OrderLine { item, quantity: read_quantity(qty), ordered_at: heading.issued })
+    lines.push(read_order_line(item, section, heading.issued, document))
   }
 
   lines
+}
+
+// `item` is what the section's LIN says.
+pub fn read_order_line(
+  take item: Item,
+  section: [Segment],
+  ordered_at: Moment,
+  document: Str,
+) -> OrderLine {
+  qty = need_one(section[0], section, "QTY", "21")
+  check_mark(qty) catch problem { fail problem.inside(document) }
+  OrderLine { item, quantity: read_quantity(qty), ordered_at }
 }
 
 spec fn are_lines_in(lines: [OrderLine], sections: [[Segment]]) -> Bool {

@@ -95,6 +95,11 @@ fn effect(outcome: Outcome) -> Text {
     :replaced(true) => "replaced it, with no original"
     :canceled(false) => "canceled it"
     :canceled(true) => "canceled it, with no original"
+    :changed => "changed it"
+    :skipped(:no_order) => "wasn't applied: no such order"
+    :skipped(:canceled_order) => "wasn't applied: the order is canceled"
+    :skipped(:no_line(number)) => "wasn't applied: no line {number}"
+    :skipped(:line_exists(number)) => "wasn't applied: line {number} already exists"
   }
 }
 

@@ -36,6 +36,10 @@ pub fn cancellation_text(number: Str, at: Str = "202701050900", contents: Str = 
   enveloped("ORDERS", "BGM+220+{number}+1'{dtm(at)}{parties}{contents}UNS+S'")
 }
 
+pub fn change_text(number: Str, lines: Str, at: Str = "202701050900", order: Str = "PO1") -> Text {
+  enveloped("ORDCHG", "BGM+230+{number}+4'{dtm(at)}RFF+ON:{order}'{parties}{lines}UNS+S'")
+}
+
 pub fn notice_text(
   number: Str,
   contents: Str,

@@ -1,5 +1,8 @@
 import random
-import ./samples { enveloped, notice_text, order_text, replacement_text, statement_for }
+import ./samples {
+  cancellation_text, change_text, enveloped, notice_text, order_text, replacement_text,
+  statement_for,
+}
 import ./statuses { Delivery }
 
 const order = order_text("PO1", "LIN+2++GIN'QTY+21:2:CS'LIN+1++COLA'QTY+21:1:PF'")
@@ -78,8 +81,13 @@ test "a response is dated by its buyer's latest message, whichever file it's in"
   expect first_date([order, notice_text("DN1", "", "1", "20270107")]) == "2027-01-07T00:00:00.000Z"
 }
 
-test "an amendment dates all of its own buyer's responses" {
-  amendment = replacement_text(each("PO1", "PO2"), "", "202701081015")
+test "an amendment dates all of its own buyer's responses, whether or not it's applied" {
+  (number, at) = (each("PO1", "PO2"), "202701081015")
+  amendment = each(
+    replacement_text(number, "", at),
+    cancellation_text(number, at),
+    change_text("CH1", "LIN+1+2'", at, number),
+  )
   expect first_date([order, amendment]) == "2027-01-08T10:15:00.000Z"
   expect first_date([order, amendment.replace("SHOP", "BAR")]) == "2027-01-04T00:00:00.000Z"
 }
@@ -106,7 +114,7 @@ test "what can't be reconciled is refused, with its place" {
     each(order.replace("2:CS", "3:CS"), order.replace("20270104", "20270105")),
   ]) == "segment 3 (BGM): there's already a different order PO1"
   expect refusal([enveloped("INVOIC", "")])
-    == "segment 2 (UNH): the message must be an ORDERS or a DESADV"
+    == "segment 2 (UNH): the message must be an ORDERS, an ORDCHG or a DESADV"
 }
 
 test "a unit or a reference that runs past its place is refused" {
