@@ -3,7 +3,7 @@ import ./amendments { Amendment }
 import ./drafts { Draft, Outcome, apply }
 import ./fields { Heading }
 import ./orders { Order, OrderKey }
-import ./problem { Problem }
+import ./ties { check_ties }
 
 pub data History {
   orders: Map<OrderKey, Order>,  // as they finally stand
@@ -36,18 +36,18 @@ pub fn follow(originals: Map<OrderKey, Order>, amendments: Set<Amendment>) -> Hi
 
 fn in_turn(amendments: Set<Amendment>) -> List<Amendment> {
   var turns = amendments.keys()
-  turns.sort_by(one => (one.heading.buyer.id[..], one.order[..], one.heading.issued))
+  turns.sort_by(amendment => turn(amendment))
   turns
 }
 
-fn check_ties(turns: [Amendment]) {
-  for at in 1..turns.size {
-    (earlier, later) = (turns[at - 1], turns[at])
-    if earlier.order_key() == later.order_key() and later.heading.issued <= earlier.latest_time {
-      both = "{earlier.heading.version()} and {later.heading.version()}"
-      fail Problem { message: "{both} may have the same time, so neither is the later one" }.inside(
-        "order {later.order} from {later.heading.buyer.id}"
-      )
-    }
+// Two changes may share a number and a time, but then they can't share a line.
+fn turn(amendment: Amendment) -> (Str, Str, Moment, Str, List<Int>) {
+  heading = amendment.heading
+  first_line: List<Int> = if amendment.action is :change([first, ..]) {
+    [first.number()]
+  } else {
+    []
   }
+
+  (heading.buyer.id, amendment.order, heading.issued, heading.number, first_line)
 }
