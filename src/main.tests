@@ -1,7 +1,9 @@
 // These tests run the real main on a simulated machine.
 import tasks
 import server/scenarios { CommandResult, check_all_or_nothing, read_file, run_command, write_file }
-import ./samples { cancellation_text, notice_text, order_text, product_table, replacement_text }
+import ./samples {
+  cancellation_text, change_text, notice_text, order_text, product_table, replacement_text,
+}
 import ./interchange
 import ./batches { Batch }
 import ./model { Model }
@@ -367,4 +369,22 @@ test "a canceled order has no table, and is counted in the totals" with scenario
 
     """
   expect_report([order, cancellation_text("PO1"), cancellation_text("PO2")], expected)
+}
+
+test "two changes to a line that may have one time are refused, despite a later replacement"
+    with scenarios {
+  expect_refusal(
+    change_text("CH1", "LIN+1+3+COLA:EN'QTY+21:80'")
+      + change_text("CH2", "LIN+1+3+COLA:EN'QTY+21:60'", "20270105")
+      + replacement_text("PO1", "LIN+1++COLA:EN'QTY+21:40'", "202701060900"),
+    "order PO1 from SHOP: CH2 of 2027-01-05 00:00:00 and CH1 of 2027-01-05 09:00:00"
+      + " may have the same time, so neither is the later one",
+  )
+}
+
+test "a replacement with a new number is refused" with scenarios {
+  expect_refusal(
+    replacement_text("PO2", "RFF+ON:PO1'LIN+1++COLA:EN'QTY+21:60'"),
+    "more: segment 7 (RFF): order PO2 can't replace or cancel order PO1",
+  )
 }

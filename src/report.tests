@@ -1,0 +1,246 @@
+// Whole reports of runs with amendments, as the owner gave them.
+import ./inbox { Inbox }
+import ./products { Catalog }
+import ./samples { cancellation_text, change_text, notice_text, replacement_text }
+import ./statement { reconcile }
+
+const product_table = """
+  code,name,kind,bottles_per_case,cases_per_pallet
+  COLA,Cola 2 L,drink,6,4
+  GUA,Guaraná 2 L,drink,6,5
+  PIL,Pilsen 600 ml,drink,24,2
+  AGUA,Água 500 ml,drink,12,
+  ENG,Engradado,crate,,10
+  """
+
+fn original_text(number: Str, lines: Str, at: Str) -> Text {
+  replacement_text(number, lines, at).replace("{number}+5'", "{number}+9'")
+}
+
+fn report_for(files: [Text]) -> Text {
+  var inbox = Inbox()
+  for file in files {
+    inbox.add_file(file.replace("SHOP", "B1").replace("DEPOT", "S1"))
+  }
+
+  report(reconcile(Catalog.parse(product_table), inbox))
+}
+
+test "a change that's sent twice cuts, deletes and adds lines" {
+  files = [
+    change_text(
+      "CH1",
+      "LIN+1+3+COLA:EN'QTY+21:10:CS'LIN+2+2'LIN+3+4'LIN+4+1+GUA:EN'QTY+21:1:PF'",
+      "202701050900",
+      "PO1",
+    ),
+    original_text(
+      "PO1",
+      "LIN+1++COLA:EN'QTY+21:100'LIN+2++PIL:EN'QTY+21:2:CS'LIN+3++AGUA:EN'QTY+21:24'",
+      "202701040800",
+    ),
+    change_text(
+      "CH1",
+      "LIN+1+3+COLA:EN'QTY+21:10:CS'LIN+2+2'LIN+3+4'LIN+4+1+GUA:EN'QTY+21:1:PF'",
+      "202701050900",
+      "PO1",
+    ),
+    notice_text(
+      "DN1",
+      "LIN+1++COLA:EN'QTY+12:12:CS'RFF+ON:PO1'LIN+2++PIL:EN'QTY+12:1:CS'RFF+ON:PO1:2'"
+        + "LIN+3++GUA:EN'QTY+12:12'RFF+ON:PO1'LIN+4++AGUA:EN'QTY+12:6'RFF+ON:PO1:9'",
+      "9",
+      "202701050800",
+    ),
+  ]
+  expect report_for(files) == """
+    Order PO1 of 2027-01-04 from B1: 42 bottles owed
+    Line  Code  Product      Ordered  Shipped  Substituted  Owed  Notices
+       1  COLA  Cola 2 L          60       60            0     0  DN1
+       3  AGUA  Água 500 ml       24        0            0    24
+       4  GUA   Guaraná 2 L       30       12            0    18  DN1
+
+    Amendments to orders
+    PO1 from B1: CH1 of 2027-01-05 09:00:00 changed it
+
+    Shipped but not credited
+    Buyer  Notice  Line  Code  Product        Count  Reason
+    B1     DN1        1  COLA  Cola 2 L          12  more than was ordered
+    B1     DN1        2  PIL   Pilsen 600 ml     24  line 2 of order PO1 was deleted
+    B1     DN1        4  AGUA  Água 500 ml        6  order PO1 has no drink on line 9
+
+    1 order, 1 short, 42 bottles owed
+
+    """
+}
+
+test "goods pass over a canceled order" {
+  files = [
+    cancellation_text("PO1", "202701040700", "LIN+1++NOPE:EN'QTY+21:1'"),
+    original_text("PO1", "LIN+1++COLA:EN'QTY+21:100'", "202701040800"),
+    original_text("PO2", "LIN+1++COLA:EN'QTY+21:100'LIN+2++PIL:EN'QTY+21:24'", "202701041000"),
+    notice_text(
+      "DN1",
+      "LIN+1++COLA:EN'QTY+12:60'LIN+2++COLA:EN'QTY+12:30'RFF+ON:PO1:1'"
+        + "LIN+3++PIL:EN'QTY+12:30'RFF+ON:PO1'RFF+ON:PO2'LIN+4++ENG:EN'QTY+12:2'RFF+ON:PO1'",
+      "9",
+      "202701050800",
+    ),
+    change_text("CH1", "LIN+2+1+COLA:EN'QTY+21:6'", "202701060900", "PO1"),
+  ]
+  expect report_for(files) == """
+    Order PO1 of 2027-01-04 from B1: canceled
+
+    Order PO2 of 2027-01-04 from B1: 40 bottles owed
+    Line  Code  Product        Ordered  Shipped  Substituted  Owed  Notices
+       1  COLA  Cola 2 L           100       60            0    40  DN1
+       2  PIL   Pilsen 600 ml       24       24            0     0  DN1
+
+    Amendments to orders
+    PO1 from B1: PO1 of 2027-01-04 07:00:00 canceled it
+    PO1 from B1: CH1 of 2027-01-06 09:00:00 wasn't applied: the order is canceled
+
+    Shipped but not credited
+    Buyer  Notice  Line  Code  Product        Count  Reason
+    B1     DN1        2  COLA  Cola 2 L          30  order PO1 was canceled
+    B1     DN1        3  PIL   Pilsen 600 ml      6  order PO1 was canceled
+    B1     DN1        4  ENG   Engradado          2  returnable crates
+
+    2 orders, 1 short, 1 canceled, 40 bottles owed
+
+    """
+}
+
+test "changes that don't fit are skipped, each with its reason" {
+  files = [
+    change_text(
+      "CH3",
+      "LIN+2+1+PIL:EN'QTY+21:24'LIN+1+1+GUA:EN'QTY+21:6'LIN+8+2'",
+      "202701051100",
+      "PO1",
+    ),
+    original_text("PO1", "LIN+1++COLA:EN'QTY+21:100'", "202701040800"),
+    change_text("CH2", "LIN+1+3+COLA:EN'QTY+21:10'LIN+7+2'", "202701051000", "PO1"),
+    change_text("CH1", "LIN+1+3+COLA:EN'QTY+21:80'", "202701050900", "PO1"),
+    change_text("CH1", "LIN+1+2'", "202701050800", "PO1").replace("SHOP", "B2"),
+    notice_text("DN1", "LIN+1++COLA:EN'QTY+12:60'RFF+ON:PO1'", "9", "202701050800"),
+  ]
+  expect report_for(files) == """
+    Order PO1 of 2027-01-04 from B1: 20 bottles owed
+    Line  Code  Product   Ordered  Shipped  Substituted  Owed  Notices
+       1  COLA  Cola 2 L       80       60            0    20  DN1
+
+    Amendments to orders
+    PO1 from B1: CH1 of 2027-01-05 09:00:00 changed it
+    PO1 from B1: CH2 of 2027-01-05 10:00:00 wasn't applied: no line 7
+    PO1 from B1: CH3 of 2027-01-05 11:00:00 wasn't applied: line 1 already exists
+    PO1 from B2: CH1 of 2027-01-05 08:00:00 wasn't applied: no such order
+
+    1 order, 1 short, 20 bottles owed
+
+    """
+}
+
+test "goods that name nothing go by the lines' dates" {
+  files = [
+    original_text("PO1", "LIN+1++COLA:EN'QTY+21:50'LIN+2++GUA:EN'QTY+21:48'", "202701030800"),
+    original_text("PO2", "LIN+1++COLA:EN'QTY+21:50'LIN+2++PIL:EN'QTY+21:24'", "202701040800"),
+    replacement_text(
+      "PO1",
+      "LIN+1++COLA:EN'QTY+21:40'LIN+2++PIL:EN'QTY+21:48'LIN+3++AGUA:EN'QTY+21:12'",
+      "202701060900",
+    ),
+    change_text("CH1", "LIN+3+1+AGUA:EN'QTY+21:12'", "202701060800", "PO2"),
+    notice_text("DN1", "LIN+1++COLA:EN'QTY+12:60'LIN+2++PIL:EN'QTY+12:30'", "9", "202701050800"),
+    notice_text("DN2", "LIN+1++PIL:EN'QTY+12:10'LIN+2++AGUA:EN'QTY+12:18'", "9", "202701060700"),
+  ]
+  expect report_for(files) == """
+    Order PO1 of 2027-01-03 from B1: 44 bottles owed
+    Line  Code  Product        Ordered  Shipped  Substituted  Owed  Notices
+       1  COLA  Cola 2 L            40       40            0     0  DN1
+       2  PIL   Pilsen 600 ml       48       10            0    38  DN2
+       3  AGUA  Água 500 ml         12        6            0     6  DN2
+
+    Order PO2 of 2027-01-04 from B1: 30 bottles owed
+    Line  Code  Product        Ordered  Shipped  Substituted  Owed  Notices
+       1  COLA  Cola 2 L            50       20            0    30  DN1
+       2  PIL   Pilsen 600 ml       24       24            0     0  DN1
+       3  AGUA  Água 500 ml         12       12            0     0  DN2
+
+    Amendments to orders
+    PO1 from B1: PO1 of 2027-01-06 09:00:00 replaced it
+    PO2 from B1: CH1 of 2027-01-06 08:00:00 changed it
+
+    Shipped but not credited
+    Buyer  Notice  Line  Code  Product        Count  Reason
+    B1     DN1        2  PIL   Pilsen 600 ml      6  more than was ordered
+
+    2 orders, 2 short, 74 bottles owed
+
+    """
+}
+
+test "an order is reopened, and another has no original" {
+  files = [
+    replacement_text("PO1", "LIN+1++GUA:EN'QTY+21:30'", "202701060900"),
+    original_text("PO1", "LIN+1++COLA:EN'QTY+21:100'LIN+2++NOPE:EN'QTY+21:5'", "202701040800"),
+    cancellation_text("PO1", "202701050900"),
+    replacement_text("PO2", "LIN+1++COLA:EN'QTY+21:12'", "202701050900"),
+    cancellation_text("PO2", "202701060900"),
+    change_text("CH1", "LIN+1+2'", "202701050800", "PO2"),
+    notice_text("DN1", "LIN+1++COLA:EN'QTY+12:60'RFF+ON:PO1:1'", "9", "202701050800"),
+    notice_text(
+      "DN1",
+      "LIN+1++COLA:EN'QTY+12:18'RFF+ON:PO1:1'LIN+2++PIL:EN'QTY+12:5'RFF+ON:PO1:2'",
+      "5",
+      "202701051000",
+    ),
+  ]
+  expect report_for(files) == """
+    Order PO1 of 2027-01-04 from B1: 12 bottles owed
+    Line  Code  Product      Ordered  Shipped  Substituted  Owed  Notices
+       1  GUA   Guaraná 2 L       30        0           18    12  DN1
+    Line 1: DN1 substituted 18 bottles of Cola 2 L (COLA)
+
+    Order PO2 of 2027-01-05 from B1: canceled
+
+    Amendments to orders
+    PO1 from B1: PO1 of 2027-01-05 09:00:00 canceled it
+    PO1 from B1: PO1 of 2027-01-06 09:00:00 replaced it
+    PO2 from B1: CH1 of 2027-01-05 08:00:00 wasn't applied: no such order
+    PO2 from B1: PO2 of 2027-01-05 09:00:00 replaced it, with no original
+    PO2 from B1: PO2 of 2027-01-06 09:00:00 canceled it
+
+    Shipped but not credited
+    Buyer  Notice  Line  Code  Product        Count  Reason
+    B1     DN1        2  PIL   Pilsen 600 ml      5  line 2 of order PO1 was deleted
+
+    Notices that don't count
+    DN1 of 2027-01-05 08:00:00 was replaced by DN1 of 2027-01-05 10:00:00
+
+    2 orders, 1 short, 1 canceled, 12 bottles owed
+
+    """
+}
+
+test "two changes with no time act on different lines" {
+  files = [
+    original_text("PO1", "LIN+1++COLA:EN'QTY+21:100'LIN+2++NOPE:EN'QTY+21:48'", "202701040800"),
+    change_text("CH2", "LIN+1+3+COLA:EN'QTY+21:120'LIN+2+4'", "20270105", "PO1"),
+    change_text("CH1", "LIN+1+4'LIN+2+3+PIL:EN'QTY+21:1:PF'", "20270105", "PO1"),
+    notice_text("DN1", "LIN+1++COLA:EN'QTY+12:110'RFF+ON:PO1'", "9", "202701050800"),
+  ]
+  expect report_for(files) == """
+    Order PO1 of 2027-01-04 from B1: 58 bottles owed
+    Line  Code  Product        Ordered  Shipped  Substituted  Owed  Notices
+       1  COLA  Cola 2 L           120      110            0    10  DN1
+       2  PIL   Pilsen 600 ml       48        0            0    48
+
+    Amendments to orders
+    PO1 from B1: CH1 of 2027-01-05 00:00:00 changed it
+    PO1 from B1: CH2 of 2027-01-05 00:00:00 changed it
+
+    1 order, 1 short, 58 bottles owed
+
+    """
+}
