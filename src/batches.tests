@@ -1,9 +1,21 @@
-// Makes up orders and trucks, and writes them as EDIFACT. Each line's total and reference, and
-// which notices count, are known from how they were made. Nothing here uses the program's code.
+// Makes up orders, amendments and trucks, and writes them as EDIFACT. Each line's total and
+// reference, what each amendment does and which notices count are known from how they were made.
+// Nothing here uses the program's code.
 import random { Rng }
 
-pub data Wanted { number: Int, code: Text, count: Int }
-pub data Purchase { buyer: Text, number: Text, day: Int, lines: List<Wanted> }
+pub type DayAndHour = (Int, Int)
+pub data Wanted { number: Int, code: Text, count: Int, since: DayAndHour }
+
+pub data Purchase {
+  buyer: Text,
+  number: Text,
+  placed: DayAndHour,
+  lines: List<Wanted> = [],
+  past_lines: List<Wanted> = [],
+  is_canceled: Bool = false,
+}
+
+pub data Revision { buyer: Text, order: Text, at: DayAndHour, number: Text, effect: Text }
 
 // With no orders, the goods name nothing.
 pub data Aim { orders: List<Text> = [], line: Int? = none }
@@ -13,7 +25,8 @@ pub data Replaced { truck: Truck, by: Truck, is_canceled: Bool }
 pub data Orphan { truck: Truck, names: Text, is_canceled: Bool }
 
 pub data Batch {
-  purchases: List<Purchase> = [],
+  purchases: List<Purchase> = [],  // as they finally stand
+  revisions: List<Revision> = [],
   trucks: List<Truck> = [],  // those that count
   cancellations: List<Truck> = [],
   replaced: List<Replaced> = [],
@@ -31,9 +44,7 @@ fn pick(edit rng: Rng, choices: [Text]) -> Text { choices[rng.below(choices.size
 pub fn Batch.new(seed: u32) -> Batch {
   var rng = random.new(seed), batch = Batch {}
   for buyer in buyers {
-    for number in order_numbers {
-      if rng.below(4) > 0 { batch.add_purchase(edit rng, buyer, number) }
-    }
+    for number in order_numbers { batch.add_purchase(edit rng, buyer, number) }
   }
 
   for dispatch in 0..=rng.below(6) { batch.add_dispatch(edit rng, "DN:{dispatch}") }
@@ -41,19 +52,118 @@ pub fn Batch.new(seed: u32) -> Batch {
   batch
 }
 
+// Adds an order, which may be lost, and perhaps amendments, which may be dated before it.
 fn Batch.add_purchase(edit self, edit rng: Rng, buyer: Str, number: Str) {
-  var purchase = Purchase { buyer, number, day: 1 + rng.below(4), lines: [] }
-  var segments = opening(number, "9", buyer, purchase.day, 0), numbers: List<Int> = [1, 2, 3, 4]
-  rng.shuffle(edit numbers)
-  for line in numbers.first_items(rng.below(5)) {
-    code = pick(edit rng, codes)
-    (amount, count) = quantity(edit rng, code, 40)
-    purchase.lines.push(Wanted { number: line, code, count })
-    segments += ["LIN|{line}||{code}^EN", "QTY|21^{amount}"]
+  var purchase: Purchase? = none
+  if rng.below(4) > 0 {
+    blank = Purchase { buyer, number, placed: (1 + rng.below(4), 0) }
+    purchase = @send_order(edit rng, blank, "9", blank.placed)
   }
 
-  @purchases.push(purchase)
+  var day = 1
+  for hour in 0..rng.below(2) * rng.below(6) {
+    day += rng.below(2)
+    var revision = Revision { buyer, order: number, at: (day, hour), number, effect: "" }
+    if rng.below(2) == 0 {
+      revision.number = "CH{rng.below(9)}"
+      revision.effect = @send_change(edit rng, edit purchase, revision)
+    } else {
+      function = pick(edit rng, ["5", "5", "1"])
+      revision.effect = if function == "5" { "replaced it" } else { "canceled it" }
+      if purchase is none { revision.effect += ", with no original" }
+      before = purchase else Purchase { buyer, number, placed: revision.at }
+      purchase = @send_order(edit rng, before, function, revision.at)
+    }
+
+    @revisions.push(revision)
+  }
+
+  if purchase is some(final) { @purchases.push(final) }
+}
+
+// Sends an ORDERS, and returns the order as it stands after it.
+fn Batch.send_order(
+  edit self,
+  edit rng: Rng,
+  before: Purchase,
+  function: Str,
+  at: DayAndHour,
+) -> Purchase {
+  var segments = opening(before.number, function, before.buyer, at.0, at.1)
+  var lines = List<Wanted>()
+  for line in line_numbers(edit rng, 4) { lines.push(want(edit rng, line, "", at, edit segments)) }
   @send(edit rng, "ORDERS", segments)
+
+  if function == "1" { lines.clear() }
+  Purchase { ..before.with_lines(lines), is_canceled: function == "1" }
+}
+
+// Sends an ORDCHG, and returns what the report should say of it.
+fn Batch.send_change(
+  edit self,
+  edit rng: Rng,
+  edit purchase: Purchase?,
+  revision: Revision,
+) -> Text {
+  var segments = opening(revision.number, "4", revision.buyer, revision.at.0, revision.at.1)
+  segments.push("RFF|ON^{revision.order}")
+  var lines: List<Wanted> = copy purchase?.lines else [], misfits = List<Text>()
+  for line in line_numbers(edit rng, 3) {
+    is_there = lines.any(wanted => wanted.number == line)
+    is_misfit = rng.below(6) == 0
+    if is_misfit {
+      misfits.push(if is_there { "line {line} already exists" } else { "no line {line}" })
+    }
+
+    action = if is_there == is_misfit { "1" } else { pick(edit rng, ["2", "3"]) }
+    lines.retain(wanted => wanted.number != line)
+    if action == "2" {
+      segments.push("LIN|{line}|2")
+    } else {
+      lines.push(want(edit rng, line, action, revision.at, edit segments))
+    }
+
+    if rng.below(4) == 0 {
+      _ = want(edit rng, 1 + rng.below(4), "4", revision.at, edit segments)
+    }
+  }
+
+  @send(edit rng, "ORDCHG", segments)
+  before = purchase else return "wasn't applied: no such order"
+  if before.is_canceled { return "wasn't applied: the order is canceled" }
+  if misfits.first() is some(misfit) { return "wasn't applied: {misfit}" }
+
+  purchase = before.with_lines(lines)
+  "changed it"
+}
+
+fn Purchase.with_lines(self, lines: [Wanted]) -> Purchase {
+  dated = lines.map(line => {
+    same = @lines.first_where(had => had.number == line.number and had.code == line.code)
+    Wanted { ..line, since: same?.since else max(line.since, @placed) }
+  })
+
+  Purchase { ..self, lines: dated, past_lines: @past_lines + @lines }
+}
+
+fn line_numbers(edit rng: Rng, most: Int) -> List<Int> {
+  var numbers: List<Int> = [1, 2, 3, 4]
+  rng.shuffle(edit numbers)
+  numbers.truncate(rng.below(most + 1))
+  numbers
+}
+
+fn want(
+  edit rng: Rng,
+  number: Int,
+  action: Str,
+  at: DayAndHour,
+  edit segments: List<Text>,
+) -> Wanted {
+  code = pick(edit rng, codes)
+  (amount, count) = quantity(edit rng, code, 40)
+  segments += ["LIN|{number}|{action}|{code}^EN", "QTY|21^{amount}"]
+  Wanted { number, code, count, since: at }
 }
 
 // Adds an original, and up to two replacements, the last of which may be a cancellation. If there

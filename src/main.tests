@@ -157,7 +157,10 @@ test "damaged input is answered or refused, with no panic" (changes: List<(u16, 
     "RFF+ACW:DN0'RFF+ON:PO1'CPS+1'PAC+2'CPS+2+1'PAC+3'LIN+1++COLA'QTY+52:1.5:CS'RFF+LI:1'",
     "5",
   )
-  var file = concat(["UNA:+.? '", order, truck, packed])
+  amendments = replacement_text("PO2", "LIN+1++GIN'QTY+21:5'")
+    + change_text("CH1", "LIN+1+3+COLA'QTY+21:9:CS'LIN+2+2'LIN+3+1+GIN'QTY+21:5'")
+    + cancellation_text("PO2", "20270106")
+  var file = concat(["UNA:+.? '", order, truck, packed, each("", amendments)])
   for (position, byte) in changes.first_items(3) { file[Int(position) * 31 % file.size] = byte }
 
   var inbox = Inbox()

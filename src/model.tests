@@ -18,7 +18,7 @@ fn Slot.substitutes(self) -> List<Fill> { @fills.filter(fill => fill.code != @li
 fn Slot.notices(self) -> List<Text> { Set.of(@fills.map(fill => fill.notice)).keys() }
 
 fn oldest_first(orders: [Purchase]) -> List<Purchase> {
-  orders.sorted_by(order => (order.day, order.number[..], order.buyer[..]))
+  orders.sorted_by(order => (order.placed, order.number[..], order.buyer[..]))
 }
 
 fn turn(truck: Truck) -> (Int, Int, Str) { (truck.day, truck.hour, truck.number) }
@@ -30,6 +30,9 @@ pub fn Model.new(batch: Batch) -> Model {
     .sorted_by(truck => turn(truck))
     .flat_map(truck => truck.goods.map(goods => Load { truck, goods, left: goods.count }))
   for round in 0..8 {
+    // The last two rounds are for goods that name nothing.
+    if round == 6 { slots.sort_by(slot => slot.line.since) }
+
     for edit load in loads {
       for place in 0..2 {
         for edit slot in slots {
@@ -67,11 +70,11 @@ fn round_and_place(load: Load, slot: Slot) -> (Int, Int)? {
     return (2 * aim.orders.size + late, try aim.orders.find(slot.order.number))
   }
 
-  if slot.order.day <= load.truck.day { (6 + late, 0) } else { none }
+  if slot.line.since.0 <= load.truck.day { (6 + late, 0) } else { none }
 }
 
 fn Model.slots_of(self, order: Purchase) -> List<Slot> {
-  @slots.filter(slot => slot.order == order)
+  @slots.filter(slot => slot.order == order).sorted_by(slot => slot.line.number)
 }
 
 fn Model.owed_on(self, order: Purchase) -> Int { @slots_of(order).sum(slot => slot.owed()) }
@@ -80,6 +83,12 @@ fn Model.owed_on(self, order: Purchase) -> Int { @slots_of(order).sum(slot => sl
 pub fn Model.report(self) -> List<Text> {
   orders = oldest_first(@batch.purchases)
   var lines = orders.flat_map(order => @order_report(order))
+  if not @batch.revisions.is_empty() { lines.push("Amendments to orders") }
+  for one in @batch.revisions.sorted_by(one => (one.buyer[..], one.order[..], one.at)) {
+    at = "2027-01-0{one.at.0} 0{one.at.1}:00:00"
+    lines.push("{one.order} from {one.buyer}: {one.number} of {at} {one.effect}")
+  }
+
   leftovers = @loads.filter(load => load.left > 0)
   if not leftovers.is_empty() {
     lines += ["Shipped but not credited", "Buyer Notice Line Code Product Count Reason"]
@@ -104,15 +113,21 @@ pub fn Model.report(self) -> List<Text> {
 
   short = orders.count(order => @owed_on(order) > 0)
   owed = @slots.sum(slot => slot.owed())
-  lines + ["{some_of(orders.size, "order")}, {short} short, {some_of(owed, "bottle")} owed"]
+  var totals: List<Text> = [some_of(orders.size, "order"), "{short} short"]
+  canceled = orders.count(order => order.is_canceled)
+  if canceled > 0 { totals.push("{canceled} canceled") }
+  lines + ["{totals.join(", ")}, {some_of(owed, "bottle")} owed"]
 }
 
 fn Model.order_report(self, order: Purchase) -> List<Text> {
+  title = "Order {order.number} of 2027-01-0{order.placed.0} from {order.buyer}"
+  if order.is_canceled { return ["{title}: canceled"] }
+
   owed = @owed_on(order)
   standing = if owed == 0 { "complete" } else { "{some_of(owed, "bottle")} owed" }
   var notes = List<Text>()
   var lines: List<Text> = [
-    "Order {order.number} of 2027-01-0{order.day} from {order.buyer}: {standing}",
+    "{title}: {standing}",
     "Line Code Product Ordered Shipped Substituted Owed Notices",
   ]
 
@@ -141,10 +156,14 @@ fn Model.reason(self, load: Load) -> Text {
 
   aim = load.goods.aim
   for number in aim.orders {
-    if not @batch.purchases.any(
+    named = @batch.purchases.first_where(
       order => order.buyer == load.truck.buyer and order.number == number
-    ) {
-      return "order {number} wasn't found"
+    ) else return "order {number} wasn't found"
+    if named.is_canceled { return "order {number} was canceled" }
+    if aim.line is some(line)
+        and named.past_lines.any(had => had.number == line)
+        and not named.lines.any(has => has.number == line) {
+      return "line {line} of order {number} was deleted"
     }
   }
 
@@ -159,7 +178,8 @@ fn Model.reason(self, load: Load) -> Text {
 // Returns the day and the hour of the buyer's latest message, whether or not it counts.
 fn Model.latest_for(self, buyer: Str) -> (Int, Int) {
   trucks = @batch.trucks + @batch.replaced.map(one => one.truck) + @batch.cancellations
-  times = @batch.purchases.filter(order => order.buyer == buyer).map(order => (order.day, 0))
+  times = @batch.purchases.filter(order => order.buyer == buyer).map(order => order.placed)
+    + @batch.revisions.filter(one => one.buyer == buyer).map(one => one.at)
     + trucks.filter(truck => truck.buyer == buyer).map(truck => (truck.day, truck.hour))
   times.max() else panic("the buyer has an order")
 }
