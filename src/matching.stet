@@ -185,14 +185,25 @@ fn in_turn(shipments: [Shipment]) -> List<Size> {
 
 // One order's lines wait as they're listed, but goods that name nothing get the oldest first.
 fn waiting_lines(lines: [Line]) -> Map<Demand, Deque<Size>> {
+  claim holds_first(result, lines, lines.size)
+  claim every demand, queue in result { is_in_order(queue.items(), lines, demand) }
+
   var queues = lines_by_demand(lines)
   for demand, edit queue in queues {
-    if demand.order is none {
-      queue = Deque.of(queue.into_list().sorted_by(at => lines[at].ordered_at))
-    }
+    if demand.order is none { queue = Deque.of(oldest_first(queue.into_list(), lines)) }
   }
 
   queues
+}
+
+fn oldest_first(positions: [Size], lines: [Line]) -> List<Size> {
+  proved require every at in positions { at < lines.size }
+  claim is_permutation(result, positions)
+  claim every later, at in result {
+    every earlier in 0..later { lines[result[earlier]].ordered_at <= lines[at].ordered_at }
+  }
+
+  positions.sorted_by(at => lines[at].ordered_at)
 }
 
 fn lines_by_demand(lines: [Line]) -> Map<Demand, Deque<Size>> {
@@ -203,10 +214,15 @@ fn lines_by_demand(lines: [Line]) -> Map<Demand, Deque<Size>> {
     invariant holds_first(queues, lines, at)
 
     if line.product.kind is :crate { continue }
-    for order in [some(line.order), none] {
-      demand = Demand { buyer: line.buyer, order, code: line.product.code }
-      queues.get_or_insert(demand, Deque()).push_back(at)
+
+    in_any_order = Demand { buyer: line.buyer, order: none, code: line.product.code }
+    in_own_order = Demand { ..in_any_order, order: line.order }
+    prove every demand: Demand {
+      is_in(line, demand) == (demand == in_any_order or demand == in_own_order)
     }
+
+    queues.get_or_insert(in_own_order, Deque()).push_back(at)
+    queues.get_or_insert(in_any_order, Deque()).push_back(at)
   }
 
   queues

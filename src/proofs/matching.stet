@@ -66,11 +66,12 @@ spec fn has_met(ledger: Ledger, shipment: Int, demand: Demand) -> Bool {
 }
 
 spec fn is_in_order(queue: [Size], lines: [Line], demand: Demand) -> Bool {
-  every later, at in queue {
-    at < lines.size and is_in(lines[at], demand) and every earlier in 0..later {
-      demand.order is not none or lines[queue[earlier]].ordered_at <= lines[at].ordered_at
+  (every at in queue { at < lines.size and is_in(lines[at], demand) })
+    and every later, at in queue {
+      every earlier in 0..later {
+        if demand.order is none { lines[queue[earlier]].ordered_at <= lines[at].ordered_at }
+      }
     }
-  }
 }
 
 // The queues hold just the first `count` lines.
