@@ -1,18 +1,19 @@
 // Reads the messages that amend an order.
 import ./fields {
   Heading, need_one, other_reference, read_heading, read_item, read_item_number, read_latest_time,
-  rff_components, split_at,
+  rff_components, sections_of, split_at,
 }
 import ./interchange { Message, Route }
-import ./orders { OrderKey, OrderLine, read_order_line, read_order_lines }
+import ./orders { OrderKey, OrderLine, are_lines_in, is_line_in, read_order_line, read_order_lines }
 import ./segments { Segment }
 
-pub data Amendment {
-  heading: Heading,
-  order: Text,          // the number of the order that it amends
-  latest_time: Moment,  // With a date alone it's the day's end, and otherwise `issued`.
-  action: Action,
+pub type Amendment {
+  pub readonly heading: Heading,
+  pub readonly order: Text,          // the number of the order that it amends
+  pub readonly latest_time: Moment,  // `issued`, or the day's end if it has a date alone
+  pub readonly action: Action,
 } where heading.issued <= latest_time
+  claim if @action is :change(changes) { are_distinct(changes) }
 
 // The route is needed if the amendment stands in for the original.
 pub type Action = replace(Route, List<OrderLine>) | cancel(Route) | change(List<LineChange>)
@@ -26,10 +27,20 @@ pub fn LineChange.number(self) -> Int {
   }
 }
 
+pub spec fn are_distinct(changes: [LineChange]) -> Bool {
+  every later, change in changes {
+    every earlier in 0..later { changes[earlier].number() != change.number() }
+  }
+}
+
 pub fn Amendment.order_key(self) -> OrderKey { (@heading.buyer.id, @order) }
 
 // Reads an ORDERS that isn't an original.
 pub fn read_reissue(message: Message) -> Amendment {
+  claim if succeeds and result.action is :replace(_, lines) {
+    are_lines_in(lines, sections_of(message.body, "LIN"))
+  }
+
   bgm = message.beginning()
   function = bgm.value(2)
   if function is not "5" | "1" {
@@ -58,6 +69,10 @@ pub fn read_reissue(message: Message) -> Amendment {
 
 // Reads an ORDCHG.
 pub fn read_change(message: Message) -> Amendment {
+  claim if succeeds {
+    result.action is :change(changes) and are_changes_in(changes, sections_of(message.body, "LIN"))
+  }
+
   bgm = message.beginning()
   if bgm.value(2) is not "" | "4" | "9" {
     fail bgm.problem("a change's function must be 4 (change) or 9 (original)")
@@ -76,9 +91,14 @@ pub fn read_change(message: Message) -> Amendment {
 }
 
 fn read_line_changes(sections: [[Segment]], heading: Heading) -> List<LineChange> {
+  claim if succeeds { are_distinct(result) and are_changes_in(result, sections) }
+
   document = "change {heading.number}"
   var changes = List<LineChange>(), numbers = Set<Int>()
-  for section in sections {
+  for done, section in sections {
+    invariant are_distinct(changes) and every change in changes { numbers.has(change.number()) }
+    invariant are_changes_in(changes, sections[..done])
+
     change = read_line_change(section, heading.issued, document) else continue
     if numbers.has(change.number()) {
       fail section[0].problem("the change already acts on line {change.number()}")
@@ -93,6 +113,9 @@ fn read_line_changes(sections: [[Segment]], heading: Heading) -> List<LineChange
 
 // Returns none for a line that's marked as unchanged.
 fn read_line_change(section: [Segment], issued: Moment, document: Str) -> LineChange? {
+  claim if succeeds { (result is none) == is_unchanged(section) }
+  claim if succeeds and result is some(change) { is_change_in(change, section) }
+
   lin = section[0]
   match lin.value(1) {
     "1" => :add(read_order_line(read_item(lin), section, issued, document))
@@ -100,5 +123,24 @@ fn read_line_change(section: [Segment], issued: Moment, document: Str) -> LineCh
     "3" => :restate(read_order_line(read_item(lin), section, issued, document))
     "4" => none
     else => fail lin.problem("its action must be 1 (add), 2 (delete), 3 (restate) or 4 (no change)")
+  }
+}
+
+// Each LIN gives one change, unless it's marked as unchanged.
+spec fn are_changes_in(changes: [LineChange], sections: [[Segment]]) -> Bool {
+  acting = sections.filter(section => not is_unchanged(section))
+  changes.size == acting.size and every at, change in changes { is_change_in(change, acting[at]) }
+}
+
+spec fn is_unchanged(section: [Segment]) -> Bool {
+  section.first() is some(lin) and lin.value(1) == "4"
+}
+
+spec fn is_change_in(change: LineChange, section: [Segment]) -> Bool {
+  section.first() is some(lin) and match change {
+    :add(line) => lin.value(1) == "1" and is_line_in(line, section)
+    :delete(number) =>
+      lin.value(1) == "2" and read_item_number(lin) returns stated and number == stated
+    :restate(line) => lin.value(1) == "3" and is_line_in(line, section)
   }
 }

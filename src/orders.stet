@@ -68,11 +68,11 @@ pub fn read_order_line(
   OrderLine { item, quantity: read_quantity(qty), ordered_at }
 }
 
-spec fn are_lines_in(lines: [OrderLine], sections: [[Segment]]) -> Bool {
+pub spec fn are_lines_in(lines: [OrderLine], sections: [[Segment]]) -> Bool {
   lines.size == sections.size and every at, line in lines { is_line_in(line, sections[at]) }
 }
 
-spec fn is_line_in(line: OrderLine, section: [Segment]) -> Bool {
+pub spec fn is_line_in(line: OrderLine, section: [Segment]) -> Bool {
   section.first() is some(lin)
     and lin.value(1) != "2"
     and read_item(lin) returns item
