@@ -1,17 +1,21 @@
 // An order as it stands between two amendments, and what one amendment does to it.
-import ./amendments { Amendment, LineChange }
+import ./amendments { Amendment, LineChange, are_distinct }
 import ./fields { Heading }
 import ./interchange { Route }
 import ./orders { Order, OrderLine }
+import ./ties { are_apart }
+
+part draft_rules
 
 pub type Draft {
   route: Route,
   heading: Heading,
   lines: Map<Int, OrderLine> = Map(),
-  // the numbers of all lines that were taken out, even if they came back
+  removed: Set<Int> = Set(),  // all lines that were taken out, even if they came back
   is_canceled: Bool = false,
-  removed: Set<Int> = Set(),
 }
+  claim every number, line in @lines { line.item.number == number }
+  claim if @is_canceled { @lines.is_empty() }
 
 pub type Outcome =
   | replaced(is_stand_in: Bool)
@@ -43,6 +47,12 @@ pub fn Draft.finished(self) -> Order {
 
 // `order` is none if there's no original, and nothing has stood in for it yet.
 pub fn apply(edit order: Draft?, amendment: Amendment) -> Outcome {
+  claim is_step(old order, amendment, order)
+  claim (result is :skipped(_)) == not fits(amendment, old order)
+  claim if old order is some(before) {
+    order is some(after) and after.heading == before.heading and after.route == before.route
+  }
+
   is_stand_in = order is none
   match amendment.action {
     :replace(route, lines) => {
@@ -57,22 +67,30 @@ pub fn apply(edit order: Draft?, amendment: Amendment) -> Outcome {
     }
     :change(changes) => {
       edit draft = order else return :skipped(:no_order)
+      if draft.misfit(changes) is some(reason) { return :skipped(reason) }
       draft.change(changes)
+      :changed
     }
   }
 }
 
 fn Draft.reissued(take self, lines: [OrderLine], is_canceled: Bool) -> Draft {
+  proved require lines.is_empty() or not is_canceled
+  claim every number: Int { is_as_listed(result.lines.get(number), number, lines) }
+
   @removed.extend(@lines.keys())
   @lines = Map.of(lines, line => (line.item.number, @dated(line)))
   @is_canceled = is_canceled
   self
 }
 
-fn Draft.change(edit self, changes: [LineChange]) -> Outcome {
-  if @misfit(changes) is some(reason) { return :skipped(reason) }
+fn Draft.change(edit self, changes: [LineChange]) {
+  proved require are_distinct(changes) and not @is_canceled
+  claim has_made(changes, old @lines, @lines)
 
-  for change in changes {
+  for done, change in changes {
+    invariant has_made(changes[..done], old @lines, @lines)
+
     match change {
       :add(line) | :restate(line) => @lines[line.item.number] = @dated(line)
       :delete(number) => {
@@ -81,8 +99,6 @@ fn Draft.change(edit self, changes: [LineChange]) -> Outcome {
       }
     }
   }
-
-  :changed
 }
 
 // No two of the changes are to one line, so all can be checked before any is made.

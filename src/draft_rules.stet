@@ -1,0 +1,92 @@
+// What an amendment has to do to an order, in the terms that claims use.
+part of drafts
+
+pub spec fn line_in(order: Draft?, number: Int) -> OrderLine? { (try order).lines.get(number) }
+pub spec fn is_open(order: Draft?) -> Bool { order is some(draft) and not draft.is_canceled }
+
+// An amendment that fits is applied whole, and any other not at all.
+pub spec fn is_step(before: Draft?, amendment: Amendment, after: Draft?) -> Bool {
+  if not fits(amendment, before) { return identical(after, before) }
+  after is not none
+    and is_open(after) == (amendment.action is not :cancel(_))
+    and every number: Int {
+      if acts_on(amendment, number) {
+        leaves(amendment, number, line_in(after, number))
+      } else {
+        line_in(after, number) == line_in(before, number)
+      }
+    }
+}
+
+pub spec fn fits(amendment: Amendment, order: Draft?) -> Bool {
+  :change(changes) = amendment.action else return true
+  is_open(order) and every change in changes {
+    (change is :add(_)) == (line_in(order, change.number()) is none)
+  }
+}
+
+pub spec fn acts_on(amendment: Amendment, number: Int) -> Bool {
+  :change(changes) = amendment.action else return true
+  any change in changes { change.number() == number }
+}
+
+// The line with this number is as the amendment states it, or is gone if that's what it says.
+pub spec fn leaves(amendment: Amendment, number: Int, line: OrderLine?) -> Bool {
+  match amendment.action {
+    :replace(_, lines) => is_as_listed(line, number, lines)
+    :cancel(_) => line is none
+    :change(changes) => every change in changes {
+      if change.number() == number { is_as_changed(line, change) }
+    }
+  }
+}
+
+pub spec fn is_as_listed(line: OrderLine?, number: Int, lines: [OrderLine]) -> Bool {
+  if line is none {
+    return every stated in lines { stated.item.number != number }
+  }
+
+  any stated in lines { stated.item.number == number and is_as_stated(line, stated) }
+}
+
+spec fn has_made(
+  changes: [LineChange],
+  before: Map<Int, OrderLine>,
+  after: Map<Int, OrderLine>,
+) -> Bool {
+  (every change in changes { is_as_changed(after.get(change.number()), change) })
+    and every number: Int {
+      after.get(number) == before.get(number) or any change in changes { change.number() == number }
+    }
+}
+
+spec fn is_as_changed(line: OrderLine?, change: LineChange) -> Bool {
+  match change {
+    :add(stated) | :restate(stated) => is_as_stated(line, stated)
+    :delete(_) => line is none
+  }
+}
+
+spec fn is_as_stated(line: OrderLine?, stated: OrderLine) -> Bool {
+  line is some(own) and own.item == stated.item and own.quantity == stated.quantity
+}
+
+// Changes that may share a time give the same products and quantities, whichever goes first.
+pub proof fn either_may_go_first(
+  a: Amendment,
+  b: Amendment,
+  start: Draft?,
+  after_a: Draft?,
+  after_b: Draft?,
+  a_then_b: Draft?,
+  b_then_a: Draft?,
+) {
+  require are_apart(a, b)
+  require is_step(start, a, after_a) and is_step(after_a, b, a_then_b)
+  require is_step(start, b, after_b) and is_step(after_b, a, b_then_a)
+  claim fits(a, start) == fits(a, after_b) and fits(b, start) == fits(b, after_a)
+  claim every number: Int {
+    (one, other) = (line_in(a_then_b, number), line_in(b_then_a, number))
+    one?.item == other?.item and one?.quantity == other?.quantity
+  }
+}
