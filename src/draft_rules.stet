@@ -4,6 +4,16 @@ part of drafts
 pub spec fn line_in(order: Draft?, number: Int) -> OrderLine? { (try order).lines.get(number) }
 pub spec fn is_open(order: Draft?) -> Bool { order is some(draft) and not draft.is_canceled }
 
+// The order has the draft's lines, and no others.
+pub spec fn is_final(finished: Order?, standing: Draft?) -> Bool {
+  draft = standing else return finished is none
+  finished is some(order)
+    and order.route == draft.route
+    and order.heading == draft.heading
+    and order.is_canceled == draft.is_canceled
+    and order.lines == draft.lines.values()
+}
+
 // An amendment that fits is applied whole, and any other not at all.
 pub spec fn is_step(before: Draft?, amendment: Amendment, after: Draft?) -> Bool {
   if not fits(amendment, before) { return identical(after, before) }

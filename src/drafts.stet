@@ -27,6 +27,11 @@ pub type Outcome =
 pub type Misfit = no_order | canceled_order | no_line(Int) | line_exists(Int)
 
 pub fn Draft.of(original: Order) -> Draft {
+  claim is_open(result)
+  claim every number: Int {
+    is_as_listed(line_in(result, number), number, original.lines)
+  }
+
   Draft {
     route: original.route,
     heading: original.heading,
@@ -35,6 +40,8 @@ pub fn Draft.of(original: Order) -> Draft {
 }
 
 pub fn Draft.finished(self) -> Order {
+  claim is_final(result, self)
+
   deleted = @removed.keys().filter(number => not @lines.has(number))
   Order {
     route: @route,

@@ -61,6 +61,7 @@ pub fn reconcile(catalog: Catalog, inbox: Inbox) -> Statement {
   claim if succeeds {
     follow(inbox.orders, inbox.amendments) returns amended
       and are_statuses_of(result.orders, orders_in_turn(amended.orders), result.ledger)
+      and result.amendments == amended.entries
   }
 
   claim if succeeds { are_leftovers_of(result.leftovers, result.ledger) }
@@ -70,7 +71,7 @@ pub fn reconcile(catalog: Catalog, inbox: Inbox) -> Statement {
     }
   }
 
-  History { orders: by_key, entries } = follow(inbox.orders, inbox.amendments)
+  History { orders: by_key, entries, steps: _ } = follow(inbox.orders, inbox.amendments)
   orders = orders_in_turn(by_key)
 
   // Only notices that count are converted, so a replacement can mend a wrong product or quantity.
@@ -111,6 +112,7 @@ fn orders_in_turn(take by_key: Map<OrderKey, Order>) -> List<Order> {
 
 fn with_sorted_lines(take order: Order) -> Order {
   claim result.route == (old order).route and result.heading == (old order).heading
+  claim result.is_canceled == (old order).is_canceled
   claim is_permutation(result.lines, (old order).lines)
     and result.lines.is_sorted_by(line => line.item.number)
 
