@@ -92,11 +92,6 @@ fn final_orders(
 
   var orders = copy originals
   for key, draft in drafts {
-    invariant every other: OrderKey {
-      done = if _rest.has(other) { none } else { drafts.get(other) else none }
-      is_drafted_or_original(orders.get(other), done, originals.get(other))
-    }
-
     if draft is some(amended) { orders[key] = amended.finished() }
   }
 

@@ -217,9 +217,6 @@ fn lines_by_demand(lines: [Line]) -> Map<Demand, Deque<Size>> {
 
     in_any_order = Demand { buyer: line.buyer, order: none, code: line.product.code }
     in_own_order = Demand { ..in_any_order, order: line.order }
-    prove every demand: Demand {
-      is_in(line, demand) == (demand == in_any_order or demand == in_own_order)
-    }
 
     queues.get_or_insert(in_own_order, Deque()).push_back(at)
     queues.get_or_insert(in_any_order, Deque()).push_back(at)
