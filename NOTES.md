@@ -29,9 +29,7 @@ None.
 - A message that's repeated exactly counts once. Two different original orders with one number are
   refused, even if it's amended. So are two original notices, unless a replacement supersedes both.
 - Messages other than ORDERS, ORDCHG and DESADV, functional groups (`UNG`) and sub-lines are refused.
-- An order's original comes first, and then its replacements, cancellations and changes by time. Two
-  that may have the same time are refused, unless both are changes with no line in common. That holds
-  even if neither would be applied.
+- Two amendments that tie are refused even if neither would be applied.
 - A change that's earlier than a stand-in for the original finds no such order.
 - A cancellation removes every line. So a reopened order's lines all date from the replacement, and
   those that it doesn't bring back were deleted. A line that's deleted and added again is new too.
@@ -41,14 +39,16 @@ None.
 - Amendments are copies if all that's read of them is the same. For an ORDERS that includes the
   interchange's addresses. One with a date alone isn't a copy of one at 00:00.
 - Different changes may share a number. Each is applied and listed.
+- Only a change's header names its order. An `RFF+ON` under one of its `LIN`s is skipped.
+- An amendment's supplier needn't be its order's.
 - A correction beats an original, and any other number that it names, whatever their dates.
 - A replacement counts even if its original is missing.
 - A replaced truck has its replacement's day. So if it names no order, it can fill one that was placed
   after the truck left.
 - Once a replacement names another number, nothing under that number counts again.
-- Of rival replacements or cancellations, the latest wins. A tie or a circle is refused. A date
+- Of a notice's rival replacements or cancellations, the latest wins. A tie or a circle is refused. A date
   alone may be any time of that day, so it ties with each rival of that day.
-- Otherwise a date alone is midnight, as when documents are sorted or shown, or date a response.
+- Otherwise a date alone is midnight, as when documents are sorted or shown, or date a line or a response.
 - Canceling a replacement doesn't bring back the original. A cancellation's own lines aren't read.
 - Times are compared as they're written, with no zone.
 - An unknown product, even in a `PIA+4`, or a quantity that can't be converted refuses the whole run,

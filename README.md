@@ -33,10 +33,10 @@ these for a mistyped number: here DN2 counts, and so does the notice that it was
     DN2 of 2027-01-05 10:00:00 from S1 replaces DN7
     DN9 of 2027-01-05 11:00:00 from S1 cancels DN9
 
-It keeps nothing between runs, so give it the orders and all of their notices each time, in any
-order. It exits with 0 even if goods are owed, with 1 if the input is refused, with 2 for a wrong
-command line or a file that can't be read, and with 3 if output couldn't be written. After 1 or 2,
-nothing has been written. No input may be inside the `--out` folder.
+It keeps nothing between runs, so give it the orders and all of their amendments and notices each time,
+in any order. It exits with 0 even if goods are owed, with 1 if the input is refused, with 2 for a
+wrong command line or a file that can't be read, and with 3 if output couldn't be written. After 1
+or 2, nothing has been written. No input may be inside the `--out` folder.
 
 These can misstate a delivery, and the command doesn't warn of them:
 - **Any supplier's notice may fill an order,** as a distributor's depots may have their own ids. So
@@ -57,10 +57,14 @@ aren't listed here are skipped. A `UNA` only holds for its own interchange, so f
 
 | Where | Segment | Meaning |
 |-|-|-|
-| Both | `BGM+type+number+function` | 9 is an original. A notice may also be 5, a replacement, or 1, a cancellation, and its type must be 351 or empty |
+| All | `BGM+type+number+function` | 9 or none is an original, 5 a replacement and 1 a cancellation. An ORDCHG has 4, 9 or none. A notice's type must be 351 or empty |
 | | `DTM+137`, `NAD+BY`, `NAD+SU` | the date (format 102, 203 or 204), the buyer and the supplier, all required |
-| | `LIN+number+action+code` | starts a line. Action 2, deleted, is refused in an order or a notice that counts |
+| | `LIN+number+action+code` | starts a line. Action 2, deleted, is refused in an original order, its replacements or a notice that counts |
 | ORDERS | `QTY+21:amount:unit` | the quantity ordered |
+| | `RFF+ON:number`, `RFF+ACW:number` | in a replacement's or a cancellation's header, refused if it isn't the order's own number |
+| ORDCHG | `RFF+ON:order` | the order that's changed, once, in the header |
+| | `LIN`'s action | 1 adds a line and 3 restates one. 2 deletes one by its number alone, and 4 is skipped. Any other is refused, and so is acting on a line twice |
+| | `QTY+21:amount:unit` | the new total of a line that's added or restated |
 | DESADV | `RFF+ACW:number`, or else `RFF+AAK` | in the header, the notice that's replaced or canceled, if its number is different. An original whose `RFF+ACW` names another is refused |
 | | `CPS+id+parent` | starts a packing group, inside an earlier one if there's a parent |
 | | `PAC+count` | before the group's lines, how many of its packs are in each pack of its parent |
@@ -74,8 +78,31 @@ The units are bottles (`BO`, `EA`, `PCE` or none), cases (`CS`) and pallets (`PF
 may have decimals, after a point or a comma, if it comes to whole bottles. It's refused if its mark
 isn't the one that its `UNA` names and exactly three digits follow, as that could mean thousands.
 
+## Amendments
+An amendment only amends its own buyer's order. A replacement takes the place of all lines of the
+order with its number, and reopens it if it was canceled. A cancellation's lines aren't read. A change
+(ORDCHG) acts on single lines. If it doesn't fit the order as it then stands, it's skipped whole and
+the run continues. All must be readable, but only final lines are checked against the product table.
+
+The original comes first, whatever its date, and then the amendments by time. With no original, the
+earliest replacement or cancellation stands in for it. Two amendments of one order that may have the
+same time are refused, whatever comes later, unless both are changes and act on no line in common.
+A date alone may be any time of that day.
+
+An order keeps its original's date, parties and addresses. A line keeps its date while its number and
+product stay. Otherwise it dates from its amendment, though never before its order.
+
+A canceled order has no table in the report, and is counted in the totals. The amendments are listed
+just after the orders, by buyer, order, time and number:
+
+    Amendments to orders
+    PO1 from B1: CH1 of 2027-01-05 09:00:00 changed it
+    PO1 from B1: CH2 of 2027-01-05 10:00:00 wasn't applied: no line 7
+    PO2 from B1: PO2 of 2027-01-05 09:00:00 replaced it, with no original
+    PO2 from B1: PO2 of 2027-01-06 09:00:00 canceled it
+
 ## Matching
-Goods only go to the buyer on their notice, in these rounds:
+Goods only go to the final lines of the buyer on their notice, in these rounds:
 
 1. Goods that name a line go to that line. If they're another drink, that's a substitution.
 2. Goods that name one order go to its lines for their product, lowest number first.
@@ -85,12 +112,16 @@ Goods only go to the buyer on their notice, in these rounds:
 In each round the ordered product goes before substitutes, and then earlier notices before later
 ones. After the first round, goods with a `PIA+4` are matched by the product that they stand in for.
 
+Goods that name a canceled order or a deleted line are left over. Those that name several orders fill
+the open ones, and the first that's missing or canceled is given as the reason for any rest.
+
 ## The response
 Each order gets BUYER_ORDER.edi, an ORDRSP (D.96A) that replaces the last run's. Its `BGM` says 29 if
 nothing is owed or substituted, and 4 if not. Each `LIN` says 5 (as ordered), 3 (short or
 substituted) or 4 (crates, which aren't tracked). A drink's line gives the bottles ordered (`QTY+21`),
 credited with substitutes included (`QTY+12`) and owed (`QTY+83`), each substitute (`PIA+3`), and the
-notices that filled it (`RFF+AAK`).
+notices that filled it (`RFF+AAK`). The lines are the final ones. A canceled order's response has none,
+and its `BGM` says 1.
 
 ## What's proved, and what's tested
 The proofs say that input which is accepted is handled rightly. That good input is accepted is only
@@ -103,9 +134,10 @@ tested, except where it says otherwise below.
 - A test interchange is refused before its messages are read. No notice is accepted with a type other
   than 351, and no line of an order or a notice comes from a deleted `LIN`.
 - A notice whose header has another number in an `RFF+ACW` is linked to that number, or else refused.
-- Each `LIN` of an order, or of a notice that isn't a cancellation, gives one line. An order line has
+- Each `LIN` of an order or a notice gives one line, except in a cancellation. An order line has
   its own `QTY+21`. A notice's line has its `QTY+12`, or else its `QTY+52` times the `PAC` of each
   group around it, with none left out.
+- Each `LIN` of a change is read as its action says, and no two act on one line.
 - A notice's line gets the innermost reference: its own, a group's or the header's. Where a line,
   a group or the header names an order line, each of its references to a line agrees with that.
 - On a notice that counts, each product that's shipped or stood in for is in the product table.
@@ -117,6 +149,21 @@ and the headings, picking a value out of a segment and refusing stray ones, a `L
 and unit codes, reading `PIA+4`, the order of several named orders, when a count of packs is refused,
 the product table, and gathering the messages from all of the files.
 
+**Amendments.** It's proved that:
+- Each amendment is taken once, by time, to its own buyer's order as the original and the earlier ones
+  left it, and gets one entry in the list. An order with none stays as it was read.
+- A change is skipped just when it doesn't fit, and then alters nothing. Otherwise each line that an
+  amendment acts on is as it says, and the other lines and the order's heading and addresses stay.
+- A line that was deleted, left out of a replacement or canceled isn't among the final lines, unless a
+  later amendment brought it back. So nothing is owed on it or credited to it.
+- The check for ties refuses just when two of one order may have the same time, and aren't changes to
+  different lines. Two such changes give the same products and quantities whichever goes first.
+
+Only tested: telling the kinds of ORDERS apart, dropping copies, refusing another order's number, that
+a date alone is read as any time of that day, a line's date, a stand-in's heading, and what an entry
+says happened. So is the rule as a whole that neither the files' order nor a missing time decides the
+final lines.
+
 **Which notices count.** A dispatch is one supplier's notices that share a number or are linked by
 replacements. It's proved that:
 - A cancellation never counts, and nor does a notice that another replaces or cancels.
@@ -126,7 +173,8 @@ replacements. It's proved that:
 - Unless another names its number, a correction only loses to one that's later than any time that it
   may have.
 - The last word of each dispatch with no original is picked out once, and no other notice is.
-- The matching gets each line of each order and of each notice that counts, once, and nothing else.
+- The matching gets each final line of each order and each line of each notice that counts, once, and
+  nothing else.
 
 Only tested: that a correction's date alone is read as any time of that day.
 
@@ -135,7 +183,7 @@ Only tested: that a correction's date alone is read as any time of that day.
 - Crates are never credited, and nothing is credited to a line for crates.
 - Goods never go to another buyer, or to a line or an order other than those that they name. A
   different drink only fills a line if it names the line, or is declared as its product's substitute.
-  Goods that name nothing never fill an order of a later day.
+  Goods that name nothing never fill a line of a later day.
 - A line only gets goods once all that may fill it and go before them are credited. That covers the
   four rounds, substitutes after the ordered product, and earlier notices before later ones.
 - No line is short while goods that may fill it are left over.
@@ -151,16 +199,17 @@ Only tested: which line goods go to first when several fit, and the order of doc
 - All that's saved is an order's own response, under its own name in the `--out` folder. Neither that
   nor the report is written until the matching has succeeded.
 
-Only tested: putting the rows and segments together, the report's totals and its lists of goods not
-credited, notices that don't count and corrections with no original, the response's heading and date,
-and what a file name looks like.
+Only tested: putting the rows and segments together, the report's totals and its lists of amendments,
+goods not credited, notices that don't count and corrections with no original, the response's heading
+and date, and what a file name looks like.
 
 The tests also run the whole command on made-up batches, with nested packing, rival replacements,
-lost originals, copies and other separators, and compare the report and the responses' dates and lines
-with a model's (src/batches.tests, src/model.tests). No real partner's files have been tried. It's
-checked at run time that no two order lines have the same buyer, order and number, and so are overflow
-and indexes where they aren't proved.
+amended orders, lost originals, copies and other separators, and compare the report and the responses'
+dates and lines with a model's (src/batches.tests, src/model.tests). No real partner's files have been
+tried. It's checked at run time that no two order lines have the same buyer, order and number, and so
+are overflow and indexes where they aren't proved.
 
 Everything is held in memory. A batch of 10,000 orders and 30,000 notices, with 4 million lines in
 117 MB, took 8 seconds and 2.7 GB. Each line keeps its own list of the orders that it names, so one
-notice of 5,000 lines under 5,000 orders took 4 seconds and 2 GB.
+notice of 5,000 lines under 5,000 orders took 4 seconds and 2 GB. Two orders with 1.5 million
+amendments, in 177 MB, took 7 seconds and 1.6 GB.
