@@ -156,13 +156,14 @@ the product table, and gathering the messages from all of the files.
   amendment acts on is as it says, and the other lines and the order's heading and addresses stay.
 - A line that was deleted, left out of a replacement or canceled isn't among the final lines, unless a
   later amendment brought it back. So nothing is owed on it or credited to it.
+- No line dates from before its order.
 - The check for ties refuses just when two of one order may have the same time, and aren't changes to
   different lines. Two such changes give the same products and quantities whichever goes first.
 
 Only tested: telling the kinds of ORDERS apart, dropping copies, refusing another order's number, that
-a date alone is read as any time of that day, a line's date, a stand-in's heading, and what an entry
-says happened. So is the rule as a whole that neither the files' order nor a missing time decides the
-final lines.
+a date alone is read as any time of that day, an amended line's exact date, a stand-in's heading, and
+what an entry says happened. So is the rule as a whole that neither the files' order nor a missing time
+decides the final lines.
 
 **Which notices count.** A dispatch is one supplier's notices that share a number or are linked by
 replacements. It's proved that:
@@ -183,7 +184,7 @@ Only tested: that a correction's date alone is read as any time of that day.
 - Crates are never credited, and nothing is credited to a line for crates.
 - Goods never go to another buyer, or to a line or an order other than those that they name. A
   different drink only fills a line if it names the line, or is declared as its product's substitute.
-  Goods that name nothing never fill a line of a later day.
+  Goods that name nothing never fill a line or an order of a later day.
 - A line only gets goods once all that may fill it and go before them are credited. That covers the
   four rounds, substitutes after the ordered product, and earlier notices before later ones.
 - No line is short while goods that may fill it are left over.

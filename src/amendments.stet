@@ -33,7 +33,12 @@ pub spec fn are_distinct(changes: [LineChange]) -> Bool {
   }
 }
 
-pub fn Amendment.order_key(self) -> OrderKey { (@heading.buyer.id, @order) }
+pub fn Amendment.order_key(self) -> OrderKey {
+  // It amends only its own buyer's order.
+  claim result.0 == @heading.buyer.id and result.1 == @order
+
+  (@heading.buyer.id, @order)
+}
 
 // Reads an ORDERS that isn't an original.
 pub fn read_reissue(message: Message) -> Amendment {

@@ -4,6 +4,11 @@ part of drafts
 pub spec fn line_in(order: Draft?, number: Int) -> OrderLine? { (try order).lines.get(number) }
 pub spec fn is_open(order: Draft?) -> Bool { order is some(draft) and not draft.is_canceled }
 
+pub spec fn has_no_early_line(order: Draft?) -> Bool {
+  draft = order else return true
+  every _, line in draft.lines { draft.heading.issued <= line.ordered_at }
+}
+
 // The order has the draft's lines, and no others.
 pub spec fn is_final(finished: Order?, standing: Draft?) -> Bool {
   draft = standing else return finished is none

@@ -28,6 +28,7 @@ pub type Misfit = no_order | canceled_order | no_line(Int) | line_exists(Int)
 
 pub fn Draft.of(original: Order) -> Draft {
   claim is_open(result)
+  claim every _, line in result.lines { original.lines.has(line) }
   claim every number: Int {
     is_as_listed(line_in(result, number), number, original.lines)
   }
@@ -56,6 +57,7 @@ pub fn Draft.finished(self) -> Order {
 pub fn apply(edit order: Draft?, amendment: Amendment) -> Outcome {
   claim is_step(old order, amendment, order)
   claim (result is :skipped(_)) == not fits(amendment, old order)
+  claim if has_no_early_line(old order) { has_no_early_line(order) }
   claim if old order is some(before) {
     order is some(after) and after.heading == before.heading and after.route == before.route
   }

@@ -1,6 +1,8 @@
 // Takes each order through its amendments. The order in which they arrived plays no part.
 import ./amendments { Amendment }
-import ./drafts { Draft, Outcome, acts_on, apply, is_final, is_step, leaves, line_in }
+import ./drafts {
+  Draft, Outcome, acts_on, apply, has_no_early_line, is_final, is_step, leaves, line_in,
+}
 import ./fields { Heading }
 import ./orders { Order, OrderKey }
 import ./ties { are_by_time, check_ties }
@@ -44,6 +46,10 @@ pub fn follow(originals: Map<OrderKey, Order>, amendments: Set<Amendment>) -> Hi
     }
   }
 
+  claim if succeeds and no_line_predates_its_order(originals) {
+    no_line_predates_its_order(result.orders)
+  }
+
   turns = in_turn(amendments)
   check_ties(turns)
 
@@ -53,6 +59,10 @@ pub fn follow(originals: Map<OrderKey, Order>, amendments: Set<Amendment>) -> Hi
     invariant steps.map(step => step.amendment) == turns[..at]
     invariant are_entries_for(entries, turns[..at])
     invariant are_chained(originals, steps)
+    invariant if no_line_predates_its_order(originals) {
+      every _, own in drafts { has_no_early_line(own) }
+    }
+
     invariant every known: OrderKey {
       drafts.has(known) == any step in steps { step.amendment.order_key() == known }
     }

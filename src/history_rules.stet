@@ -43,3 +43,9 @@ spec fn is_gone(amendments: [Amendment], entries: [Entry], key: OrderKey, number
 spec fn is_drafted_or_original(order: Order?, draft: Draft?, original: Order?) -> Bool {
   if draft is none { order == original } else { is_final(order, draft) }
 }
+
+spec fn no_line_predates_its_order(orders: Map<OrderKey, Order>) -> Bool {
+  every _, order in orders {
+    every line in order.lines { order.heading.issued <= line.ordered_at }
+  }
+}

@@ -46,7 +46,7 @@ pub spec fn fits(shipment: Shipment, line: Line) -> Bool {
     and match shipment.reference {
       :line(order, number) => line.order == order and line.number == number
       :orders(orders) => is_wanted and orders.has(line.order)
-      :unnamed => is_wanted and shipment.day >= line.day()
+      :unnamed => is_wanted and shipment.day >= time.date(line.ordered_at)
     }
 }
 

@@ -27,6 +27,9 @@ pub fn is_original(message: Message) -> Bool { message.beginning().value(2) is "
 pub fn read_order(message: Message) -> Order {
   // There's one line for each LIN, with the quantity that follows it, and none was deleted.
   claim if succeeds { are_lines_in(result.lines, sections_of(message.body, "LIN")) }
+  claim if succeeds {
+    every line in result.lines { line.ordered_at == result.heading.issued }
+  }
 
   bgm = message.beginning()
   (header, sections) = split_at(message.body, "LIN")
@@ -36,6 +39,9 @@ pub fn read_order(message: Message) -> Order {
 
 pub fn read_order_lines(sections: [[Segment]], heading: Heading) -> List<OrderLine> {
   claim if succeeds { are_lines_in(result, sections) }
+  claim if succeeds {
+    every line in result { line.ordered_at == heading.issued }
+  }
 
   document = "order {heading.number}"
   var lines = List<OrderLine>(), numbers = Set<Int>()
