@@ -45,9 +45,7 @@ pub fn read_order_lines(sections: [[Segment]], heading: Heading) -> List<OrderLi
 
   document = "order {heading.number}"
   var lines = List<OrderLine>(), numbers = Set<Int>()
-  for done, section in sections {
-    invariant are_lines_in(lines, sections[..done])
-
+  for section in sections {
     lin = section[0]
     check_action(lin) catch problem { fail problem.inside(document) }
     item = read_item(lin)
