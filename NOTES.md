@@ -23,6 +23,8 @@ None.
 13. Each amendment is applied whole or not at all, and is listed once.
 14. Neither the order of the files nor a missing time ever decides an order's final products and
     quantities.
+15. The same goods give the same figures, whichever of their two codes they're ordered or shipped under.
+16. A table with no case codes gives the report and the responses that it gave before they were read.
 
 ## Other rules
 - An order is known by its buyer and number, and a notice by its supplier and number.
@@ -33,7 +35,7 @@ None.
 - A change that's earlier than a stand-in for the original finds no such order.
 - A cancellation removes every line. So a reopened order's lines all date from the replacement, and
   those that it doesn't bring back were deleted. A line that's deleted and added again is new too.
-- A line's product stays if its code does, whatever the code's type.
+- A line's product stays if its code does or becomes that product's other one, whatever the code's type.
 - A change's `LIN` with action 4 isn't read, so it acts on no line. A replacement's `LIN` with action 2
   is refused, as an original's is.
 - Amendments are copies if all that's read of them is the same. For an ORDERS that includes the
@@ -60,7 +62,13 @@ None.
 - Goods that name several orders aren't shared out so as to fill the most. If one truck names A and
   B, and the next A and C, B may be short while the second truck's goods are left over.
 - A substitute settles the line bottle for bottle, whatever the bottles' sizes.
-- The separate bar codes that cases and pallets may carry aren't read.
+- A case's bar code means its row's product. Under a `LIN` with one, `EA`, `PCE` and no unit count cases.
+  Pallets' bar codes aren't read.
+- A table is refused if a case code is on two rows, or is also in the `code` column, even on its own row.
+- A crate may have a case code, which counts single crates.
+- Copies of a message may spell a unit differently, if it means the same. So `EA` is the same as `BO`
+  under a bottle's code, and as `CS` under a case's. A message that's resent with a product's other code
+  isn't a copy.
 - Only `LIN`s are goods. A `PAC` is never counted by itself, and a `QTY` before a group's lines is
   skipped.
 - A group without a `PAC` hands on its parent's count. `QTY+52` is refused in such a group, in or
