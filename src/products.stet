@@ -1,5 +1,6 @@
 // The product table, and conversion from cases and pallets.
 import csv
+import format { Flat }
 import ./problem { Problem }
 import ./quantity { Count, Quantity, Unit, max_count }
 
@@ -17,8 +18,19 @@ pub data Product {
 
 pub Product is csv.Csv
 
-pub type Catalog { by_code: Map<Text, Product> }
+// The case code isn't part of the Product, since each line of the ledger has a copy of that.
+data Row { product: Flat<Product>, case_code: Text? }
+
+Row is csv.Csv
+
+pub type Catalog {
+  by_code: Map<Text, Product>,
+  cases: Map<Text, Text>,  // for each case code, its product's code
+}
   claim every code, product in @by_code { product.code == code }
+
+  // No code is both a case's and a bottle's.
+  claim every case_code, code in @cases { @by_code.has(code) and not @by_code.has(case_code) }
 
 pub spec fn Catalog.lists(self, code: Str, product: Product) -> Bool {
   product.code == code and @by_code.get(code) == product
@@ -28,14 +40,20 @@ pub spec fn Catalog.knows(self, code: Str) -> Bool { @by_code.has(code) }
 
 pub fn Catalog.parse(text: Str) -> Catalog {
   // In Brazil, a spreadsheet saves its cells with semicolons between them.
-  rows = csv.decode<Product>(text, csv.guess_separator(text), csv.RecordOptions {
+  rows = csv.decode<Row>(text, csv.guess_separator(text), csv.RecordOptions {
+    allow_missing: ["case_code"],
     trim_cells: true,
   }) catch e {
     fail Problem { message: "{e}" }
   }
 
+  Catalog.of(rows)
+}
+
+fn Catalog.of(rows: [Row]) -> Catalog {
   var by_code = Map<Text, Product>()
-  for product in rows {
+  for row in rows {
+    product = row.product.value
     if product.code.is_empty() { fail Problem { message: "a product has no code" } }
     if by_code.has(product.code) {
       fail Problem { message: "product {product.code} is listed twice" }
@@ -44,7 +62,21 @@ pub fn Catalog.parse(text: Str) -> Catalog {
     by_code[product.code] = product
   }
 
-  Catalog { by_code }
+  var cases = Map<Text, Text>()
+  for row in rows {
+    case_code = row.case_code else continue
+    if cases.has(case_code) {
+      fail Problem { message: "case code {case_code} is listed twice" }
+    }
+
+    if by_code.has(case_code) {
+      fail Problem { message: "{case_code} is listed twice, as a code and as a case code" }
+    }
+
+    cases[case_code] = row.product.value.code
+  }
+
+  Catalog { by_code, cases }
 }
 
 pub fn Catalog.find(self, code: Str) -> read Product {

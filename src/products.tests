@@ -61,3 +61,25 @@ test "a wrong table is refused" {
   expect refusal(heading + "A,Cola,keg,6,80\n")
     == "kind: must be one of the allowed values (drink, crate), on line 2"
 }
+
+const with_cases = heading.replace("\n", ",case_code\n")
+
+test "the column of case codes may be missing, and any of its cells empty" {
+  expect Catalog.parse(sample).cases.is_empty()
+
+  empty = each("", " ", `""`)
+  text = with_cases + "A,A,drink,6,80,{empty}\nB,B,drink,,, 017 \nC,C,crate,,,{empty}\n"
+  expect Catalog.parse(text.replace(",", each(",", ";"))).cases == Map.of_pairs([("017", "B")])
+}
+
+test "a code that could mean two things is refused" {
+  expect refusal(with_cases + "A,A,drink,6,80,X\nB,B,drink,6,80,X\n")
+    == "case code X is listed twice"
+
+  rows = each(
+    "A,A,drink,6,80,A\n",
+    "A,A,drink,6,80,\nB,B,drink,6,80,A\n",
+    "B,B,drink,6,80,A\nA,A,crate,,,\n",
+  )
+  expect refusal(with_cases + rows) == "A is listed twice, as a code and as a case code"
+}
