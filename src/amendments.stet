@@ -5,6 +5,7 @@ import ./fields {
 }
 import ./interchange { Message, Route }
 import ./orders { OrderKey, OrderLine, are_lines_in, is_line_in, read_order_line, read_order_lines }
+import ./products { Catalog }
 import ./segments { Segment }
 
 pub type Amendment {
@@ -41,9 +42,9 @@ pub fn Amendment.order_key(self) -> OrderKey {
 }
 
 // Reads an ORDERS that isn't an original.
-pub fn read_reissue(message: Message) -> Amendment {
+pub fn read_reissue(message: Message, catalog: Catalog) -> Amendment {
   claim if succeeds and result.action is :replace(_, lines) {
-    are_lines_in(lines, sections_of(message.body, "LIN"))
+    are_lines_in(lines, sections_of(message.body, "LIN"), catalog)
   }
 
   bgm = message.beginning()
@@ -67,15 +68,16 @@ pub fn read_reissue(message: Message) -> Amendment {
     action: if function == "1" {
       :cancel(message.route)
     } else {
-      :replace(message.route, read_order_lines(sections, heading))
+      :replace(message.route, read_order_lines(sections, heading, catalog))
     },
   }
 }
 
 // Reads an ORDCHG.
-pub fn read_change(message: Message) -> Amendment {
+pub fn read_change(message: Message, catalog: Catalog) -> Amendment {
   claim if succeeds {
-    result.action is :change(changes) and are_changes_in(changes, sections_of(message.body, "LIN"))
+    result.action is :change(changes)
+      and are_changes_in(changes, sections_of(message.body, "LIN"), catalog)
   }
 
   bgm = message.beginning()
@@ -91,20 +93,26 @@ pub fn read_change(message: Message) -> Amendment {
     heading,
     order: rff.required("an order number", 0, 1),
     latest_time: read_latest_time(need_one(bgm, header, "DTM", "137")),
-    action: :change(read_line_changes(sections, heading)),
+    action: :change(read_line_changes(sections, heading, catalog)),
   }
 }
 
-fn read_line_changes(sections: [[Segment]], heading: Heading) -> List<LineChange> {
-  claim if succeeds { are_distinct(result) and are_changes_in(result, sections) }
+fn read_line_changes(
+  sections: [[Segment]],
+  heading: Heading,
+  catalog: Catalog,
+) -> List<LineChange> {
+  claim if succeeds {
+    are_distinct(result) and are_changes_in(result, sections, catalog)
+  }
 
   document = "change {heading.number}"
   var changes = List<LineChange>(), numbers = Set<Int>()
   for done, section in sections {
     invariant are_distinct(changes) and every change in changes { numbers.has(change.number()) }
-    invariant are_changes_in(changes, sections[..done])
+    invariant are_changes_in(changes, sections[..done], catalog)
 
-    change = read_line_change(section, heading.issued, document) else continue
+    change = read_line_change(section, heading.issued, document, catalog) else continue
     if numbers.has(change.number()) {
       fail section[0].problem("the change already acts on line {change.number()}")
     }
@@ -117,35 +125,41 @@ fn read_line_changes(sections: [[Segment]], heading: Heading) -> List<LineChange
 }
 
 // Returns none for a line that's marked as unchanged.
-fn read_line_change(section: [Segment], issued: Moment, document: Str) -> LineChange? {
+fn read_line_change(
+  section: [Segment],
+  issued: Moment,
+  document: Str,
+  catalog: Catalog,
+) -> LineChange? {
   claim if succeeds { (result is none) == is_unchanged(section) }
-  claim if succeeds and result is some(change) { is_change_in(change, section) }
+  claim if succeeds and result is some(change) { is_change_in(change, section, catalog) }
 
   lin = section[0]
   match lin.value(1) {
-    "1" => :add(read_order_line(read_item(lin), section, issued, document))
+    "1" => :add(read_order_line(read_item(lin), section, issued, document, catalog))
     "2" => :delete(read_item_number(lin))
-    "3" => :restate(read_order_line(read_item(lin), section, issued, document))
+    "3" => :restate(read_order_line(read_item(lin), section, issued, document, catalog))
     "4" => none
     else => fail lin.problem("its action must be 1 (add), 2 (delete), 3 (restate) or 4 (no change)")
   }
 }
 
 // Each LIN gives one change, unless it's marked as unchanged.
-spec fn are_changes_in(changes: [LineChange], sections: [[Segment]]) -> Bool {
+spec fn are_changes_in(changes: [LineChange], sections: [[Segment]], catalog: Catalog) -> Bool {
   acting = sections.filter(section => not is_unchanged(section))
-  changes.size == acting.size and every at, change in changes { is_change_in(change, acting[at]) }
+  changes.size == acting.size
+    and every at, change in changes { is_change_in(change, acting[at], catalog) }
 }
 
 spec fn is_unchanged(section: [Segment]) -> Bool {
   section.first() is some(lin) and lin.value(1) == "4"
 }
 
-spec fn is_change_in(change: LineChange, section: [Segment]) -> Bool {
+spec fn is_change_in(change: LineChange, section: [Segment], catalog: Catalog) -> Bool {
   section.first() is some(lin) and match change {
-    :add(line) => lin.value(1) == "1" and is_line_in(line, section)
+    :add(line) => lin.value(1) == "1" and is_line_in(line, section, catalog)
     :delete(number) =>
       lin.value(1) == "2" and read_item_number(lin) returns stated and number == stated
-    :restate(line) => lin.value(1) == "3" and is_line_in(line, section)
+    :restate(line) => lin.value(1) == "3" and is_line_in(line, section, catalog)
   }
 }

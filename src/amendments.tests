@@ -1,9 +1,9 @@
 import ./inbox { Inbox }
-import ./samples { cancellation_text, change_text, order_text, replacement_text }
+import ./samples { cancellation_text, change_text, order_text, replacement_text, sample_catalog }
 
 fn refusal(file: Str) -> Text {
   var inbox = Inbox()
-  inbox.add_file(file) catch problem { return problem.message }
+  inbox.add_file(file, sample_catalog()) catch problem { return problem.message }
   "accepted"
 }
 

@@ -166,14 +166,17 @@ pub fn check_mark(qty: Segment) {
   }
 }
 
-pub fn read_quantity(qty: Segment) -> Quantity {
+// The unit is settled as it's read, since it decides which messages are copies: 5 EA are 5 BO under
+// a bottle's code, and not under a case's.
+pub fn read_quantity(qty: Segment, is_under_case_code: Bool) -> Quantity {
   claim if succeeds {
-    unit_for_code(qty.value(0, 2)) == result.unit
+    unit_for_code(qty.value(0, 2), is_under_case_code) == result.unit
       and Quantity.parse(qty.value(0, 1), result.unit) == result
   }
 
   qty.check_size(3)
-  unit = unit_for_code(qty.value(0, 2)) else fail qty.problem("unknown unit \"{qty.value(0, 2)}\"")
+  unit = unit_for_code(qty.value(0, 2), is_under_case_code)
+    else fail qty.problem("unknown unit \"{qty.value(0, 2)}\"")
   Quantity.parse(qty.value(0, 1), unit)
     else fail qty.problem("the quantity must be a number of up to 15 digits, with no sign")
 }

@@ -3,6 +3,7 @@ import ./amendments { Amendment, read_change, read_reissue }
 import ./interchange { each_message }
 import ./notices { Notice, read_notice }
 import ./orders { Order, OrderKey, is_original, read_order }
+import ./products { Catalog }
 
 pub type Inbox {
   pub readonly orders: Map<OrderKey, Order>,  // the originals
@@ -12,10 +13,10 @@ pub type Inbox {
 
 pub fn Inbox.new() -> Inbox { Inbox { orders: Map(), amendments: Set(), notices: [] } }
 
-pub fn Inbox.add_file(edit self, file: [u8]) {
+pub fn Inbox.add_file(edit self, file: [u8], catalog: Catalog) {
   each_message(file, message => match message.header.value(1) {
     "ORDERS" if is_original(message) => {
-      order = read_order(message)
+      order = read_order(message, catalog)
       key = order.key()
       if @orders.get(key) is some(known) and known != order {
         fail message.beginning().problem("there's already a different order {order.heading.number}")
@@ -23,9 +24,9 @@ pub fn Inbox.add_file(edit self, file: [u8]) {
 
       @orders[key] = order
     }
-    "ORDERS" => @amendments.put(read_reissue(message))
-    "ORDCHG" => @amendments.put(read_change(message))
-    "DESADV" => @notices.push(read_notice(message))
+    "ORDERS" => @amendments.put(read_reissue(message, catalog))
+    "ORDCHG" => @amendments.put(read_change(message, catalog))
+    "DESADV" => @notices.push(read_notice(message, catalog))
     else => fail message.header.problem("the message must be an ORDERS, an ORDCHG or a DESADV")
   })
 }

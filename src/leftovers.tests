@@ -1,9 +1,11 @@
 import ./goods { ordered, shipped }
 import ./matching
 import ./orders { read_order }
-import ./samples { only_message, order_text }
+import ./samples { only_message, order_text, sample_catalog }
 
-fn numbered(number: Str) -> Order { read_order(only_message(order_text(number, ""))) }
+fn numbered(number: Str) -> Order {
+  read_order(only_message(order_text(number, "")), sample_catalog())
+}
 
 fn left_of(shipment: Shipment) -> List<(Int, Reason)> {
   lines = [ordered(10, "COLA", day: 5), ordered(10, "CRATE", number: 2, day: 5)]

@@ -55,7 +55,7 @@ fn read_statement(options: Options) -> Statement {
   var inbox = Inbox()
   for file in options.files {
     bytes = io.read(file.path())
-    inbox.add_file(bytes) catch problem { fail problem.inside(file.text()) }
+    inbox.add_file(bytes, catalog) catch problem { fail problem.inside(file.text()) }
   }
 
   reconcile(catalog, inbox)

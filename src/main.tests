@@ -163,9 +163,10 @@ test "damaged input is answered or refused, with no panic" (changes: List<(u16, 
   var file = concat(["UNA:+.? '", order, truck, packed, each("", amendments)])
   for (position, byte) in changes.first_items(3) { file[Int(position) * 31 % file.size] = byte }
 
+  catalog = Catalog.parse(product_table)
   var inbox = Inbox()
-  inbox.add_file(file) catch _ { return }
-  statement = reconcile(Catalog.parse(product_table), inbox) catch _ { return }
+  inbox.add_file(file, catalog) catch _ { return }
+  statement = reconcile(catalog, inbox) catch _ { return }
   expect report(statement).ends_with(" owed\n")
   for status in statement.orders {
     interchange.each_message(response(status, statement.as_of(status)), message => {

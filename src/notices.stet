@@ -10,6 +10,7 @@ import ./packing_rules {
   is_reference_in, is_total, levels, openings, orders_on, packs_in, places, places_in,
 }
 import ./problem { Problem }
+import ./products { Catalog }
 import ./quantity { Count, Quantity }
 import ./segments { Segment }
 
@@ -61,11 +62,11 @@ type Group {
   claim @levels.size > 0 and is_reference_in(@reference, openings(@levels))
   claim if @packs is :counted(count) { packs_in(@levels) == count }
 
-pub fn read_notice(message: Message) -> Notice {
+pub fn read_notice(message: Message, catalog: Catalog) -> Notice {
   claim if succeeds
       and result.function is not :cancellation
       and result.contents is :readable(lines) {
-    are_lines_in(lines, message.body)
+    are_lines_in(lines, message.body, catalog)
   }
 
   // Only a delivery becomes a notice, so a return can't be credited, or replace or cancel one.
@@ -98,7 +99,11 @@ pub fn read_notice(message: Message) -> Notice {
       read_latest_time(need_one(bgm, header, "DTM", "137"))
     },
     // A cancellation's lines mean nothing, so they can't make two copies of it differ.
-    contents: if function is :cancellation { :readable([]) } else { read_contents(message.body) },
+    contents: if function is :cancellation {
+      :readable([])
+    } else {
+      read_contents(message.body, catalog)
+    },
   }
 }
 
@@ -113,12 +118,12 @@ spec fn keeps_links_in(notice: Notice, body: [Segment]) -> Bool {
   }
 }
 
-fn read_contents(body: [Segment]) -> Contents {
-  Contents.readable(read_lines(body)) catch problem { :unreadable(problem) }
+fn read_contents(body: [Segment], catalog: Catalog) -> Contents {
+  Contents.readable(read_lines(body, catalog)) catch problem { :unreadable(problem) }
 }
 
-fn read_lines(body: [Segment]) -> List<NoticeLine> {
-  claim if succeeds { are_lines_in(result, body) }
+fn read_lines(body: [Segment], catalog: Catalog) -> List<NoticeLine> {
+  claim if succeeds { are_lines_in(result, body, catalog) }
 
   (ungrouped, group_sections) = split_at(body, "CPS")
   (header, loose_lines) = split_at(ungrouped, "LIN")
@@ -129,9 +134,9 @@ fn read_lines(body: [Segment]) -> List<NoticeLine> {
     reference: read_reference(header, :unnamed, proof_only([])),
   }
 
-  var lines = read_group_lines(loose_lines, truck), groups = Map<Text, Group>()
+  var lines = read_group_lines(loose_lines, truck, catalog), groups = Map<Text, Group>()
   for done, section in group_sections {
-    invariant are_lines_at(lines, places(ungrouped, group_sections[..done]))
+    invariant are_lines_at(lines, places(ungrouped, group_sections[..done]), catalog)
     invariant every at in 0..done {
       groups.get(group_sections[at][0].value(0)) is some(known)
         and known.levels == levels(ungrouped, group_sections[..at + 1])
@@ -156,7 +161,7 @@ fn read_lines(body: [Segment]) -> List<NoticeLine> {
     (opening, line_sections) = split_at(section, "LIN")
     group = read_group(section, opening, parent)
     prove group.levels == levels(ungrouped, group_sections[..done + 1])
-    lines.append(read_group_lines(line_sections, group))
+    lines.append(read_group_lines(line_sections, group, catalog))
     groups[id] = group
   }
 
@@ -277,42 +282,46 @@ fn read_named_line(rff: Segment, order: Str) -> Int {
   number
 }
 
-fn read_group_lines(sections: [[Segment]], group: Group) -> List<NoticeLine> {
+fn read_group_lines(sections: [[Segment]], group: Group, catalog: Catalog) -> List<NoticeLine> {
   claim if succeeds {
-    are_lines_at(result, sections.map(line => Place { around: group.levels, line }))
+    are_lines_at(result, sections.map(line => Place { around: group.levels, line }), catalog)
   }
 
-  sections.map(section => read_line(section, group))
+  sections.map(section => read_line(section, group, catalog))
 }
 
-fn read_line(section: [Segment], group: Group) -> NoticeLine {
+fn read_line(section: [Segment], group: Group, catalog: Catalog) -> NoticeLine {
   claim if succeeds {
-    is_line_at(result, Place { around: group.levels, line: section })
+    is_line_at(result, Place { around: group.levels, line: section }, catalog)
   }
 
   check_action(section[0])
+  item = read_item(section[0])
+  quantity = read_total(section, group, catalog.is_case_code(item.code))
   NoticeLine {
-    item: read_item(section[0]),
-    quantity: read_total(section, group),
+    item,
+    quantity,
     reference: read_reference(section, group.reference, proof_only(openings(group.levels))),
     substitute_for: find_one(section, "PIA", "4").map(pia => pia.required("a product code", 1)),
   }
 }
 
-fn read_total(section: [Segment], group: Group) -> Quantity {
-  claim if succeeds { is_total(result, section, packs_in(group.levels)) }
+fn read_total(section: [Segment], group: Group, is_under_case_code: Bool) -> Quantity {
+  claim if succeeds {
+    is_total(result, section, packs_in(group.levels), is_under_case_code)
+  }
 
   qty = (find_one(section, "QTY", "12") else find_one(section, "QTY", "52"))
     else fail section[0].problem("it needs QTY+12 or QTY+52")
   check_mark(qty)
-  if qty.is_a("QTY", "12") { return read_quantity(qty) }
+  if qty.is_a("QTY", "12") { return read_quantity(qty, is_under_case_code) }
 
   if not group.has_own_count {
     fail qty.problem("a quantity per pack needs a PAC in its group")
   }
 
   total = match group.packs {
-    :counted(packs) => read_quantity(qty).times(packs)
+    :counted(packs) => read_quantity(qty, is_under_case_code).times(packs)
     :too_many => none
     :unclear =>
       fail qty.problem("a PAC around it is one of several, is out of place or has no count")

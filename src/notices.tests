@@ -1,8 +1,8 @@
-import ./samples { notice_text, only_message }
+import ./samples { notice_text, only_message, sample_catalog }
 
 // The contents start at segment 7.
 fn notice(contents: Str, function: Str = "9") -> Notice {
-  read_notice(only_message(notice_text("DN2", contents, function)))
+  read_notice(only_message(notice_text("DN2", contents, function)), sample_catalog())
 }
 
 fn totals(contents: Str) -> List<Int> {
@@ -149,4 +149,10 @@ test "references to a line are accepted just when they agree, in any order and a
       expect refusal(contents).contains("(RFF)")
     }
   }
+}
+
+test "the LIN's code says what a piece is, and a PIA's doesn't" {
+  qty = "QTY+{each(12, 52)}:5{each("", ":EA", ":PCE")}'"
+  contents = "CPS+1'PAC+2'LIN+1++GIN12'PIA+4+COLA'{qty}LIN+2++GIN'PIA+4+COLA6'{qty}"
+  expect notice(contents).lines().map(line => line.quantity.unit) == [:case, :bottle]
 }

@@ -4,6 +4,7 @@ import ./fields {
   sections_of, split_at,
 }
 import ./interchange { Message, Route }
+import ./products { Catalog }
 import ./quantity { Quantity }
 import ./segments { Segment }
 
@@ -24,9 +25,12 @@ pub fn Order.key(self) -> OrderKey { (@heading.buyer.id, @heading.number) }
 
 pub fn is_original(message: Message) -> Bool { message.beginning().value(2) is "" | "9" }
 
-pub fn read_order(message: Message) -> Order {
+pub fn read_order(message: Message, catalog: Catalog) -> Order {
   // There's one line for each LIN, with the quantity that follows it, and none was deleted.
-  claim if succeeds { are_lines_in(result.lines, sections_of(message.body, "LIN")) }
+  claim if succeeds {
+    are_lines_in(result.lines, sections_of(message.body, "LIN"), catalog)
+  }
+
   claim if succeeds {
     every line in result.lines { line.ordered_at == result.heading.issued }
   }
@@ -34,11 +38,15 @@ pub fn read_order(message: Message) -> Order {
   bgm = message.beginning()
   (header, sections) = split_at(message.body, "LIN")
   heading = read_heading(bgm, header)
-  Order { route: message.route, heading, lines: read_order_lines(sections, heading) }
+  Order { route: message.route, heading, lines: read_order_lines(sections, heading, catalog) }
 }
 
-pub fn read_order_lines(sections: [[Segment]], heading: Heading) -> List<OrderLine> {
-  claim if succeeds { are_lines_in(result, sections) }
+pub fn read_order_lines(
+  sections: [[Segment]],
+  heading: Heading,
+  catalog: Catalog,
+) -> List<OrderLine> {
+  claim if succeeds { are_lines_in(result, sections, catalog) }
   claim if succeeds {
     every line in result { line.ordered_at == heading.issued }
   }
@@ -54,7 +62,7 @@ pub fn read_order_lines(sections: [[Segment]], heading: Heading) -> List<OrderLi
     }
 
     numbers.add(item.number)
-    lines.push(read_order_line(item, section, heading.issued, document))
+    lines.push(read_order_line(item, section, heading.issued, document, catalog))
   }
 
   lines
@@ -66,22 +74,27 @@ pub fn read_order_line(
   section: [Segment],
   ordered_at: Moment,
   document: Str,
+  catalog: Catalog,
 ) -> OrderLine {
   qty = need_one(section[0], section, "QTY", "21")
   check_mark(qty) catch problem { fail problem.inside(document) }
-  OrderLine { item, quantity: read_quantity(qty), ordered_at }
+  quantity = read_quantity(qty, catalog.is_case_code(item.code))
+  OrderLine { item, quantity, ordered_at }
 }
 
-pub spec fn are_lines_in(lines: [OrderLine], sections: [[Segment]]) -> Bool {
-  lines.size == sections.size and every at, line in lines { is_line_in(line, sections[at]) }
+pub spec fn are_lines_in(lines: [OrderLine], sections: [[Segment]], catalog: Catalog) -> Bool {
+  lines.size == sections.size
+    and every at, line in lines { is_line_in(line, sections[at], catalog) }
 }
 
-pub spec fn is_line_in(line: OrderLine, section: [Segment]) -> Bool {
+pub spec fn is_line_in(line: OrderLine, section: [Segment], catalog: Catalog) -> Bool {
   section.first() is some(lin)
     and lin.value(1) != "2"
     and read_item(lin) returns item
     and line.item == item
     and any qty in section {
-      qty.is_a("QTY", "21") and read_quantity(qty) returns stated and line.quantity == stated
+      qty.is_a("QTY", "21")
+        and read_quantity(qty, catalog.is_case_code(item.code)) returns stated
+        and line.quantity == stated
     }
 }

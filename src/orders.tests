@@ -1,6 +1,6 @@
 import ./fields { Party }
 import ./inbox { Inbox }
-import ./samples { only_message, order_text }
+import ./samples { only_message, order_text, sample_catalog }
 
 const sample =
   order_text("PO1", "LIN+01++COLA:EN'IMD+F++:::Cola'QTY+59:6'QTY+21:10:CS'LIN+5++GIN'QTY+21:3'")
@@ -8,12 +8,15 @@ const sample =
 // Returns why the sample is refused after one change.
 fn refusal(from: Str, to: Str) -> Text {
   var inbox = Inbox()
-  inbox.add_file(sample.replace(from, to)) catch problem { return problem.message }
+  inbox.add_file(sample.replace(from, to), sample_catalog()) catch problem {
+    return problem.message
+  }
+
   "accepted"
 }
 
 test "an order is read, and segments that aren't needed are skipped" {
-  order = read_order(only_message(sample))
+  order = read_order(only_message(sample), sample_catalog())
   expect order.heading.number == "PO1" and "{order.heading.issued}" == "2027-01-04T00:00:00.000Z"
   expect order.heading.buyer == Party { id: "SHOP", agency: "9" }
   expect order.heading.supplier == Party { id: "DEPOT", agency: "9" }
@@ -56,4 +59,11 @@ test "an order with a wrong line is refused" {
   expect refusal(":CS", ":LTR") == `segment 10 (QTY): unknown unit "LTR"`
   expect refusal("21:3", "21:-3")
     == "segment 12 (QTY): the quantity must be a number of up to 15 digits, with no sign"
+}
+
+test "pieces are cases under a case code" {
+  unit = each("", ":EA", ":PCE")
+  lines = "LIN+1++COLA6'QTY+21:2{unit}'LIN+2++COLA'QTY+21:2{unit}'LIN+3++COLA6'QTY+21:2:BO'"
+  order = read_order(only_message(order_text("PO1", lines)), sample_catalog())
+  expect order.lines.map(line => line.quantity.unit) == [:case, :bottle, :bottle]
 }

@@ -2,6 +2,7 @@
 // references down from each group, and these rules look up from each line.
 import ./fields { before_first, read_item, read_quantity, sections_of }
 import ./notices { NoticeLine, Reference }
+import ./products { Catalog }
 import ./quantity { Quantity }
 import ./segments { Segment }
 
@@ -11,21 +12,21 @@ pub spec data Place { around: List<List<Segment>>, line: List<Segment> }
 
 // There's one line for each LIN, with the total and the reference that its place gives it, and none
 // was deleted.
-pub spec fn are_lines_in(lines: [NoticeLine], body: [Segment]) -> Bool {
-  are_lines_at(lines, places(before_first(body, "CPS"), sections_of(body, "CPS")))
+pub spec fn are_lines_in(lines: [NoticeLine], body: [Segment], catalog: Catalog) -> Bool {
+  are_lines_at(lines, places(before_first(body, "CPS"), sections_of(body, "CPS")), catalog)
 }
 
-pub spec fn are_lines_at(lines: [NoticeLine], found: [Place]) -> Bool {
-  lines.size == found.size and every at, line in lines { is_line_at(line, found[at]) }
+pub spec fn are_lines_at(lines: [NoticeLine], found: [Place], catalog: Catalog) -> Bool {
+  lines.size == found.size and every at, line in lines { is_line_at(line, found[at], catalog) }
 }
 
-pub spec fn is_line_at(line: NoticeLine, place: Place) -> Bool {
+pub spec fn is_line_at(line: NoticeLine, place: Place, catalog: Catalog) -> Bool {
   opaque
   place.line.first() is some(lin)
     and lin.value(1) != "2"
     and read_item(lin) returns item
     and line.item == item
-    and is_total(line.quantity, place.line, packs_in(place.around))
+    and is_total(line.quantity, place.line, packs_in(place.around), catalog.is_case_code(item.code))
     and is_reference_in(line.reference, openings(place.around) + [place.line])
 }
 
@@ -79,17 +80,25 @@ pub spec fn packs_in(around: [[Segment]]) -> Int? {
 spec fn pacs_on(level: [Segment]) -> [Segment] { level.filter(segment => segment.tag == "PAC") }
 
 // A QTY+12 is never multiplied. Without one, a QTY+52 is multiplied by all of the packs.
-pub spec fn is_total(total: Quantity, line: [Segment], packs: Int?) -> Bool {
+pub spec fn is_total(
+  total: Quantity,
+  line: [Segment],
+  packs: Int?,
+  is_under_case_code: Bool,
+) -> Bool {
   if line.any(segment => segment.is_a("QTY", "12")) {
-    return any qty in line { qty.is_a("QTY", "12") and is_multiple(total, qty, 1) }
+    return any qty in line {
+      qty.is_a("QTY", "12") and is_multiple(total, qty, 1, is_under_case_code)
+    }
   }
 
-  packs is some(count)
-    and any qty in line { qty.is_a("QTY", "52") and is_multiple(total, qty, count) }
+  packs is some(count) and any qty in line {
+    qty.is_a("QTY", "52") and is_multiple(total, qty, count, is_under_case_code)
+  }
 }
 
-spec fn is_multiple(total: Quantity, qty: Segment, times: Int) -> Bool {
-  read_quantity(qty) returns stated
+spec fn is_multiple(total: Quantity, qty: Segment, times: Int, is_under_case_code: Bool) -> Bool {
+  read_quantity(qty, is_under_case_code) returns stated
     and total.numerator == stated.numerator * times
     and total.denominator == stated.denominator
     and total.unit == stated.unit

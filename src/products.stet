@@ -79,6 +79,8 @@ fn Catalog.of(rows: [Row]) -> Catalog {
   Catalog { by_code, cases }
 }
 
+pub fn Catalog.is_case_code(self, code: Str) -> Bool { @cases.has(code) }
+
 pub fn Catalog.find(self, code: Str) -> read Product {
   @by_code.get(code) else fail Problem { message: "product {code} isn't in the product table" }
 }

@@ -11,11 +11,14 @@ pub type Unit = bottle | case | pallet
 // The amount is a fraction, so that 2.5 pallets is exact.
 pub data Quantity { numerator: Numerator, denominator: Denominator = 1, unit: Unit }
 
-pub table unit_for_code(code: Str) -> Unit? {
-  "" or "BO" or "EA" or "PCE" => :bottle
-  "CS"                        => :case
-  "PF" or "PX"                => :pallet
-  else                        => none
+// A piece is whatever the line's bar code is printed on.
+pub table unit_for_code(code: Str, is_under_case_code: Bool) -> Unit? {
+  "" or "EA" or "PCE" | false => :bottle
+  "" or "EA" or "PCE" | true  => :case
+  "BO"                | _     => :bottle
+  "CS"                | _     => :case
+  "PF" or "PX"        | _     => :pallet
+  _                   | _     => none
 }
 
 // Reads up to 15 digits. EDIFACT allows either a point or a comma as the decimal mark.
@@ -60,5 +63,8 @@ expect Quantity.parse(
 
 expect Quantity { numerator: 4, unit: :case }.times(3)?.numerator == 12
 expect Quantity { numerator: max_count, unit: :case }.times(each(2, max_count)) is none
-expect unit_for_code(each("", "BO", "EA", "PCE")) == :bottle and unit_for_code("CS") == :case
-expect unit_for_code(each("PF", "PX")) == :pallet and unit_for_code("CR") is none
+expect unit_for_code(each("", "BO", "EA", "PCE"), false) == :bottle
+expect unit_for_code(each("", "CS", "EA", "PCE"), true) == :case
+expect unit_for_code("CS", false) == :case and unit_for_code("BO", true) == :bottle
+expect unit_for_code(each("PF", "PX"), each(false, true)) == :pallet
+expect unit_for_code("CR", each(false, true)) is none

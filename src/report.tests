@@ -18,12 +18,13 @@ fn original_text(number: Str, lines: Str, at: Str) -> Text {
 }
 
 fn report_for(files: [Text]) -> Text {
+  catalog = Catalog.parse(product_table)
   var inbox = Inbox()
   for file in files {
-    inbox.add_file(file.replace("SHOP", "B1").replace("DEPOT", "S1"))
+    inbox.add_file(file.replace("SHOP", "B1").replace("DEPOT", "S1"), catalog)
   }
 
-  report(reconcile(Catalog.parse(product_table), inbox))
+  report(reconcile(catalog, inbox))
 }
 
 test "a change that's sent twice cuts, deletes and adds lines" {

@@ -99,7 +99,8 @@ test "each substitute is named once" {
     order + notice_text(
       "DN1",
       "RFF+ON:PO?+1:1'LIN+1++GIN'QTY+12:1'LIN+2++RUM'QTY+12:2'LIN+3++GIN'QTY+12:4'",
-    )
+    ),
+    three_drinks,
   )
   statement = reconcile(three_drinks, inbox)
   expect first_response(statement)

@@ -11,6 +11,15 @@ pub const product_table = """
   CRATE,Crate,crate,,40
   """
 
+pub const table_with_cases = """
+  code,name,kind,bottles_per_case,cases_per_pallet,case_code
+  COLA,Cola,drink,6,80,COLA6
+  GIN,Gin,drink,12,50,GIN12
+  CRATE,Crate,crate,,40,CRATE1
+  """
+
+pub fn sample_catalog() -> Catalog { Catalog.parse(table_with_cases) }
+
 pub const parties = "NAD+BY+SHOP::9'NAD+SU+DEPOT::9'"
 
 // Wraps a message's segments in an interchange, so the first of them is segment 3.
@@ -56,8 +65,9 @@ pub fn only_message(text: Str) -> Message {
   messages.remove(0)
 }
 
-pub fn statement_for(files: [Text]) -> Statement {
+pub fn statement_for(files: [Text], table_text: Str = product_table) -> Statement {
+  catalog = Catalog.parse(table_text)
   var inbox = Inbox()
-  for file in files { inbox.add_file(file) }
-  reconcile(Catalog.parse(product_table), inbox)
+  for file in files { inbox.add_file(file, catalog) }
+  reconcile(catalog, inbox)
 }

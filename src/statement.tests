@@ -1,7 +1,7 @@
 import random
 import ./samples {
-  cancellation_text, change_text, enveloped, notice_text, order_text, replacement_text,
-  statement_for,
+  cancellation_text, change_text, enveloped, notice_text, order_text, product_table,
+  replacement_text, statement_for, table_with_cases,
 }
 import ./statuses { Delivery }
 
@@ -11,8 +11,8 @@ fn owed(files: [Text]) -> List<Int> {
   statement_for(files).orders.flat_map(status => status.lines.map(line => Int(line.owed)))
 }
 
-fn refusal(files: [Text]) -> Text {
-  _ = statement_for(files) catch problem { return problem.message }
+fn refusal(files: [Text], table_text: Str = product_table) -> Text {
+  _ = statement_for(files, table_text) catch problem { return problem.message }
   "accepted"
 }
 
@@ -275,4 +275,29 @@ test "corrections with no original are sorted by supplier, whoever their buyers 
   expect statement_for(each([ours, theirs, ours], [theirs, ours])).orphans
       .map(one => "{one.notice.supplier.id} {one.names}")
     == ["DEPOT DN1", "OTHER DN2"]
+}
+
+// Returns each kind of message that has a quantity, in turn.
+fn each_message_for(code: Str, amount: Str) -> Text {
+  each(
+    order_text("PO2", "LIN+1++{code}'QTY+21:{amount}'"),
+    replacement_text("PO1", "LIN+1++{code}'QTY+21:{amount}'"),
+    change_text("CH1", "LIN+1+3+{code}'QTY+21:{amount}'"),
+    notice_text("DN1", "LIN+1++{code}'QTY+12:{amount}'"),
+    notice_text("DN1", "CPS+1'PAC+2'LIN+1++{code}'QTY+52:{amount}'", "5"),
+  )
+}
+
+test "a copy may spell bottles another way" {
+  table_text = each(product_table, table_with_cases)
+  message = each_message_for("COLA", "5:BO")
+  resent = message.replace(":BO", each("", ":EA", ":PCE"))
+  expect statement_for([order, message, resent], table_text).orders
+    == statement_for([order, message]).orders
+}
+
+test "under a case code, pieces aren't a copy of as many bottles" {
+  message = each_message_for("COLA6", "5:BO")
+  why = refusal([order, message, message.replace(":BO", each("", ":EA", ":PCE"))], table_with_cases)
+  expect why.contains("different") or why.ends_with("neither is the later one")
 }
