@@ -88,10 +88,14 @@ pub spec fn is_shipment_of(
     and shipment.day == time.date(notice.issued)
     and shipment.number == stated.item.number
     and shipment.reference == stated.reference
-    and shipment.substitute_for == stated.substitute_for
-    and catalog.knows(shipment.substitute_for else stated.item.code)
+    and is_code_for(shipment.substitute_for, stated.substitute_for, catalog)
     and catalog.lists(stated.item.code, shipment.product)
     and shipment.product.is_count_of(shipment.count, stated.quantity)
+}
+
+spec fn is_code_for(code: Text?, stated: Text?, catalog: Catalog) -> Bool {
+  named = stated else return code is none
+  code is some(own) and catalog.means(named, own)
 }
 
 fn lines_of(order: Order, catalog: Catalog) -> List<Line> {
@@ -103,7 +107,7 @@ fn lines_of(order: Order, catalog: Catalog) -> List<Line> {
   heading = order.heading
   document = "order {heading.number}"
   order.lines.map(line => {
-    (product, count) = convert(catalog, document, line.item, line.quantity)
+    (product, count, _) = convert(catalog, document, line.item, line.quantity)
     Line {
       buyer: heading.buyer.id,
       order: heading.number,
@@ -127,7 +131,8 @@ fn shipments_of(notice: Notice, catalog: Catalog) -> List<Shipment> {
   heading = notice.heading
   document = "notice {heading.number}"
   notice.lines().map(line => {
-    (product, count) = convert(catalog, document, line.item, line.quantity, line.substitute_for)
+    (product, count, substitute_for) =
+      convert(catalog, document, line.item, line.quantity, line.substitute_for)
     Shipment {
       buyer: heading.buyer.id,
       notice: heading.number,
@@ -136,28 +141,29 @@ fn shipments_of(notice: Notice, catalog: Catalog) -> List<Shipment> {
       product,
       count,
       reference: line.reference,
-      substitute_for: line.substitute_for,
+      substitute_for,
     }
   })
 }
 
+// Returns the product, its count, and the code of the product that it stands in for.
 fn convert(
   catalog: Catalog,
   document: Str,
   item: Item,
   quantity: Quantity,
   substitute_for: Text? = none,
-) -> (Product, Count) {
+) -> (Product, Count, Text?) {
   claim if succeeds {
     catalog.lists(item.code, result.0)
       and result.0.is_count_of(result.1, quantity)
-      and catalog.knows(substitute_for else item.code)
+      and is_code_for(result.2, substitute_for, catalog)
   }
 
   {
     product = catalog.find(item.code)
-    if substitute_for is some(code) { _ = catalog.find(code) }
-    (product, product.count(quantity))
+    replaced = substitute_for.map(code => catalog.find(code).code)
+    (product, product.count(quantity), replaced)
   } catch problem {
     fail problem.inside("{document}, line {item.number}")
   }

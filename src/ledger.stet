@@ -26,7 +26,7 @@ pub data Shipment {
   product: Product,
   count: Count,
   reference: Reference,
-  substitute_for: Text?,
+  substitute_for: Text?,  // a product's own code, and never its case code
 }
 
 // `shipment` and `line` are positions in the ledger's lists.

@@ -32,11 +32,14 @@ pub type Catalog {
   // No code is both a case's and a bottle's.
   claim every case_code, code in @cases { @by_code.has(code) and not @by_code.has(case_code) }
 
-pub spec fn Catalog.lists(self, code: Str, product: Product) -> Bool {
-  product.code == code and @by_code.get(code) == product
+// `stated` is one of the two codes of the row that has `code` in its `code` column.
+pub spec fn Catalog.means(self, stated: Str, code: Str) -> Bool {
+  @by_code.has(code) and (stated == code or @cases.get(stated) == code)
 }
 
-pub spec fn Catalog.knows(self, code: Str) -> Bool { @by_code.has(code) }
+pub spec fn Catalog.lists(self, stated: Str, product: Product) -> Bool {
+  @means(stated, product.code) and @by_code.get(product.code) == product
+}
 
 pub fn Catalog.parse(text: Str) -> Catalog {
   // In Brazil, a spreadsheet saves its cells with semicolons between them.
@@ -81,8 +84,17 @@ fn Catalog.of(rows: [Row]) -> Catalog {
 
 pub fn Catalog.is_case_code(self, code: Str) -> Bool { @cases.has(code) }
 
+// Returns the code of a case's product. Any other code is returned as it is, even an unknown one.
+pub fn Catalog.product_code(self, code: Str) -> Str {
+  if @cases.get(code) is some(own) { own } else { code }
+}
+
+// Finds a product by either of its codes.
 pub fn Catalog.find(self, code: Str) -> read Product {
-  @by_code.get(code) else fail Problem { message: "product {code} isn't in the product table" }
+  from self
+
+  @by_code.get(@product_code(code))
+    else fail Problem { message: "product {code} isn't in the product table" }
 }
 
 pub spec fn Product.is_count_of(self, count: Int, quantity: Quantity) -> Bool {

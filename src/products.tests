@@ -83,3 +83,9 @@ test "a code that could mean two things is refused" {
   )
   expect refusal(with_cases + rows) == "A is listed twice, as a code and as a case code"
 }
+
+test "a product is found by either of its codes" {
+  catalog = Catalog.parse(with_cases + "A,Cola,drink,6,80,A6\nB,Gin,drink,,,B12\n")
+  expect catalog.find(each("A", "A6")).code == "A" and catalog.find(each("B", "B12")).code == "B"
+  expect catalog.find("A480") fails Problem { message: "product A480 isn't in the product table" }
+}

@@ -2,7 +2,7 @@ import ./inbox { Inbox }
 import ./products { Catalog }
 import ./samples {
   cancellation_text, notice_text, only_message, order_text, product_table, replacement_text,
-  statement_for,
+  statement_for, table_with_cases,
 }
 import ./statement { Statement, reconcile }
 
@@ -132,4 +132,30 @@ test "no value can add a line to a response" {
     text = first_response(statement)
     expect not text.replace("'\n", "").contains(end)
   }
+}
+
+// Returns the first response's segments from its first LIN to its UNS, on one line.
+fn lines_answered(files: [Text]) -> Text {
+  text = first_response(statement_for(files, table_with_cases)).replace("\n", "")
+  text.cut_text("NAD+SU+DEPOT::9'").1?.cut_text("UNS+").0 else panic("it names the supplier")
+}
+
+test "a LIN repeats the case code that was ordered, and its quantities stay in bottles" {
+  by_case = order_text("PO1", "LIN+1++COLA6:EN'QTY+21:10'")
+  truck = notice_text("DN1", each("LIN+1++COLA6'QTY+12:10'", "LIN+1++COLA'QTY+12:60'"))
+  expect lines_answered([by_case, truck])
+    == "LIN+1+5+COLA6:EN'QTY+21:60:BO'QTY+12:60:BO'QTY+83:0:BO'RFF+AAK:DN1'"
+}
+
+test "a substitute is named once by its own code, whichever it came under" {
+  goods = "LIN+1++GIN12'PIA+4+COLA'QTY+12:1'LIN+2++GIN'PIA+4+COLA6'QTY+12:1'"
+  expect lines_answered([order_text("PO1", "LIN+1++COLA'QTY+21:60'"), notice_text("DN1", goods)])
+    == "LIN+1+3+COLA'PIA+3+GIN'QTY+21:60:BO'QTY+12:13:BO'QTY+83:47:BO'RFF+AAK:DN1'"
+}
+
+test "crates under a case code are still crates" {
+  with_crates = order_text("PO1", "LIN+1++COLA'QTY+21:6'LIN+2++CRATE1'QTY+21:3'")
+  truck = notice_text("DN1", "LIN+1++CRATE1'PIA+4+COLA6'QTY+12:3'RFF+ON:PO1{each("", ":1", ":2")}'")
+  expect lines_answered([with_crates, truck])
+    == "LIN+1+3+COLA'QTY+21:6:BO'QTY+12:0:BO'QTY+83:6:BO'LIN+2+4+CRATE1'QTY+21:3:PCE'"
 }
