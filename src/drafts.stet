@@ -3,6 +3,7 @@ import ./amendments { Amendment, LineChange, are_distinct }
 import ./fields { Heading }
 import ./interchange { Route }
 import ./orders { Order, OrderLine }
+import ./products { Catalog }
 import ./ties { are_apart }
 
 part draft_rules
@@ -54,7 +55,7 @@ pub fn Draft.finished(self) -> Order {
 }
 
 // `order` is none if there's no original, and nothing has stood in for it yet.
-pub fn apply(edit order: Draft?, amendment: Amendment) -> Outcome {
+pub fn apply(edit order: Draft?, amendment: Amendment, catalog: Catalog) -> Outcome {
   claim is_step(old order, amendment, order)
   claim (result is :skipped(_)) == not fits(amendment, old order)
   claim if has_no_early_line(old order) { has_no_early_line(order) }
@@ -66,34 +67,34 @@ pub fn apply(edit order: Draft?, amendment: Amendment) -> Outcome {
   match amendment.action {
     :replace(route, lines) => {
       draft = order.take() else Draft { route, heading: amendment.heading }
-      order = draft.reissued(lines, is_canceled: false)
+      order = draft.reissued(lines, catalog, is_canceled: false)
       :replaced(is_stand_in)
     }
     :cancel(route) => {
       draft = order.take() else Draft { route, heading: amendment.heading }
-      order = draft.reissued([], is_canceled: true)
+      order = draft.reissued([], catalog, is_canceled: true)
       :canceled(is_stand_in)
     }
     :change(changes) => {
       edit draft = order else return :skipped(:no_order)
       if draft.misfit(changes) is some(reason) { return :skipped(reason) }
-      draft.change(changes)
+      draft.change(changes, catalog)
       :changed
     }
   }
 }
 
-fn Draft.reissued(take self, lines: [OrderLine], is_canceled: Bool) -> Draft {
+fn Draft.reissued(take self, lines: [OrderLine], catalog: Catalog, is_canceled: Bool) -> Draft {
   proved require lines.is_empty() or not is_canceled
   claim every number: Int { is_as_listed(result.lines.get(number), number, lines) }
 
   @removed.extend(@lines.keys())
-  @lines = Map.of(lines, line => (line.item.number, @dated(line)))
+  @lines = Map.of(lines, line => (line.item.number, @dated(line, catalog)))
   @is_canceled = is_canceled
   self
 }
 
-fn Draft.change(edit self, changes: [LineChange]) {
+fn Draft.change(edit self, changes: [LineChange], catalog: Catalog) {
   proved require are_distinct(changes) and not @is_canceled
   claim has_made(changes, old @lines, @lines)
 
@@ -101,7 +102,7 @@ fn Draft.change(edit self, changes: [LineChange]) {
     invariant has_made(changes[..done], old @lines, @lines)
 
     match change {
-      :add(line) | :restate(line) => @lines[line.item.number] = @dated(line)
+      :add(line) | :restate(line) => @lines[line.item.number] = @dated(line, catalog)
       :delete(number) => {
         @lines.swap_remove(number)
         @removed.add(number)
@@ -126,8 +127,9 @@ fn Draft.misfit(self, changes: [LineChange]) -> Misfit? {
 }
 
 // Returns an amendment's line with the time that it gets in this order.
-fn Draft.dated(self, line: OrderLine) -> OrderLine {
-  if @lines.get(line.item.number) is some(known) and known.item.code == line.item.code {
+fn Draft.dated(self, line: OrderLine, catalog: Catalog) -> OrderLine {
+  if @lines.get(line.item.number) is some(known)
+      and catalog.product_code(known.item.code) == catalog.product_code(line.item.code) {
     return OrderLine { ..line, ordered_at: known.ordered_at }
   }
 

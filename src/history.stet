@@ -5,6 +5,7 @@ import ./drafts {
 }
 import ./fields { Heading }
 import ./orders { Order, OrderKey }
+import ./products { Catalog }
 import ./ties { are_by_time, check_ties }
 
 part history_rules
@@ -18,7 +19,11 @@ pub data History {
 // What became of an amendment to the order with this number.
 pub data Entry { order: Text, amendment: Heading, outcome: Outcome }
 
-pub fn follow(originals: Map<OrderKey, Order>, amendments: Set<Amendment>) -> History {
+pub fn follow(
+  originals: Map<OrderKey, Order>,
+  amendments: Set<Amendment>,
+  catalog: Catalog,
+) -> History {
   // Each amendment is taken once and listed once.
   claim if succeeds {
     result.steps.map(step => step.amendment) == in_turn(amendments)
@@ -84,7 +89,7 @@ pub fn follow(originals: Map<OrderKey, Order>, amendments: Set<Amendment>) -> Hi
 
     key = amendment.order_key()
     edit draft = drafts.get_or_insert_by(key, () => first_draft(originals, key))
-    outcome = apply(edit draft, amendment)
+    outcome = apply(edit draft, amendment, catalog)
     entries.push(Entry { order: amendment.order, amendment: amendment.heading, outcome })
     spec steps += [Step { amendment, after: draft }]
   }

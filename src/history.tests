@@ -1,14 +1,15 @@
 import ./leftovers { Reason }
 import ./samples {
-  cancellation_text, change_text, notice_text, order_text, replacement_text, statement_for,
+  cancellation_text, change_text, notice_text, order_text, product_table, replacement_text,
+  statement_for, table_with_cases,
 }
 
 const order = order_text("PO1", "LIN+1++COLA'QTY+21:100'LIN+2++GIN'QTY+21:2:CS'")
 const cut = replacement_text("PO1", "LIN+1++COLA'QTY+21:60'", "202701050900")
 
 // Returns each final line's number, product and what's owed, or why the files are refused.
-fn standing(files: [Text]) -> Text {
-  statement = statement_for(files) catch problem { return problem.message }
+fn standing(files: [Text], table_text: Str = product_table) -> Text {
+  statement = statement_for(files, table_text) catch problem { return problem.message }
   statement.orders
     .flat_map(status => status.lines.map(line => "{line.item.number} {line.item.code} {line.owed}"))
     .join(", ")
@@ -150,4 +151,23 @@ test "a restated line keeps its date, unless its product changed or it was delet
     change_text("CH2", "LIN+1+{action}+COLA'QTY+21:60'", "20270106"),
   ]
   expect standing([order, truck] + changes) == "1 COLA {owed}, 2 GIN 24"
+}
+
+// Restates line 1 on the day after the truck left, by each kind of amendment in turn.
+fn each_restatement(code: Str) -> Text {
+  line = "LIN+1+3+{code}'QTY+21:60:BO'"
+  each(change_text("CH9", line, "20270106"), replacement_text("PO1", line, "20270106"))
+}
+
+test "a line keeps its date when it moves to its product's other code, but not to another's" {
+  original = order_text("PO1", "LIN+1++{each("COLA", "COLA6")}'QTY+21:1'")
+  truck = notice_text("DN1", "LIN+1++COLA'QTY+12:60'LIN+2++GIN'QTY+12:60'")
+  (code, owed) = each(("COLA", 0), ("COLA6", 0), ("GIN", 60), ("GIN12", 60))
+  expect standing([original, truck, each_restatement(code)], table_with_cases) == "1 {code} {owed}"
+}
+
+test "a line that's mended from an unknown code to a case code is new" {
+  original = order_text("PO1", "LIN+1++COLA7'QTY+21:1'")
+  truck = notice_text("DN1", "LIN+1++COLA'QTY+12:60'")
+  expect standing([original, truck, each_restatement("COLA6")], table_with_cases) == "1 COLA6 60"
 }

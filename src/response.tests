@@ -159,3 +159,12 @@ test "crates under a case code are still crates" {
   expect lines_answered([with_crates, truck])
     == "LIN+1+3+COLA'QTY+21:6:BO'QTY+12:0:BO'QTY+83:6:BO'LIN+2+4+CRATE1'QTY+21:3:PCE'"
 }
+
+test "a LIN repeats the code of the final line" {
+  (first, last) = each(("COLA:SA", "COLA6:EN"), ("COLA6:EN", "COLA:SA"))
+  files = [
+    order_text("PO1", "LIN+1++{first}'QTY+21:1:CS'"),
+    replacement_text("PO1", "LIN+1++{last}'QTY+21:1:CS'"),
+  ]
+  expect lines_answered(files) == "LIN+1+3+{last}'QTY+21:6:BO'QTY+12:0:BO'QTY+83:6:BO'"
+}

@@ -37,7 +37,7 @@ pub data Orphan { notice: Heading, names: Text, is_cancellation: Bool }
 pub fn reconcile(catalog: Catalog, inbox: Inbox) -> Statement {
   // The matching gets each order's final lines and those of the notices that count, and no others.
   claim if succeeds {
-    follow(inbox.orders, inbox.amendments) returns amended
+    follow(inbox.orders, inbox.amendments, catalog) returns amended
       and are_lines_of(result.ledger.lines, orders_in_turn(amended.orders), catalog)
   }
 
@@ -59,7 +59,7 @@ pub fn reconcile(catalog: Catalog, inbox: Inbox) -> Statement {
 
   // The figures for each line are its own, and all that isn't credited is listed.
   claim if succeeds {
-    follow(inbox.orders, inbox.amendments) returns amended
+    follow(inbox.orders, inbox.amendments, catalog) returns amended
       and are_statuses_of(result.orders, orders_in_turn(amended.orders), result.ledger)
       and result.amendments == amended.entries
   }
@@ -71,7 +71,7 @@ pub fn reconcile(catalog: Catalog, inbox: Inbox) -> Statement {
     }
   }
 
-  History { orders: by_key, entries, steps: _ } = follow(inbox.orders, inbox.amendments)
+  History { orders: by_key, entries, steps: _ } = follow(inbox.orders, inbox.amendments, catalog)
   orders = orders_in_turn(by_key)
 
   // Only notices that count are converted, so a replacement can mend a wrong product or quantity.
