@@ -1,5 +1,6 @@
-// Whole reports of runs with amendments, as the owner gave them.
+// Whole reports of runs with amendments and case codes, as the owner gave them.
 import ./inbox { Inbox }
+import ./problem { Problem }
 import ./products { Catalog }
 import ./samples { cancellation_text, change_text, notice_text, replacement_text }
 import ./statement { reconcile }
@@ -17,8 +18,8 @@ fn original_text(number: Str, lines: Str, at: Str) -> Text {
   replacement_text(number, lines, at).replace("{number}+5'", "{number}+9'")
 }
 
-fn report_for(files: [Text]) -> Text {
-  catalog = Catalog.parse(product_table)
+fn report_for(files: [Text], table_text: Str = product_table) -> Text {
+  catalog = Catalog.parse(table_text)
   var inbox = Inbox()
   for file in files {
     inbox.add_file(file.replace("SHOP", "B1").replace("DEPOT", "S1"), catalog)
@@ -244,4 +245,164 @@ test "two changes with no time act on different lines" {
     1 order, 1 short, 58 bottles owed
 
     """
+}
+
+const table_with_cases = """
+  code,name,kind,bottles_per_case,cases_per_pallet,case_code
+  COLA,Cola 2 L,drink,6,4,COLA6
+  GUA,Guaraná 2 L,drink,6,5,GUA6
+  PIL,Pilsen 600 ml,drink,24,2,
+  AGUA,Água 500 ml,drink,12,,AGUA12
+  ENG,Engradado,crate,,10,
+  """
+
+test "goods under either code fill lines under either" {
+  files = [
+    original_text("PO1", "LIN+1++COLA6:EN'QTY+21:10'LIN+2++AGUA:EN'QTY+21:48'", "202701040800"),
+    notice_text(
+      "DN1",
+      "RFF+ON:PO1'LIN+1++COLA:EN'QTY+12:60'RFF+ON:PO1:1'LIN+2++AGUA12:EN'QTY+12:5'",
+      "9",
+      "202701051000",
+    ),
+  ]
+  expect report_for(files, table_with_cases) == """
+    Order PO1 of 2027-01-04 from B1: complete
+    Line  Code  Product      Ordered  Shipped  Substituted  Owed  Notices
+       1  COLA  Cola 2 L          60       60            0     0  DN1
+       2  AGUA  Água 500 ml       48       48            0     0  DN1
+
+    Shipped but not credited
+    Buyer  Notice  Line  Code  Product      Count  Reason
+    B1     DN1        2  AGUA  Água 500 ml     12  more than was ordered
+
+    1 order, 0 short, 0 bottles owed
+
+    """
+}
+
+test "each unit is converted under a case code" {
+  files = [
+    original_text(
+      "PO1",
+      "LIN+1++COLA6:EN'QTY+21:2:EA'LIN+2++COLA6:EN'QTY+21:2.5:PCE'"
+        + "LIN+3++COLA6:EN'QTY+21:3:CS'LIN+4++COLA6:EN'QTY+21:7:BO'LIN+5++COLA6:EN'QTY+21:1:PF'"
+        + "LIN+6++GUA6:EN'QTY+21:2:PX'LIN+7++COLA:EN'QTY+21:2:EA'",
+      "202701040800",
+    ),
+  ]
+  expect report_for(files, table_with_cases) == """
+    Order PO1 of 2027-01-04 from B1: 138 bottles owed
+    Line  Code  Product      Ordered  Shipped  Substituted  Owed  Notices
+       1  COLA  Cola 2 L          12        0            0    12
+       2  COLA  Cola 2 L          15        0            0    15
+       3  COLA  Cola 2 L          18        0            0    18
+       4  COLA  Cola 2 L           7        0            0     7
+       5  COLA  Cola 2 L          24        0            0    24
+       6  GUA   Guaraná 2 L       60        0            0    60
+       7  COLA  Cola 2 L           2        0            0     2
+
+    1 order, 1 short, 138 bottles owed
+
+    """
+}
+
+test "a quantity per pack counts cases under a case code" {
+  files = [
+    original_text("PO1", "LIN+1++COLA:EN'QTY+21:100'", "202701040800"),
+    notice_text("DN1", "CPS+1'PAC+3'CPS+2+1'PAC+2'LIN+1++COLA6:EN'QTY+52:2'", "9", "202701051000"),
+  ]
+  expect report_for(files, table_with_cases) == """
+    Order PO1 of 2027-01-04 from B1: 28 bottles owed
+    Line  Code  Product   Ordered  Shipped  Substituted  Owed  Notices
+       1  COLA  Cola 2 L      100       72            0    28  DN1
+
+    1 order, 1 short, 28 bottles owed
+
+    """
+}
+
+test "a PIA's case code names a product, and never affects the unit" {
+  files = [
+    original_text("PO1", "LIN+1++COLA6:EN'QTY+21:10'", "202701040800"),
+    notice_text(
+      "DN1",
+      "RFF+ON:PO1'LIN+1++GUA6:EN'PIA+4+COLA:EN'QTY+12:3'"
+        + "LIN+2++AGUA:EN'PIA+4+COLA6:EN'QTY+12:5'LIN+3++COLA:EN'PIA+4+COLA6:EN'QTY+12:12'",
+      "9",
+      "202701051000",
+    ),
+  ]
+  expect report_for(files, table_with_cases) == """
+    Order PO1 of 2027-01-04 from B1: 25 bottles owed
+    Line  Code  Product   Ordered  Shipped  Substituted  Owed  Notices
+       1  COLA  Cola 2 L       60       12           23    25  DN1
+    Line 1: DN1 substituted 18 bottles of Guaraná 2 L (GUA)
+    Line 1: DN1 substituted 5 bottles of Água 500 ml (AGUA)
+
+    1 order, 1 short, 25 bottles owed
+
+    """
+}
+
+test "cases of the ordered product go before an earlier substitute" {
+  files = [
+    original_text("PO1", "LIN+1++COLA:EN'QTY+21:60'", "202701040800"),
+    notice_text("DN1", "LIN+1++GUA6:EN'QTY+12:5'RFF+ON:PO1:1'", "9", "202701051000"),
+    notice_text("DN2", "LIN+1++COLA6:EN'QTY+12:8'RFF+ON:PO1:1'", "9", "202701051400"),
+  ]
+  expect report_for(files, table_with_cases) == """
+    Order PO1 of 2027-01-04 from B1: complete
+    Line  Code  Product   Ordered  Shipped  Substituted  Owed  Notices
+       1  COLA  Cola 2 L       60       48           12     0  DN2 DN1
+    Line 1: DN1 substituted 12 bottles of Guaraná 2 L (GUA)
+
+    Shipped but not credited
+    Buyer  Notice  Line  Code  Product      Count  Reason
+    B1     DN1        1  GUA   Guaraná 2 L     18  more than was ordered
+
+    1 order, 0 short, 0 bottles owed
+
+    """
+}
+
+test "a line that's moved to its case code stays the oldest" {
+  files = [
+    original_text("PO1", "LIN+1++COLA:EN'QTY+21:30'", "202701040800"),
+    original_text("PO2", "LIN+1++COLA:EN'QTY+21:30'", "202701041200"),
+    change_text("CH1", "LIN+1+3+COLA6:EN'QTY+21:6'", "202701060900", "PO1"),
+    notice_text("DN1", "LIN+1++COLA:EN'QTY+12:40'", "9", "202701051000"),
+  ]
+  expect report_for(files, table_with_cases) == """
+    Order PO1 of 2027-01-04 from B1: complete
+    Line  Code  Product   Ordered  Shipped  Substituted  Owed  Notices
+       1  COLA  Cola 2 L       36       36            0     0  DN1
+
+    Order PO2 of 2027-01-04 from B1: 26 bottles owed
+    Line  Code  Product   Ordered  Shipped  Substituted  Owed  Notices
+       1  COLA  Cola 2 L       30        4            0    26  DN1
+
+    Amendments to orders
+    PO1 from B1: CH1 of 2027-01-06 09:00:00 changed it
+
+    2 orders, 1 short, 26 bottles owed
+
+    """
+}
+
+test "cases under a case code have to come to whole bottles" {
+  order = original_text("PO1", "LIN+1++COLA6:EN'QTY+21:1.25'", "202701040800")
+  expect report_for([order], table_with_cases) fails Problem {
+    message: "order PO1, line 1: the quantity isn't a whole number of bottles or crates",
+  }
+}
+
+test "cases under a case code need a size" {
+  files = [
+    original_text("PO1", "LIN+1++GUA:EN'QTY+21:12'", "202701040800"),
+    notice_text("DN1", "RFF+ON:PO1'LIN+1++GUA6:EN'QTY+12:2'", "9", "202701051000"),
+  ]
+  expect report_for(files, table_with_cases.replace("6,5,GUA6", ",,GUA6")) fails Problem {
+    message: "notice DN1, line 1: the product table gives no case size for GUA",
+  }
 }
