@@ -4,7 +4,9 @@
 import random { Rng }
 
 pub type DayAndHour = (Int, Int)
-pub data Wanted { number: Int, code: Text, count: Int, since: DayAndHour }
+
+// `code` is the product's own, and `written` is the one in its LIN.
+pub data Wanted { number: Int, code: Text, written: Text, count: Int, since: DayAndHour }
 
 pub data Purchase {
   buyer: Text,
@@ -25,6 +27,7 @@ pub data Replaced { truck: Truck, by: Truck, is_canceled: Bool }
 pub data Orphan { truck: Truck, names: Text, is_canceled: Bool }
 
 pub data Batch {
+  has_case_codes: Bool,
   purchases: List<Purchase> = [],  // as they finally stand
   revisions: List<Revision> = [],
   trucks: List<Truck> = [],  // those that count
@@ -41,8 +44,9 @@ const default_advice = ":+.? '"
 
 fn pick(edit rng: Rng, choices: [Text]) -> Text { choices[rng.below(choices.size)] }
 
-pub fn Batch.new(seed: u32) -> Batch {
-  var rng = random.new(seed), batch = Batch {}
+// A seed gives the same goods with case codes as without.
+pub fn Batch.new(seed: u32, has_case_codes: Bool) -> Batch {
+  var rng = random.new(seed), batch = Batch { has_case_codes }
   for buyer in buyers {
     for number in order_numbers { batch.add_purchase(edit rng, buyer, number) }
   }
@@ -91,7 +95,7 @@ fn Batch.send_order(
 ) -> Purchase {
   var segments = opening(before.number, function, before.buyer, at.0, at.1)
   var lines = List<Wanted>()
-  for line in line_numbers(edit rng, 4) { lines.push(want(edit rng, line, "", at, edit segments)) }
+  for line in line_numbers(edit rng, 4) { lines.push(@want(edit rng, line, "", at, edit segments)) }
   @send(edit rng, "ORDERS", segments)
 
   if function == "1" { lines.clear() }
@@ -120,11 +124,11 @@ fn Batch.send_change(
     if action == "2" {
       segments.push("LIN|{line}|2")
     } else {
-      lines.push(want(edit rng, line, action, revision.at, edit segments))
+      lines.push(@want(edit rng, line, action, revision.at, edit segments))
     }
 
     if rng.below(4) == 0 {
-      _ = want(edit rng, 1 + rng.below(4), "4", revision.at, edit segments)
+      _ = @want(edit rng, 1 + rng.below(4), "4", revision.at, edit segments)
     }
   }
 
@@ -153,7 +157,8 @@ fn line_numbers(edit rng: Rng, most: Int) -> List<Int> {
   numbers
 }
 
-fn want(
+fn Batch.want(
+  self,
   edit rng: Rng,
   number: Int,
   action: Str,
@@ -161,9 +166,15 @@ fn want(
   edit segments: List<Text>,
 ) -> Wanted {
   code = pick(edit rng, codes)
-  (amount, count) = quantity(edit rng, code, 40)
-  segments += ["LIN|{number}|{action}|{code}^EN", "QTY|21^{amount}"]
-  Wanted { number, code, count, since: at }
+  written = @either_code(edit rng, code)
+  (amount, count) = quantity(edit rng, code, written, 40)
+  segments += ["LIN|{number}|{action}|{written}^EN", "QTY|21^{amount}"]
+  Wanted { number, code, written, count, since: at }
+}
+
+fn Batch.either_code(self, edit rng: Rng, code: Str) -> Text {
+  is_by_case = rng.below(2) == 0
+  if is_by_case and @has_case_codes { "{code}{sizes(code).0}" } else { code }
 }
 
 // Adds an original, and up to two replacements, the last of which may be a cancellation. If there
@@ -185,7 +196,7 @@ fn Batch.add_dispatch(edit self, edit rng: Rng, first_number: Str) {
     var truck = Truck { buyer, number, day, hour: 2 * version + rng.below(2), goods: [] }
     var segments = opening(number, function, buyer, day, truck.hour)
     if is_renumbered { segments.push("RFF|ACW^{replaced}") }
-    load(edit rng, edit truck.goods, edit segments)
+    @load(edit rng, edit truck.goods, edit segments)
     versions.push(truck)
     @send(edit rng, "DESADV", segments)
     if first > 0 and version == last {
@@ -201,9 +212,9 @@ fn Batch.add_dispatch(edit self, edit rng: Rng, first_number: Str) {
 
 data Level { packs: Int, aim: Aim }
 
-fn load(edit rng: Rng, edit goods: List<Goods>, edit segments: List<Text>) {
+fn Batch.load(self, edit rng: Rng, edit goods: List<Goods>, edit segments: List<Text>) {
   var levels: List<Level> = [Level { packs: 1, aim: aim(edit rng, Aim {}, edit segments) }]
-  add_goods(edit rng, levels[0], false, edit goods, edit segments)
+  @add_goods(edit rng, levels[0], false, edit goods, edit segments)
   for id in 1..=rng.below(5) {
     parent = rng.below(id)
     segments.push(if parent == 0 { "CPS|{id}" } else { "CPS|{id}|{parent}" })
@@ -215,12 +226,13 @@ fn load(edit rng: Rng, edit goods: List<Goods>, edit segments: List<Text>) {
       aim: aim(edit rng, levels[parent].aim, edit segments),
     }
 
-    add_goods(edit rng, level, count > 0, edit goods, edit segments)
+    @add_goods(edit rng, level, count > 0, edit goods, edit segments)
     levels.push(level)
   }
 }
 
-fn add_goods(
+fn Batch.add_goods(
+  self,
   edit rng: Rng,
   level: Level,
   has_count: Bool,
@@ -229,12 +241,13 @@ fn add_goods(
 ) {
   for _ in 0..rng.below(3) {
     (number, code) = (goods.size + 1, pick(edit rng, codes))
-    (amount, count) = quantity(edit rng, code, 12)
+    written = @either_code(edit rng, code)
+    (amount, count) = quantity(edit rng, code, written, 12)
     is_per_pack = has_count and rng.below(3) > 0
-    segments += ["LIN|{number}||{code}", "QTY|{if is_per_pack { 52 } else { 12 }}^{amount}"]
+    segments += ["LIN|{number}||{written}", "QTY|{if is_per_pack { 52 } else { 12 }}^{amount}"]
 
     instead_of = if rng.below(4) == 0 { some(pick(edit rng, codes)) } else { none }
-    if instead_of is some(other) { segments.push("PIA|4|{other}") }
+    if instead_of is some(other) { segments.push("PIA|4|{@either_code(edit rng, other)}") }
 
     goods.push(Goods {
       number,
@@ -271,19 +284,26 @@ fn aim(edit rng: Rng, inherited: Aim, edit segments: List<Text>) -> Aim {
   }
 }
 
-// Returns an amount with its unit, and what that comes to by the table in samples.tests.
-fn quantity(edit rng: Rng, code: Str, most: Int) -> (Text, Int) {
-  (in_case, in_pallet) = match code {
+// Returns what a case and a pallet hold, by the tables in samples.tests.
+fn sizes(code: Str) -> (Int, Int) {
+  match code {
     "COLA" => (6, 480)
     "GIN" => (12, 600)
     else => (1, 40)
   }
+}
 
+// Returns an amount with its unit, for a LIN with the code that's `written`, and what that comes
+// to.
+fn quantity(edit rng: Rng, code: Str, written: Str, most: Int) -> (Text, Int) {
+  (in_case, in_pallet) = sizes(code)
+  pieces = pick(edit rng, ["", "^EA", "^PCE"])
   n = rng.below(most)
   match rng.below(5) {
-    0 => ("{n}", n)
+    0 => (if written == code { "{n}{pieces}" } else { "{n}^BO" }, n)
     1 => ("{5 * n}^BO", 5 * n)
     2 => ("{n / 20},{(n % 20 * 5).zero_pad(2)}^PF", n * in_pallet / 20)
+    3 if written != code => ("{n}{pieces}", n * in_case)
     else => ("{n}^CS", n * in_case)
   }
 }
@@ -305,19 +325,24 @@ fn Batch.send(edit self, edit rng: Rng, kind: Str, body: [Text]) {
   for _ in 0..=rng.below(5) / 4 {
     advice = pick(edit rng, [default_advice, "+*.! ~", "?:.' \n"])
     (component, element, escape, end) = (advice[0], advice[1], advice[3], advice[5])
-    var text = ""
+
+    // Line breaks have their own random numbers, so that a longer code changes no later message.
+    var breaks = random.new(rng.below(1_000_000)), text = ""
     if advice != default_advice or rng.below(2) == 0 {
-      for byte in "UNA{advice}".bytes { write(edit rng, byte, end, edit text) }
+      for byte in "UNA{advice}".bytes { write(edit breaks, byte, end, edit text) }
     }
 
     for segment in segments {
       for byte in segment.bytes {
-        if [component, element, escape, end].has(byte) { write(edit rng, escape, end, edit text) }
+        if [component, element, escape, end].has(byte) {
+          write(edit breaks, escape, end, edit text)
+        }
+
         sent = if byte == '|' { element } else if byte == '^' { component } else { byte }
-        write(edit rng, sent, end, edit text)
+        write(edit breaks, sent, end, edit text)
       }
 
-      write(edit rng, end, end, edit text)
+      write(edit breaks, end, end, edit text)
     }
 
     @interchanges.push(text)

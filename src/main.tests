@@ -3,6 +3,7 @@ import tasks
 import server/scenarios { CommandResult, check_all_or_nothing, read_file, run_command, write_file }
 import ./samples {
   cancellation_text, change_text, notice_text, order_text, product_table, replacement_text,
+  table_with_cases,
 }
 import ./interchange
 import ./batches { Batch }
@@ -63,9 +64,11 @@ test "the report lists what wasn't credited, and the notices that don't count" w
 
 test "the report and the responses agree with a model, on made-up batches" (seed: u32)
     with scenarios {
-  batch = Batch(seed)
+  batch = Batch(seed, has_case_codes: each(false, true))
   expected = Model(batch)
   with_tool(() => {
+    if batch.has_case_codes { write_file("p.csv", table_with_cases) }
+
     half = batch.interchanges.size / 2 + 1
     write_file("first", batch.interchanges[..half].join(""))
     write_file("second", batch.interchanges[half - 1..].join("\n"))
@@ -82,6 +85,24 @@ test "the report and the responses agree with a model, on made-up batches" (seed
       expect after_bgm?.cut_text("\nCNT+").0 == expected.response(purchase)
     }
   })
+}
+
+// Returns the report, and then each response.
+fn outputs(batch: Batch, table_text: Str) -> List<Text> {
+  statement = samples.statement_for(batch.interchanges, table_text)
+  [report(statement)]
+    + statement.orders.map(status => Text.from_latin1(response(status, statement.as_of(status))))
+}
+
+test "the same goods give the same report under either code" (seed: u32) {
+  expect outputs(Batch(seed, has_case_codes: true), table_with_cases)[0]
+    == outputs(Batch(seed, has_case_codes: false), product_table)[0]
+}
+
+test "a column of case codes that's empty or unused changes nothing" (seed: u32) {
+  batch = Batch(seed, has_case_codes: false)
+  emptied = table_with_cases.replace("COLA6", "").replace("GIN12", "").replace("CRATE1", "")
+  expect outputs(batch, each(emptied, table_with_cases)) == outputs(batch, product_table)
 }
 
 test "wrong input is named, and nothing is printed or written" with scenarios {

@@ -196,12 +196,12 @@ pub fn Model.response(self, order: Purchase) -> Text {
   for slot in @slots_of(order) {
     line = slot.line
     if line.code == "CRATE" {
-      segments += ["LIN+{line.number}+4+CRATE:EN", "QTY+21:{line.count}:PCE"]
+      segments += ["LIN+{line.number}+4+{line.written}:EN", "QTY+21:{line.count}:PCE"]
       continue
     }
 
     is_exact = slot.owed() == 0 and slot.substitutes().is_empty()
-    segments.push("LIN+{line.number}+{if is_exact { 5 } else { 3 }}+{line.code}:EN")
+    segments.push("LIN+{line.number}+{if is_exact { 5 } else { 3 }}+{line.written}:EN")
 
     // There are two drinks.
     segments += slot.substitutes().first_items(1).map(fill => "PIA+3+{fill.code}")
