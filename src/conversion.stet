@@ -168,3 +168,46 @@ fn convert(
     fail problem.inside("{document}, line {item.number}")
   }
 }
+
+// The units may differ, as in ten cases of six and sixty bottles.
+spec fn are_as_many(a: Quantity, b: Quantity, product: Product) -> Bool {
+  any count: Int {
+    product.is_count_of(count, a) and product.is_count_of(count, b)
+  }
+}
+
+// The matching can't tell which code some goods were ordered under.
+pub proof fn either_code_gives_the_same_line(
+  a: OrderLine,
+  b: OrderLine,
+  from_a: Line,
+  from_b: Line,
+  order: Heading,
+  catalog: Catalog,
+) {
+  require catalog.are_one_product(a.item.code, b.item.code)
+  require are_as_many(a.quantity, b.quantity, from_a.product)
+  require a.item.number == b.item.number and a.ordered_at == b.ordered_at
+  require is_line_of(from_a, order, a, catalog) and is_line_of(from_b, order, b, catalog)
+  claim from_a == from_b
+}
+
+// Nor can it tell which they were shipped under, or which their PIA gave.
+pub proof fn either_code_gives_the_same_shipment(
+  a: NoticeLine,
+  b: NoticeLine,
+  from_a: Shipment,
+  from_b: Shipment,
+  notice: Heading,
+  catalog: Catalog,
+) {
+  require catalog.are_one_product(a.item.code, b.item.code)
+  require are_as_many(a.quantity, b.quantity, from_a.product)
+  require a.substitute_for == b.substitute_for
+    or (a.substitute_for is some(one)
+      and b.substitute_for is some(other)
+      and catalog.are_one_product(one, other))
+  require a.item.number == b.item.number and a.reference == b.reference
+  require is_shipment_of(from_a, notice, a, catalog) and is_shipment_of(from_b, notice, b, catalog)
+  claim from_a == from_b
+}

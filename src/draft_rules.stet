@@ -9,6 +9,17 @@ pub spec fn has_no_early_line(order: Draft?) -> Bool {
   every _, line in draft.lines { draft.heading.issued <= line.ordered_at }
 }
 
+// A line keeps its date while its number and product stay, under either of that product's codes.
+spec fn keeps_dates(before: Draft?, after: Draft?, catalog: Catalog) -> Bool {
+  every number: Int {
+    if line_in(before, number) is some(had)
+        and line_in(after, number) is some(has)
+        and catalog.are_one_product(had.item.code, has.item.code) {
+      has.ordered_at == had.ordered_at
+    }
+  }
+}
+
 // The order has the draft's lines, and no others.
 pub spec fn is_final(finished: Order?, standing: Draft?) -> Bool {
   draft = standing else return finished is none

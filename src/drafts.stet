@@ -59,6 +59,7 @@ pub fn apply(edit order: Draft?, amendment: Amendment, catalog: Catalog) -> Outc
   claim is_step(old order, amendment, order)
   claim (result is :skipped(_)) == not fits(amendment, old order)
   claim if has_no_early_line(old order) { has_no_early_line(order) }
+  claim keeps_dates(old order, order, catalog)
   claim if old order is some(before) {
     order is some(after) and after.heading == before.heading and after.route == before.route
   }

@@ -37,6 +37,10 @@ pub spec fn Catalog.means(self, stated: Str, code: Str) -> Bool {
   @by_code.has(code) and (stated == code or @cases.get(stated) == code)
 }
 
+pub spec fn Catalog.are_one_product(self, a: Str, b: Str) -> Bool {
+  any code: Text { @means(a, code) and @means(b, code) }
+}
+
 pub spec fn Catalog.lists(self, stated: Str, product: Product) -> Bool {
   @means(stated, product.code) and @by_code.get(product.code) == product
 }
@@ -54,6 +58,20 @@ pub fn Catalog.parse(text: Str) -> Catalog {
 }
 
 fn Catalog.of(rows: [Row]) -> Catalog {
+  // Both of a row's codes mean its product, and no other code is a case's.
+  claim if succeeds {
+    every row in rows {
+      product = row.product.value
+      result.lists(product.code, product) and result.lists(row.case_code else product.code, product)
+    }
+  }
+
+  claim if succeeds {
+    every code: Text {
+      result.is_case_code(code) == any row in rows { row.case_code == code }
+    }
+  }
+
   var by_code = Map<Text, Product>()
   for row in rows {
     product = row.product.value
@@ -92,6 +110,7 @@ pub fn Catalog.product_code(self, code: Str) -> Str {
 // Finds a product by either of its codes.
 pub fn Catalog.find(self, code: Str) -> read Product {
   from self
+  claim succeeds == (@by_code.has(code) or @cases.has(code))
 
   @by_code.get(@product_code(code))
     else fail Problem { message: "product {code} isn't in the product table" }
