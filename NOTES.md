@@ -62,9 +62,8 @@ None.
 - Goods that name several orders aren't shared out so as to fill the most. If one truck names A and
   B, and the next A and C, B may be short while the second truck's goods are left over.
 - A substitute settles the line bottle for bottle, whatever the bottles' sizes.
-- A case's bar code means its row's product. Under a `LIN` with one, `EA`, `PCE` and no unit count cases.
-  Pallets' bar codes aren't read.
-- A table is refused if a case code is on two rows, or is also in the `code` column, even on its own row.
+- Pallets' bar codes aren't read.
+- A row whose two codes are the same is refused, since `EA` could then mean bottles or cases.
 - A crate may have a case code, which counts single crates.
 - Copies of a message may spell a unit differently, if it means the same. So `EA` is the same as `BO`
   under a bottle's code, and as `CS` under a case's. A message that's resent with a product's other code

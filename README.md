@@ -44,11 +44,18 @@ These can misstate a delivery, and the command doesn't warn of them:
 - **Goods listed on both a pallet and its cases count twice.** A group's lines add to those of the
   groups inside it.
 - **`1.000` with no `UNA` is one,** and so is `1,000`.
+- **`QTY+52` under a case code counts cases too.** So a sender that gives the bottles in each case there
+  has to say `BO`.
 
 ## The product table
 A UTF-8 CSV with commas or semicolons, like example/products.csv. `code` is the bottle's or the
 crate's code, and `kind` is `drink` or `crate`. `bottles_per_case` and `cases_per_pallet` may be
 empty if no message needs them. For a crate, a case is one crate.
+
+A column `case_code` gives the bar code on a product's cases. It may be missing, and any of its cells
+empty. No code may be in the table twice, in either column. In a `LIN` or a `PIA+4`, both codes mean the
+same product, so goods under either fill lines under either, and that's no substitution. The report
+always shows `code`.
 
 ## The messages
 Files hold interchanges (`UNB` to `UNZ`, each with an optional `UNA`) in UNOA, UNOB or UNOC. Their counts
@@ -74,7 +81,8 @@ aren't listed here are skipped. A `UNA` only holds for its own interchange, so f
 | | `RFF+ON:order:line`, `RFF+LI:line` | the order line |
 | | `PIA+4+code` | these goods stand in for that product |
 
-The units are bottles (`BO`, `EA`, `PCE` or none), cases (`CS`) and pallets (`PF` or `PX`). An amount
+The units are bottles (`BO`, `EA`, `PCE` or none), cases (`CS`) and pallets (`PF` or `PX`). But under a
+`LIN` with a case code, `EA`, `PCE` and none are cases. A `PIA+4`'s code never affects the unit. An amount
 may have decimals, after a point or a comma, if it comes to whole bottles. It's refused if its mark
 isn't the one that its `UNA` names and exactly three digits follow, as that could mean thousands.
 
@@ -90,7 +98,7 @@ same time are refused, whatever comes later, unless both are changes and act on 
 A date alone may be any time of that day.
 
 An order keeps its original's date, parties and addresses. A line keeps its date while its number and
-product stay. Otherwise it dates from its amendment, though never before its order.
+product stay, under either code. Otherwise it dates from its amendment, though never before its order.
 
 A canceled order has no table in the report, and is counted in the totals. The amendments are listed
 just after the orders, by buyer, order, time and number:
@@ -121,7 +129,8 @@ nothing is owed or substituted, and 4 if not. Each `LIN` says 5 (as ordered), 3 
 substituted) or 4 (crates, which aren't tracked). A drink's line gives the bottles ordered (`QTY+21`),
 credited with substitutes included (`QTY+12`) and owed (`QTY+83`), each substitute (`PIA+3`), and the
 notices that filled it (`RFF+AAK`). The lines are the final ones. A canceled order's response has none,
-and its `BGM` says 1.
+and its `BGM` says 1. A `LIN` repeats the code that the final line used, even a case's, while a `PIA+3`
+gives the one in the `code` column.
 
 ## What's proved, and what's tested
 The proofs say that input which is accepted is handled rightly. That good input is accepted is only
@@ -141,13 +150,16 @@ tested, except where it says otherwise below.
 - A notice's line gets the innermost reference: its own, a group's or the header's. Where a line,
   a group or the header names an order line, each of its references to a line agrees with that.
 - On a notice that counts, each product that's shipped or stood in for is in the product table.
+- Both of a row's codes mean its product, and no code is both a case's and a bottle's. A quantity's unit
+  depends only on its `QTY`, and on whether its own `LIN` has a case code.
 - An amount is read exactly, and becomes exactly its number of bottles or crates. Converting is
   refused only if the table lacks a size, or the result isn't whole or has more than 15 digits.
 
 Only tested: finding and reading a `UNA`, refusing an amount for its mark, the rest of the envelopes
 and the headings, picking a value out of a segment and refusing stray ones, a `LIN`'s number, product
-and unit codes, reading `PIA+4`, the order of several named orders, when a count of packs is refused,
-the product table, and gathering the messages from all of the files.
+and unit codes (including which count cases), reading `PIA+4`, the order of several named orders, when a
+count of packs is refused, reading the product table's cells, and gathering the messages from all of the
+files.
 
 **Amendments.** It's proved that:
 - Each amendment is taken once, by time, to its own buyer's order as the original and the earlier ones
@@ -156,12 +168,13 @@ the product table, and gathering the messages from all of the files.
   amendment acts on is as it says, and the other lines and the order's heading and addresses stay.
 - A line that was deleted, left out of a replacement or canceled isn't among the final lines, unless a
   later amendment brought it back. So nothing is owed on it or credited to it.
-- No line dates from before its order.
+- No line dates from before its order. One that keeps its number and its product in the table keeps its
+  date, under either code.
 - The check for ties refuses just when two of one order may have the same time, and aren't changes to
   different lines. Two such changes give the same products and quantities whichever goes first.
 
 Only tested: telling the kinds of ORDERS apart, dropping copies, refusing another order's number, that
-a date alone is read as any time of that day, an amended line's exact date, a stand-in's heading, and
+a date alone is read as any time of that day, any other line's exact date, a stand-in's heading, and
 what an entry says happened. So is the rule as a whole that neither the files' order nor a missing time
 decides the final lines.
 
@@ -188,8 +201,12 @@ Only tested: that a correction's date alone is read as any time of that day.
 - A line only gets goods once all that may fill it and go before them are credited. That covers the
   four rounds, substitutes after the ordered product, and earlier notices before later ones.
 - No line is short while goods that may fill it are left over.
+- A line of an order or a notice reaches the matching just the same under either code, in its `LIN` or
+  its `PIA+4`, if it comes to the same number of bottles.
 
 Only tested: which line goods go to first when several fit, and the order of documents with one time.
+So are the rules as a whole that either code gives the same report, and that a table with no case codes
+gives the report and the responses that it always did.
 
 **The figures.** It's proved that:
 - Each order line gets its own product, quantity, credits and shortage. For a drink, what's delivered
@@ -205,10 +222,10 @@ goods not credited, notices that don't count and corrections with no original, t
 and date, and what a file name looks like.
 
 The tests also run the whole command on made-up batches, with nested packing, rival replacements,
-amended orders, lost originals, copies and other separators, and compare the report and the responses'
-dates and lines with a model's (src/batches.tests, src/model.tests). No real partner's files have been
-tried. It's checked at run time that no two order lines have the same buyer, order and number, and so
-are overflow and indexes where they aren't proved.
+amended orders, lost originals, copies, case codes and other separators, and compare the report and the
+responses' dates and lines with a model's (src/batches.tests, src/model.tests). No real partner's files
+have been tried. It's checked at run time that no two order lines have the same buyer, order and number,
+and so are overflow and indexes where they aren't proved.
 
 Everything is held in memory. A batch of 10,000 orders and 30,000 notices, with 4 million lines in
 117 MB, took 8 seconds and 2.7 GB. Each line keeps its own list of the orders that it names, so one
