@@ -64,6 +64,8 @@ None.
 - A substitute settles the line bottle for bottle, whatever the bottles' sizes.
 - Pallets' bar codes aren't read.
 - A row whose two codes are the same is refused, since `EA` could then mean bottles or cases.
+- A row with a case code is refused if its `code` has a line break or isn't Latin-1, since a `PIA+3`
+  couldn't give it.
 - A crate may have a case code, which counts single crates.
 - Copies of a message may spell a unit differently, if it means the same. So `EA` is the same as `BO`
   under a bottle's code, and as `CS` under a case's. A message that's resent with a product's other code

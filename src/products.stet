@@ -3,6 +3,7 @@ import csv
 import format { Flat }
 import ./problem { Problem }
 import ./quantity { Count, Quantity, Unit, max_count }
+import ./segments { can_encode }
 
 // EDIFACT gives a number of packs up to 8 digits.
 pub type PackSize = Int where 1 <= it <= 99_999_999
@@ -94,7 +95,15 @@ fn Catalog.of(rows: [Row]) -> Catalog {
       fail Problem { message: "{case_code} is listed twice, as a code and as a case code" }
     }
 
-    cases[case_code] = row.product.value.code
+    // A PIA+3 may give this code, though no message did.
+    code = row.product.value.code
+    if not can_encode(code) {
+      fail Problem {
+        message: "the code for case code {case_code} has a character that a response can't hold",
+      }
+    }
+
+    cases[case_code] = code
   }
 
   Catalog { by_code, cases }

@@ -89,3 +89,10 @@ test "a product is found by either of its codes" {
   expect catalog.find(each("A", "A6")).code == "A" and catalog.find(each("B", "B12")).code == "B"
   expect catalog.find("A480") fails Problem { message: "product A480 isn't in the product table" }
 }
+
+test "a product with a case code needs a code that a response can hold" {
+  code = each("G\u{2013}1", "G\u{100}", "\"G\n1\"", "\"G\r1\"")
+  expect refusal(with_cases + "{code},Gin,drink,6,4,G6\n")
+    == "the code for case code G6 has a character that a response can't hold"
+  expect refusal(with_cases + "{code},Gin,drink,6,4,\nÁ+\u{ff},Água,drink,6,4,A6\n") == "accepted"
+}

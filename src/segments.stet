@@ -224,6 +224,11 @@ pub fn encode(tag: Str, elements: [List<Text>]) -> List<u8> {
   out
 }
 
+// A value has to be Latin-1, and a line break in it couldn't be read back.
+pub fn can_encode(value: Str) -> Bool {
+  value.char_list().all(char => Int(char) <= 0xff and char is not '\r' | '\n')
+}
+
 fn push_element(edit out: List<u8>, components: [Text]) {
   proved require not escapes_next(out, usual)
   claim not escapes_next(out, usual)
