@@ -133,8 +133,9 @@ and its `BGM` says 1. A `LIN` repeats the code that the final line used, even a 
 gives the one in the `code` column.
 
 ## What's proved, and what's tested
-The proofs say that input which is accepted is handled rightly. That good input is accepted is only
-tested, except where it says otherwise below.
+The rules below are proved for input that's accepted. Unless a rule says otherwise, it's only tested
+that good input is accepted and damaged input is refused. It's also only tested that dates are read
+rightly, and that a date alone on an amendment or a correction is taken as any time of that day.
 
 **Reading.** It's proved that:
 - A segment's values are just what its bytes spell, with the separators and the escape character in
@@ -142,7 +143,7 @@ tested, except where it says otherwise below.
   bytes alone, and with no `UNA` they're the defaults.
 - A test interchange is refused before its messages are read. No notice is accepted with a type other
   than 351, and no line of an order or a notice comes from a deleted `LIN`.
-- A notice whose header has another number in an `RFF+ACW` is linked to that number, or else refused.
+- If a notice's header names another of its supplier's in an `RFF+ACW`, the two never both count.
 - Each `LIN` of an order or a notice gives one line, except in a cancellation. An order line has
   its own `QTY+21`. A notice's line has its `QTY+12`, or else its `QTY+52` times the `PAC` of each
   group around it, with none left out.
@@ -155,51 +156,54 @@ tested, except where it says otherwise below.
 - An amount is read exactly, and becomes exactly its number of bottles or crates. Converting is
   refused only if the table lacks a size, or the result isn't whole or has more than 15 digits.
 
-Only tested: finding and reading a `UNA`, refusing an amount for its mark, the rest of the envelopes
-and the headings, picking a value out of a segment and refusing stray ones, a `LIN`'s number, product
-and unit codes (including which count cases), reading `PIA+4`, the order of several named orders, when a
-count of packs is refused, reading the product table's cells, and gathering the messages from all of the
-files.
+Only tested:
+- Reading a `UNA`, the rest of the envelopes and headings, and the product table's cells, and gathering
+  the messages from all of the files.
+- Telling originals, replacements and cancellations apart, and finding the order that a change names,
+  or the notice that an `RFF+AAK` names.
+- Reading a `LIN`'s number and product, a `PIA+4`, and which units count cases.
+- Keeping several named orders in their order, and refusing an unclear decimal mark or count of packs.
+- Picking a value out of a segment. A value past the end of a `QTY` or an `RFF` is refused, but one
+  that's out of place elsewhere may be ignored: `CPS+2:1` is read as a group with no parent.
 
 **Amendments.** It's proved that:
-- Each amendment is taken once, by time, to its own buyer's order as the original and the earlier ones
-  left it, and gets one entry in the list. An order with none stays as it was read.
+- An order's amendments are taken oldest first. Each is taken once, acts only on its own buyer's order,
+  and gets one entry in the list. An order with none stays as it was read.
 - A change is skipped just when it doesn't fit, and then alters nothing. Otherwise each line that an
   amendment acts on is as it says, and the other lines and the order's heading and addresses stay.
 - A line that was deleted, left out of a replacement or canceled isn't among the final lines, unless a
   later amendment brought it back. So nothing is owed on it or credited to it.
 - No line dates from before its order. One that keeps its number and its product in the table keeps its
   date, under either code.
-- The check for ties refuses just when two of one order may have the same time, and aren't changes to
-  different lines. Two such changes give the same products and quantities whichever goes first.
+- The check for ties refuses just when two amendments of one order may have the same time, unless
+  they're changes to different lines. Those give the same products and quantities whichever goes first.
 
-Only tested: telling the kinds of ORDERS apart, dropping copies, refusing another order's number, that
-a date alone is read as any time of that day, any other line's exact date, a stand-in's heading, and
-what an entry says happened. So is the rule as a whole that neither the files' order nor a missing time
-decides the final lines.
+Only tested: dropping copies, refusing another order's number, the exact date of a line that's new or
+has a new product, the heading of an order with no original, and what an entry says happened. So is the
+rule as a whole that neither the files' order nor a missing time decides the final lines.
 
 **Which notices count.** A dispatch is one supplier's notices that share a number or are linked by
-replacements. It's proved that:
+corrections, which are replacements and cancellations. Its last word is its latest notice that no other
+replaces or cancels. It's proved that:
 - A cancellation never counts, and nor does a notice that another replaces or cancels.
 - At most one notice of a dispatch counts, however often it was sent or replaced.
-- The latest one that nothing supersedes does count, unless it's a cancellation. Choosing is refused
-  just when a dispatch has no such notice, or two different ones tie, or one is a rival original.
-- Unless another names its number, a correction only loses to one that's later than any time that it
-  may have.
+- The last word does count, unless it's a cancellation.
+- Choosing it is refused just when every notice of a dispatch is replaced or canceled, or when those
+  that are left differ and either tie for latest or include an original.
+- A correction only loses to one that's certainly later, unless another correction names its number.
 - The last word of each dispatch with no original is picked out once, and no other notice is.
 - The matching gets each final line of each order and each line of each notice that counts, once, and
   nothing else.
-
-Only tested: that a correction's date alone is read as any time of that day.
 
 **Matching.** It's proved that:
 - Each shipped bottle is credited once or left over, and each ordered bottle is filled once or owed.
 - Crates are never credited, and nothing is credited to a line for crates.
 - Goods never go to another buyer, or to a line or an order other than those that they name. A
   different drink only fills a line if it names the line, or is declared as its product's substitute.
-  Goods that name nothing never fill a line or an order of a later day.
-- A line only gets goods once all that may fill it and go before them are credited. That covers the
-  four rounds, substitutes after the ordered product, and earlier notices before later ones.
+- Goods that name nothing never fill a line or an order of a later day than their notice. For a
+  replaced truck that's the replacement's day.
+- Goods never fill a line while others with a better right to it are left over. That goes by the four
+  rounds, then the ordered product before substitutes, and then earlier notices before later ones.
 - No line is short while goods that may fill it are left over.
 - A line of an order or a notice reaches the matching just the same under either code, in its `LIN` or
   its `PIA+4`, if it comes to the same number of bottles.
@@ -211,15 +215,18 @@ gives the report and the responses that it always did.
 **The figures.** It's proved that:
 - Each order line gets its own product, quantity, credits and shortage. For a drink, what's delivered
   and what's owed add up to what was ordered. All that isn't credited is kept as left over.
-- A drink's row in the report and its `QTY`s in the response are made from those figures.
-- A segment that's written spells its values, so none can end it early. That leaves out a value with a
+- A drink's row in the report has those figures, and they're handed on for its `QTY`s in the response.
+- Values in a response are escaped, so none can end its segment early. That leaves out a value with a
   line break. Those are refused as they're read, which is only tested.
-- All that's saved is an order's own response, under its own name in the `--out` folder. Neither that
-  nor the report is written until the matching has succeeded.
+- Nothing is saved but the orders' responses. Neither they nor the report are written until the
+  matching has succeeded.
 
-Only tested: putting the rows and segments together, the report's totals and its lists of amendments,
-goods not credited, notices that don't count and corrections with no original, the response's heading
-and date, and what a file name looks like.
+Only tested:
+- That each response gets a file of its own, inside the `--out` folder.
+- Whether a whole order is called complete, in the report and in the response's `BGM`.
+- That a `QTY` is written with the amount and unit that it's handed, and the rest of the response,
+  including its product codes, substitutes, notices and date.
+- The report's layout, its totals and its lists, including why goods weren't credited.
 
 The tests also run the whole command on made-up batches, with nested packing, rival replacements,
 amended orders, lost originals, copies, case codes and other separators, and compare the report and the
