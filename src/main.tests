@@ -413,3 +413,10 @@ test "a replacement with a new number is refused" with scenarios {
     "more: segment 7 (RFF): order PO2 can't replace or cancel order PO1",
   )
 }
+
+test "a change whose RFF names another line than its LIN is refused" with scenarios {
+  expect_refusal(
+    change_text("CH1", "LIN+1+3+GIN:EN'QTY+21:12'RFF+ON:PO1:2'"),
+    "more: segment 8 (LIN): it's for line 1 of order PO1, but an RFF under it names another",
+  )
+}

@@ -406,3 +406,31 @@ test "cases under a case code need a size" {
     message: "notice DN1, line 1: the product table gives no case size for GUA",
   }
 }
+
+test "a change that deletes another product than its line's is skipped" {
+  files = [
+    original_text(
+      "PO1",
+      "LIN+1++COLA:EN'QTY+21:60'LIN+2++AGUA:EN'QTY+21:60'LIN+3++GUA:EN'QTY+21:12'"
+        + "LIN+4++PIL:EN'QTY+21:24'",
+      "202701040800",
+    ),
+    change_text("CH1", "LIN+4+2'LIN+1+2+AGUA:EN'", "202701040900"),
+    change_text("CH2", "LIN+3+2+GUA6:EN'RFF+ON:PO1:3'", "202701041000"),
+    notice_text("DN1", "RFF+ON:PO1'LIN+1++AGUA:EN'QTY+12:60'", "9", "202701051000"),
+  ]
+  expect report_for(files, table_with_cases) == """
+    Order PO1 of 2027-01-04 from B1: 84 bottles owed
+    Line  Code  Product        Ordered  Shipped  Substituted  Owed  Notices
+       1  COLA  Cola 2 L            60        0            0    60
+       2  AGUA  Água 500 ml         60       60            0     0  DN1
+       4  PIL   Pilsen 600 ml       24        0            0    24
+
+    Amendments to orders
+    PO1 from B1: CH1 of 2027-01-04 09:00:00 wasn't applied: line 1 has another product
+    PO1 from B1: CH2 of 2027-01-04 10:00:00 changed it
+
+    1 order, 1 short, 84 bottles owed
+
+    """
+}
