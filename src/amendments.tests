@@ -57,3 +57,28 @@ test "a change with a wrong line is refused" {
 test "a deletion is only read for its number, and an unchanged line isn't read" {
   expect change_refusal("LIN+3+4", each("QTY+21:-1:LTR", "LIN+1+4", "LIN+x+4+RUM+1")) == "accepted"
 }
+
+// Each says whether it can be read, and names nothing but line 1 of PO1.
+const references: List<(Text, Bool)> = [
+  ("", true),
+  ("RFF+ON:PO1'", true),
+  ("RFF+ON:PO1:1'", true),
+  ("RFF+LI:01'", true),
+  ("RFF+LI::1'", true),
+  ("RFF+LI:PO1:1'", true),
+  ("RFF+CT:PO2:2'", true),
+  ("RFF+ON:PO2'", false),
+  ("RFF+ON:PO2:1'", false),
+  ("RFF+ON:PO1:2'", false),
+  ("RFF+LI:2'", false),
+  ("RFF+LI:2:1'", false),
+  ("RFF+LI:PO2:1'", false),
+  ("RFF+ON'", false),
+  ("RFF+ON:PO1+2'", false),
+]
+
+test "a LIN only acts if each reference under it agrees with it" {
+  (action, first, second) = (each(1..=4), each(references), each(references))
+  answer = refusal(change_text("CH1", "LIN+1+{action}+COLA'{first.0}QTY+21:5'{second.0}LIN+2+2'"))
+  expect (answer == "accepted") == (action == 4 or (first.1 and second.1))
+}

@@ -113,7 +113,8 @@ fn Batch.send_change(
   segments.push("RFF|ON^{revision.order}")
   var lines: List<Wanted> = copy purchase?.lines else [], misfits = List<Text>()
   for line in line_numbers(edit rng, 3) {
-    is_there = lines.any(wanted => wanted.number == line)
+    had: Text? = lines.first_where(wanted => wanted.number == line)?.code
+    is_there = had is not none
     is_misfit = rng.below(6) == 0
     if is_misfit {
       misfits.push(if is_there { "line {line} already exists" } else { "no line {line}" })
@@ -121,10 +122,14 @@ fn Batch.send_change(
 
     action = if is_there == is_misfit { "1" } else { pick(edit rng, ["2", "3"]) }
     lines.retain(wanted => wanted.number != line)
-    if action == "2" {
+    if action != "2" {
+      lines.push(@want(edit rng, line, action, revision.at, edit segments))
+    } else if rng.below(2) == 0 {
       segments.push("LIN|{line}|2")
     } else {
-      lines.push(@want(edit rng, line, action, revision.at, edit segments))
+      code = pick(edit rng, codes)
+      segments.push("LIN|{line}|2|{@either_code(edit rng, code)}")
+      if had != code { misfits.push("line {line} has another product") }
     }
 
     if rng.below(4) == 0 {

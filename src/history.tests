@@ -171,3 +171,24 @@ test "a line that's mended from an unknown code to a case code is new" {
   truck = notice_text("DN1", "LIN+1++COLA'QTY+12:60'")
   expect standing([original, truck, each_restatement("COLA6")], table_with_cases) == "1 COLA6 60"
 }
+
+test "a deletion takes out just the product that it names, as the line then stands" {
+  // Each code has its product. The table has neither RUM nor PORT.
+  codes: List<(Text, Text)> = [
+    ("COLA", "cola"),
+    ("COLA6", "cola"),
+    ("GIN12", "gin"),
+    ("RUM", "rum"),
+    ("PORT", "port"),
+  ]
+  (first, had, named) = (each(codes), each(codes), each(codes))
+  files = [
+    order_text("PO1", "LIN+1++{first.0}'QTY+21:1'"),
+    each_restatement(had.0),
+    change_text("CH1", "LIN+1+2+{named.0}:EN'", "20270107"),
+    change_text("CH2", "LIN+1+2'", "20270108"),
+  ]
+  [_, deletion, next] = statement_for(files, table_with_cases).amendments else panic("three")
+  expect (deletion.outcome is :changed) == (named.1 == had.1)
+  expect (next.outcome is :changed) == (named.1 != had.1)
+}
