@@ -25,6 +25,7 @@ None.
     quantities.
 15. The same goods give the same figures, whichever of their two codes they're ordered or shipped under.
 16. A table with no case codes gives the report and the responses that it gave before they were read.
+17. A change never deletes a product other than the one that it names.
 
 ## Other rules
 - An order is known by its buyer and number, and a notice by its supplier and number.
@@ -41,7 +42,8 @@ None.
 - Amendments are copies if all that's read of them is the same. For an ORDERS that includes the
   interchange's addresses. One with a date alone isn't a copy of one at 00:00.
 - Different changes may share a number. Each is applied and listed.
-- Only a change's header names its order. An `RFF+ON` under one of its `LIN`s is skipped.
+- A deletion's code needn't be in the product table, and its type isn't read. A deletion with a code
+  isn't a copy of one without.
 - An amendment's supplier needn't be its order's.
 - A correction beats an original, and any other number that it names, whatever their dates.
 - A replacement counts even if its original is missing.

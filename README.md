@@ -70,8 +70,9 @@ aren't listed here are skipped. A `UNA` only holds for its own interchange, so f
 | ORDERS | `QTY+21:amount:unit` | the quantity ordered |
 | | `RFF+ON:number`, `RFF+ACW:number` | in a replacement's or a cancellation's header, refused if it isn't the order's own number |
 | ORDCHG | `RFF+ON:order` | the order that's changed, once, in the header |
-| | `LIN`'s action | 1 adds a line and 3 restates one. 2 deletes one by its number alone, and 4 is skipped. Any other is refused, and so is acting on a line twice |
+| | `LIN`'s action | 1 adds a line and 3 restates one. 2 deletes one, and needs no code. 4 is skipped. Any other is refused, and so is acting on a line twice |
 | | `QTY+21:amount:unit` | the new total of a line that's added or restated |
+| | `RFF+ON`, `RFF+LI` | under a `LIN` that acts, read as on a notice. Refused if it names another order than the header's, or another line than the `LIN`'s |
 | DESADV | `RFF+ACW:number`, or else `RFF+AAK` | in the header, the notice that's replaced or canceled, if its number is different. An original whose `RFF+ACW` names another is refused |
 | | `CPS+id+parent` | starts a packing group, inside an earlier one if there's a parent |
 | | `PAC+count` | before the group's lines, how many of its packs are in each pack of its parent |
@@ -91,6 +92,9 @@ An amendment only amends its own buyer's order. A replacement takes the place of
 order with its number, and reopens it if it was canceled. A cancellation's lines aren't read. A change
 (ORDCHG) acts on single lines. If it doesn't fit the order as it then stands, it's skipped whole and
 the run continues. All must be readable, but only final lines are checked against the product table.
+
+A deletion that gives a code only fits if that's the line's code, or the same product's other one. A
+restatement may change the product. The first `LIN` that doesn't fit gives the reason in the report.
 
 The original comes first, whatever its date, and then the amendments by time. With no original, the
 earliest replacement or cancellation stands in for it. Two amendments of one order that may have the

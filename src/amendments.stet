@@ -4,6 +4,7 @@ import ./fields {
   rff_components, sections_of, split_at,
 }
 import ./interchange { Message, Route }
+import ./notices { read_reference }
 import ./orders { OrderKey, OrderLine, are_lines_in, is_line_in, read_order_line, read_order_lines }
 import ./products { Catalog }
 import ./segments { Segment }
@@ -19,12 +20,12 @@ pub type Amendment {
 // The route is needed if the amendment stands in for the original.
 pub type Action = replace(Route, List<OrderLine>) | cancel(Route) | change(List<LineChange>)
 
-pub type LineChange = add(OrderLine) | restate(OrderLine) | delete(number: Int)
+pub type LineChange = add(OrderLine) | restate(OrderLine) | delete(number: Int, code: Text?)
 
 pub fn LineChange.number(self) -> Int {
   match self {
     :add(line) | :restate(line) => line.item.number
-    :delete(number) => number
+    :delete(number, _) => number
   }
 }
 
@@ -89,17 +90,19 @@ pub fn read_change(message: Message, catalog: Catalog) -> Amendment {
   heading = read_heading(bgm, header)
   rff = need_one(bgm, header, "RFF", "ON")
   rff.check_size(rff_components)
+  order = rff.required("an order number", 0, 1)
   Amendment {
     heading,
-    order: rff.required("an order number", 0, 1),
+    order,
     latest_time: read_latest_time(need_one(bgm, header, "DTM", "137")),
-    action: :change(read_line_changes(sections, heading, catalog)),
+    action: :change(read_line_changes(sections, heading, order, catalog)),
   }
 }
 
 fn read_line_changes(
   sections: [[Segment]],
   heading: Heading,
+  order: Str,
   catalog: Catalog,
 ) -> List<LineChange> {
   claim if succeeds {
@@ -113,6 +116,7 @@ fn read_line_changes(
     invariant are_changes_in(changes, sections[..done], catalog)
 
     change = read_line_change(section, heading.issued, document, catalog) else continue
+    check_references(section, order, change.number())
     if numbers.has(change.number()) {
       fail section[0].problem("the change already acts on line {change.number()}")
     }
@@ -122,6 +126,17 @@ fn read_line_changes(
   }
 
   changes
+}
+
+// Some senders number a change's own lines, and name the order's line in an RFF. Going by the LIN
+// would then act on the wrong one.
+fn check_references(section: [Segment], order: Str, number: Int) {
+  named = read_reference(section, :orders([order]), proof_only([]))
+  if named != :orders([order]) and named != :line(order, number) {
+    fail section[0].problem(
+      "it's for line {number} of order {order}, but an RFF under it names another"
+    )
+  }
 }
 
 // Returns none for a line that's marked as unchanged.
@@ -137,7 +152,7 @@ fn read_line_change(
   lin = section[0]
   match lin.value(1) {
     "1" => :add(read_order_line(read_item(lin), section, issued, document, catalog))
-    "2" => :delete(read_item_number(lin))
+    "2" => :delete(read_item_number(lin), if lin.value(2) == "" { none } else { lin.text(2, 0) })
     "3" => :restate(read_order_line(read_item(lin), section, issued, document, catalog))
     "4" => none
     else => fail lin.problem("its action must be 1 (add), 2 (delete), 3 (restate) or 4 (no change)")
@@ -158,8 +173,10 @@ spec fn is_unchanged(section: [Segment]) -> Bool {
 spec fn is_change_in(change: LineChange, section: [Segment], catalog: Catalog) -> Bool {
   section.first() is some(lin) and match change {
     :add(line) => lin.value(1) == "1" and is_line_in(line, section, catalog)
-    :delete(number) =>
-      lin.value(1) == "2" and read_item_number(lin) returns stated and number == stated
+    :delete(number, code) => lin.value(1) == "2"
+      and read_item_number(lin) returns stated
+      and number == stated
+      and if lin.value(2) == "" { code is none } else { code == lin.value(2) }
     :restate(line) => lin.value(1) == "3" and is_line_in(line, section, catalog)
   }
 }

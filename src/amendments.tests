@@ -54,7 +54,7 @@ test "a change with a wrong line is refused" {
     .starts_with(`change CH1: segment 13 (QTY): "5.000" could`)
 }
 
-test "a deletion is only read for its number, and an unchanged line isn't read" {
+test "neither a deletion's quantity nor an unchanged line is read" {
   expect change_refusal("LIN+3+4", each("QTY+21:-1:LTR", "LIN+1+4", "LIN+x+4+RUM+1")) == "accepted"
 }
 

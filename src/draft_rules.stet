@@ -31,8 +31,8 @@ pub spec fn is_final(finished: Order?, standing: Draft?) -> Bool {
 }
 
 // An amendment that fits is applied whole, and any other not at all.
-pub spec fn is_step(before: Draft?, amendment: Amendment, after: Draft?) -> Bool {
-  if not fits(amendment, before) { return identical(after, before) }
+pub spec fn is_step(before: Draft?, amendment: Amendment, after: Draft?, catalog: Catalog) -> Bool {
+  if not fits(amendment, before, catalog) { return identical(after, before) }
   after is not none
     and is_open(after) == (amendment.action is not :cancel(_))
     and every number: Int {
@@ -44,10 +44,41 @@ pub spec fn is_step(before: Draft?, amendment: Amendment, after: Draft?) -> Bool
     }
 }
 
-pub spec fn fits(amendment: Amendment, order: Draft?) -> Bool {
+pub spec fn fits(amendment: Amendment, order: Draft?, catalog: Catalog) -> Bool {
   :change(changes) = amendment.action else return true
-  is_open(order) and every change in changes {
-    (change is :add(_)) == (line_in(order, change.number()) is none)
+  is_open(order)
+    and every change in changes { fits_line(change, line_in(order, change.number()), catalog) }
+}
+
+spec fn fits_line(change: LineChange, line: OrderLine?, catalog: Catalog) -> Bool {
+  had = line else return change is :add(_)
+  match change {
+    :add(_) => false
+    :restate(_) | :delete(_, none) => true
+    :delete(_, some(code)) => is_named_by(had, code, catalog)
+  }
+}
+
+// Only final lines have to be in the table, so a line may be named by a code that isn't.
+spec fn is_named_by(line: OrderLine, code: Str, catalog: Catalog) -> Bool {
+  line.item.code == code or catalog.are_one_product(line.item.code, code)
+}
+
+// A line only goes by a deletion of its number, which names its product or none.
+spec fn deletes_only_named(
+  changes: [LineChange],
+  before: Draft?,
+  after: Draft?,
+  catalog: Catalog,
+) -> Bool {
+  every number: Int {
+    if line_in(before, number) is some(had) and line_in(after, number) is none {
+      any change in changes {
+        change is :delete(deleted, code)
+          and deleted == number
+          and (code is none or (code is some(named) and is_named_by(had, named, catalog)))
+      }
+    }
   }
 }
 
@@ -89,7 +120,7 @@ spec fn has_made(
 spec fn is_as_changed(line: OrderLine?, change: LineChange) -> Bool {
   match change {
     :add(stated) | :restate(stated) => is_as_stated(line, stated)
-    :delete(_) => line is none
+    :delete(_, _) => line is none
   }
 }
 
@@ -106,11 +137,13 @@ pub proof fn either_may_go_first(
   after_b: Draft?,
   a_then_b: Draft?,
   b_then_a: Draft?,
+  catalog: Catalog,
 ) {
   require are_apart(a, b)
-  require is_step(start, a, after_a) and is_step(after_a, b, a_then_b)
-  require is_step(start, b, after_b) and is_step(after_b, a, b_then_a)
-  claim fits(a, start) == fits(a, after_b) and fits(b, start) == fits(b, after_a)
+  require is_step(start, a, after_a, catalog) and is_step(after_a, b, a_then_b, catalog)
+  require is_step(start, b, after_b, catalog) and is_step(after_b, a, b_then_a, catalog)
+  claim fits(a, start, catalog) == fits(a, after_b, catalog)
+    and fits(b, start, catalog) == fits(b, after_a, catalog)
   claim every number: Int {
     (one, other) = (line_in(a_then_b, number), line_in(b_then_a, number))
     one?.item == other?.item and one?.quantity == other?.quantity

@@ -25,7 +25,7 @@ pub type Outcome =
   | skipped(Misfit)
 
 // Why a change doesn't fit.
-pub type Misfit = no_order | canceled_order | no_line(Int) | line_exists(Int)
+pub type Misfit = no_order | canceled_order | no_line(Int) | line_exists(Int) | other_product(Int)
 
 pub fn Draft.of(original: Order) -> Draft {
   claim is_open(result)
@@ -56,8 +56,12 @@ pub fn Draft.finished(self) -> Order {
 
 // `order` is none if there's no original, and nothing has stood in for it yet.
 pub fn apply(edit order: Draft?, amendment: Amendment, catalog: Catalog) -> Outcome {
-  claim is_step(old order, amendment, order)
-  claim (result is :skipped(_)) == not fits(amendment, old order)
+  claim is_step(old order, amendment, order, catalog)
+  claim (result is :skipped(_)) == not fits(amendment, old order, catalog)
+  claim if amendment.action is :change(changes) {
+    deletes_only_named(changes, old order, order, catalog)
+  }
+
   claim if has_no_early_line(old order) { has_no_early_line(order) }
   claim keeps_dates(old order, order, catalog)
   claim if old order is some(before) {
@@ -78,7 +82,7 @@ pub fn apply(edit order: Draft?, amendment: Amendment, catalog: Catalog) -> Outc
     }
     :change(changes) => {
       edit draft = order else return :skipped(:no_order)
-      if draft.misfit(changes) is some(reason) { return :skipped(reason) }
+      if draft.misfit(changes, catalog) is some(reason) { return :skipped(reason) }
       draft.change(changes, catalog)
       :changed
     }
@@ -104,7 +108,7 @@ fn Draft.change(edit self, changes: [LineChange], catalog: Catalog) {
 
     match change {
       :add(line) | :restate(line) => @lines[line.item.number] = @dated(line, catalog)
-      :delete(number) => {
+      :delete(number, _) => {
         @lines.swap_remove(number)
         @removed.add(number)
       }
@@ -113,14 +117,18 @@ fn Draft.change(edit self, changes: [LineChange], catalog: Catalog) {
 }
 
 // No two of the changes are to one line, so all can be checked before any is made.
-fn Draft.misfit(self, changes: [LineChange]) -> Misfit? {
+fn Draft.misfit(self, changes: [LineChange], catalog: Catalog) -> Misfit? {
   if @is_canceled { return :canceled_order }
 
   for change in changes {
     number = change.number()
     match change {
       :add(_) => if @lines.has(number) { return :line_exists(number) }
-      :restate(_) | :delete(_) => if not @lines.has(number) { return :no_line(number) }
+      :restate(_) | :delete(_, none) => if not @lines.has(number) { return :no_line(number) }
+      :delete(_, some(code)) => {
+        line = @lines.get(number) else return :no_line(number)
+        if not is_for(line, code, catalog) { return :other_product(number) }
+      }
     }
   }
 
@@ -129,10 +137,15 @@ fn Draft.misfit(self, changes: [LineChange]) -> Misfit? {
 
 // Returns an amendment's line with the time that it gets in this order.
 fn Draft.dated(self, line: OrderLine, catalog: Catalog) -> OrderLine {
-  if @lines.get(line.item.number) is some(known)
-      and catalog.product_code(known.item.code) == catalog.product_code(line.item.code) {
+  if @lines.get(line.item.number) is some(known) and is_for(known, line.item.code, catalog) {
     return OrderLine { ..line, ordered_at: known.ordered_at }
   }
 
   OrderLine { ..line, ordered_at: max(line.ordered_at, @heading.issued) }
+}
+
+fn is_for(line: OrderLine, code: Str, catalog: Catalog) -> Bool {
+  claim result == is_named_by(line, code, catalog)
+
+  catalog.product_code(line.item.code) == catalog.product_code(code)
 }

@@ -31,7 +31,7 @@ pub fn follow(
   }
 
   // An order ends as its amendments left it, and one with none is its original.
-  claim if succeeds { are_chained(originals, result.steps) }
+  claim if succeeds { are_chained(originals, result.steps, catalog) }
   claim if succeeds {
     every key: OrderKey {
       if any step in result.steps { step.amendment.order_key() == key } {
@@ -63,7 +63,7 @@ pub fn follow(
   for at, amendment in turns {
     invariant steps.map(step => step.amendment) == turns[..at]
     invariant are_entries_for(entries, turns[..at])
-    invariant are_chained(originals, steps)
+    invariant are_chained(originals, steps, catalog)
     invariant if no_line_predates_its_order(originals) {
       every _, own in drafts { has_no_early_line(own) }
     }

@@ -117,7 +117,7 @@ test "a change adds, restates and deletes lines, and leaves the others" {
   expect standing([change, order, change]) == "0 GIN 12, 1 COLA 60, 2 GIN 24"
   expect outcomes([change, order, change]) == [:changed]
 
-  deletion = change_text("CH1", "LIN+2+2+COLA'", "20270106")
+  deletion = change_text("CH1", "LIN+2+2+GIN'", "20270106")
   expect standing([deletion, order, change]) == "0 GIN 12, 1 COLA 60"
   expect reason_on_line_2([order, deletion]) == :deleted_line("PO1", 2)
 }
@@ -125,6 +125,8 @@ test "a change adds, restates and deletes lines, and leaves the others" {
 test "a change is skipped whole, for its first line that doesn't fit" {
   (misfit, reason) = each(
     ("LIN+7+2'", Outcome.skipped(:no_line(7))),
+    ("LIN+7+2+GIN'", Outcome.skipped(:no_line(7))),
+    ("LIN+1+2+GIN'", Outcome.skipped(:other_product(1))),
     ("LIN+7+3+RUM'QTY+21:1'", Outcome.skipped(:no_line(7))),
     ("LIN+1+1+COLA'QTY+21:1'", Outcome.skipped(:line_exists(1))),
   )

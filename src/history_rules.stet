@@ -11,12 +11,13 @@ spec fn standing(originals: Map<OrderKey, Order>, steps: [Step], key: OrderKey) 
 }
 
 // Each amendment meets its own order, as the original and the earlier amendments left it.
-spec fn are_chained(originals: Map<OrderKey, Order>, steps: [Step]) -> Bool {
+spec fn are_chained(originals: Map<OrderKey, Order>, steps: [Step], catalog: Catalog) -> Bool {
   every at, step in steps {
     is_step(
       standing(originals, steps[..at], step.amendment.order_key()),
       step.amendment,
       step.after,
+      catalog,
     )
   }
 }

@@ -230,13 +230,15 @@ fn Packs.times(self, count: Int) -> Packs {
 }
 
 // The innermost reference wins: a line's own, then its groups', and then the header's.
-fn read_reference(
+pub fn read_reference(
   segments: [Segment],
   inherited: Reference,
   around: ProofOnly<List<List<Segment>>>,
 ) -> Reference {
-  proved require is_reference_in(inherited, around)
-  claim if succeeds { is_reference_in(result, around + [segments]) }
+  claim if succeeds and is_reference_in(inherited, around) {
+    is_reference_in(result, around + [segments])
+  }
+
   claim if succeeds { heeds_line_references(result, segments) }
 
   for rff in segments {

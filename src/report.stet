@@ -100,6 +100,7 @@ fn effect(outcome: Outcome) -> Text {
     :skipped(:canceled_order) => "wasn't applied: the order is canceled"
     :skipped(:no_line(number)) => "wasn't applied: no line {number}"
     :skipped(:line_exists(number)) => "wasn't applied: line {number} already exists"
+    :skipped(:other_product(number)) => "wasn't applied: line {number} has another product"
   }
 }
 
