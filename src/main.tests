@@ -420,3 +420,16 @@ test "a change whose RFF names another line than its LIN is refused" with scenar
     "more: segment 8 (LIN): it's for line 1 of order PO1, but an RFF under it names another",
   )
 }
+
+test "a colon in a plus's place is refused, and its segment is named" with scenarios {
+  packed = "CPS+1'RFF+ON:PO2'PAC+2'CPS+2:1'PAC+5'LIN+1++COLA:EN'QTY+52:6'"
+  (text, place, value) = each(
+    (truck + truck.replace("DN1+9", "DN1:1"), "more: segment 16 (BGM)", "1"),
+    (order.replace("PO1+9", "PO1:1"), "more: segment 3 (BGM)", "1"),
+    (notice_text("DN1", packed), "notice DN1: segment 10 (CPS)", "1"),
+    (notice_text("DN1", "RFF:ON:PO2'LIN+1++COLA'QTY+12:60'"), "notice DN1: segment 7 (RFF)", "ON"),
+    (notice_text("DN2", "RFF:ACW:DN1'", "5") + truck, "more: segment 7 (RFF)", "ACW"),
+    (truck.replace("PIA+4", "PIA:4"), "notice DN1: segment 10 (PIA)", "4"),
+  )
+  expect_refusal(text, "{place}: \"{value}\" is out of place, after a value that has no parts")
+}
