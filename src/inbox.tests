@@ -1,0 +1,95 @@
+// Puts a stray colon in each part of a batch that has every kind of message.
+import ./report { report }
+import ./samples { enveloped, statement_for }
+
+fn marked_message(kind: Str, bgm: Str, day: Int, rest: Str) -> Text {
+  heading = "BGM^+{bgm}'DTM^+137:2027010{day}:102'NAD^+BY^+SHOP'NAD^+SU^+DEPOT'"
+  skipped = "DTM~+2:20270109:102'NAD~+DP~+DOCK'RFF~+CT:7'FTX~+AAI~'"
+  var text = enveloped(kind, heading + skipped + rest)
+  for tag in ["UNB", "UNH", "UNT", "UNZ"] { text = text.replace(tag, "{tag}^") }
+  text
+}
+
+// A ^ follows each value that's read and has no parts, and a ~ some that needn't be sound.
+const marked = [
+  marked_message(
+    "ORDERS",
+    "220+PO1^+9^",
+    1,
+    "RFF~+ON:PO2'LIN^+1^+^+COLA'PIA~+4~+GIN'QTY^+21:600'QTY~+59:6'LIN+2++GIN'QTY+21:9'UNS~+S'",
+  ),
+  marked_message("ORDERS", "220+PO2^+5^", 2, "RFF^+ON:PO2'RFF^+ACW:PO2'LIN^+1^+^+GIN'QTY^+21:90'"),
+  marked_message("ORDERS", "220+PO3^+1^", 2, "RFF^+ON:PO3'LIN~+1~+~+COLA'QTY~+21:60'"),
+  marked_message(
+    "ORDCHG",
+    "230+CH1^+4^",
+    3,
+    "RFF^+ON:PO1'LIN^+1^+3^+COLA'QTY^+21:500'RFF^+ON:PO1:1'LIN^+2^+2^+GIN'QTY~+21:9'RFF^+LI:2'"
+      + "LIN^+3^+1^+GIN'QTY^+21:8'LIN^+4~+4^'RFF~+ON:PO2'",
+  ),
+  marked_message(
+    "DESADV",
+    "351+DN1^+9^",
+    4,
+    "RFF^+ACW:DN1'RFF~+AAK:DN0'RFF~+ON:PO1'CPS~+1~'PAC~+2~'LIN~+1~+~+GIN'PIA~+4~+COLA'QTY~+52:6'",
+  ),
+  marked_message(
+    "DESADV",
+    "351+DN2^+5^",
+    5,
+    "RFF^+ACW:DN1'RFF~+AAK:DN0'RFF^+ON:PO2'CPS^+1^+^'RFF^+ON:PO1'PAC^+2^'QTY~+12:1'"
+      + "CPS^+2^+1^'PAC^+5^'LIN^+1^+^+GIN'PIA^+4^+COLA'PIA~+1~+X'QTY^+52:6'"
+      + "CPS+3'PAC~+7~'LIN+2++GIN'QTY^+12:5'QTY~+52:1'RFF^+LI:1'",
+  ),
+  marked_message("DESADV", "351+DN4^+1^", 5, "RFF^+AAK:DN3'CPS~+1~'LIN~+1~+~+GIN'QTY~+12:6'"),
+].join("")
+
+fn unmarked(text: Str) -> Text { text.replace("^", "").replace("~", "") }
+
+const sound = unmarked(marked)
+
+// Returns the report, or why there is none.
+fn outcome(file: Text) -> Text {
+  report(statement_for([file])) catch problem { problem.message }
+}
+
+test "a second part is refused just where a value with no parts is read, by any separator" {
+  (separator, parts) = (each(":", "*"), each(":9", "::9", "::"))
+  expected = report(statement_for([sound]))
+  for at, mark in marked.bytes {
+    if mark is not '^' | '~' { continue }
+
+    file = unmarked("{marked[..at]}{parts}{marked[at..]}").replace("UNB", "UNA:+.? 'UNB")
+    answer = outcome(file.replace(":", separator))
+    if mark == '^' and parts != "::" {
+      tag = (marked[..at].cut_last('\'').1 else marked)[..3]
+      expect answer.ends_with("({tag}): \"9\" is out of place, after a value that has no parts")
+    } else {
+      expect answer == expected
+    }
+  }
+}
+
+test "a colon in a plus's place never changes the answer, unless it spells another BGM" {
+  expected = report(statement_for([sound]))
+  for at, byte in sound.bytes {
+    // BGM+351:DN2+5 is a sound original, with the number 5.
+    if byte != '+' or sound[..at].last_bytes(7).starts_with("BGM+") { continue }
+
+    answer = report(statement_for(["{sound[..at]}:{sound[at + 1..]}"])) catch _ { continue }
+    expect answer == expected
+  }
+}
+
+test "a qualifier that has slipped into its second part is refused" {
+  expect outcome(sound.replace("PIA+4", "PIA+:4")).contains(`(PIA): "4" is out of place`)
+  expect outcome(sound.replace("NAD+BY", "NAD+:BY")).contains(`(NAD): "BY" is out of place`)
+}
+
+test "a colon is text if it's escaped, or isn't a separator" {
+  file = each(
+    sound.replace("DN2", "DN?:2"),
+    sound.replace("UNB", "UNA:+.? 'UNB").replace(":", "*").replace("DN2", "DN:2"),
+  )
+  expect outcome(file) == outcome(sound).replace("DN2", "DN:2")
+}
