@@ -37,8 +37,8 @@ None.
 - A cancellation removes every line. So a reopened order's lines all date from the replacement, and
   those that it doesn't bring back were deleted. A line that's deleted and added again is new too.
 - A line's product stays if its code does or becomes that product's other one, whatever the code's type.
-- A change's `LIN` with action 4 isn't read, so it acts on no line. A replacement's `LIN` with action 2
-  is refused, as an original's is.
+- Of a change's `LIN` with action 4, only the tag and the action are read, so it acts on no line. A
+  replacement's `LIN` with action 2 is refused, as an original's is.
 - Amendments are copies if all that's read of them is the same. For an ORDERS that includes the
   interchange's addresses. One with a date alone isn't a copy of one at 00:00.
 - Different changes may share a number. Each is applied and listed.
@@ -80,6 +80,9 @@ None.
   be empty, the same number or the order's.
 - A line, a group or the header may name its order line more than once, if the references agree.
 - A `QTY` or an `RFF` that's read is refused if it has a value past its end, as `QTY+12:5+CS` does.
+- A segment with a misplaced `:` is skipped if its qualifier, in or out of its place, isn't one that's
+  read there. So `RFF:CT:7` and `NAD+DP:X` are skipped, and `RFF:ON:PO1` and `PIA+:4` aren't.
+- A `PAC` only has to be sound if a `QTY+52` needs its count.
 - Crates on an order are shown, but are never owed.
 - An interchange with no `UNA` of its own has the default separators, `:+?'`, even in UNOB.
 - Line breaks in a file are ignored, even inside a value, unless `UNA` makes one the terminator.

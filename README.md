@@ -46,6 +46,8 @@ These can misstate a delivery, and the command doesn't warn of them:
 - **`1.000` with no `UNA` is one,** and so is `1,000`.
 - **`QTY+52` under a case code counts cases too.** So a sender that gives the bottles in each case there
   has to say `BO`.
+- **A slip that spells another valid segment can't be seen.** `BGM+351:DN1+1` is an original with the
+  number 1, and doesn't cancel DN1. Nor can one that spells a segment that's skipped, as `RFF+:ON` does.
 
 ## The product table
 A UTF-8 CSV with commas or semicolons, like example/products.csv. `code` is the bottle's or the
@@ -86,6 +88,11 @@ The units are bottles (`BO`, `EA`, `PCE` or none), cases (`CS`) and pallets (`PF
 `LIN` with a case code, `EA`, `PCE` and none are cases. A `PIA+4`'s code never affects the unit. An amount
 may have decimals, after a point or a comma, if it comes to whole bottles. It's refused if its mark
 isn't the one that its `UNA` names and exactly three digits follow, as that could mean thousands.
+
+A `:` may have been typed for a `+`. So a segment that's read is refused if there's a nonempty part after
+the first in its tag, a `BGM`'s number or function, a `CPS`'s id or parent, a `LIN`'s number or action, a
+`PAC`'s count, or a `NAD`'s or `PIA`'s qualifier. That goes by the separators in force, and an escaped
+one is text.
 
 ## Amendments
 An amendment only amends its own buyer's order. A replacement takes the place of all lines of the
@@ -167,8 +174,8 @@ Only tested:
   or the notice that an `RFF+AAK` names.
 - Reading a `LIN`'s number and product, a `PIA+4`, and which units count cases.
 - Keeping several named orders in their order, and refusing an unclear decimal mark or count of packs.
-- Picking a value out of a segment. A value past the end of a `QTY` or an `RFF` is refused, but one
-  that's out of place elsewhere may be ignored: `CPS+2:1` is read as a group with no parent.
+- Picking a value out of a segment, and refusing a misplaced `:` or a value past the end of a `QTY` or
+  an `RFF`. A value that's out of place in another way may be ignored.
 
 **Amendments.** It's proved that:
 - An order's amendments are taken oldest first. Each is taken once, acts only on its own buyer's order,

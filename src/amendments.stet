@@ -150,6 +150,7 @@ fn read_line_change(
   claim if succeeds and result is some(change) { is_change_in(change, section, catalog) }
 
   lin = section[0]
+  lin.check_parts_of([1])  // Even an unchanged line's action is read.
   match lin.value(1) {
     "1" => :add(read_order_line(read_item(lin), section, issued, document, catalog))
     "2" => :delete(read_item_number(lin), if lin.value(2) == "" { none } else { lin.text(2, 0) })

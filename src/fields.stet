@@ -62,6 +62,7 @@ pub spec fn sections_of(segments: [Segment], tag: Str) -> [[Segment]] {
 // Finds the segment with this tag whose first value is the qualifier. Two would be ambiguous.
 pub fn find_one(segments: [Segment], tag: Str, qualifier: Str) -> read Segment? {
   at = try segments.find_where(segment => segment.is_a(tag, qualifier))
+  segments[at].check_parts()
   if segments[at + 1..].first_where(segment => segment.is_a(tag, qualifier)) is some(second) {
     fail second.problem("{tag}+{qualifier} is given twice")
   }
@@ -138,6 +139,8 @@ pub fn check_action(lin: Segment) {
 }
 
 pub fn read_item_number(lin: Segment) -> Int {
+  lin.check_parts()
+
   // A sub-line lists goods that its main line has already counted.
   if not (lin.value(3).is_empty() and lin.value(3, 1).is_empty()) {
     fail lin.problem("sub-lines aren't supported")

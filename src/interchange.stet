@@ -15,6 +15,7 @@ pub data Message {
 // Returns the BGM, which has to come first.
 pub fn Message.beginning(self) -> read Segment {
   if @body.is_empty() or @body[0].tag != "BGM" { fail @header.problem("expected BGM after it") }
+  @body[0].check_parts()
   @body[0]
 }
 
@@ -46,6 +47,7 @@ fn read_interchange(edit reader: Reader, header: Segment, handle: fn(Message) fa
 
 fn read_route(header: Segment) -> Route {
   if header.tag != "UNB" { fail header.problem("expected UNB") }
+  header.check_parts()
   if header.value(10) == "1" { fail header.problem("the interchange is marked as a test") }
 
   // These three are ASCII or Latin-1, which is how segments are read.
@@ -64,6 +66,7 @@ fn read_route(header: Segment) -> Route {
 }
 
 fn read_body(edit reader: Reader, header: Segment) -> List<Segment> {
+  header.check_parts()
   var body = List<Segment>()
   loop {
     segment = reader.read() else fail header.problem("the file ends before its UNT")
@@ -79,6 +82,7 @@ fn read_body(edit reader: Reader, header: Segment) -> List<Segment> {
 }
 
 fn check_trailer(trailer: Segment, count: Int, reference: Str) {
+  trailer.check_parts()
   if trailer.value(0).parse_digits(10) != count {
     fail trailer.problem("its count is \"{trailer.value(0)}\", but should be {count}")
   }

@@ -50,7 +50,7 @@ pub data NoticeLine {
 
 // The number of packs in a group, over all of the packs around it. A count that can't be used is
 // only a problem if a line needs it, since most notices give totals.
-type Packs = counted(Count) | unclear | too_many
+type Packs = counted(Count) | unclear | too_many | damaged(Problem)
 
 // What a packing group hands down to its lines, and to the groups inside it.
 type Group {
@@ -128,7 +128,7 @@ fn read_lines(body: [Segment], catalog: Catalog) -> List<NoticeLine> {
   (ungrouped, group_sections) = split_at(body, "CPS")
   (header, loose_lines) = split_at(ungrouped, "LIN")
   truck = Group {
-    packs: if pack_counts(ungrouped).is_empty() { :counted(1) } else { :unclear },
+    packs: if pacs_among(ungrouped).is_empty() { :counted(1) } else { :unclear },
     has_own_count: false,
     levels: proof_only([ungrouped]),
     reference: read_reference(header, :unnamed, proof_only([])),
@@ -147,6 +147,7 @@ fn read_lines(body: [Segment], catalog: Catalog) -> List<NoticeLine> {
     }
 
     cps = section[0]
+    cps.check_parts()
     id = cps.required("an id", 0)
     if groups.has(id) { fail cps.problem("there's already a group {id}") }
 
@@ -206,11 +207,11 @@ fn read_group(section: [Segment], opening: [Segment], parent: Group) -> Group {
   claim if succeeds { result.levels == parent.levels + [section] }
 
   // A PAC that follows a line could be that line's, the next one's or the whole group's.
-  has_own_count = not pack_counts(opening).is_empty()
+  has_own_count = not pacs_among(opening).is_empty()
   Group {
-    packs: match pack_counts(section) {
+    packs: match pacs_among(section) {
       [] => parent.packs
-      [some(count)] if has_own_count => parent.packs.times(count)
+      [pac] if has_own_count => parent.packs.times(pac)
       else => :unclear
     },
     has_own_count,
@@ -219,11 +220,13 @@ fn read_group(section: [Segment], opening: [Segment], parent: Group) -> Group {
   }
 }
 
-fn pack_counts(segments: [Segment]) -> List<Int?> {
-  segments.filter(segment => segment.tag == "PAC").map(pac => pac.value(0).parse_digits(10))
+fn pacs_among(segments: [Segment]) -> List<Segment> {
+  segments.filter(segment => segment.tag == "PAC")
 }
 
-fn Packs.times(self, count: Int) -> Packs {
+fn Packs.times(self, pac: Segment) -> Packs {
+  pac.check_parts() catch problem { return :damaged(problem) }
+  count = pac.value(0).parse_digits(10) else return :unclear
   :counted(outer) = self else return self
   product = outer.checked_mul(count) else return :too_many
   :counted(Count.of(product) else return :too_many)
@@ -325,6 +328,7 @@ fn read_total(section: [Segment], group: Group, is_under_case_code: Bool) -> Qua
   total = match group.packs {
     :counted(packs) => read_quantity(qty, is_under_case_code).times(packs)
     :too_many => none
+    :damaged(problem) => fail problem
     :unclear =>
       fail qty.problem("a PAC around it is one of several, is out of place or has no count")
   }

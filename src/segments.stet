@@ -6,6 +6,7 @@ part segment_rules
 pub data Segment {
   position: Int,  // It counts from 1 in its file, and leaves out a UNA.
   tag: Text,
+  tag_parts: List<Text> = [],  // the components that follow the tag, as in RFF:ON
   elements: List<List<Text>>,
   decimal_mark: u8? = none,  // the one that its interchange's UNA names
 }
@@ -33,6 +34,7 @@ pub fn Segment.required(self, name: Str, element: Int, component: Int = 0) -> Te
 
 // For a segment that has just one element. A value beyond it has slipped out of its place.
 pub fn Segment.check_size(self, max_components: Size) {
+  @check_parts()
   for at, components in @elements {
     for place, value in components {
       if value != "" and (at > 0 or place >= max_components) {
@@ -42,8 +44,43 @@ pub fn Segment.check_size(self, max_components: Size) {
   }
 }
 
+// Returns the elements that are read as one value. A second part in one of those, or in a tag, is
+// likely to be the next element, after a mistyped separator.
+fn simple_elements(tag: Str) -> [Int] {
+  match tag {
+    "BGM" => [1, 2]
+    "CPS" | "LIN" => [0, 1]
+    "NAD" | "PAC" | "PIA" => [0]
+    else => []
+  }
+}
+
+// For each segment that's read. One that's skipped needn't be sound.
+pub fn Segment.check_parts(self) { @check_parts_of(simple_elements(@tag)) }
+
+// Like `check_parts`, if just the tag and these elements are read.
+pub fn Segment.check_parts_of(self, elements: [Int]) {
+  if @stray_part(elements) is some(part) {
+    fail @problem("\"{part}\" is out of place, after a value that has no parts")
+  }
+}
+
+fn Segment.stray_part(self, elements: [Int]) -> Text? {
+  if @tag_parts.first_where(part => part != "") is some(part) { return part }
+
+  for element in elements {
+    parts = @elements.get(element) else continue
+    for at, part in parts {
+      if at > 0 and part != "" { return part }
+    }
+  }
+
+  none
+}
+
+// A qualifier that's out of place counts too, so that RFF:ON is refused and not skipped.
 pub fn Segment.is_a(self, tag: Str, qualifier: Str) -> Bool {
-  @tag == tag and @value(0) == qualifier
+  @tag == tag and (@value(0) == qualifier or @stray_part(simple_elements(tag)) == qualifier)
 }
 
 pub fn Segment.problem(self, message: Str) -> Problem {
@@ -132,10 +169,9 @@ pub fn Reader.read(edit self) -> Segment? {
 
   // The segment is just what its bytes spell, and all the bytes after it are left to read.
   claim if succeeds and result is some(segment) {
-    start.ends_with(@rest) and any first: List<Text> {
-      first.first() == segment.tag
-        and spells(start[..start.size - @rest.size], @separators, [first] + segment.elements)
-    }
+    first = [segment.tag] + segment.tag_parts
+    start.ends_with(@rest)
+      and spells(start[..start.size - @rest.size], @separators, [first] + segment.elements)
   }
 
   @rest = @rest.trim_start()
@@ -189,12 +225,13 @@ fn split_segment(bytes: [u8], separators: Separators) -> (List<List<Text>>, Size
 }
 
 fn tagged(position: Int, take elements: List<List<Text>>, decimal_mark: u8?) -> Segment {
-  tag = elements.remove(0).remove(0)
+  var tag_parts = elements.remove(0)
+  tag = tag_parts.remove(0)
   if tag.size != 3 or not tag.bytes.all(byte => byte is 'A'..='Z') {
     fail Problem { message: "segment {position}: it doesn't start with a three-letter tag" }
   }
 
-  Segment { position, tag, elements, decimal_mark }
+  Segment { position, tag, tag_parts, elements, decimal_mark }
 }
 
 // Says that a file uses the default separators, as `encode` does.
