@@ -199,10 +199,9 @@ test "an order is reopened, and another has no original" {
     ),
   ]
   expect report_for(files) == """
-    Order PO1 of 2027-01-04 from B1: 12 bottles owed
+    Order PO1 of 2027-01-04 from B1: 30 bottles owed
     Line  Code  Product      Ordered  Shipped  Substituted  Owed  Notices
-       1  GUA   Guaraná 2 L       30        0           18    12  DN1
-    Line 1: DN1 substituted 18 bottles of Cola 2 L (COLA)
+       1  GUA   Guaraná 2 L       30        0            0    30
 
     Order PO2 of 2027-01-05 from B1: canceled
 
@@ -215,12 +214,13 @@ test "an order is reopened, and another has no original" {
 
     Shipped but not credited
     Buyer  Notice  Line  Code  Product        Count  Reason
+    B1     DN1        1  COLA  Cola 2 L          18  line 1 of order PO1 was amended later
     B1     DN1        2  PIL   Pilsen 600 ml      5  line 2 of order PO1 was deleted
 
     Notices that don't count
     DN1 of 2027-01-05 08:00:00 was replaced by DN1 of 2027-01-05 10:00:00
 
-    2 orders, 1 short, 1 canceled, 12 bottles owed
+    2 orders, 1 short, 1 canceled, 30 bottles owed
 
     """
 }
@@ -431,6 +431,51 @@ test "a change that deletes another product than its line's is skipped" {
     PO1 from B1: CH2 of 2027-01-04 10:00:00 changed it
 
     1 order, 1 short, 84 bottles owed
+
+    """
+}
+
+test "goods don't stand in for a product that their line only got after they left" {
+  files = [
+    original_text(
+      "PO1",
+      "LIN+1++COLA:EN'QTY+21:60'LIN+3++PIL:EN'QTY+21:24'LIN+4++PIL:EN'QTY+21:12'"
+        + "LIN+5++PIL:EN'QTY+21:48'",
+      "202701040800",
+    ),
+    notice_text(
+      "DN1",
+      "LIN+1++COLA:EN'QTY+12:60'RFF+ON:PO1:1'LIN+2++GUA:EN'QTY+12:24'RFF+ON:PO1:3'"
+        + "LIN+3++GUA:EN'PIA+4+AGUA:EN'QTY+12:12'RFF+ON:PO1:4'LIN+4++GUA:EN'QTY+12:24'RFF+ON:PO1:5'",
+      "9",
+      "202701051000",
+    ),
+    replacement_text(
+      "PO1",
+      "LIN+1++AGUA:EN'QTY+21:60'LIN+2++COLA:EN'QTY+21:60'LIN+3++GUA:EN'QTY+21:24'"
+        + "LIN+4++AGUA:EN'QTY+21:12'LIN+5++PIL:EN'QTY+21:24'",
+      "202701060900",
+    ),
+  ]
+  expect report_for(files, table_with_cases) == """
+    Order PO1 of 2027-01-04 from B1: 120 bottles owed
+    Line  Code  Product        Ordered  Shipped  Substituted  Owed  Notices
+       1  AGUA  Água 500 ml         60        0            0    60
+       2  COLA  Cola 2 L            60        0            0    60
+       3  GUA   Guaraná 2 L         24       24            0     0  DN1
+       4  AGUA  Água 500 ml         12        0           12     0  DN1
+       5  PIL   Pilsen 600 ml       24        0           24     0  DN1
+    Line 4: DN1 substituted 12 bottles of Guaraná 2 L (GUA)
+    Line 5: DN1 substituted 24 bottles of Guaraná 2 L (GUA)
+
+    Amendments to orders
+    PO1 from B1: PO1 of 2027-01-06 09:00:00 replaced it
+
+    Shipped but not credited
+    Buyer  Notice  Line  Code  Product   Count  Reason
+    B1     DN1        1  COLA  Cola 2 L     60  line 1 of order PO1 was amended later
+
+    1 order, 1 short, 120 bottles owed
 
     """
 }
