@@ -45,6 +45,7 @@ pub spec fn are_lines_of(lines: [Line], orders: [Order], catalog: Catalog) -> Bo
 pub spec fn is_line_of(line: Line, order: Heading, stated: OrderLine, catalog: Catalog) -> Bool {
   line.buyer == order.buyer.id
     and line.order == order.number
+    and line.order_day == time.date(order.issued)
     and line.ordered_at == stated.ordered_at
     and line.number == stated.item.number
     and catalog.lists(stated.item.code, line.product)
@@ -111,6 +112,7 @@ fn lines_of(order: Order, catalog: Catalog) -> List<Line> {
     Line {
       buyer: heading.buyer.id,
       order: heading.number,
+      order_day: time.date(heading.issued),
       number: line.item.number,
       ordered_at: line.ordered_at,
       product,

@@ -26,6 +26,7 @@ pub fn ordered(
   Line {
     buyer,
     order,
+    order_day: january(day),
     number,
     ordered_at: january(day).start_of_day(),
     product: product(code),

@@ -9,8 +9,9 @@ import ./quantity { Count }
 pub data Line {
   buyer: Text,
   order: Text,
+  order_day: Date,
   number: Int,
-  ordered_at: Moment,
+  ordered_at: Moment,  // later than the order, if an amendment asked for the product
   product: Product,
   count: Count,
 }
@@ -101,7 +102,11 @@ spec fn does_no_harm(shipment: Shipment, line: Line) -> Bool {
   if shipment.product.kind is not :drink or line.product.kind is not :drink { return false }
   if shipment.buyer != line.buyer { return false }
   if shipment.reference is :line(order, number) {
-    return order == line.order and number == line.number
+    if order != line.order or number != line.number { return false }
+
+    // An undeclared substitute never settles a product that an amendment asked for after it left.
+    asked_for = time.date(line.ordered_at)
+    if asked_for <= line.order_day or asked_for <= shipment.day { return true }
   }
 
   if shipment.reference is :orders(orders) and not orders.has(line.order) { return false }
