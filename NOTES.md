@@ -26,6 +26,8 @@ None.
 15. The same goods give the same figures, whichever of their two codes they're ordered or shipped under.
 16. A table with no case codes gives the report and the responses that it gave before they were read.
 17. A change never deletes a product other than the one that it names.
+18. Goods never become an undeclared substitute for a product that an amendment asked for on a later day
+    than both the order and the notice.
 
 ## Other rules
 - An order is known by its buyer and number, and a notice by its supplier and number.
@@ -48,7 +50,7 @@ None.
 - A correction beats an original, and any other number that it names, whatever their dates.
 - A replacement counts even if its original is missing.
 - A replaced truck has its replacement's day. So if it names no order, it can fill one that was placed
-  after the truck left.
+  after the truck left. If it names a line, it can be a substitute for a product that came in between.
 - Once a replacement names another number, nothing under that number counts again.
 - Of a notice's rival replacements or cancellations, the latest wins. A tie or a circle is refused. A date
   alone may be any time of that day, so it ties with each rival of that day.

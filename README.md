@@ -48,6 +48,8 @@ These can misstate a delivery, and the command doesn't warn of them:
   has to say `BO`.
 - **A slip that spells another valid segment can't be seen.** `BGM+351:DN1+1` is an original with the
   number 1, and doesn't cancel DN1. Nor can one that spells a segment that's skipped, as `RFF+:ON` does.
+- **A line that gets another product on a notice's own day can show a false substitution.** The check
+  for a renumbered line goes by days, so only an amendment of a later day is caught.
 
 ## The product table
 A UTF-8 CSV with commas or semicolons, like example/products.csv. `code` is the bottle's or the
@@ -131,6 +133,10 @@ Goods only go to the final lines of the buyer on their notice, in these rounds:
 In each round the ordered product goes before substitutes, and then earlier notices before later
 ones. After the first round, goods with a `PIA+4` are matched by the product that they stand in for.
 
+If a line dates from a later day than both its order and the notice, goods that name it only fill it if
+they're its product, or their `PIA+4` names its product. Other drinks fill nothing, and are left over
+with a reason such as `line 1 of order PO1 was amended later`.
+
 Goods that name a canceled order or a deleted line are left over. Those that name several orders fill
 the open ones, and the first that's missing or canceled is given as the reason for any rest.
 
@@ -211,6 +217,8 @@ replaces or cancels. It's proved that:
 - Crates are never credited, and nothing is credited to a line for crates.
 - Goods never go to another buyer, or to a line or an order other than those that they name. A
   different drink only fills a line if it names the line, or is declared as its product's substitute.
+- An undeclared substitute never fills a line that dates from a later day than both its order and the
+  notice. That a new product gives its line the amendment's date is only tested.
 - Goods that name nothing never fill a line or an order of a later day than their notice. For a
   replaced truck that's the replacement's day.
 - Goods never fill a line while others with a better right to it are left over. That goes by the four

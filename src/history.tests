@@ -194,3 +194,18 @@ test "a deletion takes out just the product that it names, as the line then stan
   expect (deletion.outcome is :changed) == (named.1 == had.1)
   expect (next.outcome is :changed) == (named.1 != had.1)
 }
+
+test "another drink fills a named line, unless that's of a later day than the order and the notice" {
+  (truck_at, amended_at, reason) = each(
+    ("202701050800", "20270105235959", Reason.surplus),
+    ("20270105235959", "20270106", Reason.amended_line("PO1", 2)),
+    ("20270103", "20270104235959", Reason.surplus),
+    ("20270103", "20270105", Reason.amended_line("PO1", 2)),
+  )
+  line = "LIN+2+3+COLA'QTY+21:6'"
+  amendment = each(change_text("CH1", line, amended_at), replacement_text("PO1", line, amended_at))
+  truck = notice_text("DN1", "LIN+1++GIN'QTY+12:9'RFF+ON:PO1:2'", at: truck_at)
+  expect statement_for([order, amendment, truck]).leftovers[0].reason == reason
+  expect statement_for([order, amendment.replace("COLA", "CRATE"), truck]).leftovers[0].reason
+    == :unknown_line("PO1", 2)
+}

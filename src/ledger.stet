@@ -45,7 +45,12 @@ pub spec fn fits(shipment: Shipment, line: Line) -> Bool {
     and line.product.kind is :drink
     and shipment.buyer == line.buyer
     and match shipment.reference {
-      :line(order, number) => line.order == order and line.number == number
+      :line(order, number) => line.order == order
+        and line.number == number
+        and (is_wanted
+          or shipment.product.code == line.product.code
+          or time.date(line.ordered_at) <= line.order_day
+          or time.date(line.ordered_at) <= shipment.day)
       :orders(orders) => is_wanted and orders.has(line.order)
       :unnamed => is_wanted and shipment.day >= time.date(line.ordered_at)
     }
@@ -57,11 +62,17 @@ pub fn Shipment.may_fill(self, line: Line) -> Bool {
   if @product.kind is :crate or line.product.kind is :crate or @buyer != line.buyer { return false }
 
   match @reference {
-    :line(order, number) => order == line.order and number == line.number
+    :line(order, number) => order == line.order and number == line.number and @may_mean(line)
     :orders(orders) => orders.has(line.order) and @meant_for() == line.product.code
     // Otherwise an old surplus would hide a new order's shortage.
     :unnamed => line.day() <= @day and @meant_for() == line.product.code
   }
+}
+
+// If a line got its product after the goods left, its number meant something else to their sender.
+fn Shipment.may_mean(self, line: Line) -> Bool {
+  if @product.code == line.product.code or @substitute_for == line.product.code { return true }
+  line.day() <= line.order_day or line.day() <= @day
 }
 
 pub type Ledger {

@@ -12,6 +12,7 @@ pub type Reason =
   | canceled_order(Text)
   | unknown_line(order: Text, number: Int)
   | deleted_line(order: Text, number: Int)
+  | amended_line(order: Text, number: Int)
 
 pub data Leftover { shipment: Shipment, count: Count, reason: Reason }
 
@@ -19,7 +20,7 @@ pub data Leftover { shipment: Shipment, count: Count, reason: Reason }
 data Requests {
   is_canceled: Map<OrderKey, Bool>,  // for each order
   deleted_lines: Set<(Text, Text, Int)>,
-  drink_lines: Set<(Text, Text, Int)>,
+  drink_lines: Map<(Text, Text, Int), Size>,  // their positions in the ledger
   order_codes: Set<(Text, Text, Text)>,
   first_ordered: Map<(Text, Text), Date>,
 }
@@ -33,7 +34,7 @@ pub fn leftovers(ledger: Ledger, orders: [Order]) -> List<Leftover> {
   for at, shipment in ledger.shipments {
     count = ledger.left[at]
     if count > 0 {
-      found.push(Leftover { shipment, count, reason: requests.reason_for(shipment) })
+      found.push(Leftover { shipment, count, reason: requests.reason_for(shipment, ledger) })
     }
   }
 
@@ -57,7 +58,7 @@ fn Requests.of(ledger: Ledger, orders: [Order]) -> Requests {
   var requests = Requests {
     is_canceled: Map.of(orders, order => (order.key(), order.is_canceled)),
     deleted_lines: Set(),
-    drink_lines: Set(),
+    drink_lines: Map(),
     order_codes: Set(),
     first_ordered: Map(),
   }
@@ -68,9 +69,9 @@ fn Requests.of(ledger: Ledger, orders: [Order]) -> Requests {
     }
   }
 
-  for line in ledger.lines {
+  for at, line in ledger.lines {
     if line.product.kind is :crate { continue }
-    requests.drink_lines.add((line.buyer, line.order, line.number))
+    requests.drink_lines[(line.buyer, line.order, line.number)] = at
     requests.order_codes.add((line.buyer, line.order, line.product.code))
     day = line.day()
     edit first = requests.first_ordered.get_or_insert((line.buyer, line.product.code), day)
@@ -80,7 +81,7 @@ fn Requests.of(ledger: Ledger, orders: [Order]) -> Requests {
   requests
 }
 
-fn Requests.reason_for(self, shipment: Shipment) -> Reason {
+fn Requests.reason_for(self, shipment: Shipment, ledger: Ledger) -> Reason {
   if shipment.product.kind is :crate { return :crates }
 
   buyer = shipment.buyer
@@ -89,7 +90,8 @@ fn Requests.reason_for(self, shipment: Shipment) -> Reason {
     :line(order, number) => {
       if @why_not_open(buyer, order) is some(reason) { return reason }
       if @deleted_lines.has((buyer, order, number)) { return :deleted_line(order, number) }
-      if not @drink_lines.has((buyer, order, number)) { return :unknown_line(order, number) }
+      at = @drink_lines.get((buyer, order, number)) else return :unknown_line(order, number)
+      if not shipment.may_fill(ledger.lines[at]) { return :amended_line(order, number) }
       true
     }
     :orders(orders) => {

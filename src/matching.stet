@@ -25,12 +25,7 @@ pub fn assign(take lines: List<Line>, take shipments: List<Shipment>) -> Ledger 
 }
 
 spec fn is_drink_for(shipment: Shipment, line: Line) -> Bool {
-  shipment.reference is :line(order, number)
-    and shipment.buyer == line.buyer
-    and order == line.order
-    and number == line.number
-    and shipment.product.kind is :drink
-    and line.product.kind is :drink
+  shipment.reference is :line(_, _) and fits(shipment, line)
 }
 
 spec fn is_served(ledger: Ledger, shipment: Int) -> Bool {
@@ -41,12 +36,12 @@ spec fn is_served(ledger: Ledger, shipment: Int) -> Bool {
   }
 }
 
-// Drinks that name a line are only left over if that line is full.
+// Drinks that name a line and fit it are only left over if that line is full.
 spec fn named_lines_are_served(ledger: Ledger) -> Bool {
   every shipment in 0..ledger.shipments.size { is_served(ledger, shipment) }
 }
 
-// A line only gets a product match if all of the drinks that name it were credited.
+// A line only gets a product match if all of the drinks that name and fit it were credited.
 spec fn named_goods_came_first(ledger: Ledger) -> Bool {
   every credit in ledger.credits {
     ledger.shipments[credit.shipment].reference is :line(_, _)

@@ -79,16 +79,9 @@ fn lines_for(wanted: [Wanted]) -> List<Line> {
   for each_line in wanted.sorted_by(line => Int(line.order)) {
     (order, buyer) = (each_line.order.name, buyer_name(each_line.is_other_buyer))
     number = lines.count(line => line.order == order and line.buyer == buyer)
-    lines.push(
-      ordered(
-        each_line.count,
-        each_line.code.spelled(),
-        order,
-        number,
-        2 + Int(each_line.order) + each_line.days_later,
-        buyer,
-      )
-    )
+    day = 2 + Int(each_line.order)
+    placed = ordered(each_line.count, each_line.code.spelled(), order, number, day, buyer)
+    lines.push(Line { ..placed, ordered_at: placed.ordered_at + 24h * each_line.days_later })
   }
 
   lines
@@ -120,7 +113,9 @@ fn model_turn(sent: Shipment, line: Line) -> (Int, Int)? {
 
   late = if sent.product.code == line.product.code { 0 } else { 1 }
   is_match = (sent.substitute_for else sent.product.code) == line.product.code
+  is_newer = line.day() > line.order_day and line.day() > sent.day
   match sent.reference {
+    :line(_, _) if is_newer and late == 1 and not is_match => none
     :line(order, number) if order == line.order and number == line.number => (late, 0)
     :orders(orders) if is_match => (2 * orders.size + late, try orders.find(line.order))
     :unnamed if is_match and sent.day >= line.day() => (6 + late, line.ordered_at.seconds())

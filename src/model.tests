@@ -49,6 +49,12 @@ pub fn Model.new(batch: Batch) -> Model {
   Model { batch, slots, loads }
 }
 
+fn names(load: Load, slot: Slot) -> Bool {
+  load.truck.buyer == slot.order.buyer
+    and load.goods.aim.orders == [slot.order.number]
+    and load.goods.aim.line == slot.line.number
+}
+
 // The place says which of the goods' orders the line is on.
 fn round_and_place(load: Load, slot: Slot) -> (Int, Int)? {
   (goods, aim) = (load.goods, load.goods.aim)
@@ -57,12 +63,10 @@ fn round_and_place(load: Load, slot: Slot) -> (Int, Int)? {
   }
 
   late = if goods.code == slot.line.code { 0 } else { 1 }
-  if aim.line is some(number) {
-    return if aim.orders == [slot.order.number] and number == slot.line.number {
-      (late, 0)
-    } else {
-      none
-    }
+  if aim.line is not none {
+    is_newer = slot.line.since.0 > max(slot.order.placed.0, load.truck.day)
+    if is_newer and late == 1 and goods.instead_of != slot.line.code { return none }
+    return if names(load, slot) { (late, 0) } else { none }
   }
 
   if (goods.instead_of else goods.code) != slot.line.code { return none }
@@ -168,10 +172,11 @@ fn Model.reason(self, load: Load) -> Text {
   }
 
   if @slots.any(slot => round_and_place(load, slot) is not none) { return "more than was ordered" }
-  if aim.line is some(line) {
-    "order {aim.orders[0]} has no drink on line {line}"
+  line = aim.line else return "not ordered"
+  if @slots.any(slot => names(load, slot) and slot.line.code != "CRATE") {
+    "line {line} of order {aim.orders[0]} was amended later"
   } else {
-    "not ordered"
+    "order {aim.orders[0]} has no drink on line {line}"
   }
 }
 

@@ -132,6 +132,7 @@ fn explanation(reason: Reason) -> Text {
     :canceled_order(order) => "order {order} was canceled"
     :unknown_line(order, number) => "order {order} has no drink on line {number}"
     :deleted_line(order, number) => "line {number} of order {order} was deleted"
+    :amended_line(order, number) => "line {number} of order {order} was amended later"
   }
 }
 
