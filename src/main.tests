@@ -433,3 +433,7 @@ test "a colon in a plus's place is refused, and its segment is named" with scena
   )
   expect_refusal(text, "{place}: \"{value}\" is out of place, after a value that has no parts")
 }
+
+test "joined files are refused if the last is cut just after its UNA" with scenarios {
+  expect_refusal("{truck}\nUNA:+.? '\n", "more: segment 14: the file ends after a UNA, with no UNB")
+}
