@@ -39,10 +39,21 @@ test "a file that's wrapped at a fixed width may have a break in a UNA" {
   expect messages_in("{plain}{advice}{plain}").size == 2
 }
 
-test "a file that's cut anywhere is refused" {
-  whole = "{opening}{order}UNZ+1+7'"
-  expect refusal(whole) == "accepted"
-  for size in 0..whole.size { expect refusal(whole[..size]) != "accepted" }
+test "a file that's cut anywhere is refused, alone or joined to others" {
+  plain = "{opening}{order}UNZ+1+7'"
+  whole = each(plain, "UNA:+.? '\r\n{plain}", "UNA:+.? '{plain}".replace("'", "\n"))
+  expect refusal(whole) == "accepted" and refusal(plain + whole + plain) == "accepted"
+  expect refusal("") != "accepted"
+
+  (before, after) = (each("", plain, whole), each("", "UNA:+.? '{plain}"))
+  for size in 1..whole.size {
+    expect refusal("{before}{whole[..size]}{after}") != "accepted"
+  }
+}
+
+test "a UNA inside a message is refused, even if the UNT counts it" {
+  expect refusal("{opening}UNH+1+ORDERS'UNA:+.? 'UNT+3+1'UNZ+1+7'")
+    == "segment 3 (UNA): expected UNT first"
 }
 
 test "a lost segment or message is noticed" {

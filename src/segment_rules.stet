@@ -11,13 +11,16 @@ spec fn spells(bytes: [u8], separators: Separators, elements: [List<Text>]) -> B
 
 // An interchange has the separators of the UNA that it starts with, or else the defaults.
 spec fn are_separators_of(separators: Separators, interchange: [u8]) -> Bool {
-  trimmed = interchange.trim_start()
-  start = (trimmed.strip_prefix(byte_order_mark) else trimmed).trim_start()
-  if unwrapped(start, 3) is (['U', 'N', 'A'], advice) {
+  if unwrapped(without_padding(interchange), 3) is (['U', 'N', 'A'], advice) {
     read_advice(advice) returns (named, _) and separators == named
   } else {
     separators == usual
   }
+}
+
+spec fn without_padding(bytes: [u8]) -> [u8] {
+  trimmed = bytes.trim_start()
+  (trimmed.strip_prefix(byte_order_mark) else trimmed).trim_start()
 }
 
 spec fn of_elements(elements: [List<Text>]) -> [Token] {

@@ -107,6 +107,9 @@ pub fn Reader.read_first(edit self) -> Segment? {
   // The separators follow from this interchange's own bytes, whatever was read before it.
   claim if succeeds { are_separators_of(@separators, old @rest) }
 
+  // The file can only end here if no part of an interchange is left, not even a UNA.
+  claim if succeeds { (result is none) == without_padding(old @rest).is_empty() }
+
   @separators = usual
   @rest = @rest.trim_start()
   @rest = (@rest.strip_prefix(byte_order_mark) else @rest).trim_start()
