@@ -28,6 +28,7 @@ None.
 17. A change never deletes a product other than the one that it names.
 18. Goods never become an undeclared substitute for a product that an amendment asked for on a later day
     than both the order and the notice.
+19. A file that ends inside an interchange is refused, alone or joined after others.
 
 ## Other rules
 - An order is known by its buyer and number, and a notice by its supplier and number.

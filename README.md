@@ -65,6 +65,7 @@ always shows `code`.
 Files hold interchanges (`UNB` to `UNZ`, each with an optional `UNA`) in UNOA, UNOB or UNOC. Their counts
 and references are checked, and one whose test flag is 1 is refused. Within a message, segments that
 aren't listed here are skipped. A `UNA` only holds for its own interchange, so files may be joined.
+One with no whole interchange after it is refused.
 
 | Where | Segment | Meaning |
 |-|-|-|
@@ -158,6 +159,8 @@ rightly, and that a date alone on an amendment or a correction is taken as any t
 - A segment's values are just what its bytes spell, with the separators and the escape character in
   force, and the next segment starts where it ends. An interchange's separators depend on its own
   bytes alone, and with no `UNA` they're the defaults.
+- The search for a next interchange only finds the file's end if nothing is left but blanks and a
+  byte-order mark, so a last `UNA` is never passed over. Refusing a cut further on is only tested.
 - A test interchange is refused before its messages are read. No notice is accepted with a type other
   than 351, and no line of an order or a notice comes from a deleted `LIN`.
 - If a notice's header names another of its supplier's in an `RFF+ACW`, the two never both count.

@@ -75,7 +75,7 @@ fn read_body(edit reader: Reader, header: Segment) -> List<Segment> {
         check_trailer(segment, body.size + 2, header.value(0))  // UNH and UNT count too.
         return body
       }
-      "UNB" | "UNH" | "UNZ" => fail segment.problem("expected UNT first")
+      "UNA" | "UNB" | "UNH" | "UNZ" => fail segment.problem("expected UNT first")
       else => body.push(segment)
     }
   }

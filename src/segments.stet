@@ -113,13 +113,13 @@ pub fn Reader.read_first(edit self) -> Segment? {
   @separators = usual
   @rest = @rest.trim_start()
   @rest = (@rest.strip_prefix(byte_order_mark) else @rest).trim_start()
-  if unwrapped(@rest, 3) is (['U', 'N', 'A'], advice) {
-    (separators, rest) = read_advice(advice)
-    @separators = separators
-    @rest = rest
-  }
+  (['U', 'N', 'A'], advice) = unwrapped(@rest, 3) else return @read()
 
+  (separators, rest) = read_advice(advice)
+  @separators = separators
+  @rest = rest
   @read()
+    else fail Problem { message: "segment {@count + 1}: the file ends after a UNA, with no UNB" }
 }
 
 // Returns the separators, and the bytes after them.
