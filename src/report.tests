@@ -479,3 +479,27 @@ test "goods don't stand in for a product that their line only got after they lef
 
     """
 }
+
+test "copies may give crates as cases or as pieces" {
+  lines = "LIN+1++COLA:EN'QTY+21:60'LIN+2++ENG:EN'QTY+21:5"
+  goods = "RFF+ON:PO1'LIN+1++COLA:EN'QTY+12:30'LIN+2++ENG:EN'QTY+12:5"
+  files = [
+    original_text("PO1", "{lines}:CS'", "202701040800"),
+    original_text("PO1", "{lines}:PCE'", "202701040800"),
+    notice_text("DN1", "{goods}'", "9", "202701051000"),
+    notice_text("DN1", "{goods}:CS'", "9", "202701051000"),
+  ]
+  expect report_for(files, table_with_cases) == """
+    Order PO1 of 2027-01-04 from B1: 30 bottles owed
+    Line  Code  Product     Ordered  Shipped  Substituted  Owed  Notices
+       1  COLA  Cola 2 L         60       30            0    30  DN1
+       2  ENG   Engradado  5 crates        -            -     -
+
+    Shipped but not credited
+    Buyer  Notice  Line  Code  Product    Count  Reason
+    B1     DN1        2  ENG   Engradado      5  returnable crates
+
+    1 order, 1 short, 30 bottles owed
+
+    """
+}
