@@ -1,4 +1,5 @@
 import random
+import ./report { report }
 import ./samples {
   cancellation_text, change_text, enveloped, notice_text, order_text, product_table,
   replacement_text, statement_for, table_with_cases,
@@ -296,8 +297,49 @@ test "a copy may spell bottles another way" {
     == statement_for([order, message]).orders
 }
 
+fn is_conflict(why: Str) -> Bool {
+  why.contains("different") or why.ends_with("neither is the later one")
+}
+
 test "under a case code, pieces aren't a copy of as many bottles" {
   message = each_message_for("COLA6", "5:BO")
   why = refusal([order, message, message.replace(":BO", each("", ":EA", ":PCE"))], table_with_cases)
-  expect why.contains("different") or why.ends_with("neither is the later one")
+  expect is_conflict(why)
+}
+
+test "in a copy, two units are the same just if they hold equally many" {
+  // Each has the end of a row, and what a bottle, a case and a pallet hold.
+  (row, sizes) = each(
+    ("drink,6,4", [1, 6, 24]),
+    ("drink,1,4", [1, 1, 4]),
+    ("drink,6,1", [1, 6, 6]),
+    ("drink,1,1", [1, 1, 1]),
+    ("crate,24,4", [1, 1, 4]),
+    ("crate,,1", [1, 1, 1]),
+  )
+  table_text = "{table_with_cases}\nX,X,{row},X6"
+  message = each_message_for(each("X", "X6"), "5:#")
+  sent = ["BO", "CS", "PF"].map(unit => message.replace("#", unit))
+  for a, first in sent {
+    for b, second in sent {
+      if sizes[a] == sizes[b] {
+        expect report(statement_for([order, first, second], table_text))
+          == report(statement_for([order, second], table_text))
+      } else {
+        expect is_conflict(refusal([order, first, second], table_text))
+      }
+    }
+  }
+}
+
+test "ten cases of six aren't a copy of 60 bottles" {
+  message = each_message_for("COLA", "10:CS")
+  expect is_conflict(refusal([order, message, message.replace("10:CS", "60")]))
+}
+
+test "units whose sizes aren't in the table aren't the same" {
+  table_text = product_table + each("", "\nX,X,drink,,", "\nX,X,drink,,1")
+  message = each_message_for("X", "5:CS")
+  resent = message.replace(":CS", each(":BO", ":PF"))
+  expect is_conflict(refusal([order, message, resent], table_text))
 }
