@@ -73,8 +73,9 @@ None.
   couldn't give it.
 - A crate may have a case code, which counts single crates.
 - Copies of a message may spell a unit differently, if it means the same. So `EA` is the same as `BO`
-  under a bottle's code, and as `CS` under a case's. A message that's resent with a product's other code
-  isn't a copy.
+  under a bottle's code, and as `CS` under a case's. Two units are also the same if the table gives both
+  their sizes, and they hold equally many of that line's product. Ten cases of six aren't a copy of 60
+  bottles, and nor is a message that's resent with a product's other code.
 - Only `LIN`s are goods. A `PAC` is never counted by itself, and a `QTY` before a group's lines is
   skipped.
 - A group without a `PAC` hands on its parent's count. `QTY+52` is refused in such a group, in or

@@ -171,8 +171,10 @@ rightly, and that a date alone on an amendment or a correction is taken as any t
 - A notice's line gets the innermost reference: its own, a group's or the header's. Where a line,
   a group or the header names an order line, each of its references to a line agrees with that.
 - On a notice that counts, each product that's shipped or stood in for is in the product table.
-- Both of a row's codes mean its product, and no code is both a case's and a bottle's. A quantity's unit
-  depends only on its `QTY`, and on whether its own `LIN` has a case code.
+- Both of a row's codes mean its product, and no code is both a case's and a bottle's.
+- A quantity's unit holds as many as the one that its `QTY` names, given whether its own `LIN` has a case
+  code. Two different units are read as one just when the table makes them hold equally many of that
+  product. That messages which differ only so count once is only tested.
 - An amount is read exactly, and becomes exactly its number of bottles or crates. Converting is
   refused only if the table lacks a size, or the result isn't whole or has more than 15 digits.
 

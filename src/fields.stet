@@ -1,5 +1,6 @@
 // The segments that orders and dispatch notices have in common.
 import time
+import ./products { Catalog }
 import ./quantity { Quantity, unit_for_code }
 import ./segments { Segment }
 
@@ -170,17 +171,18 @@ pub fn check_mark(qty: Segment) {
 }
 
 // The unit is settled as it's read, since it decides which messages are copies: 5 EA are 5 BO under
-// a bottle's code, and not under a case's.
-pub fn read_quantity(qty: Segment, is_under_case_code: Bool) -> Quantity {
+// a bottle's code and not under a case's, and 5 CS of crates are 5 EA. `code` is the LIN's.
+pub fn read_quantity(qty: Segment, code: Str, catalog: Catalog) -> Quantity {
   claim if succeeds {
-    unit_for_code(qty.value(0, 2), is_under_case_code) == result.unit
+    unit_for_code(qty.value(0, 2), catalog.is_case_code(code)) is some(stated)
+      and result.unit == catalog.simplest_unit(code, stated)
       and Quantity.parse(qty.value(0, 1), result.unit) == result
   }
 
   qty.check_size(3)
-  unit = unit_for_code(qty.value(0, 2), is_under_case_code)
+  unit = unit_for_code(qty.value(0, 2), catalog.is_case_code(code))
     else fail qty.problem("unknown unit \"{qty.value(0, 2)}\"")
-  Quantity.parse(qty.value(0, 1), unit)
+  Quantity.parse(qty.value(0, 1), catalog.simplest_unit(code, unit))
     else fail qty.problem("the quantity must be a number of up to 15 digits, with no sign")
 }
 

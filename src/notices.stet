@@ -302,7 +302,7 @@ fn read_line(section: [Segment], group: Group, catalog: Catalog) -> NoticeLine {
 
   check_action(section[0])
   item = read_item(section[0])
-  quantity = read_total(section, group, catalog.is_case_code(item.code))
+  quantity = read_total(section, group, item.code, catalog)
   NoticeLine {
     item,
     quantity,
@@ -311,22 +311,22 @@ fn read_line(section: [Segment], group: Group, catalog: Catalog) -> NoticeLine {
   }
 }
 
-fn read_total(section: [Segment], group: Group, is_under_case_code: Bool) -> Quantity {
+fn read_total(section: [Segment], group: Group, code: Str, catalog: Catalog) -> Quantity {
   claim if succeeds {
-    is_total(result, section, packs_in(group.levels), is_under_case_code)
+    is_total(result, section, packs_in(group.levels), code, catalog)
   }
 
   qty = (find_one(section, "QTY", "12") else find_one(section, "QTY", "52"))
     else fail section[0].problem("it needs QTY+12 or QTY+52")
   check_mark(qty)
-  if qty.is_a("QTY", "12") { return read_quantity(qty, is_under_case_code) }
+  if qty.is_a("QTY", "12") { return read_quantity(qty, code, catalog) }
 
   if not group.has_own_count {
     fail qty.problem("a quantity per pack needs a PAC in its group")
   }
 
   total = match group.packs {
-    :counted(packs) => read_quantity(qty, is_under_case_code).times(packs)
+    :counted(packs) => read_quantity(qty, code, catalog).times(packs)
     :too_many => none
     :damaged(problem) => fail problem
     :unclear =>

@@ -78,7 +78,7 @@ pub fn read_order_line(
 ) -> OrderLine {
   qty = need_one(section[0], section, "QTY", "21")
   check_mark(qty) catch problem { fail problem.inside(document) }
-  quantity = read_quantity(qty, catalog.is_case_code(item.code))
+  quantity = read_quantity(qty, item.code, catalog)
   OrderLine { item, quantity, ordered_at }
 }
 
@@ -94,7 +94,7 @@ pub spec fn is_line_in(line: OrderLine, section: [Segment], catalog: Catalog) ->
     and line.item == item
     and any qty in section {
       qty.is_a("QTY", "21")
-        and read_quantity(qty, catalog.is_case_code(item.code)) returns stated
+        and read_quantity(qty, item.code, catalog) returns stated
         and line.quantity == stated
     }
 }

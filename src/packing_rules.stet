@@ -26,7 +26,7 @@ pub spec fn is_line_at(line: NoticeLine, place: Place, catalog: Catalog) -> Bool
     and lin.value(1) != "2"
     and read_item(lin) returns item
     and line.item == item
-    and is_total(line.quantity, place.line, packs_in(place.around), catalog.is_case_code(item.code))
+    and is_total(line.quantity, place.line, packs_in(place.around), item.code, catalog)
     and is_reference_in(line.reference, openings(place.around) + [place.line])
 }
 
@@ -84,21 +84,28 @@ pub spec fn is_total(
   total: Quantity,
   line: [Segment],
   packs: Int?,
-  is_under_case_code: Bool,
+  code: Str,
+  catalog: Catalog,
 ) -> Bool {
   if line.any(segment => segment.is_a("QTY", "12")) {
     return any qty in line {
-      qty.is_a("QTY", "12") and is_multiple(total, qty, 1, is_under_case_code)
+      qty.is_a("QTY", "12") and is_multiple(total, qty, 1, code, catalog)
     }
   }
 
   packs is some(count) and any qty in line {
-    qty.is_a("QTY", "52") and is_multiple(total, qty, count, is_under_case_code)
+    qty.is_a("QTY", "52") and is_multiple(total, qty, count, code, catalog)
   }
 }
 
-spec fn is_multiple(total: Quantity, qty: Segment, times: Int, is_under_case_code: Bool) -> Bool {
-  read_quantity(qty, is_under_case_code) returns stated
+spec fn is_multiple(
+  total: Quantity,
+  qty: Segment,
+  times: Int,
+  code: Str,
+  catalog: Catalog,
+) -> Bool {
+  read_quantity(qty, code, catalog) returns stated
     and total.numerator == stated.numerator * times
     and total.denominator == stated.denominator
     and total.unit == stated.unit

@@ -125,6 +125,30 @@ pub fn Catalog.find(self, code: Str) -> read Product {
     else fail Problem { message: "product {code} isn't in the product table" }
 }
 
+// Returns the first unit that holds as many of the product as this one does. If the table lacks the
+// product or the size, that's just the unit itself.
+pub fn Catalog.simplest_unit(self, code: Str, unit: Unit) -> Unit {
+  claim @are_one_unit(code, result, unit)
+
+  product = @by_code.get(@product_code(code)) else return unit
+  size = product.size_of(unit) else return unit
+  Unit.all.first_where(other => product.size_of(other) == size) else unit
+}
+
+pub spec fn Catalog.are_one_unit(self, code: Str, a: Unit, b: Unit) -> Bool {
+  a == b or any product: Product {
+    @lists(code, product)
+      and 0 < units_in(product, a)
+      and units_in(product, a) == units_in(product, b)
+  }
+}
+
+// Units that hold equally many can't make two copies differ, and any others do.
+pub proof fn equal_units_are_read_alike(catalog: Catalog, code: Str, a: Unit, b: Unit) {
+  claim (catalog.simplest_unit(code, a) == catalog.simplest_unit(code, b))
+    == catalog.are_one_unit(code, a, b)
+}
+
 pub spec fn Product.is_count_of(self, count: Int, quantity: Quantity) -> Bool {
   size = units_in(self, quantity.unit)
   size > 0 and count * quantity.denominator == quantity.numerator * size
