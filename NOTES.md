@@ -43,7 +43,8 @@ None.
 - Of a change's `LIN` with action 4, only the tag and the action are read, so it acts on no line. A
   replacement's `LIN` with action 2 is refused, as an original's is.
 - Amendments are copies if all that's read of them is the same. For an ORDERS that includes the
-  interchange's addresses. One with a date alone isn't a copy of one at 00:00.
+  interchange's addresses. One with a date alone isn't a copy of one at 00:00. An `RFF` that only
+  repeats its `LIN`'s order or line makes no difference.
 - Different changes may share a number. Each is applied and listed.
 - A deletion's code needn't be in the product table, and its type isn't read. A deletion with a code
   isn't a copy of one without.

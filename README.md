@@ -193,6 +193,8 @@ Only tested:
   and gets one entry in the list. An order with none stays as it was read.
 - A change is skipped just when it doesn't fit, and then alters nothing. Otherwise each line that an
   amendment acts on is as it says, and the other lines and the order's heading and addresses stay.
+- A change only removes a line by a deletion of that number, which gives no code, the line's own, or the
+  same product's other one.
 - A line that was deleted, left out of a replacement or canceled isn't among the final lines, unless a
   later amendment brought it back. So nothing is owed on it or credited to it.
 - No line dates from before its order. One that keeps its number and its product in the table keeps its
@@ -200,9 +202,10 @@ Only tested:
 - The check for ties refuses just when two amendments of one order may have the same time, unless
   they're changes to different lines. Those give the same products and quantities whichever goes first.
 
-Only tested: dropping copies, refusing another order's number, the exact date of a line that's new or
-has a new product, the heading of an order with no original, and what an entry says happened. So is the
-rule as a whole that neither the files' order nor a missing time decides the final lines.
+Only tested: dropping copies, refusing an `RFF` that names another order or line, the exact date of a line
+that's new or has a new product, the heading of an order with no original, and what an entry says
+happened. So is the rule as a whole that neither the files' order nor a missing time decides the final
+lines.
 
 **Which notices count.** A dispatch is one supplier's notices that share a number or are linked by
 corrections, which are replacements and cancellations. Its last word is its latest notice that no other

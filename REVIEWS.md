@@ -150,3 +150,7 @@ Each of these was seen, and isn't in the list above. The written rules allow the
   a hidden `.saving~` file can stay behind. A rerun gave the right responses.
 - 50,000 notices on one line, 50,000 amendments to one large order, 200,000 rival replacements, 200,000
   joined interchanges, a truck for 10,000 orders and a 50 MB value. Each took under 2 seconds.
+
+## Since these reviews
+Their four bugs are fixed, and the first gap in each list is closed as README.md describes. The other gaps
+are still open.
