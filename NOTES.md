@@ -5,30 +5,26 @@ None.
 
 ## Rules that must always hold
 1. No shipped bottle is credited twice, and none goes missing: it's credited or reported as left over.
-2. No line is credited with more than was ordered, and what's owed is exactly the rest.
+2. No line is credited beyond its final quantity, and what's owed is exactly the rest. Nothing is owed
+   on, or credited to, a canceled order or a deleted line.
 3. Goods that name a line get it first, then goods that name its order, and then those that name
    nothing. No line is short while goods that may fill it are left over.
 4. Goods never go to another buyer, or to a line or an order other than the ones that they name.
-5. Nothing on a replaced notice counts, whatever order the files are given in, and no truck counts
-   twice, however often it was sent or replaced.
-6. Returnable crates never count as drinks delivered.
-7. Quantities are converted exactly. Input that's damaged or ambiguous is refused, and not guessed at.
-8. Joining files never changes how an interchange is read.
-9. Nothing from a test, a return or a deleted line is ever credited.
-10. A missing time never decides which correction wins.
-11. Every dispatch with no original in the run is listed once as such, and no other is, whatever order
-    the files come in.
-12. Nothing is owed on, or credited to, a canceled order or a deleted line, and no line is credited
-    beyond its final quantity.
-13. Each amendment is applied whole or not at all, and is listed once.
-14. Neither the order of the files nor a missing time ever decides an order's final products and
-    quantities.
-15. The same goods give the same figures, whichever of their two codes they're ordered or shipped under.
-16. A table with no case codes gives the report and the responses that it gave before they were read.
-17. A change never deletes a product other than the one that it names.
-18. Goods never become an undeclared substitute for a product that an amendment asked for on a later day
-    than both the order and the notice.
-19. A file that ends inside an interchange is refused, alone or joined after others.
+5. Goods never become an undeclared substitute for a product that an amendment asked for on a later day
+   than both the order and the notice.
+6. Returnable crates never count as drinks delivered, and nothing from a test, a return or a deleted
+   line is ever credited.
+7. Nothing on a replaced notice counts, and no dispatch counts twice, however often it was sent or
+   replaced. Neither the order of the files nor a missing time ever decides which notice counts, or an
+   order's final products and quantities.
+8. Every dispatch with no original in the run is listed once as such, and no other is, whatever order
+   the files come in.
+9. Each amendment is applied whole or not at all, and is listed once.
+10. A change never deletes a product other than the one that it names.
+11. Quantities are converted exactly, and the same goods give the same figures, whichever of their two
+    codes they're ordered or shipped under.
+12. Input that's damaged or ambiguous is refused, and not guessed at. That includes a file that ends
+    inside an interchange. Joining files never changes how an interchange is read.
 
 ## Other rules
 - An order is known by its buyer and number, and a notice by its supplier and number.
