@@ -1,41 +1,38 @@
-import ./inbox { Inbox }
-import ./samples { cancellation_text, change_text, order_text, replacement_text, sample_catalog }
-
-fn refusal(file: Str) -> Text {
-  var inbox = Inbox()
-  inbox.add_file(file, sample_catalog()) catch problem { return problem.message }
-  "accepted"
-}
+import ./samples { cancellation_text, change_text, order_text, reading_refusal, replacement_text }
 
 test "an ORDERS that amends can't name another order in its header" {
   rff = "RFF+{each("ON", "ACW")}"
   contents = "{rff}:PO1'{rff}:X'LIN+1++GIN'QTY+21:1'{rff}:PO3'"
   sample = each(replacement_text("PO1", contents), cancellation_text("PO1", contents: contents))
-  expect refusal(sample.replace(":X", ":PO2"))
+  expect reading_refusal(sample.replace(":X", ":PO2"))
     == "segment 8 (RFF): order PO1 can't replace or cancel order PO2"
-  expect refusal(sample.replace(":X", "+PO2")) == `segment 8 (RFF): "PO2" is past its last value`
-  expect refusal(sample.replace(":X", each("", ":PO1"))) == "accepted"
-  expect refusal(order_text("PO1", "{rff}:PO2'")) == "accepted"
+  expect reading_refusal(sample.replace(":X", "+PO2"))
+    == `segment 8 (RFF): "PO2" is past its last value`
+  expect reading_refusal(sample.replace(":X", each("", ":PO1"))) == "accepted"
+  expect reading_refusal(order_text("PO1", "{rff}:PO2'")) == "accepted"
 }
 
 test "a replacement's lines are read as an original's are" {
   wrong = each("LIN+1+2'", "LIN+1++GIN'QTY+21:1.000'", "LIN+1++GIN'QTY+21:1'".repeat(2))
-  as_original = refusal("UNA:+,? '{order_text("PO1", wrong)}")
+  as_original = reading_refusal("UNA:+,? '{order_text("PO1", wrong)}")
   expect as_original != "accepted"
-  expect refusal("UNA:+,? '{replacement_text("PO1", wrong)}") == as_original
+  expect reading_refusal("UNA:+,? '{replacement_text("PO1", wrong)}") == as_original
 }
 
 const change = change_text("CH1", "LIN+1+3+COLA'QTY+21:10:CS'LIN+2+2'LIN+3+4'LIN+4+1+GIN'QTY+21:5'")
 
-fn change_refusal(from: Str, to: Str) -> Text { refusal("UNA:+,? '" + change.replace(from, to)) }
+fn change_refusal(from: Str, to: Str) -> Text {
+  reading_refusal("UNA:+,? '" + change.replace(from, to))
+}
 
 test "a change has function 4, 9 or none, and names one order in its header" {
   expect change_refusal("CH1+4", each("CH1+4", "CH1+9", "CH1")) == "accepted"
   expect change_refusal("CH1+4", each("CH1+1", "CH1+5"))
     == "segment 3 (BGM): a change's function must be 4 (change) or 9 (original)"
-  expect refusal(change.replace("RFF+ON", "RFF+ACW").replace("LIN+3+4", "RFF+ON:PO1"))
+  expect reading_refusal(change.replace("RFF+ON", "RFF+ACW").replace("LIN+3+4", "RFF+ON:PO1"))
     == "segment 3 (BGM): it needs RFF+ON"
-  expect refusal(change_text("CH1", "RFF+ON:PO2'")) == "segment 8 (RFF): RFF+ON is given twice"
+  expect reading_refusal(change_text("CH1", "RFF+ON:PO2'"))
+    == "segment 8 (RFF): RFF+ON is given twice"
   expect change_refusal(":PO1", "") == "segment 5 (RFF): it needs an order number"
   expect change_refusal(":PO1", ":PO+1") == `segment 5 (RFF): "1" is past its last value`
 }
@@ -79,6 +76,7 @@ const references: List<(Text, Bool)> = [
 
 test "a LIN only acts if each reference under it agrees with it" {
   (action, first, second) = (each(1..=4), each(references), each(references))
-  answer = refusal(change_text("CH1", "LIN+1+{action}+COLA'{first.0}QTY+21:5'{second.0}LIN+2+2'"))
+  answer =
+    reading_refusal(change_text("CH1", "LIN+1+{action}+COLA'{first.0}QTY+21:5'{second.0}LIN+2+2'"))
   expect (answer == "accepted") == (action == 4 or (first.1 and second.1))
 }

@@ -1,6 +1,5 @@
 // Puts a stray colon in each part of a batch that has every kind of message.
-import ./report { report }
-import ./samples { enveloped, statement_for }
+import ./samples { enveloped, outcome, report_for }
 
 fn marked_message(kind: Str, bgm: Str, day: Int, rest: Str) -> Text {
   heading = "BGM^+{bgm}'DTM^+137:2027010{day}:102'NAD^+BY^+SHOP'NAD^+SU^+DEPOT'"
@@ -48,19 +47,14 @@ fn unmarked(text: Str) -> Text { text.replace("^", "").replace("~", "") }
 
 const sound = unmarked(marked)
 
-// Returns the report, or why there is none.
-fn outcome(file: Text) -> Text {
-  report(statement_for([file])) catch problem { problem.message }
-}
-
 test "a second part is refused just where a value with no parts is read, by any separator" {
   (separator, parts) = (each(":", "*"), each(":9", "::9", "::"))
-  expected = report(statement_for([sound]))
+  expected = report_for([sound])
   for at, mark in marked.bytes {
     if mark is not '^' | '~' { continue }
 
     file = unmarked("{marked[..at]}{parts}{marked[at..]}").replace("UNB", "UNA:+.? 'UNB")
-    answer = outcome(file.replace(":", separator))
+    answer = outcome([file.replace(":", separator)])
     if mark == '^' and parts != "::" {
       tag = (marked[..at].cut_last('\'').1 else marked)[..3]
       expect answer.ends_with("({tag}): \"9\" is out of place, after a value that has no parts")
@@ -71,19 +65,19 @@ test "a second part is refused just where a value with no parts is read, by any 
 }
 
 test "a colon in a plus's place never changes the answer, unless it spells another BGM" {
-  expected = report(statement_for([sound]))
+  expected = report_for([sound])
   for at, byte in sound.bytes {
     // BGM+351:DN2+5 is a sound original, with the number 5.
     if byte != '+' or sound[..at].last_bytes(7).starts_with("BGM+") { continue }
 
-    answer = report(statement_for(["{sound[..at]}:{sound[at + 1..]}"])) catch _ { continue }
+    answer = report_for(["{sound[..at]}:{sound[at + 1..]}"]) catch _ { continue }
     expect answer == expected
   }
 }
 
 test "a qualifier that has slipped into its second part is refused" {
-  expect outcome(sound.replace("PIA+4", "PIA+:4")).contains(`(PIA): "4" is out of place`)
-  expect outcome(sound.replace("NAD+BY", "NAD+:BY")).contains(`(NAD): "BY" is out of place`)
+  expect outcome([sound.replace("PIA+4", "PIA+:4")]).contains(`(PIA): "4" is out of place`)
+  expect outcome([sound.replace("NAD+BY", "NAD+:BY")]).contains(`(NAD): "BY" is out of place`)
 }
 
 test "a colon is text if it's escaped, or isn't a separator" {
@@ -91,5 +85,5 @@ test "a colon is text if it's escaped, or isn't a separator" {
     sound.replace("DN2", "DN?:2"),
     sound.replace("UNB", "UNA:+.? 'UNB").replace(":", "*").replace("DN2", "DN:2"),
   )
-  expect outcome(file) == outcome(sound).replace("DN2", "DN:2")
+  expect outcome([file]) == outcome([sound]).replace("DN2", "DN:2")
 }

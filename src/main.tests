@@ -2,8 +2,8 @@
 import tasks
 import server/scenarios { CommandResult, check_all_or_nothing, read_file, run_command, write_file }
 import ./samples {
-  cancellation_text, change_text, notice_text, order_text, product_table, replacement_text,
-  table_with_cases,
+  cancellation_text, change_text, notice_text, order_text, outcome, product_table, replacement_text,
+  report_for, statement_for, table_with_cases,
 }
 import ./interchange
 import ./batches { Batch }
@@ -89,7 +89,7 @@ test "the report and the responses agree with a model, on made-up batches" (seed
 
 // Returns the report, and then each response.
 fn outputs(batch: Batch, table_text: Str) -> List<Text> {
-  statement = samples.statement_for(batch.interchanges, table_text)
+  statement = statement_for(batch.interchanges, table_text)
   [report(statement)]
     + statement.orders.map(status => Text.from_latin1(response(status, statement.as_of(status))))
 }
@@ -135,7 +135,7 @@ test "control characters in a message don't reach the terminal" with scenarios {
 test "a total may be larger than an Int" {
   var lines = ""
   for number in 1..=10_000 { lines.add("LIN+{number}++GIN'QTY+21:999999999999999'") }
-  expect report(samples.statement_for([order_text("PO1", lines)]))
+  expect report_for([order_text("PO1", lines)])
     .ends_with("1 order, 1 short, 9999999999999990000 bottles owed\n")
 }
 
@@ -196,11 +196,6 @@ test "damaged input is answered or refused, with no panic" (changes: List<(u16, 
   }
 }
 
-// Returns the report, or why there is none.
-fn outcome(file: Text) -> Text {
-  report(samples.statement_for([order, file])) catch problem { problem.message }
-}
-
 test "sending a notice again changes nothing, whatever is wrong with it" (changes: List<(u8, u8)>) {
   var segments: List<Text> = [
     "RFF+ON:PO1'", "CPS+1'", "PAC+2'", "LIN+1++COLA'", "QTY+52:3:CS'", "RFF+LI:1'",
@@ -209,7 +204,7 @@ test "sending a notice again changes nothing, whatever is wrong with it" (change
 
   notice = notice_text("DN1", segments.join(""), each("9", "5", "1"))
   others = each("", truck, notice_text("DN1", "", "5", "202701060800"))
-  expect outcome(notice + others + notice) == outcome(notice + others)
+  expect outcome([order, notice + others + notice]) == outcome([order, notice + others])
 }
 
 // Runs the command on the order and a file named "more".

@@ -1,11 +1,10 @@
 // Whole reports of runs with amendments and case codes, as the owner gave them.
-import ./inbox { Inbox }
 import ./problem { Problem }
-import ./products { Catalog }
-import ./samples { cancellation_text, change_text, notice_text, replacement_text }
-import ./statement { reconcile }
+import ./samples {
+  cancellation_text, change_text, notice_text, order_text, replacement_text, report_for,
+}
 
-const product_table = """
+const owners_table = """
   code,name,kind,bottles_per_case,cases_per_pallet
   COLA,Cola 2 L,drink,6,4
   GUA,Guaraná 2 L,drink,6,5
@@ -14,18 +13,18 @@ const product_table = """
   ENG,Engradado,crate,,10
   """
 
-fn original_text(number: Str, lines: Str, at: Str) -> Text {
-  replacement_text(number, lines, at).replace("{number}+5'", "{number}+9'")
-}
+const owners_table_with_cases = """
+  code,name,kind,bottles_per_case,cases_per_pallet,case_code
+  COLA,Cola 2 L,drink,6,4,COLA6
+  GUA,Guaraná 2 L,drink,6,5,GUA6
+  PIL,Pilsen 600 ml,drink,24,2,
+  AGUA,Água 500 ml,drink,12,,AGUA12
+  ENG,Engradado,crate,,10,
+  """
 
-fn report_for(files: [Text], table_text: Str = product_table) -> Text {
-  catalog = Catalog.parse(table_text)
-  var inbox = Inbox()
-  for file in files {
-    inbox.add_file(file.replace("SHOP", "B1").replace("DEPOT", "S1"), catalog)
-  }
-
-  report(reconcile(catalog, inbox))
+// The owner's cases have their own products, and call the buyer B1 and the supplier S1.
+fn owners_report(files: [Text], table_text: Str = owners_table) -> Text {
+  report_for(files.map(file => file.replace("SHOP", "B1").replace("DEPOT", "S1")), table_text)
 }
 
 test "a change that's sent twice cuts, deletes and adds lines" {
@@ -36,7 +35,7 @@ test "a change that's sent twice cuts, deletes and adds lines" {
       "202701050900",
       "PO1",
     ),
-    original_text(
+    order_text(
       "PO1",
       "LIN+1++COLA:EN'QTY+21:100'LIN+2++PIL:EN'QTY+21:2:CS'LIN+3++AGUA:EN'QTY+21:24'",
       "202701040800",
@@ -55,7 +54,7 @@ test "a change that's sent twice cuts, deletes and adds lines" {
       "202701050800",
     ),
   ]
-  expect report_for(files) == """
+  expect owners_report(files) == """
     Order PO1 of 2027-01-04 from B1: 42 bottles owed
     Line  Code  Product      Ordered  Shipped  Substituted  Owed  Notices
        1  COLA  Cola 2 L          60       60            0     0  DN1
@@ -79,8 +78,8 @@ test "a change that's sent twice cuts, deletes and adds lines" {
 test "goods pass over a canceled order" {
   files = [
     cancellation_text("PO1", "202701040700", "LIN+1++NOPE:EN'QTY+21:1'"),
-    original_text("PO1", "LIN+1++COLA:EN'QTY+21:100'", "202701040800"),
-    original_text("PO2", "LIN+1++COLA:EN'QTY+21:100'LIN+2++PIL:EN'QTY+21:24'", "202701041000"),
+    order_text("PO1", "LIN+1++COLA:EN'QTY+21:100'", "202701040800"),
+    order_text("PO2", "LIN+1++COLA:EN'QTY+21:100'LIN+2++PIL:EN'QTY+21:24'", "202701041000"),
     notice_text(
       "DN1",
       "LIN+1++COLA:EN'QTY+12:60'LIN+2++COLA:EN'QTY+12:30'RFF+ON:PO1:1'"
@@ -90,7 +89,7 @@ test "goods pass over a canceled order" {
     ),
     change_text("CH1", "LIN+2+1+COLA:EN'QTY+21:6'", "202701060900", "PO1"),
   ]
-  expect report_for(files) == """
+  expect owners_report(files) == """
     Order PO1 of 2027-01-04 from B1: canceled
 
     Order PO2 of 2027-01-04 from B1: 40 bottles owed
@@ -121,13 +120,13 @@ test "changes that don't fit are skipped, each with its reason" {
       "202701051100",
       "PO1",
     ),
-    original_text("PO1", "LIN+1++COLA:EN'QTY+21:100'", "202701040800"),
+    order_text("PO1", "LIN+1++COLA:EN'QTY+21:100'", "202701040800"),
     change_text("CH2", "LIN+1+3+COLA:EN'QTY+21:10'LIN+7+2'", "202701051000", "PO1"),
     change_text("CH1", "LIN+1+3+COLA:EN'QTY+21:80'", "202701050900", "PO1"),
     change_text("CH1", "LIN+1+2'", "202701050800", "PO1").replace("SHOP", "B2"),
     notice_text("DN1", "LIN+1++COLA:EN'QTY+12:60'RFF+ON:PO1'", "9", "202701050800"),
   ]
-  expect report_for(files) == """
+  expect owners_report(files) == """
     Order PO1 of 2027-01-04 from B1: 20 bottles owed
     Line  Code  Product   Ordered  Shipped  Substituted  Owed  Notices
        1  COLA  Cola 2 L       80       60            0    20  DN1
@@ -145,8 +144,8 @@ test "changes that don't fit are skipped, each with its reason" {
 
 test "goods that name nothing go by the lines' dates" {
   files = [
-    original_text("PO1", "LIN+1++COLA:EN'QTY+21:50'LIN+2++GUA:EN'QTY+21:48'", "202701030800"),
-    original_text("PO2", "LIN+1++COLA:EN'QTY+21:50'LIN+2++PIL:EN'QTY+21:24'", "202701040800"),
+    order_text("PO1", "LIN+1++COLA:EN'QTY+21:50'LIN+2++GUA:EN'QTY+21:48'", "202701030800"),
+    order_text("PO2", "LIN+1++COLA:EN'QTY+21:50'LIN+2++PIL:EN'QTY+21:24'", "202701040800"),
     replacement_text(
       "PO1",
       "LIN+1++COLA:EN'QTY+21:40'LIN+2++PIL:EN'QTY+21:48'LIN+3++AGUA:EN'QTY+21:12'",
@@ -156,7 +155,7 @@ test "goods that name nothing go by the lines' dates" {
     notice_text("DN1", "LIN+1++COLA:EN'QTY+12:60'LIN+2++PIL:EN'QTY+12:30'", "9", "202701050800"),
     notice_text("DN2", "LIN+1++PIL:EN'QTY+12:10'LIN+2++AGUA:EN'QTY+12:18'", "9", "202701060700"),
   ]
-  expect report_for(files) == """
+  expect owners_report(files) == """
     Order PO1 of 2027-01-03 from B1: 44 bottles owed
     Line  Code  Product        Ordered  Shipped  Substituted  Owed  Notices
        1  COLA  Cola 2 L            40       40            0     0  DN1
@@ -185,7 +184,7 @@ test "goods that name nothing go by the lines' dates" {
 test "an order is reopened, and another has no original" {
   files = [
     replacement_text("PO1", "LIN+1++GUA:EN'QTY+21:30'", "202701060900"),
-    original_text("PO1", "LIN+1++COLA:EN'QTY+21:100'LIN+2++NOPE:EN'QTY+21:5'", "202701040800"),
+    order_text("PO1", "LIN+1++COLA:EN'QTY+21:100'LIN+2++NOPE:EN'QTY+21:5'", "202701040800"),
     cancellation_text("PO1", "202701050900"),
     replacement_text("PO2", "LIN+1++COLA:EN'QTY+21:12'", "202701050900"),
     cancellation_text("PO2", "202701060900"),
@@ -198,7 +197,7 @@ test "an order is reopened, and another has no original" {
       "202701051000",
     ),
   ]
-  expect report_for(files) == """
+  expect owners_report(files) == """
     Order PO1 of 2027-01-04 from B1: 30 bottles owed
     Line  Code  Product      Ordered  Shipped  Substituted  Owed  Notices
        1  GUA   Guaraná 2 L       30        0            0    30
@@ -227,12 +226,12 @@ test "an order is reopened, and another has no original" {
 
 test "two changes with no time act on different lines" {
   files = [
-    original_text("PO1", "LIN+1++COLA:EN'QTY+21:100'LIN+2++NOPE:EN'QTY+21:48'", "202701040800"),
+    order_text("PO1", "LIN+1++COLA:EN'QTY+21:100'LIN+2++NOPE:EN'QTY+21:48'", "202701040800"),
     change_text("CH2", "LIN+1+3+COLA:EN'QTY+21:120'LIN+2+4'", "20270105", "PO1"),
     change_text("CH1", "LIN+1+4'LIN+2+3+PIL:EN'QTY+21:1:PF'", "20270105", "PO1"),
     notice_text("DN1", "LIN+1++COLA:EN'QTY+12:110'RFF+ON:PO1'", "9", "202701050800"),
   ]
-  expect report_for(files) == """
+  expect owners_report(files) == """
     Order PO1 of 2027-01-04 from B1: 58 bottles owed
     Line  Code  Product        Ordered  Shipped  Substituted  Owed  Notices
        1  COLA  Cola 2 L           120      110            0    10  DN1
@@ -247,18 +246,9 @@ test "two changes with no time act on different lines" {
     """
 }
 
-const table_with_cases = """
-  code,name,kind,bottles_per_case,cases_per_pallet,case_code
-  COLA,Cola 2 L,drink,6,4,COLA6
-  GUA,Guaraná 2 L,drink,6,5,GUA6
-  PIL,Pilsen 600 ml,drink,24,2,
-  AGUA,Água 500 ml,drink,12,,AGUA12
-  ENG,Engradado,crate,,10,
-  """
-
 test "goods under either code fill lines under either" {
   files = [
-    original_text("PO1", "LIN+1++COLA6:EN'QTY+21:10'LIN+2++AGUA:EN'QTY+21:48'", "202701040800"),
+    order_text("PO1", "LIN+1++COLA6:EN'QTY+21:10'LIN+2++AGUA:EN'QTY+21:48'", "202701040800"),
     notice_text(
       "DN1",
       "RFF+ON:PO1'LIN+1++COLA:EN'QTY+12:60'RFF+ON:PO1:1'LIN+2++AGUA12:EN'QTY+12:5'",
@@ -266,7 +256,7 @@ test "goods under either code fill lines under either" {
       "202701051000",
     ),
   ]
-  expect report_for(files, table_with_cases) == """
+  expect owners_report(files, owners_table_with_cases) == """
     Order PO1 of 2027-01-04 from B1: complete
     Line  Code  Product      Ordered  Shipped  Substituted  Owed  Notices
        1  COLA  Cola 2 L          60       60            0     0  DN1
@@ -283,7 +273,7 @@ test "goods under either code fill lines under either" {
 
 test "each unit is converted under a case code" {
   files = [
-    original_text(
+    order_text(
       "PO1",
       "LIN+1++COLA6:EN'QTY+21:2:EA'LIN+2++COLA6:EN'QTY+21:2.5:PCE'"
         + "LIN+3++COLA6:EN'QTY+21:3:CS'LIN+4++COLA6:EN'QTY+21:7:BO'LIN+5++COLA6:EN'QTY+21:1:PF'"
@@ -291,7 +281,7 @@ test "each unit is converted under a case code" {
       "202701040800",
     ),
   ]
-  expect report_for(files, table_with_cases) == """
+  expect owners_report(files, owners_table_with_cases) == """
     Order PO1 of 2027-01-04 from B1: 138 bottles owed
     Line  Code  Product      Ordered  Shipped  Substituted  Owed  Notices
        1  COLA  Cola 2 L          12        0            0    12
@@ -309,10 +299,10 @@ test "each unit is converted under a case code" {
 
 test "a quantity per pack counts cases under a case code" {
   files = [
-    original_text("PO1", "LIN+1++COLA:EN'QTY+21:100'", "202701040800"),
+    order_text("PO1", "LIN+1++COLA:EN'QTY+21:100'", "202701040800"),
     notice_text("DN1", "CPS+1'PAC+3'CPS+2+1'PAC+2'LIN+1++COLA6:EN'QTY+52:2'", "9", "202701051000"),
   ]
-  expect report_for(files, table_with_cases) == """
+  expect owners_report(files, owners_table_with_cases) == """
     Order PO1 of 2027-01-04 from B1: 28 bottles owed
     Line  Code  Product   Ordered  Shipped  Substituted  Owed  Notices
        1  COLA  Cola 2 L      100       72            0    28  DN1
@@ -324,7 +314,7 @@ test "a quantity per pack counts cases under a case code" {
 
 test "a PIA's case code names a product, and never affects the unit" {
   files = [
-    original_text("PO1", "LIN+1++COLA6:EN'QTY+21:10'", "202701040800"),
+    order_text("PO1", "LIN+1++COLA6:EN'QTY+21:10'", "202701040800"),
     notice_text(
       "DN1",
       "RFF+ON:PO1'LIN+1++GUA6:EN'PIA+4+COLA:EN'QTY+12:3'"
@@ -333,7 +323,7 @@ test "a PIA's case code names a product, and never affects the unit" {
       "202701051000",
     ),
   ]
-  expect report_for(files, table_with_cases) == """
+  expect owners_report(files, owners_table_with_cases) == """
     Order PO1 of 2027-01-04 from B1: 25 bottles owed
     Line  Code  Product   Ordered  Shipped  Substituted  Owed  Notices
        1  COLA  Cola 2 L       60       12           23    25  DN1
@@ -347,11 +337,11 @@ test "a PIA's case code names a product, and never affects the unit" {
 
 test "cases of the ordered product go before an earlier substitute" {
   files = [
-    original_text("PO1", "LIN+1++COLA:EN'QTY+21:60'", "202701040800"),
+    order_text("PO1", "LIN+1++COLA:EN'QTY+21:60'", "202701040800"),
     notice_text("DN1", "LIN+1++GUA6:EN'QTY+12:5'RFF+ON:PO1:1'", "9", "202701051000"),
     notice_text("DN2", "LIN+1++COLA6:EN'QTY+12:8'RFF+ON:PO1:1'", "9", "202701051400"),
   ]
-  expect report_for(files, table_with_cases) == """
+  expect owners_report(files, owners_table_with_cases) == """
     Order PO1 of 2027-01-04 from B1: complete
     Line  Code  Product   Ordered  Shipped  Substituted  Owed  Notices
        1  COLA  Cola 2 L       60       48           12     0  DN2 DN1
@@ -368,12 +358,12 @@ test "cases of the ordered product go before an earlier substitute" {
 
 test "a line that's moved to its case code stays the oldest" {
   files = [
-    original_text("PO1", "LIN+1++COLA:EN'QTY+21:30'", "202701040800"),
-    original_text("PO2", "LIN+1++COLA:EN'QTY+21:30'", "202701041200"),
+    order_text("PO1", "LIN+1++COLA:EN'QTY+21:30'", "202701040800"),
+    order_text("PO2", "LIN+1++COLA:EN'QTY+21:30'", "202701041200"),
     change_text("CH1", "LIN+1+3+COLA6:EN'QTY+21:6'", "202701060900", "PO1"),
     notice_text("DN1", "LIN+1++COLA:EN'QTY+12:40'", "9", "202701051000"),
   ]
-  expect report_for(files, table_with_cases) == """
+  expect owners_report(files, owners_table_with_cases) == """
     Order PO1 of 2027-01-04 from B1: complete
     Line  Code  Product   Ordered  Shipped  Substituted  Owed  Notices
        1  COLA  Cola 2 L       36       36            0     0  DN1
@@ -391,25 +381,25 @@ test "a line that's moved to its case code stays the oldest" {
 }
 
 test "cases under a case code have to come to whole bottles" {
-  order = original_text("PO1", "LIN+1++COLA6:EN'QTY+21:1.25'", "202701040800")
-  expect report_for([order], table_with_cases) fails Problem {
+  order = order_text("PO1", "LIN+1++COLA6:EN'QTY+21:1.25'", "202701040800")
+  expect owners_report([order], owners_table_with_cases) fails Problem {
     message: "order PO1, line 1: the quantity isn't a whole number of bottles or crates",
   }
 }
 
 test "cases under a case code need a size" {
   files = [
-    original_text("PO1", "LIN+1++GUA:EN'QTY+21:12'", "202701040800"),
+    order_text("PO1", "LIN+1++GUA:EN'QTY+21:12'", "202701040800"),
     notice_text("DN1", "RFF+ON:PO1'LIN+1++GUA6:EN'QTY+12:2'", "9", "202701051000"),
   ]
-  expect report_for(files, table_with_cases.replace("6,5,GUA6", ",,GUA6")) fails Problem {
+  expect owners_report(files, owners_table_with_cases.replace("6,5,GUA6", ",,GUA6")) fails Problem {
     message: "notice DN1, line 1: the product table gives no case size for GUA",
   }
 }
 
 test "a change that deletes another product than its line's is skipped" {
   files = [
-    original_text(
+    order_text(
       "PO1",
       "LIN+1++COLA:EN'QTY+21:60'LIN+2++AGUA:EN'QTY+21:60'LIN+3++GUA:EN'QTY+21:12'"
         + "LIN+4++PIL:EN'QTY+21:24'",
@@ -419,7 +409,7 @@ test "a change that deletes another product than its line's is skipped" {
     change_text("CH2", "LIN+3+2+GUA6:EN'RFF+ON:PO1:3'", "202701041000"),
     notice_text("DN1", "RFF+ON:PO1'LIN+1++AGUA:EN'QTY+12:60'", "9", "202701051000"),
   ]
-  expect report_for(files, table_with_cases) == """
+  expect owners_report(files, owners_table_with_cases) == """
     Order PO1 of 2027-01-04 from B1: 84 bottles owed
     Line  Code  Product        Ordered  Shipped  Substituted  Owed  Notices
        1  COLA  Cola 2 L            60        0            0    60
@@ -437,7 +427,7 @@ test "a change that deletes another product than its line's is skipped" {
 
 test "goods don't stand in for a product that their line only got after they left" {
   files = [
-    original_text(
+    order_text(
       "PO1",
       "LIN+1++COLA:EN'QTY+21:60'LIN+3++PIL:EN'QTY+21:24'LIN+4++PIL:EN'QTY+21:12'"
         + "LIN+5++PIL:EN'QTY+21:48'",
@@ -457,7 +447,7 @@ test "goods don't stand in for a product that their line only got after they lef
       "202701060900",
     ),
   ]
-  expect report_for(files, table_with_cases) == """
+  expect owners_report(files, owners_table_with_cases) == """
     Order PO1 of 2027-01-04 from B1: 120 bottles owed
     Line  Code  Product        Ordered  Shipped  Substituted  Owed  Notices
        1  AGUA  Água 500 ml         60        0            0    60
@@ -484,12 +474,12 @@ test "copies may give crates as cases or as pieces" {
   lines = "LIN+1++COLA:EN'QTY+21:60'LIN+2++ENG:EN'QTY+21:5"
   goods = "RFF+ON:PO1'LIN+1++COLA:EN'QTY+12:30'LIN+2++ENG:EN'QTY+12:5"
   files = [
-    original_text("PO1", "{lines}:CS'", "202701040800"),
-    original_text("PO1", "{lines}:PCE'", "202701040800"),
+    order_text("PO1", "{lines}:CS'", "202701040800"),
+    order_text("PO1", "{lines}:PCE'", "202701040800"),
     notice_text("DN1", "{goods}'", "9", "202701051000"),
     notice_text("DN1", "{goods}:CS'", "9", "202701051000"),
   ]
-  expect report_for(files, table_with_cases) == """
+  expect owners_report(files, owners_table_with_cases) == """
     Order PO1 of 2027-01-04 from B1: 30 bottles owed
     Line  Code  Product     Ordered  Shipped  Substituted  Owed  Notices
        1  COLA  Cola 2 L         60       30            0    30  DN1

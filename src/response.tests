@@ -1,10 +1,8 @@
-import ./inbox { Inbox }
-import ./products { Catalog }
 import ./samples {
   cancellation_text, notice_text, only_message, order_text, product_table, replacement_text,
   statement_for, table_with_cases,
 }
-import ./statement { Statement, reconcile }
+import ./statement { Statement }
 
 const order =
   order_text("PO?+1", "LIN+1++COLA:EN'QTY+21:10:CS'LIN+2++GIN'QTY+21:3'LIN+3++CRATE'QTY+21:10'")
@@ -93,17 +91,9 @@ test "a canceled order's response has no lines, and isn't mistaken for an emptie
 }
 
 test "each substitute is named once" {
-  three_drinks = Catalog.parse(product_table + "\nRUM,Rum,drink,12,50")
-  var inbox = Inbox()
-  inbox.add_file(
-    order + notice_text(
-      "DN1",
-      "RFF+ON:PO?+1:1'LIN+1++GIN'QTY+12:1'LIN+2++RUM'QTY+12:2'LIN+3++GIN'QTY+12:4'",
-    ),
-    three_drinks,
-  )
-  statement = reconcile(three_drinks, inbox)
-  expect first_response(statement)
+  goods = "RFF+ON:PO?+1:1'LIN+1++GIN'QTY+12:1'LIN+2++RUM'QTY+12:2'LIN+3++GIN'QTY+12:4'"
+  three_drinks = product_table + "\nRUM,Rum,drink,12,50"
+  expect first_response(statement_for([order, notice_text("DN1", goods)], three_drinks))
     .contains("LIN+1+3+COLA:EN'\nPIA+3+GIN'\nPIA+3+RUM'\nQTY+21:60:BO'\nQTY+12:7:BO'")
 }
 

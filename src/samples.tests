@@ -1,7 +1,8 @@
-// Builds EDIFACT text for the tests.
+// Builds EDIFACT text for the tests, and runs it through the program.
 import ./inbox { Inbox }
 import ./interchange { Message, each_message }
 import ./products { Catalog }
+import ./report { report }
 import ./statement { Statement, reconcile }
 
 pub const product_table = """
@@ -28,13 +29,13 @@ pub fn enveloped(kind: Str, body: Str) -> Text {
   "UNB+UNOC:3+SHOP:14+DEPOT:14+270104:0900+1'UNH+1+{kind}:D:96A:UN'{body}UNT+{count}+1'UNZ+1+1'"
 }
 
-pub fn order_text(number: Str, lines: Str, day: Str = "20270104") -> Text {
-  enveloped("ORDERS", "BGM+220+{number}+9'DTM+137:{day}:102'{parties}{lines}UNS+S'")
-}
-
 fn dtm(at: Str) -> Text {
   format = if at.size == 8 { 102 } else if at.size == 12 { 203 } else { 204 }
   "DTM+137:{at}:{format}'"
+}
+
+pub fn order_text(number: Str, lines: Str, at: Str = "20270104") -> Text {
+  enveloped("ORDERS", "BGM+220+{number}+9'{dtm(at)}{parties}{lines}UNS+S'")
 }
 
 pub fn replacement_text(number: Str, lines: Str, at: Str = "202701050900") -> Text {
@@ -65,9 +66,34 @@ pub fn only_message(text: Str) -> Message {
   messages.remove(0)
 }
 
-pub fn statement_for(files: [Text], table_text: Str = product_table) -> Statement {
-  catalog = Catalog.parse(table_text)
+fn inbox_for(files: [Text], catalog: Catalog) -> Inbox {
   var inbox = Inbox()
   for file in files { inbox.add_file(file, catalog) }
-  reconcile(catalog, inbox)
+  inbox
+}
+
+pub fn statement_for(files: [Text], table_text: Str = product_table) -> Statement {
+  catalog = Catalog.parse(table_text)
+  reconcile(catalog, inbox_for(files, catalog))
+}
+
+pub fn report_for(files: [Text], table_text: Str = product_table) -> Text {
+  report(statement_for(files, table_text))
+}
+
+// Returns the report, or why there is none.
+pub fn outcome(files: [Text]) -> Text {
+  report_for(files) catch problem { problem.message }
+}
+
+// Returns why the run is refused, or "accepted".
+pub fn refusal(files: [Text], table_text: Str = product_table) -> Text {
+  _ = statement_for(files, table_text) catch problem { return problem.message }
+  "accepted"
+}
+
+// Like `refusal`, but the file is only read, and its messages aren't set against each other.
+pub fn reading_refusal(file: Str) -> Text {
+  _ = inbox_for([file], sample_catalog()) catch problem { return problem.message }
+  "accepted"
 }

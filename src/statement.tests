@@ -1,8 +1,7 @@
 import random
-import ./report { report }
 import ./samples {
-  cancellation_text, change_text, enveloped, notice_text, order_text, product_table,
-  replacement_text, statement_for, table_with_cases,
+  cancellation_text, change_text, enveloped, notice_text, order_text, product_table, refusal,
+  replacement_text, report_for, statement_for, table_with_cases,
 }
 import ./statuses { Delivery }
 
@@ -10,11 +9,6 @@ const order = order_text("PO1", "LIN+2++GIN'QTY+21:2:CS'LIN+1++COLA'QTY+21:1:PF'
 
 fn owed(files: [Text]) -> List<Int> {
   statement_for(files).orders.flat_map(status => status.lines.map(line => Int(line.owed)))
-}
-
-fn refusal(files: [Text], table_text: Str = product_table) -> Text {
-  _ = statement_for(files, table_text) catch problem { return problem.message }
-  "accepted"
 }
 
 test "cases and bottles on two trucks are set against a pallet" {
@@ -323,8 +317,8 @@ test "in a copy, two units are the same just if they hold equally many" {
   for a, first in sent {
     for b, second in sent {
       if sizes[a] == sizes[b] {
-        expect report(statement_for([order, first, second], table_text))
-          == report(statement_for([order, second], table_text))
+        expect report_for([order, first, second], table_text)
+          == report_for([order, second], table_text)
       } else {
         expect is_conflict(refusal([order, first, second], table_text))
       }

@@ -1,13 +1,9 @@
 import random { Rng }
-import ./report { report }
-import ./samples { cancellation_text, change_text, order_text, replacement_text, statement_for }
+import ./samples {
+  cancellation_text, change_text, order_text, outcome, replacement_text, statement_for,
+}
 
 const order = order_text("PO1", "LIN+1++COLA'QTY+21:100'LIN+2++GIN'QTY+21:24'")
-
-// Returns the report, or why there is none.
-fn outcome(files: [Text]) -> Text {
-  report(statement_for(files)) catch problem { problem.message }
-}
 
 fn is_tie(files: [Text]) -> Bool { outcome(files).ends_with("neither is the later one") }
 
