@@ -17,7 +17,7 @@ pub data Purchase {
   is_canceled: Bool = false,
 }
 
-pub data Revision { buyer: Text, order: Text, at: DayAndHour, number: Text, effect: Text }
+pub data Amendment { buyer: Text, order: Text, at: DayAndHour, number: Text, effect: Text }
 
 // With no orders, the goods name nothing.
 pub data Aim { orders: List<Text> = [], line: Int? = none }
@@ -29,7 +29,7 @@ pub data Orphan { truck: Truck, names: Text, is_canceled: Bool }
 pub data Batch {
   has_case_codes: Bool,
   purchases: List<Purchase> = [],  // as they finally stand
-  revisions: List<Revision> = [],
+  amendments: List<Amendment> = [],
   trucks: List<Truck> = [],  // those that count
   cancellations: List<Truck> = [],
   replaced: List<Replaced> = [],
@@ -67,19 +67,19 @@ fn Batch.add_purchase(edit self, edit rng: Rng, buyer: Str, number: Str) {
   var day = 1
   for hour in 0..rng.below(2) * rng.below(6) {
     day += rng.below(2)
-    var revision = Revision { buyer, order: number, at: (day, hour), number, effect: "" }
+    var amendment = Amendment { buyer, order: number, at: (day, hour), number, effect: "" }
     if rng.below(2) == 0 {
-      revision.number = "CH{rng.below(9)}"
-      revision.effect = @send_change(edit rng, edit purchase, revision)
+      amendment.number = "CH{rng.below(9)}"
+      amendment.effect = @send_change(edit rng, edit purchase, amendment)
     } else {
       function = pick(edit rng, ["5", "5", "1"])
-      revision.effect = if function == "5" { "replaced it" } else { "canceled it" }
-      if purchase is none { revision.effect += ", with no original" }
-      before = purchase else Purchase { buyer, number, placed: revision.at }
-      purchase = @send_order(edit rng, before, function, revision.at)
+      amendment.effect = if function == "5" { "replaced it" } else { "canceled it" }
+      if purchase is none { amendment.effect += ", with no original" }
+      before = purchase else Purchase { buyer, number, placed: amendment.at }
+      purchase = @send_order(edit rng, before, function, amendment.at)
     }
 
-    @revisions.push(revision)
+    @amendments.push(amendment)
   }
 
   if purchase is some(final) { @purchases.push(final) }
@@ -107,10 +107,10 @@ fn Batch.send_change(
   edit self,
   edit rng: Rng,
   edit purchase: Purchase?,
-  revision: Revision,
+  amendment: Amendment,
 ) -> Text {
-  var segments = opening(revision.number, "4", revision.buyer, revision.at.0, revision.at.1)
-  segments.push("RFF|ON^{revision.order}")
+  var segments = opening(amendment.number, "4", amendment.buyer, amendment.at.0, amendment.at.1)
+  segments.push("RFF|ON^{amendment.order}")
   var lines: List<Wanted> = copy purchase?.lines else [], misfits = List<Text>()
   for line in line_numbers(edit rng, 3) {
     had: Text? = lines.first_where(wanted => wanted.number == line)?.code
@@ -123,7 +123,7 @@ fn Batch.send_change(
     action = if is_there == is_misfit { "1" } else { pick(edit rng, ["2", "3"]) }
     lines.retain(wanted => wanted.number != line)
     if action != "2" {
-      lines.push(@want(edit rng, line, action, revision.at, edit segments))
+      lines.push(@want(edit rng, line, action, amendment.at, edit segments))
     } else if rng.below(2) == 0 {
       segments.push("LIN|{line}|2")
     } else {
@@ -133,7 +133,7 @@ fn Batch.send_change(
     }
 
     if rng.below(4) == 0 {
-      _ = @want(edit rng, 1 + rng.below(4), "4", revision.at, edit segments)
+      _ = @want(edit rng, 1 + rng.below(4), "4", amendment.at, edit segments)
     }
   }
 

@@ -35,7 +35,7 @@ claim never uses files except [files.read, io.is_within, io.make_folders, io.sav
 data Options {
   products: cli.File,  // the product table, as CSV
   out: cli.File,       // where to write the responses
-  files: Files,        // interchanges of ORDERS and DESADV messages, in any order
+  files: Files,        // interchanges of ORDERS, ORDCHG and DESADV messages, in any order
 }
 
 type Files = List<cli.File> where it.size > 0, "name at least one EDIFACT file"

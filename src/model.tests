@@ -87,8 +87,8 @@ fn Model.owed_on(self, order: Purchase) -> Int { @slots_of(order).sum(slot => sl
 pub fn Model.report(self) -> List<Text> {
   orders = oldest_first(@batch.purchases)
   var lines = orders.flat_map(order => @order_report(order))
-  if not @batch.revisions.is_empty() { lines.push("Amendments to orders") }
-  for one in @batch.revisions.sorted_by(one => (one.buyer[..], one.order[..], one.at)) {
+  if not @batch.amendments.is_empty() { lines.push("Amendments to orders") }
+  for one in @batch.amendments.sorted_by(one => (one.buyer[..], one.order[..], one.at)) {
     at = "2027-01-0{one.at.0} 0{one.at.1}:00:00"
     lines.push("{one.order} from {one.buyer}: {one.number} of {at} {one.effect}")
   }
@@ -184,7 +184,7 @@ fn Model.reason(self, load: Load) -> Text {
 fn Model.latest_for(self, buyer: Str) -> (Int, Int) {
   trucks = @batch.trucks + @batch.replaced.map(one => one.truck) + @batch.cancellations
   times = @batch.purchases.filter(order => order.buyer == buyer).map(order => order.placed)
-    + @batch.revisions.filter(one => one.buyer == buyer).map(one => one.at)
+    + @batch.amendments.filter(one => one.buyer == buyer).map(one => one.at)
     + trucks.filter(truck => truck.buyer == buyer).map(truck => (truck.day, truck.hour))
   times.max() else panic("the buyer has an order")
 }

@@ -1,5 +1,6 @@
 // Compares an inbox's orders with its notices, and says where each order stands.
 import ./conversion { are_lines_of, are_shipments_of }
+import ./corrections { Fate }
 import ./fields { Heading }
 import ./history { Entry, History, follow }
 import ./inbox { Inbox }
@@ -9,7 +10,6 @@ import ./matching { all_that_fits_is_credited, goods_took_turns }
 import ./notices { Notice }
 import ./orders { Order, OrderKey }
 import ./products { Catalog }
-import ./revisions { Fate }
 import ./statuses { OrderStatus, adds_up, are_statuses_of, lines_are_in_place, statuses }
 
 pub data Statement {
@@ -42,7 +42,7 @@ pub fn reconcile(catalog: Catalog, inbox: Inbox) -> Statement {
   }
 
   claim if succeeds {
-    revisions.fates(inbox.notices) returns fates
+    corrections.fates(inbox.notices) returns fates
       and are_shipments_of(result.ledger.shipments, notices_in_turn(inbox.notices, fates), catalog)
   }
 
@@ -75,7 +75,7 @@ pub fn reconcile(catalog: Catalog, inbox: Inbox) -> Statement {
   orders = orders_in_turn(by_key)
 
   // Only notices that count are converted, so a replacement can mend a wrong product or quantity.
-  fates = revisions.fates(inbox.notices)
+  fates = corrections.fates(inbox.notices)
   ledger = matching.assign(
     conversion.ordered_lines(orders, catalog),
     conversion.shipments(notices_in_turn(inbox.notices, fates), catalog),
@@ -87,7 +87,7 @@ pub fn reconcile(catalog: Catalog, inbox: Inbox) -> Statement {
     amendments: entries,
     leftovers: leftovers(ledger, orders),
     superseded: superseded(inbox.notices, fates),
-    orphans: orphans(inbox.notices, revisions.without_original(inbox.notices, fates)),
+    orphans: orphans(inbox.notices, corrections.without_original(inbox.notices, fates)),
     latest_by_buyer: latest_by_buyer(inbox),
     ledger: proof_only(ledger),
   }
@@ -95,7 +95,7 @@ pub fn reconcile(catalog: Catalog, inbox: Inbox) -> Statement {
 
 spec fn is_on_live_notice(shipment: Shipment, notices: [Notice], catalog: Catalog) -> Bool {
   any notice in notices {
-    revisions.may_count(notice, notices) and conversion.is_on(shipment, notice, catalog)
+    corrections.may_count(notice, notices) and conversion.is_on(shipment, notice, catalog)
   }
 }
 

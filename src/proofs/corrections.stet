@@ -1,5 +1,5 @@
-// What the loops in revisions.stet keep true.
-part of revisions
+// What the loops in corrections.stet keep true.
+part of corrections
 
 spec fn is_indexed(notice: Notice, latest: Map<Name, Moment>, retired: Set<Name>) -> Bool {
   if notice.function is :original { return true }

@@ -86,7 +86,7 @@ test "a conflict is refused, until a replacement settles it" {
 
 type Number = a | b | c | d
 type Hour = Int where 0 <= it <= 5
-data Draft { number: Number, function: Function, hour: Hour, replaces: Number? }
+data Sketch { number: Number, function: Function, hour: Hour, replaces: Number? }
 
 fn counted(notices: [Notice]) -> List<Notice>? {
   found = fates(notices) catch _ { return none }
@@ -99,15 +99,15 @@ fn counted(notices: [Notice]) -> List<Notice>? {
 }
 
 test "arrival order and resending change nothing, and a number counts at most once" (
-  drafts: List<Draft>,
+  sketches: List<Sketch>,
 ) {
-  notices = drafts.first_items(6).map(draft => {
-    is_linked = draft.function is not :original and draft.replaces != draft.number
+  notices = sketches.first_items(6).map(sketch => {
+    is_linked = sketch.function is not :original and sketch.replaces != sketch.number
     version(
-      draft.number.name,
-      draft.function,
-      draft.hour,
-      if is_linked and draft.replaces is some(other) { other.name } else { none },
+      sketch.number.name,
+      sketch.function,
+      sketch.hour,
+      if is_linked and sketch.replaces is some(other) { other.name } else { none },
     )
   })
 

@@ -4,7 +4,7 @@ import graph
 import ./notices { Notice }
 import ./problem { Problem }
 
-part proofs/revisions
+part proofs/corrections
 
 // `by` is the position of the notice that has the last word.
 pub type Fate = counts | cancels | repeats | superseded(by: Size)
@@ -48,8 +48,8 @@ pub fn fates(notices: [Notice]) -> List<Fate> {
   // The notices are refused just when some dispatch has no last word.
   claim succeeds == every at in 0..notices.size { is_settled(notices, at) }
 
-  amendments = Amendments.of(notices)
-  is_standing = notices.map(notice => not amendments.supersede(notice))
+  corrections = Corrections.of(notices)
+  is_standing = notices.map(notice => not corrections.supersede(notice))
   dispatches = dispatch_ids(notices)
   latest = latest_standing(notices, is_standing, dispatches)
 
@@ -243,9 +243,9 @@ spec fn yields_to(rival: Notice, winner: Notice) -> Bool {
 }
 
 // An index of the replacements and cancellations.
-data Amendments { latest: Map<Name, Moment>, retired: Set<Name> }
+data Corrections { latest: Map<Name, Moment>, retired: Set<Name> }
 
-fn Amendments.of(notices: [Notice]) -> Amendments {
+fn Corrections.of(notices: [Notice]) -> Corrections {
   claim every notice in notices { result.supersede(notice) == not stands(notice, notices) }
 
   // A correction that's superseded is named by another, or has a later version that stands.
@@ -272,13 +272,13 @@ fn Amendments.of(notices: [Notice]) -> Amendments {
     }
   }
 
-  Amendments { latest, retired }
+  Corrections { latest, retired }
 }
 
-fn Amendments.supersede(self, notice: Notice) -> Bool {
+fn Corrections.supersede(self, notice: Notice) -> Bool {
   if @retired.has(name_of(notice)) { return true }
-  amended = @latest.get(name_of(notice)) else return false
-  notice.function is :original or notice.latest_time < amended
+  corrected = @latest.get(name_of(notice)) else return false
+  notice.function is :original or notice.latest_time < corrected
 }
 
 // Gives the same id to the notices that describe one dispatch: those that share a number, or are
