@@ -59,6 +59,9 @@ pub fn notice_text(
   enveloped("DESADV", "BGM+351+{number}+{function}'{dtm(at)}{parties}{contents}")
 }
 
+// Line 1 is for 480 bottles of cola, and line 2 for 24 of gin.
+pub const pallet_order = order_text("PO1", "LIN+2++GIN'QTY+21:2:CS'LIN+1++COLA'QTY+21:1:PF'")
+
 pub fn only_message(text: Str) -> Message {
   var messages = List<Message>()
   each_message(text, message => messages.push(message))
@@ -75,6 +78,11 @@ fn inbox_for(files: [Text], catalog: Catalog) -> Inbox {
 pub fn statement_for(files: [Text], table_text: Str = product_table) -> Statement {
   catalog = Catalog.parse(table_text)
   reconcile(catalog, inbox_for(files, catalog))
+}
+
+// Returns what's owed on each line of each order.
+pub fn owed(files: [Text]) -> List<Int> {
+  statement_for(files).orders.flat_map(status => status.lines.map(line => Int(line.owed)))
 }
 
 pub fn report_for(files: [Text], table_text: Str = product_table) -> Text {

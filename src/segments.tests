@@ -1,3 +1,5 @@
+import ./samples { notice_text, order_text, owed, refusal }
+
 fn read_all(file: [u8]) -> List<Segment> {
   var reader = Reader.new(file), segments = List<Segment>()
   segments.push(reader.read_first() else return [])
@@ -7,7 +9,7 @@ fn read_all(file: [u8]) -> List<Segment> {
 
 fn elements_of(file: [u8]) -> List<List<Text>> { read_all(file)[0].elements }
 
-fn refusal(file: [u8]) -> Text {
+fn syntax_refusal(file: [u8]) -> Text {
   _ = read_all(file) catch problem { return problem.message }
   "accepted"
 }
@@ -35,8 +37,21 @@ test "UNA chooses other separators" {
     == [[["a"]], [["b"]]]
 }
 
+test "an interchange with no UNA doesn't take the escape character of the one before it" {
+  first = "UNA:+.! '" + order_text("PO?1", "LIN+1++COLA'QTY+21:100'")
+  second = notice_text("DN1", "RFF+ON:PO??1'LIN+1++COLA'QTY+12:60'")
+  expect owed([first + second]) == [40]
+}
+
 test "a line break inside a segment is dropped, even after an escape" {
   expect elements_of("FTX+ab\r\nc?\n+d'") == [["abc+d"]]
+}
+
+test "an escaped line break is refused in an order's number, but not in a remark" {
+  by_lines = "UNA:+.? \n" + order_text("PO1", "FTX+AAI+++Dock 2'").replace("'", "\n")
+  expect refusal([by_lines.replace("Dock ", "Dock?\n")]) == "accepted"
+  expect refusal([by_lines.replace("PO1", "PO?\n1")])
+    == "segment 3 (BGM): a value has a line break in it"
 }
 
 test "bytes are Latin-1, and a byte-order mark is skipped" {
@@ -44,12 +59,13 @@ test "bytes are Latin-1, and a byte-order mark is skipped" {
 }
 
 test "broken syntax is refused" {
-  expect refusal("UNS'QTY+12:5") == "segment 2: the file ends in the middle of it"
-  expect refusal("QTY+12:5?'") == "segment 1: the file ends in the middle of it"
-  expect refusal(each("'", "qty+1'", "QTYS+1'"))
+  expect syntax_refusal("UNS'QTY+12:5") == "segment 2: the file ends in the middle of it"
+  expect syntax_refusal("QTY+12:5?'") == "segment 1: the file ends in the middle of it"
+  expect syntax_refusal(each("'", "qty+1'", "QTYS+1'"))
     == "segment 1: it doesn't start with a three-letter tag"
-  expect refusal("UNA:+.") == "UNA needs six characters"
-  expect refusal(each("UNA::.? '", "UNA:+.+ '", "UNA:+.? ?")) == "UNA gives one character two jobs"
+  expect syntax_refusal("UNA:+.") == "UNA needs six characters"
+  expect syntax_refusal(each("UNA::.? '", "UNA:+.+ '", "UNA:+.? ?"))
+    == "UNA gives one character two jobs"
 }
 
 test "a segment is written with escapes, and without empty components at an element's end" {

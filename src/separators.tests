@@ -1,5 +1,8 @@
-// Puts a stray colon in each part of a batch that has every kind of message.
-import ./samples { enveloped, outcome, report_for }
+// A separator that's out of place is refused, wherever it could change the answer.
+import ./samples {
+  enveloped, notice_text, outcome, pallet_order, refusal, report_for, statement_for,
+}
+import ./statuses { OrderStatus }
 
 fn marked_message(kind: Str, bgm: Str, day: Int, rest: Str) -> Text {
   heading = "BGM^+{bgm}'DTM^+137:2027010{day}:102'NAD^+BY^+SHOP'NAD^+SU^+DEPOT'"
@@ -9,7 +12,8 @@ fn marked_message(kind: Str, bgm: Str, day: Int, rest: Str) -> Text {
   text
 }
 
-// A ^ follows each value that's read and has no parts, and a ~ some that needn't be sound.
+// A batch with every kind of message. A ^ follows each value that's read and has no parts, and a ~
+// some that needn't be sound.
 const marked = [
   marked_message(
     "ORDERS",
@@ -86,4 +90,37 @@ test "a colon is text if it's escaped, or isn't a separator" {
     sound.replace("UNB", "UNA:+.? 'UNB").replace(":", "*").replace("DN2", "DN:2"),
   )
   expect outcome([file]) == outcome([sound]).replace("DN2", "DN:2")
+}
+
+test "a unit or a reference that runs past its place is refused" {
+  expect refusal([pallet_order.replace("2:CS", each("2+CS", "2::CS"))])
+    == `segment 8 (QTY): "CS" is past its last value`
+  expect refusal([pallet_order, notice_text("DN1", "LIN+1++GIN'QTY+12:5'RFF+ON:PO1+2'")])
+    == `notice DN1: segment 9 (RFF): "2" is past its last value`
+}
+
+fn is_refused_or(expected: List<OrderStatus>, file: Text) -> Bool {
+  (statement_for([file]).orders == expected) catch _ { true }
+}
+
+test "a stray separator in a quantity or a reference never changes the answer" {
+  original = notice_text("DN1", "LIN+1++GIN'QTY+12:1'")
+  contents = "RFF+{each("ACW", "AAK")}:DN1'RFF+ON:PO1'CPS+1'PAC+2'"
+    + "LIN+1++COLA'QTY+52:10:CS'RFF+LI:02'LIN+2++GIN'QTY+12:11:CS'RFF+ON:PO1:1'"
+  file = pallet_order + original + notice_text("DN2", contents, "5")
+  expected = statement_for([file]).orders
+
+  var start = 0
+  for segment in file.split('\'') {
+    if segment[..min(3, segment.size)] is "QTY" | "RFF" {
+      for at in start + segment.find_or_end(':')..start + segment.size {
+        // A + is added, or takes the place of a colon.
+        for rest in [file[at..], file[at..].trim_prefix(":")] {
+          expect is_refused_or(expected, "{file[..at]}+{rest}")
+        }
+      }
+    }
+
+    start += segment.size + 1
+  }
 }

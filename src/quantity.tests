@@ -1,0 +1,31 @@
+// How an amount's decimals are read, in each kind of message.
+import ./samples { notice_text, order_text, owed, pallet_order, refusal }
+
+test "an amount per pack may be padded with zeros" {
+  padded = notice_text("DN1", "CPS+1'PAC+4'LIN+1++COLA'QTY+52:2.50000000000000:CS'")
+  expect owed([pallet_order, padded]) == [420, 24]
+}
+
+test "an amount keeps its value, unless its UNA lets its mark be a thousands separator" {
+  (named, mark, decimals) = (each("", ".", ",", " "), each(".", ","), each(0..=4))
+  advice = if named == "" { "" } else { "UNA:+{named}? '" }
+  amount = "12{mark}{"0".repeat(decimals)}"
+  (message, total_owed) = each(
+    (order_text("PO2", "LIN+1++COLA'QTY+21:{amount}'"), 516),
+    (notice_text("DN1", "LIN+1++COLA'QTY+12:{amount}:CS'"), 432),
+    (notice_text("DN1", "CPS+1'PAC+2'LIN+1++COLA'QTY+52:{amount}'"), 480),
+  )
+
+  file = "UNA:+,? '{pallet_order}{advice}{message}"
+  if named != "" and named != mark and decimals == 3 {
+    expect refusal([file]).contains("\"{amount}\" could mean thousands")
+  } else {
+    expect owed([file]).sum() == total_owed
+  }
+}
+
+test "a doubtful amount doesn't matter if it's skipped, or its notice is replaced" {
+  wrong = notice_text("DN1", "LIN+1++COLA'QTY+12:1.000'")
+  mended = notice_text("DN1", "LIN+1++COLA'QTY+12:80'QTY+52:1.000'QTY+59:1.000'", "5")
+  expect owed([pallet_order, "UNA:+,? '{wrong}", "UNA:+,? '{mended}"]) == [400, 24]
+}
