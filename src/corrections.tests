@@ -1,5 +1,8 @@
+// Which notices count: first by their headings alone, and then in whole runs.
+import random
 import ./fields { Heading, Party }
 import ./notices { Function }
+import ./samples { notice_text, owed, pallet_order, refusal, statement_for }
 
 fn version(
   number: Str,
@@ -18,7 +21,7 @@ fn version(
   Notice { heading, function, replaces, latest_time: heading.issued, contents: :readable([]) }
 }
 
-fn refusal(notices: [Notice]) -> Text {
+fn conflict_among(notices: [Notice]) -> Text {
   _ = fates(notices) catch problem { return problem.message }
   "accepted"
 }
@@ -72,15 +75,15 @@ test "unrelated notices all count" {
 test "a conflict is refused, until a replacement settles it" {
   later = version("A", :replacement, 9)
   twins = [original, version("A", :original, 2)]
-  expect refusal(twins) == "notice A: two different originals have this number"
+  expect conflict_among(twins) == "notice A: two different originals have this number"
   expect fates(twins + [later]) == [:superseded(2), :superseded(2), :counts]
 
   tied = [version("A", :replacement, 2), version("A", :cancellation, 2)]
-  expect refusal(tied)
+  expect conflict_among(tied)
     == "notice A: another replacement has the same time, so neither is the later one"
   expect fates(tied + [later]) == [:superseded(2), :superseded(2), :counts]
 
-  expect refusal([version("A", :replacement, 1, "B"), version("B", :replacement, 2, "A")])
+  expect conflict_among([version("A", :replacement, 1, "B"), version("B", :replacement, 2, "A")])
     == "notice A: its replacements replace each other in a circle"
 }
 
@@ -116,4 +119,98 @@ test "arrival order and resending change nothing, and a number counts at most on
   if counted(notices) is some(kept) {
     expect Set.of(kept.map(notice => name_of(notice))).size == kept.size
   }
+}
+
+test "nothing on a replaced notice counts, not even a line that the replacement leaves out" {
+  truck = notice_text("DN1", "LIN+1++COLA'QTY+12:400'LIN+2++GIN'QTY+12:24'LIN+3++TYPO'QTY+12:1'")
+  expect owed([pallet_order, truck, notice_text("DN1", "LIN+1++COLA'QTY+12:80'", "5")]) == [400, 24]
+  expect owed([pallet_order, truck, notice_text("DN1", "LIN+1++COLA'QTY+12:80'", "1")]) == [480, 24]
+}
+
+test "a mistake in a notice's contents only matters while the notice counts" {
+  wrong = notice_text("DN1", "LIN+1++COLA'QTY+12:160:LTR'")
+  expect refusal([pallet_order, wrong]) == `notice DN1: segment 8 (QTY): unknown unit "LTR"`
+  expect owed([pallet_order, wrong, notice_text("DN1", "LIN+1++COLA'QTY+12:80'", "5")]) == [400, 24]
+  expect owed([pallet_order, wrong, notice_text("DN1", "LIN+1++COLA'", "1")]) == [480, 24]
+}
+
+test "goods can't stand in for an unknown product, on a notice that counts" {
+  wrong = notice_text("DN1", "LIN+7++GIN'PIA+4+COAL'QTY+12:12'")
+  expect refusal([pallet_order, wrong])
+    == "notice DN1, line 7: product COAL isn't in the product table"
+  expect owed([pallet_order, wrong, notice_text("DN1", "LIN+1++COLA'QTY+12:80'", "5")]) == [400, 24]
+}
+
+test "a line with another action counts, and a deleted one can be mended or canceled" {
+  changed = notice_text("DN1", "LIN+1+{each("1", "3", "24")}+COLA'QTY+12:80'", "5")
+  wrong = notice_text("DN1", "CPS+1'LIN+1++GIN'QTY+12:1'LIN+2+2+COLA'QTY+12:400'")
+  expect refusal([pallet_order, wrong])
+    == "notice DN1: segment 10 (LIN): the line is marked as deleted"
+  expect owed([pallet_order, wrong, changed]) == [400, 24]
+  expect owed([pallet_order, wrong, notice_text("DN1", "LIN+2+2+COLA'QTY+12:400'", "1")])
+    == [480, 24]
+}
+
+test "a notice of another type is refused even if it wouldn't count, but one with no type isn't" {
+  notice = notice_text("DN1", "LIN+1++COLA'QTY+12:400'", each("9", "5", "1"))
+  later = notice_text("DN1", "LIN+1++COLA'QTY+12:80'", "5", "202701060800")
+  for kind in ["35E", "345", "3510", "35E:351"] {
+    expect refusal([pallet_order, notice.replace("351", kind), later])
+      .ends_with("only 351 is a delivery")
+  }
+
+  for kind in ["", "::9", "351::9"] {
+    expect owed([pallet_order, notice.replace("351", kind), later]) == [400, 24]
+  }
+}
+
+const clocks: List<Text> = ["000000", "0900", "235959"]
+
+test "a missing time never decides which correction wins" (seed: u32) {
+  var rng = random.new(seed), sent = List<Text>(), timed = List<Text>()
+  for at in 0..2 + rng.below(3) {
+    (number, function) = ("DN{rng.below(2)}", ["9", "5", "5", "1"][rng.below(4)])
+    link = if function == "9" { "" } else { "RFF+ACW:DN{rng.below(3)}'" }
+
+    // With powers of two, what's owed shows which notices count.
+    contents = "{link}LIN+1++COLA'QTY+12:{2.pow(at)}'"
+    (day, clock) = ("2027010{5 + rng.below(2)}", clocks[rng.below(3)])
+    timed.push(notice_text(number, contents, function, day + clock))
+    sent.push(
+      if rng.below(2) == 0 { timed[at] } else { notice_text(number, contents, function, day) }
+    )
+  }
+
+  is_accepted = refusal(sent) == "accepted"
+  expect is_accepted == (refusal(sent.reversed()) == "accepted")
+  if is_accepted {
+    expect owed([pallet_order] + sent) == owed([pallet_order] + timed)
+  }
+}
+
+test "a correction with no time ties all day, until one of a later day settles it" {
+  (function, rival_function) = each(("5", "5"), ("5", "1"), ("1", "5"))
+  untimed = notice_text("DN2", "RFF+ACW:DN1'", function, "20270105")
+  rival = notice_text(each("DN2", "DN3"), "RFF+ACW:DN1'", rival_function, "20270105{each(clocks)}")
+  expect refusal(each([untimed, rival], [rival, untimed])).ends_with("neither is the later one")
+
+  next_day = each("20270106", "202701060000")
+  later = notice_text("DN2", "RFF+ACW:DN1'LIN+1++COLA'QTY+12:80'", "5", next_day)
+  expect owed([pallet_order, untimed, later, rival, later]) == [400, 24]
+}
+
+test "a correction with no time beats an original, and a number that it names" {
+  (function, link) = each(("9", "DN2"), ("9", "DN1"), ("5", "DN1"))
+  at = each("20270105", "202701050900", "202701060900")
+  earlier = notice_text(link, "LIN+1++COLA'QTY+12:400'", function, at)
+  untimed = notice_text("DN2", "RFF+ACW:{link}'LIN+1++COLA'QTY+12:80'", "5", "20270105")
+  expect owed([pallet_order, earlier, untimed]) == [400, 24]
+}
+
+test "corrections with no original are sorted by supplier, whoever their buyers are" {
+  ours = notice_text("DN2", "RFF+AAK:DN1'", "1")
+  theirs = notice_text("DN2", "", "5").replace("SU+DEPOT", "SU+OTHER").replace("BY+SHOP", "BY+BAR")
+  expect statement_for(each([ours, theirs, ours], [theirs, ours])).orphans
+      .map(one => "{one.notice.supplier.id} {one.names}")
+    == ["DEPOT DN1", "OTHER DN2"]
 }

@@ -1,6 +1,6 @@
 import ./samples {
-  cancellation_text, notice_text, only_message, order_text, product_table, replacement_text,
-  statement_for, table_with_cases,
+  cancellation_text, change_text, notice_text, only_message, order_text, pallet_order,
+  product_table, replacement_text, statement_for, table_with_cases,
 }
 import ./statement { Statement }
 
@@ -95,6 +95,32 @@ test "each substitute is named once" {
   three_drinks = product_table + "\nRUM,Rum,drink,12,50"
   expect first_response(statement_for([order, notice_text("DN1", goods)], three_drinks))
     .contains("LIN+1+3+COLA:EN'\nPIA+3+GIN'\nPIA+3+RUM'\nQTY+21:60:BO'\nQTY+12:7:BO'")
+}
+
+fn first_date(files: [Text]) -> Text {
+  statement = statement_for(files)
+  "{statement.as_of(statement.orders[0])}"
+}
+
+test "a response is dated by its buyer's latest message, whichever file it's in" {
+  late = notice_text("DN1", "", at: "202701061234")
+  expect first_date([late, pallet_order, notice_text("DN2", "")]) == "2027-01-06T12:34:00.000Z"
+  expect first_date([order_text("PO2", "", "20270109"), pallet_order, late])
+    == "2027-01-09T00:00:00.000Z"
+  expect first_date([pallet_order, late, notice_text("DN1", "", "5")]) == "2027-01-06T12:34:00.000Z"
+  expect first_date([pallet_order, notice_text("DN1", "", "1", "20270107")])
+    == "2027-01-07T00:00:00.000Z"
+}
+
+test "an amendment dates all of its own buyer's responses, whether or not it's applied" {
+  (number, at) = (each("PO1", "PO2"), "202701081015")
+  amendment = each(
+    replacement_text(number, "", at),
+    cancellation_text(number, at),
+    change_text("CH1", "LIN+1+2'", at, number),
+  )
+  expect first_date([pallet_order, amendment]) == "2027-01-08T10:15:00.000Z"
+  expect first_date([pallet_order, amendment.replace("SHOP", "BAR")]) == "2027-01-04T00:00:00.000Z"
 }
 
 test "a response is dated to the minute, and its reference follows its date" {
