@@ -2,18 +2,15 @@
 import tasks
 import server/scenarios { CommandResult, check_all_or_nothing, read_file, run_command, write_file }
 import ./samples {
-  cancellation_text, change_text, notice_text, order_text, outcome, product_table, replacement_text,
-  report_for, statement_for, table_with_cases,
+  cancellation_text, change_text, crated_order, notice_text, order_text, outcome, product_table,
+  replacement_text, report_for, short_truck, statement_for, table_with_cases,
 }
 import ./interchange
 import ./batches { Batch }
 import ./model { Model }
 
-const order = order_text("PO1", "LIN+1++COLA:EN'QTY+21:10:CS'LIN+2++CRATE'QTY+21:10'")
-const truck = notice_text("DN1", "LIN+1++COLA'QTY+12:47'LIN+2++GIN'PIA+4+COLA'QTY+12:1:CS'")
-
 fn with_tool(scene: fn()) {
-  files: [(Str, [u8])] = [("p.csv", product_table), ("order", order), ("truck", truck)]
+  files: [(Str, [u8])] = [("p.csv", product_table), ("order", crated_order), ("truck", short_truck)]
   scenarios.run(main, autostart: false, files: files, scene)
 }
 
@@ -21,44 +18,27 @@ fn refused(exit_code: u8, message: Str) -> CommandResult {
   CommandResult { exit_code, stderr: "segmatch: {message}\n" }
 }
 
-test "the report shows shortages and substitutions" with scenarios {
-  expected = """
-    Order PO1 of 2027-01-04 from SHOP: 1 bottle owed
-    Line  Code   Product    Ordered  Shipped  Substituted  Owed  Notices
-       1  COLA   Cola            60       47           12     1  DN1
-       2  CRATE  Crate    10 crates        -            -     -
-    Line 1: DN1 substituted 12 bottles of Gin (GIN)
-
-    1 order, 1 short, 1 bottle owed
-
-    """
+// Runs the command on these files alone: apart, joined, and joined in reverse.
+pub fn expect_report(files: [Text], expected: Str, table_text: Str = product_table) {
+  given: List<Text> = each(copy files, [files.join("")], [files.reversed().join("")])
   with_tool(() => {
-    expect run_command("-o out -p p.csv order truck") == CommandResult { stdout: expected }
+    write_file("p.csv", table_text)
+    var command = "-o out -p p.csv"
+    for at, file in given {
+      write_file("file{at}", file)
+      command.add(" file{at}")
+    }
+
+    expect run_command(command) == CommandResult { stdout: expected }
   })
 }
 
-test "the report lists what wasn't credited, and the notices that don't count" with scenarios {
-  expected = """
-    Shipped but not credited
-    Buyer  Notice  Line  Code  Product  Count  Reason
-    SHOP   DN3        1  GIN   Gin          5  not ordered
-    SHOP   DN3        2  GIN   Gin          6  order PO7 wasn't found
-    SHOP   DN3        3  GIN   Gin          7  order PO1 has no drink on line 2
-
-    Notices that don't count
-    DN1 of 2027-01-05 08:00:00 was canceled by DN2 of 2027-01-05 09:15:00
-
-    1 order, 1 short, 60 bottles owed
-
-    """
-  strays = "LIN+1++GIN'QTY+12:5'LIN+2++GIN'QTY+12:6'RFF+ON:PO7'LIN+3++GIN'QTY+12:7'RFF+ON:PO1:2'"
+// Runs the command on `crated_order` and a file named "more".
+pub fn expect_refusal(more: Str, message: Str) {
   with_tool(() => {
-    write_file(
-      "more",
-      notice_text("DN2", "RFF+ACW:DN1'", "1", "202701050915") + notice_text("DN3", strays),
-    )
-    result = run_command("-o out -p p.csv truck more order truck")
-    expect result.stdout.cut_text("\n\n").1 == expected
+    write_file("more", more)
+    expect run_command("-o out -p p.csv order more") == refused(1, message)
+    expect read_file("out/SHOP_PO1.edi") is none
   })
 }
 
@@ -107,7 +87,7 @@ test "a column of case codes that's empty or unused changes nothing" (seed: u32)
 
 test "wrong input is named, and nothing is printed or written" with scenarios {
   with_tool(() => {
-    write_file("cut", truck[..truck.size - 8])
+    write_file("cut", short_truck[..short_truck.size - 8])
     expect run_command("-o out -p p.csv order cut")
       == refused(1, "cut: segment 1 (UNB): the file ends before its UNZ")
     write_file("latin.csv", concat([product_table, [0xe1]]))
@@ -124,19 +104,12 @@ test "wrong input is named, and nothing is printed or written" with scenarios {
 
 test "control characters in a message don't reach the terminal" with scenarios {
   with_tool(() => {
-    write_file("order", order.replace("PO1", "PO\u{1b}1"))
-    write_file("truck", truck.replace("DN1+9", "DN\u{1b}1+{each(9, 5)}"))
+    write_file("order", crated_order.replace("PO1", "PO\u{1b}1"))
+    write_file("truck", short_truck.replace("DN1+9", "DN\u{1b}1+{each(9, 5)}"))
     write_file("more", replacement_text("PO\u{1b}2", ""))
     result = run_command("-o out -p p.csv order truck more")
     expect result.exit_code == 0 and not result.stdout.contains("\u{1b}")
   })
-}
-
-test "a total may be larger than an Int" {
-  var lines = ""
-  for number in 1..=10_000 { lines.add("LIN+{number}++GIN'QTY+21:999999999999999'") }
-  expect report_for([order_text("PO1", lines)])
-    .ends_with("1 order, 1 short, 9999999999999990000 bottles owed\n")
 }
 
 test "each order gets a response, which the next run replaces" with scenarios {
@@ -154,10 +127,10 @@ test "an input is never replaced, and a response that can't be written is report
   with_tool(() => {
     expect run_command("-o . -p p.csv order")
       == refused(2, "p.csv is an input, so it can't be in the --out folder")
-    write_file("kept/SHOP_PO1.edi", order)
+    write_file("kept/SHOP_PO1.edi", crated_order)
     expect run_command("-o kept -p p.csv truck kept/SHOP_PO1.edi")
       == refused(2, "kept/SHOP_PO1.edi is an input, so it can't be in the --out folder")
-    expect read_file("kept/SHOP_PO1.edi") == order
+    expect read_file("kept/SHOP_PO1.edi") == crated_order
     write_file("out/SHOP_PO1.edi/obstacle", "")
     result = run_command("-o out -p p.csv order")
     expect result.exit_code == 3 and result.stdout == ""
@@ -181,7 +154,7 @@ test "damaged input is answered or refused, with no panic" (changes: List<(u16, 
   amendments = replacement_text("PO2", "LIN+1++GIN'QTY+21:5'")
     + change_text("CH1", "LIN+1+3+COLA'QTY+21:9:CS'LIN+2+2'LIN+3+1+GIN'QTY+21:5'")
     + cancellation_text("PO2", "20270106")
-  var file = concat(["UNA:+.? '", order, truck, packed, each("", amendments)])
+  var file = concat(["UNA:+.? '", crated_order, short_truck, packed, each("", amendments)])
   for (position, byte) in changes.first_items(3) { file[Int(position) * 31 % file.size] = byte }
 
   catalog = Catalog.parse(product_table)
@@ -203,17 +176,9 @@ test "sending a notice again changes nothing, whatever is wrong with it" (change
   for (from, to) in changes.first_items(2) { segments[to % 6] = segments[from % 6] }
 
   notice = notice_text("DN1", segments.join(""), each("9", "5", "1"))
-  others = each("", truck, notice_text("DN1", "", "5", "202701060800"))
-  expect outcome([order, notice + others + notice]) == outcome([order, notice + others])
-}
-
-// Runs the command on the order and a file named "more".
-fn expect_refusal(more: Str, message: Str) {
-  with_tool(() => {
-    write_file("more", more)
-    expect run_command("-o out -p p.csv order more") == refused(1, message)
-    expect read_file("out/SHOP_PO1.edi") is none
-  })
+  others = each("", short_truck, notice_text("DN1", "", "5", "202701060800"))
+  expect outcome([crated_order, notice + others + notice])
+    == outcome([crated_order, notice + others])
 }
 
 test "1.000 is refused if the UNA's decimal mark is a comma" with scenarios {
@@ -227,21 +192,21 @@ test "1.000 is refused if the UNA's decimal mark is a comma" with scenarios {
 
 test "a test interchange is refused, and its file is named" with scenarios {
   expect_refusal(
-    truck.replace("0900+1'", "0900+1++++++1'"),
+    short_truck.replace("0900+1'", "0900+1++++++1'"),
     "more: segment 1 (UNB): the interchange is marked as a test",
   )
 }
 
 test "a return is refused" with scenarios {
   expect_refusal(
-    truck.replace("BGM+351", "BGM+35E::9"),
+    short_truck.replace("BGM+351", "BGM+35E::9"),
     `more: notice DN1: segment 3 (BGM): its type is "35E", and only 351 is a delivery`,
   )
 }
 
 test "an original that names another notice in an RFF+ACW is refused" with scenarios {
   expect_refusal(
-    notice_text("DN2", "RFF+ACW:DN1'LIN+1++COLA'QTY+12:60'") + truck,
+    notice_text("DN2", "RFF+ACW:DN1'LIN+1++COLA'QTY+12:60'") + short_truck,
     "more: notice DN2: segment 7 (RFF): an original can't replace notice DN1",
   )
 }
@@ -258,48 +223,9 @@ test "a deleted line is refused, in an order or in a notice that counts" with sc
 test "a cancellation with no time ties with a replacement of that day" with scenarios {
   replacement = notice_text("DN1", "LIN+1++COLA'QTY+12:50'", "5", "202701050900")
   expect_refusal(
-    truck + replacement + notice_text("DN1", "", "1", "20270105"),
+    short_truck + replacement + notice_text("DN1", "", "1", "20270105"),
     "notice DN1: it has no time, and another correction has the same day, so neither is the later one",
   )
-}
-
-test "corrections with no original are listed, and the figures are kept" with scenarios {
-  expected = """
-    Order PO1 of 2027-01-04 from SHOP: 10 bottles owed
-    Line  Code  Product  Ordered  Shipped  Substituted  Owed  Notices
-       1  COLA  Cola         100       90            0    10  DN1 DN4 DN2 DN5
-
-    Notices that don't count
-    DN3 of 2027-01-05 07:00:00 was replaced by DN4 of 2027-01-05 09:00:00
-    DN5 of 2027-01-05 12:00:00 was replaced by DN5 of 2027-01-05 13:00:00
-
-    Corrections with no original
-    DN2 of 2027-01-05 10:00:00 from DEPOT replaces DN7
-    DN1 of 2027-01-05 11:00:00 from OTHER cancels DN1
-    DN9 of 2027-01-05 11:00:00 from DEPOT cancels DN9
-    DN5 of 2027-01-05 13:00:00 from DEPOT replaces DN5
-
-    1 order, 1 short, 10 bottles owed
-
-    """
-  cola = "RFF+ON:PO1'LIN+1++COLA'QTY+12"
-  mistyped = notice_text("DN2", "RFF+ACW:DN7'{cola}:20'", "5", "202701051000")
-  files = [
-    order_text("PO1", "LIN+1++COLA'QTY+21:100'"),
-    notice_text("DN9", "{cola}:60'", "1", "202701051100"),
-    notice_text("DN1", "{cola}:60'", "1", "202701051100").replace("SU+DEPOT", "SU+OTHER"),
-    notice_text("DN1", "{cola}:60'"),
-    mistyped,
-    mistyped,
-    notice_text("DN3", "{cola}:30'", "9", "202701050700"),
-    notice_text("DN4", "RFF+ACW:DN3'{cola}:6'", "5", "202701050900"),
-    notice_text("DN5", "{cola}:4'", "5", "202701051300"),
-    notice_text("DN5", "{cola}:9'", "5", "202701051200"),
-  ]
-  with_tool(() => {
-    write_file("all", each(files.join(""), files.reversed().join("")))
-    expect run_command("-o out -p p.csv all") == CommandResult { stdout: expected }
-  })
 }
 
 test "a mistyped year on another buyer's notice doesn't change a response" with scenarios {
@@ -310,85 +236,6 @@ test "a mistyped year on another buyer's notice doesn't change a response" with 
     expect read_file("out/SHOP_PO1.edi") is some(text) and text.contains("DTM+137:202701050800:")
     expect read_file("out/SHOP_PO1.edi") == read_file("alone/SHOP_PO1.edi")
   })
-}
-
-test "a later day's replacement settles a tie and a deleted line, in joined files" with scenarios {
-  expected = """
-    Order PO?1 of 2027-01-04 from SHOP: 25 bottles owed
-    Line  Code  Product  Ordered  Shipped  Substituted  Owed  Notices
-       1  COLA  Cola         100       75            0    25  DN1 DN2
-
-    Notices that don't count
-    DN2 of 2027-01-05 00:00:00 was replaced by DN2 of 2027-01-06 00:00:00
-    DN2 of 2027-01-05 08:30:00 was replaced by DN2 of 2027-01-06 00:00:00
-    DN2 of 2027-01-05 09:00:00 was replaced by DN2 of 2027-01-06 00:00:00
-
-    1 order, 1 short, 25 bottles owed
-
-    """
-  cola = "RFF+ON:PO??1'LIN+1++COLA'QTY+12"
-  files = [
-    "UNA:+,! '" + order_text("PO?1", "LIN+1++COLA'QTY+21:100,000'"),
-    notice_text("DN1", "{cola}:60.000'RFF+ON:PO??1:1'RFF+LI:1'"),
-    notice_text("DN2", "RFF+ON:PO??1'LIN+1+2+COLA'QTY+12:30'", "5", "202701050900"),
-    notice_text("DN2", "{cola}:60'", "1", "20270105"),
-    notice_text("DN2", "{cola}:36'", "9", "202701050830"),
-    "UNA:+.? '" + notice_text("DN2", "{cola}:2,5:CS'", "5", "20270106"),
-  ]
-  with_tool(() => {
-    write_file("all", files.join(""))
-    expect run_command("-o out -p p.csv all") == CommandResult { stdout: expected }
-  })
-}
-
-// Runs the command on these files alone, in both directions.
-fn expect_report(files: [Text], expected: Str) {
-  with_tool(() => {
-    write_file("all", each(files.join(""), files.reversed().join("")))
-    expect run_command("-o out -p p.csv all") == CommandResult { stdout: expected }
-  })
-}
-
-test "each amendment is listed once, by buyer, order and time" with scenarios {
-  expected = """
-    Order PO1 of 2027-01-04 from SHOP: complete
-    Line  Code  Product  Ordered  Shipped  Substituted  Owed  Notices
-
-    Order PO2 of 2027-01-06 from BAR: complete
-    Line  Code  Product  Ordered  Shipped  Substituted  Owed  Notices
-
-    Amendments to orders
-    PO2 from BAR: PO2 of 2027-01-06 00:00:00 replaced it, with no original
-    PO2 from BAR: PO2 of 2027-01-07 00:00:00 replaced it
-    PO1 from SHOP: PO1 of 2027-01-05 09:00:00 replaced it
-
-    2 orders, 0 short, 0 bottles owed
-
-    """
-  files = [
-    order,
-    replacement_text("PO1", ""),
-    replacement_text("PO2", "", "20270107").replace("SHOP", "BAR"),
-    replacement_text("PO2", "", "20270106").replace("SHOP", "BAR"),
-    replacement_text("PO1", ""),
-  ]
-  expect_report(files, expected)
-}
-
-test "a canceled order has no table, and is counted in the totals" with scenarios {
-  expected = """
-    Order PO1 of 2027-01-04 from SHOP: canceled
-
-    Order PO2 of 2027-01-05 from SHOP: canceled
-
-    Amendments to orders
-    PO1 from SHOP: PO1 of 2027-01-05 09:00:00 canceled it
-    PO2 from SHOP: PO2 of 2027-01-05 09:00:00 canceled it, with no original
-
-    2 orders, 0 short, 2 canceled, 0 bottles owed
-
-    """
-  expect_report([order, cancellation_text("PO1"), cancellation_text("PO2")], expected)
 }
 
 test "two changes to a line that may have one time are refused, despite a later replacement"
@@ -419,16 +266,19 @@ test "a change whose RFF names another line than its LIN is refused" with scenar
 test "a colon in a plus's place is refused, and its segment is named" with scenarios {
   packed = "CPS+1'RFF+ON:PO2'PAC+2'CPS+2:1'PAC+5'LIN+1++COLA:EN'QTY+52:6'"
   (text, place, value) = each(
-    (truck + truck.replace("DN1+9", "DN1:1"), "more: segment 16 (BGM)", "1"),
-    (order.replace("PO1+9", "PO1:1"), "more: segment 3 (BGM)", "1"),
+    (short_truck + short_truck.replace("DN1+9", "DN1:1"), "more: segment 16 (BGM)", "1"),
+    (crated_order.replace("PO1+9", "PO1:1"), "more: segment 3 (BGM)", "1"),
     (notice_text("DN1", packed), "notice DN1: segment 10 (CPS)", "1"),
     (notice_text("DN1", "RFF:ON:PO2'LIN+1++COLA'QTY+12:60'"), "notice DN1: segment 7 (RFF)", "ON"),
-    (notice_text("DN2", "RFF:ACW:DN1'", "5") + truck, "more: segment 7 (RFF)", "ACW"),
-    (truck.replace("PIA+4", "PIA:4"), "notice DN1: segment 10 (PIA)", "4"),
+    (notice_text("DN2", "RFF:ACW:DN1'", "5") + short_truck, "more: segment 7 (RFF)", "ACW"),
+    (short_truck.replace("PIA+4", "PIA:4"), "notice DN1: segment 10 (PIA)", "4"),
   )
   expect_refusal(text, "{place}: \"{value}\" is out of place, after a value that has no parts")
 }
 
 test "joined files are refused if the last is cut just after its UNA" with scenarios {
-  expect_refusal("{truck}\nUNA:+.? '\n", "more: segment 14: the file ends after a UNA, with no UNB")
+  expect_refusal(
+    "{short_truck}\nUNA:+.? '\n",
+    "more: segment 14: the file ends after a UNA, with no UNB",
+  )
 }

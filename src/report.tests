@@ -1,7 +1,10 @@
-// Whole reports of runs with amendments and case codes, as the owner gave them.
+// Whole reports: their layout, and then runs with corrections, amendments and case codes.
+import server/scenarios
+import ./main { expect_report }
 import ./problem { Problem }
 import ./samples {
-  cancellation_text, change_text, notice_text, order_text, replacement_text, report_for,
+  cancellation_text, change_text, crated_order, notice_text, order_text, replacement_text,
+  report_for, short_truck,
 }
 
 const owners_table = """
@@ -25,6 +28,185 @@ const owners_table_with_cases = """
 // The owner's cases have their own products, and call the buyer B1 and the supplier S1.
 fn owners_report(files: [Text], table_text: Str = owners_table) -> Text {
   report_for(files.map(file => file.replace("SHOP", "B1").replace("DEPOT", "S1")), table_text)
+}
+
+// Layout
+
+test "the report shows shortages and substitutions" with scenarios {
+  expected = """
+    Order PO1 of 2027-01-04 from SHOP: 1 bottle owed
+    Line  Code   Product    Ordered  Shipped  Substituted  Owed  Notices
+       1  COLA   Cola            60       47           12     1  DN1
+       2  CRATE  Crate    10 crates        -            -     -
+    Line 1: DN1 substituted 12 bottles of Gin (GIN)
+
+    1 order, 1 short, 1 bottle owed
+
+    """
+  expect_report([crated_order, short_truck], expected)
+}
+
+test "the report lists what wasn't credited, and the notices that don't count" with scenarios {
+  expected = """
+    Order PO1 of 2027-01-04 from SHOP: 60 bottles owed
+    Line  Code   Product    Ordered  Shipped  Substituted  Owed  Notices
+       1  COLA   Cola            60        0            0    60
+       2  CRATE  Crate    10 crates        -            -     -
+
+    Shipped but not credited
+    Buyer  Notice  Line  Code  Product  Count  Reason
+    SHOP   DN3        1  GIN   Gin          5  not ordered
+    SHOP   DN3        2  GIN   Gin          6  order PO7 wasn't found
+    SHOP   DN3        3  GIN   Gin          7  order PO1 has no drink on line 2
+
+    Notices that don't count
+    DN1 of 2027-01-05 08:00:00 was canceled by DN2 of 2027-01-05 09:15:00
+
+    1 order, 1 short, 60 bottles owed
+
+    """
+  strays = "LIN+1++GIN'QTY+12:5'LIN+2++GIN'QTY+12:6'RFF+ON:PO7'LIN+3++GIN'QTY+12:7'RFF+ON:PO1:2'"
+  more = notice_text("DN2", "RFF+ACW:DN1'", "1", "202701050915") + notice_text("DN3", strays)
+  expect_report([short_truck, more, crated_order, short_truck], expected)
+}
+
+test "a total may be larger than an Int" {
+  var lines = ""
+  for number in 1..=10_000 { lines.add("LIN+{number}++GIN'QTY+21:999999999999999'") }
+  expect report_for([order_text("PO1", lines)])
+    .ends_with("1 order, 1 short, 9999999999999990000 bottles owed\n")
+}
+
+// Corrections and copies
+
+test "corrections with no original are listed, and the figures are kept" with scenarios {
+  expected = """
+    Order PO1 of 2027-01-04 from SHOP: 10 bottles owed
+    Line  Code  Product  Ordered  Shipped  Substituted  Owed  Notices
+       1  COLA  Cola         100       90            0    10  DN1 DN4 DN2 DN5
+
+    Notices that don't count
+    DN3 of 2027-01-05 07:00:00 was replaced by DN4 of 2027-01-05 09:00:00
+    DN5 of 2027-01-05 12:00:00 was replaced by DN5 of 2027-01-05 13:00:00
+
+    Corrections with no original
+    DN2 of 2027-01-05 10:00:00 from DEPOT replaces DN7
+    DN1 of 2027-01-05 11:00:00 from OTHER cancels DN1
+    DN9 of 2027-01-05 11:00:00 from DEPOT cancels DN9
+    DN5 of 2027-01-05 13:00:00 from DEPOT replaces DN5
+
+    1 order, 1 short, 10 bottles owed
+
+    """
+  cola = "RFF+ON:PO1'LIN+1++COLA'QTY+12"
+  mistyped = notice_text("DN2", "RFF+ACW:DN7'{cola}:20'", "5", "202701051000")
+  files = [
+    order_text("PO1", "LIN+1++COLA'QTY+21:100'"),
+    notice_text("DN9", "{cola}:60'", "1", "202701051100"),
+    notice_text("DN1", "{cola}:60'", "1", "202701051100").replace("SU+DEPOT", "SU+OTHER"),
+    notice_text("DN1", "{cola}:60'"),
+    mistyped,
+    mistyped,
+    notice_text("DN3", "{cola}:30'", "9", "202701050700"),
+    notice_text("DN4", "RFF+ACW:DN3'{cola}:6'", "5", "202701050900"),
+    notice_text("DN5", "{cola}:4'", "5", "202701051300"),
+    notice_text("DN5", "{cola}:9'", "5", "202701051200"),
+  ]
+  expect_report(files, expected)
+}
+
+test "a later day's replacement settles a tie and a deleted line, in joined files" with scenarios {
+  expected = """
+    Order PO?1 of 2027-01-04 from SHOP: 25 bottles owed
+    Line  Code  Product  Ordered  Shipped  Substituted  Owed  Notices
+       1  COLA  Cola         100       75            0    25  DN1 DN2
+
+    Notices that don't count
+    DN2 of 2027-01-05 00:00:00 was replaced by DN2 of 2027-01-06 00:00:00
+    DN2 of 2027-01-05 08:30:00 was replaced by DN2 of 2027-01-06 00:00:00
+    DN2 of 2027-01-05 09:00:00 was replaced by DN2 of 2027-01-06 00:00:00
+
+    1 order, 1 short, 25 bottles owed
+
+    """
+  cola = "RFF+ON:PO??1'LIN+1++COLA'QTY+12"
+  files = [
+    "UNA:+,! '" + order_text("PO?1", "LIN+1++COLA'QTY+21:100,000'"),
+    notice_text("DN1", "{cola}:60.000'RFF+ON:PO??1:1'RFF+LI:1'"),
+    notice_text("DN2", "RFF+ON:PO??1'LIN+1+2+COLA'QTY+12:30'", "5", "202701050900"),
+    notice_text("DN2", "{cola}:60'", "1", "20270105"),
+    notice_text("DN2", "{cola}:36'", "9", "202701050830"),
+    "UNA:+.? '" + notice_text("DN2", "{cola}:2,5:CS'", "5", "20270106"),
+  ]
+  expect_report(files, expected)
+}
+
+test "copies may give crates as cases or as pieces" {
+  lines = "LIN+1++COLA:EN'QTY+21:60'LIN+2++ENG:EN'QTY+21:5"
+  goods = "RFF+ON:PO1'LIN+1++COLA:EN'QTY+12:30'LIN+2++ENG:EN'QTY+12:5"
+  files = [
+    order_text("PO1", "{lines}:CS'", "202701040800"),
+    order_text("PO1", "{lines}:PCE'", "202701040800"),
+    notice_text("DN1", "{goods}'", "9", "202701051000"),
+    notice_text("DN1", "{goods}:CS'", "9", "202701051000"),
+  ]
+  expect owners_report(files, owners_table_with_cases) == """
+    Order PO1 of 2027-01-04 from B1: 30 bottles owed
+    Line  Code  Product     Ordered  Shipped  Substituted  Owed  Notices
+       1  COLA  Cola 2 L         60       30            0    30  DN1
+       2  ENG   Engradado  5 crates        -            -     -
+
+    Shipped but not credited
+    Buyer  Notice  Line  Code  Product    Count  Reason
+    B1     DN1        2  ENG   Engradado      5  returnable crates
+
+    1 order, 1 short, 30 bottles owed
+
+    """
+}
+
+// Amendments
+
+test "each amendment is listed once, by buyer, order and time" with scenarios {
+  expected = """
+    Order PO1 of 2027-01-04 from SHOP: complete
+    Line  Code  Product  Ordered  Shipped  Substituted  Owed  Notices
+
+    Order PO2 of 2027-01-06 from BAR: complete
+    Line  Code  Product  Ordered  Shipped  Substituted  Owed  Notices
+
+    Amendments to orders
+    PO2 from BAR: PO2 of 2027-01-06 00:00:00 replaced it, with no original
+    PO2 from BAR: PO2 of 2027-01-07 00:00:00 replaced it
+    PO1 from SHOP: PO1 of 2027-01-05 09:00:00 replaced it
+
+    2 orders, 0 short, 0 bottles owed
+
+    """
+  files = [
+    crated_order,
+    replacement_text("PO1", ""),
+    replacement_text("PO2", "", "20270107").replace("SHOP", "BAR"),
+    replacement_text("PO2", "", "20270106").replace("SHOP", "BAR"),
+    replacement_text("PO1", ""),
+  ]
+  expect_report(files, expected)
+}
+
+test "a canceled order has no table, and is counted in the totals" with scenarios {
+  expected = """
+    Order PO1 of 2027-01-04 from SHOP: canceled
+
+    Order PO2 of 2027-01-05 from SHOP: canceled
+
+    Amendments to orders
+    PO1 from SHOP: PO1 of 2027-01-05 09:00:00 canceled it
+    PO2 from SHOP: PO2 of 2027-01-05 09:00:00 canceled it, with no original
+
+    2 orders, 0 short, 2 canceled, 0 bottles owed
+
+    """
+  expect_report([crated_order, cancellation_text("PO1"), cancellation_text("PO2")], expected)
 }
 
 test "a change that's sent twice cuts, deletes and adds lines" {
@@ -246,6 +428,81 @@ test "two changes with no time act on different lines" {
     """
 }
 
+test "a change that deletes another product than its line's is skipped" {
+  files = [
+    order_text(
+      "PO1",
+      "LIN+1++COLA:EN'QTY+21:60'LIN+2++AGUA:EN'QTY+21:60'LIN+3++GUA:EN'QTY+21:12'"
+        + "LIN+4++PIL:EN'QTY+21:24'",
+      "202701040800",
+    ),
+    change_text("CH1", "LIN+4+2'LIN+1+2+AGUA:EN'", "202701040900"),
+    change_text("CH2", "LIN+3+2+GUA6:EN'RFF+ON:PO1:3'", "202701041000"),
+    notice_text("DN1", "RFF+ON:PO1'LIN+1++AGUA:EN'QTY+12:60'", "9", "202701051000"),
+  ]
+  expect owners_report(files, owners_table_with_cases) == """
+    Order PO1 of 2027-01-04 from B1: 84 bottles owed
+    Line  Code  Product        Ordered  Shipped  Substituted  Owed  Notices
+       1  COLA  Cola 2 L            60        0            0    60
+       2  AGUA  Água 500 ml         60       60            0     0  DN1
+       4  PIL   Pilsen 600 ml       24        0            0    24
+
+    Amendments to orders
+    PO1 from B1: CH1 of 2027-01-04 09:00:00 wasn't applied: line 1 has another product
+    PO1 from B1: CH2 of 2027-01-04 10:00:00 changed it
+
+    1 order, 1 short, 84 bottles owed
+
+    """
+}
+
+test "goods don't stand in for a product that their line only got after they left" {
+  files = [
+    order_text(
+      "PO1",
+      "LIN+1++COLA:EN'QTY+21:60'LIN+3++PIL:EN'QTY+21:24'LIN+4++PIL:EN'QTY+21:12'"
+        + "LIN+5++PIL:EN'QTY+21:48'",
+      "202701040800",
+    ),
+    notice_text(
+      "DN1",
+      "LIN+1++COLA:EN'QTY+12:60'RFF+ON:PO1:1'LIN+2++GUA:EN'QTY+12:24'RFF+ON:PO1:3'"
+        + "LIN+3++GUA:EN'PIA+4+AGUA:EN'QTY+12:12'RFF+ON:PO1:4'LIN+4++GUA:EN'QTY+12:24'RFF+ON:PO1:5'",
+      "9",
+      "202701051000",
+    ),
+    replacement_text(
+      "PO1",
+      "LIN+1++AGUA:EN'QTY+21:60'LIN+2++COLA:EN'QTY+21:60'LIN+3++GUA:EN'QTY+21:24'"
+        + "LIN+4++AGUA:EN'QTY+21:12'LIN+5++PIL:EN'QTY+21:24'",
+      "202701060900",
+    ),
+  ]
+  expect owners_report(files, owners_table_with_cases) == """
+    Order PO1 of 2027-01-04 from B1: 120 bottles owed
+    Line  Code  Product        Ordered  Shipped  Substituted  Owed  Notices
+       1  AGUA  Água 500 ml         60        0            0    60
+       2  COLA  Cola 2 L            60        0            0    60
+       3  GUA   Guaraná 2 L         24       24            0     0  DN1
+       4  AGUA  Água 500 ml         12        0           12     0  DN1
+       5  PIL   Pilsen 600 ml       24        0           24     0  DN1
+    Line 4: DN1 substituted 12 bottles of Guaraná 2 L (GUA)
+    Line 5: DN1 substituted 24 bottles of Guaraná 2 L (GUA)
+
+    Amendments to orders
+    PO1 from B1: PO1 of 2027-01-06 09:00:00 replaced it
+
+    Shipped but not credited
+    Buyer  Notice  Line  Code  Product   Count  Reason
+    B1     DN1        1  COLA  Cola 2 L     60  line 1 of order PO1 was amended later
+
+    1 order, 1 short, 120 bottles owed
+
+    """
+}
+
+// Case codes
+
 test "goods under either code fill lines under either" {
   files = [
     order_text("PO1", "LIN+1++COLA6:EN'QTY+21:10'LIN+2++AGUA:EN'QTY+21:48'", "202701040800"),
@@ -395,101 +652,4 @@ test "cases under a case code need a size" {
   expect owners_report(files, owners_table_with_cases.replace("6,5,GUA6", ",,GUA6")) fails Problem {
     message: "notice DN1, line 1: the product table gives no case size for GUA",
   }
-}
-
-test "a change that deletes another product than its line's is skipped" {
-  files = [
-    order_text(
-      "PO1",
-      "LIN+1++COLA:EN'QTY+21:60'LIN+2++AGUA:EN'QTY+21:60'LIN+3++GUA:EN'QTY+21:12'"
-        + "LIN+4++PIL:EN'QTY+21:24'",
-      "202701040800",
-    ),
-    change_text("CH1", "LIN+4+2'LIN+1+2+AGUA:EN'", "202701040900"),
-    change_text("CH2", "LIN+3+2+GUA6:EN'RFF+ON:PO1:3'", "202701041000"),
-    notice_text("DN1", "RFF+ON:PO1'LIN+1++AGUA:EN'QTY+12:60'", "9", "202701051000"),
-  ]
-  expect owners_report(files, owners_table_with_cases) == """
-    Order PO1 of 2027-01-04 from B1: 84 bottles owed
-    Line  Code  Product        Ordered  Shipped  Substituted  Owed  Notices
-       1  COLA  Cola 2 L            60        0            0    60
-       2  AGUA  Água 500 ml         60       60            0     0  DN1
-       4  PIL   Pilsen 600 ml       24        0            0    24
-
-    Amendments to orders
-    PO1 from B1: CH1 of 2027-01-04 09:00:00 wasn't applied: line 1 has another product
-    PO1 from B1: CH2 of 2027-01-04 10:00:00 changed it
-
-    1 order, 1 short, 84 bottles owed
-
-    """
-}
-
-test "goods don't stand in for a product that their line only got after they left" {
-  files = [
-    order_text(
-      "PO1",
-      "LIN+1++COLA:EN'QTY+21:60'LIN+3++PIL:EN'QTY+21:24'LIN+4++PIL:EN'QTY+21:12'"
-        + "LIN+5++PIL:EN'QTY+21:48'",
-      "202701040800",
-    ),
-    notice_text(
-      "DN1",
-      "LIN+1++COLA:EN'QTY+12:60'RFF+ON:PO1:1'LIN+2++GUA:EN'QTY+12:24'RFF+ON:PO1:3'"
-        + "LIN+3++GUA:EN'PIA+4+AGUA:EN'QTY+12:12'RFF+ON:PO1:4'LIN+4++GUA:EN'QTY+12:24'RFF+ON:PO1:5'",
-      "9",
-      "202701051000",
-    ),
-    replacement_text(
-      "PO1",
-      "LIN+1++AGUA:EN'QTY+21:60'LIN+2++COLA:EN'QTY+21:60'LIN+3++GUA:EN'QTY+21:24'"
-        + "LIN+4++AGUA:EN'QTY+21:12'LIN+5++PIL:EN'QTY+21:24'",
-      "202701060900",
-    ),
-  ]
-  expect owners_report(files, owners_table_with_cases) == """
-    Order PO1 of 2027-01-04 from B1: 120 bottles owed
-    Line  Code  Product        Ordered  Shipped  Substituted  Owed  Notices
-       1  AGUA  Água 500 ml         60        0            0    60
-       2  COLA  Cola 2 L            60        0            0    60
-       3  GUA   Guaraná 2 L         24       24            0     0  DN1
-       4  AGUA  Água 500 ml         12        0           12     0  DN1
-       5  PIL   Pilsen 600 ml       24        0           24     0  DN1
-    Line 4: DN1 substituted 12 bottles of Guaraná 2 L (GUA)
-    Line 5: DN1 substituted 24 bottles of Guaraná 2 L (GUA)
-
-    Amendments to orders
-    PO1 from B1: PO1 of 2027-01-06 09:00:00 replaced it
-
-    Shipped but not credited
-    Buyer  Notice  Line  Code  Product   Count  Reason
-    B1     DN1        1  COLA  Cola 2 L     60  line 1 of order PO1 was amended later
-
-    1 order, 1 short, 120 bottles owed
-
-    """
-}
-
-test "copies may give crates as cases or as pieces" {
-  lines = "LIN+1++COLA:EN'QTY+21:60'LIN+2++ENG:EN'QTY+21:5"
-  goods = "RFF+ON:PO1'LIN+1++COLA:EN'QTY+12:30'LIN+2++ENG:EN'QTY+12:5"
-  files = [
-    order_text("PO1", "{lines}:CS'", "202701040800"),
-    order_text("PO1", "{lines}:PCE'", "202701040800"),
-    notice_text("DN1", "{goods}'", "9", "202701051000"),
-    notice_text("DN1", "{goods}:CS'", "9", "202701051000"),
-  ]
-  expect owners_report(files, owners_table_with_cases) == """
-    Order PO1 of 2027-01-04 from B1: 30 bottles owed
-    Line  Code  Product     Ordered  Shipped  Substituted  Owed  Notices
-       1  COLA  Cola 2 L         60       30            0    30  DN1
-       2  ENG   Engradado  5 crates        -            -     -
-
-    Shipped but not credited
-    Buyer  Notice  Line  Code  Product    Count  Reason
-    B1     DN1        2  ENG   Engradado      5  returnable crates
-
-    1 order, 1 short, 30 bottles owed
-
-    """
 }

@@ -62,6 +62,12 @@ pub fn notice_text(
 // Line 1 is for 480 bottles of cola, and line 2 for 24 of gin.
 pub const pallet_order = order_text("PO1", "LIN+2++GIN'QTY+21:2:CS'LIN+1++COLA'QTY+21:1:PF'")
 
+// The truck brings all but one of the order's 60 bottles, 12 of them as a substitute.
+pub const crated_order = order_text("PO1", "LIN+1++COLA:EN'QTY+21:10:CS'LIN+2++CRATE'QTY+21:10'")
+
+pub const short_truck =
+  notice_text("DN1", "LIN+1++COLA'QTY+12:47'LIN+2++GIN'PIA+4+COLA'QTY+12:1:CS'")
+
 pub fn only_message(text: Str) -> Message {
   var messages = List<Message>()
   each_message(text, message => messages.push(message))
