@@ -1,4 +1,13 @@
+import server/scenarios
+import ./main { expect_refusal }
 import ./samples { cancellation_text, change_text, order_text, reading_refusal, replacement_text }
+
+test "a replacement with a new number is refused" with scenarios {
+  expect_refusal(
+    replacement_text("PO2", "RFF+ON:PO1'LIN+1++COLA:EN'QTY+21:60'"),
+    "more: segment 7 (RFF): order PO2 can't replace or cancel order PO1",
+  )
+}
 
 test "an ORDERS that amends can't name another order in its header" {
   rff = "RFF+{each("ON", "ACW")}"
@@ -79,4 +88,11 @@ test "a LIN only acts if each reference under it agrees with it" {
   answer =
     reading_refusal(change_text("CH1", "LIN+1+{action}+COLA'{first.0}QTY+21:5'{second.0}LIN+2+2'"))
   expect (answer == "accepted") == (action == 4 or (first.1 and second.1))
+}
+
+test "a change whose RFF names another line than its LIN is refused" with scenarios {
+  expect_refusal(
+    change_text("CH1", "LIN+1+3+GIN:EN'QTY+21:12'RFF+ON:PO1:2'"),
+    "more: segment 8 (LIN): it's for line 1 of order PO1, but an RFF under it names another",
+  )
 }

@@ -1,7 +1,7 @@
 // A message that's sent again counts once. These tests say which messages are copies.
 import ./samples {
-  change_text, notice_text, order_text, owed, pallet_order, product_table, refusal,
-  replacement_text, report_for, statement_for, table_with_cases,
+  change_text, crated_order, notice_text, order_text, outcome, owed, pallet_order, product_table,
+  refusal, replacement_text, report_for, short_truck, statement_for, table_with_cases,
 }
 
 test "a file that's given twice counts once" {
@@ -18,6 +18,18 @@ test "a cancellation may be sent twice, even if its lines can't be read" {
 test "a mistake in a notice that's sent twice is named, and isn't called a conflict" {
   wrong = notice_text("DN1", "LIN+1++COLA'QTY+12:160:LTR'", each("9", "5"))
   expect refusal([pallet_order, wrong + wrong]) == `notice DN1: segment 8 (QTY): unknown unit "LTR"`
+}
+
+test "sending a notice again changes nothing, whatever is wrong with it" (changes: List<(u8, u8)>) {
+  var segments: List<Text> = [
+    "RFF+ON:PO1'", "CPS+1'", "PAC+2'", "LIN+1++COLA'", "QTY+52:3:CS'", "RFF+LI:1'",
+  ]
+  for (from, to) in changes.first_items(2) { segments[to % 6] = segments[from % 6] }
+
+  notice = notice_text("DN1", segments.join(""), each("9", "5", "1"))
+  others = each("", short_truck, notice_text("DN1", "", "5", "202701060800"))
+  expect outcome([crated_order, notice + others + notice])
+    == outcome([crated_order, notice + others])
 }
 
 test "an order or an original is the same with no time as at midnight" {

@@ -1,8 +1,12 @@
 // Which notices count: first by their headings alone, and then in whole runs.
 import random
+import server/scenarios
 import ./fields { Heading, Party }
 import ./notices { Function }
-import ./samples { notice_text, owed, pallet_order, refusal, statement_for }
+import ./main { expect_refusal }
+import ./samples {
+  notice_text, order_text, owed, pallet_order, refusal, short_truck, statement_for,
+}
 
 fn version(
   number: Str,
@@ -141,6 +145,15 @@ test "goods can't stand in for an unknown product, on a notice that counts" {
   expect owed([pallet_order, wrong, notice_text("DN1", "LIN+1++COLA'QTY+12:80'", "5")]) == [400, 24]
 }
 
+test "a deleted line is refused, in an order or in a notice that counts" with scenarios {
+  (text, place) = each(
+    (notice_text("DN1", "LIN+1+2+COLA'QTY+12:60'"), "notice DN1"),
+    (order_text("PO2", "LIN+1+2+COLA'QTY+21:60'"), "more: order PO2"),
+    (order_text("PO2", "LIN+1+2'"), "more: order PO2"),
+  )
+  expect_refusal(text, "{place}: segment 7 (LIN): the line is marked as deleted")
+}
+
 test "a line with another action counts, and a deleted one can be mended or canceled" {
   changed = notice_text("DN1", "LIN+1+{each("1", "3", "24")}+COLA'QTY+12:80'", "5")
   wrong = notice_text("DN1", "CPS+1'LIN+1++GIN'QTY+12:1'LIN+2+2+COLA'QTY+12:400'")
@@ -149,19 +162,6 @@ test "a line with another action counts, and a deleted one can be mended or canc
   expect owed([pallet_order, wrong, changed]) == [400, 24]
   expect owed([pallet_order, wrong, notice_text("DN1", "LIN+2+2+COLA'QTY+12:400'", "1")])
     == [480, 24]
-}
-
-test "a notice of another type is refused even if it wouldn't count, but one with no type isn't" {
-  notice = notice_text("DN1", "LIN+1++COLA'QTY+12:400'", each("9", "5", "1"))
-  later = notice_text("DN1", "LIN+1++COLA'QTY+12:80'", "5", "202701060800")
-  for kind in ["35E", "345", "3510", "35E:351"] {
-    expect refusal([pallet_order, notice.replace("351", kind), later])
-      .ends_with("only 351 is a delivery")
-  }
-
-  for kind in ["", "::9", "351::9"] {
-    expect owed([pallet_order, notice.replace("351", kind), later]) == [400, 24]
-  }
 }
 
 const clocks: List<Text> = ["000000", "0900", "235959"]
@@ -186,6 +186,14 @@ test "a missing time never decides which correction wins" (seed: u32) {
   if is_accepted {
     expect owed([pallet_order] + sent) == owed([pallet_order] + timed)
   }
+}
+
+test "a cancellation with no time ties with a replacement of that day" with scenarios {
+  replacement = notice_text("DN1", "LIN+1++COLA'QTY+12:50'", "5", "202701050900")
+  expect_refusal(
+    short_truck + replacement + notice_text("DN1", "", "1", "20270105"),
+    "notice DN1: it has no time, and another correction has the same day, so neither is the later one",
+  )
 }
 
 test "a correction with no time ties all day, until one of a later day settles it" {

@@ -1,3 +1,7 @@
+import server/scenarios
+import ./main { expect_refusal }
+import ./samples { short_truck }
+
 const opening = "UNB+UNOC:3+SHOP:14+DEPOT+270104:0900+7'"
 const order = "UNH+1+ORDERS'BGM+220+PO1'UNT+3+1'"
 
@@ -51,6 +55,13 @@ test "a file that's cut anywhere is refused, alone or joined to others" {
   }
 }
 
+test "joined files are refused if the last is cut just after its UNA" with scenarios {
+  expect_refusal(
+    "{short_truck}\nUNA:+.? '\n",
+    "more: segment 14: the file ends after a UNA, with no UNB",
+  )
+}
+
 test "a UNA inside a message is refused, even if the UNT counts it" {
   expect refusal("{opening}UNH+1+ORDERS'UNA:+.? 'UNT+3+1'UNZ+1+7'")
     == "segment 3 (UNA): expected UNT first"
@@ -93,4 +104,11 @@ test "only the UNB's test flag marks a test, whatever the interchange holds and 
   } else {
     expect answer == "accepted"
   }
+}
+
+test "a test interchange is refused, and its file is named" with scenarios {
+  expect_refusal(
+    short_truck.replace("0900+1'", "0900+1++++++1'"),
+    "more: segment 1 (UNB): the interchange is marked as a test",
+  )
 }

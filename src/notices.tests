@@ -1,4 +1,6 @@
-import ./samples { notice_text, only_message, sample_catalog }
+import server/scenarios
+import ./main { expect_refusal }
+import ./samples { notice_text, only_message, owed, pallet_order, sample_catalog, short_truck }
 
 // The contents start at segment 7.
 fn notice(contents: Str, function: Str = "9") -> Notice {
@@ -94,6 +96,26 @@ test "a line can say what it stands in for" {
     == [none, "GIN"]
 }
 
+test "a return is refused" with scenarios {
+  expect_refusal(
+    short_truck.replace("BGM+351", "BGM+35E::9"),
+    `more: notice DN1: segment 3 (BGM): its type is "35E", and only 351 is a delivery`,
+  )
+}
+
+test "a notice of another type is refused even if it wouldn't count, but one with no type isn't" {
+  notice = notice_text("DN1", "LIN+1++COLA'QTY+12:400'", each("9", "5", "1"))
+  later = notice_text("DN1", "LIN+1++COLA'QTY+12:80'", "5", "202701060800")
+  for kind in ["35E", "345", "3510", "35E:351"] {
+    expect samples.refusal([pallet_order, notice.replace("351", kind), later])
+      .ends_with("only 351 is a delivery")
+  }
+
+  for kind in ["", "::9", "351::9"] {
+    expect owed([pallet_order, notice.replace("351", kind), later]) == [400, 24]
+  }
+}
+
 test "only a replacement or a cancellation replaces another notice" {
   expect notice("RFF+{each("ACW", "AAK")}:DN1'", each("5", "1")).replaces == "DN1"
   expect notice("RFF+ACW:DN2'", "5").replaces is none
@@ -105,6 +127,13 @@ test "only a replacement or a cancellation replaces another notice" {
 test "RFF+ACW comes before RFF+AAK, and only the header says what's replaced" {
   expect notice("RFF+AAK:DN0'RFF+ACW:DN1'", "5").replaces == "DN1"
   expect notice("{each("CPS+1'", goods)}RFF+ACW:DN1'NAD+BY+BAR'", "5").replaces is none
+}
+
+test "an original that names another notice in an RFF+ACW is refused" with scenarios {
+  expect_refusal(
+    notice_text("DN2", "RFF+ACW:DN1'LIN+1++COLA'QTY+12:60'") + short_truck,
+    "more: notice DN2: segment 7 (RFF): an original can't replace notice DN1",
+  )
 }
 
 test "an original is only refused for an RFF+ACW in its header that may name another notice" {

@@ -1,9 +1,20 @@
 // How an amount's decimals are read, in each kind of message.
+import server/scenarios
+import ./main { expect_refusal }
 import ./samples { notice_text, order_text, owed, pallet_order, refusal }
 
 test "an amount per pack may be padded with zeros" {
   padded = notice_text("DN1", "CPS+1'PAC+4'LIN+1++COLA'QTY+52:2.50000000000000:CS'")
   expect owed([pallet_order, padded]) == [420, 24]
+}
+
+test "1.000 is refused if the UNA's decimal mark is a comma" with scenarios {
+  why = `segment 8 (QTY): "1.000" could mean thousands, as its mark isn't the UNA's decimal mark`
+  (text, place) = each(
+    (notice_text("DN1", "LIN+1++COLA'QTY+12:1.000'"), "notice DN1"),
+    (order_text("PO2", "LIN+1++COLA'QTY+21:1.000'"), "more: order PO2"),
+  )
+  expect_refusal("UNA:+,? '{text}", "{place}: {why}")
 }
 
 test "an amount keeps its value, unless its UNA lets its mark be a thousands separator" {

@@ -1,3 +1,5 @@
+import server/scenarios { read_file, run_command, write_file }
+import ./main { with_tool }
 import ./samples {
   cancellation_text, change_text, notice_text, only_message, order_text, pallet_order,
   product_table, replacement_text, statement_for, table_with_cases,
@@ -121,6 +123,16 @@ test "an amendment dates all of its own buyer's responses, whether or not it's a
   )
   expect first_date([pallet_order, amendment]) == "2027-01-08T10:15:00.000Z"
   expect first_date([pallet_order, amendment.replace("SHOP", "BAR")]) == "2027-01-04T00:00:00.000Z"
+}
+
+test "a mistyped year on another buyer's notice doesn't change a response" with scenarios {
+  with_tool(() => {
+    expect run_command("-o alone -p p.csv order truck").exit_code == 0
+    write_file("more", notice_text("DN2", "", at: "207201050800").replace("BY+SHOP", "BY+BAR"))
+    expect run_command("-o out -p p.csv order truck more").exit_code == 0
+    expect read_file("out/SHOP_PO1.edi") is some(text) and text.contains("DTM+137:202701050800:")
+    expect read_file("out/SHOP_PO1.edi") == read_file("alone/SHOP_PO1.edi")
+  })
 }
 
 test "a response is dated to the minute, and its reference follows its date" {

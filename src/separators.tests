@@ -1,6 +1,9 @@
 // A separator that's out of place is refused, wherever it could change the answer.
+import server/scenarios
+import ./main { expect_refusal }
 import ./samples {
-  enveloped, notice_text, outcome, pallet_order, refusal, report_for, statement_for,
+  crated_order, enveloped, notice_text, outcome, pallet_order, refusal, report_for, short_truck,
+  statement_for,
 }
 import ./statuses { OrderStatus }
 
@@ -66,6 +69,19 @@ test "a second part is refused just where a value with no parts is read, by any 
       expect answer == expected
     }
   }
+}
+
+test "a colon in a plus's place is refused, and its segment is named" with scenarios {
+  packed = "CPS+1'RFF+ON:PO2'PAC+2'CPS+2:1'PAC+5'LIN+1++COLA:EN'QTY+52:6'"
+  (text, place, value) = each(
+    (short_truck + short_truck.replace("DN1+9", "DN1:1"), "more: segment 16 (BGM)", "1"),
+    (crated_order.replace("PO1+9", "PO1:1"), "more: segment 3 (BGM)", "1"),
+    (notice_text("DN1", packed), "notice DN1: segment 10 (CPS)", "1"),
+    (notice_text("DN1", "RFF:ON:PO2'LIN+1++COLA'QTY+12:60'"), "notice DN1: segment 7 (RFF)", "ON"),
+    (notice_text("DN2", "RFF:ACW:DN1'", "5") + short_truck, "more: segment 7 (RFF)", "ACW"),
+    (short_truck.replace("PIA+4", "PIA:4"), "notice DN1: segment 10 (PIA)", "4"),
+  )
+  expect_refusal(text, "{place}: \"{value}\" is out of place, after a value that has no parts")
 }
 
 test "a colon in a plus's place never changes the answer, unless it spells another BGM" {

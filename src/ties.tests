@@ -1,4 +1,6 @@
 import random { Rng }
+import server/scenarios
+import ./main { expect_refusal }
 import ./samples {
   cancellation_text, change_text, order_text, outcome, replacement_text, statement_for,
 }
@@ -24,6 +26,17 @@ test "a date alone ties with all of its day, whatever is between, and even with 
     cancellation_text("PO1", at),
   )
   expect is_tie([rival, between, untimed]) == ties
+}
+
+test "two changes to a line that may have one time are refused, despite a later replacement"
+    with scenarios {
+  expect_refusal(
+    change_text("CH1", "LIN+1+3+COLA:EN'QTY+21:80'")
+      + change_text("CH2", "LIN+1+3+COLA:EN'QTY+21:60'", "20270105")
+      + replacement_text("PO1", "LIN+1++COLA:EN'QTY+21:40'", "202701060900"),
+    "order PO1 from SHOP: CH2 of 2027-01-05 00:00:00 and CH1 of 2027-01-05 09:00:00"
+      + " may have the same time, so neither is the later one",
+  )
 }
 
 test "a change of no lines ties with a cancellation, and the refusal names both" {
