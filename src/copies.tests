@@ -38,6 +38,11 @@ test "an order or an original is the same with no time as at midnight" {
     == [400, 24]
 }
 
+test "a deletion with a code isn't a copy of one without" {
+  (bare, coded) = (change_text("CH1", "LIN+1+2'"), change_text("CH1", "LIN+1+2+COLA:EN'"))
+  expect refusal([pallet_order, bare, coded]).ends_with("neither is the later one")
+}
+
 // Returns each kind of message that has a quantity, in turn.
 fn each_message_for(code: Str, amount: Str) -> Text {
   each(

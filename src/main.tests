@@ -14,10 +14,9 @@ fn refused(exit_code: u8, message: Str) -> CommandResult {
 }
 
 // Runs the command on these files alone: apart, joined, and joined in reverse.
-pub fn expect_report(files: [Text], expected: Str, table_text: Str = product_table) {
+pub fn expect_report(files: [Text], expected: Str) {
   given: List<Text> = each(copy files, [files.join("")], [files.reversed().join("")])
   with_tool(() => {
-    write_file("p.csv", table_text)
     var command = "-o out -p p.csv"
     for at, file in given {
       write_file("file{at}", file)
@@ -37,6 +36,13 @@ pub fn expect_refusal(more: Str, message: Str) {
   })
 }
 
+test "the help names each kind of message" with scenarios {
+  with_tool(() => {
+    help = run_command("--help").stdout
+    expect ["ORDERS", "ORDCHG", "DESADV"].all(kind => help.contains(kind))
+  })
+}
+
 test "wrong input is named, and nothing is printed or written" with scenarios {
   with_tool(() => {
     write_file("cut", short_truck[..short_truck.size - 8])
@@ -48,7 +54,8 @@ test "wrong input is named, and nothing is printed or written" with scenarios {
     write_file("twice.csv", "{product_table}\nGIN,Gin,drink,6,50")
     expect run_command("-o out -p twice.csv order")
       == refused(1, "twice.csv: product GIN is listed twice")
-    expect run_command("-o out -p p.csv lost") == refused(2, `"lost": no such file or folder`)
+    expect run_command("-o out -p p.csv {each("lost", "order lost")}")
+      == refused(2, `"lost": no such file or folder`)
     expect run_command(each("-o out order", "-o out -p p.csv", "-p p.csv order")).exit_code == 2
     expect read_file("out/SHOP_PO1.edi") is none
   })

@@ -1,7 +1,7 @@
 // How an amount's decimals are read, in each kind of message.
 import server/scenarios
 import ./main { expect_refusal }
-import ./samples { notice_text, order_text, owed, pallet_order, refusal }
+import ./samples { change_text, notice_text, order_text, owed, pallet_order, refusal }
 
 test "an amount per pack may be padded with zeros" {
   padded = notice_text("DN1", "CPS+1'PAC+4'LIN+1++COLA'QTY+52:2.50000000000000:CS'")
@@ -15,6 +15,14 @@ test "1.000 is refused if the UNA's decimal mark is a comma" with scenarios {
     (order_text("PO2", "LIN+1++COLA'QTY+21:1.000'"), "more: order PO2"),
   )
   expect_refusal("UNA:+,? '{text}", "{place}: {why}")
+}
+
+test "a change is named if its amount could mean thousands" with scenarios {
+  expect_refusal(
+    "UNA:+,? '" + change_text("CH1", "LIN+1+3+COLA:EN'QTY+21:1.000'"),
+    `more: change CH1: segment 9 (QTY): "1.000" could mean thousands,`
+      + " as its mark isn't the UNA's decimal mark",
+  )
 }
 
 test "an amount keeps its value, unless its UNA lets its mark be a thousands separator" {

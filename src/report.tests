@@ -1,4 +1,5 @@
-// Whole reports: their layout, and then runs with corrections, amendments and case codes.
+// Whole reports: their layout, and then runs with references, corrections, amendments and case
+// codes.
 import server/scenarios
 import ./main { expect_report }
 import ./problem { Problem }
@@ -24,6 +25,9 @@ const owners_table_with_cases = """
   AGUA,Água 500 ml,drink,12,,AGUA12
   ENG,Engradado,crate,,10,
   """
+
+const cola_and_water =
+  order_text("PO1", "LIN+1++COLA:EN'QTY+21:60'LIN+2++AGUA:EN'QTY+21:48'", "202701040800")
 
 // The owner's cases have their own products, and call the buyer B1 and the supplier S1.
 fn owners_report(files: [Text], table_text: Str = owners_table) -> Text {
@@ -77,7 +81,92 @@ test "a total may be larger than an Int" {
     .ends_with("1 order, 1 short, 9999999999999990000 bottles owed\n")
 }
 
+// References
+
+test "goods that name an order go first, and only to their own buyer" {
+  files = [
+    order_text("PO1", "LIN+1++COLA:EN'QTY+21:30'", "202701040800"),
+    order_text("PO2", "LIN+1++COLA:EN'QTY+21:30'", "202701040900"),
+    order_text("PO3", "LIN+1++PIL:EN'QTY+21:24'", "202701060900"),
+    notice_text(
+      "DN1",
+      "LIN+1++COLA:EN'QTY+12:25'LIN+2++COLA:EN'QTY+12:20'RFF+ON:PO2'RFF+ON:PO1'"
+        + "LIN+3++PIL:EN'QTY+12:1:CS'LIN+4++COLA:EN'QTY+12:6'RFF+ON:PO9'",
+      at: "202701051000",
+    ),
+    notice_text("DN2", "LIN+1++COLA:EN'QTY+12:18'RFF+ON:PO2'", at: "202701051400"),
+    notice_text("DN3", "LIN+1++PIL:EN'QTY+12:5'RFF+ON:PO3'", at: "202701061000")
+      .replace("SHOP", "B2"),
+  ]
+  expect owners_report(files, owners_table_with_cases) == """
+    Order PO1 of 2027-01-04 from B1: complete
+    Line  Code  Product   Ordered  Shipped  Substituted  Owed  Notices
+       1  COLA  Cola 2 L       30       30            0     0  DN1
+
+    Order PO2 of 2027-01-04 from B1: complete
+    Line  Code  Product   Ordered  Shipped  Substituted  Owed  Notices
+       1  COLA  Cola 2 L       30       30            0     0  DN2 DN1
+
+    Order PO3 of 2027-01-06 from B1: 24 bottles owed
+    Line  Code  Product        Ordered  Shipped  Substituted  Owed  Notices
+       1  PIL   Pilsen 600 ml       24        0            0    24
+
+    Shipped but not credited
+    Buyer  Notice  Line  Code  Product        Count  Reason
+    B1     DN1        1  COLA  Cola 2 L           3  more than was ordered
+    B1     DN1        3  PIL   Pilsen 600 ml     24  not ordered
+    B1     DN1        4  COLA  Cola 2 L           6  order PO9 wasn't found
+    B2     DN3        1  PIL   Pilsen 600 ml      5  order PO3 wasn't found
+
+    3 orders, 1 short, 24 bottles owed
+
+    """
+}
+
+test "a group hands down its line and its packs, under other separators" {
+  contents = "RFF+ON:PO1'CPS+1'PAC+2'RFF+LI:1'CPS+2+1'PAC+3'"
+    + "LIN+1++COLA:EN'QTY+52:1:CS'LIN+2++GUA:EN'QTY+52:2'LIN+3++AGUA:EN'QTY+12:1:CS'RFF+LI:2'"
+    + "CPS+3'PAC+7:1'LIN+4++AGUA:EN'QTY+12:5'"
+  truck = notice_text("DN1", contents, at: "202701051000")
+  files = [
+    cola_and_water,
+    "UNA|*,! ~" + truck.replace(":", "|").replace("+", "*").replace("'", "~"),
+  ]
+  expect owners_report(files, owners_table_with_cases.replace(",", ";")) == """
+    Order PO1 of 2027-01-04 from B1: 43 bottles owed
+    Line  Code  Product      Ordered  Shipped  Substituted  Owed  Notices
+       1  COLA  Cola 2 L          60       36           12    12  DN1
+       2  AGUA  Água 500 ml       48       17            0    31  DN1
+    Line 1: DN1 substituted 12 bottles of Guaraná 2 L (GUA)
+
+    1 order, 1 short, 43 bottles owed
+
+    """
+}
+
 // Corrections and copies
+
+test "a cancellation takes both a replacement and the truck that it replaced" {
+  files = [
+    notice_text("DN2", "", "1", "20270106"),
+    cola_and_water,
+    notice_text("DN1", "LIN+1++COLA:EN'QTY+12:60'", at: "202701051000"),
+    notice_text("DN2", "RFF+AAK:DN1'LIN+1++COLA:EN'QTY+12:30'", "5", "202701051100"),
+  ]
+  expect owners_report(files, owners_table_with_cases) == """
+    Order PO1 of 2027-01-04 from B1: 108 bottles owed
+    Line  Code  Product      Ordered  Shipped  Substituted  Owed  Notices
+       1  COLA  Cola 2 L          60        0            0    60
+       2  AGUA  Água 500 ml       48        0            0    48
+
+    Notices that don't count
+    DN1 of 2027-01-05 10:00:00 was canceled by DN2 of 2027-01-06 00:00:00
+    DN2 of 2027-01-05 11:00:00 was canceled by DN2 of 2027-01-06 00:00:00
+
+    1 order, 1 short, 108 bottles owed
+
+    """
+}
 
 test "corrections with no original are listed, and the figures are kept" with scenarios {
   expected = """
@@ -497,6 +586,27 @@ test "goods don't stand in for a product that their line only got after they lef
     B1     DN1        1  COLA  Cola 2 L     60  line 1 of order PO1 was amended later
 
     1 order, 1 short, 120 bottles owed
+
+    """
+}
+
+test "goods do stand in for a product that their line got later on their own day" {
+  files = [
+    cola_and_water,
+    notice_text("DN1", "LIN+1++COLA:EN'QTY+12:60'RFF+ON:PO1:1'", at: "202701051000"),
+    replacement_text("PO1", "LIN+1++AGUA:EN'QTY+21:60'LIN+2++COLA:EN'QTY+21:60'", "202701052300"),
+  ]
+  expect owners_report(files, owners_table_with_cases) == """
+    Order PO1 of 2027-01-04 from B1: 60 bottles owed
+    Line  Code  Product      Ordered  Shipped  Substituted  Owed  Notices
+       1  AGUA  Água 500 ml       60        0           60     0  DN1
+       2  COLA  Cola 2 L          60        0            0    60
+    Line 1: DN1 substituted 60 bottles of Cola 2 L (COLA)
+
+    Amendments to orders
+    PO1 from B1: PO1 of 2027-01-05 23:00:00 replaced it
+
+    1 order, 1 short, 60 bottles owed
 
     """
 }

@@ -2,8 +2,8 @@
 import server/scenarios
 import ./main { expect_refusal }
 import ./samples {
-  crated_order, enveloped, notice_text, outcome, pallet_order, refusal, report_for, short_truck,
-  statement_for,
+  change_text, crated_order, enveloped, notice_text, order_text, outcome, pallet_order, refusal,
+  report_for, short_truck, statement_for,
 }
 import ./statuses { OrderStatus }
 
@@ -115,6 +115,13 @@ test "a unit or a reference that runs past its place is refused" {
     == `notice DN1: segment 9 (RFF): "2" is past its last value`
 }
 
+test "a line number after a plus stops the run" with scenarios {
+  expect_refusal(
+    notice_text("DN1", "LIN+1++COLA:EN'QTY+12:60'RFF+ON:PO1+1'"),
+    `notice DN1: segment 9 (RFF): "1" is past its last value`,
+  )
+}
+
 fn is_refused_or(expected: List<OrderStatus>, file: Text) -> Bool {
   (statement_for([file]).orders == expected) catch _ { true }
 }
@@ -139,4 +146,22 @@ test "a stray separator in a quantity or a reference never changes the answer" {
 
     start += segment.size + 1
   }
+}
+
+// Each has two mistakes, and the words for the one that's reported.
+const double_mistakes: List<(Text, Text)> = [
+  (order_text("PO1", "LIN+1:9+2'"), "marked as deleted"),
+  (order_text("PO1", "LIN+1++GIN'QTY+21:1.000+CS'"), "could mean thousands"),
+  (order_text("PO1", "LIN+1++GIN'QTY+21:1+CS'QTY+21:1'"), "is given twice"),
+  (change_text("CH1", "LIN+1:8+2:9'"), `"9" is out of place`),
+  (notice_text("DN1", "LIN+1++GIN'QTY+12:1'PIA+4:9+COLA'PIA+4+COLA'"), `"9" is out of place`),
+  (notice_text("DN1", "LIN+1++GIN'QTY+52:1.000'"), "could mean thousands"),
+  (notice_text("DN1", "LIN+1++GIN'QTY+52:1+CS'"), "needs a PAC"),
+  (notice_text("DN1", "RFF+ON'RFF+LI+1'"), "is past its last value"),
+  (notice_text("DN2", "RFF+ACW+DN1'RFF+ACW:DN1'", "5"), "is given twice"),
+]
+
+test "of two mistakes in one place, it's always the same one that's reported" {
+  (message, words) = each(double_mistakes)
+  expect refusal(["UNA:+,? '{message}"]).contains(words)
 }
