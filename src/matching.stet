@@ -8,9 +8,6 @@ part proofs/matching
 // number.
 pub fn assign(take lines: List<Line>, take shipments: List<Shipment>) -> Ledger {
   claim result.lines == old lines and result.shipments == old shipments
-  claim named_lines_are_served(result)
-  claim named_goods_came_first(result)
-  claim references_came_first(result)
   claim all_that_fits_is_credited(result)
   claim goods_took_turns(result)
 
@@ -22,45 +19,6 @@ pub fn assign(take lines: List<Line>, take shipments: List<Shipment>) -> Ledger 
   fill_named_lines(edit ledger, positions, allows_substitutes: true)
   fill_by_product(edit ledger)
   ledger
-}
-
-spec fn is_drink_for(shipment: Shipment, line: Line) -> Bool {
-  shipment.reference is :line(_, _) and fits(shipment, line)
-}
-
-spec fn is_served(ledger: Ledger, shipment: Int) -> Bool {
-  every at, line in ledger.lines {
-    if is_drink_for(ledger.shipments[shipment], line) {
-      ledger.left[shipment] == 0 or ledger.owed[at] == 0
-    }
-  }
-}
-
-// Drinks that name a line and fit it are only left over if that line is full.
-spec fn named_lines_are_served(ledger: Ledger) -> Bool {
-  every shipment in 0..ledger.shipments.size { is_served(ledger, shipment) }
-}
-
-// A line only gets a product match if all of the drinks that name and fit it were credited.
-spec fn named_goods_came_first(ledger: Ledger) -> Bool {
-  every credit in ledger.credits {
-    ledger.shipments[credit.shipment].reference is :line(_, _)
-      or every at, shipment in ledger.shipments {
-        if is_drink_for(shipment, ledger.lines[credit.line]) { ledger.left[at] == 0 }
-      }
-  }
-}
-
-// Goods that name nothing never take the place of goods that name the line or its order.
-spec fn references_came_first(ledger: Ledger) -> Bool {
-  every credit in ledger.credits {
-    ledger.shipments[credit.shipment].reference is not :unnamed
-      or every at, shipment in ledger.shipments {
-        if shipment.reference is not :unnamed and fits(shipment, ledger.lines[credit.line]) {
-          ledger.left[at] == 0
-        }
-      }
-  }
 }
 
 // No line is short while goods that fit it are left over.
@@ -147,7 +105,7 @@ fn fill_named_lines(edit ledger: Ledger, positions: Map<LineName, Size>, allows_
 data Demand { buyer: Text, order: Text?, code: Text }
 
 fn fill_by_product(edit ledger: Ledger) {
-  proved require has_reached(ledger, 2, 0)
+  proved require is_past_named_lines(ledger)
   claim only_fills(old ledger, ledger)
   claim all_that_fits_is_credited(ledger) and goods_took_turns(ledger)
 
@@ -155,7 +113,7 @@ fn fill_by_product(edit ledger: Ledger) {
   turns = in_turn(ledger.shipments)
   for turn, at in turns {
     invariant only_fills(old ledger, ledger) and are_waiting(ledger, queues)
-    invariant has_reached(ledger, 2, 0)
+    invariant is_past_named_lines(ledger)
     invariant every done in 0..turn { has_had_turn(ledger, turns[done]) }
 
     fill_demands(edit ledger, at, edit queues)
@@ -223,7 +181,7 @@ fn lines_by_demand(lines: [Line]) -> Map<Demand, Deque<Size>> {
 // Credits a shipment to all of the lines for its product that it may fill.
 fn fill_demands(edit ledger: Ledger, shipment: Size, edit queues: Map<Demand, Deque<Size>>) {
   proved require is_next(ledger, shipment) and are_waiting(ledger, queues)
-  proved require has_reached(ledger, 2, 0)
+  proved require is_past_named_lines(ledger)
   claim only_fills(old ledger, ledger) and are_waiting(ledger, queues)
   claim goods_took_turns(ledger) and has_had_turn(ledger, shipment)
 

@@ -21,6 +21,12 @@ spec fn has_reached(ledger: Ledger, round: Int, position: Int) -> Bool {
   }
 }
 
+// All goods that name a line have had their turn. `round_of` puts them in rounds 0 and 1.
+spec fn is_past_named_lines(ledger: Ledger) -> Bool {
+  first_round_by_product = 2
+  has_reached(ledger, round: first_round_by_product, position: 0)
+}
+
 // All goods that go before this shipment have had their turn.
 spec fn is_next(ledger: Ledger, shipment: Size) -> Bool {
   shipment < ledger.shipments.size
