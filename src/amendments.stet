@@ -1,8 +1,8 @@
 // Reads the messages that amend an order.
 import ./fields {
-  Heading, need_one, other_reference, read_heading, read_item, read_item_number, read_latest_time,
-  rff_components, sections_of, split_at,
+  need_one, other_reference, read_item, read_item_number, rff_components, sections_of, split_at,
 }
+import ./headings { Heading, read_heading }
 import ./interchange { Message, Route }
 import ./notices { read_reference }
 import ./orders { OrderKey, OrderLine, are_lines_in, is_line_in, read_order_line, read_order_lines }
@@ -49,13 +49,8 @@ pub fn read_reissue(message: Message, catalog: Catalog) -> Amendment {
   }
 
   bgm = message.beginning()
-  function = bgm.value(2)
-  if function is not "5" | "1" {
-    fail bgm.problem("an order's function must be 9 (original), 5 (replace) or 1 (cancel)")
-  }
-
   (header, sections) = split_at(message.body, "LIN")
-  heading = read_heading(bgm, header)
+  (heading, function, latest_time) = read_heading(:order, bgm, header)
   for qualifier in ["ON", "ACW"] {
     if other_reference(header, qualifier, heading.number) is some(rff) {
       fail rff.problem("order {heading.number} can't replace or cancel order {rff.value(0, 1)}")
@@ -65,8 +60,8 @@ pub fn read_reissue(message: Message, catalog: Catalog) -> Amendment {
   Amendment {
     heading,
     order: heading.number,
-    latest_time: read_latest_time(need_one(bgm, header, "DTM", "137")),
-    action: if function == "1" {
+    latest_time,
+    action: if function is :cancellation {
       :cancel(message.route)
     } else {
       :replace(message.route, read_order_lines(sections, heading, catalog))
@@ -82,19 +77,15 @@ pub fn read_change(message: Message, catalog: Catalog) -> Amendment {
   }
 
   bgm = message.beginning()
-  if bgm.value(2) is not "" | "4" | "9" {
-    fail bgm.problem("a change's function must be 4 (change) or 9 (original)")
-  }
-
   (header, sections) = split_at(message.body, "LIN")
-  heading = read_heading(bgm, header)
+  (heading, _, latest_time) = read_heading(:change, bgm, header)
   rff = need_one(bgm, header, "RFF", "ON")
   rff.check_size(rff_components)
   order = rff.required("an order number", 0, 1)
   Amendment {
     heading,
     order,
-    latest_time: read_latest_time(need_one(bgm, header, "DTM", "137")),
+    latest_time,
     action: :change(read_line_changes(sections, heading, order, catalog)),
   }
 }

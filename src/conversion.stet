@@ -1,6 +1,7 @@
 // Turns the lines of orders and notices into the ledger's, counted in bottles or crates.
 import time
-import ./fields { Heading, Item }
+import ./fields { Item }
+import ./headings { Heading }
 import ./ledger { Line, Shipment }
 import ./notices { Notice, NoticeLine }
 import ./orders { Order, OrderLine }

@@ -1,8 +1,7 @@
 // Which notices count: first by their headings alone, and then in whole runs.
 import random
 import server/scenarios
-import ./fields { Heading, Party }
-import ./notices { Function }
+import ./headings { Function, Heading, Party }
 import ./main { expect_refusal }
 import ./samples {
   notice_text, order_text, owed, pallet_order, refusal, short_truck, statement_for,

@@ -1,6 +1,6 @@
 // An order as it stands between two amendments, and what one amendment does to it.
 import ./amendments { Amendment, LineChange, are_distinct }
-import ./fields { Heading }
+import ./headings { Heading }
 import ./interchange { Route }
 import ./orders { Order, OrderLine }
 import ./products { Catalog }

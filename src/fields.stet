@@ -1,23 +1,7 @@
 // The segments that orders and dispatch notices have in common.
-import time
 import ./products { Catalog }
 import ./quantity { Quantity, unit_for_code }
 import ./segments { Segment }
-
-// The agency says who issued the id, as 9 does for GS1.
-pub data Party { id: Text, agency: Text }
-
-pub data Heading {
-  number: Text,
-  issued: Moment,  // the sender's own clock, as no zone is given
-  buyer: Party,
-  supplier: Party,
-}
-
-// Tells apart the messages that share a number.
-pub fn Heading.version(self) -> Text {
-  "{@number} of {time.date(@issued)} {time.time_of_day(@issued)}"
-}
 
 // What a LIN says. The code type is EN for an EAN, for instance.
 pub data Item { number: Int, code: Text, code_type: Text }
@@ -98,39 +82,6 @@ pub fn other_reference(header: [Segment], qualifier: Str, own_number: Str) -> re
   none
 }
 
-pub fn read_heading(bgm: Segment, header: [Segment]) -> Heading {
-  Heading {
-    number: bgm.required("a document number", 1),
-    issued: read_time(need_one(bgm, header, "DTM", "137")),
-    buyer: read_party(need_one(bgm, header, "NAD", "BY")),
-    supplier: read_party(need_one(bgm, header, "NAD", "SU")),
-  }
-}
-
-fn read_party(nad: Segment) -> Party {
-  Party { id: nad.required("an id", 1), agency: nad.text(1, 2) }
-}
-
-fn read_time(dtm: Segment) -> Moment {
-  parse_time(dtm.value(0, 1), dtm.value(0, 2))
-    else fail dtm.problem("expected a real date, in format 102, 203 or 204")
-}
-
-// A date alone may be any time of that day, up to its last second.
-pub fn read_latest_time(dtm: Segment) -> Moment {
-  read_time(dtm) + if dtm.value(0, 2) == "102" { 24h - 1s } else { 0s }
-}
-
-// The formats are CCYYMMDD, and that with HHMM or HHMMSS after it.
-fn parse_time(digits: Str, format: Str) -> Moment? {
-  if (format, digits.size) is not ("102", 8) | ("203", 12) | ("204", 14) { return none }
-  n = try digits.pad_end(14, '0').parse_digits(10)
-  date = try time.Date.of(n / 10_000_000_000, n / 100_000_000 % 100, n / 1_000_000 % 100)
-  (hour, minute, second) = (n / 10_000 % 100, n / 100 % 100, n % 100)
-  if hour > 23 or minute > 59 or second > 59 { return none }
-  date.start_of_day() + 1h * hour + 1m * minute + 1s * second
-}
-
 pub fn read_line_number(segment: Segment, digits: Str) -> Int {
   digits.parse_digits(10) else fail segment.problem("the line number must be a whole number")
 }
@@ -185,9 +136,3 @@ pub fn read_quantity(qty: Segment, code: Str, catalog: Catalog) -> Quantity {
   Quantity.parse(qty.value(0, 1), catalog.simplest_unit(code, unit))
     else fail qty.problem("the quantity must be a number of up to 15 digits, with no sign")
 }
-
-expect parse_time("20270104", "102") == time.parse("2027-01-04T00:00:00Z")
-expect parse_time("202701041530", "203") == time.parse("2027-01-04T15:30:00Z")
-expect parse_time("99991231235959", "204") == time.parse("9999-12-31T23:59:59Z")
-expect parse_time(each("20270229", "2027014", "2027010x", "202701041530"), "102") is none
-expect parse_time(each("20270104240000", "20270104006000", "20270104000060"), "204") is none

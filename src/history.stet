@@ -3,7 +3,7 @@ import ./amendments { Amendment }
 import ./drafts {
   Draft, Outcome, acts_on, apply, has_no_early_line, is_final, is_step, leaves, line_in,
 }
-import ./fields { Heading }
+import ./headings { Heading }
 import ./orders { Order, OrderKey }
 import ./products { Catalog }
 import ./ties { are_by_time, check_ties }

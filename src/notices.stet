@@ -1,9 +1,9 @@
 // Reads DESADV messages, and follows their nested packing groups.
 import ./fields {
-  Heading, Item, before_first, check_action, check_mark, find_one, need_one, other_reference,
-  read_heading, read_item, read_latest_time, read_line_number, read_quantity, rff_components,
-  split_at,
+  Item, before_first, check_action, check_mark, find_one, need_one, other_reference, read_item,
+  read_line_number, read_quantity, rff_components, split_at,
 }
+import ./headings { Function, Heading, read_heading }
 import ./interchange { Message }
 import ./packing_rules {
   Place, agrees_with, are_lines_at, are_lines_in, heeds_line_references, is_line_at,
@@ -13,12 +13,6 @@ import ./problem { Problem }
 import ./products { Catalog }
 import ./quantity { Count, Quantity }
 import ./segments { Segment }
-
-pub table Function | code: Str {
-  original         | "9"
-  replacement      | "5"
-  cancellation     | "1"
-}
 
 pub data Notice {
   heading: Heading,
@@ -77,10 +71,9 @@ pub fn read_notice(message: Message, catalog: Catalog) -> Notice {
   claim if succeeds { keeps_links_in(result, message.body) }
 
   bgm = message.beginning()
-  function = read_function(bgm)
   header = message.body.split_where(segment => segment.tag is "CPS" | "LIN")[0]
   prove header == before_first(before_first(message.body, "CPS"), "LIN")
-  heading = read_heading(bgm, header)
+  (heading, function, latest_time) = read_heading(:notice, bgm, header)
   {
     check_type(bgm)
     if function is :original { check_original(header, heading.number) }
@@ -93,11 +86,7 @@ pub fn read_notice(message: Message, catalog: Catalog) -> Notice {
     function,
     replaces: if function is :original { none } else { read_replaced(header, heading.number) },
     // An original's time never picks a winner, so its format can't make two copies differ.
-    latest_time: if function is :original {
-      heading.issued
-    } else {
-      read_latest_time(need_one(bgm, header, "DTM", "137"))
-    },
+    latest_time: if function is :original { heading.issued } else { latest_time },
     // A cancellation's lines mean nothing, so they can't make two copies of it differ.
     contents: if function is :cancellation {
       :readable([])
@@ -173,12 +162,6 @@ fn check_type(bgm: Segment) {
   if bgm.value(0) is not "" | "351" {
     fail bgm.problem("its type is \"{bgm.value(0)}\", and only 351 is a delivery")
   }
-}
-
-fn read_function(bgm: Segment) -> Function {
-  if bgm.value(2).is_empty() { return :original }
-  Function.all.first_where(function => function.code == bgm.value(2))
-    else fail bgm.problem("a notice's function must be 9 (original), 5 (replace) or 1 (cancel)")
 }
 
 // An original that follows another notice may be the same truck, or a second one.

@@ -1,8 +1,8 @@
 // Reads ORDERS messages.
 import ./fields {
-  Heading, Item, check_action, check_mark, need_one, read_heading, read_item, read_quantity,
-  sections_of, split_at,
+  Item, check_action, check_mark, need_one, read_item, read_quantity, sections_of, split_at,
 }
+import ./headings { Heading, read_function, read_heading }
 import ./interchange { Message, Route }
 import ./products { Catalog }
 import ./quantity { Quantity }
@@ -23,7 +23,9 @@ pub type OrderKey = (Text, Text)
 
 pub fn Order.key(self) -> OrderKey { (@heading.buyer.id, @heading.number) }
 
-pub fn is_original(message: Message) -> Bool { message.beginning().value(2) is "" | "9" }
+pub fn is_original(message: Message) -> Bool {
+  read_function(:order, message.beginning()) is :original
+}
 
 pub fn read_order(message: Message, catalog: Catalog) -> Order {
   // There's one line for each LIN, with the quantity that follows it, and none was deleted.
@@ -37,7 +39,7 @@ pub fn read_order(message: Message, catalog: Catalog) -> Order {
 
   bgm = message.beginning()
   (header, sections) = split_at(message.body, "LIN")
-  heading = read_heading(bgm, header)
+  (heading, _, _) = read_heading(:order, bgm, header)
   Order { route: message.route, heading, lines: read_order_lines(sections, heading, catalog) }
 }
 

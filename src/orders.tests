@@ -1,4 +1,4 @@
-import ./fields { Party }
+import ./headings { Party }
 import ./samples { only_message, order_text, reading_refusal, sample_catalog }
 
 const sample =

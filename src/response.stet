@@ -2,7 +2,7 @@
 import codec
 import sha256
 import time
-import ./fields { Heading, Party }
+import ./headings { Heading, Party }
 import ./interchange { Address }
 import ./segments { default_advice, encode }
 import ./statuses { LineStatus, OrderStatus, adds_up }

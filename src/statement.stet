@@ -1,7 +1,7 @@
 // Compares an inbox's orders with its notices, and says where each order stands.
 import ./conversion { are_lines_of, are_shipments_of }
 import ./corrections { Fate }
-import ./fields { Heading }
+import ./headings { Heading }
 import ./history { Entry, History, follow }
 import ./inbox { Inbox }
 import ./ledger { Ledger, Shipment }

@@ -1,6 +1,7 @@
 // Where each order line stands, as the ledger has it.
 import ./conversion { all_order_lines, are_lines_of }
-import ./fields { Heading, Item }
+import ./fields { Item }
+import ./headings { Heading }
 import ./interchange { Route }
 import ./ledger { Credit, Ledger, credited_to }
 import ./orders { Order }
