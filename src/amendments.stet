@@ -4,9 +4,9 @@ import ./fields {
 }
 import ./headings { Heading, read_heading }
 import ./interchange { Message, Route }
-import ./notices { read_reference }
 import ./orders { OrderKey, OrderLine, are_lines_in, is_line_in, read_order_line, read_order_lines }
 import ./products { Catalog }
+import ./references { names_only }
 import ./segments { Segment }
 
 pub type Amendment {
@@ -122,8 +122,7 @@ fn read_line_changes(
 // Some senders number a change's own lines, and name the order's line in an RFF. Going by the LIN
 // would then act on the wrong one.
 fn check_references(section: [Segment], order: Str, number: Int) {
-  named = read_reference(section, :orders([order]), proof_only([]))
-  if named != :orders([order]) and named != :line(order, number) {
+  if not names_only(section, order, number) {
     fail section[0].problem(
       "it's for line {number} of order {order}, but an RFF under it names another"
     )

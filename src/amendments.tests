@@ -65,7 +65,7 @@ test "neither a deletion's quantity nor an unchanged line is read" {
 }
 
 // Each says whether it can be read, and names nothing but line 1 of PO1.
-const references: List<(Text, Bool)> = [
+const rffs: List<(Text, Bool)> = [
   ("", true),
   ("RFF+ON:PO1'", true),
   ("RFF+ON:PO1:1'", true),
@@ -84,7 +84,7 @@ const references: List<(Text, Bool)> = [
 ]
 
 test "a LIN only acts if each reference under it agrees with it" {
-  (action, first, second) = (each(1..=4), each(references), each(references))
+  (action, first, second) = (each(1..=4), each(rffs), each(rffs))
   answer =
     reading_refusal(change_text("CH1", "LIN+1+{action}+COLA'{first.0}QTY+21:5'{second.0}LIN+2+2'"))
   expect (answer == "accepted") == (action == 4 or (first.1 and second.1))

@@ -2,9 +2,9 @@
 // drinks.
 import time { Date }
 import ./ledger { Line, Shipment }
-import ./notices { Reference }
 import ./products { Product }
 import ./quantity { Count }
+import ./references { Reference }
 
 fn product(code: Str) -> Product {
   kind = if code == "CRATE" { products.Kind.crate } else { :drink }

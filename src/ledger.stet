@@ -1,9 +1,9 @@
 // The record of which shipped bottles are credited to which order lines. Whatever the matching
 // tries, the claims on Ledger hold.
 import time { Date }
-import ./notices { Reference }
 import ./products { Product }
 import ./quantity { Count }
+import ./references { Reference }
 
 // An order line, counted in bottles or crates.
 pub data Line {

@@ -1,5 +1,5 @@
 import ./goods { ordered, shipped }
-import ./notices { Reference }
+import ./references { Reference }
 
 test "several trucks fill one order" {
   ledger =

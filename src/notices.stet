@@ -6,12 +6,13 @@ import ./fields {
 import ./headings { Function, Heading, read_heading }
 import ./interchange { Message }
 import ./packing_rules {
-  Place, agrees_with, are_lines_at, are_lines_in, heeds_line_references, is_line_at,
-  is_reference_in, is_total, levels, openings, orders_on, packs_in, places, places_in,
+  Place, are_lines_at, are_lines_in, is_line_at, is_total, levels, openings, packs_in, places,
+  places_in,
 }
 import ./problem { Problem }
 import ./products { Catalog }
 import ./quantity { Count, Quantity }
+import ./references { Reference, is_reference_in, read_reference }
 import ./segments { Segment }
 
 pub data Notice {
@@ -31,9 +32,6 @@ pub fn Notice.lines(self) -> [NoticeLine] {
     :unreadable(problem) => fail problem.inside("notice {@heading.number}")
   }
 }
-
-// What the notice says that some goods are for.
-pub type Reference = line(order: Text, number: Int) | orders(List<Text>) | unnamed
 
 pub data NoticeLine {
   item: Item,
@@ -120,7 +118,7 @@ fn read_lines(body: [Segment], catalog: Catalog) -> List<NoticeLine> {
     packs: if pacs_among(ungrouped).is_empty() { :counted(1) } else { :unclear },
     has_own_count: false,
     levels: proof_only([ungrouped]),
-    reference: read_reference(header, :unnamed, proof_only([])),
+    reference: read_reference(header, :unnamed, proof_only([])),  // No level is around the header.
   }
 
   var lines = read_group_lines(loose_lines, truck, catalog), groups = Map<Text, Group>()
@@ -213,61 +211,6 @@ fn Packs.times(self, pac: Segment) -> Packs {
   :counted(outer) = self else return self
   product = outer.checked_mul(count) else return :too_many
   :counted(Count.of(product) else return :too_many)
-}
-
-// The innermost reference wins: a line's own, then its groups', and then the header's.
-pub fn read_reference(
-  segments: [Segment],
-  inherited: Reference,
-  around: ProofOnly<List<List<Segment>>>,
-) -> Reference {
-  claim if succeeds and is_reference_in(inherited, around) {
-    is_reference_in(result, around + [segments])
-  }
-
-  claim if succeeds { heeds_line_references(result, segments) }
-
-  for rff in segments {
-    if rff.is_a("RFF", "ON") or rff.is_a("RFF", "LI") { rff.check_size(rff_components) }
-  }
-
-  named = segments.filter(segment => segment.is_a("RFF", "ON"))
-  numbers = named.map(rff => rff.required("an order number", 0, 1))
-  reference: Reference = if named.is_empty() { inherited } else { :orders(Set.of(numbers).keys()) }
-  prove numbers == orders_on(segments)
-
-  with_line = segments.filter(
-    segment => segment.is_a("RFF", "LI")
-      or (segment.is_a("RFF", "ON") and segment.value(0, 2) != "")
-  )
-  [rff, ..] = with_line else return reference
-  order = match reference {
-    :orders([only]) | :line(only, _) => only
-    else => fail rff.problem("a line number needs exactly one order")
-  }
-
-  number = read_named_line(rff, order)
-  for other in with_line {
-    if read_named_line(other, order) != number {
-      fail other.problem("only one order line can be named")
-    }
-  }
-
-  :line(order, number)
-}
-
-// RFF+LI has its number in either place, depending on the sender. If it's in the second, the first
-// may repeat it or give the order's number.
-fn read_named_line(rff: Segment, order: Str) -> Int {
-  claim if succeeds { agrees_with(rff, order, result) }
-
-  (first, second) = (rff.value(0, 1), rff.value(0, 2))
-  number = read_line_number(rff, if second.is_empty() { first } else { second })
-  if first != "" and first != order and first.parse_digits(10) != number {
-    fail rff.problem("it names line {number} of order {order}, but also \"{first}\"")
-  }
-
-  number
 }
 
 fn read_group_lines(sections: [[Segment]], group: Group, catalog: Catalog) -> List<NoticeLine> {

@@ -1,23 +1,25 @@
 import server/scenarios
 import ./main { expect_refusal }
-import ./samples { notice_text, only_message, owed, pallet_order, sample_catalog, short_truck }
+import ./samples {
+  notice_text, only_message, owed, pallet_order, refusal, sample_catalog, short_truck,
+}
 
 // The contents start at segment 7.
-fn notice(contents: Str, function: Str = "9") -> Notice {
+pub fn notice_with(contents: Str, function: Str = "9") -> Notice {
   read_notice(only_message(notice_text("DN2", contents, function)), sample_catalog())
 }
 
 fn totals(contents: Str) -> List<Int> {
-  notice(contents).lines().map(line => Int(line.quantity.numerator))
+  notice_with(contents).lines().map(line => Int(line.quantity.numerator))
 }
 
-fn refusal(contents: Str, function: Str = "9") -> Text {
-  parsed = notice(contents, function) catch problem { return problem.message }
+pub fn notice_refusal(contents: Str, function: Str = "9") -> Text {
+  parsed = notice_with(contents, function) catch problem { return problem.message }
   if parsed.contents is :unreadable(problem) { return problem.message }
   "accepted"
 }
 
-const goods = "LIN+1++COLA'QTY+12:5'"
+pub const goods = "LIN+1++COLA'QTY+12:5'"
 const per_pack = "LIN+1++COLA'QTY+52:5'"
 
 test "a quantity per pack is multiplied by its own group and those around it" {
@@ -37,14 +39,14 @@ test "groups can nest very deeply" {
 }
 
 test "wrong packing is refused" {
-  expect refusal("CPS+1'CPS+1'") == "segment 8 (CPS): there's already a group 1"
-  expect refusal("CPS+1+1'") == "segment 7 (CPS): its parent 1 doesn't come before it"
-  expect refusal("LIN+1++COLA'") == "segment 7 (LIN): it needs QTY+12 or QTY+52"
-  expect refusal("CPS+1'PAC+2'CPS+2+1'{per_pack}")
+  expect notice_refusal("CPS+1'CPS+1'") == "segment 8 (CPS): there's already a group 1"
+  expect notice_refusal("CPS+1+1'") == "segment 7 (CPS): its parent 1 doesn't come before it"
+  expect notice_refusal("LIN+1++COLA'") == "segment 7 (LIN): it needs QTY+12 or QTY+52"
+  expect notice_refusal("CPS+1'PAC+2'CPS+2+1'{per_pack}")
     == "segment 11 (QTY): a quantity per pack needs a PAC in its group"
-  expect refusal("CPS+1'{each("PAC+1'PAC+2'", "PAC+x'FTX'")}CPS+2+1'PAC+2'{per_pack}")
+  expect notice_refusal("CPS+1'{each("PAC+1'PAC+2'", "PAC+x'FTX'")}CPS+2+1'PAC+2'{per_pack}")
     == "segment 13 (QTY): a PAC around it is one of several, is out of place or has no count"
-  expect refusal(
+  expect notice_refusal(
     "CPS+1'PAC+99999999'CPS+2+1'PAC+{each(9_999_999, 99_999_999, Int.max_value())}'{per_pack}"
   ) == "segment 12 (QTY): over all of its packs, it comes to more than 15 digits"
 }
@@ -55,44 +57,12 @@ test "a quantity per pack is refused near a PAC that doesn't open a group" {
     "CPS+1'{goods}PAC+2'CPS+2+1'PAC+3'{per_pack}",
     "PAC+2'CPS+1'PAC+3'{per_pack}",
   )
-  expect refusal(contents).ends_with("is one of several, is out of place or has no count")
+  expect notice_refusal(contents).ends_with("is one of several, is out of place or has no count")
   expect totals(contents.replace("QTY+52", "QTY+12")).all(total => total == 5)
 }
 
-test "the innermost reference wins" {
-  contents = "RFF+ON:A'RFF+ON:B'RFF+ON:A'{goods}"
-    + "CPS+1'RFF+ON:C'CPS+2+1'{goods}{goods}RFF+ON:D:07'{goods}RFF+LI:2'{goods}RFF+ON:E'RFF+LI::3'"
-    + "CPS+3'{goods}"
-  expect notice(contents).lines().map(line => line.reference) == [
-    :orders(["A", "B"]),
-    :orders(["C"]),
-    :line("D", 7),
-    :line("C", 2),
-    :line("E", 3),
-    :orders(["A", "B"]),
-  ]
-  expect notice(goods).lines()[0].reference == :unnamed
-}
-
-test "an unclear reference is refused" {
-  expect refusal("{goods}RFF+ON:A:1'RFF+ON:A:2'")
-    == "segment 10 (RFF): only one order line can be named"
-  expect refusal("{goods}RFF+ON:A:1'RFF+ON:B'")
-    == "segment 9 (RFF): a line number needs exactly one order"
-  expect refusal("{goods}RFF+LI:1'") == "segment 9 (RFF): a line number needs exactly one order"
-  expect refusal("{goods}RFF+ON'") == "segment 9 (RFF): it needs an order number"
-}
-
-test "an RFF+LI with two values is only read if they agree" {
-  first = each("1", "B")
-  expect refusal("RFF+ON:A'{goods}RFF+LI:{first}:2'")
-    == "segment 10 (RFF): it names line 2 of order A, but also \"{first}\""
-  expect notice("RFF+ON:A'{goods}RFF+LI:{each("02:2", "A:2")}'").lines()[0].reference
-    == :line("A", 2)
-}
-
 test "a line can say what it stands in for" {
-  expect notice("{goods}PIA+1+X'{goods}PIA+4+GIN:EN'").lines().map(line => line.substitute_for)
+  expect notice_with("{goods}PIA+1+X'{goods}PIA+4+GIN:EN'").lines().map(line => line.substitute_for)
     == [none, "GIN"]
 }
 
@@ -107,7 +77,7 @@ test "a notice of another type is refused even if it wouldn't count, but one wit
   notice = notice_text("DN1", "LIN+1++COLA'QTY+12:400'", each("9", "5", "1"))
   later = notice_text("DN1", "LIN+1++COLA'QTY+12:80'", "5", "202701060800")
   for kind in ["35E", "345", "3510", "35E:351"] {
-    expect samples.refusal([pallet_order, notice.replace("351", kind), later])
+    expect refusal([pallet_order, notice.replace("351", kind), later])
       .ends_with("only 351 is a delivery")
   }
 
@@ -117,16 +87,16 @@ test "a notice of another type is refused even if it wouldn't count, but one wit
 }
 
 test "only a replacement or a cancellation replaces another notice" {
-  expect notice("RFF+{each("ACW", "AAK")}:DN1'", each("5", "1")).replaces == "DN1"
-  expect notice("RFF+ACW:DN2'", "5").replaces is none
-  expect notice("RFF+AAK:DN1'", each("9", "")).replaces is none
-  expect refusal("", "4")
+  expect notice_with("RFF+{each("ACW", "AAK")}:DN1'", each("5", "1")).replaces == "DN1"
+  expect notice_with("RFF+ACW:DN2'", "5").replaces is none
+  expect notice_with("RFF+AAK:DN1'", each("9", "")).replaces is none
+  expect notice_refusal("", "4")
     == "segment 3 (BGM): a notice's function must be 9 (original), 5 (replace) or 1 (cancel)"
 }
 
 test "RFF+ACW comes before RFF+AAK, and only the header says what's replaced" {
-  expect notice("RFF+AAK:DN0'RFF+ACW:DN1'", "5").replaces == "DN1"
-  expect notice("{each("CPS+1'", goods)}RFF+ACW:DN1'NAD+BY+BAR'", "5").replaces is none
+  expect notice_with("RFF+AAK:DN0'RFF+ACW:DN1'", "5").replaces == "DN1"
+  expect notice_with("{each("CPS+1'", goods)}RFF+ACW:DN1'NAD+BY+BAR'", "5").replaces is none
 }
 
 test "an original that names another notice in an RFF+ACW is refused" with scenarios {
@@ -138,50 +108,16 @@ test "an original that names another notice in an RFF+ACW is refused" with scena
 
 test "an original is only refused for an RFF+ACW in its header that may name another notice" {
   function = each("9", "")
-  expect refusal("RFF+ACW:DN2'RFF+ACW:DN1'", function)
+  expect notice_refusal("RFF+ACW:DN2'RFF+ACW:DN1'", function)
     == "notice DN2: segment 8 (RFF): an original can't replace notice DN1"
-  expect refusal("RFF+ACW+DN1'", function)
+  expect notice_refusal("RFF+ACW+DN1'", function)
     == `notice DN2: segment 7 (RFF): "DN1" is past its last value`
-  expect refusal("RFF+ACW:DN2'RFF+ACW:DN2'RFF+ACW'", function) == "accepted"
-  expect refusal("{each("CPS+1'", goods)}RFF+ACW:DN1'", function) == "accepted"
-}
-
-test "an RFF+ON and an RFF+LI may name the same line" {
-  expect notice("{goods}RFF+ON:PO1:1'RFF+LI:1'").lines()[0].reference == :line("PO1", 1)
-}
-
-// Each has the order and the line that it names.
-const references: List<(Text, Text?, Int?)> = [
-  ("RFF+ON:A'", "A", none),
-  ("RFF+ON:A:1'", "A", 1),
-  ("RFF+ON:A:2'", "A", 2),
-  ("RFF+ON:B'", "B", none),
-  ("RFF+ON:B:1'", "B", 1),
-  ("RFF+LI:01'", none, 1),
-  ("RFF+LI:2'", none, 2),
-  ("RFF+LI::1'", none, 1),
-  ("RFF+LI:A:1'", "A", 1),
-]
-
-test "references to a line are accepted just when they agree, in any order and at any level" {
-  var chosen: List<(Text, Text?, Int?)> = [each(references), each(references)]
-  chosen.insert(each(0..=2), references[each(0, 1)])
-  orders = Set.of(chosen.filter_map(one => one.1))
-  lines = Set.of(chosen.filter_map(one => one.2)).keys()
-  if lines.is_empty() { return }
-
-  text = chosen.map(one => one.0).join("")
-  for contents in ["{goods}{text}", "CPS+1'{text}{goods}", "{text}{goods}"] {
-    if orders.size == 1 and lines.size == 1 {
-      expect notice(contents).lines()[0].reference == :line("A", lines[0])
-    } else {
-      expect refusal(contents).contains("(RFF)")
-    }
-  }
+  expect notice_refusal("RFF+ACW:DN2'RFF+ACW:DN2'RFF+ACW'", function) == "accepted"
+  expect notice_refusal("{each("CPS+1'", goods)}RFF+ACW:DN1'", function) == "accepted"
 }
 
 test "the LIN's code says what a piece is, and a PIA's doesn't" {
   qty = "QTY+{each(12, 52)}:5{each("", ":EA", ":PCE")}'"
   contents = "CPS+1'PAC+2'LIN+1++GIN12'PIA+4+COLA'{qty}LIN+2++GIN'PIA+4+COLA6'{qty}"
-  expect notice(contents).lines().map(line => line.quantity.unit) == [:case, :bottle]
+  expect notice_with(contents).lines().map(line => line.quantity.unit) == [:case, :bottle]
 }
