@@ -3,8 +3,9 @@ import time
 import ./fields { Item }
 import ./headings { Heading }
 import ./ledger { Line, Shipment }
-import ./notices { Notice, NoticeLine }
+import ./notices { Notice }
 import ./orders { Order, OrderLine }
+import ./packing { NoticeLine }
 import ./products { Catalog, Product }
 import ./quantity { Count, Quantity }
 

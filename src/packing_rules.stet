@@ -1,15 +1,10 @@
-// What a notice's packing groups mean, for the claims in notices.stet. The code hands counts and
+// What a notice's packing groups mean, for the claims in packing.stet. The code hands counts and
 // references down from each group, and these rules look up from each line.
-import ./fields { before_first, read_item, read_quantity, sections_of }
-import ./notices { NoticeLine }
-import ./products { Catalog }
-import ./quantity { Quantity }
-import ./references { Reference, is_reference_in }
-import ./segments { Segment }
+part of packing
 
 // A line's segments, and the levels around it: all that's in no group, and then each group inward.
 // A level includes its lines.
-pub spec data Place { around: List<List<Segment>>, line: List<Segment> }
+spec data Place { around: List<List<Segment>>, line: List<Segment> }
 
 // There's one line for each LIN, with the total and the reference that its place gives it, and none
 // was deleted.
@@ -17,11 +12,11 @@ pub spec fn are_lines_in(lines: [NoticeLine], body: [Segment], catalog: Catalog)
   are_lines_at(lines, places(before_first(body, "CPS"), sections_of(body, "CPS")), catalog)
 }
 
-pub spec fn are_lines_at(lines: [NoticeLine], found: [Place], catalog: Catalog) -> Bool {
+spec fn are_lines_at(lines: [NoticeLine], found: [Place], catalog: Catalog) -> Bool {
   lines.size == found.size and every at, line in lines { is_line_at(line, found[at], catalog) }
 }
 
-pub spec fn is_line_at(line: NoticeLine, place: Place, catalog: Catalog) -> Bool {
+spec fn is_line_at(line: NoticeLine, place: Place, catalog: Catalog) -> Bool {
   opaque
   place.line.first() is some(lin)
     and lin.value(1) != "2"
@@ -32,23 +27,23 @@ pub spec fn is_line_at(line: NoticeLine, place: Place, catalog: Catalog) -> Bool
 }
 
 // A reference that follows a LIN is that line's, and not its level's.
-pub spec fn openings(around: [[Segment]]) -> [[Segment]] {
+spec fn openings(around: [[Segment]]) -> [[Segment]] {
   around.map(level => before_first(level, "LIN"))
 }
 
-pub spec fn places(ungrouped: [Segment], groups: [[Segment]]) -> [Place] {
+spec fn places(ungrouped: [Segment], groups: [[Segment]]) -> [Place] {
   if groups.size == 0 { return places_in(ungrouped, [ungrouped]) }
 
   last = groups.size - 1
   places(ungrouped, groups[..last]) + places_in(groups[last], levels(ungrouped, groups))
 }
 
-pub spec fn places_in(section: [Segment], around: [[Segment]]) -> [Place] {
+spec fn places_in(section: [Segment], around: [[Segment]]) -> [Place] {
   sections_of(section, "LIN").map(line => Place { around, line })
 }
 
 // Returns the levels from the outermost down to the last of these groups.
-pub spec fn levels(ungrouped: [Segment], groups: [[Segment]]) -> [[Segment]] {
+spec fn levels(ungrouped: [Segment], groups: [[Segment]]) -> [[Segment]] {
   claim result.size > 0
   decreases groups.size
 
@@ -57,7 +52,7 @@ pub spec fn levels(ungrouped: [Segment], groups: [[Segment]]) -> [[Segment]] {
   levels(ungrouped, if parent is some(at) { groups[..at + 1] } else { [] }) + [group]
 }
 
-pub spec fn is_parent(outer: [Segment], inner: [Segment]) -> Bool {
+spec fn is_parent(outer: [Segment], inner: [Segment]) -> Bool {
   outer.first() is some(a)
     and inner.first() is some(b)
     and b.value(1) != ""
@@ -66,7 +61,7 @@ pub spec fn is_parent(outer: [Segment], inner: [Segment]) -> Bool {
 
 // Multiplies the groups' counts, and leaves no PAC out. So it's none if a group has several, or one
 // that isn't a number, or if a PAC follows a line or is in no group.
-pub spec fn packs_in(around: [[Segment]]) -> Int? {
+spec fn packs_in(around: [[Segment]]) -> Int? {
   level = around.last() else return 1
   outer = try packs_in(around[..around.size - 1])
   pacs = pacs_on(level)
@@ -81,7 +76,7 @@ pub spec fn packs_in(around: [[Segment]]) -> Int? {
 spec fn pacs_on(level: [Segment]) -> [Segment] { level.filter(segment => segment.tag == "PAC") }
 
 // A QTY+12 is never multiplied. Without one, a QTY+52 is multiplied by all of the packs.
-pub spec fn is_total(
+spec fn is_total(
   total: Quantity,
   line: [Segment],
   packs: Int?,
