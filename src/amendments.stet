@@ -1,13 +1,11 @@
 // Reads the messages that amend an order.
-import ./fields {
-  need_one, other_reference, read_item, read_item_number, rff_components, sections_of, split_at,
-}
+import ./fields { other_reference, read_item, read_item_number, sections_of, split_at }
 import ./headings { Heading, read_heading }
 import ./interchange { Message, Route }
 import ./orders { OrderKey, OrderLine, are_lines_in, is_line_in, read_order_line, read_order_lines }
 import ./products { Catalog }
 import ./references { names_only }
-import ./segments { Segment }
+import ./segments { Lin, Rff, Segment, line_action, need_one }
 
 pub type Amendment {
   pub readonly heading: Heading,
@@ -53,7 +51,7 @@ pub fn read_reissue(message: Message, catalog: Catalog) -> Amendment {
   (heading, function, latest_time) = read_heading(:order, bgm, header)
   for qualifier in ["ON", "ACW"] {
     if other_reference(header, qualifier, heading.number) is some(rff) {
-      fail rff.problem("order {heading.number} can't replace or cancel order {rff.value(0, 1)}")
+      fail rff.problem("order {heading.number} can't replace or cancel order {Rff(rff).number}")
     }
   }
 
@@ -80,8 +78,7 @@ pub fn read_change(message: Message, catalog: Catalog) -> Amendment {
   (header, sections) = split_at(message.body, "LIN")
   (heading, _, latest_time) = read_heading(:change, bgm, header)
   rff = need_one(bgm, header, "RFF", "ON")
-  rff.check_size(rff_components)
-  order = rff.required("an order number", 0, 1)
+  order = rff.required("an order number", Rff(rff).number)
   Amendment {
     heading,
     order,
@@ -140,14 +137,18 @@ fn read_line_change(
   claim if succeeds and result is some(change) { is_change_in(change, section, catalog) }
 
   lin = section[0]
-  lin.check_parts_of([1])  // Even an unchanged line's action is read.
-  match lin.value(1) {
+  match line_action(lin) {
     "1" => :add(read_order_line(read_item(lin), section, issued, document, catalog))
-    "2" => :delete(read_item_number(lin), if lin.value(2) == "" { none } else { lin.text(2, 0) })
+    "2" => :delete(read_item_number(lin), read_deleted_code(lin))
     "3" => :restate(read_order_line(read_item(lin), section, issued, document, catalog))
     "4" => none
     else => fail lin.problem("its action must be 1 (add), 2 (delete), 3 (restate) or 4 (no change)")
   }
+}
+
+fn read_deleted_code(lin: Segment) -> Text? {
+  code = Lin(lin).code
+  if code == "" { none } else { lin.repeatable(code) }
 }
 
 // Each LIN gives one change, unless it's marked as unchanged.
@@ -158,16 +159,16 @@ spec fn are_changes_in(changes: [LineChange], sections: [[Segment]], catalog: Ca
 }
 
 spec fn is_unchanged(section: [Segment]) -> Bool {
-  section.first() is some(lin) and lin.value(1) == "4"
+  section.first() is some(lin) and lin.value(1, 0) == "4"
 }
 
 spec fn is_change_in(change: LineChange, section: [Segment], catalog: Catalog) -> Bool {
   section.first() is some(lin) and match change {
-    :add(line) => lin.value(1) == "1" and is_line_in(line, section, catalog)
-    :delete(number, code) => lin.value(1) == "2"
+    :add(line) => lin.value(1, 0) == "1" and is_line_in(line, section, catalog)
+    :delete(number, code) => lin.value(1, 0) == "2"
       and read_item_number(lin) returns stated
       and number == stated
-      and if lin.value(2) == "" { code is none } else { code == lin.value(2) }
-    :restate(line) => lin.value(1) == "3" and is_line_in(line, section, catalog)
+      and if lin.value(2, 0) == "" { code is none } else { code == lin.value(2, 0) }
+    :restate(line) => lin.value(1, 0) == "3" and is_line_in(line, section, catalog)
   }
 }

@@ -12,6 +12,7 @@ import ./samples {
   cancellation_text, change_text, crated_order, notice_text, product_table, replacement_text,
   short_truck, statement_for, table_with_cases,
 }
+import ./segments { Rff }
 import ./statement { reconcile }
 
 test "the report and the responses agree with a model, on made-up batches" (seed: u32)
@@ -76,7 +77,7 @@ test "damaged input is answered or refused, with no panic" (changes: List<(u16, 
   expect report(statement).ends_with(" owed\n")
   for status in statement.orders {
     interchange.each_message(response(status, statement.as_of(status)), message => {
-      expect message.body[2].value(0, 1) == status.heading.number
+      expect Rff(message.body[2]).number == status.heading.number
     })
   }
 }

@@ -1,7 +1,6 @@
 // What every message says of itself: its number, function, date and parties.
 import time
-import ./fields { need_one }
-import ./segments { Segment }
+import ./segments { Bgm, Dtm, Nad, Segment, need_one }
 
 // The agency says who issued the id, as 9 does for GS1.
 pub data Party { id: Text, agency: Text }
@@ -36,7 +35,7 @@ table function_for_code(document: Document, code: Str) -> Function? {
 }
 
 pub fn read_function(document: Document, bgm: Segment) -> Function {
-  function_for_code(document, bgm.value(2)) else fail bgm.problem(document.function_rule)
+  function_for_code(document, Bgm(bgm).function) else fail bgm.problem(document.function_rule)
 }
 
 // Returns the heading, the function and the latest time that the date may mean. That time isn't in
@@ -47,7 +46,7 @@ pub fn read_heading(
   header: [Segment],
 ) -> (Heading, Function, Moment) {
   function = read_function(document, bgm)
-  number = bgm.required("a document number", 1)
+  number = bgm.required("a document number", Bgm(bgm).number)
   (issued, latest_time) = read_times(need_one(bgm, header, "DTM", "137"))
   buyer = read_party(need_one(bgm, header, "NAD", "BY"))
   supplier = read_party(need_one(bgm, header, "NAD", "SU"))
@@ -55,15 +54,17 @@ pub fn read_heading(
 }
 
 fn read_party(nad: Segment) -> Party {
-  Party { id: nad.required("an id", 1), agency: nad.text(1, 2) }
+  Nad { id, agency } = Nad(nad)
+  Party { id: nad.required("an id", id), agency: nad.repeatable(agency) }
 }
 
 // Returns the earliest and the latest time that it may mean. A date alone may be any time of that
 // day, up to its last second.
 fn read_times(dtm: Segment) -> (Moment, Moment) {
-  earliest = parse_time(dtm.value(0, 1), dtm.value(0, 2))
+  Dtm { digits, format } = Dtm(dtm)
+  earliest = parse_time(digits, format)
     else fail dtm.problem("expected a real date, in format 102, 203 or 204")
-  (earliest, earliest + if dtm.value(0, 2) == "102" { 24h - 1s } else { 0s })
+  (earliest, earliest + if format == "102" { 24h - 1s } else { 0s })
 }
 
 // The formats are CCYYMMDD, and that with HHMM or HHMMSS after it.

@@ -4,6 +4,7 @@ import ./interchange { each_message }
 import ./notices { Notice, read_notice }
 import ./orders { Order, OrderKey, is_original, read_order }
 import ./products { Catalog }
+import ./segments { Unh }
 
 pub type Inbox {
   pub readonly orders: Map<OrderKey, Order>,  // the originals
@@ -14,7 +15,7 @@ pub type Inbox {
 pub fn Inbox.new() -> Inbox { Inbox { orders: Map(), amendments: Set(), notices: [] } }
 
 pub fn Inbox.add_file(edit self, file: [u8], catalog: Catalog) {
-  each_message(file, message => match message.header.value(1) {
+  each_message(file, message => match Unh(message.header).message_type {
     "ORDERS" if is_original(message) => {
       order = read_order(message, catalog)
       key = order.key()

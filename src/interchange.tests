@@ -1,6 +1,7 @@
 import server/scenarios
 import ./main { expect_refusal }
 import ./samples { short_truck }
+import ./segments { Bgm }
 
 const opening = "UNB+UNOC:3+SHOP:14+DEPOT+270104:0900+7'"
 const order = "UNH+1+ORDERS'BGM+220+PO1'UNT+3+1'"
@@ -18,7 +19,7 @@ fn refusal(file: Str) -> Text {
 
 test "a file may hold several interchanges, of several messages" {
   messages = messages_in("{opening}{order}UNH+2+DESADV'UNT+2+2'UNZ+2+7'{opening}{order}UNZ+1+7'")
-  expect messages.map(message => message.header.value(1)) == ["ORDERS", "DESADV", "ORDERS"]
+  expect messages.map(message => Unh(message.header).message_type) == ["ORDERS", "DESADV", "ORDERS"]
   expect messages.map(message => message.body.size) == [1, 0, 1]
   expect messages[0].route == Route {
     sender: Address { id: "SHOP", qualifier: "14" },
@@ -30,7 +31,7 @@ test "each interchange may have a UNA, which holds for it alone" {
   plain = "{opening}{order}UNZ+1+7'"
   starred = plain.replace("+", "*")
   expect messages_in("{plain}\nUNA:*.? '{starred}{plain}\n\u{feff}UNA:+.? '{plain}")
-      .map(message => message.body[0].value(1))
+      .map(message => Bgm(message.body[0]).number)
     == ["PO1", "PO1", "PO1", "PO1"]
   expect refusal("UNA:*.? '{starred}{starred}")
     == "segment 6: it doesn't start with a three-letter tag"

@@ -1,11 +1,11 @@
 // Reads DESADV messages, and which other notice each one replaces or cancels.
-import ./fields { before_first, find_one, other_reference, rff_components }
+import ./fields { before_first, other_reference }
 import ./headings { Function, Heading, read_heading }
 import ./interchange { Message }
 import ./packing { NoticeLine, are_lines_in, read_lines }
 import ./problem { Problem }
 import ./products { Catalog }
-import ./segments { Segment }
+import ./segments { Bgm, Rff, Segment, find_one }
 
 pub data Notice {
   heading: Heading,
@@ -34,7 +34,7 @@ pub fn read_notice(message: Message, catalog: Catalog) -> Notice {
 
   // Only a delivery becomes a notice, so a return can't be credited, or replace or cancel one.
   claim if succeeds {
-    message.body.first() is some(first) and first.value(0) is "" | "351"
+    message.body.first() is some(first) and first.value(0, 0) is "" | "351"
   }
 
   claim if succeeds { keeps_links_in(result, message.body) }
@@ -81,8 +81,9 @@ fn read_contents(body: [Segment], catalog: Catalog) -> Contents {
 }
 
 fn check_type(bgm: Segment) {
-  if bgm.value(0) is not "" | "351" {
-    fail bgm.problem("its type is \"{bgm.value(0)}\", and only 351 is a delivery")
+  document_type = Bgm(bgm).document_type
+  if document_type is not "" | "351" {
+    fail bgm.problem("its type is \"{document_type}\", and only 351 is a delivery")
   }
 }
 
@@ -95,13 +96,12 @@ fn check_original(header: [Segment], own_number: Str) {
   }
 
   if other_reference(header, "ACW", own_number) is some(rff) {
-    fail rff.problem("an original can't replace notice {rff.value(0, 1)}")
+    fail rff.problem("an original can't replace notice {Rff(rff).number}")
   }
 }
 
 fn read_replaced(header: [Segment], own_number: Str) -> Text? {
   rff = try (find_one(header, "RFF", "ACW") else find_one(header, "RFF", "AAK"))
-  rff.check_size(rff_components)
-  number = rff.required("a notice's number", 0, 1)
+  number = rff.required("a notice's number", Rff(rff).number)
   if number == own_number { none } else { number }
 }

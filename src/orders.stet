@@ -1,12 +1,10 @@
 // Reads ORDERS messages.
-import ./fields {
-  Item, check_action, check_mark, need_one, read_item, read_quantity, sections_of, split_at,
-}
+import ./fields { Item, check_action, read_item, read_quantity, sections_of, split_at }
 import ./headings { Heading, read_function, read_heading }
 import ./interchange { Message, Route }
 import ./products { Catalog }
 import ./quantity { Quantity }
-import ./segments { Segment }
+import ./segments { Qty, Segment, need_one }
 
 pub data Order {
   route: Route,
@@ -78,8 +76,8 @@ pub fn read_order_line(
   document: Str,
   catalog: Catalog,
 ) -> OrderLine {
-  qty = need_one(section[0], section, "QTY", "21")
-  check_mark(qty) catch problem { fail problem.inside(document) }
+  segment = need_one(section[0], section, "QTY", "21")
+  qty = Qty(segment) catch problem { fail problem.inside(document) }
   quantity = read_quantity(qty, item.code, catalog)
   OrderLine { item, quantity, ordered_at }
 }
@@ -91,12 +89,13 @@ pub spec fn are_lines_in(lines: [OrderLine], sections: [[Segment]], catalog: Cat
 
 pub spec fn is_line_in(line: OrderLine, section: [Segment], catalog: Catalog) -> Bool {
   section.first() is some(lin)
-    and lin.value(1) != "2"
+    and lin.value(1, 0) != "2"
     and read_item(lin) returns item
     and line.item == item
     and any qty in section {
       qty.is_a("QTY", "21")
-        and read_quantity(qty, item.code, catalog) returns stated
+        and Qty(qty) returns clear
+        and read_quantity(clear, item.code, catalog) returns stated
         and line.quantity == stated
     }
 }

@@ -1,13 +1,12 @@
 // Reads a notice's lines, and follows their nested packing groups.
 import ./fields {
-  Item, before_first, check_action, check_mark, find_one, read_item, read_quantity, sections_of,
-  split_at,
+  Item, before_first, check_action, read_item, read_quantity, sections_of, split_at,
 }
 import ./problem { Problem }
 import ./products { Catalog }
 import ./quantity { Count, Quantity }
 import ./references { Reference, is_reference_in, read_reference }
-import ./segments { Segment }
+import ./segments { Cps, Pac, Pia, Qty, Segment, find_one }
 
 part packing_rules
 
@@ -48,25 +47,25 @@ pub fn read_lines(body: [Segment], catalog: Catalog) -> List<NoticeLine> {
   for done, section in group_sections {
     invariant are_lines_at(lines, places(ungrouped, group_sections[..done]), catalog)
     invariant every at in 0..done {
-      groups.get(group_sections[at][0].value(0)) is some(known)
+      groups.get(group_sections[at][0].value(0, 0)) is some(known)
         and known.levels == levels(ungrouped, group_sections[..at + 1])
     }
 
     invariant every id, _ in groups {
-      any at in 0..done { group_sections[at][0].value(0) == id }
+      any at in 0..done { group_sections[at][0].value(0, 0) == id }
     }
 
     cps = section[0]
-    cps.check_parts()
-    id = cps.required("an id", 0)
+    stated = Cps(cps)
+    id = cps.required("an id", stated.id)
     if groups.has(id) { fail cps.problem("there's already a group {id}") }
 
     // A parent has to come first, so groups can't form a cycle.
-    parent = if cps.value(1).is_empty() {
+    parent = if stated.parent.is_empty() {
       truck
     } else {
-      groups.get(cps.value(1))
-        else fail cps.problem("its parent {cps.value(1)} doesn't come before it")
+      groups.get(stated.parent)
+        else fail cps.problem("its parent {stated.parent} doesn't come before it")
     }
 
     (opening, line_sections) = split_at(section, "LIN")
@@ -103,8 +102,8 @@ fn pacs_among(segments: [Segment]) -> List<Segment> {
 }
 
 fn Packs.times(self, pac: Segment) -> Packs {
-  pac.check_parts() catch problem { return :damaged(problem) }
-  count = pac.value(0).parse_digits(10) else return :unclear
+  stated = Pac(pac) catch problem { return :damaged(problem) }
+  count = stated.count.parse_digits(10) else return :unclear
   :counted(outer) = self else return self
   product = outer.checked_mul(count) else return :too_many
   :counted(Count.of(product) else return :too_many)
@@ -130,7 +129,8 @@ fn read_line(section: [Segment], group: Group, catalog: Catalog) -> NoticeLine {
     item,
     quantity,
     reference: read_reference(section, group.reference, proof_only(openings(group.levels))),
-    substitute_for: find_one(section, "PIA", "4").map(pia => pia.required("a product code", 1)),
+    substitute_for: find_one(section, "PIA", "4")
+      .map(pia => pia.required("a product code", Pia(pia).code)),
   }
 }
 
@@ -139,13 +139,13 @@ fn read_total(section: [Segment], group: Group, code: Str, catalog: Catalog) -> 
     is_total(result, section, packs_in(group.levels), code, catalog)
   }
 
-  qty = (find_one(section, "QTY", "12") else find_one(section, "QTY", "52"))
+  segment = (find_one(section, "QTY", "12") else find_one(section, "QTY", "52"))
     else fail section[0].problem("it needs QTY+12 or QTY+52")
-  check_mark(qty)
-  if qty.is_a("QTY", "12") { return read_quantity(qty, code, catalog) }
+  qty = Qty(segment)
+  if segment.is_a("QTY", "12") { return read_quantity(qty, code, catalog) }
 
   if not group.has_own_count {
-    fail qty.problem("a quantity per pack needs a PAC in its group")
+    fail segment.problem("a quantity per pack needs a PAC in its group")
   }
 
   total = match group.packs {
@@ -153,8 +153,8 @@ fn read_total(section: [Segment], group: Group, code: Str, catalog: Catalog) -> 
     :too_many => none
     :damaged(problem) => fail problem
     :unclear =>
-      fail qty.problem("a PAC around it is one of several, is out of place or has no count")
+      fail segment.problem("a PAC around it is one of several, is out of place or has no count")
   }
 
-  total else fail qty.problem("over all of its packs, it comes to more than 15 digits")
+  total else fail segment.problem("over all of its packs, it comes to more than 15 digits")
 }

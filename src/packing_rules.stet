@@ -19,7 +19,7 @@ spec fn are_lines_at(lines: [NoticeLine], found: [Place], catalog: Catalog) -> B
 spec fn is_line_at(line: NoticeLine, place: Place, catalog: Catalog) -> Bool {
   opaque
   place.line.first() is some(lin)
-    and lin.value(1) != "2"
+    and lin.value(1, 0) != "2"
     and read_item(lin) returns item
     and line.item == item
     and is_total(line.quantity, place.line, packs_in(place.around), item.code, catalog)
@@ -55,8 +55,8 @@ spec fn levels(ungrouped: [Segment], groups: [[Segment]]) -> [[Segment]] {
 spec fn is_parent(outer: [Segment], inner: [Segment]) -> Bool {
   outer.first() is some(a)
     and inner.first() is some(b)
-    and b.value(1) != ""
-    and b.value(1) == a.value(0)
+    and b.value(1, 0) != ""
+    and b.value(1, 0) == a.value(0, 0)
 }
 
 // Multiplies the groups' counts, and leaves no PAC out. So it's none if a group has several, or one
@@ -70,7 +70,7 @@ spec fn packs_in(around: [[Segment]]) -> Int? {
     return none
   }
 
-  outer * try pacs[0].value(0).parse_digits(10)
+  outer * try pacs[0].value(0, 0).parse_digits(10)
 }
 
 spec fn pacs_on(level: [Segment]) -> [Segment] { level.filter(segment => segment.tag == "PAC") }
@@ -101,7 +101,8 @@ spec fn is_multiple(
   code: Str,
   catalog: Catalog,
 ) -> Bool {
-  read_quantity(qty, code, catalog) returns stated
+  Qty(qty) returns clear
+    and read_quantity(clear, code, catalog) returns stated
     and total.numerator == stated.numerator * times
     and total.denominator == stated.denominator
     and total.unit == stated.unit

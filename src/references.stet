@@ -1,6 +1,6 @@
 // Reads the RFFs that name an order or one of its lines, in a notice or a change.
-import ./fields { read_line_number, rff_components }
-import ./segments { Segment }
+import ./fields { read_line_number }
+import ./segments { Rff, Segment }
 
 part reference_rules
 
@@ -20,19 +20,14 @@ pub fn read_reference(
 
   claim if succeeds { heeds_line_references(result, segments) }
 
-  for rff in segments {
-    if rff.is_a("RFF", "ON") or rff.is_a("RFF", "LI") { rff.check_size(rff_components) }
+  with_line = line_references(segments)
+  numbers = order_numbers(segments)
+  reference: Reference = if numbers.is_empty() {
+    inherited
+  } else {
+    :orders(Set.of(numbers).keys())
   }
 
-  named = segments.filter(segment => segment.is_a("RFF", "ON"))
-  numbers = named.map(rff => rff.required("an order number", 0, 1))
-  reference: Reference = if named.is_empty() { inherited } else { :orders(Set.of(numbers).keys()) }
-  prove numbers == orders_on(segments)
-
-  with_line = segments.filter(
-    segment => segment.is_a("RFF", "LI")
-      or (segment.is_a("RFF", "ON") and segment.value(0, 2) != "")
-  )
   [rff, ..] = with_line else return reference
   order = match reference {
     :orders([only]) | :line(only, _) => only
@@ -57,12 +52,42 @@ pub fn names_only(segments: [Segment], order: Str, number: Int) -> Bool {
   named == :orders([order]) or named == :line(order, number)
 }
 
+fn line_references(segments: [Segment]) -> List<Segment> {
+  claim if succeeds { result == segments.filter(rff => names_line(rff)) }
+
+  var found = List<Segment>()
+  for done, rff in segments {
+    invariant found == segments[..done].filter(earlier => names_line(earlier))
+
+    if not (rff.is_a("RFF", "ON") or rff.is_a("RFF", "LI")) { continue }
+    stated = Rff(rff)
+    if stated.line != "" or rff.is_a("RFF", "LI") { found.push(rff) }
+  }
+
+  found
+}
+
+fn order_numbers(segments: [Segment]) -> List<Text> {
+  claim if succeeds { result == orders_on(segments) }
+
+  var numbers = List<Text>()
+  for done, rff in segments {
+    invariant numbers == orders_on(segments[..done])
+
+    if rff.is_a("RFF", "ON") {
+      numbers.push(rff.required("an order number", Rff(rff).number))
+    }
+  }
+
+  numbers
+}
+
 // RFF+LI has its number in either place, depending on the sender. If it's in the second, the first
 // may repeat it or give the order's number.
 fn read_named_line(rff: Segment, order: Str) -> Int {
   claim if succeeds { agrees_with(rff, order, result) }
 
-  (first, second) = (rff.value(0, 1), rff.value(0, 2))
+  Rff { number: first, line: second } = Rff(rff)
   number = read_line_number(rff, if second.is_empty() { first } else { second })
   if first != "" and first != order and first.parse_digits(10) != number {
     fail rff.problem("it names line {number} of order {order}, but also \"{first}\"")

@@ -4,6 +4,7 @@ import ./samples {
   cancellation_text, change_text, notice_text, only_message, order_text, pallet_order,
   product_table, replacement_text, statement_for, table_with_cases,
 }
+import ./segments { Bgm }
 import ./statement { Statement }
 
 const order =
@@ -19,7 +20,7 @@ fn response_to(shipped: Str) -> Text {
   first_response(statement)
 }
 
-fn reference_in(text: Str) -> Text { only_message(text).beginning().value(1) }
+fn reference_in(text: Str) -> Text { Bgm(only_message(text).beginning()).number }
 
 test "a response says what was ordered, shipped, substituted and is owed" {
   text = response_to("LIN+1++COLA'QTY+12:40'LIN+2++GIN'PIA+4+COLA'QTY+12:12'LIN+3++GIN'QTY+12:3'")
@@ -62,7 +63,7 @@ test "an order is only accepted without amendment if it came in full, as it was 
   ]
 
   for (cola, function) in function_for {
-    expect only_message(response_to(cola + gin)).beginning().value(2) == function
+    expect Bgm(only_message(response_to(cola + gin)).beginning()).function == function
   }
 }
 

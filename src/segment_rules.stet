@@ -4,6 +4,15 @@ part of segments
 
 spec type Token = plain(Int) | end_of_value | end_of_element | end_of_segment
 
+// The value in this place, counting from 0 after the tag, or "" if the sender left it off.
+pub spec fn Segment.value(self, element: Int, component: Int) -> Str {
+  if @elements.get(element) is some(values) and values.get(component) is some(value) {
+    value
+  } else {
+    ""
+  }
+}
+
 // Says that the bytes are exactly one segment with these elements, the first of which has the tag.
 spec fn spells(bytes: [u8], separators: Separators, elements: [List<Text>]) -> Bool {
   tokens(bytes, separators) == of_elements(elements) + [Token.end_of_segment]

@@ -1,11 +1,12 @@
 // EDIFACT's syntax: tagged segments of elements and components, with an escape character.
 import ./problem { Problem }
 
-part segment_rules
+part layouts, segment_rules
 
-pub data Segment {
+// Other modules get its values through layouts.stet, which checks them.
+pub type Segment {
   position: Int,  // It counts from 1 in its file, and leaves out a UNA.
-  tag: Text,
+  pub readonly tag: Text,
   tag_parts: List<Text> = [],  // the components that follow the tag, as in RFF:ON
   elements: List<List<Text>>,
   decimal_mark: u8? = none,  // the one that its interchange's UNA names
@@ -13,28 +14,31 @@ pub data Segment {
 
 // Returns one component, counting from 0 after the tag. EDIFACT lets a sender leave off empty
 // values at the end, so one that's absent is "".
-pub fn Segment.value(self, element: Int, component: Int = 0) -> Str {
+fn Segment.unchecked(self, element: Int, component: Int) -> Str {
+  claim result == @value(element, component)
+
   components = @elements.get(element) else return ""
   components.get(component) else ""
 }
 
-// Like `value`, for one that a response may repeat. A line break couldn't be read back from that.
-pub fn Segment.text(self, element: Int, component: Int) -> Text {
-  value = @value(element, component)
-  if value.has('\r') or value.has('\n') { fail @problem("a value has a line break in it") }
+// Reads a value from an element that may have several. A tag has only one, so a second is likely
+// to be the next element, after a mistyped separator.
+fn Segment.composite(self, element: Int, component: Int) -> Str {
+  if @stray_part_of_tag() is some(part) { fail @out_of_place(part) }
+  @unchecked(element, component)
+}
+
+// Reads an element that has only one value, as a tag does.
+fn Segment.simple(self, element: Int) -> Str {
+  value = @composite(element, 0)
+  if @stray_part_of(element) is some(part) { fail @out_of_place(part) }
   value
 }
 
-// Like `text`, for one that can't be empty.
-pub fn Segment.required(self, name: Str, element: Int, component: Int = 0) -> Text {
-  value = @text(element, component)
-  if value.is_empty() { fail @problem("it needs {name}") }
-  value
-}
-
-// For a segment that has just one element. A value beyond it has slipped out of its place.
-pub fn Segment.check_size(self, max_components: Size) {
-  @check_parts()
+// Reads the two values after the qualifier, in a segment that has just one element. A value beyond
+// that element has slipped out of its place.
+fn Segment.qualified_pair(self, max_components: Size) -> (Str, Str) {
+  pair = (@composite(0, 1), @composite(0, 2))
   for at, components in @elements {
     for place, value in components {
       if value != "" and (at > 0 or place >= max_components) {
@@ -42,45 +46,36 @@ pub fn Segment.check_size(self, max_components: Size) {
       }
     }
   }
+
+  pair
 }
 
-// Returns the elements that are read as one value. A second part in one of those, or in a tag, is
-// likely to be the next element, after a mistyped separator.
-fn simple_elements(tag: Str) -> [Int] {
-  match tag {
-    "BGM" => [1, 2]
-    "CPS" | "LIN" => [0, 1]
-    "NAD" | "PAC" | "PIA" => [0]
-    else => []
-  }
-}
+fn Segment.stray_part_of_tag(self) -> Text? { @tag_parts.first_where(part => part != "") }
 
-// For each segment that's read. One that's skipped needn't be sound.
-pub fn Segment.check_parts(self) { @check_parts_of(simple_elements(@tag)) }
-
-// Like `check_parts`, if just the tag and these elements are read.
-pub fn Segment.check_parts_of(self, elements: [Int]) {
-  if @stray_part(elements) is some(part) {
-    fail @problem("\"{part}\" is out of place, after a value that has no parts")
-  }
-}
-
-fn Segment.stray_part(self, elements: [Int]) -> Text? {
-  if @tag_parts.first_where(part => part != "") is some(part) { return part }
-
-  for element in elements {
-    parts = @elements.get(element) else continue
-    for at, part in parts {
-      if at > 0 and part != "" { return part }
-    }
+fn Segment.stray_part_of(self, element: Int) -> Text? {
+  parts = try @elements.get(element)
+  for at, part in parts {
+    if at > 0 and part != "" { return part }
   }
 
   none
 }
 
-// A qualifier that's out of place counts too, so that RFF:ON is refused and not skipped.
-pub fn Segment.is_a(self, tag: Str, qualifier: Str) -> Bool {
-  @tag == tag and (@value(0) == qualifier or @stray_part(simple_elements(tag)) == qualifier)
+fn Segment.out_of_place(self, part: Str) -> Problem {
+  @problem("\"{part}\" is out of place, after a value that has no parts")
+}
+
+// Accepts one of its values that a response may repeat. A line break couldn't be read back from
+// that.
+pub fn Segment.repeatable(self, value: Str) -> Text {
+  if value.has('\r') or value.has('\n') { fail @problem("a value has a line break in it") }
+  value
+}
+
+// Like `repeatable`, for one that can't be empty.
+pub fn Segment.required(self, name: Str, value: Str) -> Text {
+  if value.is_empty() { fail @problem("it needs {name}") }
+  @repeatable(value)
 }
 
 pub fn Segment.problem(self, message: Str) -> Problem {

@@ -23,7 +23,9 @@ test "a segment has a tag, elements and components" {
 
 test "a value that's left off is empty" {
   segment = read_all("QTY+12:5'")[0]
-  expect segment.value(0, 1) == "5" and segment.value(0, 2) == "" and segment.value(1) == ""
+  expect segment.composite(0, 1) == "5"
+    and segment.composite(0, 2) == ""
+    and segment.composite(1, 0) == ""
 }
 
 test "the escape character makes the next one plain" {
@@ -78,5 +80,6 @@ test "any value that's written reads back the same" (first: List<u8>, second: Li
     [first, second].map(bytes => Text.from_latin1(bytes.filter(byte => byte is not '\r' | '\n')))
   [segment] =
     read_all(concat([default_advice, encode("FTX", [values, values])])) else panic("one segment")
-  expect [segment.value(each(0, 1), 0), segment.value(1, 1)] == [values[0][..], values[1][..]]
+  expect [segment.composite(each(0, 1), 0), segment.composite(1, 1)]
+    == [values[0][..], values[1][..]]
 }
