@@ -1,10 +1,18 @@
 # segmatch
 
-Compares EDIFACT orders with their dispatch notices. It converts pallets and cases to bottles, prints
-what is still owed and what was substituted, and writes a response message for each order.
+A beverage distributor often fills one supermarket order with several trucks. The order comes as an
+EDIFACT message, and so does a dispatch notice for each truck. This command compares them. It converts
+pallets and cases to bottles, prints what is still owed and what was substituted, and writes a response
+message for each order.
+
+## Running it
+Build the command, and give it a product table, a folder for the responses and the EDIFACT files. This
+example has one order and two trucks, and the second truck's notice was corrected.
 
     stet build
     tmp/main --products example/products.csv --out tmp/responses example/*.edi
+
+It prints this report:
 
     Order PO1001 of 2027-01-04 from 7890000000017: 222 bottles owed
     Line  Code           Product        Ordered  Shipped  Substituted  Owed  Notices
@@ -25,36 +33,22 @@ what is still owed and what was substituted, and writes a response message for e
 
 It also writes tmp/responses/7890000000017_PO1001.edi, which is the same as example/response.txt.
 
-If a dispatch has no original in the run, the replacement or cancellation that has its last word is
-listed just before the totals, by time, number and supplier. The figures aren't changed, so check
-these for a mistyped number: here DN2 counts, and so does the notice that it was meant to replace.
+A buyer may replace, change or cancel an order, and such a message is an *amendment*. A supplier may
+replace or cancel a notice, and such a message is a *correction*. The command keeps nothing between
+runs, so give it all of the orders, amendments, notices and corrections each time, in any order. No
+input may be inside the `--out` folder.
 
-    Corrections with no original
-    DN2 of 2027-01-05 10:00:00 from S1 replaces DN7
-    DN9 of 2027-01-05 11:00:00 from S1 cancels DN9
+It exits with 0 even if goods are owed, with 1 if the input is refused, with 2 for a wrong command line
+or a file that can't be read, and with 3 if output couldn't be written. After 1 or 2, nothing has been
+written.
 
-It keeps nothing between runs, so give it the orders and all of their amendments and notices each time,
-in any order. It exits with 0 even if goods are owed, with 1 if the input is refused, with 2 for a
-wrong command line or a file that can't be read, and with 3 if output couldn't be written. After 1
-or 2, nothing has been written. No input may be inside the `--out` folder.
-
-These can misstate a delivery, and the command doesn't warn of them:
-- **Any supplier's notice may fill an order,** as a distributor's depots may have their own ids. So
-  don't mix companies in one run. But one depot can't replace or cancel another's notice.
-- **Goods listed on both a pallet and its cases count twice.** A group's lines add to those of the
-  groups inside it.
-- **`1.000` with no `UNA` is one,** and so is `1,000`.
-- **`QTY+52` under a case code counts cases too.** So a sender that gives the bottles in each case there
-  has to say `BO`.
-- **A slip that spells another valid segment can't be seen.** `BGM+351:DN1+1` is an original with the
-  number 1, and doesn't cancel DN1. Nor can one that spells a segment that's skipped, as `RFF+:ON` does.
-- **A line that gets another product on a notice's own day can show a false substitution.** The check
-  for a renumbered line goes by days, so only an amendment of a later day is caught.
+Read the [limits](#limits) before you rely on a report. The rules come first, and
+[what's proved and what's tested](#whats-proved-and-whats-tested) comes last.
 
 ## The product table
-A UTF-8 CSV with commas or semicolons, like example/products.csv. `code` is the bottle's or the
-crate's code, and `kind` is `drink` or `crate`. `bottles_per_case` and `cases_per_pallet` may be
-empty if no message needs them. For a crate, a case is one crate.
+The table is a UTF-8 CSV file with commas or semicolons, like example/products.csv. `code` is the
+bottle's or the crate's code, and `kind` is `drink` or `crate`. `bottles_per_case` and `cases_per_pallet`
+may be empty if no message needs them. For a crate, a case is one crate.
 
 A column `case_code` gives the bar code on a product's cases. It may be missing, and any of its cells
 empty. No code may be in the table twice, in either column. In a `LIN` or a `PIA+4`, both codes mean the
@@ -62,6 +56,8 @@ same product, so goods under either fill lines under either, and that's no subst
 always shows `code`.
 
 ## The messages
+The command reads orders (ORDERS), changes to orders (ORDCHG) and dispatch notices (DESADV).
+
 Files hold interchanges (`UNB` to `UNZ`, each with an optional `UNA`) in UNOA, UNOB or UNOC. Their counts
 and references are checked, and one whose test flag is 1 is refused. Within a message, segments that
 aren't listed here are skipped. A `UNA` only holds for its own interchange, so files may be joined.
@@ -95,9 +91,10 @@ isn't the one that its `UNA` names and exactly three digits follow, as that coul
 A `:` may have been typed for a `+`. So a segment that's read is refused if there's a nonempty part after
 the first in its tag, a `BGM`'s number or function, a `CPS`'s id or parent, a `LIN`'s number or action, a
 `PAC`'s count, or a `NAD`'s or `PIA`'s qualifier. That goes by the separators in force, and an escaped
-one is text.
+one is text. A `QTY` or an `RFF` that's read is refused if it has a value past its end, as
+`QTY+12:5+CS` does.
 
-## Amendments
+## Amendments to orders
 An amendment only amends its own buyer's order. A replacement takes the place of all lines of the
 order with its number, and reopens it if it was canceled. A cancellation's lines aren't read. A change
 (ORDCHG) acts on single lines. If it doesn't fit the order as it then stands, it's skipped whole and
@@ -122,6 +119,31 @@ just after the orders, by buyer, order, time and number:
     PO1 from B1: CH2 of 2027-01-05 10:00:00 wasn't applied: no line 7
     PO2 from B1: PO2 of 2027-01-05 09:00:00 replaced it, with no original
     PO2 from B1: PO2 of 2027-01-06 09:00:00 canceled it
+
+## Which notices count
+One truck's load may be described by several notices: an original, and corrections that replace or
+cancel it. A correction either has the same number as the notice that it corrects, or names that number
+in its header. A *dispatch* is all of one supplier's notices that share a number or are linked in that way.
+
+One notice of each dispatch has the *last word*. Its goods count, unless it's a cancellation, and nothing
+on the others does. It's chosen by these rules:
+
+1. A notice that's sent twice counts once.
+2. A correction beats an original with its number, and all notices with another number that it names,
+   whatever their dates. So canceling a replacement doesn't bring back the original.
+3. Of the corrections that are left, the latest wins. A date alone may be any time of that day.
+
+The run is refused if that gives no single answer. That happens if two different originals have one
+number and no correction, if different corrections may tie for latest, or if corrections replace each
+other in a circle. The report lists the notices that lost under "Notices that don't count".
+
+A replacement counts even if its dispatch has no original in the run. The last word of such a dispatch
+is listed just before the totals, by time, number and supplier. Check these for a mistyped number: here
+DN2 counts, and so does the notice that it was meant to replace.
+
+    Corrections with no original
+    DN2 of 2027-01-05 10:00:00 from S1 replaces DN7
+    DN9 of 2027-01-05 11:00:00 from S1 cancels DN9
 
 ## Matching
 Goods only go to the final lines of the buyer on their notice, in these rounds:
@@ -149,6 +171,52 @@ credited with substitutes included (`QTY+12`) and owed (`QTY+83`), each substitu
 notices that filled it (`RFF+AAK`). The lines are the final ones. A canceled order's response has none,
 and its `BGM` says 1. A `LIN` repeats the code that the final line used, even a case's, while a `PIA+3`
 gives the one in the `code` column.
+
+## Limits
+Each of these can make a report or a response misleading, and none stops the run.
+
+**Goods can be counted too often.**
+- A truck counts twice if it's resent as an original with a new number, or if its replacement has its
+  own number in `RFF+ACW` and the old one in `RFF+AAK`.
+- Two lines of a notice with one number both count.
+- Goods that are listed on both a pallet and its cases count twice, since a group's lines add to those
+  of the groups inside it.
+- `QTY+52` under a case code counts cases too. So a sender that gives the bottles in each case there
+  has to say `BO`.
+
+**The wrong message can win.**
+- A correction or an amendment acts even on a later original with its number.
+- One with a mistyped year in the future beats those that are rightly dated.
+- A number that's once named as replaced never counts again, even if it was named by mistake.
+- Two replacements can't split one load, since only the later one counts.
+
+**Goods can go to the wrong line, or to none.**
+- Any supplier's notice may fill an order, as a distributor's depots may have their own ids. So don't
+  mix companies in one run. But one depot can't replace or cancel another's notice.
+- The store (`NAD+DP`) isn't read, so goods for one store that name no order can fill another's.
+- A renumbered line is new, so goods of an earlier day that name nothing no longer fill it.
+- A line that gets another product on a notice's own day can show a false substitution. The check goes
+  by days, so only an amendment of a later day is caught.
+- Goods aren't shared out so as to fill the most. If one truck names orders A and B, and the next A and
+  C, B may be short while the second truck's goods are left over.
+- Only a `PIA+4`'s first code is read.
+
+**A message can be misread.**
+- An order's type isn't checked, so a blanket order is all owed.
+- Only a test flag of exactly 1 is refused. An interchange with any other is taken as real.
+- `1.000` with no `UNA` is one, and so is `1,000`.
+- A slip that spells another valid segment can't be seen. `BGM+351:DN1+1` is an original with the
+  number 1, and doesn't cancel DN1. Nor can one that spells a segment that's skipped, as `RFF+:ON` does.
+
+**A response can leave the buyer with the wrong idea.**
+- It doesn't show that a change was skipped. Only the report does.
+- It can reuse an earlier response's reference when the messages have dates alone, as when a truck is
+  sent and canceled on its order's day. A buyer that drops repeats will then miss it.
+
+Everything is held in memory. A batch of 10,000 orders and 30,000 notices, with 4 million lines in
+117 MB, took 8 seconds and 2.7 GB. Each line keeps its own list of the orders that it names, so one
+notice of 5,000 lines under 5,000 orders took 4 seconds and 2 GB. Two orders with 1.5 million
+amendments, in 177 MB, took 7 seconds and 1.6 GB.
 
 ## What's proved, and what's tested
 The rules below are proved for input that's accepted. Unless a rule says otherwise, it's only tested
@@ -178,7 +246,7 @@ rightly, and that a date alone on an amendment or a correction is taken as any t
 - An amount is read exactly, and becomes exactly its number of bottles or crates. Converting is
   refused only if the table lacks a size, or the result isn't whole or has more than 15 digits.
 
-Only tested:
+These parts of reading are only tested:
 - Reading a `UNA`, the rest of the envelopes and headings, and the product table's cells, and gathering
   the messages from all of the files.
 - Telling originals, replacements and cancellations apart, and finding the order that a change names,
@@ -202,14 +270,12 @@ Only tested:
 - The check for ties refuses just when two amendments of one order may have the same time, unless
   they're changes to different lines. Those give the same products and quantities whichever goes first.
 
-Only tested: dropping copies, refusing an `RFF` that names another order or line, the exact date of a line
-that's new or has a new product, the heading of an order with no original, and what an entry says
-happened. So is the rule as a whole that neither the files' order nor a missing time decides the final
-lines.
+Dropping copies is only tested, and so is refusing an `RFF` that names another order or line. The same
+goes for the exact date of a line that's new or has a new product, the heading of an order with no
+original, what an entry says happened, and the rule as a whole that neither the files' order nor a
+missing time decides the final lines.
 
-**Which notices count.** A dispatch is one supplier's notices that share a number or are linked by
-corrections, which are replacements and cancellations. Its last word is its latest notice that no other
-replaces or cancels. It's proved that:
+**Which notices count.** It's proved that:
 - A cancellation never counts, and nor does a notice that another replaces or cancels.
 - At most one notice of a dispatch counts, however often it was sent or replaced.
 - The last word does count, unless it's a cancellation.
@@ -219,6 +285,8 @@ replaces or cancels. It's proved that:
 - The last word of each dispatch with no original is picked out once, and no other notice is.
 - The matching gets each final line of each order and each line of each notice that counts, once, and
   nothing else.
+
+It's only tested that the report lists the notices that lost, and the last words with no original.
 
 **Matching.** It's proved that:
 - Each shipped bottle is credited once or left over, and each ordered bottle is filled once or owed.
@@ -235,9 +303,9 @@ replaces or cancels. It's proved that:
 - A line of an order or a notice reaches the matching just the same under either code, in its `LIN` or
   its `PIA+4`, if it comes to the same number of bottles.
 
-Only tested: which line goods go to first when several fit, and the order of documents with one time.
-So are the rules as a whole that either code gives the same report, and that a table with no case codes
-gives the report and the responses that it always did.
+Which line goods go to first when several fit is only tested, as is the order of documents with one time.
+So are the rules as a whole that either code gives the same report, and that an empty or unused
+column of case codes changes nothing.
 
 **The figures.** It's proved that:
 - Each order line gets its own product, quantity, credits and shortage. For a drink, what's delivered
@@ -248,7 +316,7 @@ gives the report and the responses that it always did.
 - Nothing is saved but the orders' responses. Neither they nor the report are written until the
   matching has succeeded.
 
-Only tested:
+These parts of the output are only tested:
 - That each response gets a file of its own, inside the `--out` folder.
 - Whether a whole order is called complete, in the report and in the response's `BGM`.
 - That a `QTY` is written with the amount and unit that it's handed, and the rest of the response,
@@ -261,7 +329,19 @@ responses' dates and lines with a model's (src/batches.tests, src/model.tests). 
 have been tried. It's checked at run time that no two order lines have the same buyer, order and number,
 and so are overflow and indexes where they aren't proved.
 
-Everything is held in memory. A batch of 10,000 orders and 30,000 notices, with 4 million lines in
-117 MB, took 8 seconds and 2.7 GB. Each line keeps its own list of the orders that it names, so one
-notice of 5,000 lines under 5,000 orders took 4 seconds and 2 GB. Two orders with 1.5 million
-amendments, in 177 MB, took 7 seconds and 1.6 GB.
+## Where the tests are
+A module's rules are tested in the .tests file beside it, as src/packing.stet's are in
+src/packing.tests. Rules that span modules are tested in these files:
+
+| File | What it tests |
+|-|-|
+| src/separators.tests | a `:` or a `+` that's out of place |
+| src/quantity.tests | decimal marks, in each kind of message |
+| src/copies.tests | which messages are copies, and count once |
+| src/report.tests | whole reports, by subject |
+| src/generated.tests | made-up batches against the model, and damaged input |
+| src/main.tests | the command's files, help and exit codes |
+| test/ | the built command, on the example above and on large batches |
+
+The helpers that tests share are in src/samples.tests, and those that run the command are in
+src/main.tests.
