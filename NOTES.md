@@ -27,67 +27,67 @@ None.
     inside an interchange. Joining files never changes how an interchange is read.
 
 ## Other rules
-- An order is known by its buyer and number, and a notice by its supplier and number.
-- A message that's repeated exactly counts once. Two different original orders with one number are
-  refused, even if it's amended. So are two original notices, unless a replacement supersedes both.
+Reading:
 - Messages other than ORDERS, ORDCHG and DESADV, functional groups (`UNG`) and sub-lines are refused.
-- Two amendments that tie are refused even if neither would be applied.
-- A change that's earlier than a stand-in for the original finds no such order.
-- A cancellation removes every line. So a reopened order's lines all date from the replacement, and
-  those that it doesn't bring back were deleted. A line that's deleted and added again is new too.
-- A line's product stays if its code does or becomes that product's other one, whatever the code's type.
-- Of a change's `LIN` with action 4, only the tag and the action are read, so it acts on no line. A
-  replacement's `LIN` with action 2 is refused, as an original's is.
-- Amendments are copies if all that's read of them is the same. For an ORDERS that includes the
-  interchange's addresses. One with a date alone isn't a copy of one at 00:00. An `RFF` that only
-  repeats its `LIN`'s order or line makes no difference.
-- Different changes may share a number. Each is applied and listed.
-- A deletion's code needn't be in the product table, and its type isn't read. A deletion with a code
-  isn't a copy of one without.
-- An amendment's supplier needn't be its order's.
-- A correction beats an original, and any other number that it names, whatever their dates.
-- A replacement counts even if its original is missing.
-- A replaced truck has its replacement's day. So if it names no order, it can fill one that was placed
-  after the truck left. If it names a line, it can be a substitute for a product that came in between.
-- Once a replacement names another number, nothing under that number counts again.
-- Of a notice's rival replacements or cancellations, the latest wins. A tie or a circle is refused. A date
-  alone may be any time of that day, so it ties with each rival of that day.
-- Otherwise a date alone is midnight, as when documents are sorted or shown, or date a line or a response.
-- Canceling a replacement doesn't bring back the original. A cancellation's own lines aren't read.
-- Times are compared as they're written, with no zone.
+- The default separators are `:+?'`, even in UNOB.
+- Line breaks in a file are ignored, even inside a value, unless `UNA` makes one the terminator.
+  Then an escaped one is refused in a number, a code or an id, as a response couldn't repeat it.
+- A segment with a misplaced `:` is skipped if its qualifier, in or out of its place, isn't one that's
+  read there. So `RFF:CT:7` and `NAD+DP:X` are skipped, and `RFF:ON:PO1` and `PIA+:4` aren't.
+- `RFF+LI`'s line number may be its first value or its second. If it's the second, the first has to
+  be empty, the same number or the order's.
+- A line, a group or the header may name its order line more than once, if the references agree.
+- Times are compared as they're written, with no zone. Except in a tie, a date alone is midnight, as when
+  documents are sorted or shown, or date a line or a response.
 - An unknown product, even in a `PIA+4`, or a quantity that can't be converted refuses the whole run,
   in an order's final lines or a notice that counts. So does a line that can't be read, in any order,
   replacement or change, or a notice that counts. In a notice that doesn't count, only the envelope and
   the heading have to be sound. Those include the test flag, the type and an original's `RFF+ACW`.
-- Goods for an order or a line that isn't found are reported as not credited, and don't stop the run.
-- The excess over a named line or order fills no other. It's reported as not credited.
-- Goods that name several orders aren't shared out so as to fill the most. If one truck names A and
-  B, and the next A and C, B may be short while the second truck's goods are left over.
-- A substitute settles the line bottle for bottle, whatever the bottles' sizes.
-- Pallets' bar codes aren't read.
-- A row whose two codes are the same is refused, since `EA` could then mean bottles or cases.
+
+Packing:
+- Only `LIN`s are goods. A `PAC` is never counted by itself, and a `QTY` before a group's lines is
+  skipped. Pallets' bar codes aren't read.
+- A group without a `PAC` hands on its parent's count. `QTY+52` is refused in such a group, in or
+  under one that has several `PAC`s or one after a line, and in a notice with a `PAC` in no group.
+- A `PAC` only has to be sound if a `QTY+52` needs its count.
+
+The product table:
 - A row with a case code is refused if its `code` has a line break or isn't Latin-1, since a `PIA+3`
   couldn't give it.
 - A crate may have a case code, which counts single crates.
-- Copies of a message may spell a unit differently, if it means the same. So `EA` is the same as `BO`
-  under a bottle's code, and as `CS` under a case's. Two units are also the same if the table gives both
-  their sizes, and they hold equally many of that line's product. Ten cases of six aren't a copy of 60
-  bottles, and nor is a message that's resent with a product's other code.
-- Only `LIN`s are goods. A `PAC` is never counted by itself, and a `QTY` before a group's lines is
-  skipped.
-- A group without a `PAC` hands on its parent's count. `QTY+52` is refused in such a group, in or
-  under one that has several `PAC`s or one after a line, and in a notice with a `PAC` in no group.
-- `RFF+LI`'s line number may be its first value or its second. If it's the second, the first has to
-  be empty, the same number or the order's.
-- A line, a group or the header may name its order line more than once, if the references agree.
-- A `QTY` or an `RFF` that's read is refused if it has a value past its end, as `QTY+12:5+CS` does.
-- A segment with a misplaced `:` is skipped if its qualifier, in or out of its place, isn't one that's
-  read there. So `RFF:CT:7` and `NAD+DP:X` are skipped, and `RFF:ON:PO1` and `PIA+:4` aren't.
-- A `PAC` only has to be sound if a `QTY+52` needs its count.
-- Crates on an order are shown, but are never owed.
-- An interchange with no `UNA` of its own has the default separators, `:+?'`, even in UNOB.
-- Line breaks in a file are ignored, even inside a value, unless `UNA` makes one the terminator.
-  Then an escaped one is refused in a number, a code or an id, as a response couldn't repeat it.
+
+Copies:
+- An order is known by its buyer and number. Two different originals of one order are refused, even if
+  it's amended.
+- Messages are copies, and count once, if all that's read of them is the same. For an ORDERS that
+  includes the interchange's addresses. An `RFF` that only repeats its `LIN`'s order or line makes no
+  difference to a change.
+- An original with a date alone is a copy of one at 00:00, but an amendment or a correction isn't.
+- A deletion with a code isn't a copy of one without.
+- Copies may spell a unit differently, if it means the same. So `EA` is the same as `BO` under a bottle's
+  code, and as `CS` under a case's. Ten cases of six aren't a copy of 60 bottles, `60.0` isn't one of
+  `60`, and nor is a message that's resent with a product's other code.
+
+Amendments and corrections:
+- An amendment's supplier needn't be its order's, and a correction's buyer needn't be its original's.
+- Different changes may share a number. Each is applied and listed.
+- Two amendments that tie are refused even if neither would be applied.
+- A change that's earlier than a stand-in for the original finds no such order.
+- Of a change's `LIN` with action 4, only the tag and the action are read, so it acts on no line.
+- A deletion's code needn't be in the product table. A code's type plays no part in a deletion, or in
+  whether a line keeps its product.
+- A cancellation removes every line. So a reopened order's lines all date from the replacement, and
+  those that it doesn't bring back were deleted. A line that's deleted and added again is new too.
+- Once a notice is replaced under a new number, canceling its old number leaves the replacement standing.
+- A replaced truck has its replacement's day. So if it names no order, it can fill one that was placed
+  after the truck left. If it names a line, it can be a substitute for a product that came in between.
+
+Matching:
+- Goods for an order or a line that isn't found are reported as not credited, and don't stop the run.
+- A substitute settles the line bottle for bottle, whatever the bottles' sizes.
+- Crates on an order are shown, but are never owed. An order with no lines is complete.
+
+The response:
 - A surplus is only in the report. The response gives the ordered quantity as shipped.
 - A response is dated by the latest message for its own buyer, including notices that don't count
   and changes that weren't applied. Its reference is a hash of its contents and of whether the order
