@@ -71,9 +71,7 @@ fn order_numbers(segments: [Segment]) -> List<Text> {
   claim if succeeds { result == orders_on(segments) }
 
   var numbers = List<Text>()
-  for done, rff in segments {
-    invariant numbers == orders_on(segments[..done])
-
+  for rff in segments {
     if rff.is_a("RFF", "ON") {
       numbers.push(rff.required("an order number", Rff(rff).number))
     }
