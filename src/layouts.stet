@@ -76,12 +76,13 @@ pub data Pac { count: Str }
 
 pub fn Pac.new(segment: Segment) -> Pac { Pac { count: segment.simple(0) } }
 
-pub data Lin { number: Str, action: Str, code: Str, code_type: Str, is_sub_line: Bool }
+pub data Lin { number: Str, code: Str, code_type: Str, is_sub_line: Bool }
 
 pub fn Lin.new(segment: Segment) -> Lin {
+  number = segment.simple(0)
+  _ = line_action(segment)  // It has to be sound, even where it makes no difference.
   Lin {
-    number: segment.simple(0),
-    action: line_action(segment),
+    number,
     code: segment.composite(2, 0),
     code_type: segment.composite(2, 1),
     is_sub_line: segment.composite(3, 0) != "" or segment.composite(3, 1) != "",
